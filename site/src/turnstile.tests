@@ -1,0 +1,43 @@
+fn next_sides(edit turnstile: Turnstile, count: Size) -> Text {
+  var letters = ""
+  for _ in 0..count { letters.add(turnstile.pass().name[..1]) }
+  letters
+}
+
+test "each order repeats its own round" {
+  rounds = ["eswn", "wsen", "sewn", "ewsn", "ewsewn", "senswn", "eswnesswn"]
+  for k, order in Order.all {
+    var turnstile = Turnstile(order)
+    expect turnstile.arrow() == :north
+    expect next_sides(edit turnstile, 3 * rounds[k].size) == rounds[k].repeat(3)
+    expect order.round().map(side => Text(side.name[..1])).join("") == rounds[k]
+  }
+}
+
+test "a turnstile finishes its round before it takes up a new order" {
+  var turnstile = Turnstile(:clockwise)
+  expect next_sides(edit turnstile, 1) == "e"
+  turnstile.paint(:counterclockwise)
+  expect next_sides(edit turnstile, 7) == "swnwsen"
+}
+
+test "a tile that becomes ordinary again counts from zero" {
+  var turnstile = Turnstile(:wide)
+  _ = next_sides(edit turnstile, 60)
+  expect Side.all.map(side => turnstile.sent(side)) == [10, 20, 10, 20]
+
+  turnstile.paint(:clockwise)
+  _ = next_sides(edit turnstile, 6)
+  expect Side.all.map(side => turnstile.sent(side)) == [1, 2, 2, 1]
+}
+
+test "repainting among ordinary orders never lets a side get two ahead" (plan: List<(Order, u8)>) {
+  var turnstile = Turnstile(), seen = [0; 4]
+  for (order, grains) in plan {
+    if order.is_ordinary { turnstile.paint(order) }
+    for _ in 0..grains {
+      seen[Int(turnstile.pass())] += 1
+      expect (seen.max() else 0) - (seen.min() else 0) <= 1
+    }
+  }
+}
