@@ -1,11 +1,5 @@
 // The arrow on a tile, and the orders in which it can turn.
-
-pub table Side | dx: Int | dy: Int {
-  north        | 0       | -1
-  east         | 1       | 0
-  south        | 0       | 1
-  west         | -1      | 0
-}
+import ./grid { Side }
 
 // An ordinary order serves each side once in a round. The others have favorites, so they stretch a
 // mosaic or make it drip.

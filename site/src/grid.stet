@@ -1,0 +1,36 @@
+// A rectangle of tiles, which are numbered in rows from the top left.
+
+pub table Side | dx: Int | dy: Int {
+  north        | 0       | -1
+  east         | 1       | 0
+  south        | 0       | 1
+  west         | -1      | 0
+}
+
+pub type Length = Int where 3 <= it <= 4096
+pub data Grid { width: Length, height: Length }
+
+// A tile's column and row.
+pub data Place { x: Int, y: Int }
+
+pub fn Grid.size(self) -> Size { @width * @height }
+
+pub fn Grid.place_of(self, tile: Size) -> Place { Place { x: tile % @width, y: tile / @width } }
+
+// The outermost tiles are the rim, which is always a wall. That keeps a step off the end of one row
+// from arriving at the start of the next.
+pub fn Grid.is_inside(self, place: Place) -> Bool {
+  0 < place.x < @width - 1 and 0 < place.y < @height - 1
+}
+
+// It's none on the rim and beyond it.
+pub fn Grid.tile_at(self, place: Place) -> Size? {
+  if @is_inside(place) { place.y * @width + place.x } else { none }
+}
+
+pub inline fn Grid.beside(self, tile: Size, side: Side) -> Int { tile + side.dx + side.dy * @width }
+
+expect Grid { width: 5, height: 4 }.tile_at(Place { x: 3, y: 2 }) == 13
+expect Grid { width: 5, height: 4 }.tile_at(Place { x: 4, y: 2 }) is none
+expect Grid { width: 5, height: 4 }.place_of(13) == Place { x: 3, y: 2 }
+expect Side.all.map(side => Grid { width: 5, height: 4 }.beside(7, side)) == [2, 8, 12, 6]
