@@ -13,7 +13,7 @@ pub type Enclosures {
 }
   claim @walls.size == @grid.size() and @labels.size == @walls.size
   claim @distances.size == @walls.size
-  claim every label in @labels { 0 <= label < @labels.size }
+  claim every tile, label in @labels { 0 <= label < @labels.size and @walls[label] == @walls[tile] }
   // No step leads from one enclosure into another.
   claim every tile in 0..@walls.size { is_sealed(tile, @grid, @walls, @labels) }
   // Every tile has a way back to the first of its enclosure, each step of which comes closer.
@@ -53,6 +53,7 @@ pub fn Enclosures.new(grid: Grid, take walls: List<Bool>) -> Enclosures {
         t >= first
       } else {
         0 <= label < first
+          and walls[label] == walls[t]
           and is_sealed(t, grid, walls, labels)
           and leads_back(t, grid, walls, labels, distances)
       }
@@ -69,6 +70,7 @@ pub fn Enclosures.new(grid: Grid, take walls: List<Bool>) -> Enclosures {
           t > first
         } else {
           0 <= label <= first
+            and walls[label] == walls[t]
             and (pending.has(t) or is_sealed(t, grid, walls, labels))
             and leads_back(t, grid, walls, labels, distances)
         }

@@ -28,6 +28,10 @@ pub fn Grid.tile_at(self, place: Place) -> Size? {
   if @is_inside(place) { place.y * @width + place.x } else { none }
 }
 
+pub fn Grid.tiles_at(self, places: [Place]) -> List<Size> {
+  places.filter_map(place => @tile_at(place))
+}
+
 pub inline fn Grid.beside(self, tile: Size, side: Side) -> Int { tile + side.dx + side.dy * @width }
 
 expect Grid { width: 5, height: 4 }.tile_at(Place { x: 3, y: 2 }) == 13

@@ -34,6 +34,7 @@ pub fn Seats.new(take enclosures: Enclosures) -> Seats {
 pub inline fn Seats.vacancies_around(self, tile: Size) -> Size {
   require tile < @grains.size
   claim result == vacant_among(@grains.size, @enclosures.labels[tile], @enclosures, @grains)
+  claim if @enclosures.walls[tile] { result == 0 } else if @grains[tile] is none { result > 0 }
 
   @vacancies[@enclosures.labels[tile]]
 }

@@ -1,0 +1,177 @@
+// The floor and the grains on it. Other modules can only change a Floor through these methods, so
+// its rules hold whatever they do.
+import ./enclosures { Enclosures }
+import ./glaze { Glaze }
+import ./grid { Grid, Place }
+import ./seats { Seats }
+import ./turnstile { Order, Turnstile }
+
+// A grain that's traveling. `came_from` is where it was a beat ago.
+pub data Grain { tile: Size, came_from: Size, glaze: Glaze, has_won_tile: Bool = false }
+
+// `territories` says whose glaze each occupied tile wears, which has no effect on where grains go.
+pub type Floor {
+  pub readonly seats: Seats,
+  pub readonly turnstiles: List<Turnstile>,
+  pub readonly territories: List<Glaze>,
+  pub readonly travelers: List<Grain> = [],
+  pub readonly poured: Size = 0,
+}
+  // Every grain poured is traveling, or settled on a tile of its own.
+  claim @poured == @travelers.size + @seats.grains.count(grain => grain is not none)
+  claim @turnstiles.size == @seats.grains.size and @territories.size == @seats.grains.size
+  claim every grain in @travelers {
+    grain.tile < @turnstiles.size and grain.came_from < @turnstiles.size
+  }
+
+pub fn Floor.new(grid: Grid) -> Floor {
+  claim result.poured == 0 and result.grid() == grid
+
+  Floor {
+    seats: Seats(Enclosures.bare(grid)),
+    turnstiles: List.filled(grid.size(), Turnstile()),
+    territories: List.filled(grid.size(), Glaze.cobalt),
+  }
+}
+
+pub fn Floor.grid(self) -> Grid { @seats.enclosures.grid }
+
+// ## Pouring
+
+// Whether this tile's enclosure has a vacant tile left over, once every grain in it has settled.
+pub fn Floor.has_room_at(self, tile: Size) -> Bool {
+  require tile < @turnstiles.size
+
+  vacancies = @seats.vacancies_around(tile)
+  vacancies > 0 and vacancies > @travelers_around(tile)
+}
+
+pub fn Floor.travelers_around(self, tile: Size) -> Size {
+  labels = @seats.enclosures.labels
+  @travelers.count(grain => labels[grain.tile] == labels[tile])
+}
+
+// Sets a new grain on a tile. Returns false, and does nothing, if its enclosure is full.
+pub fn Floor.pour(edit self, tile: Size, glaze: Glaze) -> Bool {
+  require tile < @turnstiles.size
+  spec labels = old @seats.enclosures.labels
+  spec vacant =
+    seats.vacant_among(labels.size, labels[tile], old @seats.enclosures, old @seats.grains)
+
+  claim result == (vacant > (old @travelers).count(grain => labels[grain.tile] == labels[tile]))
+  claim if result {
+    @travelers == old @travelers + [Grain { tile, came_from: tile, glaze }]
+      and @poured == old @poured + 1
+  } else {
+    identical(self, old self)
+  }
+
+  claim identical(@seats, old @seats) and identical(@turnstiles, old @turnstiles)
+
+  // No grain is ever poured where it would have nowhere to stop.
+  claim if result {
+    any t in 0..labels.size {
+      labels[t] == labels[tile] and not @seats.enclosures.walls[t] and @seats.grains[t] is none
+    }
+  }
+
+  if not @has_room_at(tile) { return false }
+  @travelers.push(Grain { tile, came_from: tile, glaze })
+  @poured += 1
+  true
+}
+
+// ## Traveling
+
+// Gives every traveler one turn.
+pub fn Floor.beat(edit self) {
+  claim @poured == old @poured and identical(@seats.enclosures, old @seats.enclosures)
+
+  // A grain that has settled stays where it is.
+  claim every tile, grain in old @seats.grains { grain is none or @seats.grains[tile] == grain }
+
+  for traveler in reverse 0..@travelers.size {
+    invariant traveler <= @travelers.size
+
+    @advance(traveler)
+  }
+}
+
+inline fn Floor.advance(edit self, traveler: Size) {
+  proved require traveler < @travelers.size
+  spec before = old @travelers[traveler]
+  spec is_vacant =
+    old @seats.enclosures.is_open(before.tile) and (old @seats.grains)[before.tile] is none
+
+  // A grain stops on the first vacant tile that it finds, and on no other.
+  claim if is_vacant {
+    @seats.grains == (old @seats.grains).with_item_at(before.tile, some(before.glaze))
+  } else {
+    @seats.grains == old @seats.grains
+  }
+
+  // An occupied tile passes it on to where the arrow ends up pointing, unless that's a wall.
+  claim if not is_vacant and old @seats.vacancies_around(before.tile) > 0 {
+    ahead = @grid().beside(before.tile, @turnstiles[before.tile].arrow())
+    @travelers[traveler].tile == if @seats.enclosures.is_open(ahead) { ahead } else { before.tile }
+  }
+
+  tile = @travelers[traveler].tile
+  if @seats.vacancies_around(tile) == 0 {
+    // New walls have shut it in with nowhere to stop, so it waits for one to come down.
+    @travelers[traveler].came_from = tile
+  } else if @seats.grains[tile] is none {
+    grain = @travelers.swap_remove(traveler)
+    @seats.settle(tile, grain.glaze)
+    @territories[tile] = if grain.has_won_tile {
+      @territories[grain.came_from]
+    } else {
+      grain.glaze
+    }
+  } else {
+    edit grain = @travelers[traveler]
+    grain.contest(edit @territories[tile])
+    next = @seats.enclosures.grid.beside(tile, @turnstiles[tile].pass())
+    grain.came_from = tile
+    if @seats.enclosures.is_open(next) { grain.tile = next }
+  }
+}
+
+// Each grain wins one tile for its glaze: the first that it finds outside its own territory. If it
+// then goes on, the tile where it settles joins the territory beside it. So territories press on
+// one another as inks do on water, and the seams between them stay smooth.
+inline fn Grain.contest(edit self, edit territory: Glaze) {
+  if @has_won_tile or territory == @glaze { return }
+  territory = @glaze
+  @has_won_tile = true
+}
+
+// ## Painting
+
+// Builds walls at these places, or takes them down. The rim is left as it is.
+pub fn Floor.set_walls(edit self, places: [Place], is_wall: Bool) {
+  claim @poured == old @poured
+    and @travelers == old @travelers
+    and @seats.grains == old @seats.grains
+
+  var walls = copy @seats.enclosures.walls
+  for tile in @grid().tiles_at(places) { walls[tile] = is_wall }
+  if walls != @seats.enclosures.walls { @seats.rebuild(Enclosures(@grid(), walls)) }
+}
+
+pub fn Floor.paint(edit self, places: [Place], order: Order) {
+  claim @poured == old @poured and @travelers == old @travelers and identical(@seats, old @seats)
+
+  for tile in @grid().tiles_at(places) { @turnstiles[tile].paint(order) }
+}
+
+// A floor that has the same walls and painted orders, before any grain was poured.
+pub fn Floor.swept(self) -> Floor {
+  claim result.poured == 0 and result.seats.enclosures == @seats.enclosures
+
+  Floor {
+    seats: Seats(@seats.enclosures),
+    turnstiles: @turnstiles.map(turnstile => Turnstile(turnstile.painted)),
+    territories: List.filled(@territories.size, Glaze.cobalt),
+  }
+}
