@@ -1,0 +1,102 @@
+// A floor with its springs, which take turns to pour.
+import ./floor { Floor }
+import ./glaze { Glaze }
+import ./grid { Grid, Place }
+import ./turnstile { Order }
+
+const beats_between_grains = 3
+
+// A spring holds back while this many grains are traveling in its enclosure. A larger crowd would
+// finish no sooner, and would blur the pattern as it grew.
+const largest_crowd = 48
+
+// A spring pours until it has given its `measure` of grains. It may wait for the floor to hold
+// `opens_at` grains first, so that one color can be poured after another.
+pub data Spring { place: Place, glaze: Glaze, measure: Size, opens_at: Size = 0, poured: Size = 0 }
+
+pub type Flow = waiting | pouring | dry | full
+
+pub type Mosaic {
+  pub readonly floor: Floor,
+  pub readonly springs: List<Spring> = [],
+  beats: Size = 0,
+}
+
+pub fn Mosaic.new(grid: Grid) -> Mosaic { Mosaic { floor: Floor(grid) } }
+
+// ## Running
+
+// One spring may pour, and then every traveler takes a step.
+pub fn Mosaic.beat(edit self) {
+  if @beats % beats_between_grains == 0 and not @springs.is_empty() {
+    @offer_turn(@beats / beats_between_grains % @springs.size)
+  }
+
+  @floor.beat()
+  @beats += 1
+}
+
+fn Mosaic.offer_turn(edit self, spring_number: Size) {
+  edit spring = @springs[spring_number]
+  if spring.poured >= spring.measure or @floor.poured < spring.opens_at { return }
+  tile = @floor.grid().tile_at(spring.place) else return
+  if @floor.travelers_around(tile) < largest_crowd and @floor.pour(tile, spring.glaze) {
+    spring.poured += 1
+  }
+}
+
+pub fn Mosaic.flow_of(self, spring: Spring) -> Flow {
+  tile = @floor.grid().tile_at(spring.place) else return :full
+  if not @floor.has_room_at(tile) { return :full }
+  if spring.poured >= spring.measure { return :dry }
+  if @floor.poured < spring.opens_at { :waiting } else { :pouring }
+}
+
+// Whether nothing more will happen until someone changes something.
+pub fn Mosaic.is_at_rest(self) -> Bool {
+  @floor.travelers.all(grain => @floor.seats.vacancies_around(grain.tile) == 0)
+    and @springs.all(spring => @flow_of(spring) != :pouring)
+}
+
+// ## Changing it
+
+// It replaces any spring that's there. Nothing is placed on a wall, or off the floor.
+pub fn Mosaic.place_spring(edit self, spring: Spring) {
+  tile = @floor.grid().tile_at(spring.place) else return
+  if not @floor.seats.enclosures.is_open(tile) { return }
+  @remove_springs([spring.place])
+  @springs.push(spring)
+}
+
+// Gives every spring this many more grains to pour, unless it still has more than that left.
+pub fn Mosaic.top_up(edit self, grains: Size) {
+  for edit spring in @springs {
+    spring.measure = max(spring.measure, spring.poured + grains)
+    spring.opens_at = min(spring.opens_at, @floor.poured)
+  }
+}
+
+pub fn Mosaic.build_walls(edit self, places: [Place]) {
+  @remove_springs(places)
+  @floor.set_walls(places, true)
+}
+
+pub fn Mosaic.paint(edit self, places: [Place], order: Order) { @floor.paint(places, order) }
+
+// Takes away springs, walls and paint. Grains stay.
+pub fn Mosaic.erase(edit self, places: [Place]) {
+  @remove_springs(places)
+  @floor.set_walls(places, false)
+  @floor.paint(places, :clockwise)
+}
+
+fn Mosaic.remove_springs(edit self, places: [Place]) {
+  @springs.retain(spring => not places.has(spring.place))
+}
+
+// Begins again with no grains, and with the same springs, walls and paint.
+pub fn Mosaic.sweep(edit self) {
+  @floor = @floor.swept()
+  @beats = 0
+  for edit spring in @springs { spring.poured = 0 }
+}

@@ -1,0 +1,112 @@
+const small = Grid { width: 13, height: 9 }
+const left = Place { x: 2, y: 4 }
+const right = Place { x: 10, y: 4 }
+
+fn run_to_rest(edit mosaic: Mosaic) {
+  while not mosaic.is_at_rest() { mosaic.beat() }
+}
+
+fn wall_down_column(x: Int) -> List<Place> { List.filled_by(9, y => Place { x, y }) }
+
+fn tally(mosaic: Mosaic) -> List<(Size, Flow)> {
+  mosaic.springs.map(spring => (spring.poured, mosaic.flow_of(spring)))
+}
+
+test "a spring stops when its enclosure is full, while its neighbor pours its whole measure" {
+  var mosaic = Mosaic(small)
+  mosaic.build_walls(wall_down_column(4))
+  mosaic.place_spring(Spring { place: left, glaze: :jade, measure: 30 })
+  mosaic.place_spring(Spring { place: right, glaze: :madder, measure: 30 })
+  run_to_rest(edit mosaic)
+  expect tally(mosaic) == [(21, :full), (30, :dry)]
+  expect mosaic.floor.seats.settled == 51
+
+  mosaic.erase([Place { x: 4, y: 1 }])
+  run_to_rest(edit mosaic)
+  expect tally(mosaic) == [(30, :dry), (30, :dry)]
+}
+
+test "springs that pour at once share an enclosure evenly, and leave no grain over" {
+  var mosaic = Mosaic(Grid { width: 14, height: 9 })
+  for place in [left, right, Place { x: 6, y: 1 }] {
+    mosaic.place_spring(Spring { place, glaze: :jade, measure: 1000 })
+  }
+
+  run_to_rest(edit mosaic)
+  expect tally(mosaic) == [(28, :full), (28, :full), (28, :full)]
+  expect mosaic.floor.travelers.is_empty()
+}
+
+test "a spring can wait its turn, and topping up opens it" {
+  var mosaic = Mosaic(small)
+  mosaic.place_spring(Spring { place: left, glaze: :jade, measure: 10 })
+  mosaic.place_spring(Spring { place: right, glaze: :madder, measure: 8, opens_at: 11 })
+  run_to_rest(edit mosaic)
+  expect tally(mosaic) == [(10, :dry), (0, :waiting)]
+
+  mosaic.top_up(5)
+  run_to_rest(edit mosaic)
+  expect tally(mosaic) == [(15, :dry), (8, :dry)]
+}
+
+test "a tile has one spring at most, and a wall or the rim has none" {
+  var mosaic = Mosaic(small)
+  mosaic.place_spring(Spring { place: left, glaze: :jade, measure: 1 })
+  mosaic.place_spring(Spring { place: left, glaze: :madder, measure: 1 })
+  expect mosaic.springs.map(spring => spring.glaze) == [:madder]
+
+  mosaic.build_walls([left])
+  for place in [left, Place { x: 0, y: 4 }, Place { x: -5, y: 99 }] {
+    mosaic.place_spring(Spring { place, glaze: :jade, measure: 1 })
+  }
+
+  expect mosaic.springs.is_empty()
+}
+
+test "a swept floor grows exactly the same mosaic again" {
+  var mosaic = Mosaic(small)
+  mosaic.paint(wall_down_column(5), :zigzag)
+  mosaic.place_spring(Spring { place: left, glaze: :jade, measure: 31 })
+  mosaic.place_spring(Spring { place: right, glaze: :madder, measure: 33 })
+  run_to_rest(edit mosaic)
+  first = copy mosaic
+
+  mosaic.sweep()
+  expect mosaic.floor.poured == 0
+  run_to_rest(edit mosaic)
+  expect mosaic == first
+}
+
+type Column = Int where 0 <= it < 13
+type Row = Int where 0 <= it < 9
+
+type Meddling =
+  | spring(Column, Row, Glaze)
+  | wall(Column)
+  | erase(Column, Row)
+  | paint(Column, Order)
+  | run(u8)
+
+test "whatever is done along the way, each spring stops only when it has no vacant tile left" (
+  steps: List<Meddling>,
+) {
+  var mosaic = Mosaic(small)
+  for step in steps {
+    match step {
+      :spring(x, y, glaze) =>
+        mosaic.place_spring(Spring { place: Place { x, y }, glaze, measure: 999 })
+      :wall(x) => mosaic.build_walls(wall_down_column(x))
+      :erase(x, y) => mosaic.erase([Place { x, y }])
+      :paint(x, order) => mosaic.paint(wall_down_column(x), order)
+      :run(beats) => for _ in 0..beats { mosaic.beat() }
+    }
+  }
+
+  run_to_rest(edit mosaic)
+  seats = mosaic.floor.seats
+  for tile in small.tiles_at(mosaic.springs.map(spring => spring.place)) {
+    for other, label in seats.enclosures.labels {
+      expect label != seats.enclosures.labels[tile] or seats.grains[other] is not none
+    }
+  }
+}
