@@ -170,7 +170,7 @@ pub fn Floor.swept(self) -> Floor {
   claim result.poured == 0 and result.seats.enclosures == @seats.enclosures
 
   Floor {
-    seats: Seats(@seats.enclosures),
+    seats: Seats(copy @seats.enclosures),
     turnstiles: @turnstiles.map(turnstile => Turnstile(turnstile.painted)),
     territories: List.filled(@territories.size, Glaze.cobalt),
   }

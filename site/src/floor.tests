@@ -50,8 +50,8 @@ type Model { walls: Set<Place>, orders: Map<Place, Order>, passed: Map<Place, In
 fn Model.drop(edit self, start: Place) {
   var at = start
   while @passed.get(at) is some(count) {
-    round = (@orders.get(at) else Order.clockwise).round()
-    side = round[count % round.size]
+    round = (@orders.get(at) else Order.clockwise).round
+    side = round[(count + 1) % round.size]
     @passed[at] += 1
     next = Place { x: at.x + side.dx, y: at.y + side.dy }
     if 1 <= next.x <= 7 and 1 <= next.y <= 7 and not @walls.has(next) { at = next }

@@ -13,6 +13,24 @@ pub data Grid { width: Length, height: Length }
 // A tile's column and row.
 pub data Place { x: Int, y: Int }
 
+// A rectangle that includes its first and last columns and rows.
+pub data Area { left: Int, top: Int, right: Int, bottom: Int }
+
+pub fn Area.at(place: Place) -> Area {
+  Area { left: place.x, top: place.y, right: place.x, bottom: place.y }
+}
+
+// The smallest area that holds both.
+pub fn Area.joined(self, other: Area?) -> Area {
+  area = other else return self
+  Area {
+    left: min(@left, area.left),
+    top: min(@top, area.top),
+    right: max(@right, area.right),
+    bottom: max(@bottom, area.bottom),
+  }
+}
+
 pub fn Grid.size(self) -> Size { @width * @height }
 
 pub fn Grid.place_of(self, tile: Size) -> Place { Place { x: tile % @width, y: tile / @width } }

@@ -1,50 +1,17 @@
 // The arrow on a tile, and the orders in which it can turn.
 import ./grid { Side }
 
-// An ordinary order serves each side once in a round. The others have favorites, so they stretch a
-// mosaic or make it drip.
-pub table Order    | turns_in_round: Int | is_ordinary: Bool {
-  clockwise        | 4                   | true
-  counterclockwise | 4                   | true
-  zigzag           | 4                   | true
-  shuttle          | 4                   | true
-  wide             | 6                   | false
-  tall             | 6                   | false
-  falling          | 9                   | false
-}
-
-// How many turns of a round have been taken.
-pub type Turn = u8 where it < 9
-
-// Where the arrow points after so many turns. Every round begins and ends with it pointing north.
-pub table arrow_after(order: Order, turn: Turn) -> Side {
-  :clockwise        | 1           => :east
-  :clockwise        | 2           => :south
-  :clockwise        | 3           => :west
-  :counterclockwise | 1           => :west
-  :counterclockwise | 2           => :south
-  :counterclockwise | 3           => :east
-  :zigzag           | 1           => :south
-  :zigzag           | 2           => :east
-  :zigzag           | 3           => :west
-  :shuttle          | 1           => :east
-  :shuttle          | 2           => :west
-  :shuttle          | 3           => :south
-  :wide             | 1 or 4      => :east
-  :wide             | 2 or 5      => :west
-  :wide             | 3           => :south
-  :tall             | 1 or 4      => :south
-  :tall             | 2           => :east
-  :tall             | 5           => :west
-  :falling          | 1 or 5      => :east
-  :falling          | 2 or 6 or 7 => :south
-  :falling          | 3 or 8      => :west
-  _                 | _           => :north
-}
-
-// The sides that a round serves, from first to last.
-pub fn Order.round(self) -> List<Side> {
-  List.filled_by(@turns_in_round, turn => arrow_after(self, u8((turn + 1) % @turns_in_round)))
+// `round` is where the arrow points, turn by turn, from the north and back to it. An ordinary order
+// serves each side once in a round. The others have favorites, so they stretch a mosaic or make it
+// drip.
+pub table Order    | is_ordinary: Bool | round: [Side] {
+  clockwise        | true              | [:north, :east, :south, :west]
+  counterclockwise | true              | [:north, :west, :south, :east]
+  zigzag           | true              | [:north, :south, :east, :west]
+  shuttle          | true              | [:north, :east, :west, :south]
+  wide             | false             | [:north, :east, :west, :south, :east, :west]
+  tall             | false             | [:north, :south, :east, :north, :south, :west]
+  falling          | false             | [:north, :east, :south, :west, :north, :east, :south, :south, :west]
 }
 
 // A turnstile that's painted in the middle of a round finishes that round in its old `order`, and
@@ -52,7 +19,7 @@ pub fn Order.round(self) -> List<Side> {
 pub type Turnstile {
   pub readonly order: Order = :clockwise,
   pub readonly painted: Order = :clockwise,
-  turn: Turn = 0,
+  turn: u8 = 0,
   counts: [Int; 4] = [0; 4],
 }
   // On an ordinary tile, the counts sent through the four sides never differ by more than one.
@@ -67,17 +34,17 @@ pub type Turnstile {
       @counts[Int(side)] == @counts[0] + Int(is_served(side, @order, @turn))
     }
   }
-  claim @turn < @order.turns_in_round
+  claim @turn < @order.round.size
 
-spec fn is_served(side: Side, order: Order, turn: Turn) -> Bool {
-  (turn >= 1 and arrow_after(order, 1) == side)
-    or (turn >= 2 and arrow_after(order, 2) == side)
-    or (turn >= 3 and arrow_after(order, 3) == side)
+spec fn is_served(side: Side, order: Order, turn: u8) -> Bool {
+  (turn >= 1 and order.round[1] == side)
+    or (turn >= 2 and order.round[2] == side)
+    or (turn >= 3 and order.round[3] == side)
 }
 
 pub fn Turnstile.new(order: Order = :clockwise) -> Turnstile { Turnstile { order, painted: order } }
 
-pub fn Turnstile.arrow(self) -> Side { arrow_after(@order, @turn) }
+pub fn Turnstile.arrow(self) -> Side { @order.round[@turn] }
 
 // How many grains have left through this side.
 pub fn Turnstile.sent(self, side: Side) -> Int { @counts[Int(side)] }
@@ -91,10 +58,10 @@ pub inline fn Turnstile.pass(edit self) -> Side {
     every side: Side { @sent(side) == old @sent(side) + Int(side == result) }
   }
 
-  @turn = if @turn + 1 < @order.turns_in_round { @turn + 1 } else { 0 }
-  side = arrow_after(@order, @turn)
+  @turn = if @turn + 1 < @order.round.size { @turn + 1 } else { 0 }
+  side = @order.round[@turn]
   @counts[Int(side)] += 1
-  if @turn == 0 and @painted != @order { take_up(edit @order, edit @counts, @painted) }
+  if @painted != @order and @turn == 0 { take_up(edit @order, edit @counts, @painted) }
   side
 }
 
@@ -107,7 +74,7 @@ pub fn Turnstile.paint(edit self, order: Order) {
   }
 
   @painted = order
-  if @turn == 0 and @painted != @order { take_up(edit @order, edit @counts, @painted) }
+  if @painted != @order and @turn == 0 { take_up(edit @order, edit @counts, @painted) }
 }
 
 // An order with favorites leaves uneven counts behind it, so its successor counts from zero.

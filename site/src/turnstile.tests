@@ -10,7 +10,6 @@ test "each order repeats its own round" {
     var turnstile = Turnstile(order)
     expect turnstile.arrow() == :north
     expect next_sides(edit turnstile, 3 * rounds[k].size) == rounds[k].repeat(3)
-    expect order.round().map(side => Text(side.name[..1])).join("") == rounds[k]
   }
 }
 

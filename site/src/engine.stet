@@ -1,0 +1,81 @@
+// The page's way in to a Mosaic. A large one takes a billion steps, so this module runs as Wasm.
+// The mosaic stays there behind a handle, and the page gets only what it shows.
+import ./floor { Grain }
+import ./grid { Area, Grid, Place }
+import ./mosaic { Flow, Mosaic, Spring }
+import ./tile_code { TileCode }
+
+pub const floor_grid = Grid { width: 481, height: 301 }
+
+pub unique type Engine { mosaic: Mosaic }
+
+export fn open() -> Engine {
+  var mosaic = Mosaic(floor_grid)
+  mosaic.place_spring(Spring { place: Place { x: 240, y: 150 }, glaze: :cobalt, measure: 60_000 })
+  Engine { mosaic }
+}
+
+// An amount of running. A step is one traveler's turn in a beat.
+pub data Work { beats: Size = 0, grains: Size = 0, steps: Size = 0 }
+
+// Runs until it reaches any of the limits, and returns how much it did.
+export fn run(edit engine: Engine, limit: Work) -> Work {
+  poured_before = engine.mosaic.floor.poured
+  var done = Work {}
+  while done.beats < limit.beats and done.grains < limit.grains and done.steps < limit.steps {
+    engine.mosaic.beat()
+    done.beats += 1
+    done.grains = engine.mosaic.floor.poured - poured_before
+    done.steps += engine.mosaic.floor.travelers.size
+  }
+
+  done
+}
+
+// `extent` holds every spring and every settled grain.
+pub data Survey {
+  poured: Size = 0,
+  settled: Size = 0,
+  travelers: List<Grain> = [],
+  springs: List<(Spring, Flow)> = [],
+  extent: Area? = none,
+  is_at_rest: Bool = true,
+}
+
+export fn survey(engine: Engine) -> Survey {
+  mosaic = engine.mosaic
+  Survey {
+    poured: mosaic.floor.poured,
+    settled: mosaic.floor.seats.settled,
+    travelers: mosaic.floor.travelers,
+    springs: mosaic.springs.map(spring => (spring, mosaic.flow_of(spring))),
+    extent: extent_of(mosaic),
+    is_at_rest: mosaic.is_at_rest(),
+  }
+}
+
+fn extent_of(mosaic: Mosaic) -> Area? {
+  var extent: Area? = none
+  for spring in mosaic.springs { extent = Area.at(spring.place).joined(extent) }
+  for tile, grain in mosaic.floor.seats.grains {
+    if grain is not none { extent = Area.at(floor_grid.place_of(tile)).joined(extent) }
+  }
+
+  extent
+}
+
+// The bits of each tile's TileCode. Plain words cross to the page much faster than records do.
+export fn tile_codes(engine: Engine) -> List<u32> {
+  floor = engine.mosaic.floor
+  List.filled_by(floor.turnstiles.size, tile => {
+    turnstile = floor.turnstiles[tile]
+    is_wall = floor.seats.enclosures.walls[tile]
+    TileCode(
+      turnstile.arrow(),
+      turnstile.painted,
+      is_wall,
+      floor.seats.grains[tile],
+      floor.territories[tile],
+    ).bits
+  })
+}
