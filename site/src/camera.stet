@@ -1,0 +1,42 @@
+// The part of the floor that's on the screen. Lengths on the screen are in CSS pixels.
+import shading { Camera2d }
+import vectors { vec2 }
+import ./grid { Area }
+
+pub type Point = vectors.Vec2<F64>
+
+// When the camera frames an area, it leaves this much more than the area's own size in view.
+const headroom = 1.08
+
+// `center` is in tiles from the floor's top left corner, and `tile_size` is in pixels.
+pub data Camera { center: Point, tile_size: F64, screen: Point }
+
+pub fn Camera.framing(area: Area, screen: Point) -> Camera {
+  size = vec2(F64(area.right - area.left + 1), F64(area.bottom - area.top + 1))
+  fit = screen / (size * headroom + vec2(2.0, 2.0))
+  center = vec2(F64(area.left), F64(area.top)) + size / 2.0
+  Camera { center, tile_size: min(fit.x, fit.y), screen }
+}
+
+// Moves part of the way to framing an area. It zooms by ratios, which looks even.
+pub fn Camera.glide_toward(edit self, area: Area, seconds: F64) {
+  goal = Camera.framing(area, @screen)
+  share = 1.0 - (-2.5 * seconds).exp()
+  @center = @center.mix(goal.center, share)
+  @tile_size *= (goal.tile_size / @tile_size).pow(share)
+}
+
+// The view as shaders take it, in tiles.
+pub fn Camera.view(self) -> Camera2d {
+  size = @screen / @tile_size
+  Camera2d { top_left: (@center - size / 2.0).to_f32(), size: size.to_f32() }
+}
+
+test "a framed area is centered and wholly in view, on a wide screen or a tall one" {
+  screen = each(vec2(1000.0, 600.0), vec2(390.0, 700.0))
+  view = Camera.framing(Area { left: 100, top: 50, right: 199, bottom: 129 }, screen).view()
+  middle = view.top_left + view.size / 2.0
+  expect (middle.x - 150.0).abs() < 0.01 and (middle.y - 90.0).abs() < 0.01
+  expect view.size.x > 100.0 and view.size.y > 80.0
+  expect view.size.x < 115.0 or view.size.y < 92.0
+}

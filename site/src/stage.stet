@@ -1,0 +1,85 @@
+// The canvas: it runs the studio and draws it, once for each frame.
+import browser
+import gpu
+import graphics
+import vectors { vec2 }
+import ./camera { Camera }
+import ./engine { Engine }
+import ./grid { Area }
+import ./picture { Picture }
+import ./studio
+
+// A hidden tab gets no frames, so the time between two is limited.
+const longest_frame_seconds = 0.1
+
+var screen: HTMLCanvasElement? = none
+var graphics_card = Card.unknown
+
+// A browser may take its GPU away, as after a long sleep, and then have none for a while. Each one
+// that it gives has a number, since a hidden tab has no frame in which to see the gap between two.
+type Card = unknown | missing | ready(number: Int)
+
+task find_gpu {
+  for number in 0..Int.max_value() {
+    if await gpu.start() {
+      @graphics_card = :ready(number)
+      await gpu.lost()
+      @graphics_card = :unknown
+    } else {
+      @graphics_card = :missing
+    }
+
+    await sleep(2s)
+  }
+}
+
+// The mosaic isn't kept on the GPU, so it outlasts the loss of one.
+task play {
+  run while @screen is some(canvas)
+
+  var handle = engine.open()
+  loop {
+    await until @graphics_card is :ready(_)
+    await show_until_lost(edit handle, canvas)
+  }
+}
+
+fn show_until_lost(edit handle: Engine, canvas: HTMLCanvasElement) {
+  card = copy @graphics_card
+  var picture = Picture(engine.tile_codes(handle))
+  var lens = Camera.framing(Area { left: 235, top: 145, right: 245, bottom: 155 }, size_of(canvas))
+  var last_frame = await Window.next_frame()
+  loop {
+    now = await Window.next_frame()
+    if @graphics_card != card { return }
+    seconds = ((now - last_frame) / 1000.0).clamp(0.0, longest_frame_seconds)
+    last_frame = now
+
+    if studio.advance(edit handle, seconds) { picture.receive(engine.tile_codes(handle)) }
+    picture.step(seconds, studio.churn())
+    lens.screen = size_of(canvas)
+    lens.glide_toward(
+      Area { left: 235, top: 145, right: 245, bottom: 155 }.joined(studio.survey.extent),
+      seconds,
+    )
+    graphics.resize_to_display(canvas)
+    picture.draw(canvas, lens.view())
+  }
+}
+
+fn size_of(canvas: HTMLCanvasElement) -> camera.Point {
+  vec2(F64(max(canvas.client_width, 1)), F64(max(canvas.client_height, 1)))
+}
+
+pub view Stage() {
+  <div class="stage">
+    <canvas
+      role="img"
+      aria-label="A mosaic of tiles, each colored by its arrow"
+      on.mount={@screen = element}
+    ></canvas>
+    if @graphics_card == :missing {
+      <p class="notice" role="alert">"This page needs a browser that has WebGPU."</p>
+    }
+  </div>
+}
