@@ -1,38 +1,58 @@
 // How each tile looks just now. A face follows its tile smoothly, and is kept on the GPU.
 import math { pi, tau }
 import shading { Rgb, exp, modulo }
-import ./glaze { Glaze }
+import ./palette
 import ./tile_code { TileCode }
 
-// `arrow` is the direction on show, which may be older than the code's. `angle` is clockwise from
-// north. `presence` rises to 1.0 when a grain settles, and `glow` fades from 1.0 after that.
+// `arrow` is the direction on show, which may be older than the code's. `angle`, which is
+// clockwise from north, and `tone` ease toward it. `presence` rises to 1.0 when a grain settles,
+// and `glow` fades from 1.0 after that. `borders` has a bit for each side where there's a line to
+// draw, from north round to west.
 pub data Face {
   code: TileCode = TileCode { bits: 0 },
+  borders: u32 = 0,
   arrow: u32 = 0,
   angle: F32 = 0,
-  color: Rgb = shading.black,
+  tone: F32 = 0,
   presence: F32 = 0,
   glow: F32 = 0,
 }
 
-const shades: List<Rgb> = Glaze.all.flat_map(
-  glaze => [glaze.north, glaze.east, glaze.south, glaze.west].map(hex => shading.srgb(hex))
-)
-
-pub fn shade(glaze: u32, arrow: u32) -> Rgb { shades[min(glaze * 4 + arrow, 23)] }
-
 // With `takes_arrow` false, the face goes on showing the arrow that it last took.
 pub fn Face.follow(edit self, code: TileCode, takes_arrow: Bool, quickness: F32, seconds: F32) {
-  @glow *= exp(-2.5 * seconds)
-  if code.is_occupied() and not @code.is_occupied() { @glow = 1 }
+  @glow = if code.is_occupied() and not @code.is_occupied() { 1 } else { @glow * exp(-4 * seconds) }
   if takes_arrow { @arrow = code.arrow() }
   @code = code
 
   share = 1 - exp(-quickness * seconds)
   turn_left = modulo(F32(@arrow) * tau / 4 - @angle + pi, tau) - pi
   @angle = modulo(@angle + turn_left * share, tau)
-  @presence += (F32(u32(code.is_occupied())) - @presence) * (1 - exp(-12 * seconds))
+  @tone += (F32(@arrow) - @tone) * share
+  @presence += (F32(u32(code.is_occupied())) - @presence) * (1 - exp(-14 * seconds))
+}
+
+// Whether a tile has a line along the side that it shares with `other`. That's the edge of a wall,
+// the seam of a territory, or the outline of some paint.
+pub fn has_border(code: TileCode, other: TileCode) -> Bool {
+  if code.is_wall() or other.is_wall() { return code.is_wall() and not other.is_wall() }
   if code.is_occupied() {
-    @color = @color.mix(shade(code.territory(), @arrow), if @glow == 1 { 1 } else { share })
+    return other.is_occupied() and other.territory() != code.territory()
   }
+
+  code.order() != 0 and code.order() != other.order()
+}
+
+// The tile's color from far away.
+pub fn Face.flat_color(self) -> Rgb {
+  if @code.is_wall() { return palette.brass }
+  @bare_color().mix(@glazed_color(), @presence)
+}
+
+pub fn Face.bare_color(self) -> Rgb {
+  palette.paint(@code.order()) * (if @code.order() == 0 { 0.026 } else { 0.036 })
+}
+
+// A tile that has just been settled shines for a moment.
+pub fn Face.glazed_color(self) -> Rgb {
+  palette.shade_at(@code.territory(), shading.mix(@tone, 2.6, @glow * @glow))
 }

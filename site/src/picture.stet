@@ -2,26 +2,38 @@
 import browser
 import gpu
 import graphics as g
-import shading { Camera2d }
+import shading
+import ./camera { Camera }
 import ./engine { floor_grid }
 import ./faces { Face }
+import ./grid { Side }
 import ./tile_code { TileCode }
+import ./tilework
 
 // Arrows that turn many times a second would flicker, or blur to one color. So the picture takes
 // them only this often, and eases from one pattern to the next.
 const longest_hold = 0.7
 
 // `held_for` is the time since the faces last took their arrows.
-pub type Picture { codes: gpu.Buffer<u32>, faces: g.Grid<Face>, held_for: F64 = longest_hold }
+pub type Picture {
+  codes: g.Grid<u32>,
+  faces: g.Grid<Face>,
+  colors: g.Texture,
+  held_for: F64 = longest_hold,
+}
 
-pub fn Picture.new(codes: [u32]) -> Picture {
+pub fn Picture.new() -> Picture {
   Picture {
-    codes: gpu.Buffer.of(codes),
+    codes: g.Grid.filled(floor_grid.width, floor_grid.height, u32(0)),
     faces: g.Grid.filled(floor_grid.width, floor_grid.height, Face {}),
+    colors: g.create_writable_texture(floor_grid.width, floor_grid.height, sampler: g.Sampler {
+      repeats: false,
+      most_mipmaps: 5,
+    }),
   }
 }
 
-pub fn Picture.receive(edit self, codes: [u32]) { @codes = gpu.Buffer.of(codes) }
+pub fn Picture.receive(edit self, codes: [u32]) { @codes.cells = gpu.Buffer.of(codes) }
 
 // `churn` is how many times a second each arrow turns.
 pub fn Picture.step(edit self, seconds: F64, churn: F64) {
@@ -32,18 +44,26 @@ pub fn Picture.step(edit self, seconds: F64, churn: F64) {
 
   (quickness, elapsed) = (F32(20.0 - 14.0 * hold), F32(seconds))
   @faces.update((x, y, edit face) => {
-    code = TileCode { bits: @codes.items()[y * floor_grid.width + x] }
+    code = TileCode { bits: @codes.at(x, y) }
     face.follow(code, takes_arrows, quickness, elapsed)
+    face.borders = 0
+    for side in Side.all {
+      neighbor = TileCode { bits: @codes.at(x +% side.dx, y +% side.dy) }
+      face.borders |= u32(faces.has_border(code, neighbor)) << Int(side)
+    }
   })
+
+  @colors.fill((x, y) => @faces.at(x, y).flat_color().opaque())
 }
 
-pub fn Picture.draw(self, canvas: HTMLCanvasElement, view: Camera2d) {
-  g.Frame.new(canvas).render_to_screen(shading.black, (edit pass) => {
+pub fn Picture.draw(self, canvas: HTMLCanvasElement, camera: Camera) {
+  frame = g.Frame.new(canvas)
+  view = camera.view()
+  (pixel_width, tile_size) = (view.size.y / F32(frame.height), F32(camera.tile_size))
+  frame.render_to_screen(shading.black, (edit pass) => {
     pass.camera = view
-    pass.fill(pixel => {
-      at = pixel.position_2d()
-      face = @faces.at(at.x.floor().to_int_clamped(), at.y.floor().to_int_clamped())
-      face.color * face.presence
-    })
+    pass.fill(
+      pixel => tilework.color_at(pixel.position_2d(), pixel_width, tile_size, @faces, @colors)
+    )
   })
 }

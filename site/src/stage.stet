@@ -46,7 +46,8 @@ task play {
 
 fn show_until_lost(edit handle: Engine, canvas: HTMLCanvasElement) {
   card = copy @graphics_card
-  var picture = Picture(engine.tile_codes(handle))
+  var picture = Picture()
+  picture.receive(engine.tile_codes(handle))
   var lens = Camera.framing(Area { left: 235, top: 145, right: 245, bottom: 155 }, size_of(canvas))
   var last_frame = await Window.next_frame()
   loop {
@@ -63,7 +64,7 @@ fn show_until_lost(edit handle: Engine, canvas: HTMLCanvasElement) {
       seconds,
     )
     graphics.resize_to_display(canvas)
-    picture.draw(canvas, lens.view())
+    picture.draw(canvas, lens)
   }
 }
 

@@ -1,0 +1,42 @@
+// The colors of the picture, as amounts of light.
+import shading { Rgb, srgb }
+import ./glaze { Glaze }
+import ./turnstile { Order }
+
+pub const void = srgb(0x07080c)
+pub const grout = srgb(0x090a10)
+pub const brass = srgb(0xb8935a)
+pub const gold = srgb(0xffd98a)
+
+// The paint that shows a turning order on the floor, as 0xrrggbb. Clockwise is the bare slate.
+pub table paint_hex(order: Order) -> u32 {
+  :clockwise        => 0x8794c4
+  :counterclockwise => 0x4fd6c8
+  :zigzag           => 0xf07ab0
+  :shuttle          => 0xa6dc5a
+  :wide             => 0xffa24a
+  :tall             => 0xb48aff
+  :falling          => 0x55b4ff
+}
+
+// These have room for every number that fits in a TileCode, so a shader needs no guard to read
+// them.
+const paints: List<Rgb> = List.filled_by(8, k => srgb(paint_hex(Order.all[k % Order.all.size])))
+
+const shades: List<Rgb> = List.filled_by(32, k => {
+  glaze = Glaze.all[k / 4 % Glaze.all.size]
+  srgb([glaze.north, glaze.east, glaze.south, glaze.west][k % 4])
+})
+
+pub fn paint(order: u32) -> Rgb { paints[order & 7] }
+pub fn shade(glaze: u32, arrow: u32) -> Rgb { shades[(glaze & 7) * 4 + (arrow & 3)] }
+
+// A shade at any `tone` from 0.0 (north) to 3.0 (west). A tile that changes goes by way of the
+// shades in between, since a straight fade from dark to pale would look gray.
+pub fn shade_at(glaze: u32, tone: F32) -> Rgb {
+  darker = u32(tone.to_int_clamped(0, 2))
+  shade(glaze, darker).mix(shade(glaze, darker + 1), tone - F32(darker))
+}
+
+// The color of a grain itself.
+pub fn bead(glaze: u32) -> Rgb { shade_at(glaze, 1.5) }
