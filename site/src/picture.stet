@@ -7,6 +7,7 @@ import ./camera { Camera }
 import ./engine { floor_grid }
 import ./faces { Face }
 import ./grid { Side }
+import ./markers { Marker }
 import ./tile_code { TileCode }
 import ./tilework
 
@@ -20,6 +21,7 @@ pub type Picture {
   faces: g.Grid<Face>,
   colors: g.Texture,
   held_for: F64 = longest_hold,
+  time: F64 = 0.0,
 }
 
 pub fn Picture.new() -> Picture {
@@ -38,6 +40,7 @@ pub fn Picture.receive(edit self, codes: [u32]) { @codes.cells = gpu.Buffer.of(c
 // `churn` is how many times a second each arrow turns.
 pub fn Picture.step(edit self, seconds: F64, churn: F64) {
   hold = ((churn - 1.0) * 0.2).clamp(0.0, longest_hold)
+  @time += seconds
   @held_for += seconds
   takes_arrows = @held_for >= hold
   if takes_arrows { @held_for = 0.0 }
@@ -56,14 +59,21 @@ pub fn Picture.step(edit self, seconds: F64, churn: F64) {
   @colors.fill((x, y) => @faces.at(x, y).flat_color().opaque())
 }
 
-pub fn Picture.draw(self, canvas: HTMLCanvasElement, camera: Camera) {
+pub fn Picture.draw(self, canvas: HTMLCanvasElement, camera: Camera, marks: [Marker]) {
   frame = g.Frame.new(canvas)
   view = camera.view()
   (pixel_width, tile_size) = (view.size.y / F32(frame.height), F32(camera.tile_size))
+  time = F32(@time)
   frame.render_to_screen(shading.black, (edit pass) => {
     pass.camera = view
     pass.fill(
       pixel => tilework.color_at(pixel.position_2d(), pixel_width, tile_size, @faces, @colors)
+    )
+    pass.draw_quads(
+      gpu.Buffer.of(marks),
+      :premultiplied,
+      mark => mark.quad(),
+      (pixel, mark) => mark.color_at(pixel.position_2d(), pixel_width, time),
     )
   })
 }

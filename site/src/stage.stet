@@ -2,10 +2,12 @@
 import browser
 import gpu
 import graphics
+import shading
 import vectors { vec2 }
 import ./camera { Camera }
 import ./engine { Engine }
 import ./grid { Area }
+import ./markers { Marker }
 import ./picture { Picture }
 import ./studio
 
@@ -64,8 +66,17 @@ fn show_until_lost(edit handle: Engine, canvas: HTMLCanvasElement) {
       seconds,
     )
     graphics.resize_to_display(canvas)
-    picture.draw(canvas, lens)
+    picture.draw(canvas, lens, markers_at(F32(lens.tile_size)))
   }
+}
+
+// Grains that cross the whole mosaic between two frames would only be noise, so they fade out.
+fn markers_at(tile_size: F32) -> List<Marker> {
+  speed = F32(studio.beats_per_second())
+  progress = if 0 < speed < 60 { F32(studio.tempo.beats_due) } else { 1 }
+  brightness = shading.smoothstep(8000, 600, speed)
+  markers.springs(studio.survey, tile_size)
+    + markers.travelers(studio.survey, tile_size, progress, brightness)
 }
 
 fn size_of(canvas: HTMLCanvasElement) -> camera.Point {

@@ -34,8 +34,11 @@ fn run_for(edit handle: Engine, seconds: F64) {
   }
 }
 
+pub fn beats_per_second() -> F64 {
+  if @survey.is_at_rest { 0.0 } else { @tempo.beats_per_second() }
+}
+
 // About how many times a second each arrow turns.
 pub fn churn() -> F64 {
-  if @survey.is_at_rest { return 0.0 }
-  @tempo.beats_per_second() * F64(@survey.travelers.size) / F64(@survey.settled + 20)
+  beats_per_second() * F64(@survey.travelers.size) / F64(@survey.settled + 20)
 }

@@ -1,0 +1,81 @@
+// What's drawn over the tiles: the springs, and the grains that are traveling.
+import shading { Quad, Rgb, Rgba, Vec2, black, exp, fract, saturate, smoothstep, vec2, white }
+import ./engine { Survey, floor_grid }
+import ./grid { Place }
+import ./palette
+import ./tilework
+
+// A marker's quad reaches this many radii from its middle, to leave room for its light.
+const reach: F32 = 3.5
+
+// `liveliness` is how brightly a grain shows, or how strongly a spring ripples.
+pub data Marker { at: Vec2, radius: F32, glaze: u32, is_spring: Bool, liveliness: F32 }
+
+// Markers keep a least size on the screen, so that they can be found from far away.
+pub fn springs(survey: Survey, tile_size: F32) -> List<Marker> {
+  survey.springs.map(((spring, flow)) => Marker {
+    at: middle_of(spring.place),
+    radius: max(0.62, 7 / tile_size),
+    glaze: u32(Int(spring.glaze)),
+    is_spring: true,
+    liveliness: if flow == :pouring { 1 } else { 0 },
+  })
+}
+
+// `progress` is how far each has got from its last tile to its present one.
+pub fn travelers(survey: Survey, tile_size: F32, progress: F32, brightness: F32) -> List<Marker> {
+  survey.travelers.map(grain => {
+    (from, to) = (floor_grid.place_of(grain.came_from), floor_grid.place_of(grain.tile))
+    Marker {
+      at: middle_of(from).mix(middle_of(to), smoothstep(0.15, 1, progress)),
+      radius: max(0.23, 3 / tile_size),
+      glaze: u32(Int(grain.glaze)),
+      is_spring: false,
+      liveliness: brightness,
+    }
+  })
+}
+
+fn middle_of(place: Place) -> Vec2 { vec2(F32(place.x), F32(place.y)) + 0.5 }
+
+pub fn Marker.quad(self) -> Quad { Quad.square(@at, @radius * reach) }
+
+// The color is premultiplied, so that one marker can both cover and shine. `pixel` is in tiles.
+pub fn Marker.color_at(self, at: Vec2, pixel: F32, time: F32) -> Rgba {
+  (offset, blur) = ((at - @at) / @radius, pixel / @radius)
+  if @is_spring { @spring_color(offset, blur, time) } else { @grain_color(offset, blur) }
+}
+
+fn Marker.grain_color(self, offset: Vec2, blur: F32) -> Rgba {
+  distance = offset.length()
+  light = palette.shade(@glaze, 2)
+  halo = (light * exp(-distance * 1.1) * smoothstep(reach, 1.5, distance) * 1.6).with_alpha(0)
+  rimmed = over(halo, palette.grout, inside(1.2, distance, blur) * 0.8)
+  over(rimmed, tilework.bead(light * 1.2, offset), inside(1, distance, blur)) * @liveliness
+}
+
+// It's a gold collar round its tile. From afar, when that tile is too small to see, it's a jewel.
+fn Marker.spring_color(self, offset: Vec2, blur: F32, time: F32) -> Rgba {
+  distance = offset.length()
+  age = fract(time * 0.6)
+  ripple =
+    inside(0.1, (distance - 1 - age * 2.3).abs(), blur + 0.1) * (1 - age) * (1 - age) * @liveliness
+  var color = palette.shade_at(@glaze, 2.7).opaque() * ripple
+
+  as_jewel = smoothstep(0.7, 1.1, @radius)
+  color =
+    over(color, tilework.bead(palette.bead(@glaze), offset), inside(1, distance, blur) * as_jewel)
+  off_collar = (distance - 0.92).abs()
+  color = over(color, palette.grout, inside(0.14 + as_jewel * 0.18, off_collar, blur) * 0.9)
+  over(
+    color,
+    palette.gold * (0.9 - (offset.x + offset.y) * 0.25),
+    inside(0.08 + as_jewel * 0.05, off_collar, blur),
+  )
+}
+
+fn inside(radius: F32, distance: F32, blur: F32) -> F32 {
+  saturate(0.5 + (radius - distance) / blur)
+}
+
+fn over(below: Rgba, color: Rgb, cover: F32) -> Rgba { below.mix(color.opaque(), cover) }
