@@ -2,8 +2,7 @@
 import shading { Camera2d }
 import vectors { vec2 }
 import ./grid { Area }
-
-pub type Point = vectors.Vec2<F64>
+import ./shapes { Point }
 
 // When the camera frames an area, it leaves this much more than the area's own size in view.
 const headroom = 1.08

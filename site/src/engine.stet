@@ -1,11 +1,9 @@
 // The page's way in to a Mosaic. A large one takes a billion steps, so this module runs as Wasm.
 // The mosaic stays there behind a handle, and the page gets only what it shows.
 import ./floor { Grain }
-import ./grid { Area, Grid, Place }
+import ./grid { Area, Place, floor_grid }
 import ./mosaic { Flow, Mosaic, Spring }
 import ./tile_code { TileCode }
-
-pub const floor_grid = Grid { width: 481, height: 301 }
 
 pub unique type Engine { mosaic: Mosaic }
 

@@ -10,6 +10,9 @@ pub table Side | dx: Int | dy: Int {
 pub type Length = Int where 3 <= it <= 4096
 pub data Grid { width: Length, height: Length }
 
+// The size of the page's floor. Both sides are odd, so that one tile is in the very middle.
+pub const floor_grid = Grid { width: 481, height: 301 }
+
 // A tile's column and row.
 pub data Place { x: Int, y: Int }
 
@@ -28,6 +31,15 @@ pub fn Area.joined(self, other: Area?) -> Area {
     top: min(@top, area.top),
     right: max(@right, area.right),
     bottom: max(@bottom, area.bottom),
+  }
+}
+
+pub fn Area.widened(self, margin: Int) -> Area {
+  Area {
+    left: @left - margin,
+    top: @top - margin,
+    right: @right + margin,
+    bottom: @bottom + margin,
   }
 }
 

@@ -1,7 +1,7 @@
 // What's drawn over the tiles: the springs, and the grains that are traveling.
 import shading { Quad, Rgb, Rgba, Vec2, black, exp, fract, saturate, smoothstep, vec2, white }
-import ./engine { Survey, floor_grid }
-import ./grid { Place }
+import ./engine { Survey }
+import ./grid { Place, floor_grid }
 import ./palette
 import ./tilework
 

@@ -4,9 +4,8 @@ import gpu
 import graphics as g
 import shading
 import ./camera { Camera }
-import ./engine { floor_grid }
 import ./faces { Face }
-import ./grid { Side }
+import ./grid { Side, floor_grid }
 import ./markers { Marker }
 import ./tile_code { TileCode }
 import ./tilework

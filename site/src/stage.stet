@@ -9,6 +9,7 @@ import ./engine { Engine }
 import ./grid { Area }
 import ./markers { Marker }
 import ./picture { Picture }
+import ./shapes { Point }
 import ./studio
 
 // A hidden tab gets no frames, so the time between two is limited.
@@ -79,7 +80,7 @@ fn markers_at(tile_size: F32) -> List<Marker> {
     + markers.travelers(studio.survey, tile_size, progress, brightness)
 }
 
-fn size_of(canvas: HTMLCanvasElement) -> camera.Point {
+fn size_of(canvas: HTMLCanvasElement) -> Point {
   vec2(F64(max(canvas.client_width, 1)), F64(max(canvas.client_height, 1)))
 }
 
