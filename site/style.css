@@ -1,3 +1,62 @@
-html, body { margin: 0; height: 100%; overflow: hidden; color: white; background: black; }
-canvas { position: fixed; inset: 0; width: 100%; height: 100%; touch-action: none; }
-.notice { position: fixed; margin: 1rem; }
+@import "stet/look";
+@palette { color: #d9b36c; gray: cool }
+
+:root {
+  --radius: 6px;
+  --font-size: 14px;
+  --font-heading: "Iowan Old Style", "Palatino Linotype", Palatino, Georgia, serif;
+  --night: #07080c;
+  --slate: #0e1018;
+  --gold: #e6c583;
+}
+
+html, body { margin: 0; height: 100%; overflow: hidden; background: var(--night); }
+
+.studio { display: grid; grid-template-columns: 296px minmax(0, 1fr); height: 100dvh; padding: 0; }
+
+/* The floor */
+
+.stage { position: relative; min-height: 0; background: var(--night); }
+.stage canvas { position: absolute; inset: 0; width: 100%; height: 100%; touch-action: none; transition: opacity 0.8s; }
+.stage canvas.fading { opacity: 0; }
+.notice { position: absolute; inset: 45% 1rem auto; text-align: center; }
+
+/* The panel */
+
+.panel {
+  display: flex;
+  flex-direction: column;
+  gap: 20px;
+  padding: 20px;
+  overflow-y: auto;
+  background: var(--slate);
+  border-right: 1px solid #d9b36c30;
+}
+
+.panel h1 { margin: 0; font-size: 30px; font-weight: 400; line-height: 1; color: var(--gold); }
+.panel h1 small { font-size: 15px; font-style: italic; white-space: nowrap; color: var(--muted-foreground); }
+.panel h2 { margin: 0; font: 600 11px/1 var(--font-sans); letter-spacing: 0.12em; text-transform: uppercase; color: var(--muted-foreground); }
+.panel p { margin: 0; }
+.panel section { display: grid; gap: 10px; grid-template-columns: minmax(0, 1fr); }
+
+.line { display: flex; gap: 6px; align-items: center; }
+.line > svg { flex: none; color: var(--muted-foreground); }
+.line > label { display: flex; gap: 6px; align-items: center; margin-left: 6px; }
+.grow { flex: 1 1 auto; min-width: 0; }
+button.grow { padding-inline: 8px; }
+
+.caption { min-height: 4.2em; font: italic 15px/1.4 var(--font-heading); color: #cfcabd; }
+
+.ledger { margin-top: auto; padding-top: 14px; border-top: 1px solid #ffffff14; }
+.ledger dl { display: grid; grid-template-columns: repeat(3, 1fr); margin: 0; }
+.ledger dl div { display: block; }
+.ledger dt, .ledger p { font-size: 12px; color: var(--muted-foreground); }
+.ledger dd { margin: 0; font-size: 19px; font-variant-numeric: tabular-nums; }
+
+/* On a phone the floor is on top, and the panel scrolls below it. */
+@media (max-width: 700px) {
+  .studio { grid-template: minmax(0, 56fr) minmax(0, 44fr) / minmax(0, 1fr); }
+  .panel { grid-row: 2; gap: 14px; padding: 14px; border-right: 0; border-top: 1px solid #d9b36c30; }
+  .panel h1 { font-size: 22px; }
+  .caption { min-height: 0; }
+}

@@ -1,4 +1,6 @@
-import test_tabs { css, open_blank_tab, open_tab, wait }
+import test_tabs { css, open_tab, wait }
+import ./glaze { Glaze }
+import ./visitor { Sight, choose_floor, draw, is_dark, is_golden, is_near, ledger, open_page }
 
 with test_tabs
 
@@ -7,13 +9,87 @@ test "a browser that has no GPU is told so" {
   expect tab.is_visible("This page needs a browser that has WebGPU.")
 }
 
-test "a mosaic grows in the middle of the floor" {
-  tab = open_blank_tab()
-  tab.add_gpu()
-  tab.resize(320, 240)
-  tab.set_frame_rate(10)
-  tab.visit("/")
+test "the first screen has four territories, with their arrows, grains, springs and seams" {
+  set_time_limit(120s)
+  tab = open_page()
+  tab.click("Pause")
+  wait(1s)
+  draw(tab)
+  sight = Sight.reaching(7)
+  expect ledger(tab) == [130, 124, 6] and tab.is_visible("Springs: 4 pouring")
+
+  // These tiles are at the outer corners, and their arrows haven't turned yet.
+  expect is_near(sight.color(tab, -4.3, -4.8), Glaze.amethyst.north)
+  expect is_near(sight.color(tab, 4.7, -4.8), Glaze.madder.north)
+  expect is_near(sight.color(tab, 5.7, 5.2), Glaze.saffron.north)
+  expect is_near(sight.color(tab, -4.3, 6.2), Glaze.cobalt.north)
+
+  // The one above the first spring points south, and the one beside that points east.
+  expect is_near(sight.color(tab, -3.3, -5.2), Glaze.amethyst.south)
+  expect is_near(sight.color(tab, -2.2, -5.3), Glaze.amethyst.east)
+  expect is_near(sight.color(tab, -2.22, -5.0), Glaze.amethyst.west, slack: 50)
+
+  bead = sight.color(tab, -3.97, 6.03)
+  expect bead.b > 170 and bead.r < 110
+  expect is_golden(sight.color(tab, -3.0, -3.57))  // This is a spring's collar.
+  expect is_golden(sight.color(tab, -3.0, 0.5))    // This is a seam.
+
+  // The bare floor is dark, and has fainter arrows.
+  (bare, its_arrow) = (sight.color(tab, 7.3, 7.2), sight.color(tab, 7.0, 7.0))
+  expect is_dark(bare) and its_arrow.b > bare.b + 10
+}
+
+test "the ledger adds up as the grains pour, and stands still while they're paused" {
+  set_time_limit(120s)
+  tab = open_page()
+  tab.type("Pace", "60")
+  wait(1s)
+  tab.click("Pause")
+  [poured, settled, traveling] = ledger(tab) else panic("the ledger has three figures")
+  expect poured > 300 and traveling > 0 and poured == settled + traveling
+
+  wait(1s)
+  expect ledger(tab) == [poured, settled, traveling]
+  tab.click("Start over")
+  wait(200ms)
+  expect ledger(tab) == [0, 0, 0]
+  tab.click("Resume")
+  wait(500ms)
+  expect ledger(tab)[0] > 100
+}
+
+test "choosing a floor lays it out, and ends the tour" {
+  set_time_limit(120s)
+  tab = open_page()
+  expect tab.is_checked("Tour")
+  choose_floor(tab, "Rose window")
+  draw(tab)
+  expect tab.is_visible("Each pane has a spring of its own, which stops when the pane is full.")
+  expect tab.is_visible("Springs: 25 pouring") and not tab.is_checked("Tour")
+  sight = Sight.reaching(143)
+  expect is_golden(sight.color(tab, 141.0, 0.0)) and is_dark(sight.color(tab, 141.0, 100.0))
+}
+
+test "the tour goes on once a floor has been at rest for a while" {
+  set_time_limit(120s)
+  tab = open_page()
+  choose_floor(tab, "Empty floor")
+  expect tab.is_visible("No springs yet") and tab.is_disabled("+1,000")
+  tab.set_frame_rate(2)
+  tab.click("Tour")
+  wait(11s)
+  expect tab.is_visible("No springs yet")
   wait(3s)
-  expect tab.color_at(css("canvas"), 160.0, 120.0).b > 100
-  expect tab.color_at(css("canvas"), 10.0, 10.0).b < 40
+  expect tab.is_visible("Springs: 25 pouring") and tab.is_checked("Tour")
+}
+
+test "the mosaic outlasts the loss of the GPU" {
+  set_time_limit(120s)
+  tab = open_page()
+  tab.click("Pause")
+  tab.lose_gpu(1s)
+  wait(4s)
+  draw(tab)
+  expect ledger(tab) == [130, 124, 6]
+  expect is_near(Sight.reaching(7).color(tab, -4.3, -4.8), Glaze.amethyst.north)
 }

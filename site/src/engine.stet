@@ -1,16 +1,23 @@
 // The page's way in to a Mosaic. A large one takes a billion steps, so this module runs as Wasm.
 // The mosaic stays there behind a handle, and the page gets only what it shows.
 import ./floor { Grain }
-import ./grid { Area, Place, floor_grid }
+import ./grid { Area, floor_grid }
 import ./mosaic { Flow, Mosaic, Spring }
+import ./scenes { Scene }
 import ./tile_code { TileCode }
 
 pub unique type Engine { mosaic: Mosaic }
 
-export fn open() -> Engine {
-  var mosaic = Mosaic(floor_grid)
-  mosaic.place_spring(Spring { place: Place { x: 240, y: 150 }, glaze: :cobalt, measure: 60_000 })
-  Engine { mosaic }
+export fn open(scene: Scene) -> Engine { Engine { mosaic: scene.lay_out() } }
+
+pub type Command = open(Scene) | sweep | top_up(grains: Size)
+
+export fn obey(edit engine: Engine, command: Command) {
+  match command {
+    :open(scene) => engine.mosaic = scene.lay_out()
+    :sweep => engine.mosaic.sweep()
+    :top_up(grains) => engine.mosaic.top_up(grains)
+  }
 }
 
 // An amount of running. A step is one traveler's turn in a beat.
@@ -30,7 +37,7 @@ export fn run(edit engine: Engine, limit: Work) -> Work {
   done
 }
 
-// `extent` holds every spring and every settled grain.
+// `extent` holds every settled grain, and every spring that has opened.
 pub data Survey {
   poured: Size = 0,
   settled: Size = 0,
@@ -54,7 +61,10 @@ export fn survey(engine: Engine) -> Survey {
 
 fn extent_of(mosaic: Mosaic) -> Area? {
   var extent: Area? = none
-  for spring in mosaic.springs { extent = Area.at(spring.place).joined(extent) }
+  for spring in mosaic.springs {
+    if mosaic.flow_of(spring) != :waiting { extent = Area.at(spring.place).joined(extent) }
+  }
+
   for tile, grain in mosaic.floor.seats.grains {
     if grain is not none { extent = Area.at(floor_grid.place_of(tile)).joined(extent) }
   }

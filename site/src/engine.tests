@@ -1,5 +1,5 @@
 test "running in many short spells gives the same mosaic as one long one" {
-  var hasty = open(), patient = open()
+  var hasty = open(:one_spring), patient = open(:one_spring)
   _ = run(edit hasty, Work { beats: 6000, grains: 9999, steps: 9_999_999 })
   var left: Size = 6000
   while left > 0 {
@@ -10,7 +10,7 @@ test "running in many short spells gives the same mosaic as one long one" {
 }
 
 test "a survey counts the grains, and the codes show where they settled" {
-  var engine = open()
+  var engine = open(:one_spring)
   expect run(edit engine, Work { beats: 999, grains: 5, steps: 999 }).grains == 5
   seen = survey(engine)
   expect (seen.poured, seen.settled, seen.travelers.size) == (5, 4, 1)

@@ -28,7 +28,7 @@ pub fn Face.follow(edit self, code: TileCode, takes_arrow: Bool, quickness: F32,
   turn_left = modulo(F32(@arrow) * tau / 4 - @angle + pi, tau) - pi
   @angle = modulo(@angle + turn_left * share, tau)
   @tone += (F32(@arrow) - @tone) * share
-  @presence += (F32(u32(code.is_occupied())) - @presence) * (1 - exp(-14 * seconds))
+  @presence = if code.is_occupied() { 1 - (1 - @presence) * exp(-14 * seconds) } else { 0 }
 }
 
 // Whether a tile has a line along the side that it shares with `other`. That's the edge of a wall,

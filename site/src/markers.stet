@@ -1,5 +1,5 @@
 // What's drawn over the tiles: the springs, and the grains that are traveling.
-import shading { Quad, Rgb, Rgba, Vec2, black, exp, fract, saturate, smoothstep, vec2, white }
+import shading { Quad, Rgb, Rgba, Vec2, exp, fract, saturate, smoothstep, vec2, white }
 import ./engine { Survey }
 import ./grid { Place, floor_grid }
 import ./palette
@@ -50,8 +50,11 @@ fn Marker.grain_color(self, offset: Vec2, blur: F32) -> Rgba {
   distance = offset.length()
   light = palette.shade(@glaze, 2)
   halo = (light * exp(-distance * 1.1) * smoothstep(reach, 1.5, distance) * 1.6).with_alpha(0)
-  rimmed = over(halo, palette.grout, inside(1.2, distance, blur) * 0.8)
-  over(rimmed, tilework.bead(light * 1.2, offset), inside(1, distance, blur)) * @liveliness
+
+  // It has a dark rim and a pale one, so that it stands out on a tile of any shade.
+  var color = over(halo, palette.grout, inside(1.32, distance, blur))
+  color = over(color, white, inside(1.12, distance, blur))
+  over(color, tilework.bead(light, offset), inside(0.9, distance, blur)) * @liveliness
 }
 
 // It's a gold collar round its tile. From afar, when that tile is too small to see, it's a jewel.

@@ -68,11 +68,13 @@ pub fn Mosaic.place_spring(edit self, spring: Spring) {
   @springs.push(spring)
 }
 
-// Gives every spring this many more grains to pour, unless it still has more than that left.
+// Gives every spring this many more grains to pour. If all has come to rest, a spring that's still
+// waiting has lost the ones that it was waiting for, so it opens now.
 pub fn Mosaic.top_up(edit self, grains: Size) {
+  was_at_rest = @is_at_rest()
   for edit spring in @springs {
-    spring.measure = max(spring.measure, spring.poured + grains)
-    spring.opens_at = min(spring.opens_at, @floor.poured)
+    spring.measure += grains
+    if was_at_rest { spring.opens_at = min(spring.opens_at, @floor.poured) }
   }
 }
 

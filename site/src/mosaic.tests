@@ -46,7 +46,7 @@ test "a spring can wait its turn, and topping up opens it" {
 
   mosaic.top_up(5)
   run_to_rest(edit mosaic)
-  expect tally(mosaic) == [(15, :dry), (8, :dry)]
+  expect tally(mosaic) == [(15, :dry), (13, :dry)]
 }
 
 test "a tile has one spring at most, and a wall or the rim has none" {

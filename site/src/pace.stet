@@ -6,7 +6,11 @@ pub const fastest = 100.0
 const climb = 3.2
 
 // `beats_due` is the part of a beat that has gone by since the last one.
-pub type Pace { pub readonly level: F64, is_climbing: Bool, pub readonly beats_due: F64 = 0.0 }
+pub type Pace {
+  pub readonly level: F64,
+  pub readonly is_climbing: Bool,
+  pub readonly beats_due: F64 = 0.0,
+}
 
 pub fn Pace.climbing_from(level: F64) -> Pace { Pace { level, is_climbing: true } }
 pub fn Pace.held_at(level: F64) -> Pace { Pace { level, is_climbing: false } }

@@ -4,13 +4,12 @@ import gpu
 import graphics
 import shading
 import vectors { vec2 }
-import ./camera { Camera }
 import ./engine { Engine }
-import ./grid { Area }
 import ./markers { Marker }
 import ./picture { Picture }
 import ./shapes { Point }
 import ./studio
+import ./viewer
 
 // A hidden tab gets no frames, so the time between two is limited.
 const longest_frame_seconds = 0.1
@@ -40,7 +39,7 @@ task find_gpu {
 task play {
   run while @screen is some(canvas)
 
-  var handle = engine.open()
+  var handle = engine.open(:empty_floor)
   loop {
     await until @graphics_card is :ready(_)
     await show_until_lost(edit handle, canvas)
@@ -51,7 +50,6 @@ fn show_until_lost(edit handle: Engine, canvas: HTMLCanvasElement) {
   card = copy @graphics_card
   var picture = Picture()
   picture.receive(engine.tile_codes(handle))
-  var lens = Camera.framing(Area { left: 235, top: 145, right: 245, bottom: 155 }, size_of(canvas))
   var last_frame = await Window.next_frame()
   loop {
     now = await Window.next_frame()
@@ -61,20 +59,21 @@ fn show_until_lost(edit handle: Engine, canvas: HTMLCanvasElement) {
 
     if studio.advance(edit handle, seconds) { picture.receive(engine.tile_codes(handle)) }
     picture.step(seconds, studio.churn())
-    lens.screen = size_of(canvas)
-    lens.glide_toward(
-      Area { left: 235, top: 145, right: 245, bottom: 155 }.joined(studio.survey.extent),
-      seconds,
-    )
+    viewer.follow(studio.survey.extent, size_of(canvas), seconds)
     graphics.resize_to_display(canvas)
-    picture.draw(canvas, lens, markers_at(F32(lens.tile_size)))
+    picture.draw(canvas, viewer.lens, markers_at(F32(viewer.lens.tile_size)))
   }
 }
 
 // Grains that cross the whole mosaic between two frames would only be noise, so they fade out.
 fn markers_at(tile_size: F32) -> List<Marker> {
   speed = F32(studio.beats_per_second())
-  progress = if 0 < speed < 60 { F32(studio.tempo.beats_due) } else { 1 }
+  progress = if speed < 60 and not studio.survey.is_at_rest {
+    F32(studio.tempo.beats_due)
+  } else {
+    1
+  }
+
   brightness = shading.smoothstep(8000, 600, speed)
   markers.springs(studio.survey, tile_size)
     + markers.travelers(studio.survey, tile_size, progress, brightness)
@@ -88,6 +87,7 @@ pub view Stage() {
   <div class="stage">
     <canvas
       role="img"
+      class.fading={studio.is_fading}
       aria-label="A mosaic of tiles, each colored by its arrow"
       on.mount={@screen = element}
     ></canvas>

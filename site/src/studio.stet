@@ -1,41 +1,110 @@
-// What the page knows of the mosaic, and the time that passes over it. A var can't hold the engine,
-// so the stage lends it for each frame.
-import ./engine { Engine, Survey, Work }
+// What the page knows of the mosaic, and what it has asked of it. A var can't hold the engine, so
+// commands wait here until the stage lends it for a frame.
+import ./engine { Command, Engine, Survey, Work }
 import ./pace { Pace }
+import ./scenes { Scene }
+import ./viewer
 
 // A slow device falls behind the pace, so that it can still draw and answer the pointer.
 const longest_spell = 9ms
 const steps_between_clock_checks = 40_000
 
-pub var survey = Survey {}
+// The first scene starts slowly, to show how the turnstiles work. The others needn't.
+const brisk = 50.0
+
+const time_to_admire = 12s
+const time_to_fade = 900ms
+
+pub var scene = Scene.four_springs
+pub var survey = Survey { is_at_rest: false }
 pub var tempo = Pace.climbing_from(0.0)
+pub var is_paused = false
+pub var is_touring = true
+pub var is_fading = false
 
-// Whether the mosaic has changed since it was last surveyed.
-var is_stale = true
+var commands: List<Command> = [:open(:four_springs)]
 
-// Runs the mosaic for a frame, and returns whether it has changed since the last one.
-pub fn advance(edit handle: Engine, seconds: F64) -> Bool {
-  if not @survey.is_at_rest { run_for(edit handle, seconds) }
-  if not @is_stale { return false }
+// ## Asking
 
-  @is_stale = false
-  @survey = engine.survey(handle)
-  true
+// Whoever changes the floor will want to see what comes of it, so that ends the tour.
+pub fn ask(command: Command) {
+  @commands.push(command)
+  set_touring(false)
 }
 
-fn run_for(edit handle: Engine, seconds: F64) {
+pub fn choose(chosen: Scene) {
+  open(chosen)
+  set_touring(false)
+}
+
+pub fn start_over() {
+  ask(:sweep)
+  restart_pace()
+}
+
+pub fn set_pace(level: F64) { @tempo = Pace.held_at(level) }
+pub fn set_paused(wanted: Bool) { @is_paused = wanted }
+
+pub fn set_touring(wanted: Bool) {
+  @is_touring = wanted
+  @is_fading = false
+}
+
+fn open(chosen: Scene) {
+  @scene = chosen
+  @commands.push(:open(chosen))
+  @survey = Survey { is_at_rest: false }
+  @is_paused = false
+  @is_fading = false
+  restart_pace()
+  viewer.cut_to(chosen.opening_area())
+}
+
+fn restart_pace() {
+  if @tempo.is_climbing {
+    @tempo = Pace.climbing_from(if @scene == :four_springs { 0.0 } else { brisk })
+  }
+}
+
+task tour {
+  run while @is_touring and not @is_paused and @survey.is_at_rest
+
+  await sleep(time_to_admire)
+  @is_fading = true
+  await sleep(time_to_fade)
+  open(@scene.next_on_tour())
+}
+
+// ## Running
+
+// Obeys the commands and runs the mosaic for a frame. Returns whether it has changed.
+pub fn advance(edit handle: Engine, seconds: F64) -> Bool {
+  has_commands = not @commands.is_empty()
+  for command in replace(edit @commands, []) { engine.obey(edit handle, command) }
+  has_run = is_running() and run_for(edit handle, seconds)
+  if has_commands or has_run { @survey = engine.survey(handle) }
+  has_commands or has_run
+}
+
+// Returns false if no beat was due.
+fn run_for(edit handle: Engine, seconds: F64) -> Bool {
   var (beats, grains) = @tempo.allow(seconds)
+  if beats == 0 { return false }
+
   deadline = Clock.monotonic() + longest_spell
   while beats > 0 and grains > 0 and Clock.monotonic() < deadline {
     done = engine.run(edit handle, Work { beats, grains, steps: steps_between_clock_checks })
     beats -= done.beats
     grains -= done.grains
-    @is_stale = true
   }
+
+  true
 }
 
+fn is_running() -> Bool { not @is_paused and not @survey.is_at_rest }
+
 pub fn beats_per_second() -> F64 {
-  if @survey.is_at_rest { 0.0 } else { @tempo.beats_per_second() }
+  if is_running() { @tempo.beats_per_second() } else { 0.0 }
 }
 
 // About how many times a second each arrow turns.

@@ -1,0 +1,118 @@
+// The panel beside the floor.
+import icons { Icon }
+import widgets/menus
+import ./engine { Survey }
+import ./mosaic { Flow }
+import ./pace
+import ./scenes { Scene }
+import ./studio
+
+pub view Panel() {
+  <aside class="panel">
+    <h1>"Turnstiles " <small>"in every cell"</small></h1>
+    <Collection/>
+    <Pouring/>
+    <Ledger survey={studio.survey}/>
+  </aside>
+}
+
+view Collection() {
+  <section class="collection" aria-label="Collection">
+    <div class="line">
+      <menus.Select aria-label="Floor" class="grow">
+        view label() { {studio.scene.title} }
+        for scene in Scene.all {
+          <menus.Option selected={scene == studio.scene} on.click={studio.choose(scene)}>
+            {scene.title}
+          </menus.Option>
+        }
+      </menus.Select>
+      <label data-tip="Go on to the next floor when this one is finished">
+        <input
+          type="checkbox"
+          role="switch"
+          checked={studio.is_touring}
+          on.change={studio.set_touring(checked)}
+        />
+        "Tour"
+      </label>
+    </div>
+    <p class="caption">{scenes.caption(studio.scene)}</p>
+  </section>
+}
+
+view Pouring() {
+  <section aria-label="Pouring">
+    <h2>"Pour"</h2>
+    <div class="line">
+      <button
+        class="icon"
+        aria-label={if studio.is_paused { "Resume" } else { "Pause" }}
+        data-tip={if studio.is_paused { "Resume" } else { "Pause" }}
+        on.click={studio.set_paused(not studio.is_paused)}
+      >
+        <Icon name={if studio.is_paused { icons.play } else { icons.pause }}/>
+      </button>
+      <Icon name={icons.snail}/>
+      <input
+        type="range"
+        class="grow"
+        aria-label="Pace"
+        min="0"
+        max={pace.fastest}
+        value={studio.tempo.level.round()}
+        on.input={studio.set_pace(value)}
+      />
+      <Icon name={icons.rabbit}/>
+    </div>
+    <div class="line">
+      for grains in [Size(1), 1000, 10_000] {
+        <button
+          class="grow"
+          data-tip="Pour this many more from every spring"
+          disabled={studio.survey.springs.is_empty()}
+          on.click={studio.ask(:top_up(grains))}
+        >
+          "+{grains.with_commas()}"
+        </button>
+      }
+      <button
+        class="icon"
+        aria-label="Start over"
+        data-tip="Sweep up the grains and start over"
+        on.click={studio.start_over()}
+      >
+        <Icon name={icons.rotate_ccw}/>
+      </button>
+    </div>
+  </section>
+}
+
+view Ledger(survey: Survey) {
+  <section class="ledger" aria-label="Ledger">
+    <dl>
+      <div><dt>"Poured"</dt><dd>{survey.poured.with_commas()}</dd></div>
+      <div><dt>"Settled"</dt><dd>{survey.settled.with_commas()}</dd></div>
+      <div><dt>"Traveling"</dt><dd>{survey.travelers.size.with_commas()}</dd></div>
+    </dl>
+    <p>{describe_springs(survey.springs.map(((_, flow)) => flow))}</p>
+  </section>
+}
+
+table words_for(flow: Flow) -> Str {
+  :waiting => "waiting"
+  :pouring => "pouring"
+  :dry     => "run dry"
+  :full    => "out of room"
+}
+
+fn describe_springs(flows: [Flow]) -> Text {
+  if flows.is_empty() { return "No springs yet" }
+  parts = Flow.all
+    .filter(flow => flows.has(flow))
+    .map(flow => "{flows.count(other => other == flow)} {words_for(flow)}")
+  "Springs: {parts.join(", ")}"
+}
+
+expect describe_springs([:dry, :pouring, :full, :dry])
+  == "Springs: 1 pouring, 2 run dry, 1 out of room"

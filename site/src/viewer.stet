@@ -1,0 +1,27 @@
+// Where the page is looking. The camera backs away by itself as the mosaic grows.
+import vectors { vec2 }
+import ./camera { Camera }
+import ./grid { Area }
+import ./scenes { Scene }
+import ./shapes { Point }
+
+// This only grows, so that the camera doesn't swoop in on a spring that has just been placed.
+var framed = Scene.four_springs.opening_area()
+var should_cut = true
+
+pub var lens = Camera.framing(Scene.four_springs.opening_area(), vec2(1.0, 1.0))
+
+// Goes straight to an area on the next frame.
+pub fn cut_to(area: Area) {
+  @framed = area
+  @should_cut = true
+}
+
+// Call this on each frame, with the extent of the mosaic and the size of the canvas.
+pub fn follow(extent: Area?, screen: Point, seconds: F64) {
+  @framed = @framed.joined(extent)
+  @lens.screen = screen
+  if @should_cut { @lens = Camera.framing(@framed, screen) }
+  @should_cut = false
+  @lens.glide_toward(@framed, seconds)
+}

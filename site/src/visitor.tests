@@ -1,0 +1,60 @@
+// Helpers for the tests that open the page.
+import test_tabs { BrowserTab, TestColor, css, open_blank_tab, role, wait }
+
+// The panel takes 296 pixels of the window, which leaves a square canvas.
+const canvas_size = 546.0
+
+// The GPU is drawn in software, so it draws only when a test looks.
+pub fn open_page() -> BrowserTab {
+  tab = open_blank_tab()
+  tab.add_gpu()
+  tab.resize(296 + 546, 546)
+  tab.set_frame_rate(10)
+  tab.set_gpu_drawing(false)
+  tab.visit("/")
+  wait(200ms)
+  tab
+}
+
+pub fn choose_floor(tab: BrowserTab, title: Str) {
+  tab.click("Floor")
+  tab.click(role(:option, title))
+  wait(200ms)
+}
+
+pub fn draw(tab: BrowserTab) {
+  tab.set_gpu_drawing(true)
+  wait(200ms)
+  tab.set_gpu_drawing(false)
+}
+
+// Poured, settled and traveling.
+pub fn ledger(tab: BrowserTab) -> List<Int> {
+  tab.texts(css(".ledger dd"))
+    .map(text => text.replace(",", "").to_int() else panic("not a number"))
+}
+
+// A camera that's centered on the middle tile. Positions are in tiles from the middle of that one.
+pub data Sight { tile_size: F64 }
+
+// What a scene's opening shows: its tiles, 8% more, and two more besides.
+pub fn Sight.reaching(reach: Int) -> Sight {
+  Sight { tile_size: canvas_size / (F64(2 * reach + 1) * 1.08 + 2.0) }
+}
+
+pub fn Sight.pixel(self, tiles: F64) -> F64 { canvas_size / 2.0 + tiles * @tile_size }
+
+pub fn Sight.color(self, tab: BrowserTab, x: F64, y: F64) -> TestColor {
+  tab.color_at(css("canvas"), @pixel(x), @pixel(y))
+}
+
+pub fn is_near(color: TestColor, hex: u32, slack: Int = 24) -> Bool {
+  (r, g, b) = (Int(hex >> 16), Int((hex >> 8) & 255), Int(hex & 255))
+  (color.r - r).abs() <= slack and (color.g - g).abs() <= slack and (color.b - b).abs() <= slack
+}
+
+pub fn is_dark(color: TestColor) -> Bool { max(color.r, max(color.g, color.b)) < 64 }
+
+pub fn is_golden(color: TestColor) -> Bool {
+  color.r > 150 and color.r > color.g > color.b + 25 and color.b > 60
+}
