@@ -19,6 +19,7 @@ pub type Flow = waiting | pouring | dry | full
 pub type Mosaic {
   pub readonly floor: Floor,
   pub readonly springs: List<Spring> = [],
+  next_spring: Size = 0,
   beats: Size = 0,
 }
 
@@ -28,20 +29,24 @@ pub fn Mosaic.new(grid: Grid) -> Mosaic { Mosaic { floor: Floor(grid) } }
 
 // One spring may pour, and then every traveler takes a step.
 pub fn Mosaic.beat(edit self) {
-  if @beats % beats_between_grains == 0 and not @springs.is_empty() {
-    @offer_turn(@beats / beats_between_grains % @springs.size)
-  }
-
+  if @beats % beats_between_grains == 0 { @offer_turn() }
   @floor.beat()
   @beats += 1
 }
 
-fn Mosaic.offer_turn(edit self, spring_number: Size) {
-  edit spring = @springs[spring_number]
-  if spring.poured >= spring.measure or @floor.poured < spring.opens_at { return }
-  tile = @floor.grid().tile_at(spring.place) else return
-  if @floor.travelers_around(tile) < largest_crowd and @floor.pour(tile, spring.glaze) {
-    spring.poured += 1
+// Springs that have stopped are passed over, so that they don't slow the rest.
+fn Mosaic.offer_turn(edit self) {
+  for _ in 0..@springs.size {
+    number = @next_spring % @springs.size
+    @next_spring = number + 1
+    edit spring = @springs[number]
+    if spring.poured >= spring.measure or @floor.poured < spring.opens_at { continue }
+    tile = @floor.grid().tile_at(spring.place) else continue
+    if @floor.seats.vacancies_around(tile) == 0 { continue }
+
+    is_crowded = @floor.travelers_around(tile) >= largest_crowd
+    if not is_crowded and @floor.pour(tile, spring.glaze) { spring.poured += 1 }
+    return
   }
 }
 
@@ -99,6 +104,6 @@ fn Mosaic.remove_springs(edit self, places: [Place]) {
 // Begins again with no grains, and with the same springs, walls and paint.
 pub fn Mosaic.sweep(edit self) {
   @floor = @floor.swept()
-  @beats = 0
+  (@next_spring, @beats) = (0, 0)
   for edit spring in @springs { spring.poured = 0 }
 }

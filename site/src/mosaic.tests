@@ -49,6 +49,17 @@ test "a spring can wait its turn, and topping up opens it" {
   expect tally(mosaic) == [(15, :dry), (13, :dry)]
 }
 
+test "dry springs don't slow the one that's pouring" {
+  var mosaic = Mosaic(small)
+  for place in wall_down_column(7) {
+    mosaic.place_spring(Spring { place, glaze: :jade, measure: 0 })
+  }
+
+  mosaic.place_spring(Spring { place: left, glaze: :madder, measure: 99 })
+  for _ in 0..30 { mosaic.beat() }
+  expect mosaic.floor.poured == 10
+}
+
 test "a tile has one spring at most, and a wall or the rim has none" {
   var mosaic = Mosaic(small)
   mosaic.place_spring(Spring { place: left, glaze: :jade, measure: 1 })
