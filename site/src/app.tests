@@ -93,3 +93,24 @@ test "the mosaic outlasts the loss of the GPU" {
   expect ledger(tab) == [130, 124, 6]
   expect is_near(Sight.reaching(7).color(tab, -4.3, -4.8), Glaze.amethyst.north)
 }
+
+test "dragging moves the floor, the wheel zooms it, and a button frames it again" {
+  set_time_limit(120s)
+  tab = open_page()
+  tab.click("Pause")
+  sight = Sight.reaching(7)
+  sight.drag(tab, 0.0, 0.0, 2.0, 1.0)
+  wait(1s)
+  draw(tab)
+  expect is_near(sight.color(tab, -2.3, -3.8), Glaze.amethyst.north)
+  expect is_dark(sight.color(tab, -4.3, -4.8))
+
+  tab.scroll_by(css("canvas"), 0.0, 900.0)
+  draw(tab)
+  expect is_dark(sight.color(tab, -2.3, -3.8))
+
+  tab.click("Show all")
+  wait(3s)
+  draw(tab)
+  expect is_near(sight.color(tab, -4.3, -4.8), Glaze.amethyst.north)
+}

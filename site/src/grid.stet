@@ -45,6 +45,10 @@ pub fn Area.widened(self, margin: Int) -> Area {
 
 pub fn Grid.size(self) -> Size { @width * @height }
 
+pub fn Grid.area(self) -> Area {
+  Area { left: 0, top: 0, right: @width - 1, bottom: @height - 1 }
+}
+
 pub fn Grid.place_of(self, tile: Size) -> Place { Place { x: tile % @width, y: tile / @width } }
 
 // The outermost tiles are the rim, which is always a wall. That keeps a step off the end of one row

@@ -182,6 +182,5 @@ fn distance(a: Place, b: Place) -> F64 { (point_of(a) - point_of(b)).length() }
 
 // `is_wanted` is given each place's offset from the middle.
 fn region(is_wanted: fn(Point) -> Bool) -> List<Place> {
-  whole = Area { left: 0, top: 0, right: floor_grid.width - 1, bottom: floor_grid.height - 1 }
-  shapes.places_where(whole, at => is_wanted(at - point_of(middle)))
+  shapes.places_where(floor_grid.area(), at => is_wanted(at - point_of(middle)))
 }

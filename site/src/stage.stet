@@ -4,7 +4,11 @@ import gpu
 import graphics
 import shading
 import vectors { vec2 }
+import extra/gestures
+import extra/zoomable/buttons
+import ./camera
 import ./engine { Engine }
+import ./hand
 import ./markers { Marker }
 import ./picture { Picture }
 import ./shapes { Point }
@@ -90,7 +94,17 @@ pub view Stage() {
       class.fading={studio.is_fading}
       aria-label="A mosaic of tiles, each colored by its arrow"
       on.mount={@screen = element}
+      on.pointerdown={hand.press(event)}
+      on.pointermove={hand.move(event)}
+      on.pointerup={hand.lift(event)}
+      on.pointercancel={hand.cancel(event)}
+      on.wheel.prevent={viewer.move(gestures.wheel(event, always_zooms: true))}
     ></canvas>
+    <buttons.Buttons
+      can_zoom_in={viewer.lens.tile_size < camera.largest_tile}
+      can_zoom_out={true}
+      on.zoom={viewer.zoom(value)}
+    />
     if @graphics_card == :missing {
       <p class="notice" role="alert">"This page needs a browser that has WebGPU."</p>
     }

@@ -67,7 +67,8 @@ fn restart_pace() {
 }
 
 task tour {
-  run while @is_touring and not @is_paused and @survey.is_at_rest
+  // It waits for anyone who's taking a closer look.
+  run while @is_touring and @survey.is_at_rest and not @is_paused and viewer.is_following
 
   await sleep(time_to_admire)
   @is_fading = true

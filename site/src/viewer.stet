@@ -1,5 +1,7 @@
-// Where the page is looking. The camera backs away by itself as the mosaic grows.
+// Where the page is looking. The camera backs away by itself as the mosaic grows, until someone
+// moves it by hand.
 import vectors { vec2 }
+import extra/gestures { Motion }
 import ./camera { Camera }
 import ./grid { Area }
 import ./scenes { Scene }
@@ -8,6 +10,7 @@ import ./shapes { Point }
 // This only grows, so that the camera doesn't swoop in on a spring that has just been placed.
 var framed = Scene.four_springs.opening_area()
 var should_cut = true
+pub var is_following = true
 
 pub var lens = Camera.framing(Scene.four_springs.opening_area(), vec2(1.0, 1.0))
 
@@ -15,6 +18,21 @@ pub var lens = Camera.framing(Scene.four_springs.opening_area(), vec2(1.0, 1.0))
 pub fn cut_to(area: Area) {
   @framed = area
   @should_cut = true
+  @is_following = true
+}
+
+pub fn move(motion: Motion) {
+  @lens.follow(motion)
+  @is_following = false
+}
+
+// Zooms about the middle of the screen. A factor of 0 goes back to following the mosaic.
+pub fn zoom(factor: F64) {
+  if factor == 0.0 {
+    @is_following = true
+  } else {
+    move(Motion { x: @lens.screen.x / 2.0, y: @lens.screen.y / 2.0, scale: factor })
+  }
 }
 
 // Call this on each frame, with the extent of the mosaic and the size of the canvas.
@@ -23,5 +41,5 @@ pub fn follow(extent: Area?, screen: Point, seconds: F64) {
   @lens.screen = screen
   if @should_cut { @lens = Camera.framing(@framed, screen) }
   @should_cut = false
-  @lens.glide_toward(@framed, seconds)
+  if @is_following { @lens.glide_toward(@framed, seconds) }
 }

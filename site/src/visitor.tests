@@ -48,6 +48,17 @@ pub fn Sight.color(self, tab: BrowserTab, x: F64, y: F64) -> TestColor {
   tab.color_at(css("canvas"), @pixel(x), @pixel(y))
 }
 
+pub fn Sight.point(self, tab: BrowserTab, x: F64, y: F64) {
+  tab.point_at(css("canvas"), @pixel(x), @pixel(y))
+}
+
+pub fn Sight.drag(self, tab: BrowserTab, x: F64, y: F64, to_x: F64, to_y: F64) {
+  @point(tab, x, y)
+  tab.pointer_down()
+  @point(tab, to_x, to_y)
+  tab.pointer_up()
+}
+
 pub fn is_near(color: TestColor, hex: u32, slack: Int = 24) -> Bool {
   (r, g, b) = (Int(hex >> 16), Int((hex >> 8) & 255), Int(hex & 255))
   (color.r - r).abs() <= slack and (color.g - g).abs() <= slack and (color.b - b).abs() <= slack
