@@ -17,7 +17,7 @@ html, body { margin: 0; height: 100%; overflow: hidden; background: var(--night)
 /* The floor */
 
 .stage { position: relative; min-height: 0; background: var(--night); }
-.stage canvas { position: absolute; inset: 0; width: 100%; height: 100%; touch-action: none; transition: opacity 0.8s; }
+.stage canvas { position: absolute; inset: 0; width: 100%; height: 100%; touch-action: none; cursor: crosshair; transition: opacity 0.8s; }
 .stage canvas.fading { opacity: 0; }
 .notice { position: absolute; inset: 45% 1rem auto; text-align: center; }
 
@@ -26,7 +26,7 @@ html, body { margin: 0; height: 100%; overflow: hidden; background: var(--night)
 .panel {
   display: flex;
   flex-direction: column;
-  gap: 20px;
+  gap: 16px;
   padding: 20px;
   overflow-y: auto;
   background: var(--slate);
@@ -34,8 +34,7 @@ html, body { margin: 0; height: 100%; overflow: hidden; background: var(--night)
 }
 
 .panel h1 { margin: 0; font-size: 30px; font-weight: 400; line-height: 1; color: var(--gold); }
-.panel h1 small { font-size: 15px; font-style: italic; white-space: nowrap; color: var(--muted-foreground); }
-.panel h2 { margin: 0; font: 600 11px/1 var(--font-sans); letter-spacing: 0.12em; text-transform: uppercase; color: var(--muted-foreground); }
+.panel h1 small { font-size: 15px; font-style: italic; letter-spacing: 0; white-space: nowrap; color: var(--muted-foreground); }
 .panel p { margin: 0; }
 .panel section { display: grid; gap: 10px; grid-template-columns: minmax(0, 1fr); }
 
@@ -47,7 +46,26 @@ button.grow { padding-inline: 8px; }
 
 .caption { min-height: 4.2em; font: italic 15px/1.4 var(--font-heading); color: #cfcabd; }
 
-.ledger { margin-top: auto; padding-top: 14px; border-top: 1px solid #ffffff14; }
+.hint { font-size: 12.5px; color: var(--muted-foreground); }
+.panel section + section { padding-top: 16px; border-top: 1px solid #ffffff14; }
+.panel .segmented { display: flex; }
+.panel .segmented button { flex: 1; padding-inline: 0; }
+
+.tools { display: flex; gap: 2px; }
+.tools button { flex: 1; display: grid; gap: 3px; justify-items: center; padding: 8px 0 5px; border-radius: var(--radius); font-size: 11.5px; color: #b9bdc9; }
+.tools svg { width: 20px; height: 20px; }
+.tools button:hover, .orders button:hover { background: #ffffff0d; }
+.tools [aria-pressed=true], .orders [aria-pressed=true] { color: var(--gold); background: #d9b36c22; }
+
+.glazes { display: flex; justify-content: space-between; padding: 3px; }
+.glazes button { display: grid; grid-template: 16px 16px / 16px 16px; gap: 1px; width: auto; padding: 0; border-radius: 4px; overflow: hidden; }
+.glazes [aria-pressed=true] { box-shadow: 0 0 0 2px var(--slate), 0 0 0 4px var(--gold); }
+
+.orders button { display: flex; gap: 8px; align-items: center; width: 100%; padding: 3px 8px; border-radius: var(--radius); font-size: 13px; }
+.orders .chip-of-color { width: 10px; height: 10px; border-radius: 2px; }
+.orders small { margin-left: auto; color: var(--muted-foreground); }
+
+.ledger { margin-top: auto; }
 .ledger dl { display: grid; grid-template-columns: repeat(3, 1fr); margin: 0; }
 .ledger dl div { display: block; }
 .ledger dt, .ledger p { font-size: 12px; color: var(--muted-foreground); }

@@ -4,19 +4,32 @@ import ./floor { Grain }
 import ./grid { Area, floor_grid }
 import ./mosaic { Flow, Mosaic, Spring }
 import ./scenes { Scene }
+import ./shapes { Figure }
 import ./tile_code { TileCode }
+import ./turnstile { Order }
 
 pub unique type Engine { mosaic: Mosaic }
 
 export fn open(scene: Scene) -> Engine { Engine { mosaic: scene.lay_out() } }
 
-pub type Command = open(Scene) | sweep | top_up(grains: Size)
+pub type Command =
+  | open(Scene)
+  | sweep
+  | top_up(grains: Size)
+  | place_spring(Spring)
+  | build(Figure)
+  | paint(Figure, Order)
+  | erase(Figure)
 
 export fn obey(edit engine: Engine, command: Command) {
   match command {
     :open(scene) => engine.mosaic = scene.lay_out()
     :sweep => engine.mosaic.sweep()
     :top_up(grains) => engine.mosaic.top_up(grains)
+    :place_spring(spring) => engine.mosaic.place_spring(spring)
+    :build(figure) => engine.mosaic.build_walls(figure.places())
+    :paint(figure, order) => engine.mosaic.paint(figure.places(), order)
+    :erase(figure) => engine.mosaic.erase(figure.places())
   }
 }
 

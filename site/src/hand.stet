@@ -1,14 +1,85 @@
 // What a mouse or a finger does on the floor.
-import extra/gestures
+import vectors { vec2 }
+import extra/gestures { Motion }
+import ./grid { Place }
+import ./mosaic { Spring }
+import ./shapes { Figure, point_of }
+import ./studio
+import ./toolbox
 import ./viewer
 
 var pointers = gestures.Pointers.new()
 
-pub fn press(event: PointerEvent) { @pointers.press(event) }
+// Where the tool was last put to the floor. It's none when a press is only moving the floor.
+var anchor: Place? = none
 
-pub fn move(event: PointerEvent) {
-  if @pointers.move(event) is some(motion) { viewer.move(motion) }
+// The ring that's being drawn out, which is built when the pointer lifts.
+pub var draft: Figure? = none
+
+// Where the pointer is on the canvas.
+pub var position: shapes.Point? = none
+
+pub fn is_down() -> Bool { @pointers.count() > 0 }
+
+// A second finger, or any button but the main one, moves the floor.
+pub fn press(event: PointerEvent) {
+  @pointers.press(event)
+  @position = vec2(event.x, event.y)
+  @anchor = if event.button == 0 and @pointers.count() == 1 { place_at(event) } else { none }
+  @draft = none
 }
 
-pub fn lift(event: PointerEvent) { @pointers.lift(event) }
-pub fn cancel(event: PointerEvent) { @pointers.cancel(event) }
+pub fn move(event: PointerEvent) {
+  @position = vec2(event.x, event.y)
+  motion = @pointers.move(event) else return
+  if toolbox.tool.draws and @anchor is some(from) {
+    drag(from, place_at(event))
+  } else {
+    viewer.move(motion)
+  }
+}
+
+pub fn lift(event: PointerEvent) {
+  is_tap = @pointers.lift(event)
+  if is_tap and @anchor is some(place) { tap(place) }
+  if @draft is some(ring) { studio.ask(:build(ring)) }
+  (@anchor, @draft) = (none, none)
+}
+
+pub fn cancel(event: PointerEvent) {
+  @pointers.cancel(event)
+  (@anchor, @draft, @position) = (none, none, none)
+}
+
+pub fn leave() { @position = none }
+
+fn place_at(event: PointerEvent) -> Place { viewer.lens.place_under(vec2(event.x, event.y)) }
+
+// The brush keeps its size on the screen, so it covers more tiles from farther away.
+pub fn brush_width() -> Size {
+  (toolbox.brush / viewer.lens.tile_size).round().to_int_clamped(1, 200)
+}
+
+fn tap(place: Place) {
+  match toolbox.tool {
+    :spring => {
+      spring = Spring { place, glaze: toolbox.take_glaze(), measure: toolbox.measure.grains }
+      studio.ask(:place_spring(spring))
+    }
+    :wall | :paint | :erase => drag(place, place)
+    :ring => {}
+  }
+}
+
+fn drag(from: Place, to: Place) {
+  stroke = Figure.stroke(from, to, brush_width())
+  match toolbox.tool {
+    :wall => studio.ask(:build(stroke))
+    :paint => studio.ask(:paint(stroke, toolbox.order))
+    :erase => studio.ask(:erase(stroke))
+    :ring => @draft = :ring(from, (point_of(to) - point_of(from)).length(), brush_width())
+    :spring => {}
+  }
+
+  if toolbox.tool != :ring { @anchor = to }
+}

@@ -6,11 +6,13 @@ import ./mosaic { Flow }
 import ./pace
 import ./scenes { Scene }
 import ./studio
+import ./tool_panel { Tools }
 
 pub view Panel() {
   <aside class="panel">
     <h1>"Turnstiles " <small>"in every cell"</small></h1>
     <Collection/>
+    <Tools/>
     <Pouring/>
     <Ledger survey={studio.survey}/>
   </aside>
@@ -43,7 +45,6 @@ view Collection() {
 
 view Pouring() {
   <section aria-label="Pouring">
-    <h2>"Pour"</h2>
     <div class="line">
       <button
         class="icon"

@@ -4,6 +4,17 @@ import ./grid { Area, Place }
 
 pub type Point = vectors.Vec2<F64>
 
+pub type Figure =
+  | stroke(from: Place, to: Place, width: Size)
+  | ring(center: Place, radius: F64, width: Size)
+
+pub fn Figure.places(self) -> List<Place> {
+  match self {
+    :stroke(from, to, width) => stroke(from, to, width)
+    :ring(center, radius, width) => ring(center, radius, width)
+  }
+}
+
 pub fn point_of(place: Place) -> Point { vec2(F64(place.x), F64(place.y)) }
 
 pub fn places_where(area: Area, is_wanted: fn(Point) -> Bool) -> List<Place> {

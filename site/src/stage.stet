@@ -63,7 +63,9 @@ fn show_until_lost(edit handle: Engine, canvas: HTMLCanvasElement) {
 
     if studio.advance(edit handle, seconds) { picture.receive(engine.tile_codes(handle)) }
     picture.step(seconds, studio.churn())
-    viewer.follow(studio.survey.extent, size_of(canvas), seconds)
+
+    // The camera keeps still under a brush.
+    viewer.follow(studio.survey.extent, size_of(canvas), if hand.is_down() { 0.0 } else { seconds })
     graphics.resize_to_display(canvas)
     picture.draw(canvas, viewer.lens, markers_at(F32(viewer.lens.tile_size)))
   }
@@ -98,6 +100,8 @@ pub view Stage() {
       on.pointermove={hand.move(event)}
       on.pointerup={hand.lift(event)}
       on.pointercancel={hand.cancel(event)}
+      on.pointerleave={hand.leave()}
+      on.contextmenu={event.prevent_default()}
       on.wheel.prevent={viewer.move(gestures.wheel(event, always_zooms: true))}
     ></canvas>
     <buttons.Buttons

@@ -52,6 +52,12 @@ pub fn Sight.point(self, tab: BrowserTab, x: F64, y: F64) {
   tab.point_at(css("canvas"), @pixel(x), @pixel(y))
 }
 
+pub fn Sight.tap(self, tab: BrowserTab, x: F64, y: F64) {
+  @point(tab, x, y)
+  tab.pointer_down()
+  tab.pointer_up()
+}
+
 pub fn Sight.drag(self, tab: BrowserTab, x: F64, y: F64, to_x: F64, to_y: F64) {
   @point(tab, x, y)
   tab.pointer_down()

@@ -1,0 +1,101 @@
+import test_tabs { BrowserTab, becomes_true, css, wait }
+import ./glaze { Glaze }
+import ./visitor { Sight, choose_floor, draw, is_dark, is_golden, is_near, ledger, open_page }
+
+with test_tabs
+
+const sight = Sight.reaching(60)
+
+fn open_empty_floor() -> BrowserTab {
+  tab = open_page()
+  choose_floor(tab, "Empty floor")
+  tab.type("Pace", "100")
+  tab
+}
+
+fn let_finish(tab: BrowserTab, springs: Str) {
+  expect becomes_true(5s, () => tab.texts(css(".ledger p")) == [springs] and ledger(tab)[2] == 0)
+}
+
+test "a touch places a spring, which pours its measure into a disc of its glaze" {
+  set_time_limit(120s)
+  tab = open_empty_floor()
+  tab.click("Madder")
+  tab.click("1,000")
+  sight.tap(tab, 20.0, -10.0)
+  let_finish(tab, "Springs: 1 run dry")
+  expect ledger(tab) == [1000, 1000, 0]
+
+  // A thousand tiles make a disc with a radius of 18.
+  draw(tab)
+  for (x, y) in [(36.0, -10.0), (4.0, -10.0), (20.0, 6.0), (20.0, -26.0)] {
+    color = sight.color(tab, x, y)
+    expect color.r > 70 and color.r > color.b + 25
+  }
+
+  expect sight.color(tab, 41.0, -10.0).r < 80 and sight.color(tab, 20.0, 11.0).r < 80
+  tab.click("+1")
+  wait(500ms)
+  expect ledger(tab) == [1001, 1001, 0]
+}
+
+test "a spring fills a ring and stops, and goes on when the ring is breached" {
+  set_time_limit(120s)
+  tab = open_empty_floor()
+  tab.click("Ring")
+  sight.drag(tab, 0.0, 0.0, 6.0, 0.0)
+  tab.click("Spring")
+  tab.click("1,000")
+  sight.tap(tab, 0.0, 0.0)
+  let_finish(tab, "Springs: 1 out of room")
+
+  // The wall is two tiles wide, so it leaves those that are less than 5 from the center.
+  expect ledger(tab) == [69, 69, 0]
+  draw(tab)
+  expect is_golden(sight.color(tab, 0.0, -6.0)) and is_dark(sight.color(tab, 0.0, -12.0))
+
+  tab.click("Erase")
+  sight.tap(tab, 8.0, 0.0)
+  let_finish(tab, "Springs: 1 run dry")
+  expect ledger(tab) == [1000, 1000, 0]
+}
+
+test "a drag builds a wall or paints a band, and the eraser takes both away" {
+  set_time_limit(120s)
+  tab = open_empty_floor()
+  tab.click("Wall")
+  sight.drag(tab, -40.0, -30.0, 40.0, -30.0)
+  tab.click("Paint")
+  tab.click("Shuttle")
+  sight.drag(tab, -40.0, 30.0, 40.0, 30.0)
+  draw(tab)
+  expect is_golden(sight.color(tab, 10.0, -30.0)) and is_dark(sight.color(tab, 10.0, -34.0))
+  (painted, bare) = (sight.color(tab, 10.0, 38.0), sight.color(tab, 10.0, 46.0))
+  expect painted.g > painted.b + 10 and bare.g < bare.b
+
+  tab.click("Erase")
+  sight.drag(tab, 10.0, -40.0, 10.0, 50.0)
+  draw(tab)
+  erased = sight.color(tab, 10.0, 38.0)
+  expect is_dark(sight.color(tab, 10.0, -30.0)) and erased.g < erased.b
+  expect is_golden(sight.color(tab, 30.0, -30.0))
+}
+
+test "two fingers pinch the floor, and build nothing even with a wall in hand" {
+  set_time_limit(120s)
+  tab = open_page()
+  tab.click("Pause")
+  tab.click("Wall")
+  tab.finger_down(css("canvas"), 173.0, 273.0)
+  tab.finger_down(css("canvas"), 373.0, 273.0, finger: 2)
+  tab.finger_move(css("canvas"), 223.0, 273.0)
+  tab.finger_move(css("canvas"), 323.0, 273.0, finger: 2)
+  tab.finger_up()
+  tab.finger_up(finger: 2)
+  wait(1s)
+  draw(tab)
+
+  // Any change to the floor would have ended the tour.
+  expect tab.is_checked("Tour")
+  expect is_near(Sight { tile_size: 15.0 }.color(tab, -4.3, -4.75), Glaze.amethyst.north)
+}

@@ -1,0 +1,47 @@
+// The tool that's in hand, and how each is set.
+import ./glaze { Glaze }
+import ./grid { floor_grid }
+import ./turnstile { Order }
+
+// A drag with a tool that doesn't draw moves the floor. `brush` is its first width, in CSS pixels.
+pub table Tool | title: Str | draws: Bool | brush: F64 | hint: Str {
+  spring       | "Spring"   | false       | 0.0        | "Touch a tile to place a spring. Drag to move the floor."
+  wall         | "Wall"     | true        | 8.0        | "Drag to build a wall. Grains bounce off it."
+  ring         | "Ring"     | true        | 8.0        | "Drag outward from a center to build a round wall."
+  paint        | "Paint"    | true        | 90.0       | "Drag to change the order in which arrows turn."
+  erase        | "Erase"    | true        | 36.0       | "Drag to take away springs, walls and paint."
+}
+
+// How many grains a new spring pours. The last is enough for any enclosure.
+pub table Measure | title: Str | grains: Size {
+  small           | "1,000"    | 1000
+  medium          | "5,000"    | 5000
+  large           | "20,000"   | 20_000
+  fill            | "Fill"     | floor_grid.size()
+}
+
+pub var tool = Tool.spring
+pub var glaze = Glaze.jade
+pub var measure = Measure.medium
+pub var order = Order.zigzag
+var brushes: List<F64> = Tool.all.map(each_tool => each_tool.brush)
+var has_chosen_glaze = false
+
+pub live brush = @brushes[Int(@tool)]
+
+pub fn take_up(chosen: Tool) { @tool = chosen }
+pub fn set_measure(chosen: Measure) { @measure = chosen }
+pub fn set_order(chosen: Order) { @order = chosen }
+pub fn set_brush(pixels: F64) { @brushes[Int(@tool)] = pixels }
+
+pub fn set_glaze(chosen: Glaze) {
+  @glaze = chosen
+  @has_chosen_glaze = true
+}
+
+// Until someone chooses a glaze, each spring gets a different one.
+pub fn take_glaze() -> Glaze {
+  taken = copy @glaze
+  if not @has_chosen_glaze { @glaze = Glaze.all[(Int(taken) + 1) % Glaze.all.size] }
+  taken
+}
