@@ -21,6 +21,28 @@ html, body { margin: 0; height: 100%; overflow: hidden; background: var(--night)
 .stage canvas.fading { opacity: 0; }
 .notice { position: absolute; inset: 45% 1rem auto; text-align: center; }
 
+.inspector {
+  position: absolute;
+  bottom: 12px;
+  left: 12px;
+  width: 190px;
+  padding: 10px 12px;
+  border: 1px solid #d9b36c40;
+  border-radius: var(--radius);
+  background: #0e1018e8;
+  font-size: 12px;
+  text-align: center;
+  pointer-events: none;
+}
+
+.inspector p { margin: 0; color: var(--muted-foreground); }
+.compass { display: grid; grid-template: ". north ." "west arrow east" ". south ." / 1fr auto 1fr; gap: 0 6px; align-items: center; margin: 4px 0; font-size: 14px; font-variant-numeric: tabular-nums; }
+.compass .north { grid-area: north; }
+.compass .east { grid-area: east; text-align: left; }
+.compass .south { grid-area: south; }
+.compass .west { grid-area: west; text-align: right; }
+.compass b { grid-area: arrow; font-size: 20px; color: var(--gold); }
+
 /* The panel */
 
 .panel {
@@ -58,7 +80,7 @@ button.grow { padding-inline: 8px; }
 .tools [aria-pressed=true], .orders [aria-pressed=true] { color: var(--gold); background: #d9b36c22; }
 
 .glazes { display: flex; justify-content: space-between; padding: 3px; }
-.glazes button { display: grid; grid-template: 16px 16px / 16px 16px; gap: 1px; width: auto; padding: 0; border-radius: 4px; overflow: hidden; }
+.glazes button { display: grid; grid-template: 16px 16px / 16px 16px; gap: 1px; place-items: stretch; width: auto; padding: 0; border-radius: 4px; overflow: hidden; }
 .glazes [aria-pressed=true] { box-shadow: 0 0 0 2px var(--slate), 0 0 0 4px var(--gold); }
 
 .orders button { display: flex; gap: 8px; align-items: center; width: 100%; padding: 3px 8px; border-radius: var(--radius); font-size: 13px; }

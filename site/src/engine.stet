@@ -1,7 +1,8 @@
 // The page's way in to a Mosaic. A large one takes a billion steps, so this module runs as Wasm.
 // The mosaic stays there behind a handle, and the page gets only what it shows.
 import ./floor { Grain }
-import ./grid { Area, floor_grid }
+import ./glaze { Glaze }
+import ./grid { Area, Place, Side, floor_grid }
 import ./mosaic { Flow, Mosaic, Spring }
 import ./scenes { Scene }
 import ./shapes { Figure }
@@ -83,6 +84,24 @@ fn extent_of(mosaic: Mosaic) -> Area? {
   }
 
   extent
+}
+
+// `sent` is in the order of the sides.
+pub data Reading { order: Order, arrow: Side, sent: List<Int>, grain: Glaze? }
+
+// It's none on a wall, or off the floor.
+export fn inspect(engine: Engine, place: Place) -> Reading? {
+  floor = engine.mosaic.floor
+  tile = try floor_grid.tile_at(place)
+  if floor.seats.enclosures.walls[tile] { return none }
+  turnstile = floor.turnstiles[tile]
+  sent = Side.all.map(side => turnstile.sent(side))
+  Reading {
+    order: turnstile.order,
+    arrow: turnstile.arrow(),
+    sent,
+    grain: floor.seats.grains[tile],
+  }
 }
 
 // The bits of each tile's TileCode. Plain words cross to the page much faster than records do.

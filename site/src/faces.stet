@@ -4,6 +4,9 @@ import shading { Rgb, exp, modulo }
 import ./palette
 import ./tile_code { TileCode }
 
+// With `shows_paint`, a turning order's paint shows through the mosaic that covers it.
+pub data Style { shows_paint: Bool = false }
+
 // `arrow` is the direction on show, which may be older than the code's. `angle`, which is
 // clockwise from north, and `tone` ease toward it. `presence` rises to 1.0 when a grain settles,
 // and `glow` fades from 1.0 after that. `borders` has a bit for each side where there's a line to
@@ -16,6 +19,7 @@ pub data Face {
   tone: F32 = 0,
   presence: F32 = 0,
   glow: F32 = 0,
+  glazed_color: Rgb = shading.black,
 }
 
 // With `takes_arrow` false, the face goes on showing the arrow that it last took.
@@ -45,7 +49,7 @@ pub fn has_border(code: TileCode, other: TileCode) -> Bool {
 // The tile's color from far away.
 pub fn Face.flat_color(self) -> Rgb {
   if @code.is_wall() { return palette.brass }
-  @bare_color().mix(@glazed_color(), @presence)
+  @bare_color().mix(@glazed_color, @presence)
 }
 
 pub fn Face.bare_color(self) -> Rgb {
@@ -53,6 +57,8 @@ pub fn Face.bare_color(self) -> Rgb {
 }
 
 // A tile that has just been settled shines for a moment.
-pub fn Face.glazed_color(self) -> Rgb {
-  palette.shade_at(@code.territory(), shading.mix(@tone, 2.6, @glow * @glow))
+pub fn Face.glaze(edit self, style: Style) {
+  color = palette.shade_at(@code.territory(), shading.mix(@tone, 2.6, @glow * @glow))
+  is_washed = style.shows_paint and @code.order() != 0
+  @glazed_color = if is_washed { color.mix(palette.paint(@code.order()), 0.55) } else { color }
 }

@@ -9,6 +9,7 @@ test "a face eases to its arrow, and holds it until it's told to take another" {
   var face = Face {}
   for _ in 0..60 { face.follow(settled(:west, :madder), true, 20, 1.0 / 60.0) }
   for _ in 0..60 { face.follow(settled(:east, :madder), false, 20, 1.0 / 60.0) }
+  face.glaze(Style {})
   expect (face.angle - 0.75 * tau).abs() < 0.01
   expect (face.flat_color().g - shading.srgb(Glaze.madder.west).g).abs() < 0.01
 }

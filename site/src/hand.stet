@@ -2,6 +2,7 @@
 import vectors { vec2 }
 import extra/gestures { Motion }
 import ./grid { Place }
+import ./markers { Marker }
 import ./mosaic { Spring }
 import ./shapes { Figure, point_of }
 import ./studio
@@ -14,10 +15,26 @@ var pointers = gestures.Pointers.new()
 var anchor: Place? = none
 
 // The ring that's being drawn out, which is built when the pointer lifts.
-pub var draft: Figure? = none
+var draft: Figure? = none
 
 // Where the pointer is on the canvas.
-pub var position: shapes.Point? = none
+var position: shapes.Point? = none
+
+pub fn place() -> Place? { @position.map(pixel => viewer.lens.place_under(pixel)) }
+
+// Circles that show what the tool would cover.
+pub fn outlines() -> List<Marker> {
+  half_width = F64(brush_width()) / 2.0
+  if @draft is some(:ring(center, radius, _)) {
+    return [
+      markers.outline(center, radius + half_width),
+      markers.outline(center, max(radius - half_width, 0.5)),
+    ]
+  }
+
+  center = place() else return []
+  [markers.outline(center, half_width + 0.2)]
+}
 
 pub fn is_down() -> Bool { @pointers.count() > 0 }
 
@@ -41,7 +58,7 @@ pub fn move(event: PointerEvent) {
 
 pub fn lift(event: PointerEvent) {
   is_tap = @pointers.lift(event)
-  if is_tap and @anchor is some(place) { tap(place) }
+  if is_tap and @anchor is some(touched) { tap(touched) }
   if @draft is some(ring) { studio.ask(:build(ring)) }
   (@anchor, @draft) = (none, none)
 }
@@ -51,23 +68,31 @@ pub fn cancel(event: PointerEvent) {
   (@anchor, @draft, @position) = (none, none, none)
 }
 
-pub fn leave() { @position = none }
+// A finger can't hover, so the tile that it last looked at stays chosen.
+pub fn leave(event: PointerEvent) {
+  if not (event.touch and toolbox.tool == :look) { @position = none }
+}
 
 fn place_at(event: PointerEvent) -> Place { viewer.lens.place_under(vec2(event.x, event.y)) }
 
 // The brush keeps its size on the screen, so it covers more tiles from farther away.
-pub fn brush_width() -> Size {
+fn brush_width() -> Size {
   (toolbox.brush / viewer.lens.tile_size).round().to_int_clamped(1, 200)
 }
 
-fn tap(place: Place) {
+fn tap(touched: Place) {
   match toolbox.tool {
     :spring => {
-      spring = Spring { place, glaze: toolbox.take_glaze(), measure: toolbox.measure.grains }
+      spring = Spring {
+        place: touched,
+        glaze: toolbox.take_glaze(),
+        measure: toolbox.measure.grains,
+      }
+
       studio.ask(:place_spring(spring))
     }
-    :wall | :paint | :erase => drag(place, place)
-    :ring => {}
+    :wall | :paint | :erase => drag(touched, touched)
+    :look | :ring => {}
   }
 }
 
@@ -78,7 +103,7 @@ fn drag(from: Place, to: Place) {
     :paint => studio.ask(:paint(stroke, toolbox.order))
     :erase => studio.ask(:erase(stroke))
     :ring => @draft = :ring(from, (point_of(to) - point_of(from)).length(), brush_width())
-    :spring => {}
+    :look | :spring => {}
   }
 
   if toolbox.tool != :ring { @anchor = to }

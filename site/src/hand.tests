@@ -99,3 +99,43 @@ test "two fingers pinch the floor, and build nothing even with a wall in hand" {
   expect tab.is_checked("Tour")
   expect is_near(Sight { tile_size: 15.0 }.color(tab, -4.3, -4.75), Glaze.amethyst.north)
 }
+
+test "pointing at a tile outlines it, and reads the counts sent through its sides" {
+  set_time_limit(120s)
+  tab = open_empty_floor()
+  tab.click("1,000")
+  sight.tap(tab, 0.0, 0.0)
+  let_finish(tab, "Springs: 1 run dry")
+  sight.point(tab, 40.0, 0.0)
+  wait(200ms)
+  expect not tab.is_visible(css(".inspector"))
+
+  sight.point(tab, 2.0, -5.0)
+  wait(200ms)
+  expect tab.texts(css(".inspector p")) == ["Grains sent each way", "Jade grain, clockwise"]
+
+  // These counts were worked out by a separate program.
+  expect tab.texts(css(".compass > *")) == ["116", "117", "116", "116", "→"]
+
+  tab.click("Erase")
+  sight.point(tab, 40.0, 0.0)
+  draw(tab)
+  expect sight.color(tab, 44.7, 0.0).r > 150 and is_dark(sight.color(tab, 42.0, 0.0))
+}
+
+test "paint shows through a mosaic only while the brush is in hand" {
+  set_time_limit(120s)
+  tab = open_page()
+  tab.click("Pause")
+  tab.click("Paint")
+  tab.click("Shuttle")
+  close = Sight.reaching(7)
+  close.tap(tab, -4.0, -4.0)
+  wait(1s)
+  draw(tab)
+  expect close.color(tab, -4.3, -4.8).g > 140
+
+  tab.click("Look")
+  draw(tab)
+  expect is_near(close.color(tab, -4.3, -4.8), Glaze.amethyst.north)
+}

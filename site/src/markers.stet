@@ -1,23 +1,26 @@
-// What's drawn over the tiles: the springs, and the grains that are traveling.
+// What's drawn over the tiles: the springs, the traveling grains, and the brush's outline.
 import shading { Quad, Rgb, Rgba, Vec2, exp, fract, saturate, smoothstep, vec2, white }
 import ./engine { Survey }
 import ./grid { Place, floor_grid }
 import ./palette
 import ./tilework
 
-// A marker's quad reaches this many radii from its middle, to leave room for its light.
+// A grain or a spring shines out to this many radii from its middle.
 const reach: F32 = 3.5
 
-// `liveliness` is how brightly a grain shows, or how strongly a spring ripples.
-pub data Marker { at: Vec2, radius: F32, glaze: u32, is_spring: Bool, liveliness: F32 }
+pub type Kind = grain | spring | outline
 
-// Markers keep a least size on the screen, so that they can be found from far away.
+// `liveliness` is how brightly a grain shows, or how strongly a spring ripples.
+pub data Marker { kind: Kind, at: Vec2, radius: F32, glaze: u32 = 0, liveliness: F32 = 1 }
+
+// Markers keep a least size on the screen, so that they can be found from far away. A spring that's
+// waiting its turn doesn't show yet.
 pub fn springs(survey: Survey, tile_size: F32) -> List<Marker> {
-  survey.springs.map(((spring, flow)) => Marker {
+  survey.springs.filter(((_, flow)) => flow != :waiting).map(((spring, flow)) => Marker {
     at: middle_of(spring.place),
-    radius: max(0.62, 7 / tile_size),
+    radius: max(0.62, 8 / tile_size),
     glaze: u32(Int(spring.glaze)),
-    is_spring: true,
+    kind: :spring,
     liveliness: if flow == :pouring { 1 } else { 0 },
   })
 }
@@ -30,20 +33,38 @@ pub fn travelers(survey: Survey, tile_size: F32, progress: F32, brightness: F32)
       at: middle_of(from).mix(middle_of(to), smoothstep(0.15, 1, progress)),
       radius: max(0.23, 3 / tile_size),
       glaze: u32(Int(grain.glaze)),
-      is_spring: false,
+      kind: :grain,
       liveliness: brightness,
     }
   })
 }
 
+pub fn outline(center: Place, radius: F64) -> Marker {
+  Marker { kind: :outline, at: middle_of(center), radius: F32(radius) }
+}
+
 fn middle_of(place: Place) -> Vec2 { vec2(F32(place.x), F32(place.y)) + 0.5 }
 
-pub fn Marker.quad(self) -> Quad { Quad.square(@at, @radius * reach) }
+pub fn Marker.quad(self) -> Quad {
+  Quad.square(@at, if @kind == :outline { @radius + 3 } else { @radius * reach })
+}
 
 // The color is premultiplied, so that one marker can both cover and shine. `pixel` is in tiles.
 pub fn Marker.color_at(self, at: Vec2, pixel: F32, time: F32) -> Rgba {
   (offset, blur) = ((at - @at) / @radius, pixel / @radius)
-  if @is_spring { @spring_color(offset, blur, time) } else { @grain_color(offset, blur) }
+  match @kind {
+    :grain => @grain_color(offset, blur)
+    :spring => @spring_color(offset, blur, time)
+    :outline => outline_color((offset.length() - 1).abs() / blur)
+  }
+}
+
+fn outline_color(pixels_away: F32) -> Rgba {
+  over(
+    over(shading.transparent, palette.grout, inside(2.2, pixels_away, 1)),
+    white,
+    inside(0.8, pixels_away, 1),
+  )
 }
 
 fn Marker.grain_color(self, offset: Vec2, blur: F32) -> Rgba {
@@ -69,7 +90,7 @@ fn Marker.spring_color(self, offset: Vec2, blur: F32, time: F32) -> Rgba {
   color =
     over(color, tilework.bead(palette.bead(@glaze), offset), inside(1, distance, blur) * as_jewel)
   off_collar = (distance - 0.92).abs()
-  color = over(color, palette.grout, inside(0.14 + as_jewel * 0.18, off_collar, blur) * 0.9)
+  color = over(color, palette.grout, inside(0.14 + as_jewel * 0.22, off_collar, blur))
   over(
     color,
     palette.gold * (0.9 - (offset.x + offset.y) * 0.25),

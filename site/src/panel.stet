@@ -12,8 +12,8 @@ pub view Panel() {
   <aside class="panel">
     <h1>"Turnstiles " <small>"in every cell"</small></h1>
     <Collection/>
-    <Tools/>
     <Pouring/>
+    <Tools/>
     <Ledger survey={studio.survey}/>
   </aside>
 }

@@ -4,7 +4,7 @@ import gpu
 import graphics as g
 import shading
 import ./camera { Camera }
-import ./faces { Face }
+import ./faces { Face, Style }
 import ./grid { Side, floor_grid }
 import ./markers { Marker }
 import ./tile_code { TileCode }
@@ -37,7 +37,7 @@ pub fn Picture.new() -> Picture {
 pub fn Picture.receive(edit self, codes: [u32]) { @codes.cells = gpu.Buffer.of(codes) }
 
 // `churn` is how many times a second each arrow turns.
-pub fn Picture.step(edit self, seconds: F64, churn: F64) {
+pub fn Picture.step(edit self, seconds: F64, churn: F64, style: Style) {
   hold = ((churn - 1.0) * 0.2).clamp(0.0, longest_hold)
   @time += seconds
   @held_for += seconds
@@ -48,6 +48,7 @@ pub fn Picture.step(edit self, seconds: F64, churn: F64) {
   @faces.update((x, y, edit face) => {
     code = TileCode { bits: @codes.at(x, y) }
     face.follow(code, takes_arrows, quickness, elapsed)
+    face.glaze(style)
     face.borders = 0
     for side in Side.all {
       neighbor = TileCode { bits: @codes.at(x +% side.dx, y +% side.dy) }

@@ -7,18 +7,22 @@ import vectors { vec2 }
 import extra/gestures
 import extra/zoomable/buttons
 import ./camera
-import ./engine { Engine }
+import ./engine { Engine, Reading }
+import ./faces { Style }
 import ./hand
+import ./inspector { Inspector }
 import ./markers { Marker }
 import ./picture { Picture }
 import ./shapes { Point }
 import ./studio
+import ./toolbox
 import ./viewer
 
 // A hidden tab gets no frames, so the time between two is limited.
 const longest_frame_seconds = 0.1
 
 var screen: HTMLCanvasElement? = none
+var reading: Reading? = none
 var graphics_card = Card.unknown
 
 // A browser may take its GPU away, as after a long sleep, and then have none for a while. Each one
@@ -62,7 +66,8 @@ fn show_until_lost(edit handle: Engine, canvas: HTMLCanvasElement) {
     last_frame = now
 
     if studio.advance(edit handle, seconds) { picture.receive(engine.tile_codes(handle)) }
-    picture.step(seconds, studio.churn())
+    @reading = if hand.place() is some(place) { engine.inspect(handle, place) } else { none }
+    picture.step(seconds, studio.churn(), Style { shows_paint: toolbox.tool is :paint | :erase })
 
     // The camera keeps still under a brush.
     viewer.follow(studio.survey.extent, size_of(canvas), if hand.is_down() { 0.0 } else { seconds })
@@ -83,6 +88,7 @@ fn markers_at(tile_size: F32) -> List<Marker> {
   brightness = shading.smoothstep(8000, 600, speed)
   markers.springs(studio.survey, tile_size)
     + markers.travelers(studio.survey, tile_size, progress, brightness)
+    + hand.outlines()
 }
 
 fn size_of(canvas: HTMLCanvasElement) -> Point {
@@ -100,10 +106,11 @@ pub view Stage() {
       on.pointermove={hand.move(event)}
       on.pointerup={hand.lift(event)}
       on.pointercancel={hand.cancel(event)}
-      on.pointerleave={hand.leave()}
+      on.pointerleave={hand.leave(event)}
       on.contextmenu={event.prevent_default()}
       on.wheel.prevent={viewer.move(gestures.wheel(event, always_zooms: true))}
     ></canvas>
+    if @reading is some(tile) and tile.grain is not none { <Inspector reading={tile}/> }
     <buttons.Buttons
       can_zoom_in={viewer.lens.tile_size < camera.largest_tile}
       can_zoom_out={true}

@@ -56,7 +56,7 @@ fn glazed_tile(face: Face, spot: Spot, quirk: F32, edge: F32, needle: F32, detai
   // The light is at the top left, and catches the bevel on that side.
   slant = -(spot.offset.x + spot.offset.y)
   bevel = smoothstep(-0.07, 0, edge) * shading.clamp(slant * 3, -1, 1)
-  base = face.glazed_color()
+  base = face.glazed_color
   var color = base * (0.94 + quirk * 0.12 + slant * 0.16 + bevel * 0.3) + gray(max(bevel, 0) * 0.05)
 
   // The arrow is dark on a pale tile, and pale on a dark one.

@@ -36,6 +36,7 @@ pub view Tools() {
 }
 
 table icon_for(tool: Tool) -> icons.Drawing {
+  :look   => icons.hand
   :spring => icons.droplet
   :wall   => icons.brick_wall
   :ring   => icons.circle

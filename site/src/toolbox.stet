@@ -5,7 +5,8 @@ import ./turnstile { Order }
 
 // A drag with a tool that doesn't draw moves the floor. `brush` is its first width, in CSS pixels.
 pub table Tool | title: Str | draws: Bool | brush: F64 | hint: Str {
-  spring       | "Spring"   | false       | 0.0        | "Touch a tile to place a spring. Drag to move the floor."
+  look         | "Look"     | false       | 0.0        | "Point at a tile to read its counts. Drag to move the floor, and scroll or pinch to zoom."
+  spring       | "Spring"   | false       | 0.0        | "Touch a tile to place a spring. Drag to move the floor, and scroll or pinch to zoom."
   wall         | "Wall"     | true        | 8.0        | "Drag to build a wall. Grains bounce off it."
   ring         | "Ring"     | true        | 8.0        | "Drag outward from a center to build a round wall."
   paint        | "Paint"    | true        | 90.0       | "Drag to change the order in which arrows turn."
