@@ -87,7 +87,7 @@ button.grow { padding-inline: 8px; }
 .orders .chip-of-color { width: 10px; height: 10px; border-radius: 2px; }
 .orders small { margin-left: auto; color: var(--muted-foreground); }
 
-.ledger { margin-top: auto; }
+.colorings { margin-top: auto; }
 .ledger dl { display: grid; grid-template-columns: repeat(3, 1fr); margin: 0; }
 .ledger dl div { display: block; }
 .ledger dt, .ledger p { font-size: 12px; color: var(--muted-foreground); }

@@ -34,6 +34,10 @@ test "the first screen has four territories, with their arrows, grains, springs 
   expect is_golden(sight.color(tab, -3.0, -3.57))  // This is a spring's collar.
   expect is_golden(sight.color(tab, -3.0, 0.5))    // This is a seam.
 
+  // A saffron grain is on its way into the cobalt.
+  traveler = sight.color(tab, 0.42, 3.05)
+  expect traveler.r > 200 and traveler.g > 140 and traveler.b < 100
+
   // The bare floor is dark, and has fainter arrows.
   (bare, its_arrow) = (sight.color(tab, 7.3, 7.2), sight.color(tab, 7.0, 7.0))
   expect is_dark(bare) and its_arrow.b > bare.b + 10
@@ -113,4 +117,25 @@ test "dragging moves the floor, the wheel zooms it, and a button frames it again
   wait(3s)
   draw(tab)
   expect is_near(sight.color(tab, -4.3, -4.8), Glaze.amethyst.north)
+}
+
+test "each coloring shows the same tiles in its own way" {
+  set_time_limit(120s)
+  tab = open_page()
+  tab.click("Pause")
+  wait(1s)
+  sight = Sight.reaching(7)
+
+  // Madder has won this tile, whose grain is amethyst and whose arrow points east.
+  for (coloring, hex) in [
+    ("Arrows", u32(0xd6304f)),
+    ("Lace", 0x16224e),
+    ("Grains", Glaze.amethyst.east),
+    ("Glazes", Glaze.madder.east),
+  ] {
+    tab.click(coloring)
+    draw(tab)
+    expect is_near(sight.color(tab, -0.2, -2.77), hex)
+    expect is_golden(sight.color(tab, -3.0, 0.5)) == (coloring == "Glazes")
+  }
 }

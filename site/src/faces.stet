@@ -4,8 +4,15 @@ import shading { Rgb, exp, modulo }
 import ./palette
 import ./tile_code { TileCode }
 
+pub table Coloring | title: Str | hint: Str {
+  glazes           | "Glazes"   | "Each territory in its own glaze, shaded by the arrows"
+  arrows           | "Arrows"   | "One color for each way that an arrow can point"
+  lace             | "Lace"     | "Pale where an arrow points south or west"
+  grains           | "Grains"   | "Where each spring's grains really came to rest"
+}
+
 // With `shows_paint`, a turning order's paint shows through the mosaic that covers it.
-pub data Style { shows_paint: Bool = false }
+pub data Style { coloring: Coloring = :glazes, shows_paint: Bool = false }
 
 // `arrow` is the direction on show, which may be older than the code's. `angle`, which is
 // clockwise from north, and `tone` ease toward it. `presence` rises to 1.0 when a grain settles,
@@ -19,6 +26,7 @@ pub data Face {
   tone: F32 = 0,
   presence: F32 = 0,
   glow: F32 = 0,
+  ramp: u32 = 0,
   glazed_color: Rgb = shading.black,
 }
 
@@ -58,7 +66,14 @@ pub fn Face.bare_color(self) -> Rgb {
 
 // A tile that has just been settled shines for a moment.
 pub fn Face.glaze(edit self, style: Style) {
-  color = palette.shade_at(@code.territory(), shading.mix(@tone, 2.6, @glow * @glow))
+  @ramp = match style.coloring {
+    :glazes => @code.territory()
+    :arrows => palette.pigment_ramp
+    :lace => palette.lace_ramp
+    :grains => @code.grain()
+  }
+
+  color = palette.shade_at(@ramp, shading.mix(@tone, 2.6, @glow * @glow))
   is_washed = style.shows_paint and @code.order() != 0
   @glazed_color = if is_washed { color.mix(palette.paint(@code.order()), 0.55) } else { color }
 }

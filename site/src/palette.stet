@@ -19,23 +19,33 @@ pub table paint_hex(order: Order) -> u32 {
   :falling          => 0x55b4ff
 }
 
+// A ramp is four shades, one for each way that an arrow can point. The glazes' come first, and then
+// these two, which no spring has.
+pub const pigment_ramp: u32 = 6
+pub const lace_ramp: u32 = 7
+
+const ramps: List<[u32; 4]> = Glaze.all.map(glaze => [
+  glaze.north,
+  glaze.east,
+  glaze.south,
+  glaze.west,
+]) + [[0x1a1850, 0xd6304f, 0x1fb5b0, 0xffe7a0], [0x0c1230, 0x16224e, 0xd9d2bd, 0xfdf8e8]]
+
 // These have room for every number that fits in a TileCode, so a shader needs no guard to read
 // them.
 const paints: List<Rgb> = List.filled_by(8, k => srgb(paint_hex(Order.all[k % Order.all.size])))
+const shades: List<Rgb> = List.filled_by(32, k => srgb(ramps[k / 4][k % 4]))
 
-const shades: List<Rgb> = List.filled_by(32, k => {
-  glaze = Glaze.all[k / 4 % Glaze.all.size]
-  srgb([glaze.north, glaze.east, glaze.south, glaze.west][k % 4])
-})
+expect ramps.size == 8 and Glaze.all.size == Int(pigment_ramp)
 
 pub fn paint(order: u32) -> Rgb { paints[order & 7] }
-pub fn shade(glaze: u32, arrow: u32) -> Rgb { shades[(glaze & 7) * 4 + (arrow & 3)] }
+pub fn shade(ramp: u32, arrow: u32) -> Rgb { shades[(ramp & 7) * 4 + (arrow & 3)] }
 
 // A shade at any `tone` from 0.0 (north) to 3.0 (west). A tile that changes goes by way of the
 // shades in between, since a straight fade from dark to pale would look gray.
-pub fn shade_at(glaze: u32, tone: F32) -> Rgb {
+pub fn shade_at(ramp: u32, tone: F32) -> Rgb {
   darker = u32(tone.to_int_clamped(0, 2))
-  shade(glaze, darker).mix(shade(glaze, darker + 1), tone - F32(darker))
+  shade(ramp, darker).mix(shade(ramp, darker + 1), tone - F32(darker))
 }
 
 // The color of a grain itself.

@@ -2,11 +2,13 @@
 import icons { Icon }
 import widgets/menus
 import ./engine { Survey }
+import ./faces { Coloring }
 import ./mosaic { Flow }
 import ./pace
 import ./scenes { Scene }
 import ./studio
 import ./tool_panel { Tools }
+import ./viewer
 
 pub view Panel() {
   <aside class="panel">
@@ -14,6 +16,7 @@ pub view Panel() {
     <Collection/>
     <Pouring/>
     <Tools/>
+    <Colorings/>
     <Ledger survey={studio.survey}/>
   </aside>
 }
@@ -85,6 +88,22 @@ view Pouring() {
       >
         <Icon name={icons.rotate_ccw}/>
       </button>
+    </div>
+  </section>
+}
+
+view Colorings() {
+  <section class="colorings" aria-label="Coloring">
+    <div class="segmented">
+      for coloring in Coloring.all {
+        <button
+          aria-pressed={coloring == viewer.coloring}
+          data-tip={coloring.hint}
+          on.click={viewer.set_coloring(coloring)}
+        >
+          {coloring.title}
+        </button>
+      }
     </div>
   </section>
 }

@@ -50,6 +50,8 @@ pub fn Picture.step(edit self, seconds: F64, churn: F64, style: Style) {
     face.follow(code, takes_arrows, quickness, elapsed)
     face.glaze(style)
     face.borders = 0
+    if style.coloring != :glazes and code.is_occupied() and not code.is_wall() { return }
+
     for side in Side.all {
       neighbor = TileCode { bits: @codes.at(x +% side.dx, y +% side.dy) }
       face.borders |= u32(faces.has_border(code, neighbor)) << Int(side)

@@ -67,7 +67,8 @@ fn show_until_lost(edit handle: Engine, canvas: HTMLCanvasElement) {
 
     if studio.advance(edit handle, seconds) { picture.receive(engine.tile_codes(handle)) }
     @reading = if hand.place() is some(place) { engine.inspect(handle, place) } else { none }
-    picture.step(seconds, studio.churn(), Style { shows_paint: toolbox.tool is :paint | :erase })
+    style = Style { coloring: viewer.coloring, shows_paint: toolbox.tool is :paint | :erase }
+    picture.step(seconds, studio.churn(), style)
 
     // The camera keeps still under a brush.
     viewer.follow(studio.survey.extent, size_of(canvas), if hand.is_down() { 0.0 } else { seconds })

@@ -39,7 +39,7 @@ pub fn choose(chosen: Scene) {
 
 pub fn start_over() {
   ask(:sweep)
-  restart_pace()
+  restart_pace(brisk)
 }
 
 pub fn set_pace(level: F64) { @tempo = Pace.held_at(level) }
@@ -56,14 +56,13 @@ fn open(chosen: Scene) {
   @survey = Survey { is_at_rest: false }
   @is_paused = false
   @is_fading = false
-  restart_pace()
+  restart_pace(if chosen == :four_springs { 0.0 } else { brisk })
   viewer.cut_to(chosen.opening_area())
 }
 
-fn restart_pace() {
-  if @tempo.is_climbing {
-    @tempo = Pace.climbing_from(if @scene == :four_springs { 0.0 } else { brisk })
-  }
+// A pace that someone has set by hand is left alone.
+fn restart_pace(level: F64) {
+  if @tempo.is_climbing { @tempo = Pace.climbing_from(level) }
 }
 
 task tour {

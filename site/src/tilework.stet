@@ -60,9 +60,8 @@ fn glazed_tile(face: Face, spot: Spot, quirk: F32, edge: F32, needle: F32, detai
   var color = base * (0.94 + quirk * 0.12 + slant * 0.16 + bevel * 0.3) + gray(max(bevel, 0) * 0.05)
 
   // The arrow is dark on a pale tile, and pale on a dark one.
-  territory = face.code.territory()
-  ink = palette.shade(territory, 3)
-    .mix(palette.shade(territory, 0), smoothstep(1.4, 1.7, face.tone))
+  ink = palette.shade(face.ramp, 3)
+    .mix(palette.shade(face.ramp, 0), smoothstep(1.4, 1.7, face.tone))
   color = color.mix(ink, spot.cover(needle) * detail * 0.92)
 
   hub = spot.offset.length()

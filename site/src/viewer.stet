@@ -1,8 +1,9 @@
-// Where the page is looking. The camera backs away by itself as the mosaic grows, until someone
-// moves it by hand.
+// Where the page is looking, and in what colors. The camera backs away by itself as the mosaic
+// grows, until someone moves it by hand.
 import vectors { vec2 }
 import extra/gestures { Motion }
 import ./camera { Camera }
+import ./faces { Coloring }
 import ./grid { Area }
 import ./scenes { Scene }
 import ./shapes { Point }
@@ -12,7 +13,10 @@ var framed = Scene.four_springs.opening_area()
 var should_cut = true
 pub var is_following = true
 
+pub var coloring = Coloring.glazes
 pub var lens = Camera.framing(Scene.four_springs.opening_area(), vec2(1.0, 1.0))
+
+pub fn set_coloring(chosen: Coloring) { @coloring = chosen }
 
 // Goes straight to an area on the next frame.
 pub fn cut_to(area: Area) {
