@@ -93,6 +93,16 @@ button.grow { padding-inline: 8px; }
 .ledger dt, .ledger p { font-size: 12px; color: var(--muted-foreground); }
 .ledger dd { margin: 0; font-size: 19px; font-variant-numeric: tabular-nums; }
 
+.help { max-width: 36rem; }
+.help p { color: var(--foreground); }
+.help h2 { font-weight: 400; color: var(--gold); }
+.help .shortcuts { display: grid; grid-template-columns: 1fr 1fr; gap: 0 2rem; }
+
+/* The ledger stays in sight when a long list of settings makes the panel scroll. */
+@media (min-width: 701px) and (min-height: 640px) {
+  .ledger { position: sticky; bottom: -20px; margin-bottom: -20px; padding-bottom: 20px; background: var(--slate); }
+}
+
 /* On a phone the floor is on top, and the panel scrolls below it. */
 @media (max-width: 700px) {
   .studio { grid-template: minmax(0, 56fr) minmax(0, 44fr) / minmax(0, 1fr); }

@@ -1,15 +1,19 @@
 // The page: a floor to watch and work on, and a panel beside it.
 import site
+import widgets/toasts
 import widgets/tooltips
+import ./help
 import ./panel { Panel }
 import ./stage { Stage }
 
 const config = site.Config { wasm: ["site/src/engine"] }
 
 view Page() {
-  <main class="studio dark">
+  <main class="studio dark" on.keydown={help.hear(event)}>
     <Panel/>
     <Stage/>
+    <help.Help/>
+    <toasts.ToastList/>
     <tooltips.Tooltips/>
   </main>
 }

@@ -1,4 +1,4 @@
-import test_tabs { css, open_tab, wait }
+import test_tabs { becomes_true, css, open_tab, wait }
 import ./glaze { Glaze }
 import ./visitor { Sight, choose_floor, draw, is_dark, is_golden, is_near, ledger, open_page }
 
@@ -138,4 +138,46 @@ test "each coloring shows the same tiles in its own way" {
     expect is_near(sight.color(tab, -0.2, -2.77), hex)
     expect is_golden(sight.color(tab, -3.0, 0.5)) == (coloring == "Glazes")
   }
+}
+
+test "saving a picture downloads a PNG that's named for the floor" {
+  set_time_limit(120s)
+  tab = open_page()
+  tab.click("Pause")
+  tab.set_gpu_drawing(true)
+  tab.click("Save a picture")
+  expect becomes_true(2s, () => tab.downloads().size == 1)
+  file = tab.downloads()[0]
+  expect file.name == "Four springs, 124 grains.png" and file.body[1..].starts_with("PNG")
+
+  // It's 12 tiles square, and has a margin of 4.
+  expect (file.body.be32(16), file.body.be32(20)) == (20 * 48, 20 * 48)
+
+  // A blank picture would pack into a few kilobytes.
+  expect file.body.size > 50_000
+}
+
+test "keys work the panel, and the help lists them" {
+  tab = open_tab("/")
+  tab.press("w")
+  expect tab.is_visible("Drag to build a wall. Grains bounce off it.")
+  tab.press("k")
+  expect tab.is_visible("Resume")
+  tab.press("c")
+  expect tab.attribute("Arrows", "aria-pressed") == "true"
+  tab.press("n")
+  expect tab.has_text(css(".caption"), "Each pane has a spring")
+
+  tab.press("?")
+  expect tab.has_text(css("dialog"), "Pour 1,000 more")
+  tab.click("Close")
+  expect tab.count(css("dialog")) == 0
+}
+
+test "on a phone the floor is above the panel, and nothing spills over the side" {
+  tab = open_tab("/")
+  tab.resize(360, 740)
+  (floor, panel) = (tab.bounding_box(css("canvas")), tab.bounding_box(css(".panel")))
+  expect floor.width == 360.0 and floor.height > 360.0 and not floor.overlaps(panel)
+  expect not tab.overflows_horizontally(css(".panel"))
 }

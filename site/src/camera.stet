@@ -14,7 +14,7 @@ pub const largest_tile = 120.0
 pub data Camera { center: Point, tile_size: F64, screen: Point }
 
 pub fn Camera.framing(area: Area, screen: Point) -> Camera {
-  size = vec2(F64(area.right - area.left + 1), F64(area.bottom - area.top + 1))
+  size = vec2(F64(area.width()), F64(area.height()))
   fit = screen / (size * headroom + vec2(2.0, 2.0))
   center = vec2(F64(area.left), F64(area.top)) + size / 2.0
   Camera { center, tile_size: min(fit.x, fit.y), screen }

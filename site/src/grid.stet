@@ -23,6 +23,9 @@ pub fn Area.at(place: Place) -> Area {
   Area { left: place.x, top: place.y, right: place.x, bottom: place.y }
 }
 
+pub fn Area.width(self) -> Int { @right - @left + 1 }
+pub fn Area.height(self) -> Int { @bottom - @top + 1 }
+
 // The smallest area that holds both.
 pub fn Area.joined(self, other: Area?) -> Area {
   area = other else return self

@@ -1,8 +1,10 @@
 // The panel beside the floor.
 import icons { Icon }
 import widgets/menus
+import ./album
 import ./engine { Survey }
 import ./faces { Coloring }
+import ./help
 import ./mosaic { Flow }
 import ./pace
 import ./scenes { Scene }
@@ -93,8 +95,8 @@ view Pouring() {
 }
 
 view Colorings() {
-  <section class="colorings" aria-label="Coloring">
-    <div class="segmented">
+  <section class="colorings" aria-label="Picture">
+    <div class="segmented" role="group" aria-label="Coloring">
       for coloring in Coloring.all {
         <button
           aria-pressed={coloring == viewer.coloring}
@@ -104,6 +106,12 @@ view Colorings() {
           {coloring.title}
         </button>
       }
+    </div>
+    <div class="line">
+      <button class="ghost grow" on.click={album.request_picture()}>
+        <Icon name={icons.download}/>"Save a picture"
+      </button>
+      <button class="ghost grow" on.click={help.open()}><Icon name={icons.info}/>"Help"</button>
     </div>
   </section>
 }

@@ -63,14 +63,9 @@ pub fn Picture.step(edit self, seconds: F64, churn: F64, style: Style) {
 
 pub fn Picture.draw(self, canvas: HTMLCanvasElement, camera: Camera, marks: [Marker]) {
   frame = g.Frame.new(canvas)
-  view = camera.view()
-  (pixel_width, tile_size) = (view.size.y / F32(frame.height), F32(camera.tile_size))
-  time = F32(@time)
+  (pixel_width, time) = (camera.view().size.y / F32(frame.height), F32(@time))
   frame.render_to_screen(shading.black, (edit pass) => {
-    pass.camera = view
-    pass.fill(
-      pixel => tilework.color_at(pixel.position_2d(), pixel_width, tile_size, @faces, @colors)
-    )
+    @draw_tiles(edit pass, camera, pixel_width)
     pass.draw_quads(
       gpu.Buffer.of(marks),
       :premultiplied,
@@ -78,4 +73,25 @@ pub fn Picture.draw(self, canvas: HTMLCanvasElement, camera: Camera, marks: [Mar
       (pixel, mark) => mark.color_at(pixel.position_2d(), pixel_width, time),
     )
   })
+}
+
+// The tiles alone, on a texture that's the size of the camera's screen.
+pub fn Picture.portrait(self, camera: Camera) -> g.Texture {
+  (width, height) =
+    (camera.screen.x.to_int_clamped(1, 8192), camera.screen.y.to_int_clamped(1, 8192))
+  g.create_texture_by_drawing(
+    width,
+    height,
+    shading.transparent,
+    (edit pass) => @draw_tiles(edit pass, camera, F32(1.0 / camera.tile_size)),
+    sampler: g.Sampler { mipmaps: false },
+  )
+}
+
+fn Picture.draw_tiles(self, edit pass: g.RenderPass, camera: Camera, pixel_width: F32) {
+  tile_size = F32(camera.tile_size)
+  pass.camera = camera.view()
+  pass.fill(
+    pixel => tilework.color_at(pixel.position_2d(), pixel_width, tile_size, @faces, @colors)
+  )
 }

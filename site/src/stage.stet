@@ -6,6 +6,7 @@ import shading
 import vectors { vec2 }
 import extra/gestures
 import extra/zoomable/buttons
+import ./album
 import ./camera
 import ./engine { Engine, Reading }
 import ./faces { Style }
@@ -73,6 +74,7 @@ fn show_until_lost(edit handle: Engine, canvas: HTMLCanvasElement) {
     // The camera keeps still under a brush.
     viewer.follow(studio.survey.extent, size_of(canvas), if hand.is_down() { 0.0 } else { seconds })
     graphics.resize_to_display(canvas)
+    if album.take_request() is some(whole) { album.save(picture.portrait(whole)) }
     picture.draw(canvas, viewer.lens, markers_at(F32(viewer.lens.tile_size)))
   }
 }

@@ -1,0 +1,68 @@
+// The keyboard's shortcuts, and the sheet that explains them and the floor.
+import widgets/dialog
+import widgets/shortcuts { Command }
+import ./album
+import ./faces { Coloring }
+import ./studio
+import ./toolbox { Tool }
+import ./viewer
+
+type Shortcut = take_up(Tool) | pause | pour | start_over | next_floor | next_coloring | save | help
+
+const commands: List<Command<Shortcut>> = [
+  Command { id: :take_up(:look), label: "Look", keys: "l" },
+  Command { id: :take_up(:spring), label: "Spring", keys: "s" },
+  Command { id: :take_up(:wall), label: "Wall", keys: "w" },
+  Command { id: :take_up(:ring), label: "Ring", keys: "r" },
+  Command { id: :take_up(:paint), label: "Paint", keys: "p" },
+  Command { id: :take_up(:erase), label: "Erase", keys: "e" },
+  Command { id: :pause, label: "Pause or resume", keys: "k" },
+  Command { id: :pour, label: "Pour 1,000 more", keys: "m" },
+  Command { id: :start_over, label: "Start over", keys: "o" },
+  Command { id: :next_floor, label: "Next floor", keys: "n" },
+  Command { id: :next_coloring, label: "Next coloring", keys: "c" },
+  Command { id: :save, label: "Save a picture", keys: "d" },
+  Command { id: :help, label: "Help", keys: "?" },
+]
+
+var listener = shortcuts.Listener()
+var is_open = false
+
+pub fn open() { @is_open = true }
+
+pub fn hear(key: KeyEvent) {
+  shortcut = @listener.press(key, commands) else return
+  match shortcut {
+    :take_up(tool) => toolbox.take_up(tool)
+    :pause => studio.set_paused(not studio.is_paused)
+    :pour => studio.ask(:top_up(1000))
+    :start_over => studio.start_over()
+    :next_floor => studio.choose(studio.scene.next_on_tour())
+    :next_coloring =>
+      viewer.set_coloring(Coloring.all[(Int(viewer.coloring) + 1) % Coloring.all.size])
+    :save => album.request_picture()
+    :help => open()
+  }
+}
+
+pub view Help() {
+  if @is_open {
+    <dialog.Dialog class="help" aria-label="How it works" on.close={@is_open = false}>
+      <h2>"How it works"</h2>
+      <p>
+        "Every tile carries an arrow. A grain stops on the first vacant tile that it finds. "
+        "An occupied tile turns its arrow one notch, and sends the grain that way. "
+        "That's all, and none of it is random."
+      </p>
+      <p>
+        "A tile's shade shows where its arrow points, from dark for north to pale for west. "
+        "Its glaze shows whose territory it's in. Each grain wins one tile for its color, and gold seams run where territories meet."
+      </p>
+      <p>
+        "Zoom in and slow the pace to follow a single grain. To lay out a floor of your own, pause first."
+      </p>
+      <shortcuts.Sheet commands={commands}/>
+      <button on.click={@is_open = false}>"Close"</button>
+    </dialog.Dialog>
+  }
+}
