@@ -2,7 +2,7 @@
 // its rules hold whatever they do.
 import ./enclosures { Enclosures }
 import ./glaze { Glaze }
-import ./grid { Grid, Place }
+import ./grid { Grid, Place, Side }
 import ./seats { Seats }
 import ./turnstile { Order, Turnstile }
 
@@ -102,6 +102,7 @@ inline fn Floor.advance(edit self, traveler: Size) {
   spec before = old @travelers[traveler]
   spec is_vacant =
     old @seats.enclosures.is_open(before.tile) and (old @seats.grains)[before.tile] is none
+  spec is_passed_on = not is_vacant and old @seats.vacancies_around(before.tile) > 0
 
   // A grain stops on the first vacant tile that it finds, and on no other.
   claim if is_vacant {
@@ -111,9 +112,19 @@ inline fn Floor.advance(edit self, traveler: Size) {
   }
 
   // An occupied tile passes it on to where the arrow ends up pointing, unless that's a wall.
-  claim if not is_vacant and old @seats.vacancies_around(before.tile) > 0 {
+  claim if is_passed_on {
     ahead = @grid().beside(before.tile, @turnstiles[before.tile].arrow())
     @travelers[traveler].tile == if @seats.enclosures.is_open(ahead) { ahead } else { before.tile }
+  }
+
+  // An ordinary tile's counts are of the grains that it has really sent, and of nothing else.
+  claim every t, earlier in old @turnstiles {
+    every side: Side {
+      is_sent = is_passed_on and t == before.tile and side == @turnstiles[t].arrow()
+      if earlier.order.is_ordinary {
+        @turnstiles[t].sent(side) == earlier.sent(side) + Int(is_sent)
+      }
+    }
   }
 
   tile = @travelers[traveler].tile

@@ -3,7 +3,7 @@ import ./grid { Side }
 
 // `round` is where the arrow points, turn by turn, from the north and back to it. An ordinary order
 // serves each side once in a round. The others have favorites, so they stretch a mosaic or make it
-// drip.
+// fall.
 pub table Order    | is_ordinary: Bool | round: [Side] {
   clockwise        | true              | [:north, :east, :south, :west]
   counterclockwise | true              | [:north, :west, :south, :east]
