@@ -44,11 +44,11 @@ pub fn Face.follow(edit self, code: TileCode, takes_arrow: Bool, quickness: F32,
 }
 
 // Whether a tile has a line along the side that it shares with `other`. That's the edge of a wall,
-// the seam of a territory, or the outline of some paint.
+// the seam where a territory meets another or a wall, or the outline of some paint.
 pub fn has_border(code: TileCode, other: TileCode) -> Bool {
-  if code.is_wall() or other.is_wall() { return code.is_wall() and not other.is_wall() }
+  if code.is_wall() { return not other.is_wall() }
   if code.is_occupied() {
-    return other.is_occupied() and other.territory() != code.territory()
+    return other.is_wall() or (other.is_occupied() and other.territory() != code.territory())
   }
 
   code.order() != 0 and code.order() != other.order()
@@ -60,8 +60,9 @@ pub fn Face.flat_color(self) -> Rgb {
   @bare_color().mix(@glazed_color, @presence)
 }
 
+// Paint only tints the slate, so that a mosaic stands out from it.
 pub fn Face.bare_color(self) -> Rgb {
-  palette.paint(@code.order()) * (if @code.order() == 0 { 0.026 } else { 0.036 })
+  palette.paint(0) * 0.01 + palette.paint(@code.order()) * 0.016
 }
 
 // A tile that has just been settled shines for a moment.

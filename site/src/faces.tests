@@ -14,9 +14,10 @@ test "a face eases to its arrow, and holds it until it's told to take another" {
   expect (face.flat_color().g - shading.srgb(Glaze.madder.west).g).abs() < 0.01
 }
 
-test "a seam runs between two territories, and not between one and the bare floor" {
+test "a seam runs where a territory meets another or a wall, but not the bare floor" {
   bare = TileCode(:north, :clockwise, false, none, :cobalt)
   expect has_border(settled(:north, :jade), settled(:north, :madder))
+  expect has_border(settled(:north, :jade), TileCode(:north, :clockwise, true, none, :cobalt))
   expect not has_border(settled(:north, :jade), settled(:east, :jade))
   expect not has_border(settled(:north, :jade), bare)
     and not has_border(bare, settled(:north, :jade))

@@ -18,7 +18,7 @@ pub data Marker { kind: Kind, at: Vec2, radius: F32, glaze: u32 = 0, liveliness:
 pub fn springs(survey: Survey, tile_size: F32) -> List<Marker> {
   survey.springs.filter(((_, flow)) => flow != :waiting).map(((spring, flow)) => Marker {
     at: middle_of(spring.place),
-    radius: max(0.62, 8 / tile_size),
+    radius: max(0.62, F32(if flow == :pouring { 8 } else { 5 }) / tile_size),
     glaze: u32(Int(spring.glaze)),
     kind: :spring,
     liveliness: if flow == :pouring { 1 } else { 0 },

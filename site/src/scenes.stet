@@ -11,7 +11,7 @@ pub table Scene | title: Str     | opening_reach: Int {
   four_springs  | "Four springs" | 7
   rose_window   | "Rose window"  | 143
   peacock       | "Peacock"      | 30
-  waterfall     | "Plumes"       | 140
+  waterfall     | "Waterfall"    | 140
   flower        | "Flower"       | 125
   cloisters     | "Cloisters"    | 90
   quatrefoil    | "Quatrefoil"   | 80
@@ -94,11 +94,19 @@ fn peacock(edit mosaic: Mosaic) {
 
 fn waterfall(edit mosaic: Mosaic) {
   mosaic.paint(region(_ => true), :falling)
-  for k, glaze in [Glaze.jade, Glaze.cobalt, Glaze.amethyst, Glaze.madder, Glaze.saffron] {
-    (x, y) = ((k - 2) * 64, (k - 2).abs() * 18)
-    add_spring(edit mosaic, from_middle(x, y - 128), glaze, 13_500 - y * 70)
-    stone = from_middle(x, y - 20)
-    mosaic.build_walls(stroke(stone, stone, 23))
+  glazes = [Glaze.porcelain, Glaze.cobalt, Glaze.jade, Glaze.cobalt, Glaze.amethyst]
+  for column in -4..=4 {
+    add_spring(
+      edit mosaic,
+      from_middle(column * 32, column * column * 2 - 130),
+      glazes[column.abs()],
+      7400 - column * column * 100,
+    )
+  }
+
+  for (x, y) in [(-96, -20), (-32, -40), (32, -40), (96, -20), (-64, 25), (0, 10), (64, 25)] {
+    stone = from_middle(x, y)
+    mosaic.build_walls(stroke(stone, stone, 21))
   }
 }
 
@@ -122,7 +130,7 @@ fn cloisters(edit mosaic: Mosaic) {
 }
 
 fn quatrefoil(edit mosaic: Mosaic) {
-  mosaic.paint(region(at => at.x.abs() > at.y.abs()), :wide)
+  mosaic.paint(region(at => at.x.abs() >= at.y.abs()), :wide)
   mosaic.paint(region(at => at.y.abs() > at.x.abs()), :tall)
   add_spring(edit mosaic, middle, :madder, 14_000)
   add_circle_of_springs(edit mosaic, 4, 70.0, 0.0, :jade, 8000)

@@ -4,7 +4,7 @@ fn label_under(mosaic: Mosaic, spring: Spring) -> Int {
 
 test "every spring of every scene lands on the open floor" {
   counts = Scene.all.map(scene => scene.lay_out().springs.size)
-  expect counts == [4, 25, 19, 5, 17, 3, 5, 6, 1, 0]
+  expect counts == [4, 25, 19, 9, 17, 3, 5, 6, 1, 0]
 }
 
 test "each spring of the rose window has a pane to itself, and enough to fill it" {
