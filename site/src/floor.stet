@@ -90,11 +90,7 @@ pub fn Floor.beat(edit self) {
   // A grain that has settled stays where it is.
   claim every tile, grain in old @seats.grains { grain is none or @seats.grains[tile] == grain }
 
-  for traveler in reverse 0..@travelers.size {
-    invariant traveler <= @travelers.size
-
-    @advance(traveler)
-  }
+  for traveler in reverse 0..@travelers.size { @advance(traveler) }
 }
 
 inline fn Floor.advance(edit self, traveler: Size) {

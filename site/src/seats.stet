@@ -66,7 +66,6 @@ fn count_vacancies(enclosures: Enclosures, grains: [Glaze?]) -> List<Size> {
 
   var vacancies = List.filled(grains.size, Size(0))
   for tile, grain in grains {
-    invariant vacancies.size == grains.size
     invariant every label in 0..vacancies.size {
       vacancies[label] == vacant_among(tile, label, enclosures, grains)
     }
