@@ -29,6 +29,9 @@ test "the first screen has four territories, with their arrows, grains, springs 
   expect is_near(sight.color(tab, -2.2, -5.3), Glaze.amethyst.east)
   expect is_near(sight.color(tab, -2.22, -5.0), Glaze.amethyst.west, slack: 50)
 
+  // That arrow's head has barbs, and its tail has none.
+  expect sight.color(tab, -1.75, -4.89).g > 150 and sight.color(tab, -2.25, -4.89).g < 90
+
   bead = sight.color(tab, -3.97, 6.03)
   expect bead.b > 170 and bead.r < 110
   expect is_golden(sight.color(tab, -3.0, -3.57))  // This is a spring's collar.

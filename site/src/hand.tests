@@ -43,7 +43,15 @@ test "a spring fills a ring and stops, and goes on when the ring is breached" {
   set_time_limit(120s)
   tab = open_empty_floor()
   tab.click("Ring")
-  sight.drag(tab, 0.0, 0.0, 6.0, 0.0)
+  sight.point(tab, 0.0, 0.0)
+  tab.pointer_down()
+  sight.point(tab, 30.0, 0.0)
+  draw(tab)
+
+  // It's only an outline until the pointer lifts.
+  expect sight.color(tab, 0.0, -31.0).b > 150 and is_dark(sight.color(tab, 0.0, -30.0))
+  sight.point(tab, 6.0, 0.0)
+  tab.pointer_up()
   tab.click("Spring")
   tab.click("1,000")
   sight.tap(tab, 0.0, 0.0)
