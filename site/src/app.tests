@@ -34,6 +34,11 @@ test "the first screen has four territories, with their arrows, grains, springs 
 
   bead = sight.color(tab, -3.97, 6.03)
   expect bead.b > 170 and bead.r < 110
+
+  // A grain keeps its own color on a tile that another glaze has won.
+  stranger = sight.color(tab, 0.03, -2.97)
+  expect stranger.b > stranger.r > stranger.g
+
   expect is_golden(sight.color(tab, -3.0, -3.57))  // This is a spring's collar.
   expect is_golden(sight.color(tab, -3.0, 0.5))    // This is a seam.
 
