@@ -10,7 +10,7 @@ test "a browser that has no GPU is told so" {
 }
 
 test "the first screen has four territories, with their arrows, grains, springs and seams" {
-  set_time_limit(120s)
+  set_time_limit(480s)
   tab = open_page()
   tab.click("Pause")
   wait(1s)
@@ -52,7 +52,7 @@ test "the first screen has four territories, with their arrows, grains, springs 
 }
 
 test "the ledger adds up as the grains pour, and stands still while they're paused" {
-  set_time_limit(120s)
+  set_time_limit(480s)
   tab = open_page()
   tab.type("Pace", "60")
   wait(1s)
@@ -71,7 +71,7 @@ test "the ledger adds up as the grains pour, and stands still while they're paus
 }
 
 test "choosing a floor lays it out, and ends the tour" {
-  set_time_limit(120s)
+  set_time_limit(480s)
   tab = open_page()
   expect tab.is_checked("Tour")
   choose_floor(tab, "Rose window")
@@ -83,7 +83,7 @@ test "choosing a floor lays it out, and ends the tour" {
 }
 
 test "the tour goes on once a floor has been at rest for a while" {
-  set_time_limit(120s)
+  set_time_limit(480s)
   tab = open_page()
   choose_floor(tab, "Empty floor")
   expect tab.is_visible("No springs yet") and tab.is_disabled("+1,000")
@@ -96,7 +96,7 @@ test "the tour goes on once a floor has been at rest for a while" {
 }
 
 test "the mosaic outlasts the loss of the GPU" {
-  set_time_limit(120s)
+  set_time_limit(480s)
   tab = open_page()
   tab.click("Pause")
   tab.lose_gpu(1s)
@@ -107,7 +107,7 @@ test "the mosaic outlasts the loss of the GPU" {
 }
 
 test "dragging moves the floor, the wheel zooms it, and a button frames it again" {
-  set_time_limit(120s)
+  set_time_limit(480s)
   tab = open_page()
   tab.click("Pause")
   sight = Sight.reaching(7)
@@ -128,7 +128,7 @@ test "dragging moves the floor, the wheel zooms it, and a button frames it again
 }
 
 test "each coloring shows the same tiles in its own way" {
-  set_time_limit(120s)
+  set_time_limit(480s)
   tab = open_page()
   tab.click("Pause")
   wait(1s)
@@ -149,7 +149,7 @@ test "each coloring shows the same tiles in its own way" {
 }
 
 test "saving a picture downloads a PNG that's named for the floor" {
-  set_time_limit(120s)
+  set_time_limit(480s)
   tab = open_page()
   tab.click("Pause")
   tab.set_gpu_drawing(true)

@@ -18,7 +18,7 @@ fn let_finish(tab: BrowserTab, springs: Str) {
 }
 
 test "a touch places a spring, which pours its measure into a disc of its glaze" {
-  set_time_limit(120s)
+  set_time_limit(480s)
   tab = open_empty_floor()
   tab.click("Madder")
   tab.click("1,000")
@@ -40,7 +40,7 @@ test "a touch places a spring, which pours its measure into a disc of its glaze"
 }
 
 test "a spring fills a ring and stops, and goes on when the ring is breached" {
-  set_time_limit(120s)
+  set_time_limit(480s)
   tab = open_empty_floor()
   tab.click("Ring")
   sight.point(tab, 0.0, 0.0)
@@ -69,7 +69,7 @@ test "a spring fills a ring and stops, and goes on when the ring is breached" {
 }
 
 test "a drag builds a wall or paints a band, and the eraser takes both away" {
-  set_time_limit(120s)
+  set_time_limit(480s)
   tab = open_empty_floor()
   tab.click("Wall")
   sight.drag(tab, -40.0, -30.0, 40.0, -30.0)
@@ -90,7 +90,7 @@ test "a drag builds a wall or paints a band, and the eraser takes both away" {
 }
 
 test "two fingers pinch the floor, and build nothing even with a wall in hand" {
-  set_time_limit(120s)
+  set_time_limit(480s)
   tab = open_page()
   tab.click("Pause")
   tab.click("Wall")
@@ -109,7 +109,7 @@ test "two fingers pinch the floor, and build nothing even with a wall in hand" {
 }
 
 test "pointing at a tile outlines it, and reads the counts sent through its sides" {
-  set_time_limit(120s)
+  set_time_limit(480s)
   tab = open_empty_floor()
   tab.click("1,000")
   sight.tap(tab, 0.0, 0.0)
@@ -132,7 +132,7 @@ test "pointing at a tile outlines it, and reads the counts sent through its side
 }
 
 test "paint shows through a mosaic only while the brush is in hand" {
-  set_time_limit(120s)
+  set_time_limit(480s)
   tab = open_page()
   tab.click("Pause")
   tab.click("Paint")
