@@ -113,6 +113,15 @@ inline fn Floor.advance(edit self, traveler: Size) {
     @travelers[traveler].tile == if @seats.enclosures.is_open(ahead) { ahead } else { before.tile }
   }
 
+  // No other grain moves. If this one settles, the last in the list takes its number.
+  claim every k, grain in @travelers {
+    if k != traveler {
+      grain == (old @travelers)[k]
+    } else if is_vacant {
+      (old @travelers).last() == grain
+    }
+  }
+
   // An ordinary tile's counts are of the grains that it has really sent, and of nothing else.
   claim every t, earlier in old @turnstiles {
     every side: Side {
@@ -160,6 +169,7 @@ pub fn Floor.set_walls(edit self, places: [Place], is_wall: Bool) {
   claim @poured == old @poured
     and @travelers == old @travelers
     and @seats.grains == old @seats.grains
+  claim identical(@turnstiles, old @turnstiles)
 
   var walls = copy @seats.enclosures.walls
   for tile in @grid().tiles_at(places) { walls[tile] = is_wall }
@@ -168,6 +178,11 @@ pub fn Floor.set_walls(edit self, places: [Place], is_wall: Bool) {
 
 pub fn Floor.paint(edit self, places: [Place], order: Order) {
   claim @poured == old @poured and @travelers == old @travelers and identical(@seats, old @seats)
+  claim every t, earlier in old @turnstiles {
+    every side: Side {
+      if earlier.order.is_ordinary { @turnstiles[t].sent(side) == earlier.sent(side) }
+    }
+  }
 
   for tile in @grid().tiles_at(places) { @turnstiles[tile].paint(order) }
 }

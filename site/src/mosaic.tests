@@ -121,3 +121,18 @@ test "whatever is done along the way, each spring stops only when it has no vaca
     }
   }
 }
+
+test "grains that can't climb out of a falling basin settle once the paint is erased" {
+  grid = Grid { width: 5, height: 60 }
+  everywhere = List.filled_by(grid.size(), tile => grid.place_of(tile))
+  spring = Spring { place: Place { x: 2, y: 55 }, glaze: :jade, measure: 1000 }
+  var mosaic = Mosaic(grid)
+  mosaic.paint(everywhere, :falling)
+  mosaic.place_spring(spring)
+  for _ in 0..20_000 { mosaic.beat() }
+  expect mosaic.floor.seats.settled < 3 * 35 and not mosaic.is_at_rest()
+
+  mosaic.erase(everywhere.filter(place => place != spring.place))
+  run_to_rest(edit mosaic)
+  expect mosaic.floor.seats.settled == 3 * 58
+}
