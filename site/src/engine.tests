@@ -20,3 +20,117 @@ test "a survey counts the grains, and the codes show where they settled" {
   expect codes.count(code => code.is_occupied()) == 4 and codes[151 * 481 + 240].is_occupied()
   expect codes.count(code => code.is_wall()) == 2 * 481 + 2 * 299
 }
+
+// ## Starting over
+
+// Places are counted in tiles east of the middle.
+fn east(tiles: Int) -> Place { Place { x: scenes.middle.x + tiles, y: scenes.middle.y } }
+
+fn spring_at(tiles: Int, glaze: Glaze, measure: Size) -> Command {
+  :place_spring(Spring { place: east(tiles), glaze, measure })
+}
+
+// It runs in spells, as the page does, so the last one goes on after the floor has come to rest.
+fn finish(edit engine: Engine, spell: Size = 1000) {
+  while not engine.mosaic.is_at_rest() {
+    _ = run(edit engine, Work { beats: spell, grains: 9999, steps: 999_999 })
+  }
+}
+
+// The floor comes to rest after each command.
+fn grow(commands: [Command], scene: Scene = :empty_floor) -> Engine {
+  var engine = open(scene)
+  finish(edit engine)
+  for command in commands { carry_out(edit engine, command) }
+  engine
+}
+
+fn carry_out(edit engine: Engine, command: Command) {
+  obey(edit engine, command)
+  finish(edit engine)
+}
+
+fn two_pools() -> Engine {
+  grow([
+    spring_at(0, :jade, 5000), spring_at(10, :amethyst, 1000), spring_at(-10, :porcelain, 1000),
+  ])
+}
+
+fn territory_size(engine: Engine, glaze: Glaze) -> Int {
+  floor = engine.mosaic.floor
+  var size = 0
+  for tile, grain in floor.seats.grains {
+    if grain is not none and floor.territories[tile] == glaze { size += 1 }
+  }
+
+  size
+}
+
+fn territory_in_middle(engine: Engine) -> Glaze { engine.mosaic.floor.territories[150 * 481 + 240] }
+
+fn flows(engine: Engine) -> List<Flow> { survey(engine).springs.map(((_, flow)) => flow) }
+
+// A Floor has each tile's grain, territory, arrow and counts. It's too large to print.
+fn have_same_tiles(a: Engine, b: Mosaic) -> Bool { a.mosaic.floor == b.floor }
+
+test "two pools inside a jade disc come back after starting over" {
+  set_time_limit(120s)
+  var engine = two_pools()
+  first = copy engine.mosaic
+  carry_out(edit engine, :sweep)
+  expect survey(engine).settled == 7000
+  expect [Glaze.jade, :amethyst, :porcelain].map(glaze => territory_size(engine, glaze))
+    == [5312, 688, 1000]
+  expect territory_in_middle(engine) == :porcelain and have_same_tiles(engine, first)
+}
+
+test "a spring that was replaced pours again before the one that replaced it" {
+  set_time_limit(120s)
+  var engine = grow([spring_at(0, :jade, 5000), spring_at(0, :amethyst, 1000)])
+  first = copy engine.mosaic
+  carry_out(edit engine, :sweep)
+  expect survey(engine).settled == 6000 and flows(engine) == [:dry]
+  expect inspect(engine, east(0))?.sent == [4672, 4673, 4673, 4673]
+  expect territory_in_middle(engine) == :amethyst and have_same_tiles(engine, first)
+}
+
+test "each top-up comes again where it came before" {
+  var engine = grow([
+    spring_at(0, :jade, 1000),
+    :top_up(1000),
+    spring_at(10, :madder, 1000),
+    :top_up(1),
+  ])
+  first = copy engine.mosaic
+  carry_out(edit engine, :sweep)
+  grains = engine.mosaic.floor.seats.grains
+  expect (grains.count(grain => grain == :jade), grains.count(grain => grain == :madder))
+    == (2001, 1001)
+  expect (territory_size(engine, :jade), territory_size(engine, :madder)) == (2002, 1000)
+  expect have_same_tiles(engine, first)
+}
+
+test "a floor of the collection that was topped up comes back as it was" {
+  set_time_limit(600s)
+  var engine = grow([:top_up(1000)], scene: :cloisters)
+  first = copy engine.mosaic
+  carry_out(edit engine, :sweep)
+  expect survey(engine).settled == 35_000 and have_same_tiles(engine, first)
+}
+
+test "a spring placed among traveling grains comes back there, at any pace and after a false start" {
+  set_time_limit(120s)
+  var engine = open(:empty_floor)
+  obey(edit engine, spring_at(0, :jade, 5000))
+  _ = run(edit engine, Work { beats: 999_999, grains: 2500, steps: 99_999_999 })
+  expect survey(engine).poured == 2500 and survey(engine).travelers.size > 1
+  carry_out(edit engine, spring_at(10, :madder, 1000))
+  first = copy engine.mosaic
+
+  obey(edit engine, :sweep)
+  _ = run(edit engine, Work { beats: 999_999, grains: 1200, steps: 99_999_999 })
+  expect flows(engine) == [:pouring]
+  obey(edit engine, :sweep)
+  finish(edit engine, spell: 7)
+  expect survey(engine).settled == 6000 and have_same_tiles(engine, first)
+}
