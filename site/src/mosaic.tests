@@ -136,3 +136,159 @@ test "grains that can't climb out of a falling basin settle once the paint is er
   run_to_rest(edit mosaic)
   expect mosaic.floor.seats.settled == 3 * 58
 }
+
+// ## Starting over
+
+// There are only a few tiles for springs, so that they're often replaced, erased and walled over.
+table Spot | x: Int | y: Int {
+  west     | 2      | 4
+  center   | 6      | 4
+  corner   | 6      | 1
+  east     | 10     | 4
+}
+
+fn Spot.place(self) -> Place { Place { x: @x, y: @y } }
+
+type Few = Size where it <= 30
+
+type Pouring =
+  | spring(Spot, Glaze, measure: Few)
+  | late_spring(Spot, Glaze, measure: Few, opens_at: Few)
+  | top_up(Few)
+  | run(u8)
+  | finish
+  | start_over
+
+type Building = wall(Column) | wall_over(Spot) | erase(Spot) | paint(Column, Order)
+
+fn pour(edit mosaic: Mosaic, step: Pouring) {
+  match step {
+    :spring(spot, glaze, measure) =>
+      mosaic.place_spring(Spring { place: spot.place(), glaze, measure })
+    :late_spring(spot, glaze, measure, opens_at) =>
+      mosaic.place_spring(Spring { place: spot.place(), glaze, measure, opens_at })
+    :top_up(grains) => mosaic.top_up(grains)
+    :run(beats) => for _ in 0..beats { mosaic.beat() }
+    :finish => run_to_rest(edit mosaic)
+    :start_over => mosaic.sweep()
+  }
+}
+
+fn build(edit mosaic: Mosaic, step: Building) {
+  match step {
+    :wall(x) => mosaic.build_walls(wall_down_column(x))
+    :wall_over(spot) => mosaic.build_walls([spot.place()])
+    :erase(spot) => mosaic.erase([spot.place()])
+    :paint(x, order) => mosaic.paint(wall_down_column(x), order)
+  }
+}
+
+type Step = pour(Pouring) | build(Building)
+
+test "however it was poured since the floor last changed, starting over ends with the same tiles" (
+  earlier: List<Step>,
+  steps: List<Pouring>,
+  false_starts: List<u8>,
+) {
+  var mosaic = Mosaic(small)
+  for step in earlier {
+    match step {
+      :pour(pouring) => pour(edit mosaic, pouring)
+      :build(building) => build(edit mosaic, building)
+    }
+  }
+
+  mosaic.sweep()
+  for step in steps { pour(edit mosaic, step) }
+  run_to_rest(edit mosaic)
+  first = copy mosaic
+
+  for beats in false_starts {
+    mosaic.sweep()
+    pour(edit mosaic, :run(beats))
+  }
+
+  mosaic.sweep()
+  run_to_rest(edit mosaic)
+  expect mosaic.springs == first.springs
+  expect mosaic.floor == first.floor
+}
+
+// A plain model of starting over is a collector who never sweeps. She takes a new floor with the
+// same walls and paint, and works through her notes by hand. A note's `wait` is how many beats of
+// pouring went by since the one before it, and `waited` is how many have since the last one done.
+data Note { wait: Int, step: Pouring }
+type Collector { mosaic: Mosaic, notes: List<Note> = [], done: Int = 0, waited: Int = 0 }
+
+fn Collector.take_step(edit self, step: Step) {
+  match step {
+    :pour(:run(beats)) => for _ in 0..beats { @watch_a_beat() }
+    :pour(:finish) => while not @mosaic.is_at_rest() { @watch_a_beat() }
+    :pour(:start_over) => {
+      @mosaic = Mosaic { floor: @mosaic.floor.swept() }
+      (@done, @waited) = (0, 0)
+    }
+    :pour(pouring) => {
+      pour(edit @mosaic, pouring)
+      if @done < @notes.size { @notes[@done].wait -= @waited }
+      @notes.insert(@done, Note { wait: @waited, step: pouring })
+      (@done, @waited) = (@done + 1, 0)
+    }
+    :build(building) => {
+      build(edit @mosaic, building)
+      match building {
+        :wall(x) => @cross_out(wall_down_column(x))
+        :wall_over(spot) | :erase(spot) => @cross_out([spot.place()])
+        :paint(_, _) => {}
+      }
+    }
+  }
+
+  @follow_notes()
+}
+
+fn Collector.watch_a_beat(edit self) {
+  if @mosaic.is_at_rest() { return }
+  @mosaic.beat()
+  @waited += 1
+  @follow_notes()
+}
+
+fn Collector.follow_notes(edit self) {
+  while @done < @notes.size and (@waited == @notes[@done].wait or @mosaic.is_at_rest()) {
+    pour(edit @mosaic, @notes[@done].step)
+    (@done, @waited) = (@done + 1, 0)
+  }
+}
+
+// When a note is crossed out, its wait is added to the next one's.
+fn Collector.cross_out(edit self, places: [Place]) {
+  for k in reverse 0..@notes.size {
+    is_gone = match @notes[k].step {
+      :spring(spot, _, _) | :late_spring(spot, _, _, _) => places.has(spot.place())
+      else => false
+    }
+
+    if not is_gone { continue }
+    wait = @notes.remove(k).wait
+    if k < @notes.size { @notes[k].wait += wait }
+    if k == @done - 1 { @waited += wait }
+    if k < @done { @done -= 1 }
+  }
+}
+
+test "whatever is done before or while it regrows, it pours as a collector would from her notes" (
+  rounds: List<List<Step>>,
+) {
+  var mosaic = Mosaic(small), collector = Collector { mosaic: Mosaic(small) }
+  for step in rounds.flat_map(steps => steps + [:pour(:start_over)]) + [:pour(:finish)] {
+    collector.take_step(step)
+    match step {
+      :pour(pouring) => pour(edit mosaic, pouring)
+      :build(building) => build(edit mosaic, building)
+    }
+
+    expect mosaic.springs == collector.mosaic.springs
+    expect mosaic.floor == collector.mosaic.floor
+  }
+}
