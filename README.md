@@ -16,6 +16,14 @@ Press `?` for the keys. It needs a browser that has WebGPU.
     stet prove   # proves the claims
     stet test    # runs the tests, some of them in Chromium
 
+## Starting over
+
+Start over sweeps up the grains and pours as you poured. Each spring that you placed, and each +1, +1,000 or +10,000, comes again at the same point in the pouring, even if grains were traveling then. So does a spring that you replaced with another on its tile. Time spent paused or at rest isn't repeated. It ends with the same grain, territory, arrow and counts on every tile, at any pace, however often you press it.
+
+- **Changing walls or paint, or taking a spring away, may give another mosaic.** Walls and paint are as they now stand, from the first grain. A spring that you erased or walled over stays gone, with any that it replaced. If the floor then comes to rest early, the next thing that you did follows at once.
+- **What you do while it's regrowing** takes effect at once, and is part of the pouring from then on. The rest still follows, and starting over partway loses nothing.
+- **Choosing a floor** forgets all of this.
+
 ## The rules that it keeps
 
 These are proved, for any floor and whatever is done to it:
@@ -30,7 +38,8 @@ These are only tested:
 - Each arrow turns in its listed order, and grains that travel together leave the same tiles and counts as a plain model's, which go one at a time.
 - Every grain gets its turn, and springs go on pouring until they're dry or out of room.
 - The rim of the floor is always a wall, so nothing steps from the end of one row to the next.
-- The mosaic is round, is the same at any pace, and is the same when it's grown again.
+- The mosaic is round, and is the same at any pace.
+- Start over ends with the same tiles, and pours as a plain model does, whatever is done before or while it regrows.
 - Territories, the tools, the floors of the collection, and all that the page shows. The tests look in the picture for tiles, arrows, grains, springs, seams, walls and paint. They use a software GPU, so the frame rate on a real one hasn't been measured.
 
 ## Where the brief was silent
@@ -39,6 +48,8 @@ These are only tested:
 - **Ordinary tiles** are those that turn clockwise, counterclockwise, zigzag or shuttle. Wide, tall and falling tiles favor some sides, and count from zero when they're given another order. Any tile finishes its round before it takes up a new order.
 - **Falling grains hardly ever climb.** So a deep basin of falling paint stops filling a little above its spring, and its last grains keep traveling until you erase the paint.
 - **Territories.** Each grain wins one tile for its glaze: the first that it finds outside its own territory. If it goes on, the tile where it settles joins the territory that it came out of. That makes clean seams, and never changes where a grain goes. The Grains coloring shows where each spring's grains really lie.
+- **A point in the pouring** is a count of beats, in each of which every traveling grain takes a step. So if the pouring has been made longer, what you did next still comes after as many beats, and doesn't wait for the floor to rest.
+- **A spring that has yet to come again** isn't drawn or counted, and a top-up doesn't reach it. The eraser or a wall on its tile does take it away.
 - **Fast arrows** would flicker, so at speed the picture takes them less than twice a second, and fades from one pattern to the next.
 - **Nothing is kept** when the page is closed, except the pictures that you save.
 
@@ -49,7 +60,7 @@ It's all in site/src.
 | Files | What they hold |
 |-|-|
 | turnstile, enclosures, seats, floor | The rules and their claims, in whole numbers. Start with floor.stet |
-| mosaic, scenes, shapes | Springs, the collection, and the shapes of walls and paint |
+| mosaic, diary, scenes, shapes | Springs, the record of what was done to them, the collection, and the shapes of walls and paint |
 | engine, tile_code | The way in to the rules, which run as Wasm, and what comes out for the GPU |
 | picture, faces, tilework, markers, palette | The shaders |
 | studio, pace, viewer, camera, hand, toolbox, album | The page's state |

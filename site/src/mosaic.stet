@@ -1,4 +1,5 @@
 // A floor with its springs, which take turns to pour.
+import ./diary { Deed, Diary }
 import ./floor { Floor }
 import ./glaze { Glaze }
 import ./grid { Grid, Place }
@@ -19,6 +20,7 @@ pub type Flow = waiting | pouring | dry | full
 pub type Mosaic {
   pub readonly floor: Floor,
   pub readonly springs: List<Spring> = [],
+  diary: Diary = Diary(),
   next_spring: Size = 0,
   beats: Size = 0,
 }
@@ -27,11 +29,23 @@ pub fn Mosaic.new(grid: Grid) -> Mosaic { Mosaic { floor: Floor(grid) } }
 
 // ## Running
 
-// One spring may pour, and then every traveler takes a step.
+// One spring may pour, and then every traveler takes a step. Time stands still at rest, so a
+// wait there leaves no trace.
 pub fn Mosaic.beat(edit self) {
+  if @is_at_rest() { return }
   if @beats % beats_between_grains == 0 { @offer_turn() }
   @floor.beat()
   @beats += 1
+  @diary.tick()
+  @catch_up()
+}
+
+// Does again each deed whose time has come. On a floor that has been changed, the pouring may come
+// to rest before then, and the next deed follows at once.
+fn Mosaic.catch_up(edit self) {
+  while not @diary.ahead.is_empty() and (@diary.is_due() or @is_at_rest()) {
+    @apply(@diary.take_next())
+  }
 }
 
 // Springs that have stopped are passed over, so that they don't slow the rest.
@@ -68,24 +82,40 @@ pub fn Mosaic.is_at_rest(self) -> Bool {
 // It replaces any spring that's there. Nothing is placed on a wall, or off the floor.
 pub fn Mosaic.place_spring(edit self, spring: Spring) {
   tile = @floor.grid().tile_at(spring.place) else return
-  if not @floor.seats.enclosures.is_open(tile) { return }
-  @remove_springs([spring.place])
-  @springs.push(spring)
+  if @floor.seats.enclosures.is_open(tile) { @perform(:place_spring(spring)) }
 }
 
-// Gives every spring this many more grains to pour. If all has come to rest, a spring that's still
-// waiting has lost the ones that it was waiting for, so it opens now.
-pub fn Mosaic.top_up(edit self, grains: Size) {
-  was_at_rest = @is_at_rest()
-  for edit spring in @springs {
-    spring.measure += grains
-    if was_at_rest { spring.opens_at = min(spring.opens_at, @floor.poured) }
+// Gives every spring this many more grains to pour.
+pub fn Mosaic.top_up(edit self, grains: Size) { @perform(:top_up(grains)) }
+
+fn Mosaic.perform(edit self, deed: Deed) {
+  @diary.write(deed)
+  @apply(deed)
+  @catch_up()
+}
+
+fn Mosaic.apply(edit self, deed: Deed) {
+  match deed {
+    :place_spring(spring) => {
+      @springs.retain(other => other.place != spring.place)
+      @springs.push(spring)
+    }
+    :top_up(grains) => {
+      // If all has come to rest, a spring that's still waiting has lost the ones that it was
+      // waiting for, so it opens now.
+      was_at_rest = @is_at_rest()
+      for edit spring in @springs {
+        spring.measure += grains
+        if was_at_rest { spring.opens_at = min(spring.opens_at, @floor.poured) }
+      }
+    }
   }
 }
 
 pub fn Mosaic.build_walls(edit self, places: [Place]) {
   @remove_springs(places)
   @floor.set_walls(places, true)
+  @catch_up()
 }
 
 pub fn Mosaic.paint(edit self, places: [Place], order: Order) { @floor.paint(places, order) }
@@ -95,15 +125,20 @@ pub fn Mosaic.erase(edit self, places: [Place]) {
   @remove_springs(places)
   @floor.set_walls(places, false)
   @floor.paint(places, :clockwise)
+  @catch_up()
 }
 
 fn Mosaic.remove_springs(edit self, places: [Place]) {
   @springs.retain(spring => not places.has(spring.place))
+  @diary.forget_springs(places)
 }
 
-// Begins again with no grains, and with the same springs, walls and paint.
+// Begins again with no grains, and with the walls and paint as they stand. Each spring and top-up
+// comes again at its own time.
 pub fn Mosaic.sweep(edit self) {
   @floor = @floor.swept()
   (@next_spring, @beats) = (0, 0)
-  for edit spring in @springs { spring.poured = 0 }
+  @springs.clear()
+  @diary.rewind()
+  @catch_up()
 }

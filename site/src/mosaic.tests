@@ -159,6 +159,13 @@ type Pouring =
   | finish
   | start_over
 
+fn Pouring.place(self) -> Place? {
+  match self {
+    :spring(spot, _, _) | :late_spring(spot, _, _, _) => spot.place()
+    else => none
+  }
+}
+
 type Building = wall(Column) | wall_over(Spot) | erase(Spot) | paint(Column, Order)
 
 fn pour(edit mosaic: Mosaic, step: Pouring) {
@@ -229,6 +236,9 @@ fn Collector.take_step(edit self, step: Step) {
       (@done, @waited) = (0, 0)
     }
     :pour(pouring) => {
+      // A spring can't be placed on a wall, so there's nothing to note.
+      walls = @mosaic.floor.seats.enclosures.walls
+      if pouring.place() is some(place) and walls[place.y * small.width + place.x] { return }
       pour(edit @mosaic, pouring)
       if @done < @notes.size { @notes[@done].wait -= @waited }
       @notes.insert(@done, Note { wait: @waited, step: pouring })
@@ -264,12 +274,8 @@ fn Collector.follow_notes(edit self) {
 // When a note is crossed out, its wait is added to the next one's.
 fn Collector.cross_out(edit self, places: [Place]) {
   for k in reverse 0..@notes.size {
-    is_gone = match @notes[k].step {
-      :spring(spot, _, _) | :late_spring(spot, _, _, _) => places.has(spot.place())
-      else => false
-    }
-
-    if not is_gone { continue }
+    place = @notes[k].step.place() else continue
+    if not places.has(place) { continue }
     wait = @notes.remove(k).wait
     if k < @notes.size { @notes[k].wait += wait }
     if k == @done - 1 { @waited += wait }

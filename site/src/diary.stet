@@ -1,0 +1,67 @@
+// What has been done to the springs, and when, so that it can all be done again.
+import ./grid { Place }
+import ./mosaic { Spring }
+
+pub type Deed = place_spring(Spring) | top_up(grains: Size)
+
+// Times are counted in beats of pouring, so they don't depend on the pace.
+pub data Entry { time: Size, deed: Deed }
+
+// `ahead` is what has yet to come again, since the floor was swept.
+pub type Diary {
+  pub readonly past: List<Entry> = [],
+  pub readonly ahead: List<Entry> = [],
+  pub readonly now: Size = 0,
+}
+  // Nothing is ever overdue, so each deed comes again no later than it came before.
+  claim every entry in @past { entry.time <= @now }
+  claim every entry in @ahead { entry.time >= @now }
+  claim is_in_order(@past) and is_in_order(@ahead)
+
+spec fn is_in_order(entries: [Entry]) -> Bool {
+  every later in 0..entries.size {
+    every earlier in 0..later { entries[earlier].time <= entries[later].time }
+  }
+}
+
+pub fn Diary.new() -> Diary { Diary {} }
+
+pub spec fn Diary.entries(self) -> [Entry] { @past + @ahead }
+
+pub fn Diary.is_due(self) -> Bool { @ahead.first()?.time == @now }
+
+pub fn Diary.tick(edit self) {
+  require not @is_due()
+
+  @now += 1
+}
+
+pub fn Diary.write(edit self, deed: Deed) { @past.push(Entry { time: @now, deed }) }
+
+// Goes on to the time of the next deed, and returns it.
+pub fn Diary.take_next(edit self) -> Deed {
+  proved require not @ahead.is_empty()
+  claim @entries() == old @entries() and result == (old @ahead)[0].deed
+
+  entry = @ahead.remove(0)
+  @now = entry.time
+  @past.push(entry)
+  entry.deed
+}
+
+pub fn Diary.rewind(edit self) {
+  claim @ahead == old @entries() and @past.is_empty() and @now == 0
+
+  @ahead = replace(edit @past, []) + @ahead
+  @now = 0
+}
+
+// Strikes out every spring that was put at these places, whether or not it has come again yet.
+pub fn Diary.forget_springs(edit self, places: [Place]) {
+  @past.retain(entry => not entry.has_spring_among(places))
+  @ahead.retain(entry => not entry.has_spring_among(places))
+}
+
+fn Entry.has_spring_among(self, places: [Place]) -> Bool {
+  @deed is :place_spring(spring) and places.has(spring.place)
+}
