@@ -134,3 +134,57 @@ test "a spring placed among traveling grains comes back there, at any pace and a
   finish(edit engine, spell: 7)
   expect survey(engine).settled == 6000 and have_same_tiles(engine, first)
 }
+
+test "a spring that was erased stays gone, and the one after it follows at once" {
+  set_time_limit(120s)
+  var engine = two_pools()
+  obey(edit engine, :erase(:stroke(east(10), east(10), 1)))
+  carry_out(edit engine, :sweep)
+  expect survey(engine).settled == 6000 and flows(engine) == [:dry, :dry]
+  expect (territory_size(engine, :jade), territory_size(engine, :porcelain)) == (5000, 1000)
+}
+
+test "a wall stands from the first grain, and the other springs follow the one that it stops" {
+  set_time_limit(120s)
+  var engine = two_pools()
+  corners = [(-3, -3), (3, -3), (3, 3), (-3, 3)].map(((x, y)) => Place { x: 240 + x, y: 150 + y })
+  for k in 0..4 {
+    obey(edit engine, :build(:stroke(corners[k], corners[(k + 1) % 4], 1)))
+  }
+
+  carry_out(edit engine, :sweep)
+  expect survey(engine).settled == 2025 and flows(engine) == [:full, :dry, :dry]
+}
+
+test "choosing a floor forgets what was poured" {
+  set_time_limit(120s)
+  var engine = two_pools()
+  obey(edit engine, :open(:empty_floor))
+  carry_out(edit engine, :sweep)
+  expect survey(engine) == Survey {}
+}
+
+test "a spring that's erased or walled over takes with it the one that it replaced" {
+  var engine = grow([spring_at(0, :jade, 50), spring_at(0, :madder, 20), spring_at(9, :cobalt, 7)])
+  spot = Figure.stroke(east(0), east(0), 1)
+  obey(edit engine, each(Command.erase(spot), Command.build(spot)))
+  carry_out(edit engine, :sweep)
+  expect survey(engine).settled == 7 and flows(engine) == [:dry]
+}
+
+test "what's done while it regrows takes effect at once, and the rest still follows" {
+  var engine = grow([spring_at(0, :jade, 200), spring_at(5, :madder, 30), spring_at(9, :jade, 7)])
+  obey(edit engine, :sweep)
+  _ = run(edit engine, Work { beats: 9999, grains: 50, steps: 999_999 })
+  obey(edit engine, spring_at(-5, :cobalt, 10))
+  obey(edit engine, :top_up(1))
+  obey(edit engine, :erase(:stroke(east(9), east(9), 1)))
+  expect survey(engine).springs.map(((spring, _)) => spring.measure) == [201, 11]
+
+  // The madder comes after the top-up, and the last spring was erased before it could come.
+  finish(edit engine)
+  expect survey(engine).springs.map(((spring, _)) => spring.poured) == [201, 11, 30]
+  first = copy engine.mosaic
+  carry_out(edit engine, :sweep)
+  expect have_same_tiles(engine, first)
+}

@@ -147,3 +147,29 @@ test "paint shows through a mosaic only while the brush is in hand" {
   draw(tab)
   expect is_near(close.color(tab, -4.3, -4.8), Glaze.amethyst.north)
 }
+
+test "Start over pours again a spring that was replaced, until another floor is chosen" {
+  set_time_limit(480s)
+  tab = open_empty_floor()
+  sight.tap(tab, 0.0, 0.0)
+  let_finish(tab, "Springs: 1 run dry")
+  tab.click("1,000")
+  sight.tap(tab, 0.0, 0.0)
+  expect becomes_true(5s, () => ledger(tab) == [6000, 6000, 0])
+
+  tab.click("Pause")
+  tab.click("Start over")
+  wait(200ms)
+  expect ledger(tab) == [0, 0, 0] and tab.is_visible("Springs: 1 pouring")
+  tab.click("Resume")
+  let_finish(tab, "Springs: 1 run dry")
+  expect ledger(tab) == [6000, 6000, 0]
+  sight.point(tab, 0.0, 0.0)
+  wait(200ms)
+  expect tab.texts(css(".compass > *")) == ["4,672", "4,673", "4,673", "4,673", "←"]
+
+  choose_floor(tab, "Empty floor")
+  tab.click("Start over")
+  wait(500ms)
+  expect ledger(tab) == [0, 0, 0] and tab.is_visible("No springs yet")
+}
