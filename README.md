@@ -32,6 +32,7 @@ These are proved, for any floor and whatever is done to it:
 - **On an ordinary tile, the counts sent through its four sides never differ by more than one,** even if it's repainted in the middle of a round. A count goes up when a grain is sent that way, and at no other time.
 - **A spring stops when its enclosure is full.** The floor takes a new grain just when the enclosure has more vacant tiles than traveling grains. Two open tiles count as one enclosure just when a grain could walk between them.
 - **A grain stops on the first vacant tile that it finds.** From an occupied tile it goes where the arrow points, unless that's a wall, or its enclosure has no vacant tile left.
+- **Starting over loses nothing from the record of your pouring.** Each spring that's placed and each top-up goes in at the present point, ahead of whatever has yet to come again. Pouring and sweeping leave the record as it is, and a wall or the eraser strikes out just the springs on its tiles. That following the record grows the same tiles is only tested.
 
 These are only tested:
 

@@ -13,7 +13,7 @@ pub type Diary {
   pub readonly ahead: List<Entry> = [],
   pub readonly now: Size = 0,
 }
-  // Nothing is ever overdue, so each deed comes again no later than it came before.
+  // The present is between the two, so no deed is ever passed by.
   claim every entry in @past { entry.time <= @now }
   claim every entry in @ahead { entry.time >= @now }
   claim is_in_order(@past) and is_in_order(@ahead)
@@ -27,6 +27,17 @@ spec fn is_in_order(entries: [Entry]) -> Bool {
 pub fn Diary.new() -> Diary { Diary {} }
 
 pub spec fn Diary.entries(self) -> [Entry] { @past + @ahead }
+
+pub spec fn Diary.entries_with(self, deed: Deed) -> [Entry] {
+  @past + [Entry { time: @now, deed }] + @ahead
+}
+
+pub spec fn Diary.entries_without_springs_at(self, places: [Place]) -> [Entry] {
+  @entries().filter(entry => match entry.deed {
+    :place_spring(spring) => not places.has(spring.place)
+    :top_up(_) => true
+  })
+}
 
 pub fn Diary.is_due(self) -> Bool { @ahead.first()?.time == @now }
 
@@ -58,6 +69,8 @@ pub fn Diary.rewind(edit self) {
 
 // Strikes out every spring that was put at these places, whether or not it has come again yet.
 pub fn Diary.forget_springs(edit self, places: [Place]) {
+  claim @entries() == old @entries_without_springs_at(places)
+
   @past.retain(entry => not entry.has_spring_among(places))
   @ahead.retain(entry => not entry.has_spring_among(places))
 }

@@ -32,6 +32,9 @@ pub fn Mosaic.new(grid: Grid) -> Mosaic { Mosaic { floor: Floor(grid) } }
 // One spring may pour, and then every traveler takes a step. Time stands still at rest, so a
 // wait there leaves no trace.
 pub fn Mosaic.beat(edit self) {
+  claim @diary.entries() == old @diary.entries()
+  claim if old @is_at_rest() { identical(self, old self) } else { @is_caught_up() }
+
   if @is_at_rest() { return }
   if @beats % beats_between_grains == 0 { @offer_turn() }
   @floor.beat()
@@ -43,6 +46,8 @@ pub fn Mosaic.beat(edit self) {
 // Does again each deed whose time has come. On a floor that has been changed, the pouring may come
 // to rest before then, and the next deed follows at once.
 fn Mosaic.catch_up(edit self) {
+  claim @diary.entries() == old @diary.entries() and @is_caught_up()
+
   while not @diary.ahead.is_empty() and (@diary.is_due() or @is_at_rest()) {
     @apply(@diary.take_next())
   }
@@ -64,6 +69,11 @@ fn Mosaic.offer_turn(edit self) {
   }
 }
 
+// Nothing is due, and the floor doesn't rest while something has yet to come again.
+spec fn Mosaic.is_caught_up(self) -> Bool {
+  @diary.ahead.is_empty() or (@diary.ahead[0].time > @diary.now and not @is_at_rest())
+}
+
 pub fn Mosaic.flow_of(self, spring: Spring) -> Flow {
   tile = @floor.grid().tile_at(spring.place) else return :full
   if not @floor.has_room_at(tile) { return :full }
@@ -81,12 +91,23 @@ pub fn Mosaic.is_at_rest(self) -> Bool {
 
 // It replaces any spring that's there. Nothing is placed on a wall, or off the floor.
 pub fn Mosaic.place_spring(edit self, spring: Spring) {
+  claim if old @floor.grid().tile_at(spring.place) is some(t)
+      and old @floor.seats.enclosures.is_open(t) {
+    @diary.entries() == old @diary.entries_with(:place_spring(spring)) and @is_caught_up()
+  } else {
+    identical(self, old self)
+  }
+
   tile = @floor.grid().tile_at(spring.place) else return
   if @floor.seats.enclosures.is_open(tile) { @perform(:place_spring(spring)) }
 }
 
 // Gives every spring this many more grains to pour.
-pub fn Mosaic.top_up(edit self, grains: Size) { @perform(:top_up(grains)) }
+pub fn Mosaic.top_up(edit self, grains: Size) {
+  claim @diary.entries() == old @diary.entries_with(:top_up(grains)) and @is_caught_up()
+
+  @perform(:top_up(grains))
+}
 
 fn Mosaic.perform(edit self, deed: Deed) {
   @diary.write(deed)
@@ -113,6 +134,8 @@ fn Mosaic.apply(edit self, deed: Deed) {
 }
 
 pub fn Mosaic.build_walls(edit self, places: [Place]) {
+  claim @diary.entries() == old @diary.entries_without_springs_at(places) and @is_caught_up()
+
   @remove_springs(places)
   @floor.set_walls(places, true)
   @catch_up()
@@ -122,6 +145,8 @@ pub fn Mosaic.paint(edit self, places: [Place], order: Order) { @floor.paint(pla
 
 // Takes away springs, walls and paint. Grains stay.
 pub fn Mosaic.erase(edit self, places: [Place]) {
+  claim @diary.entries() == old @diary.entries_without_springs_at(places) and @is_caught_up()
+
   @remove_springs(places)
   @floor.set_walls(places, false)
   @floor.paint(places, :clockwise)
@@ -136,6 +161,8 @@ fn Mosaic.remove_springs(edit self, places: [Place]) {
 // Begins again with no grains, and with the walls and paint as they stand. Each spring and top-up
 // comes again at its own time.
 pub fn Mosaic.sweep(edit self) {
+  claim @diary.entries() == old @diary.entries() and @is_caught_up()
+
   @floor = @floor.swept()
   (@next_spring, @beats) = (0, 0)
   @springs.clear()
