@@ -51,6 +51,7 @@ These are only tested:
 - **Territories.** Each grain wins one tile for its glaze: the first that it finds outside its own territory. If it goes on, the tile where it settles joins the territory that it came out of. That makes clean seams, and never changes where a grain goes. The Grains coloring shows where each spring's grains really lie.
 - **A point in the pouring** is a count of beats, in each of which every traveling grain takes a step. So if the pouring has been made longer, what you did next still comes after as many beats, and doesn't wait for the floor to rest.
 - **A spring that has yet to come again** isn't drawn or counted, and a top-up doesn't reach it. The eraser or a wall on its tile does take it away.
+- **A spring that has stopped,** whether dry or out of room, wears a broad gold collar in a dark band, so that it can be found in the lace.
 - **Fast arrows** would flicker, so at speed the picture takes them less than twice a second, and fades from one pattern to the next.
 - **Nothing is kept** when the page is closed, except the pictures that you save.
 

@@ -173,3 +173,29 @@ test "Start over pours again a spring that was replaced, until another floor is 
   wait(500ms)
   expect ledger(tab) == [0, 0, 0] and tab.is_visible("No springs yet")
 }
+
+test "dry springs stand out from the lace of two pools in a jade disc" {
+  set_time_limit(480s)
+  tab = open_empty_floor()
+  sight.tap(tab, 0.0, 0.0)
+  let_finish(tab, "Springs: 1 run dry")
+  tab.click("1,000")
+  sight.tap(tab, 10.0, 0.0)
+  let_finish(tab, "Springs: 2 run dry")
+  sight.tap(tab, -10.0, 0.0)
+  let_finish(tab, "Springs: 3 run dry")
+  sight.point(tab, 50.0, 50.0)
+  draw(tab)
+
+  // A tile is about four pixels wide here.
+  for x in [-10.0, 0.0, 10.0] {
+    for (dx, dy) in [(1.0, 0.0), (0.0, 1.0), (-1.0, 0.0), (0.0, -1.0)] {
+      expect is_golden(sight.color(tab, x + dx * 1.8, dy * 1.8))
+      expect is_dark(sight.color(tab, x + dx * 2.8, dy * 2.8))
+    }
+  }
+
+  // Each has a jewel of its own glaze, though the jade one is in porcelain's territory.
+  (jade, amethyst) = (sight.color(tab, 0.0, 0.0), sight.color(tab, 10.0, 0.0))
+  expect jade.g > jade.r + 50 and amethyst.b > amethyst.g + 50
+}

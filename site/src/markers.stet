@@ -4,6 +4,7 @@ import ./engine { Survey }
 import ./grid { Place, floor_grid }
 import ./palette
 import ./tilework
+import ./mosaic { Flow }
 
 // A grain or a spring shines out to this many radii from its middle.
 const reach: F32 = 3.5
@@ -18,11 +19,16 @@ pub data Marker { kind: Kind, at: Vec2, radius: F32, glaze: u32 = 0, liveliness:
 pub fn springs(survey: Survey, tile_size: F32) -> List<Marker> {
   survey.springs.filter(((_, flow)) => flow != :waiting).map(((spring, flow)) => Marker {
     at: middle_of(spring.place),
-    radius: max(0.62, F32(if flow == :pouring { 8 } else { 5 }) / tile_size),
+    radius: max(0.62, least_radius(flow, tile_size) / tile_size),
     glaze: u32(Int(spring.glaze)),
     kind: :spring,
     liveliness: if flow == :pouring { 1 } else { 0 },
   })
+}
+
+// In pixels. A spring that has stopped grows with the lace around it, until the arrows can be read.
+fn least_radius(flow: Flow, tile_size: F32) -> F32 {
+  if flow == :pouring { 8 } else { (tile_size * 1.7).clamp(8, 15) }
 }
 
 // `progress` is how far each has got from its last tile to its present one.
@@ -89,7 +95,13 @@ fn Marker.spring_color(self, offset: Vec2, blur: F32, time: F32) -> Rgba {
   as_jewel = smoothstep(0.7, 1.1, @radius)
   color =
     over(color, tilework.bead(palette.bead(@glaze), offset), inside(1, distance, blur) * as_jewel)
-  off_collar = (distance - 0.92).abs()
+
+  // One that has stopped has no ripples to catch the eye. So its collar is broader, and a dark
+  // band parts it from the lace. Close up that's narrower, to leave the arrows around it in view.
+  stillness = 1 - @liveliness
+  band = inside(0.25 + as_jewel * 0.35, (distance - 1.1).abs(), blur)
+  color = over(color, palette.grout, band * stillness)
+  off_collar = (distance - 0.92).abs() - 0.08 * stillness
   color = over(color, palette.grout, inside(0.14 + as_jewel * 0.22, off_collar, blur))
   over(
     color,
