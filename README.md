@@ -40,7 +40,7 @@ These are only tested:
 - Every grain gets its turn, and springs go on pouring until they're dry or out of room.
 - The rim of the floor is always a wall, so nothing steps from the end of one row to the next.
 - The mosaic is round, and is the same at any pace.
-- Start over ends with the same tiles, and pours as a plain model does, whatever is done before or while it regrows.
+- Start over ends with the same tiles, unless walls or paint have changed or a spring has been taken away. Even then it pours as a plain model does, whatever is done before or while it regrows.
 - Territories, the tools, the floors of the collection, and all that the page shows. The tests look in the picture for tiles, arrows, grains, springs, seams, walls and paint. They use a software GPU, so the frame rate on a real one hasn't been measured.
 
 ## Where the brief was silent

@@ -2,9 +2,9 @@
 import shading { Quad, Rgb, Rgba, Vec2, exp, fract, saturate, smoothstep, vec2, white }
 import ./engine { Survey }
 import ./grid { Place, floor_grid }
+import ./mosaic { Flow }
 import ./palette
 import ./tilework
-import ./mosaic { Flow }
 
 // A grain or a spring shines out to this many radii from its middle.
 const reach: F32 = 3.5
