@@ -6,8 +6,18 @@ import ./grid { Grid, Place, Side }
 import ./seats { Seats }
 import ./turnstile { Order, Turnstile }
 
-// A grain that's traveling. `came_from` is where it was a beat ago.
-pub data Grain { tile: Size, came_from: Size, glaze: Glaze, has_won_tile: Bool = false }
+// A grain that's traveling. `came_from` is the tile that last passed it on, or else its spring's.
+pub data Grain {
+  tile: Size,
+  came_from: Size,
+  glaze: Glaze,
+  has_won_tile: Bool = false,
+  is_waiting: Bool = false,
+}
+
+pub fn Grain.tile_a_beat_ago(self) -> Size {
+  if @is_waiting { @tile } else { @came_from }
+}
 
 // `territories` says whose glaze each occupied tile wears, which has no effect on where grains go.
 pub type Floor {
@@ -135,7 +145,7 @@ inline fn Floor.advance(edit self, traveler: Size) {
   tile = @travelers[traveler].tile
   if @seats.vacancies_around(tile) == 0 {
     // New walls have shut it in with nowhere to stop, so it waits for one to come down.
-    @travelers[traveler].came_from = tile
+    @travelers[traveler].is_waiting = true
   } else if @seats.grains[tile] is none {
     grain = @travelers.swap_remove(traveler)
     @seats.settle(tile, grain.glaze)
@@ -148,7 +158,7 @@ inline fn Floor.advance(edit self, traveler: Size) {
     edit grain = @travelers[traveler]
     grain.contest(edit @territories[tile])
     next = @seats.enclosures.grid.beside(tile, @turnstiles[tile].pass())
-    grain.came_from = tile
+    (grain.came_from, grain.is_waiting) = (tile, false)
     if @seats.enclosures.is_open(next) { grain.tile = next }
   }
 }

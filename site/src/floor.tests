@@ -125,6 +125,20 @@ test "a grain that's walled in waits, and settles once the wall is gone" {
   expect floor.seats.grains[middle + 1] == :madder
 }
 
+test "a grain that waited under a wall still settles into the territory that it came out of" {
+  var floor = Floor(small)
+  pour_singly(edit floor, middle, :jade, 1)
+  expect floor.pour(middle, :madder)
+  floor.beat()
+  expect floor.territories[middle] == :madder and floor.travelers[0].tile == middle + 1
+
+  floor.set_walls(places([(5, 4)]), true)
+  floor.beat()
+  floor.set_walls(places([(5, 4)]), false)
+  let_settle(edit floor)
+  expect floor.territories[middle + 1] == :madder
+}
+
 test "a new glaze wins the middle of an old mosaic, though its grains settle at the edge" {
   var floor = Floor(small)
   pour_singly(edit floor, middle, :jade, 25)

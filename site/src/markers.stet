@@ -34,7 +34,7 @@ fn least_radius(flow: Flow, tile_size: F32) -> F32 {
 // `progress` is how far each has got from its last tile to its present one.
 pub fn travelers(survey: Survey, tile_size: F32, progress: F32, brightness: F32) -> List<Marker> {
   survey.travelers.map(grain => {
-    (from, to) = (floor_grid.place_of(grain.came_from), floor_grid.place_of(grain.tile))
+    (from, to) = (floor_grid.place_of(grain.tile_a_beat_ago()), floor_grid.place_of(grain.tile))
     Marker {
       at: middle_of(from).mix(middle_of(to), smoothstep(0.15, 1, progress)),
       radius: max(0.23, 3 / tile_size),

@@ -9,6 +9,11 @@ test "a traveler slides from the middle of one tile to the middle of the next" {
   expect travelers(survey, 40, 1, 1)[0].at == vec2(7.5, 3.5)
 }
 
+test "a traveler that's waiting keeps still" {
+  grain = Grain { came_from: 2 * 481 + 7, tile: 3 * 481 + 7, glaze: :jade, is_waiting: true }
+  expect travelers(Survey { travelers: [grain] }, 40, 0, 1)[0].at == vec2(7.5, 3.5)
+}
+
 // The marker of a spring that has stopped, as it covers the pixels along a line from its middle.
 fn section(flow: Flow, glaze: Glaze, tile_size: F32, direction: Vec2) -> List<Rgba> {
   spring = Spring { place: Place { x: 7, y: 2 }, glaze, measure: 1 }
