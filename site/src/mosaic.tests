@@ -1,3 +1,6 @@
+import random
+import ./plain { PlainMosaic, expect_alike }
+
 const small = Grid { width: 13, height: 9 }
 const left = Place { x: 2, y: 4 }
 const right = Place { x: 10, y: 4 }
@@ -58,6 +61,17 @@ test "dry springs don't slow the one that's pouring" {
   mosaic.place_spring(Spring { place: left, glaze: :madder, measure: 99 })
   for _ in 0..30 { mosaic.beat() }
   expect mosaic.floor.poured == 10
+}
+
+test "a spring holds back while 48 grains are traveling in its enclosure" {
+  var mosaic = Mosaic(Grid { width: 41, height: 41 }), most = 0
+  mosaic.place_spring(Spring { place: Place { x: 20, y: 20 }, glaze: :jade, measure: 1200 })
+  while not mosaic.is_at_rest() {
+    mosaic.beat()
+    most = max(most, mosaic.floor.travelers.size)
+  }
+
+  expect most == 48 and tally(mosaic) == [(1200, :dry)]
 }
 
 test "a tile has one spring at most, and a wall or the rim has none" {
@@ -137,6 +151,102 @@ test "grains that can't climb out of a falling basin settle once the paint is er
   expect mosaic.floor.seats.settled == 3 * 58
 }
 
+// ## Against the plain model
+
+// This floor is so small that walls, paint, springs and grains are always in one another's way.
+const cramped = Grid { width: 8, height: 6 }
+
+// Some of these are on the rim, or off the floor.
+type X = Int where -1 <= it <= 8
+type Y = Int where -1 <= it <= 6
+type Span = Int where 1 <= it <= 6
+type Few = Size where it <= 30
+
+data Patch { x: X, y: Y, width: Span, height: Span }
+
+fn Patch.places(self) -> List<Place> {
+  List.filled_by(@width * @height, k => Place { x: @x + k % @width, y: @y + k / @width })
+}
+
+type Move =
+  | spring(X, Y, Glaze, measure: Few, opens_at: Few)
+  | top_up(Few)
+  | wall(Patch)
+  | erase(Patch)
+  | paint(Patch, Order)
+  | run(Few)
+
+fn play_on_both(moves: [Move]) {
+  var mosaic = Mosaic(cramped), plain = PlainMosaic(cramped)
+  for move in moves {
+    match move {
+      :spring(x, y, glaze, measure, opens_at) => {
+        mosaic.place_spring(Spring { place: Place { x, y }, glaze, measure, opens_at })
+        plain.place_spring(Spring { place: Place { x, y }, glaze, measure, opens_at })
+      }
+      :top_up(grains) => {
+        mosaic.top_up(grains)
+        plain.top_up(grains)
+      }
+      :wall(patch) => {
+        mosaic.build_walls(patch.places())
+        plain.build_walls(patch.places())
+      }
+      :erase(patch) => {
+        mosaic.erase(patch.places())
+        plain.erase(patch.places())
+      }
+      :paint(patch, order) => {
+        mosaic.paint(patch.places(), order)
+        plain.paint(patch.places(), order)
+      }
+      :run(beats) => for _ in 0..beats {
+        mosaic.beat()
+        plain.beat()
+      }
+    }
+
+    expect_alike(mosaic, plain)
+  }
+}
+
+test "whatever is done, every tile, grain and spring is as the plain model has it" (
+  moves: List<Move>,
+) {
+  play_on_both(moves + [:run(30), :run(30)])
+}
+
+// Generated lists are mostly short, and seldom catch a grain in the middle of its journey. These
+// sessions are long, and meddle every few beats.
+test "in a long and busy session, every tile, grain and spring is as the plain model has it" (
+  seed: u32,
+) {
+  var dice = random.new(seed), moves = List<Move>()
+  for _ in 0..30 {
+    (glaze, measure) = (Glaze.all[dice.below(6)], dice.below(8))
+    opens_at = dice.below(2) * dice.below(24)
+    moves.push(:spring(1 + dice.below(6), 1 + dice.below(4), glaze, measure, opens_at))
+
+    (x, y) = (dice.below(8), dice.below(6))
+    patch = Patch { x, y, width: 1 + dice.below(4), height: 1 + dice.below(4) }
+    moves.push(match dice.below(7) {
+      0 => :top_up(dice.below(4))
+      1 => :wall(patch)
+      2 => :erase(patch)
+      3 | 4 => {
+        // A wall that comes straight down again holds up the grains that it catches.
+        moves.extend([:wall(patch), :run(1)])
+        :erase(patch)
+      }
+      else => :paint(patch, Order.all[dice.below(7)])
+    })
+
+    moves.push(:run(dice.below(8)))
+  }
+
+  play_on_both(moves)
+}
+
 // ## Starting over
 
 // There are only a few tiles for springs, so that they're often replaced, erased and walled over.
@@ -148,8 +258,6 @@ table Spot | x: Int | y: Int {
 }
 
 fn Spot.place(self) -> Place { Place { x: @x, y: @y } }
-
-type Few = Size where it <= 30
 
 type Pouring =
   | spring(Spot, Glaze, measure: Few)
