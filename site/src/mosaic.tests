@@ -267,34 +267,43 @@ type Pouring =
   | finish
   | start_over
 
-fn Pouring.place(self) -> Place? {
+fn Pouring.spring_placed(self) -> Spring? {
   match self {
-    :spring(spot, _, _) | :late_spring(spot, _, _, _) => spot.place()
+    :spring(spot, glaze, measure) => Spring { place: spot.place(), glaze, measure }
+    :late_spring(spot, glaze, measure, opens_at) => Spring {
+      place: spot.place(),
+      glaze,
+      measure,
+      opens_at,
+    }
     else => none
   }
 }
 
 type Building = wall(Column) | wall_over(Spot) | erase(Spot) | paint(Column, Order)
 
+fn Building.places(self) -> List<Place> {
+  match self {
+    :wall(x) | :paint(x, _) => wall_down_column(x)
+    :wall_over(spot) | :erase(spot) => [spot.place()]
+  }
+}
+
 fn pour(edit mosaic: Mosaic, step: Pouring) {
   match step {
-    :spring(spot, glaze, measure) =>
-      mosaic.place_spring(Spring { place: spot.place(), glaze, measure })
-    :late_spring(spot, glaze, measure, opens_at) =>
-      mosaic.place_spring(Spring { place: spot.place(), glaze, measure, opens_at })
     :top_up(grains) => mosaic.top_up(grains)
     :run(beats) => for _ in 0..beats { mosaic.beat() }
     :finish => run_to_rest(edit mosaic)
     :start_over => mosaic.sweep()
+    else => if step.spring_placed() is some(spring) { mosaic.place_spring(spring) }
   }
 }
 
 fn build(edit mosaic: Mosaic, step: Building) {
   match step {
-    :wall(x) => mosaic.build_walls(wall_down_column(x))
-    :wall_over(spot) => mosaic.build_walls([spot.place()])
-    :erase(spot) => mosaic.erase([spot.place()])
-    :paint(x, order) => mosaic.paint(wall_down_column(x), order)
+    :wall(_) | :wall_over(_) => mosaic.build_walls(step.places())
+    :erase(_) => mosaic.erase(step.places())
+    :paint(_, order) => mosaic.paint(step.places(), order)
   }
 }
 
@@ -329,36 +338,35 @@ test "however it was poured since the floor last changed, starting over ends wit
   expect mosaic.floor == first.floor
 }
 
-// A plain model of starting over is a collector who never sweeps. She takes a new floor with the
-// same walls and paint, and works through her notes by hand. A note's `wait` is how many beats of
-// pouring went by since the one before it, and `waited` is how many have since the last one done.
+// A plain model of starting over is a collector who never sweeps. She takes a new plain mosaic with
+// the same walls and paint, and works through her notes by hand. A note's `wait` is how many beats
+// went by since the one before it, and `waited` is how many have since the last one done.
 data Note { wait: Int, step: Pouring }
-type Collector { mosaic: Mosaic, notes: List<Note> = [], done: Int = 0, waited: Int = 0 }
+type Collector { plain: PlainMosaic, notes: List<Note> = [], done: Int = 0, waited: Int = 0 }
 
 fn Collector.take_step(edit self, step: Step) {
   match step {
     :pour(:run(beats)) => for _ in 0..beats { @watch_a_beat() }
-    :pour(:finish) => while not @mosaic.is_at_rest() { @watch_a_beat() }
+    :pour(:finish) => while not @plain.is_still() { @watch_a_beat() }
     :pour(:start_over) => {
-      @mosaic = Mosaic { floor: @mosaic.floor.swept() }
+      @plain = @plain.bare_copy()
       (@done, @waited) = (0, 0)
     }
     :pour(pouring) => {
       // A spring can't be placed on a wall, so there's nothing to note.
-      walls = @mosaic.floor.seats.enclosures.walls
-      if pouring.place() is some(place) and walls[place.y * small.width + place.x] { return }
-      pour(edit @mosaic, pouring)
+      if pouring.spring_placed() is some(spring) and not @plain.is_open(spring.place) { return }
       if @done < @notes.size { @notes[@done].wait -= @waited }
       @notes.insert(@done, Note { wait: @waited, step: pouring })
-      (@done, @waited) = (@done + 1, 0)
     }
     :build(building) => {
-      build(edit @mosaic, building)
+      places = building.places()
       match building {
-        :wall(x) => @cross_out(wall_down_column(x))
-        :wall_over(spot) | :erase(spot) => @cross_out([spot.place()])
-        :paint(_, _) => {}
+        :wall(_) | :wall_over(_) => @plain.build_walls(places)
+        :erase(_) => @plain.erase(places)
+        :paint(_, order) => @plain.paint(places, order)
       }
+
+      if building is not :paint(_, _) { @cross_out(places) }
     }
   }
 
@@ -366,15 +374,17 @@ fn Collector.take_step(edit self, step: Step) {
 }
 
 fn Collector.watch_a_beat(edit self) {
-  if @mosaic.is_at_rest() { return }
-  @mosaic.beat()
+  if @plain.is_still() { return }
+  @plain.beat()
   @waited += 1
   @follow_notes()
 }
 
 fn Collector.follow_notes(edit self) {
-  while @done < @notes.size and (@waited == @notes[@done].wait or @mosaic.is_at_rest()) {
-    pour(edit @mosaic, @notes[@done].step)
+  while @done < @notes.size and (@waited == @notes[@done].wait or @plain.is_still()) {
+    step = @notes[@done].step
+    if step is :top_up(grains) { @plain.top_up(grains) }
+    if step.spring_placed() is some(spring) { @plain.place_spring(spring) }
     (@done, @waited) = (@done + 1, 0)
   }
 }
@@ -382,7 +392,7 @@ fn Collector.follow_notes(edit self) {
 // When a note is crossed out, its wait is added to the next one's.
 fn Collector.cross_out(edit self, places: [Place]) {
   for k in reverse 0..@notes.size {
-    place = @notes[k].step.place() else continue
+    place = @notes[k].step.spring_placed()?.place else continue
     if not places.has(place) { continue }
     wait = @notes.remove(k).wait
     if k < @notes.size { @notes[k].wait += wait }
@@ -394,7 +404,7 @@ fn Collector.cross_out(edit self, places: [Place]) {
 test "whatever is done before or while it regrows, it pours as a collector would from her notes" (
   rounds: List<List<Step>>,
 ) {
-  var mosaic = Mosaic(small), collector = Collector { mosaic: Mosaic(small) }
+  var mosaic = Mosaic(small), collector = Collector { plain: PlainMosaic(small) }
   for step in rounds.flat_map(steps => steps + [:pour(:start_over)]) + [:pour(:finish)] {
     collector.take_step(step)
     match step {
@@ -402,7 +412,6 @@ test "whatever is done before or while it regrows, it pours as a collector would
       :build(building) => build(edit mosaic, building)
     }
 
-    expect mosaic.springs == collector.mosaic.springs
-    expect mosaic.floor == collector.mosaic.floor
+    expect_alike(mosaic, collector.plain)
   }
 }
