@@ -13,6 +13,7 @@ pub type Enclosures {
 }
   claim @walls.size == @grid.size() and @labels.size == @walls.size == @ways_back.size
   claim every tile, label in @labels { 0 <= label < @labels.size and @walls[label] == @walls[tile] }
+  claim has_rim(@grid, @walls)
   // No step leads from one enclosure into another.
   claim every tile in 0..@walls.size { is_sealed(tile, @grid.width, @walls, @labels) }
   // Every tile has a way back to the first of its enclosure, each step of which comes closer.
@@ -20,6 +21,11 @@ pub type Enclosures {
 
 // The neighbor from which the flood reached a tile, and how far it had come.
 type WayBack { neighbor: Size = 0, distance: Size = 0 }
+
+// The outermost tiles are all walls.
+pub spec fn has_rim(grid: Grid, walls: [Bool]) -> Bool {
+  every tile in 0..walls.size { walls[tile] or grid.is_inside(grid.place_of(tile)) }
+}
 
 spec fn is_sealed(tile: Int, width: Int, walls: [Bool], labels: [Int]) -> Bool {
   every next in 0..walls.size {
@@ -40,9 +46,20 @@ spec fn can_step(tile: Int, next: Int, width: Int, walls: [Bool]) -> Bool {
   not walls[tile] and not walls[next] and ((next - tile).abs() == 1 or (next - tile).abs() == width)
 }
 
+// A step is what it looks like on the floor: from an open tile to an open one that shares a side
+// with it. Thanks to the rim, none goes from the end of one row to the start of the next.
+pub proof fn steps_go_next_door(enclosures: Enclosures, tile: Size, next: Size) {
+  require enclosures.is_open(tile) and enclosures.is_open(next)
+
+  spec (from, to) = (enclosures.grid.place_of(tile), enclosures.grid.place_of(next))
+  claim can_step(tile, next, enclosures.grid.width, enclosures.walls)
+    == ((to.x - from.x).abs() + (to.y - from.y).abs() == 1)
+}
+
 // Floods each enclosure in turn, from its first tile.
 pub fn Enclosures.new(grid: Grid, take walls: List<Bool>) -> Enclosures {
   require walls.size == grid.size()
+  proved require has_rim(grid, walls)
   claim result.grid == grid and result.walls == old walls
 
   var labels = List.filled(walls.size, unvisited), ways = List.filled(walls.size, WayBack {})
@@ -125,6 +142,7 @@ fn spread(
 // A floor that has no walls but its rim.
 pub fn Enclosures.bare(grid: Grid) -> Enclosures {
   claim result.grid == grid
+  claim every tile, is_wall in result.walls { is_wall == not grid.is_inside(grid.place_of(tile)) }
 
   Enclosures(grid, List.filled_by(grid.size(), tile => not grid.is_inside(grid.place_of(tile))))
 }

@@ -179,10 +179,22 @@ pub fn Floor.set_walls(edit self, places: [Place], is_wall: Bool) {
   claim @poured == old @poured
     and @travelers == old @travelers
     and @seats.grains == old @seats.grains
-  claim identical(@turnstiles, old @turnstiles)
+  claim identical(@turnstiles, old @turnstiles) and @territories == old @territories
+  claim @grid() == old @grid()
+  claim every t, was_wall in old @seats.enclosures.walls {
+    @seats.enclosures.walls[t] == if @grid().is_among(t, places) { is_wall } else { was_wall }
+  }
 
   var walls = copy @seats.enclosures.walls
-  for tile in @grid().tiles_at(places) { walls[tile] = is_wall }
+  tiles = @grid().tiles_at(places)
+  for k, tile in tiles {
+    invariant every t, was_wall in @seats.enclosures.walls {
+      walls[t] == if tiles[..k].has(t) { is_wall } else { was_wall }
+    }
+
+    walls[tile] = is_wall
+  }
+
   if walls != @seats.enclosures.walls { @seats.rebuild(Enclosures(@grid(), walls)) }
 }
 

@@ -62,14 +62,34 @@ pub fn Grid.is_inside(self, place: Place) -> Bool {
 
 // It's none on the rim and beyond it.
 pub fn Grid.tile_at(self, place: Place) -> Size? {
+  claim (result is not none) == (0 < place.x < @width - 1 and 0 < place.y < @height - 1)
+  claim if result is some(tile) { tile < @size() and @place_of(tile) == place }
+
   if @is_inside(place) { place.y * @width + place.x } else { none }
 }
 
 pub fn Grid.tiles_at(self, places: [Place]) -> List<Size> {
+  claim every tile in result { tile < @size() }
+  claim every tile in 0..@size() { result.has(tile) == @is_among(tile, places) }
+
   places.filter_map(place => @tile_at(place))
 }
 
+// Whether a tile is at one of these places, and isn't on the rim.
+pub spec fn Grid.is_among(self, tile: Size, places: [Place]) -> Bool {
+  @is_inside(@place_of(tile)) and places.has(@place_of(tile))
+}
+
 pub inline fn Grid.beside(self, tile: Size, side: Side) -> Int { tile + side.dx + side.dy * @width }
+
+// Inside the rim, the tile beside another is one column or one row away.
+pub proof fn beside_is_next_door(grid: Grid, tile: Size, side: Side) {
+  require grid.is_inside(grid.place_of(tile))
+
+  spec (from, next) = (grid.place_of(tile), grid.beside(tile, side))
+  claim 0 <= next < grid.size()
+  claim grid.place_of(next).x == from.x + side.dx and grid.place_of(next).y == from.y + side.dy
+}
 
 expect Grid { width: 5, height: 4 }.tile_at(Place { x: 3, y: 2 }) == 13
 expect Grid { width: 5, height: 4 }.tile_at(Place { x: 4, y: 2 }) is none
