@@ -200,18 +200,44 @@ pub fn Floor.set_walls(edit self, places: [Place], is_wall: Bool) {
 
 pub fn Floor.paint(edit self, places: [Place], order: Order) {
   claim @poured == old @poured and @travelers == old @travelers and identical(@seats, old @seats)
+  claim @territories == old @territories
+  claim every t, earlier in old @turnstiles {
+    if @grid().is_among(t, places) {
+      @turnstiles[t].painted == order and @turnstiles[t].arrow() == earlier.arrow()
+    } else {
+      @turnstiles[t] == earlier
+    }
+  }
+
   claim every t, earlier in old @turnstiles {
     every side: Side {
       if earlier.order.is_ordinary { @turnstiles[t].sent(side) == earlier.sent(side) }
     }
   }
 
-  for tile in @grid().tiles_at(places) { @turnstiles[tile].paint(order) }
+  tiles = @grid().tiles_at(places)
+  for k, tile in tiles {
+    invariant every t, earlier in old @turnstiles {
+      if tiles[..k].has(t) {
+        @turnstiles[t].painted == order and @turnstiles[t].arrow() == earlier.arrow()
+      } else {
+        @turnstiles[t] == earlier
+      }
+    }
+
+    @turnstiles[tile].paint(order)
+  }
 }
 
 // A floor that has the same walls and painted orders, before any grain was poured.
 pub fn Floor.swept(self) -> Floor {
   claim result.poured == 0 and result.seats.enclosures == @seats.enclosures
+  claim every t, turnstile in result.turnstiles {
+    turnstile.order == @turnstiles[t].painted
+      and turnstile.painted == turnstile.order
+      and turnstile.arrow() == :north
+      and every side: Side { turnstile.sent(side) == 0 }
+  }
 
   Floor {
     seats: Seats(copy @seats.enclosures),

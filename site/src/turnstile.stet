@@ -35,6 +35,8 @@ pub type Turnstile {
     }
   }
   claim @turn < @order.round.size
+  // Between rounds, it has always taken up its paint.
+  claim if @turn == 0 { @order == @painted }
 
 spec fn is_served(side: Side, order: Order, turn: u8) -> Bool {
   (turn >= 1 and order.round[1] == side)
@@ -51,7 +53,11 @@ pub fn Turnstile.sent(self, side: Side) -> Int { @counts[Int(side)] }
 
 // Turns the arrow, and returns the side that it now points to, which is where the grain goes.
 pub inline fn Turnstile.pass(edit self) -> Side {
-  claim result == @arrow()
+  claim result == @arrow() and @painted == old @painted
+
+  // It turns one notch in its order, and keeps that order until the round is over.
+  claim @turn == (old @turn + 1) % (old @order).round.size and result == (old @order).round[@turn]
+  claim if @turn != 0 { @order == old @order }
 
   // The grain is counted once, at the side that it leaves by.
   claim if old @order.is_ordinary or @order == old @order {
@@ -66,7 +72,8 @@ pub inline fn Turnstile.pass(edit self) -> Side {
 }
 
 pub fn Turnstile.paint(edit self, order: Order) {
-  claim @painted == order and @arrow() == old @arrow()
+  claim @painted == order and @arrow() == old @arrow() and @turn == old @turn
+  claim if @turn != 0 { @order == old @order }
 
   // Painting an ordinary tile can't hide an uneven count by wiping it.
   claim if old @order.is_ordinary {
