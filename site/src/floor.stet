@@ -33,6 +33,18 @@ pub type Floor {
   claim every grain in @travelers {
     grain.tile < @turnstiles.size and grain.came_from < @turnstiles.size
   }
+  // No tile wears a glaze that was never poured.
+  claim every tile, grain in @seats.grains {
+    grain is none or grains_of(@territories[tile], @travelers, @seats.grains) > 0
+  }
+  // A grain that has won a tile always has a territory behind it, to settle into.
+  claim every grain in @travelers {
+    if grain.has_won_tile { @seats.grains[grain.came_from] is not none }
+  }
+
+spec fn grains_of(glaze: Glaze, travelers: [Grain], settled: [Glaze?]) -> Int {
+  travelers.count(grain => grain.glaze == glaze) + settled.count(grain => grain == glaze)
+}
 
 pub fn Floor.new(grid: Grid) -> Floor {
   claim result.poured == 0 and result.grid() == grid
@@ -123,12 +135,48 @@ inline fn Floor.advance(edit self, traveler: Size) {
     @travelers[traveler].tile == if @seats.enclosures.is_open(ahead) { ahead } else { before.tile }
   }
 
+  // It keeps its glaze. One that has nowhere to stop waits, and changes nothing.
+  claim @travelers.size == old @travelers.size - Int(is_vacant)
+  claim if is_passed_on {
+    after = @travelers[traveler]
+    after.glaze == before.glaze and after.came_from == before.tile and not after.is_waiting
+  } else {
+    identical(@turnstiles, old @turnstiles)
+      and (is_vacant or @travelers[traveler] == Grain { ..before, is_waiting: true })
+  }
+
+  // It wins the first tile that it finds outside its own territory, and only that one. After that,
+  // it settles into the territory that it came out of. No other tile changes hands.
+  spec wins = not before.has_won_tile
+    and (is_vacant or (is_passed_on and (old @territories)[before.tile] != before.glaze))
+  claim if is_passed_on {
+    @travelers[traveler].has_won_tile == (before.has_won_tile or wins)
+  }
+
+  claim @territories
+    == if wins {
+      (old @territories).with_item_at(before.tile, before.glaze)
+    } else if is_vacant {
+      (old @territories).with_item_at(before.tile, (old @territories)[before.came_from])
+    } else {
+      old @territories
+    }
+
   // No other grain moves. If this one settles, the last in the list takes its number.
   claim every k, grain in @travelers {
     if k != traveler {
       grain == (old @travelers)[k]
     } else if is_vacant {
       (old @travelers).last() == grain
+    }
+  }
+
+  // No other arrow turns, and no paint changes.
+  claim every t, earlier in old @turnstiles {
+    if t == before.tile {
+      @turnstiles[t].painted == earlier.painted
+    } else {
+      @turnstiles[t] == earlier
     }
   }
 
