@@ -112,7 +112,80 @@ pub fn Floor.beat(edit self) {
   // A grain that has settled stays where it is.
   claim every tile, grain in old @seats.grains { grain is none or @seats.grains[tile] == grain }
 
-  for traveler in reverse 0..@travelers.size { @advance(traveler) }
+  // Each traveler is given to `advance` once, before anything else has moved it.
+  claim Floor.advance.calls.size == old @travelers.size
+  claim before Floor.advance(floor, k) {
+    k == old @travelers.size - 1 - Floor.advance.calls.size
+      and floor.travelers[k] == (old @travelers)[k]
+  }
+
+  // So each grain that was on a tile has either settled there, or has just come from there.
+  claim every t in 0..@turnstiles.size {
+    every glaze: Glaze {
+      count_on(t, glaze, old @travelers)
+        == count_from(t, glaze, @travelers)
+          + Int((old @seats.grains)[t] is none and @seats.grains[t] == glaze)
+    }
+  }
+
+  // A tile that held no traveler is left as it was, and no tile's paint changes.
+  claim every t, earlier in old @turnstiles {
+    @turnstiles[t].painted == earlier.painted
+      and ((old @travelers).any(grain => grain.tile == t)
+        or (@turnstiles[t] == earlier and @territories[t] == (old @territories)[t]))
+  }
+
+  // Only a grain that has nowhere to stop is kept waiting.
+  claim every grain in @travelers {
+    if grain.is_waiting { @seats.vacancies_around(grain.tile) == 0 }
+  }
+
+  for traveler in reverse 0..@travelers.size {
+    invariant traveler <= @travelers.size and @travelers[..traveler] == (old @travelers)[..traveler]
+    invariant every t in 0..@turnstiles.size {
+      every glaze: Glaze {
+        count_on(t, glaze, old @travelers) - count_on(t, glaze, (old @travelers)[..traveler])
+          == count_from(t, glaze, @travelers)
+            - count_from(t, glaze, (old @travelers)[..traveler])
+            + Int((old @seats.grains)[t] is none and @seats.grains[t] == glaze)
+      }
+    }
+
+    invariant every tile, grain in old @seats.grains {
+      grain is none or @seats.grains[tile] == grain
+    }
+
+    invariant identical(@seats.enclosures, old @seats.enclosures)
+    invariant Floor.advance.calls.size == old @travelers.size - traveler
+    invariant every k in traveler..@travelers.size {
+      if @travelers[k].is_waiting { @seats.vacancies_around(@travelers[k].tile) == 0 }
+    }
+
+    spec earlier = self
+    spec grain = (old @travelers)[traveler]
+    prove @travelers[traveler] == grain
+    prove (old @travelers)[..traveler + 1] == (old @travelers)[..traveler] + [grain]
+    prove every t in 0..@turnstiles.size {
+      every glaze: Glaze {
+        count_on(t, glaze, (old @travelers)[..traveler + 1])
+            == count_on(t, glaze, (old @travelers)[..traveler])
+              + Int(grain.tile == t and grain.glaze == glaze)
+          and count_from(t, glaze, (old @travelers)[..traveler + 1])
+            == count_from(t, glaze, (old @travelers)[..traveler])
+              + Int(grain.tile_a_beat_ago() == t and grain.glaze == glaze)
+      }
+    }
+
+    @advance(traveler)
+  }
+}
+
+spec fn count_on(tile: Int, glaze: Glaze, travelers: [Grain]) -> Int {
+  travelers.count(grain => grain.tile == tile and grain.glaze == glaze)
+}
+
+spec fn count_from(tile: Int, glaze: Glaze, travelers: [Grain]) -> Int {
+  travelers.count(grain => grain.tile_a_beat_ago() == tile and grain.glaze == glaze)
 }
 
 inline fn Floor.advance(edit self, traveler: Size) {
@@ -170,6 +243,23 @@ inline fn Floor.advance(edit self, traveler: Size) {
       (old @travelers).last() == grain
     }
   }
+
+  // These two are what a beat adds up. A full enclosure stays full.
+  claim every t in 0..@turnstiles.size {
+    every glaze: Glaze {
+      count_from(t, glaze, @travelers)
+          + Int(is_vacant and before.tile == t and before.glaze == glaze)
+        == count_from(t, glaze, old @travelers)
+          + Int(before.tile == t and before.glaze == glaze)
+          - Int(before.tile_a_beat_ago() == t and before.glaze == glaze)
+    }
+  }
+
+  claim every t in 0..@turnstiles.size {
+    if old @seats.vacancies_around(t) == 0 { @seats.vacancies_around(t) == 0 }
+  }
+
+  claim identical(@seats.enclosures, old @seats.enclosures)
 
   // No other arrow turns, and no paint changes.
   claim every t, earlier in old @turnstiles {
