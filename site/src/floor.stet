@@ -60,9 +60,21 @@ pub fn Floor.grid(self) -> Grid { @seats.enclosures.grid }
 
 // ## Pouring
 
+// Whether this tile's enclosure has no vacant tile.
+pub spec fn Floor.is_filled_around(self, tile: Size) -> Bool {
+  enclosures = @seats.enclosures
+  every t, grain in @seats.grains {
+    grain is not none or enclosures.walls[t] or enclosures.labels[t] != enclosures.labels[tile]
+  }
+}
+
 // Whether this tile's enclosure has a vacant tile left over, once every grain in it has settled.
 pub fn Floor.has_room_at(self, tile: Size) -> Bool {
   require tile < @turnstiles.size
+  spec labels = @seats.enclosures.labels
+  spec vacant = seats.vacant_among(labels.size, labels[tile], @seats.enclosures, @seats.grains)
+
+  claim result == (vacant > @travelers.count(grain => labels[grain.tile] == labels[tile]))
 
   vacancies = @seats.vacancies_around(tile)
   vacancies > 0 and vacancies > @travelers_around(tile)
@@ -137,7 +149,7 @@ pub fn Floor.beat(edit self) {
 
   // Only a grain that has nowhere to stop is kept waiting.
   claim every grain in @travelers {
-    if grain.is_waiting { @seats.vacancies_around(grain.tile) == 0 }
+    if grain.is_waiting { @is_filled_around(grain.tile) }
   }
 
   for traveler in reverse 0..@travelers.size {

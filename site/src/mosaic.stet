@@ -24,6 +24,27 @@ pub type Mosaic {
   next_spring: Size = 0,
   beats: Size = 0,
 }
+  // No spring pours more than its measure.
+  claim every spring in @springs { spring.poured <= spring.measure }
+  // A tile has one spring at most. None is on a wall, and none will come again on one.
+  claim every later, spring in @springs {
+    every earlier in 0..later { @springs[earlier].place != spring.place }
+  }
+  claim every spring in @springs { is_open_at(spring.place, @floor) }
+  claim every entry in @diary.past { fits(entry.deed, @floor) }
+  claim every entry in @diary.ahead { fits(entry.deed, @floor) }
+
+spec fn is_open_at(place: Place, floor: Floor) -> Bool {
+  floor.grid().tile_at(place) is some(tile) and not floor.seats.enclosures.walls[tile]
+}
+
+spec fn fits(deed: Deed, floor: Floor) -> Bool {
+  if deed is :place_spring(spring) {
+    spring.poured == 0 and is_open_at(spring.place, floor)
+  } else {
+    true
+  }
+}
 
 pub fn Mosaic.new(grid: Grid) -> Mosaic { Mosaic { floor: Floor(grid) } }
 
@@ -75,14 +96,34 @@ spec fn Mosaic.is_caught_up(self) -> Bool {
 }
 
 pub fn Mosaic.flow_of(self, spring: Spring) -> Flow {
+  spec has_room = @floor.grid().tile_at(spring.place) is some(t) and @floor.has_room_at(t)
+  claim (result == :full) == not has_room
+  claim (result == :dry) == (has_room and spring.poured >= spring.measure)
+  claim (result == :pouring) == (has_room and @is_willing(spring))
+
   tile = @floor.grid().tile_at(spring.place) else return :full
   if not @floor.has_room_at(tile) { return :full }
   if spring.poured >= spring.measure { return :dry }
   if @floor.poured < spring.opens_at { :waiting } else { :pouring }
 }
 
+// Whether a spring has opened, and has some of its measure left.
+spec fn Mosaic.is_willing(self, spring: Spring) -> Bool {
+  spring.opens_at <= @floor.poured and spring.poured < spring.measure
+}
+
 // Whether nothing more will happen until someone changes something.
 pub fn Mosaic.is_at_rest(self) -> Bool {
+  // It never rests while a traveler or a willing spring could reach a vacant tile, and otherwise
+  // it always does.
+  claim result
+    == ((every grain in @floor.travelers { @floor.is_filled_around(grain.tile) })
+      and every spring in @springs {
+        if @is_willing(spring) and @floor.grid().tile_at(spring.place) is some(tile) {
+          @floor.is_filled_around(tile)
+        }
+      })
+
   @floor.travelers.all(grain => @floor.seats.vacancies_around(grain.tile) == 0)
     and @springs.all(spring => @flow_of(spring) != :pouring)
 }
@@ -91,6 +132,7 @@ pub fn Mosaic.is_at_rest(self) -> Bool {
 
 // It replaces any spring that's there. Nothing is placed on a wall, or off the floor.
 pub fn Mosaic.place_spring(edit self, spring: Spring) {
+  require spring.poured == 0
   claim if old @floor.grid().tile_at(spring.place) is some(t)
       and old @floor.seats.enclosures.is_open(t) {
     @diary.entries() == old @diary.entries_with(:place_spring(spring)) and @is_caught_up()
@@ -110,12 +152,16 @@ pub fn Mosaic.top_up(edit self, grains: Size) {
 }
 
 fn Mosaic.perform(edit self, deed: Deed) {
+  proved require fits(deed, @floor)
+
   @diary.write(deed)
   @apply(deed)
   @catch_up()
 }
 
 fn Mosaic.apply(edit self, deed: Deed) {
+  proved require fits(deed, @floor)
+
   match deed {
     :place_spring(spring) => {
       @springs.retain(other => other.place != spring.place)
