@@ -1,6 +1,6 @@
 // A floor with its springs, which take turns to pour.
 import ./diary { Deed, Diary }
-import ./floor { Floor }
+import ./floor { Floor, Grain }
 import ./glaze { Glaze }
 import ./grid { Grid, Place }
 import ./turnstile { Order }
@@ -55,6 +55,25 @@ pub fn Mosaic.new(grid: Grid) -> Mosaic { Mosaic { floor: Floor(grid) } }
 pub fn Mosaic.beat(edit self) {
   claim @diary.entries() == old @diary.entries()
   claim if old @is_at_rest() { identical(self, old self) } else { @is_caught_up() }
+  claim Floor.beat.calls.size == Int(not old @is_at_rest())
+  claim identical(@floor.seats.enclosures, old @floor.seats.enclosures)
+
+  // One grain is poured at most, and only if a spring was said to be pouring.
+  claim @floor.poured == old @floor.poured
+    or (@floor.poured == old @floor.poured + 1
+      and any spring in old @springs { (old self).flow_of(spring) == :pouring })
+
+  // The springs have their chance at regular beats, and take it if nothing else can move.
+  claim if not old @is_at_rest() { @beats == old @beats + 1 }
+  claim if old @beats % beats_between_grains == 0 and old @needs_a_grain() {
+    @floor.poured == old @floor.poured + 1
+  }
+
+  // The springs count every grain that's poured, and no other.
+  claim if old @diary.ahead.is_empty() {
+    @springs.sum(spring => spring.poured) - (old @springs).sum(spring => spring.poured)
+      == @floor.poured - old @floor.poured
+  }
 
   if @is_at_rest() { return }
   if @beats % beats_between_grains == 0 { @offer_turn() }
@@ -68,6 +87,8 @@ pub fn Mosaic.beat(edit self) {
 // to rest before then, and the next deed follows at once.
 fn Mosaic.catch_up(edit self) {
   claim @diary.entries() == old @diary.entries() and @is_caught_up()
+  claim identical(@floor, old @floor)
+  claim if old @is_caught_up() { identical(self, old self) }
 
   while not @diary.ahead.is_empty() and (@diary.is_due() or @is_at_rest()) {
     @apply(@diary.take_next())
@@ -76,7 +97,37 @@ fn Mosaic.catch_up(edit self) {
 
 // Springs that have stopped are passed over, so that they don't slow the rest.
 fn Mosaic.offer_turn(edit self) {
-  for _ in 0..@springs.size {
+  claim identical(@diary, old @diary) and @beats == old @beats
+  claim identical(@floor.seats, old @floor.seats)
+    and identical(@floor.turnstiles, old @floor.turnstiles)
+
+  // A grain comes from a spring that's pouring, in its glaze and on its tile, and is counted there.
+  claim if @floor.poured == old @floor.poured {
+    identical(@floor, old @floor) and @springs == old @springs
+  } else {
+    any k, spring in old @springs {
+      (old self).flow_of(spring) == :pouring
+        and @springs
+          == (old @springs).with_item_at(k, Spring { ..spring, poured: spring.poured + 1 })
+        and @floor.grid().tile_at(spring.place) is some(tile)
+        and @floor.travelers
+          == old @floor.travelers + [Grain { tile, came_from: tile, glaze: spring.glaze }]
+    }
+  }
+
+  claim if old @needs_a_grain() { @floor.poured == old @floor.poured + 1 }
+
+  spec first = @next_spring % max(@springs.size, 1)
+  for tried in 0..@springs.size {
+    invariant @springs == old @springs and identical(@floor, old @floor)
+    invariant @next_spring % max(@springs.size, 1)
+      == if first + tried < @springs.size { first + tried } else { first + tried - @springs.size }
+    invariant every k, passed in @springs {
+      if first <= k < first + tried or k < first + tried - @springs.size {
+        @flow_of(passed) != :pouring
+      }
+    }
+
     number = @next_spring % @springs.size
     @next_spring = number + 1
     edit spring = @springs[number]
@@ -88,6 +139,12 @@ fn Mosaic.offer_turn(edit self) {
     if not is_crowded and @floor.pour(tile, spring.glaze) { spring.poured += 1 }
     return
   }
+}
+
+// A spring is pouring, and no traveler can move.
+spec fn Mosaic.needs_a_grain(self) -> Bool {
+  (any spring in @springs { @flow_of(spring) == :pouring })
+    and every grain in @floor.travelers { @floor.is_filled_around(grain.tile) }
 }
 
 // Nothing is due, and the floor doesn't rest while something has yet to come again.
