@@ -326,14 +326,8 @@ inline fn Grain.contest(edit self, edit territory: Glaze) {
 
 // Builds walls at these places, or takes them down. The rim is left as it is.
 pub fn Floor.set_walls(edit self, places: [Place], is_wall: Bool) {
-  claim @poured == old @poured
-    and @travelers == old @travelers
-    and @seats.grains == old @seats.grains
-  claim identical(@turnstiles, old @turnstiles) and @territories == old @territories
-  claim @grid() == old @grid()
-  claim every t, was_wall in old @seats.enclosures.walls {
-    @seats.enclosures.walls[t] == if @grid().is_among(t, places) { is_wall } else { was_wall }
-  }
+  claim @has_grains_of(old self) and @has_walls_set(old self, places, is_wall)
+  claim identical(@turnstiles, old @turnstiles)
 
   var walls = copy @seats.enclosures.walls
   tiles = @grid().tiles_at(places)
@@ -349,21 +343,8 @@ pub fn Floor.set_walls(edit self, places: [Place], is_wall: Bool) {
 }
 
 pub fn Floor.paint(edit self, places: [Place], order: Order) {
-  claim @poured == old @poured and @travelers == old @travelers and identical(@seats, old @seats)
-  claim @territories == old @territories
-  claim every t, earlier in old @turnstiles {
-    if @grid().is_among(t, places) {
-      @turnstiles[t].painted == order and @turnstiles[t].arrow() == earlier.arrow()
-    } else {
-      @turnstiles[t] == earlier
-    }
-  }
-
-  claim every t, earlier in old @turnstiles {
-    every side: Side {
-      if earlier.order.is_ordinary { @turnstiles[t].sent(side) == earlier.sent(side) }
-    }
-  }
+  claim @has_grains_of(old self) and @is_repainted(old self, places, order)
+  claim identical(@seats, old @seats)
 
   tiles = @grid().tiles_at(places)
   for k, tile in tiles {
@@ -381,17 +362,54 @@ pub fn Floor.paint(edit self, places: [Place], order: Order) {
 
 // A floor that has the same walls and painted orders, before any grain was poured.
 pub fn Floor.swept(self) -> Floor {
-  claim result.poured == 0 and result.seats.enclosures == @seats.enclosures
-  claim every t, turnstile in result.turnstiles {
-    turnstile.order == @turnstiles[t].painted
-      and turnstile.painted == turnstile.order
-      and turnstile.arrow() == :north
-      and every side: Side { turnstile.sent(side) == 0 }
-  }
+  claim result.is_fresh_copy_of(self)
 
   Floor {
     seats: Seats(copy @seats.enclosures),
     turnstiles: @turnstiles.map(turnstile => Turnstile(turnstile.painted)),
     territories: List.filled(@territories.size, Glaze.cobalt),
   }
+}
+
+// Every grain is where it was, and every territory is as it was.
+pub spec fn Floor.has_grains_of(self, earlier: Floor) -> Bool {
+  @poured == earlier.poured
+    and @travelers == earlier.travelers
+    and @seats.grains == earlier.seats.grains
+    and @territories == earlier.territories
+}
+
+// The walls are as they were, except at these places.
+pub spec fn Floor.has_walls_set(self, earlier: Floor, places: [Place], is_wall: Bool) -> Bool {
+  @grid() == earlier.grid() and every t, was_wall in earlier.seats.enclosures.walls {
+    @seats.enclosures.walls[t] == if @grid().is_among(t, places) { is_wall } else { was_wall }
+  }
+}
+
+// The paint is as it was, except at these places. No arrow has turned, and no ordinary tile's
+// counts have changed.
+pub spec fn Floor.is_repainted(self, earlier: Floor, places: [Place], order: Order) -> Bool {
+  @grid() == earlier.grid() and every t, before in earlier.turnstiles {
+    after = @turnstiles[t]
+    if @grid().is_among(t, places) {
+      after.painted == order
+        and after.arrow() == before.arrow()
+        and (not before.order.is_ordinary
+          or every side: Side { after.sent(side) == before.sent(side) })
+    } else {
+      after == before
+    }
+  }
+}
+
+// It has the other's walls and paint, and no grain has touched it.
+pub spec fn Floor.is_fresh_copy_of(self, other: Floor) -> Bool {
+  @poured == 0
+    and @seats.enclosures == other.seats.enclosures
+    and every t, turnstile in @turnstiles {
+      turnstile.order == other.turnstiles[t].painted
+        and turnstile.painted == turnstile.order
+        and turnstile.arrow() == :north
+        and every side: Side { turnstile.sent(side) == 0 }
+    }
 }

@@ -46,7 +46,12 @@ spec fn fits(deed: Deed, floor: Floor) -> Bool {
   }
 }
 
-pub fn Mosaic.new(grid: Grid) -> Mosaic { Mosaic { floor: Floor(grid) } }
+pub fn Mosaic.new(grid: Grid) -> Mosaic {
+  claim result.springs.is_empty() and result.diary.entries().is_empty()
+  claim result.floor.poured == 0 and result.floor.grid() == grid
+
+  Mosaic { floor: Floor(grid) }
+}
 
 // ## Running
 
@@ -192,7 +197,11 @@ pub fn Mosaic.place_spring(edit self, spring: Spring) {
   require spring.poured == 0
   claim if old @floor.grid().tile_at(spring.place) is some(t)
       and old @floor.seats.enclosures.is_open(t) {
-    @diary.entries() == old @diary.entries_with(:place_spring(spring)) and @is_caught_up()
+    @diary.entries() == old @diary.entries_with(:place_spring(spring))
+      and @is_caught_up()
+      and identical(@floor, old @floor)
+      and (not old @diary.ahead.is_empty()
+        or @springs == old @springs_apart_from([spring.place]) + [spring])
   } else {
     identical(self, old self)
   }
@@ -204,8 +213,26 @@ pub fn Mosaic.place_spring(edit self, spring: Spring) {
 // Gives every spring this many more grains to pour.
 pub fn Mosaic.top_up(edit self, grains: Size) {
   claim @diary.entries() == old @diary.entries_with(:top_up(grains)) and @is_caught_up()
+  claim identical(@floor, old @floor)
+  claim if old @is_caught_up() { (old self).tops_up_to(@springs, grains) }
 
   @perform(:top_up(grains))
+}
+
+// Every spring gets the grains, whatever it's doing. One that's waiting is opened just when the
+// floor is at rest, and nothing else about a spring changes.
+spec fn Mosaic.tops_up_to(self, later: [Spring], grains: Size) -> Bool {
+  later.size == @springs.size and every k, spring in @springs {
+    is_opened = @is_at_rest() and spring.opens_at > @floor.poured
+    later[k].measure == spring.measure + grains
+      and later[k].opens_at == (if is_opened { @floor.poured } else { spring.opens_at })
+      and (later[k].place, later[k].glaze, later[k].poured)
+        == (spring.place, spring.glaze, spring.poured)
+  }
+}
+
+spec fn Mosaic.springs_apart_from(self, places: [Place]) -> [Spring] {
+  @springs.filter(spring => not places.has(spring.place))
 }
 
 fn Mosaic.perform(edit self, deed: Deed) {
@@ -218,6 +245,12 @@ fn Mosaic.perform(edit self, deed: Deed) {
 
 fn Mosaic.apply(edit self, deed: Deed) {
   proved require fits(deed, @floor)
+  claim identical(@floor, old @floor) and identical(@diary, old @diary)
+  claim @next_spring == old @next_spring and @beats == old @beats
+  claim match deed {
+    :place_spring(spring) => @springs == old @springs_apart_from([spring.place]) + [spring]
+    :top_up(grains) => (old self).tops_up_to(@springs, grains)
+  }
 
   match deed {
     :place_spring(spring) => {
@@ -238,17 +271,30 @@ fn Mosaic.apply(edit self, deed: Deed) {
 
 pub fn Mosaic.build_walls(edit self, places: [Place]) {
   claim @diary.entries() == old @diary.entries_without_springs_at(places) and @is_caught_up()
+  claim if old @diary.ahead.is_empty() { @springs == old @springs_apart_from(places) }
+  claim @floor.has_grains_of(old @floor) and @floor.has_walls_set(old @floor, places, true)
+  claim identical(@floor.turnstiles, old @floor.turnstiles)
 
   @remove_springs(places)
   @floor.set_walls(places, true)
   @catch_up()
 }
 
-pub fn Mosaic.paint(edit self, places: [Place], order: Order) { @floor.paint(places, order) }
+pub fn Mosaic.paint(edit self, places: [Place], order: Order) {
+  claim identical(self, Mosaic { ..old self, floor: @floor })
+  claim if old @is_caught_up() { @is_caught_up() }
+  claim @floor.has_grains_of(old @floor) and @floor.is_repainted(old @floor, places, order)
+  claim identical(@floor.seats, old @floor.seats)
+
+  @floor.paint(places, order)
+}
 
 // Takes away springs, walls and paint. Grains stay.
 pub fn Mosaic.erase(edit self, places: [Place]) {
   claim @diary.entries() == old @diary.entries_without_springs_at(places) and @is_caught_up()
+  claim if old @diary.ahead.is_empty() { @springs == old @springs_apart_from(places) }
+  claim @floor.has_grains_of(old @floor) and @floor.has_walls_set(old @floor, places, false)
+  claim @floor.is_repainted(old @floor, places, :clockwise)
 
   @remove_springs(places)
   @floor.set_walls(places, false)
@@ -265,6 +311,7 @@ fn Mosaic.remove_springs(edit self, places: [Place]) {
 // comes again at its own time.
 pub fn Mosaic.sweep(edit self) {
   claim @diary.entries() == old @diary.entries() and @is_caught_up()
+  claim @floor.is_fresh_copy_of(old @floor)
 
   @floor = @floor.swept()
   (@next_spring, @beats) = (0, 0)
