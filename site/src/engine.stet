@@ -1,6 +1,6 @@
 // The page's way in to a Mosaic. A large one takes a billion steps, so this module runs as Wasm.
 // The mosaic stays there behind a handle, and the page gets only what it shows.
-import ./floor { Grain }
+import ./floor { Floor, Grain }
 import ./glaze { Glaze }
 import ./grid { Area, Place, Side, floor_grid }
 import ./mosaic { Flow, Mosaic, Spring }
@@ -62,6 +62,17 @@ pub data Survey {
 }
 
 export fn survey(engine: Engine) -> Survey {
+  spec floor = engine.mosaic.floor
+
+  // The ledger adds up, and its figures are those of the floor.
+  claim result.poured == result.settled + result.travelers.size
+  claim result.settled == floor.seats.grains.count(grain => grain is not none)
+  claim result.travelers == floor.travelers and result.is_at_rest == engine.mosaic.is_at_rest()
+  claim result.springs.size == engine.mosaic.springs.size
+  claim every k, spring in engine.mosaic.springs {
+    result.springs[k] == (spring, engine.mosaic.flow_of(spring))
+  }
+
   mosaic = engine.mosaic
   Survey {
     poured: mosaic.floor.poured,
@@ -91,6 +102,13 @@ pub data Reading { order: Order, arrow: Side, sent: List<Int>, grain: Glaze? }
 
 // It's none on a wall, or off the floor.
 export fn inspect(engine: Engine, place: Place) -> Reading? {
+  // Whoever reads an ordinary tile's counts finds them within one of each other.
+  claim if result is some(reading) and reading.order.is_ordinary {
+    every a in reading.sent {
+      every b in reading.sent { a - b <= 1 }
+    }
+  }
+
   floor = engine.mosaic.floor
   tile = try floor_grid.tile_at(place)
   if floor.seats.enclosures.walls[tile] { return none }
@@ -106,6 +124,9 @@ export fn inspect(engine: Engine, place: Place) -> Reading? {
 
 // The bits of each tile's TileCode. Plain words cross to the page much faster than records do.
 export fn tile_codes(engine: Engine) -> List<u32> {
+  claim result.size == engine.mosaic.floor.turnstiles.size
+  claim every tile, bits in result { shows(TileCode { bits }, engine.mosaic.floor, tile) }
+
   floor = engine.mosaic.floor
   List.filled_by(floor.turnstiles.size, tile => {
     turnstile = floor.turnstiles[tile]
@@ -118,4 +139,17 @@ export fn tile_codes(engine: Engine) -> List<u32> {
       floor.territories[tile],
     ).bits
   })
+}
+
+spec fn shows(code: TileCode, floor: Floor, tile: Size) -> Bool {
+  code.arrow() == Int(floor.turnstiles[tile].arrow())
+    and code.order() == Int(floor.turnstiles[tile].painted)
+    and code.is_wall() == floor.seats.enclosures.walls[tile]
+    and if floor.seats.grains[tile] is some(glaze) {
+      code.is_occupied()
+        and code.grain() == Int(glaze)
+        and code.territory() == Int(floor.territories[tile])
+    } else {
+      not code.is_occupied()
+    }
 }

@@ -21,6 +21,40 @@ test "a survey counts the grains, and the codes show where they settled" {
   expect codes.count(code => code.is_wall()) == 2 * 481 + 2 * 299
 }
 
+fn code_at(engine: Engine, place: Place) -> TileCode {
+  TileCode { bits: tile_codes(engine)[place.y * 481 + place.x] }
+}
+
+test "each order can be painted, walled over and erased, on just the tiles of a figure" {
+  order = Order.all[each(0..7)]
+  var engine = open(:empty_floor)
+  obey(edit engine, :paint(:stroke(east(0), east(2), 1), order))
+  obey(edit engine, :build(:ring(east(2), 1.0, 1)))
+  expect [-1, 0, 1, 2, 3].map(x => inspect(engine, east(x))?.order)
+    == [some(Order.clockwise), order, none, order, none]
+
+  obey(edit engine, :erase(:stroke(east(1), east(2), 1)))
+  expect [0, 1, 2, 3].map(x => inspect(engine, east(x))?.order)
+    == [some(order), Order.clockwise, Order.clockwise, none]
+}
+
+test "a tile that's painted in mid-round shows its paint, but is read in its old order" {
+  var engine = grow([spring_at(0, :jade, 3), :paint(:stroke(east(0), east(0), 1), :wide)])
+  expect code_at(engine, east(0)).order() == Int(Order.wide)
+  expect inspect(engine, east(0))
+    == Reading { order: :clockwise, arrow: :south, sent: [0, 1, 1, 0], grain: :jade }
+  expect inspect(engine, Place { x: 0, y: 150 }) is none
+  expect inspect(engine, Place { x: 481 + 240, y: 149 }) is none
+}
+
+test "the extent takes in a spring once it has opened, and not before" {
+  late = Spring { place: east(50), glaze: :jade, measure: 1, opens_at: 9 }
+  var engine = grow([spring_at(-7, :jade, 0), :place_spring(late)])
+  expect flows(engine) == [:dry, :waiting] and survey(engine).extent == Area.at(east(-7))
+  obey(edit engine, :top_up(0))
+  expect survey(engine).extent == Area { left: 233, top: 150, right: 290, bottom: 150 }
+}
+
 // ## Starting over
 
 // Places are counted in tiles east of the middle.
