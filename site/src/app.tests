@@ -182,6 +182,21 @@ test "keys work the panel, and the help lists them" {
   expect tab.count(css("dialog")) == 0
 }
 
+test "each tool has its key" {
+  tab = open_tab("/")
+  for tool in ["Look", "Spring", "Wall", "Ring", "Paint", "Erase"] {
+    tab.press(tool[..1].lower_ascii())
+    expect tab.texts(css(".tools [aria-pressed=true]")) == [tool]
+  }
+}
+
+test "a top-up or Start over ends the tour" {
+  tab = open_tab("/")
+  expect tab.is_checked("Tour")
+  tab.press(each("m", "o"))
+  expect not tab.is_checked("Tour")
+}
+
 test "on a phone the floor is above the panel, and nothing spills over the side" {
   tab = open_tab("/")
   tab.resize(360, 740)

@@ -174,6 +174,25 @@ test "Start over pours again a spring that was replaced, until another floor is 
   expect ledger(tab) == [0, 0, 0] and tab.is_visible("No springs yet")
 }
 
+test "each top-up pours what it says, by button or by key, and comes again after starting over" {
+  set_time_limit(480s)
+  tab = open_empty_floor()
+  tab.click("1,000")
+  sight.tap(tab, 0.0, 0.0)
+  let_finish(tab, "Springs: 1 run dry")
+  tab.click("+1,000")
+  tab.click("+10,000")
+  tab.press("m")
+  wait(200ms)
+  expect becomes_true(10s, () => tab.is_visible("Springs: 1 run dry") and ledger(tab)[2] == 0)
+  expect ledger(tab) == [13_000, 13_000, 0]
+
+  tab.press("o")
+  wait(200ms)
+  expect ledger(tab)[0] < 1000
+  expect becomes_true(10s, () => ledger(tab) == [13_000, 13_000, 0])
+}
+
 test "dry springs stand out from the lace of two pools in a jade disc" {
   set_time_limit(480s)
   tab = open_empty_floor()

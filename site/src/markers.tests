@@ -14,6 +14,15 @@ test "a traveler that's waiting keeps still" {
   expect travelers(Survey { travelers: [grain] }, 40, 0, 1)[0].at == vec2(7.5, 3.5)
 }
 
+test "every spring is drawn but one that's waiting, and only one that's pouring ripples" {
+  springs_in_a_row = Flow.all.map(flow => {
+    (Spring { place: Place { x: Int(flow), y: 2 }, glaze: :jade, measure: 1 }, flow)
+  })
+
+  drawn = springs(Survey { springs: springs_in_a_row }, 40)
+  expect drawn.map(marker => (marker.at.x, marker.liveliness)) == [(1.5, 1), (2.5, 0), (3.5, 0)]
+}
+
 // The marker of a spring that has stopped, as it covers the pixels along a line from its middle.
 fn section(flow: Flow, glaze: Glaze, tile_size: F32, direction: Vec2) -> List<Rgba> {
   spring = Spring { place: Place { x: 7, y: 2 }, glaze, measure: 1 }

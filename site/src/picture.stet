@@ -38,11 +38,9 @@ pub fn Picture.receive(edit self, codes: [u32]) { @codes.cells = gpu.Buffer.of(c
 
 // `churn` is how many times a second each arrow turns.
 pub fn Picture.step(edit self, seconds: F64, churn: F64, style: Style) {
-  hold = ((churn - 1.0) * 0.2).clamp(0.0, longest_hold)
+  hold = hold_at(churn)
   @time += seconds
-  @held_for += seconds
-  takes_arrows = @held_for >= hold
-  if takes_arrows { @held_for = 0.0 }
+  takes_arrows = is_hold_over(edit @held_for, seconds, hold)
 
   (quickness, elapsed) = (F32(20.0 - 14.0 * hold), F32(seconds))
   @faces.update((x, y, edit face) => {
@@ -59,6 +57,16 @@ pub fn Picture.step(edit self, seconds: F64, churn: F64, style: Style) {
   })
 
   @colors.fill((x, y) => @faces.at(x, y).flat_color().opaque())
+}
+
+fn hold_at(churn: F64) -> F64 { ((churn - 1.0) * 0.2).clamp(0.0, longest_hold) }
+
+// Lets time pass, and begins another hold if this one is over.
+fn is_hold_over(edit held_for: F64, seconds: F64, hold: F64) -> Bool {
+  held_for += seconds
+  is_over = held_for >= hold
+  if is_over { held_for = 0.0 }
+  is_over
 }
 
 pub fn Picture.draw(self, canvas: HTMLCanvasElement, camera: Camera, marks: [Marker]) {

@@ -46,3 +46,8 @@ pub fn take_glaze() -> Glaze {
   if not @has_chosen_glaze { @glaze = Glaze.all[(Int(taken) + 1) % Glaze.all.size] }
   taken
 }
+
+test "each measure is what its button says, and Fill is enough for the whole floor" {
+  expect Measure.all.all(choice => choice == :fill or choice.grains.with_commas() == choice.title)
+  expect Measure.fill.grains >= 479 * 299
+}
