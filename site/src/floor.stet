@@ -273,10 +273,10 @@ inline fn Floor.advance(edit self, traveler: Size) {
 
   claim identical(@seats.enclosures, old @seats.enclosures)
 
-  // No other arrow turns, and no paint changes.
+  // The arrow that passes it on turns one notch, and no other arrow turns.
   claim every t, earlier in old @turnstiles {
-    if t == before.tile {
-      @turnstiles[t].painted == earlier.painted
+    if is_passed_on and t == before.tile {
+      @turnstiles[t].is_one_notch_past(earlier)
     } else {
       @turnstiles[t] == earlier
     }

@@ -53,11 +53,7 @@ pub fn Turnstile.sent(self, side: Side) -> Int { @counts[Int(side)] }
 
 // Turns the arrow, and returns the side that it now points to, which is where the grain goes.
 pub inline fn Turnstile.pass(edit self) -> Side {
-  claim result == @arrow() and @painted == old @painted
-
-  // It turns one notch in its order, and keeps that order until the round is over.
-  claim @turn == (old @turn + 1) % (old @order).round.size and result == (old @order).round[@turn]
-  claim if @turn != 0 { @order == old @order }
+  claim result == @arrow() and @is_one_notch_past(old self)
 
   // The grain is counted once, at the side that it leaves by.
   claim if old @order.is_ordinary or @order == old @order {
@@ -69,6 +65,14 @@ pub inline fn Turnstile.pass(edit self) -> Side {
   @counts[Int(side)] += 1
   if @painted != @order and @turn == 0 { take_up(edit @order, edit @counts, @painted) }
   side
+}
+
+// It has turned one notch in its order, and keeps that order until the round is over.
+pub spec fn Turnstile.is_one_notch_past(self, earlier: Turnstile) -> Bool {
+  @turn == (earlier.turn + 1) % earlier.order.round.size
+    and @arrow() == earlier.order.round[@turn]
+    and @painted == earlier.painted
+    and (@turn == 0 or @order == earlier.order)
 }
 
 pub fn Turnstile.paint(edit self, order: Order) {
