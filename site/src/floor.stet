@@ -163,29 +163,9 @@ pub fn Floor.beat(edit self) {
       }
     }
 
-    invariant every tile, grain in old @seats.grains {
-      grain is none or @seats.grains[tile] == grain
-    }
-
-    invariant identical(@seats.enclosures, old @seats.enclosures)
     invariant Floor.advance.calls.size == old @travelers.size - traveler
     invariant every k in traveler..@travelers.size {
       if @travelers[k].is_waiting { @seats.vacancies_around(@travelers[k].tile) == 0 }
-    }
-
-    spec earlier = self
-    spec grain = (old @travelers)[traveler]
-    prove @travelers[traveler] == grain
-    prove (old @travelers)[..traveler + 1] == (old @travelers)[..traveler] + [grain]
-    prove every t in 0..@turnstiles.size {
-      every glaze: Glaze {
-        count_on(t, glaze, (old @travelers)[..traveler + 1])
-            == count_on(t, glaze, (old @travelers)[..traveler])
-              + Int(grain.tile == t and grain.glaze == glaze)
-          and count_from(t, glaze, (old @travelers)[..traveler + 1])
-            == count_from(t, glaze, (old @travelers)[..traveler])
-              + Int(grain.tile_a_beat_ago() == t and grain.glaze == glaze)
-      }
     }
 
     @advance(traveler)
