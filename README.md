@@ -16,6 +16,8 @@ Press `?` for the keys. It needs a browser that has WebGPU.
     stet prove   # proves the claims
     stet test    # runs the tests, some of them in Chromium
 
+`stet test --scripts` also grows all ten floors at their full size.
+
 ## Starting over
 
 Start over sweeps up the grains and pours as you poured. Each spring that you placed, and each +1, +1,000 or +10,000, comes again at the same point in the pouring, even if grains were traveling then. So does a spring that you replaced with another on its tile. Time spent paused or at rest isn't repeated. It ends with the same grain, territory, arrow and counts on every tile, at any pace, however often you press it.
@@ -28,20 +30,29 @@ Start over sweeps up the grains and pours as you poured. Each spring that you pl
 
 These are proved, for any floor and whatever is done to it:
 
-- **Every grain poured is traveling, or settled on a tile of its own.** A settled grain stays there until the floor is swept or replaced.
+- **Every grain poured is traveling, or settled on a tile of its own.** A settled grain stays there until the floor is swept or replaced. The ledger's three figures add up.
 - **On an ordinary tile, the counts sent through its four sides never differ by more than one,** even if it's repainted in the middle of a round. A count goes up when a grain is sent that way, and at no other time.
-- **A spring stops when its enclosure is full.** The floor takes a new grain just when the enclosure has more vacant tiles than traveling grains. Two open tiles count as one enclosure just when a grain could walk between them.
-- **A grain stops on the first vacant tile that it finds.** From an occupied tile it goes where the arrow points, unless that's a wall, or its enclosure has no vacant tile left.
-- **Starting over loses nothing from the record of your pouring.** Each spring that's placed and each top-up goes in at the present point, ahead of whatever has yet to come again. Pouring and sweeping leave the record as it is, and a wall or the eraser strikes out just the springs on its tiles. That following the record grows the same tiles is only tested.
+- **A spring stops when its enclosure is full.** The floor takes a new grain just when the enclosure has more vacant tiles than traveling grains. Two open tiles count as one enclosure just when a grain could walk between them, by tiles that share a side. The rim is always a wall.
+- **A beat gives each traveling grain just one turn.** It stops on the first vacant tile that it finds. An occupied tile turns its arrow one notch, and the grain goes that way with its glaze unchanged, unless that's a wall. It waits only if its enclosure has no vacant tile left. A tile finishes its round before it takes up new paint. That the seven orders are listed rightly is only tested.
+- **Territories are won as told below,** and no tile wears a glaze that was never poured.
+- **A spring keeps within its measure.** Each grain comes from a spring that's pouring, in its glaze and on its tile, and is counted there. A tile has one spring at most, and a wall has none.
+- **What's said of a spring is right.** It's "out of room" just when its enclosure would take no new grain. Otherwise it's "run dry" just when it has poured its measure, and otherwise "pouring" just when it has opened.
+- **The floor is at rest just when nothing could reach a vacant tile:** no traveling grain, and no spring that has opened and has grains left. The springs get regular turns, and if one is pouring then and no grain can move, a grain comes. That the springs take those turns fairly, and that a floor ever comes to rest, are only tested.
+- **A top-up goes to every spring,** and opens one that's waiting just when the floor is at rest.
+- **Walls, paint and the eraser change just the tiles that they're given,** and no grain or territory. The eraser paints clockwise. Which tiles a stroke or a ring covers is only tested.
+- **Starting over loses nothing from the record of your pouring.** Each spring that's placed and each top-up goes in at the present point, ahead of whatever has yet to come again. Pouring and sweeping leave the record as it is, and a wall or the eraser strikes out just the springs on its tiles. A swept floor has the same walls and paint, and no grains or counts. That following the record grows the same tiles is only tested.
+
+The proofs stop at the engine's edge. They cover the figures and the tiles' codes that it hands to the page, but not how the page shows them, or how a click becomes a change to the mosaic. They're about calls that return: an index or a sum that isn't proved safe is checked at run time, and so is that a spring being placed hasn't poured yet. The compiler refuses any use of random numbers, the browser's storage or HTTP requests (package.stet).
 
 These are only tested:
 
-- Each arrow turns in its listed order, and grains that travel together leave the same tiles and counts as a plain model's, which go one at a time.
-- Every grain gets its turn, and springs go on pouring until they're dry or out of room.
-- The rim of the floor is always a wall, so nothing steps from the end of one row to the next.
+- Whatever is done, every tile, grain and spring is as a plain model has it, which shares no logic with the real thing (plain.tests). That covers the order of turns, the counts on wide, tall and falling tiles, and which springs stand when you place or remove one during a regrowth. Its floors have at most 77 open tiles.
+- Grains that travel together leave the same tiles occupied, each having passed as many, as grains that go one at a time.
+- Springs go on pouring until they're dry or out of room, and hold back while 48 grains are traveling in their enclosure.
 - The mosaic is round, and is the same at any pace.
-- Start over ends with the same tiles, unless walls or paint have changed or a spring has been taken away. Even then it pours as a plain model does, whatever is done before or while it regrows.
-- Territories, the tools, the floors of the collection, and all that the page shows. The tests look in the picture for tiles, arrows, grains, springs, seams, walls and paint. They use a software GPU, so the frame rate on a real one hasn't been measured.
+- Start over ends with the same tiles, unless walls or paint have changed or a spring has been taken away. Even then it pours as the plain model does, whatever is done before or while it regrows.
+- Each floor of the collection comes to rest, as the same mosaic as before (test/collection.stet).
+- The tools and keys, and all that the page shows. The tests look in the picture for tiles, arrows, grains, springs, seams, walls and paint. They use a software GPU, so the frame rate on a real one hasn't been measured.
 
 ## Where the brief was silent
 
@@ -49,6 +60,7 @@ These are only tested:
 - **Ordinary tiles** are those that turn clockwise, counterclockwise, zigzag or shuttle. Wide, tall and falling tiles favor some sides, and count from zero when they're given another order. Any tile finishes its round before it takes up a new order.
 - **Falling grains hardly ever climb.** So a deep basin of falling paint stops filling a little above its spring, and its last grains keep traveling until you erase the paint.
 - **Territories.** Each grain wins one tile for its glaze: the first that it finds outside its own territory. If it goes on, the tile where it settles joins the territory that it came out of. That makes clean seams, and never changes where a grain goes. The Grains coloring shows where each spring's grains really lie.
+- **A spring that's waiting** is one that a floor of the collection opens once enough grains have been poured. It isn't drawn till then. A top-up adds to its measure too, and opens it if the floor is at rest, since nothing else would.
 - **A point in the pouring** is a count of beats, in each of which every traveling grain takes a step. So if the pouring has been made longer, what you did next still comes after as many beats, and doesn't wait for the floor to rest.
 - **A spring that has yet to come again** isn't drawn or counted, and a top-up doesn't reach it. The eraser or a wall on its tile does take it away.
 - **A spring that has stopped,** whether dry or out of room, wears a broad gold collar in a dark band, so that it can be found in the lace.
@@ -57,7 +69,7 @@ These are only tested:
 
 ## The code
 
-It's all in site/src.
+It's all in site/src, with each file's tests beside it.
 
 | Files | What they hold |
 |-|-|
