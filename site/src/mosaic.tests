@@ -151,6 +151,33 @@ test "grains that can't climb out of a falling basin settle once the paint is er
   expect mosaic.floor.seats.settled == 3 * 58
 }
 
+// ## Trapped grains
+
+const deep = Grid { width: 30, height: 60 }
+
+fn lower_columns(first: Int, count: Span) -> List<Place> {
+  List.filled_by(count * 57, k => Place { x: first + k % count, y: 2 + k / count })
+}
+
+// Walls off a shaft of falling paint down the left side. It's open at the top, so it's part of the
+// same enclosure as the bare floor beside it.
+fn dig_shaft(edit mosaic: Mosaic, width: Span) {
+  mosaic.paint(lower_columns(1, width), :falling)
+  mosaic.build_walls(lower_columns(width + 1, 1))
+}
+
+test "a spring on bare floor pours its measure, though another's grains are trapped in a shaft" {
+  var mosaic = Mosaic(deep)
+  dig_shaft(edit mosaic, 3)
+  mosaic.place_spring(Spring { place: Place { x: 2, y: 55 }, glaze: :jade, measure: 1000 })
+  for _ in 0..20_000 { mosaic.beat() }
+  expect mosaic.floor.travelers.size == 48
+
+  mosaic.place_spring(Spring { place: Place { x: 18, y: 30 }, glaze: :madder, measure: 200 })
+  for _ in 0..200_000 { mosaic.beat() }
+  expect tally(mosaic)[1] == (200, :dry)
+}
+
 // ## Against the plain model
 
 // This floor is so small that walls, paint, springs and grains are always in one another's way.
