@@ -6,11 +6,14 @@ import ./grid { Grid, Place, Side }
 import ./seats { Seats }
 import ./turnstile { Order, Turnstile }
 
-// A grain that's traveling. `came_from` is the tile that last passed it on, or else its spring's.
+// A grain that's traveling. `source` is its spring's tile, and `came_from` is the tile that last
+// passed it on, or else its source. `steps` is how many times it has been passed on.
 pub data Grain {
   tile: Size,
   came_from: Size,
+  source: Size,
   glaze: Glaze,
+  steps: Size = 0,
   has_won_tile: Bool = false,
   is_waiting: Bool = false,
 }
@@ -94,7 +97,7 @@ pub fn Floor.pour(edit self, tile: Size, glaze: Glaze) -> Bool {
 
   claim result == (vacant > (old @travelers).count(grain => labels[grain.tile] == labels[tile]))
   claim if result {
-    @travelers == old @travelers + [Grain { tile, came_from: tile, glaze }]
+    @travelers == old @travelers + [Grain { tile, came_from: tile, source: tile, glaze }]
       and @poured == old @poured + 1
   } else {
     identical(self, old self)
@@ -110,7 +113,7 @@ pub fn Floor.pour(edit self, tile: Size, glaze: Glaze) -> Bool {
   }
 
   if not @has_room_at(tile) { return false }
-  @travelers.push(Grain { tile, came_from: tile, glaze })
+  @travelers.push(Grain { tile, came_from: tile, source: tile, glaze })
   @poured += 1
   true
 }
@@ -200,11 +203,13 @@ inline fn Floor.advance(edit self, traveler: Size) {
     @travelers[traveler].tile == if @seats.enclosures.is_open(ahead) { ahead } else { before.tile }
   }
 
-  // It keeps its glaze. One that has nowhere to stop waits, and changes nothing.
+  // It keeps its glaze and source. One that has nowhere to stop waits, and changes nothing.
   claim @travelers.size == old @travelers.size - Int(is_vacant)
   claim if is_passed_on {
     after = @travelers[traveler]
-    after.glaze == before.glaze and after.came_from == before.tile and not after.is_waiting
+    (after.glaze, after.source, after.steps) == (before.glaze, before.source, before.steps + 1)
+      and after.came_from == before.tile
+      and not after.is_waiting
   } else {
     identical(@turnstiles, old @turnstiles)
       and (is_vacant or @travelers[traveler] == Grain { ..before, is_waiting: true })
@@ -289,6 +294,7 @@ inline fn Floor.advance(edit self, traveler: Size) {
     grain.contest(edit @territories[tile])
     next = @seats.enclosures.grid.beside(tile, @turnstiles[tile].pass())
     (grain.came_from, grain.is_waiting) = (tile, false)
+    grain.steps += 1
     if @seats.enclosures.is_open(next) { grain.tile = next }
   }
 }

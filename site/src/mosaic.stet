@@ -17,9 +17,11 @@ pub data Spring { place: Place, glaze: Glaze, measure: Size, opens_at: Size = 0,
 
 pub type Flow = waiting | pouring | dry | full
 
+// A grain that has taken `long_journey` steps is a straggler. Falling paint can trap one for good.
 pub type Mosaic {
   pub readonly floor: Floor,
   pub readonly springs: List<Spring> = [],
+  long_journey: Size,
   diary: Diary = Diary(),
   next_spring: Size = 0,
   beats: Size = 0,
@@ -46,11 +48,11 @@ spec fn fits(deed: Deed, floor: Floor) -> Bool {
   }
 }
 
-pub fn Mosaic.new(grid: Grid) -> Mosaic {
+pub fn Mosaic.new(grid: Grid, long_journey: Size = 100_000) -> Mosaic {
   claim result.springs.is_empty() and result.diary.entries().is_empty()
   claim result.floor.poured == 0 and result.floor.grid() == grid
 
-  Mosaic { floor: Floor(grid) }
+  Mosaic { floor: Floor(grid), long_journey }
 }
 
 // ## Running
@@ -116,13 +118,19 @@ fn Mosaic.offer_turn(edit self) {
           == (old @springs).with_item_at(k, Spring { ..spring, poured: spring.poured + 1 })
         and @floor.grid().tile_at(spring.place) is some(tile)
         and @floor.travelers
-          == old @floor.travelers + [Grain { tile, came_from: tile, glaze: spring.glaze }]
+          == old @floor.travelers
+            + [Grain { tile, came_from: tile, source: tile, glaze: spring.glaze }]
     }
   }
 
   claim if old @needs_a_grain() { @floor.poured == old @floor.poured + 1 }
 
-  spec first = @next_spring % max(@springs.size, 1)
+  // However many stragglers the others have, they never cost a spring its turn.
+  spec first = old @next_spring % max(old @springs.size, 1)
+  claim if (old @springs).get(first) is some(spring) and (old self).is_owed_a_grain(spring) {
+    @springs[first].poured == spring.poured + 1
+  }
+
   for tried in 0..@springs.size {
     invariant @springs == old @springs and identical(@floor, old @floor)
     invariant @next_spring % max(@springs.size, 1)
@@ -150,6 +158,13 @@ fn Mosaic.offer_turn(edit self) {
 spec fn Mosaic.needs_a_grain(self) -> Bool {
   (any spring in @springs { @flow_of(spring) == :pouring })
     and every grain in @floor.travelers { @floor.is_filled_around(grain.tile) }
+}
+
+// It's pouring, and all that's traveling is other springs' stragglers.
+spec fn Mosaic.is_owed_a_grain(self, spring: Spring) -> Bool {
+  @flow_of(spring) == :pouring and every grain in @floor.travelers {
+    grain.steps >= @long_journey and @floor.grid().tile_at(spring.place) != grain.source
+  }
 }
 
 // Nothing is due, and the floor doesn't rest while something has yet to come again.

@@ -178,6 +178,31 @@ test "a spring on bare floor pours its measure, though another's grains are trap
   expect tally(mosaic)[1] == (200, :dry)
 }
 
+type Trapped = Int where 1 <= it <= 3
+type Delay = Int where 0 <= it <= 3000
+
+test "whatever is trapped beside it, and whenever it's placed, a spring on bare floor runs dry" (
+  width: Span,
+  trapped: Trapped,
+  glaze: Glaze,
+  delay: Delay,
+  measure: u8,
+) {
+  var mosaic = Mosaic(deep, long_journey: 300)
+  dig_shaft(edit mosaic, width)
+  for k in 0..trapped {
+    mosaic.place_spring(Spring { place: Place { x: 1, y: 55 - k }, glaze: :jade, measure: 1000 })
+  }
+
+  for _ in 0..delay { mosaic.beat() }
+  mosaic.place_spring(Spring { place: Place { x: 18, y: 30 }, glaze, measure })
+  for _ in 0..4000 { mosaic.beat() }
+  expect tally(mosaic)[trapped] == (Size(measure), :dry)
+
+  // The trap mustn't go on swallowing grains, or every beat would take longer than the last.
+  expect mosaic.floor.travelers.size <= 48 * trapped
+}
+
 // ## Against the plain model
 
 // This floor is so small that walls, paint, springs and grains are always in one another's way.
