@@ -37,7 +37,7 @@ These are proved, for any floor and whatever is done to it:
 - **Territories are won as told below,** and no tile wears a glaze that was never poured.
 - **A spring keeps within its measure.** Each grain comes from a spring that's pouring, in its glaze and on its tile, and is counted there. A tile has one spring at most, and a wall has none.
 - **What's said of a spring is right.** It's "out of room" just when its enclosure would take no new grain. Otherwise it's "run dry" just when it has poured its measure, and otherwise "pouring" just when it has opened.
-- **The floor is at rest just when nothing could reach a vacant tile:** no traveling grain, and no spring that has opened and has grains left. The springs get regular turns, and if one is pouring then and no grain can move, a grain comes. That the springs take those turns fairly, and that a floor ever comes to rest, are only tested.
+- **The floor is at rest just when nothing could reach a vacant tile:** no traveling grain, and no spring that has opened and has grains left. The springs get regular turns, and if one is pouring then and no grain can move, a grain comes. A spring that's pouring takes its turn if only other springs' stragglers are traveling. That the springs take those turns fairly, and that a floor ever comes to rest, are only tested.
 - **A top-up goes to every spring,** and opens one that's waiting just when the floor is at rest.
 - **Walls, paint and the eraser change just the tiles that they're given,** and no grain or territory. The eraser paints clockwise. Which tiles a stroke or a ring covers is only tested.
 - **Starting over loses nothing from the record of your pouring.** Each spring that's placed and each top-up goes in at the present point, ahead of whatever has yet to come again. Pouring and sweeping leave the record as it is, and a wall or the eraser strikes out just the springs on its tiles. A swept floor has the same walls and paint, and no grains or counts. That following the record grows the same tiles is only tested.
@@ -46,9 +46,9 @@ The proofs stop at the engine's edge. They cover the figures and the tiles' code
 
 These are only tested:
 
-- Whatever is done, every tile, grain and spring is as a plain model has it, which shares no logic with the real thing (plain.tests). That covers the order of turns, the counts on wide, tall and falling tiles, and which springs stand when you place or remove one during a regrowth. Its floors have at most 77 open tiles.
+- Whatever is done, every tile, grain and spring is as a plain model has it, which shares no logic with the real thing (plain.tests). That covers the order of turns, the counts on wide, tall and falling tiles, and which springs stand when you place or remove one during a regrowth. Its floors have at most 174 open tiles.
 - Grains that travel together leave the same tiles occupied, each having passed as many, as grains that go one at a time.
-- Springs go on pouring until they're dry or out of room, and hold back while 48 grains are traveling in their enclosure.
+- Springs go on pouring until they're dry or out of room, and hold back as told below.
 - The mosaic is round, and is the same at any pace.
 - Start over ends with the same tiles, unless walls or paint have changed or a spring has been taken away. Even then it pours as the plain model does, whatever is done before or while it regrows.
 - Each floor of the collection comes to rest, as the same mosaic as before (test/collection.stet).
@@ -59,6 +59,7 @@ These are only tested:
 - **Walls.** A grain that's sent at a wall bounces back, and counts as sent, so tiles beside walls are ordinary too. A wall covers a settled grain without removing it, and takes away a spring. A traveling grain that's walled in with nowhere to stop waits for a wall to come down.
 - **Ordinary tiles** are those that turn clockwise, counterclockwise, zigzag or shuttle. Wide, tall and falling tiles favor some sides, and count from zero when they're given another order. Any tile finishes its round before it takes up a new order.
 - **Falling grains hardly ever climb.** So a deep basin of falling paint stops filling a little above its spring, and its last grains keep traveling until you erase the paint.
+- **A spring holds back** while 48 grains are traveling in its enclosure. A grain that has taken 100,000 steps is a straggler, and counts only against its own spring. So trapped grains don't stop the other springs.
 - **Territories.** Each grain wins one tile for its glaze: the first that it finds outside its own territory. If it goes on, the tile where it settles joins the territory that it came out of. That makes clean seams, and never changes where a grain goes. The Grains coloring shows where each spring's grains really lie.
 - **A spring that's waiting** is one that a floor of the collection opens once enough grains have been poured. It isn't drawn till then. A top-up adds to its measure too, and opens it if the floor is at rest, since nothing else would.
 - **A point in the pouring** is a count of beats, in each of which every traveling grain takes a step. So if the pouring has been made longer, what you did next still comes after as many beats, and doesn't wait for the floor to rest.

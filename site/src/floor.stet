@@ -83,9 +83,18 @@ pub fn Floor.has_room_at(self, tile: Size) -> Bool {
   vacancies > 0 and vacancies > @travelers_around(tile)
 }
 
-pub fn Floor.travelers_around(self, tile: Size) -> Size {
+fn Floor.travelers_around(self, tile: Size) -> Size {
   labels = @seats.enclosures.labels
   @travelers.count(grain => labels[grain.tile] == labels[tile])
+}
+
+// The travelers in this tile's enclosure, apart from any that were poured on another tile and have
+// taken `long_journey` steps.
+pub fn Floor.crowd_at(self, tile: Size, long_journey: Size) -> Size {
+  labels = @seats.enclosures.labels
+  @travelers.count(grain => {
+    labels[grain.tile] == labels[tile] and (grain.steps < long_journey or grain.source == tile)
+  })
 }
 
 // Sets a new grain on a tile. Returns false, and does nothing, if its enclosure is full.

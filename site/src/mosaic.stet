@@ -8,7 +8,8 @@ import ./turnstile { Order }
 const beats_between_grains = 3
 
 // A spring holds back while this many grains are traveling in its enclosure. A larger crowd would
-// finish no sooner, and would blur the pattern as it grew.
+// finish no sooner, and would blur the pattern as it grew. Other springs' stragglers don't count,
+// since they may never settle.
 const largest_crowd = 48
 
 // A spring pours until it has given its `measure` of grains. It may wait for the floor to hold
@@ -148,7 +149,7 @@ fn Mosaic.offer_turn(edit self) {
     tile = @floor.grid().tile_at(spring.place) else continue
     if @floor.seats.vacancies_around(tile) == 0 { continue }
 
-    is_crowded = @floor.travelers_around(tile) >= largest_crowd
+    is_crowded = @floor.crowd_at(tile, @long_journey) >= largest_crowd
     if not is_crowded and @floor.pour(tile, spring.glaze) { spring.poured += 1 }
     return
   }

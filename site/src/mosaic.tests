@@ -299,6 +299,29 @@ test "in a long and busy session, every tile, grain and spring is as the plain m
   play_on_both(moves)
 }
 
+// Those floors are too small for a crowd to gather.
+test "in a crowded shaft, the springs hold back just as the plain model's do" {
+  set_time_limit(120s)
+  (grid, long_journey) = (Grid { width: 5, height: 60 }, each(0, 200, 100_000))
+  var mosaic = Mosaic(grid, long_journey: long_journey)
+  var plain = PlainMosaic(grid, long_journey: long_journey)
+  mosaic.paint(lower_columns(1, 3), :falling)
+  plain.paint(lower_columns(1, 3), :falling)
+  for y in [55, 50] {
+    mosaic.place_spring(Spring { place: Place { x: 2, y }, glaze: :jade, measure: 1000 })
+    plain.place_spring(Spring { place: Place { x: 2, y }, glaze: :jade, measure: 1000 })
+  }
+
+  for _ in 0..1000 {
+    mosaic.beat()
+    plain.beat()
+  }
+
+  expect_alike(mosaic, plain)
+  expect mosaic.floor.travelers.size >= 48
+  expect (mosaic.floor.travelers.size > 48) == (long_journey < 1000)
+}
+
 // ## Starting over
 
 // There are only a few tiles for springs, so that they're often replaced, erased and walled over.

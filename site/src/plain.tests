@@ -50,6 +50,8 @@ data Traveler {
   at: Place,
   was_at: Place,
   glaze: Glaze,
+  spring: Place,
+  steps: Int = 0,
   sender: Place? = none,
   has_won: Bool = false,
 }
@@ -57,19 +59,20 @@ data Traveler {
 // It has no rim. Whatever isn't in `tiles` is a wall.
 pub type PlainMosaic {
   tiles: Map<Place, Tile>,
+  long_journey: Int,
   travelers: List<Traveler> = [],
   springs: List<Spring> = [],
   whose_turn: Size = 0,
   beats: Size = 0,
 }
 
-pub fn PlainMosaic.new(grid: Grid) -> PlainMosaic {
+pub fn PlainMosaic.new(grid: Grid, long_journey: Int = 100_000) -> PlainMosaic {
   var tiles = Map<Place, Tile>()
   for y in 1..grid.height - 1 {
     for x in 1..grid.width - 1 { tiles[Place { x, y }] = Tile {} }
   }
 
-  PlainMosaic { tiles }
+  PlainMosaic { tiles, long_journey }
 }
 
 // A new floor with the same walls and paint, and no springs.
@@ -80,7 +83,7 @@ pub fn PlainMosaic.bare_copy(self) -> PlainMosaic {
     tiles[place] = Tile { is_wall, enclosure, order: painted, painted }
   }
 
-  PlainMosaic { tiles }
+  PlainMosaic { tiles, long_journey: @long_journey }
 }
 
 // ## Enclosures
@@ -113,6 +116,12 @@ fn PlainMosaic.vacancies(self, place: Place) -> Int {
 
 fn PlainMosaic.crowd(self, place: Place) -> Int {
   @travelers.count(traveler => @tiles[traveler.at].enclosure == @tiles[place].enclosure)
+}
+
+fn PlainMosaic.stragglers_from_elsewhere(self, place: Place) -> Int {
+  @travelers
+    .filter(traveler => traveler.steps >= @long_journey and traveler.spring != place)
+    .count(traveler => @tiles[traveler.at].enclosure == @tiles[place].enclosure)
 }
 
 // ## Running
@@ -154,8 +163,8 @@ fn PlainMosaic.pour_from_next_spring(edit self) {
     @whose_turn = k + 1
     Spring { place, glaze, measure, opens_at, poured } = copy @springs[k]
     if poured < measure and opens_at <= @grains() and @vacancies(place) > 0 {
-      if @crowd(place) < min(@vacancies(place), 48) {
-        @travelers.push(Traveler { at: place, was_at: place, glaze })
+      if @crowd(place) < min(@vacancies(place), 48 + @stragglers_from_elsewhere(place)) {
+        @travelers.push(Traveler { at: place, was_at: place, glaze, spring: place })
         @springs[k].poured += 1
       }
 
@@ -187,7 +196,8 @@ fn PlainMosaic.step(edit self, traveler: Traveler) -> Traveler? {
   tile.take_up_paint()
 
   next = if @is_open(neighbor(at, letter)) { neighbor(at, letter) } else { at }
-  Traveler { at: next, was_at: at, glaze, sender: at, has_won: traveler.has_won or wins }
+  (steps, has_won) = (traveler.steps + 1, traveler.has_won or wins)
+  Traveler { ..traveler, at: next, was_at: at, steps, sender: at, has_won }
 }
 
 // ## Changing it
