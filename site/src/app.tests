@@ -1,4 +1,4 @@
-import test_tabs { becomes_true, css, open_tab, wait }
+import test_tabs { BrowserTab, becomes_true, css, open_tab, wait }
 import ./glaze { Glaze }
 import ./visitor { Sight, choose_floor, draw, is_dark, is_golden, is_near, ledger, open_page }
 
@@ -93,6 +93,33 @@ test "the tour goes on once a floor has been at rest for a while" {
   expect tab.is_visible("No springs yet")
   wait(3s)
   expect tab.is_visible("Springs: 25 pouring") and tab.is_checked("Tour")
+}
+
+fn is_faded(tab: BrowserTab) -> Bool { tab.count(css("canvas.fading")) == 1 }
+
+// The empty floor is at rest from the start, so the tour soon begins to leave it.
+fn open_fading_floor() -> BrowserTab {
+  tab = open_page()
+  choose_floor(tab, "Empty floor")
+  tab.set_frame_rate(2)
+  tab.click("Tour")
+  wait(12.2s)
+  expect is_faded(tab)
+  tab
+}
+
+test "pausing as the tour fades a floor out brings it back, and resuming goes on with the tour" {
+  set_time_limit(480s)
+  tab = open_fading_floor()
+  tab.click("Pause")
+  wait(2s)
+  expect not is_faded(tab) and tab.is_visible("No springs yet")
+
+  tab.click("Resume")
+  wait(11s)
+  expect not is_faded(tab) and tab.is_visible("No springs yet")
+  wait(3s)
+  expect not is_faded(tab) and tab.is_visible("Springs: 25 pouring")
 }
 
 test "the mosaic outlasts the loss of the GPU" {
