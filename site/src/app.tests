@@ -122,6 +122,23 @@ test "pausing as the tour fades a floor out brings it back, and resuming goes on
   expect not is_faded(tab) and tab.is_visible("Springs: 25 pouring")
 }
 
+type Interruption = zoom | scroll | drag | end_tour | start_over
+
+test "whatever else keeps the tour on a fading floor brings it back into view" {
+  set_time_limit(480s)
+  tab = open_fading_floor()
+  match Interruption.all[each(0..Interruption.all.size)] {
+    :zoom => tab.click("Zoom in")
+    :scroll => tab.scroll_by(css("canvas"), 0.0, 100.0)
+    :drag => Sight.reaching(60).drag(tab, 0.0, 0.0, 20.0, 0.0)
+    :end_tour => tab.click("Tour")
+    :start_over => tab.click("Start over")
+  }
+
+  wait(2s)
+  expect not is_faded(tab) and tab.is_visible("No springs yet")
+}
+
 test "the mosaic outlasts the loss of the GPU" {
   set_time_limit(480s)
   tab = open_page()

@@ -65,9 +65,14 @@ fn restart_pace(level: F64) {
   if @tempo.is_climbing { @tempo = Pace.climbing_from(level) }
 }
 
+// The tour waits for anyone who's taking a closer look.
+live is_moving_on = @is_touring and @survey.is_at_rest and not @is_paused and viewer.is_following
+
+// A floor that's staying is never hidden.
+tested claim if @is_fading { @is_moving_on }
+
 task tour {
-  // It waits for anyone who's taking a closer look.
-  run while @is_touring and @survey.is_at_rest and not @is_paused and viewer.is_following
+  run while @is_moving_on
 
   await sleep(time_to_admire)
   @is_fading = true
