@@ -20,8 +20,8 @@ pub var survey = Survey { is_at_rest: false }
 pub var tempo = Pace.climbing_from(0.0)
 pub var is_paused = false
 pub var is_touring = true
-pub var is_fading = false
 
+var is_admired = false
 var commands: List<Command> = [:open(:four_springs)]
 
 // ## Asking
@@ -44,18 +44,13 @@ pub fn start_over() {
 
 pub fn set_pace(level: F64) { @tempo = Pace.held_at(level) }
 pub fn set_paused(wanted: Bool) { @is_paused = wanted }
-
-pub fn set_touring(wanted: Bool) {
-  @is_touring = wanted
-  @is_fading = false
-}
+pub fn set_touring(wanted: Bool) { @is_touring = wanted }
 
 fn open(chosen: Scene) {
   @scene = chosen
   @commands.push(:open(chosen))
   @survey = Survey { is_at_rest: false }
   @is_paused = false
-  @is_fading = false
   restart_pace(if chosen == :four_springs { 0.0 } else { brisk })
   viewer.cut_to(chosen.opening_area())
 }
@@ -68,14 +63,15 @@ fn restart_pace(level: F64) {
 // The tour waits for anyone who's taking a closer look.
 live is_moving_on = @is_touring and @survey.is_at_rest and not @is_paused and viewer.is_following
 
-// A floor that's staying is never hidden.
-tested claim if @is_fading { @is_moving_on }
+// The tour can be stopped at any wait, and a floor that's staying must never be hidden.
+pub live is_fading = @is_moving_on and @is_admired
 
 task tour {
   run while @is_moving_on
 
+  @is_admired = false
   await sleep(time_to_admire)
-  @is_fading = true
+  @is_admired = true
   await sleep(time_to_fade)
   open(@scene.next_on_tour())
 }
