@@ -108,6 +108,32 @@ test "two fingers pinch the floor, and build nothing even with a wall in hand" {
   expect is_near(Sight { tile_size: 15.0 }.color(tab, -4.3, -4.75), Glaze.amethyst.north)
 }
 
+// The tour would leave this floor in another two seconds.
+fn open_floor_on_tour() -> BrowserTab {
+  tab = open_empty_floor()
+  tab.set_frame_rate(2)
+  tab.click("Tour")
+  wait(11s)
+  tab
+}
+
+test "the tour doesn't take the floor away while a ring is being drawn on it" {
+  set_time_limit(480s)
+  tab = open_floor_on_tour()
+  tab.click("Ring")
+  sight.point(tab, 0.0, 0.0)
+  tab.pointer_down()
+  sight.point(tab, 6.0, 0.0)
+  wait(3s)
+  tab.pointer_up()
+  expect tab.is_visible("No springs yet")
+
+  tab.click("Spring")
+  sight.tap(tab, 0.0, 0.0)
+  let_finish(tab, "Springs: 1 out of room")
+  expect ledger(tab) == [69, 69, 0]
+}
+
 test "pointing at a tile outlines it, and reads the counts sent through its sides" {
   set_time_limit(480s)
   tab = open_empty_floor()
