@@ -1,5 +1,6 @@
 import test_tabs { BrowserTab, becomes_true, css, wait }
 import ./glaze { Glaze }
+import ./toolbox { Tool }
 import ./visitor { Sight, choose_floor, draw, is_dark, is_golden, is_near, ledger, open_page }
 
 with test_tabs
@@ -132,6 +133,42 @@ test "the tour doesn't take the floor away while a ring is being drawn on it" {
   sight.tap(tab, 0.0, 0.0)
   let_finish(tab, "Springs: 1 out of room")
   expect ledger(tab) == [69, 69, 0]
+}
+
+test "the tour waits under a press with any tool, and goes on if nothing comes of it" {
+  set_time_limit(480s)
+  tab = open_floor_on_tour()
+  for tool in Tool.all {
+    tab.click(tool.title)
+    tab.finger_down(css("canvas"), 100.0, 100.0)
+    wait(14s)
+    expect tab.is_visible("No springs yet")
+
+    // A second finger makes it no tap.
+    tab.finger_down(css("canvas"), 200.0, 100.0, finger: 2)
+    tab.finger_up()
+    tab.finger_up(finger: 2)
+  }
+
+  wait(14s)
+  expect tab.is_visible("Springs: 25 pouring")
+}
+
+test "what's begun on one floor is never finished on the next" {
+  set_time_limit(480s)
+  tab = open_empty_floor()
+  for tool in Tool.all {
+    tab.click(tool.title)
+    sight.point(tab, 0.0, 0.0)
+    tab.pointer_down()
+    tab.press("n")
+
+    // Any change to the floor would end the tour again.
+    tab.press_in("Tour", "space")
+    if tool.draws { sight.point(tab, 20.0, 0.0) }
+    tab.pointer_up()
+    expect tab.is_checked("Tour")
+  }
 }
 
 test "pointing at a tile outlines it, and reads the counts sent through its sides" {
