@@ -60,12 +60,16 @@ pub fn lift(event: PointerEvent) {
   is_tap = @pointers.lift(event)
   if is_tap and @anchor is some(touched) { tap(touched) }
   if @draft is some(ring) { studio.ask(:build(ring)) }
-  (@anchor, @draft) = (none, none)
+  let_go()
 }
+
+// Forgets whatever the tool had begun.
+pub fn let_go() { (@anchor, @draft) = (none, none) }
 
 pub fn cancel(event: PointerEvent) {
   @pointers.cancel(event)
-  (@anchor, @draft, @position) = (none, none, none)
+  @position = none
+  let_go()
 }
 
 // A finger can't hover, so the tile that it last looked at stays chosen.

@@ -1,6 +1,7 @@
 // What the page knows of the mosaic, and what it has asked of it. A var can't hold the engine, so
 // commands wait here until the stage lends it for a frame.
 import ./engine { Command, Engine, Survey, Work }
+import ./hand
 import ./pace { Pace }
 import ./scenes { Scene }
 import ./viewer
@@ -52,6 +53,7 @@ fn open(chosen: Scene) {
   @survey = Survey { is_at_rest: false }
   @is_paused = false
   restart_pace(if chosen == :four_springs { 0.0 } else { brisk })
+  hand.let_go()
   viewer.cut_to(chosen.opening_area())
 }
 
@@ -60,8 +62,8 @@ fn restart_pace(level: F64) {
   if @tempo.is_climbing { @tempo = Pace.climbing_from(level) }
 }
 
-// The tour waits for anyone who's taking a closer look.
-live is_moving_on = @is_touring and @survey.is_at_rest and not @is_paused and viewer.is_following
+// The tour waits for anyone who's taking a closer look, or has a hand on the floor.
+live is_moving_on = @is_touring and @survey.is_at_rest and not @is_paused and viewer.is_following and not hand.is_down()
 
 // The tour can be stopped at any wait, and a floor that's staying must never be hidden.
 pub live is_fading = @is_moving_on and @is_admired
