@@ -194,6 +194,31 @@ test "pointing at a tile outlines it, and reads the counts sent through its side
   expect sight.color(tab, 44.7, 0.0).r > 150 and is_dark(sight.color(tab, 42.0, 0.0))
 }
 
+// It looks at the tile of the saffron spring, on a paused floor.
+fn look_by_finger() -> BrowserTab {
+  tab = open_page()
+  tab.click("Pause")
+  tab.click("Look")
+  close = Sight.reaching(7)
+  tab.finger_down(css("canvas"), close.pixel(3.0), close.pixel(3.0))
+  tab.finger_up()
+  wait(200ms)
+  expect reads_saffron_spring(tab)
+  tab
+}
+
+fn reads_saffron_spring(tab: BrowserTab) -> Bool {
+  tab.texts(css(".compass > *")) == ["12", "12", "12", "12", "↑"]
+}
+
+test "the tile that a finger looked at stays chosen as the floor is zoomed" {
+  set_time_limit(480s)
+  tab = look_by_finger()
+  tab.tap("Zoom in")
+  wait(200ms)
+  expect reads_saffron_spring(tab)
+}
+
 test "paint shows through a mosaic only while the brush is in hand" {
   set_time_limit(480s)
   tab = open_page()
