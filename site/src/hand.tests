@@ -219,6 +219,24 @@ test "the tile that a finger looked at stays chosen as the floor is zoomed" {
   expect reads_saffron_spring(tab)
 }
 
+test "however else the view changes, a finger's tile stays chosen until another is touched" {
+  set_time_limit(480s)
+  tab = look_by_finger()
+  tab.resize(390, 800)
+  wait(2s)
+  expect reads_saffron_spring(tab)
+  for button in ["Zoom out", "Zoom out", "Show all"] {
+    tab.tap(button)
+    wait(500ms)
+    expect reads_saffron_spring(tab)
+  }
+
+  tab.finger_down(css("canvas"), 5.0, 5.0)
+  tab.finger_up()
+  wait(200ms)
+  expect not tab.is_visible(css(".inspector"))
+}
+
 test "paint shows through a mosaic only while the brush is in hand" {
   set_time_limit(480s)
   tab = open_page()
