@@ -17,10 +17,18 @@ var anchor: Place? = none
 // The ring that's being drawn out, which is built when the pointer lifts.
 var draft: Figure? = none
 
-// Where the pointer is on the canvas.
-var position: shapes.Point? = none
+// The floor can move under a pixel of the canvas, whereas a tile goes with it.
+type Aim = nowhere | pixel(shapes.Point) | tile(Place)
 
-pub fn place() -> Place? { @position.map(pixel => viewer.lens.place_under(pixel)) }
+var aim = Aim.nowhere
+
+pub fn place() -> Place? {
+  match @aim {
+    :nowhere => none
+    :pixel(pixel) => viewer.lens.place_under(pixel)
+    :tile(chosen) => chosen
+  }
+}
 
 // Circles that show what the tool would cover.
 pub fn outlines() -> List<Marker> {
@@ -41,13 +49,13 @@ pub fn is_down() -> Bool { @pointers.count() > 0 }
 // A second finger, or any button but the main one, moves the floor.
 pub fn press(event: PointerEvent) {
   @pointers.press(event)
-  @position = vec2(event.x, event.y)
+  @aim = :pixel(vec2(event.x, event.y))
   @anchor = if event.button == 0 and @pointers.count() == 1 { place_at(event) } else { none }
   @draft = none
 }
 
 pub fn move(event: PointerEvent) {
-  @position = vec2(event.x, event.y)
+  @aim = :pixel(vec2(event.x, event.y))
   motion = @pointers.move(event) else return
   if toolbox.tool.draws and @anchor is some(from) {
     drag(from, place_at(event))
@@ -68,13 +76,17 @@ pub fn let_go() { (@anchor, @draft) = (none, none) }
 
 pub fn cancel(event: PointerEvent) {
   @pointers.cancel(event)
-  @position = none
+  @aim = :nowhere
   let_go()
 }
 
 // A finger can't hover, so the tile that it last looked at stays chosen.
 pub fn leave(event: PointerEvent) {
-  if not (event.touch and toolbox.tool == :look) { @position = none }
+  @aim = if event.touch and toolbox.tool == :look and place() is some(last) {
+    :tile(last)
+  } else {
+    :nowhere
+  }
 }
 
 fn place_at(event: PointerEvent) -> Place { viewer.lens.place_under(vec2(event.x, event.y)) }
