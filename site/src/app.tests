@@ -209,6 +209,30 @@ test "saving a picture downloads a PNG that's named for the floor" {
   expect file.body.size > 50_000
 }
 
+fn save_picture(tab: BrowserTab) -> List<u8> {
+  saved = tab.downloads().size
+  tab.set_gpu_drawing(true)
+  tab.click("Save a picture")
+  expect becomes_true(2s, () => tab.downloads().size > saved)
+  tab.set_gpu_drawing(false)
+  tab.downloads()[saved].body
+}
+
+// A PNG is too long to print.
+fn are_same(a: [u8], b: [u8]) -> Bool { a == b }
+
+test "a saved picture isn't washed with paint because the brush is in hand" {
+  set_time_limit(480s)
+  tab = open_page()
+  tab.click("Pause")
+  tab.click("Paint")
+  Sight.reaching(7).tap(tab, -4.0, -4.0)
+  wait(10s)
+  with_brush = save_picture(tab)
+  tab.click("Look")
+  expect are_same(with_brush, save_picture(tab))
+}
+
 test "keys work the panel, and the help lists them" {
   tab = open_tab("/")
   tab.press("w")
