@@ -233,6 +233,25 @@ test "a saved picture isn't washed with paint because the brush is in hand" {
   expect are_same(with_brush, save_picture(tab))
 }
 
+test "a saved picture depends on the mosaic and the coloring, and on nothing else" {
+  set_time_limit(480s)
+  tab = open_page()
+  tab.type("Pace", "80")
+  wait(500ms)
+  tab.click("Pause")
+
+  // On the screen, arrows are still swinging round and new tiles are still shining.
+  in_haste = save_picture(tab)
+  tab.click("Zoom in")
+  tab.click("Erase")
+  Sight.reaching(7).point(tab, 0.0, 0.0)
+  wait(10s)
+  expect are_same(in_haste, save_picture(tab))
+
+  tab.click("Lace")
+  expect not are_same(in_haste, save_picture(tab))
+}
+
 test "keys work the panel, and the help lists them" {
   tab = open_tab("/")
   tab.press("w")
