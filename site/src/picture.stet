@@ -4,7 +4,7 @@ import gpu
 import graphics as g
 import shading
 import ./camera { Camera }
-import ./faces { Face, Style }
+import ./faces { Coloring, Face, Style }
 import ./grid { Side, floor_grid }
 import ./markers { Marker }
 import ./tile_code { TileCode }
@@ -83,15 +83,22 @@ pub fn Picture.draw(self, canvas: HTMLCanvasElement, camera: Camera, marks: [Mar
   })
 }
 
-// The tiles alone, on a texture that's the size of the camera's screen.
-pub fn Picture.portrait(self, camera: Camera) -> g.Texture {
+// The tiles alone, on a texture that's the size of the camera's screen. It's drawn afresh, since
+// the screen's picture lags behind the codes, and may have the brush's guides on it.
+pub fn portrait(codes: [u32], coloring: Coloring, camera: Camera) -> g.Texture {
+  var still = Picture()
+  still.receive(codes)
+
+  // Every tile is new to it. One long step brings them in, and another lets their shine fade.
+  for _ in 0..2 { still.step(60.0, 0.0, Style { coloring }) }
+
   (width, height) =
     (camera.screen.x.to_int_clamped(1, 8192), camera.screen.y.to_int_clamped(1, 8192))
   g.create_texture_by_drawing(
     width,
     height,
     shading.transparent,
-    (edit pass) => @draw_tiles(edit pass, camera, F32(1.0 / camera.tile_size)),
+    (edit pass) => still.draw_tiles(edit pass, camera, F32(1.0 / camera.tile_size)),
     sampler: g.Sampler { mipmaps: false },
   )
 }

@@ -13,7 +13,7 @@ import ./faces { Style }
 import ./hand
 import ./inspector { Inspector }
 import ./markers { Marker }
-import ./picture { Picture }
+import ./picture { Picture, portrait }
 import ./shapes { Point }
 import ./studio
 import ./toolbox
@@ -74,7 +74,9 @@ fn show_until_lost(edit handle: Engine, canvas: HTMLCanvasElement) {
     // The camera keeps still under a brush.
     viewer.follow(studio.survey.extent, size_of(canvas), if hand.is_down() { 0.0 } else { seconds })
     graphics.resize_to_display(canvas)
-    if album.take_request() is some(whole) { album.save(picture.portrait(whole)) }
+    if album.take_request() is some(whole) {
+      album.save(portrait(engine.tile_codes(handle), viewer.coloring, whole))
+    }
     picture.draw(canvas, viewer.lens, markers_at(F32(viewer.lens.tile_size)))
   }
 }
