@@ -324,3 +324,23 @@ test "dry springs stand out from the lace of two pools in a jade disc" {
   (jade, amethyst) = (sight.color(tab, 0.0, 0.0), sight.color(tab, 10.0, 0.0))
   expect jade.g > jade.r + 50 and amethyst.b > amethyst.g + 50
 }
+
+// ## By keyboard
+
+fn press_keys(tab: BrowserTab, keys: Str) {
+  for key in keys.split(' ') { tab.press(key) }
+}
+
+test "with only a keyboard, a collector builds a ring, fills it, and reads a tile" {
+  set_time_limit(480s)
+  tab = open_empty_floor()
+
+  // The floor comes just before the zoom buttons.
+  tab.press_in("Zoom in", "shift+tab")
+  expect tab.is_focused(css("canvas"))
+  press_keys(tab, "r shift+right enter shift+right left left left left enter")
+  press_keys(tab, "s shift+left right right right right enter")
+  let_finish(tab, "Springs: 1 out of room")
+  expect ledger(tab) == [69, 69, 0]
+  expect tab.texts(css(".inspector p")) == ["Grains sent each way", "Jade grain, clockwise"]
+}
