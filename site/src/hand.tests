@@ -344,3 +344,50 @@ test "with only a keyboard, a collector builds a ring, fills it, and reads a til
   expect ledger(tab) == [69, 69, 0]
   expect tab.texts(css(".inspector p")) == ["Grains sent each way", "Jade grain, clockwise"]
 }
+
+// A wall and a spring, on a paused floor. Whatever a tool does near them changes the counts.
+fn lay_out_workpiece(tab: BrowserTab) {
+  choose_floor(tab, "Empty floor")
+  tab.click("Pause")
+  tab.click("Wall")
+  sight.drag(tab, 5.0, 4.0, 15.0, 4.0)
+  tab.click("Spring")
+  tab.click("1,000")
+  tab.click("Jade")
+  sight.tap(tab, 0.0, 0.0)
+}
+
+fn pour_out(tab: BrowserTab) {
+  tab.click("Resume")
+  wait(200ms)
+  expect becomes_true(5s, () => not tab.has_text(css(".ledger"), "pouring") and ledger(tab)[2] == 0)
+}
+
+test "each tool does by keyboard just what it does by mouse" {
+  set_time_limit(480s)
+  tab = open_empty_floor()
+  var readings = Set<List<Text>>()
+  for tool in Tool.all {
+    lay_out_workpiece(tab)
+    tab.click(tool.title)
+    if tool.draws { sight.drag(tab, 10.0, -1.0, 9.0, 9.0) } else { sight.tap(tab, 10.0, -1.0) }
+    pour_out(tab)
+    sight.point(tab, 0.0, 0.0)
+    wait(200ms)
+    by_mouse = tab.texts(css(".compass > *"))
+    readings.add(by_mouse)
+
+    lay_out_workpiece(tab)
+    tab.click(tool.title)
+    tab.focus(css("canvas"))
+    press_keys(tab, "shift+right up enter")
+    press_keys(tab, if tool.draws { "left shift+down enter right shift+up" } else { "escape" })
+    pour_out(tab)
+    tab.focus(css("canvas"))
+    press_keys(tab, "shift+left down")
+    wait(200ms)
+    expect tab.texts(css(".compass > *")) == by_mouse
+  }
+
+  expect readings.size == Tool.all.size
+}
