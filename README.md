@@ -10,7 +10,7 @@ It opens close up, where you can follow each grain. Then it speeds up, backs awa
 - zoom in to the arrows, and point at a tile to read its four counts
 - see the mosaic in four colorings, and save a picture of it
 
-Press `?` for the keys. It needs a browser that has WebGPU.
+All of that can be done by keyboard too: press `?` for the keys. It needs a browser that has WebGPU.
 
     stet run     # serves it at http://127.0.0.1:8080
     stet prove   # proves the claims

@@ -18,6 +18,7 @@ html, body { margin: 0; height: 100%; overflow: hidden; background: var(--night)
 
 .stage { position: relative; min-height: 0; background: var(--night); }
 .stage canvas { position: absolute; inset: 0; width: 100%; height: 100%; touch-action: none; cursor: crosshair; transition: opacity 0.8s; }
+.stage canvas:focus-visible { outline-offset: -2px; }
 .stage canvas.fading { opacity: 0; }
 .notice { position: absolute; inset: 45% 1rem auto; text-align: center; }
 

@@ -46,6 +46,8 @@ pub fn Camera.place_under(self, pixel: Point) -> Place {
   Place { x: point.x.floor().to_int_clamped(), y: point.y.floor().to_int_clamped() }
 }
 
+pub fn Camera.middle_place(self) -> Place { @place_under(@screen / 2.0) }
+
 // The view as shaders take it, in tiles.
 pub fn Camera.view(self) -> Camera2d {
   size = @screen / @tile_size

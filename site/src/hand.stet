@@ -1,10 +1,10 @@
-// What a mouse or a finger does on the floor.
+// What a mouse, a finger or the keyboard does on the floor.
 import vectors { vec2 }
 import extra/gestures { Motion }
-import ./grid { Place }
+import ./grid { Place, Side }
 import ./markers { Marker }
 import ./mosaic { Spring }
-import ./shapes { Figure, point_of }
+import ./shapes { Figure, distance }
 import ./studio
 import ./toolbox
 import ./viewer
@@ -14,11 +14,9 @@ var pointers = gestures.Pointers.new()
 // Where the tool was last put to the floor. It's none when a press is only moving the floor.
 var anchor: Place? = none
 
-// The ring that's being drawn out, which is built when the pointer lifts.
-var draft: Figure? = none
-
-// The floor can move under a pixel of the canvas, whereas a tile goes with it.
-type Aim = nowhere | pixel(shapes.Point) | tile(Place)
+// The floor can move under a pixel of the canvas, whereas a tile goes with it. The keyboard works
+// in the middle of the canvas.
+type Aim = nowhere | pixel(shapes.Point) | tile(Place) | middle
 
 var aim = Aim.nowhere
 
@@ -27,21 +25,25 @@ pub fn place() -> Place? {
     :nowhere => none
     :pixel(pixel) => viewer.lens.place_under(pixel)
     :tile(chosen) => chosen
+    :middle => viewer.lens.middle_place()
   }
 }
 
 // Circles that show what the tool would cover.
 pub fn outlines() -> List<Marker> {
   half_width = F64(brush_width()) / 2.0
-  if @draft is some(:ring(center, radius, _)) {
-    return [
-      markers.outline(center, radius + half_width),
-      markers.outline(center, max(radius - half_width, 0.5)),
-    ]
+  here = place() else return []
+  start = (if toolbox.tool.draws { @anchor } else { none }) else here
+  if start == here { return [markers.outline(here, half_width + 0.2)] }
+  if toolbox.tool != :ring {
+    return [start, here].map(end => markers.outline(end, half_width + 0.2))
   }
 
-  center = place() else return []
-  [markers.outline(center, half_width + 0.2)]
+  radius = distance(start, here)
+  [
+    markers.outline(start, radius + half_width),
+    markers.outline(start, max(radius - half_width, 0.5)),
+  ]
 }
 
 pub fn is_down() -> Bool { @pointers.count() > 0 }
@@ -51,14 +53,16 @@ pub fn press(event: PointerEvent) {
   @pointers.press(event)
   @aim = :pixel(vec2(event.x, event.y))
   @anchor = if event.button == 0 and @pointers.count() == 1 { place_at(event) } else { none }
-  @draft = none
 }
 
 pub fn move(event: PointerEvent) {
   @aim = :pixel(vec2(event.x, event.y))
   motion = @pointers.move(event) else return
   if toolbox.tool.draws and @anchor is some(from) {
+    // A ring is only an outline until the pointer lifts.
+    if toolbox.tool == :ring { return }
     drag(from, place_at(event))
+    @anchor = place_at(event)
   } else {
     viewer.move(motion)
   }
@@ -66,13 +70,12 @@ pub fn move(event: PointerEvent) {
 
 pub fn lift(event: PointerEvent) {
   is_tap = @pointers.lift(event)
-  if is_tap and @anchor is some(touched) { tap(touched) }
-  if @draft is some(ring) { studio.ask(:build(ring)) }
-  let_go()
+  start = @anchor.take() else return
+  if is_tap { tap(start) } else if toolbox.tool == :ring { drag(start, place_at(event)) }
 }
 
 // Forgets whatever the tool had begun.
-pub fn let_go() { (@anchor, @draft) = (none, none) }
+pub fn let_go() { @anchor = none }
 
 pub fn cancel(event: PointerEvent) {
   @pointers.cancel(event)
@@ -86,6 +89,47 @@ pub fn leave(event: PointerEvent) {
     :tile(last)
   } else {
     :nowhere
+  }
+}
+
+pub fn hear(key: KeyEvent) {
+  if key.ctrl or key.alt or key.meta { return }
+  tiles = if key.shift { 10 } else { 1 }
+  match key.key {
+    "ArrowUp" => walk(:north, tiles)
+    "ArrowRight" => walk(:east, tiles)
+    "ArrowDown" => walk(:south, tiles)
+    "ArrowLeft" => walk(:west, tiles)
+    "Enter" => if not key.repeat { press_enter() }
+    "Escape" => let_go()
+    else => return
+  }
+
+  key.prevent_default()
+}
+
+fn walk(side: Side, tiles: Int) {
+  from = viewer.lens.middle_place()
+  aim_at(Place { x: from.x + side.dx * tiles, y: from.y + side.dy * tiles })
+}
+
+fn aim_at(target: Place) {
+  viewer.center_on(target)
+  @aim = :middle
+}
+
+// A tool that draws takes one press for each end. Nothing is done to a tile that isn't outlined.
+fn press_enter() {
+  (here, is_outlined) = (viewer.lens.middle_place(), @aim is :middle)
+  aim_at(here)
+  if not is_outlined { return }
+  if not toolbox.tool.draws {
+    let_go()
+    tap(here)
+  } else if @anchor.take() is some(start) {
+    drag(start, here)
+  } else {
+    @anchor = here
   }
 }
 
@@ -118,9 +162,9 @@ fn drag(from: Place, to: Place) {
     :wall => studio.ask(:build(stroke))
     :paint => studio.ask(:paint(stroke, toolbox.order))
     :erase => studio.ask(:erase(stroke))
-    :ring => @draft = :ring(from, (point_of(to) - point_of(from)).length(), brush_width())
+    :ring => if from != to {
+      studio.ask(:build(:ring(from, distance(from, to), brush_width())))
+    }
     :look | :spring => {}
   }
-
-  if toolbox.tool != :ring { @anchor = to }
 }

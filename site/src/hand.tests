@@ -391,3 +391,20 @@ test "each tool does by keyboard just what it does by mouse" {
 
   expect readings.size == Tool.all.size
 }
+
+test "the keyboard changes nothing until Enter has been pressed at both ends, each in sight" {
+  set_time_limit(480s)
+  tab = open_empty_floor()
+  tab.click("Tour")
+  tab.focus(css("canvas"))
+  press_keys(tab, "enter w enter shift+right escape enter shift+down")
+  draw(tab)
+
+  // Both ends are outlined, and any change to the floor would have ended the tour.
+  expect sight.color(tab, 1.2, 0.0).b > 100 and sight.color(tab, 1.2, -10.0).b > 100
+  expect is_dark(sight.color(tab, 0.0, -5.0)) and tab.is_checked("Tour")
+
+  tab.press("enter")
+  draw(tab)
+  expect is_golden(sight.color(tab, 0.0, -5.0)) and is_dark(sight.color(tab, -5.0, -10.0))
+}

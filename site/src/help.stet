@@ -61,6 +61,10 @@ pub view Help() {
       <p>
         "Zoom in and slow the pace to follow a single grain. To lay out a floor of your own, pause first."
       </p>
+      <p>
+        "To work by keyboard, Tab to the floor. The arrow keys move over it, by ten tiles with Shift, and Enter uses the tool. "
+        "A line or a ring takes Enter at each end, and Escape drops it."
+      </p>
       <shortcuts.Sheet commands={commands}/>
       <button on.click={@is_open = false}>"Close"</button>
     </dialog.Dialog>

@@ -3,7 +3,7 @@ import math { tau }
 import ./glaze { Glaze }
 import ./grid { Area, Place, floor_grid }
 import ./mosaic { Mosaic, Spring }
-import ./shapes { Point, point_of, ring, stroke }
+import ./shapes { Point, distance, point_of, ring, stroke }
 import ./turnstile { Order }
 
 // `opening_reach` is how many tiles are in view at first, on each side of the middle.
@@ -185,8 +185,6 @@ fn around(radius: F64, turns: F64) -> Place {
   (x, y) = ((turns * tau).sin() * radius, -(turns * tau).cos() * radius)
   from_middle(x.round().to_int_clamped(), y.round().to_int_clamped())
 }
-
-fn distance(a: Place, b: Place) -> F64 { (point_of(a) - point_of(b)).length() }
 
 // `is_wanted` is given each place's offset from the middle.
 fn region(is_wanted: fn(Point) -> Bool) -> List<Place> {

@@ -17,6 +17,8 @@ pub fn Figure.places(self) -> List<Place> {
 
 pub fn point_of(place: Place) -> Point { vec2(F64(place.x), F64(place.y)) }
 
+pub fn distance(a: Place, b: Place) -> F64 { (point_of(a) - point_of(b)).length() }
+
 pub fn places_where(area: Area, is_wanted: fn(Point) -> Bool) -> List<Place> {
   var places = List<Place>()
   for y in area.top..=area.bottom {

@@ -103,15 +103,17 @@ fn size_of(canvas: HTMLCanvasElement) -> Point {
 pub view Stage() {
   <div class="stage">
     <canvas
-      role="img"
+      role="application"
+      tabindex="0"
       class.fading={studio.is_fading}
-      aria-label="A mosaic of tiles, each colored by its arrow"
+      aria-label="A mosaic of tiles, each colored by its arrow. Arrow keys move over it, and Enter uses the tool."
       on.mount={@screen = element}
       on.pointerdown={hand.press(event)}
       on.pointermove={hand.move(event)}
       on.pointerup={hand.lift(event)}
       on.pointercancel={hand.cancel(event)}
       on.pointerleave={hand.leave(event)}
+      on.keydown={hand.hear(event)}
       on.contextmenu={event.prevent_default()}
       on.wheel.prevent={viewer.move(gestures.wheel(event, always_zooms: true))}
     ></canvas>

@@ -4,9 +4,9 @@ import vectors { vec2 }
 import extra/gestures { Motion }
 import ./camera { Camera }
 import ./faces { Coloring }
-import ./grid { Area }
+import ./grid { Area, Place }
 import ./scenes { Scene }
-import ./shapes { Point }
+import ./shapes { Point, point_of }
 
 // This only grows, so that the camera doesn't swoop in on a spring that has just been placed.
 var framed = Scene.four_springs.opening_area()
@@ -28,6 +28,11 @@ pub fn cut_to(area: Area) {
 pub fn move(motion: Motion) {
   @lens.follow(motion)
   @is_following = false
+}
+
+pub fn center_on(place: Place) {
+  shift = (@lens.center - point_of(place) - vec2(0.5, 0.5)) * @lens.tile_size
+  move(Motion { x: @lens.screen.x / 2.0, y: @lens.screen.y / 2.0, dx: shift.x, dy: shift.y })
 }
 
 // Zooms about the middle of the screen. A factor of 0 goes back to following the mosaic.
