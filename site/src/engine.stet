@@ -102,6 +102,18 @@ pub data Reading { order: Order, arrow: Side, sent: List<Int>, grain: Glaze? }
 
 // It's none on a wall, or off the floor.
 export fn inspect(engine: Engine, place: Place) -> Reading? {
+  // Every open tile can be read, and what's read is its own.
+  spec seats = engine.mosaic.floor.seats
+  spec turnstiles = engine.mosaic.floor.turnstiles
+  claim if floor_grid.tile_at(place) is some(t) and not seats.enclosures.walls[t] {
+    result is some(reading)
+      and (reading.order, reading.arrow) == (turnstiles[t].order, turnstiles[t].arrow())
+      and reading.grain == seats.grains[t]
+      and every side: Side { reading.sent[Int(side)] == turnstiles[t].sent(side) }
+  } else {
+    result is none
+  }
+
   // Whoever reads an ordinary tile's counts finds them within one of each other.
   claim if result is some(reading) and reading.order.is_ordinary {
     every a in reading.sent {

@@ -113,6 +113,7 @@ pub fn Floor.pour(edit self, tile: Size, glaze: Glaze) -> Bool {
   }
 
   claim identical(@seats, old @seats) and identical(@turnstiles, old @turnstiles)
+  claim identical(@territories, old @territories)
 
   // No grain is ever poured where it would have nowhere to stop.
   claim if result {

@@ -108,6 +108,7 @@ fn Mosaic.offer_turn(edit self) {
   claim identical(@diary, old @diary) and @beats == old @beats
   claim identical(@floor.seats, old @floor.seats)
     and identical(@floor.turnstiles, old @floor.turnstiles)
+    and identical(@floor.territories, old @floor.territories)
 
   // A grain comes from a spring that's pouring, in its glaze and on its tile, and is counted there.
   claim if @floor.poured == old @floor.poured {
