@@ -77,6 +77,7 @@ fn show_until_lost(edit handle: Engine, canvas: HTMLCanvasElement) {
     if album.take_request() is some(whole) {
       album.save(portrait(engine.tile_codes(handle), viewer.coloring, whole))
     }
+
     picture.draw(canvas, viewer.lens, markers_at(F32(viewer.lens.tile_size)))
   }
 }

@@ -63,7 +63,11 @@ fn restart_pace(level: F64) {
 }
 
 // The tour waits for anyone who's taking a closer look, or has a hand on the floor.
-live is_moving_on = @is_touring and @survey.is_at_rest and not @is_paused and viewer.is_following and not hand.is_down()
+live is_moving_on = @is_touring
+  and @survey.is_at_rest
+  and not @is_paused
+  and viewer.is_following
+  and not hand.is_down()
 
 // The tour can be stopped at any wait, and a floor that's staying must never be hidden.
 pub live is_fading = @is_moving_on and @is_admired
