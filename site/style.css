@@ -96,7 +96,7 @@ button.grow { padding-inline: 8px; }
 
 .help { max-width: 36rem; }
 .help p { color: var(--foreground); }
-.help h2 { font-weight: 400; color: var(--gold); }
+.help h2 { font-weight: 400; color: var(--gold); outline: none; }
 .help .shortcuts { display: grid; grid-template-columns: 1fr 1fr; gap: 0 2rem; }
 
 /* The ledger stays in sight when a long list of settings makes the panel scroll. */

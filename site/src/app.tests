@@ -291,3 +291,10 @@ test "on a phone the floor is above the panel, and nothing spills over the side"
   expect floor.width == 360.0 and floor.height > 360.0 and not floor.overlaps(panel)
   expect not tab.overflows_horizontally(css(".panel"))
 }
+
+test "on a phone the help opens at its heading" {
+  tab = open_tab("/")
+  tab.resize(360, 600)
+  tab.click("Help")
+  expect tab.bounding_box(css("dialog h2")).y > 0.0
+}

@@ -48,7 +48,7 @@ pub fn hear(key: KeyEvent) {
 pub view Help() {
   if @is_open {
     <dialog.Dialog class="help" aria-label="How it works" on.close={@is_open = false}>
-      <h2>"How it works"</h2>
+      <h2 tabindex="-1" autofocus>"How it works"</h2>
       <p>
         "Every tile carries an arrow. A grain stops on the first vacant tile that it finds. "
         "An occupied tile turns its arrow one notch, and sends the grain that way. "
