@@ -18,6 +18,13 @@ All of that can be done by keyboard too: press `?` for the keys. It needs a brow
 
 `stet test --scripts` also grows all ten floors at their full size.
 
+## Open questions for the owner
+
+- **Should it ask before a floor that you've worked on is lost?** Today it doesn't. The key N, which is beside M for pouring, replaces it at once, and so do choosing a floor and reloading. Turning Tour on replaces it once it has rested for 13 seconds. It could ask first, or keep the last such floor to go back to.
+- **Should a wall or the eraser be undoable?** Today one stroke across a spring takes it out of the record for good, so Start over no longer grows its mosaic. That includes a spring that can't be seen, because it's waiting or has yet to come again. Those could be drawn faintly while such a tool is in hand.
+- **Should a spring in a deep basin of falling paint be called stuck?** Today it's "pouring" for good, and the floor never rests, so the page stays busy. Pressing +10,000 on Waterfall does that. The page could say so, and stop.
+- **Should choosing a floor keep the pause?** Today it resumes, so to lay out a floor while paused, choose the floor first.
+
 ## Starting over
 
 Start over sweeps up the grains and pours as you poured. Each spring that you placed, and each +1, +1,000 or +10,000, comes again at the same point in the pouring, even if grains were traveling then. So does a spring that you replaced with another on its tile. Time spent paused or at rest isn't repeated. It ends with the same grain, territory, arrow and counts on every tile, at any pace, however often you press it.
@@ -42,7 +49,7 @@ These are proved, for any floor and whatever is done to it:
 - **Walls, paint and the eraser change just the tiles that they're given,** and no grain or territory. The eraser paints clockwise. Which tiles a stroke or a ring covers is only tested.
 - **Starting over loses nothing from the record of your pouring.** Each spring that's placed and each top-up goes in at the present point, ahead of whatever has yet to come again. Pouring and sweeping leave the record as it is, and a wall or the eraser strikes out just the springs on its tiles. A swept floor has the same walls and paint, and no grains or counts. That following the record grows the same tiles is only tested.
 
-The proofs stop at the engine's edge. They cover the figures and the tiles' codes that it hands to the page, but not how the page shows them, or how a click becomes a change to the mosaic. They're about calls that return: an index or a sum that isn't proved safe is checked at run time, and so is that a spring being placed hasn't poured yet. The compiler refuses any use of random numbers, the browser's storage or HTTP requests (package.stet).
+The proofs stop at the engine's edge. They cover the ledger, a tile's reading and the tiles' codes that it hands to the page, but not how the page shows them or frames them, or how a click becomes a change to the mosaic. They're about calls that return: an index or a sum that isn't proved safe is checked at run time, and so is that a spring being placed hasn't poured yet. The compiler refuses any use of random numbers, the browser's storage or HTTP requests (package.stet).
 
 These are only tested:
 
@@ -61,11 +68,13 @@ These are only tested:
 - **Falling grains hardly ever climb.** So a deep basin of falling paint stops filling a little above its spring, and its last grains keep traveling until you erase the paint.
 - **A spring holds back** while 48 grains are traveling in its enclosure. A grain that has taken 100,000 steps is a straggler, and counts only against its own spring. So trapped grains don't stop the other springs.
 - **Territories.** Each grain wins one tile for its glaze: the first that it finds outside its own territory. If it goes on, the tile where it settles joins the territory that it came out of. That makes clean seams, and never changes where a grain goes. The Grains coloring shows where each spring's grains really lie.
-- **A spring that's waiting** is one that a floor of the collection opens once enough grains have been poured. It isn't drawn till then. A top-up adds to its measure too, and opens it if the floor is at rest, since nothing else would.
+- **A spring that's waiting** is one that a floor of the collection opens once enough grains have been poured. It isn't drawn till then, unless it's out of room. A top-up adds to its measure too, and opens it if the floor is at rest, since nothing else would.
 - **A point in the pouring** is a count of beats, in each of which every traveling grain takes a step. So if the pouring has been made longer, what you did next still comes after as many beats, and doesn't wait for the floor to rest.
 - **A spring that has yet to come again** isn't drawn or counted, and a top-up doesn't reach it. The eraser or a wall on its tile does take it away.
 - **A spring that has stopped,** whether dry or out of room, wears a broad gold collar in a dark band, so that it can be found in the lace.
 - **Fast arrows** would flicker, so at speed the picture takes them less than twice a second, and fades from one pattern to the next.
+- **The tour waits** while the floor is paused or pressed, and once you've moved or zoomed it, until you press Show all.
+- **A saved picture** shows the whole mosaic as it stands, in the chosen coloring, with no springs, traveling grains or guides for the brush.
 - **Nothing is kept** when the page is closed, except the pictures that you save.
 
 ## The code
