@@ -18,12 +18,27 @@ All of that can be done by keyboard too: press `?` for the keys. It needs a brow
 
 `stet test --scripts` also grows all ten floors at their full size.
 
-## Open questions for the owner
+## Undo
 
-- **Should it ask before a floor that you've worked on is lost?** Today it doesn't. The key N, which is beside M for pouring, replaces it at once, and so do choosing a floor and reloading. Turning Tour on replaces it once it has rested for 13 seconds. It could ask first, or keep the last such floor to go back to.
-- **Should a wall or the eraser be undoable?** Today one stroke across a spring takes it out of the record for good, so Start over no longer grows its mosaic. That includes a spring that can't be seen, because it's waiting or has yet to come again. Those could be drawn faintly while such a tool is in hand.
-- **Should a spring in a deep basin of falling paint be called stuck?** Today it's "pouring" for good, and the floor never rests, so the page stays busy. Pressing +10,000 on Waterfall does that. The page could say so, and stop.
-- **Should choosing a floor keep the pause?** Today it resumes, so to lay out a floor while paused, choose the floor first.
+Undo is a button, and the keys Z, Ctrl+Z and Cmd+Z. Nothing asks first. It puts the floor back as it was just before the last step: its name, walls, paint, springs, grains, arrows, counts and record. Whatever was poured since goes too, and everything then goes exactly as if you had never taken that step.
+
+- **A step** is a placed spring, a top-up, Start over, or one use of Wall, Ring, Paint or Erase, however long the drag. Touching a wall with a spring in hand is none, and nor is M on a floor with no springs.
+- **Leaving a floor that you've worked on** is a step too, whether by the menu, N or the tour. Leaving an untouched floor is none, so touring never pushes your work out of reach.
+- **The last ten steps** can be undone. With none left, the button is disabled and the keys do nothing. There's no redo.
+- **It turns the tour off,** and drops a stroke or ring in progress. It leaves the pause, pace, tool and coloring alone. The view stays too, unless a floor that you'd left comes back, which is shown whole.
+- **While Wall, Ring or Erase is in hand,** each spring that's waiting or has yet to come again is drawn faintly, so that you can see what you'd strike out.
+
+## Grains that can't settle
+
+A floor is stuck once 100,000 beats in a row have passed in which no grain was poured or settled, and every grain that took a step took it from a falling tile. Grains on any other turning order are never called stuck, however long they take.
+
+- **A stuck floor stops** on that very beat, and the page goes idle. The ledger calls the springs that were pouring "stuck", and says why, and that repainting frees the grains. They still count as traveling.
+- **A new spring, a top-up, a wall, paint or the eraser** starts the count afresh. A floor is never stuck while something has yet to come again after Start over.
+- **The ledger says how many grains are walled in,** when any are.
+
+## Choosing a floor
+
+Choosing a floor, by the menu or N, keeps the pause, and shows the new floor as it begins. N and the tour go through the floors in the menu's order, leaving out Empty floor. From there they go to Four springs.
 
 ## Starting over
 
