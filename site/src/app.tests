@@ -1,6 +1,8 @@
 import test_tabs { BrowserTab, becomes_true, css, open_tab, wait }
 import ./glaze { Glaze }
-import ./visitor { Sight, choose_floor, draw, is_dark, is_golden, is_near, ledger, open_page }
+import ./visitor {
+  Sight, choose_floor, draw, floor_name, is_dark, is_golden, is_near, ledger, open_page,
+}
 
 with test_tabs
 
@@ -267,6 +269,13 @@ test "keys work the panel, and the help lists them" {
   expect tab.has_text(css("dialog"), "Pour 1,000 more")
   tab.click("Close")
   expect tab.count(css("dialog")) == 0
+}
+
+test "N goes from Empty floor to Four springs" {
+  tab = open_tab("/")
+  choose_floor(tab, "Empty floor")
+  tab.press_in(css("canvas"), "n")
+  expect floor_name(tab) == "Four springs"
 }
 
 test "each tool has its key" {

@@ -22,6 +22,8 @@ pub fn choose_floor(tab: BrowserTab, title: Str) {
   wait(200ms)
 }
 
+pub fn floor_name(tab: BrowserTab) -> Text { tab.texts("Floor")[0] }
+
 pub fn draw(tab: BrowserTab) {
   tab.set_gpu_drawing(true)
   wait(200ms)
