@@ -41,7 +41,20 @@ const plenty = 9000
 pub fn Scene.opening_area(self) -> Area { Area.at(middle).widened(@opening_reach) }
 
 // The tour goes round and round, and leaves out the empty floor, which is last.
-pub fn Scene.next_on_tour(self) -> Scene { Scene.all[(Int(self) + 1) % (Scene.all.size - 1)] }
+pub fn Scene.next_on_tour(self) -> Scene {
+  // It moves on, and passes over no other floor on the way.
+  claim result != self and result != :empty_floor
+  claim every other: Scene {
+    other == self or other == :empty_floor or @places_before(result) <= @places_before(other)
+  }
+
+  Scene.all[(Int(self) + 1) % (Scene.all.size - 1)]
+}
+
+// How far down the menu another floor is, going round from the bottom to the top.
+spec fn Scene.places_before(self, other: Scene) -> Int {
+  (Int(other) - Int(self) + Scene.all.size) % Scene.all.size
+}
 
 pub fn Scene.lay_out(self) -> Mosaic {
   var mosaic = Mosaic(floor_grid)
