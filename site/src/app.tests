@@ -94,7 +94,7 @@ test "the tour goes on once a floor has been at rest for a while" {
   wait(11s)
   expect tab.is_visible("No springs yet")
   wait(3s)
-  expect tab.is_visible("Springs: 25 pouring") and tab.is_checked("Tour")
+  expect tab.is_visible("Springs: 4 pouring") and tab.is_checked("Tour")
 }
 
 fn is_faded(tab: BrowserTab) -> Bool { tab.count(css("canvas.fading")) == 1 }
@@ -121,7 +121,7 @@ test "pausing as the tour fades a floor out brings it back, and resuming goes on
   wait(11s)
   expect not is_faded(tab) and tab.is_visible("No springs yet")
   wait(3s)
-  expect not is_faded(tab) and tab.is_visible("Springs: 25 pouring")
+  expect not is_faded(tab) and tab.is_visible("Springs: 4 pouring")
 }
 
 type Interruption = zoom | scroll | drag | end_tour | start_over

@@ -151,7 +151,7 @@ test "the tour waits under a press with any tool, and goes on if nothing comes o
   }
 
   wait(14s)
-  expect tab.is_visible("Springs: 25 pouring")
+  expect tab.is_visible("Springs: 4 pouring")
 }
 
 test "what's begun on one floor is never finished on the next" {

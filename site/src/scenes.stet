@@ -48,7 +48,7 @@ pub fn Scene.next_on_tour(self) -> Scene {
     other == self or other == :empty_floor or @places_before(result) <= @places_before(other)
   }
 
-  Scene.all[(Int(self) + 1) % (Scene.all.size - 1)]
+  if Int(self) + 1 < Int(Scene.empty_floor) { Scene.all[Int(self) + 1] } else { Scene.all[0] }
 }
 
 // How far down the menu another floor is, going round from the bottom to the top.
