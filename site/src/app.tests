@@ -84,6 +84,16 @@ test "choosing a floor lays it out, and ends the tour" {
   expect is_golden(sight.color(tab, 141.0, 0.0)) and is_dark(sight.color(tab, 141.0, 100.0))
 }
 
+test "a spring doesn't pour on an empty floor that was chosen while paused" {
+  set_time_limit(480s)
+  tab = open_page()
+  tab.click("Pause")
+  choose_floor(tab, "Empty floor")
+  Sight.reaching(60).tap(tab, 0.0, 0.0)
+  wait(1s)
+  expect ledger(tab) == [0, 0, 0] and tab.is_visible("Springs: 1 pouring")
+}
+
 test "the tour goes on once a floor has been at rest for a while" {
   set_time_limit(480s)
   tab = open_page()
