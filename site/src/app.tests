@@ -1,5 +1,6 @@
 import test_tabs { BrowserTab, becomes_true, css, open_tab, wait }
 import ./glaze { Glaze }
+import ./scenes { Scene }
 import ./visitor {
   Sight, choose_floor, draw, floor_name, is_dark, is_golden, is_near, ledger, open_page,
 }
@@ -92,6 +93,36 @@ test "a spring doesn't pour on an empty floor that was chosen while paused" {
   Sight.reaching(60).tap(tab, 0.0, 0.0)
   wait(1s)
   expect ledger(tab) == [0, 0, 0] and tab.is_visible("Springs: 1 pouring")
+}
+
+test "every floor waits at its beginning if it's chosen while paused, by the menu or by N" {
+  set_time_limit(480s)
+  (tab, is_by_key) = (open_page(), each(false, true))
+  tab.type("Pace", "60")
+  tab.click("Pause")
+  for scene in Scene.all[1..] + [Scene.four_springs] {
+    if is_by_key and scene == :empty_floor { continue }
+    if is_by_key { tab.press("n") } else { choose_floor(tab, scene.title) }
+    wait(200ms)
+    expect floor_name(tab) == scene.title and tab.is_visible("Resume")
+    expect ledger(tab) == if scene == :four_springs { [130, 124, 6] } else { [0, 0, 0] }
+  }
+
+  wait(1s)
+  draw(tab)
+  expect is_near(Sight.reaching(7).color(tab, -4.3, -4.8), Glaze.amethyst.north)
+  tab.click("Resume")
+  wait(500ms)
+  expect ledger(tab)[0] > 130
+}
+
+test "no letter but K pauses or resumes" {
+  (tab, is_paused) = (open_tab("/"), each(false, true))
+  if is_paused { tab.press("k") }
+  for letter in "abcdefghijlmnopqrstuvwxyz".chars {
+    tab.press("{letter}")
+    expect tab.is_visible(if is_paused { "Resume" } else { "Pause" })
+  }
 }
 
 test "the tour goes on once a floor has been at rest for a while" {
