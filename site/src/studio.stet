@@ -51,7 +51,6 @@ fn open(chosen: Scene) {
   @scene = chosen
   @commands.push(:open(chosen))
   @survey = Survey { is_at_rest: false }
-  @is_paused = false
   restart_pace(if chosen == :four_springs { 0.0 } else { brisk })
   hand.let_go()
   viewer.cut_to(chosen.opening_area())
