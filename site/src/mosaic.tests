@@ -203,6 +203,30 @@ test "whatever is trapped beside it, and whenever it's placed, a spring on bare 
   expect mosaic.floor.travelers.size <= 48 * trapped
 }
 
+// ## Getting stuck
+
+// It's 3 tiles wide and 60 tall.
+const shaft = List.filled_by(180, k => Place { x: 1 + k % 3, y: 1 + k / 3 })
+
+fn spring_in_shaft() -> Mosaic {
+  var mosaic = Mosaic(Grid { width: 9, height: 62 })
+  mosaic.build_walls(List.filled_by(62, y => Place { x: 4, y }))
+  mosaic.paint(shaft, :falling)
+  mosaic.place_spring(Spring { place: Place { x: 2, y: 60 }, glaze: :jade, measure: 1000 })
+  mosaic
+}
+
+fn ledger(mosaic: Mosaic) -> (Size, Size, Size) {
+  (mosaic.floor.poured, mosaic.floor.seats.settled, mosaic.floor.travelers.size)
+}
+
+test "a spring at the bottom of a falling shaft doesn't pour for good" {
+  set_time_limit(120s)
+  var mosaic = spring_in_shaft()
+  for _ in 0..400_000 { mosaic.beat() }
+  expect mosaic.beats == 362_405 and ledger(mosaic) == (132, 84, 48)
+}
+
 // ## Against the plain model
 
 // This floor is so small that walls, paint, springs and grains are always in one another's way.
