@@ -18,11 +18,15 @@ pub data Spring { place: Place, glaze: Glaze, measure: Size, opens_at: Size = 0,
 
 pub type Flow = waiting | pouring | dry | full
 
+pub type Patience = Size where it > 0
+
 // A grain that has taken `long_journey` steps is a straggler. Falling paint can trap one for good.
+// `patience` is how many fruitless beats in a row make the floor stuck.
 pub type Mosaic {
   pub readonly floor: Floor,
   pub readonly springs: List<Spring> = [],
   long_journey: Size,
+  patience: Patience,
   diary: Diary = Diary(),
   next_spring: Size = 0,
   beats: Size = 0,
@@ -49,11 +53,15 @@ spec fn fits(deed: Deed, floor: Floor) -> Bool {
   }
 }
 
-pub fn Mosaic.new(grid: Grid, long_journey: Size = 100_000) -> Mosaic {
+pub fn Mosaic.new(
+  grid: Grid,
+  long_journey: Size = 100_000,
+  patience: Patience = 100_000,
+) -> Mosaic {
   claim result.springs.is_empty() and result.diary.entries().is_empty()
   claim result.floor.poured == 0 and result.floor.grid() == grid
 
-  Mosaic { floor: Floor(grid), long_journey }
+  Mosaic { floor: Floor(grid), long_journey, patience }
 }
 
 // ## Running

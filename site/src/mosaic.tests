@@ -227,6 +227,30 @@ test "a spring at the bottom of a falling shaft doesn't pour for good" {
   expect mosaic.beats == 362_405 and ledger(mosaic) == (132, 84, 48)
 }
 
+type Brief = Size where 3 <= it <= 12
+
+test "whatever is done on falling paint, a floor that gets nowhere stops" (
+  patience: Brief,
+  steps: List<Pouring>,
+) {
+  var mosaic = Mosaic(small, patience: patience)
+  for x in 0..13 { mosaic.paint(wall_down_column(x), :falling) }
+  for step in steps.filter(step => step != :start_over) + [:spring(:west, :jade, 30)] {
+    pour(edit mosaic, step)
+  }
+
+  // It's watched for as long as the ledger keeps changing.
+  loop {
+    before = ledger(mosaic)
+    for _ in 0..patience { mosaic.beat() }
+    if ledger(mosaic) == before { break }
+  }
+
+  stopped_at = copy mosaic.beats
+  mosaic.beat()
+  expect mosaic.beats == stopped_at
+}
+
 // ## Against the plain model
 
 // This floor is so small that walls, paint, springs and grains are always in one another's way.
