@@ -80,7 +80,7 @@ These are only tested:
 
 - **Walls.** A grain that's sent at a wall bounces back, and counts as sent, so tiles beside walls are ordinary too. A wall covers a settled grain without removing it, and takes away a spring. A traveling grain that's walled in with nowhere to stop waits for a wall to come down.
 - **Ordinary tiles** are those that turn clockwise, counterclockwise, zigzag or shuttle. Wide, tall and falling tiles favor some sides, and count from zero when they're given another order. Any tile finishes its round before it takes up a new order.
-- **Falling grains hardly ever climb.** So a deep basin of falling paint stops filling a little above its spring, and its last grains keep traveling until you erase the paint.
+- **Falling grains hardly ever climb.** So a deep basin of falling paint stops filling a little above its spring, and the floor is then stuck.
 - **A spring holds back** while 48 grains are traveling in its enclosure. A grain that has taken 100,000 steps is a straggler, and counts only against its own spring. So trapped grains don't stop the other springs.
 - **Territories.** Each grain wins one tile for its glaze: the first that it finds outside its own territory. If it goes on, the tile where it settles joins the territory that it came out of. That makes clean seams, and never changes where a grain goes. The Grains coloring shows where each spring's grains really lie.
 - **A spring that's waiting** is one that a floor of the collection opens once enough grains have been poured. It isn't drawn till then, unless it's out of room. A top-up adds to its measure too, and opens it if the floor is at rest, since nothing else would.

@@ -92,6 +92,7 @@ button.grow { padding-inline: 8px; }
 .ledger dl { display: grid; grid-template-columns: repeat(3, 1fr); margin: 0; }
 .ledger dl div { display: block; }
 .ledger dt, .ledger p { font-size: 12px; color: var(--muted-foreground); }
+.ledger .trouble { color: var(--gold); }
 .ledger dd { margin: 0; font-size: 19px; font-variant-numeric: tabular-nums; }
 
 .help { max-width: 36rem; }

@@ -1,6 +1,6 @@
 // Grows each floor of the collection at its full size. One that never came to rest would hold up
 // the tour for good.
-import /site/src/engine { Work }
+import /site/src/engine { Command, Engine, Work }
 import /site/src/scenes { Scene }
 
 // The longest takes 15 million.
@@ -27,15 +27,41 @@ fn fingerprint(codes: [u32]) -> u64 {
   hash
 }
 
-fn grows_as_before(scene: Scene) -> Bool {
-  var handle = engine.open(scene), beats = 0
-  while beats < most_beats and not engine.survey(handle).is_at_rest {
+// Returns about how many beats it took.
+fn finish(edit handle: Engine) -> Int {
+  var beats = 0
+  while beats < most_beats and not engine.survey(handle).has_stopped() {
     beats += engine.run(edit handle, Work { beats: 100_000, grains: 9999, steps: 9_999_999 }).beats
   }
 
+  beats
+}
+
+fn grows_as_before(scene: Scene) -> Bool {
+  var handle = engine.open(scene)
+  beats = finish(edit handle)
   (seen, hash) = (engine.survey(handle), fingerprint(engine.tile_codes(handle)))
   Console.print("{scene.title}: {seen.settled} grains within {beats} beats, fingerprint {hash}")
   seen.is_at_rest and seen.travelers.is_empty() and (seen.settled, hash) == finished(scene)
+}
+
+fn waterfall_gets_stuck() -> Bool {
+  var handle = engine.open(:waterfall), endings = Set<List<u32>>()
+  _ = finish(edit handle)
+  for command in [Command.top_up(10_000), :sweep] {
+    engine.obey(edit handle, command)
+    _ = finish(edit handle)
+    seen = engine.survey(handle)
+    stuck = seen.springs.count(((_, flow)) => flow == :stuck)
+    Console.print("Waterfall: {seen.poured} poured, {seen.settled} settled, {stuck} springs stuck")
+    if (seen.poured, seen.settled, seen.travelers.size, stuck) != (88_142, 87_711, 431, 9) {
+      return false
+    }
+
+    endings.add(engine.tile_codes(handle))
+  }
+
+  endings.size == 1
 }
 
 fn main() -> u8 {
@@ -44,6 +70,11 @@ fn main() -> u8 {
       Log.line("{scene.title} didn't come to rest as the mosaic that it used to be")
       return 1
     }
+  }
+
+  if not waterfall_gets_stuck() {
+    Log.line("Waterfall didn't get stuck as it should, after +10,000 or after starting over")
+    return 1
   }
 
   0

@@ -59,7 +59,10 @@ pub data Survey {
   springs: List<(Spring, Flow)> = [],
   extent: Area? = none,
   is_at_rest: Bool = true,
+  is_stuck: Bool = false,
 }
+
+pub fn Survey.has_stopped(self) -> Bool { @is_at_rest or @is_stuck }
 
 export fn survey(engine: Engine) -> Survey {
   spec floor = engine.mosaic.floor
@@ -68,6 +71,7 @@ export fn survey(engine: Engine) -> Survey {
   claim result.poured == result.settled + result.travelers.size
   claim result.settled == floor.seats.grains.count(grain => grain is not none)
   claim result.travelers == floor.travelers and result.is_at_rest == engine.mosaic.is_at_rest()
+  claim result.is_stuck == engine.mosaic.is_stuck()
   claim result.springs.size == engine.mosaic.springs.size
   claim every k, spring in engine.mosaic.springs {
     result.springs[k] == (spring, engine.mosaic.flow_of(spring))
@@ -81,6 +85,7 @@ export fn survey(engine: Engine) -> Survey {
     springs: mosaic.springs.map(spring => (spring, mosaic.flow_of(spring))),
     extent: extent_of(mosaic),
     is_at_rest: mosaic.is_at_rest(),
+    is_stuck: mosaic.is_stuck(),
   }
 }
 

@@ -185,6 +185,17 @@ pub fn Floor.beat(edit self) {
   }
 }
 
+// Whether every traveler that can move is on a tile that turns in the falling order.
+pub fn Floor.are_all_falling(self) -> Bool {
+  claim result == every grain in @travelers {
+    @turnstiles[grain.tile].order == :falling or @is_filled_around(grain.tile)
+  }
+
+  @travelers.all(grain => {
+    @turnstiles[grain.tile].order == :falling or @seats.vacancies_around(grain.tile) == 0
+  })
+}
+
 spec fn count_on(tile: Int, glaze: Glaze, travelers: [Grain]) -> Int {
   travelers.count(grain => grain.tile == tile and grain.glaze == glaze)
 }

@@ -325,6 +325,41 @@ test "dry springs stand out from the lace of two pools in a jade disc" {
   expect jade.g > jade.r + 50 and amethyst.b > amethyst.g + 50
 }
 
+// ## Grains that can't settle
+
+test "the ledger says why a falling shaft is stuck, and repainting frees it" {
+  set_time_limit(480s)
+  tab = open_empty_floor()
+  tab.click("Wall")
+  tab.type("Width", "4")
+  for x in [-2.0, 2.0] { sight.drag(tab, x, -31.0, x, 30.0) }
+  for y in [-31.0, 30.0] { sight.drag(tab, -9.0, y, 9.0, y) }
+  tab.click("Paint")
+  tab.click("Falling")
+  sight.drag(tab, 0.0, -31.0, 0.0, 30.0)
+  tab.click("Spring")
+  tab.click("1,000")
+  sight.tap(tab, 0.0, 29.0)
+  expect becomes_true(5s, () => tab.is_visible("Springs: 1 stuck"))
+  expect ledger(tab) == [132, 84, 48]
+  expect tab.is_visible("Grains can't climb out of falling paint. Repainting frees them.")
+
+  // No arrow turns, and the tour takes the floor to be finished.
+  counts = tab.texts(css(".compass > *"))
+  tab.set_frame_rate(2)
+  tab.click("Tour")
+  sight.point(tab, 0.0, 29.0)
+  wait(12.2s)
+  expect counts.size == 5 and tab.texts(css(".compass > *")) == counts
+  expect tab.count(css("canvas.fading")) == 1
+
+  tab.click("Paint")
+  tab.click("Clockwise")
+  sight.drag(tab, 0.0, -31.0, 0.0, 30.0)
+  let_finish(tab, "Springs: 1 out of room")
+  expect ledger(tab) == [180, 180, 0]
+}
+
 // ## By keyboard
 
 fn press_keys(tab: BrowserTab, keys: Str) {

@@ -30,7 +30,8 @@ test "every spring is drawn but one that's waiting, and only one that's pouring 
   })
 
   drawn = springs(Survey { springs: springs_in_a_row }, 40)
-  expect drawn.map(marker => (marker.at.x, marker.liveliness)) == [(1.5, 1), (2.5, 0), (3.5, 0)]
+  expect drawn.map(marker => (marker.at.x, marker.liveliness))
+    == [(1.5, 1), (2.5, 0), (3.5, 0), (4.5, 0)]
 }
 
 // The marker of a spring that has stopped, as it covers the pixels along a line from its middle.

@@ -16,7 +16,7 @@ const largest_crowd = 48
 // `opens_at` grains first, so that one color can be poured after another.
 pub data Spring { place: Place, glaze: Glaze, measure: Size, opens_at: Size = 0, poured: Size = 0 }
 
-pub type Flow = waiting | pouring | dry | full
+pub type Flow = waiting | pouring | stuck | dry | full
 
 pub type Patience = Size where it > 0
 
@@ -30,6 +30,7 @@ pub type Mosaic {
   diary: Diary = Diary(),
   next_spring: Size = 0,
   beats: Size = 0,
+  fruitless_beats: Size = 0,
 }
   // No spring pours more than its measure.
   claim every spring in @springs { spring.poured <= spring.measure }
@@ -40,6 +41,8 @@ pub type Mosaic {
   claim every spring in @springs { is_open_at(spring.place, @floor) }
   claim every entry in @diary.past { fits(entry.deed, @floor) }
   claim every entry in @diary.ahead { fits(entry.deed, @floor) }
+  // It's never stuck while something has yet to come again.
+  claim @fruitless_beats == 0 or @diary.ahead.is_empty()
 
 spec fn is_open_at(place: Place, floor: Floor) -> Bool {
   floor.grid().tile_at(place) is some(tile) and not floor.seats.enclosures.walls[tile]
@@ -66,12 +69,12 @@ pub fn Mosaic.new(
 
 // ## Running
 
-// One spring may pour, and then every traveler takes a step. Time stands still at rest, so a
-// wait there leaves no trace.
+// One spring may pour, and then every traveler takes a step. Time stands still once it has stopped,
+// so a wait there leaves no trace.
 pub fn Mosaic.beat(edit self) {
   claim @diary.entries() == old @diary.entries()
-  claim if old @is_at_rest() { identical(self, old self) } else { @is_caught_up() }
-  claim Floor.beat.calls.size == Int(not old @is_at_rest())
+  claim if old @has_stopped() { identical(self, old self) } else { @is_caught_up() }
+  claim Floor.beat.calls.size == Int(not old @has_stopped())
   claim identical(@floor.seats.enclosures, old @floor.seats.enclosures)
 
   // One grain is poured at most, and only if a spring was said to be pouring.
@@ -80,7 +83,7 @@ pub fn Mosaic.beat(edit self) {
       and any spring in old @springs { (old self).flow_of(spring) == :pouring })
 
   // The springs have their chance at regular beats, and take it if nothing else can move.
-  claim if not old @is_at_rest() { @beats == old @beats + 1 }
+  claim if not old @has_stopped() { @beats == old @beats + 1 }
   claim if old @beats % beats_between_grains == 0 and old @needs_a_grain() {
     @floor.poured == old @floor.poured + 1
   }
@@ -91,19 +94,44 @@ pub fn Mosaic.beat(edit self) {
       == @floor.poured - old @floor.poured
   }
 
-  if @is_at_rest() { return }
+  // A beat is fruitless if nothing is poured or settled, and every step is from a falling tile.
+  claim if not old @has_stopped() {
+    is_fruitless = @floor.poured == old @floor.poured
+      and @floor.seats.settled == old @floor.seats.settled
+      and old @floor.are_all_falling()
+    @fruitless_beats
+      == if is_fruitless and old @diary.ahead.is_empty() { old @fruitless_beats + 1 } else { 0 }
+  }
+
+  // A grain that's moving on any other turning order keeps the floor going.
+  claim every grain in old @floor.travelers {
+    if @is_stuck() and not old @is_stuck() and not (old @floor).is_filled_around(grain.tile) {
+      (old @floor).turnstiles[grain.tile].order == :falling
+    }
+  }
+
+  if @has_stopped() { return }
+  figures = (@floor.poured, @floor.seats.settled)
+  may_count = @diary.ahead.is_empty() and @floor.are_all_falling()
   if @beats % beats_between_grains == 0 { @offer_turn() }
   @floor.beat()
+  counts = may_count and figures == (@floor.poured, @floor.seats.settled)
+  @fruitless_beats = if counts { @fruitless_beats + 1 } else { 0 }
   @beats += 1
   @diary.tick()
   @catch_up()
 }
 
+pub fn Mosaic.is_stuck(self) -> Bool { @fruitless_beats >= @patience }
+
+// Whether nothing more will happen until someone changes something.
+pub fn Mosaic.has_stopped(self) -> Bool { @is_stuck() or @is_at_rest() }
+
 // Does again each deed whose time has come. On a floor that has been changed, the pouring may come
 // to rest before then, and the next deed follows at once.
 fn Mosaic.catch_up(edit self) {
   claim @diary.entries() == old @diary.entries() and @is_caught_up()
-  claim identical(@floor, old @floor)
+  claim identical(@floor, old @floor) and @fruitless_beats == old @fruitless_beats
   claim if old @is_caught_up() { identical(self, old self) }
 
   while not @diary.ahead.is_empty() and (@diary.is_due() or @is_at_rest()) {
@@ -113,6 +141,7 @@ fn Mosaic.catch_up(edit self) {
 
 // Springs that have stopped are passed over, so that they don't slow the rest.
 fn Mosaic.offer_turn(edit self) {
+  proved require not @is_stuck()
   claim identical(@diary, old @diary) and @beats == old @beats
   claim identical(@floor.seats, old @floor.seats)
     and identical(@floor.turnstiles, old @floor.turnstiles)
@@ -186,12 +215,14 @@ pub fn Mosaic.flow_of(self, spring: Spring) -> Flow {
   spec has_room = @floor.grid().tile_at(spring.place) is some(t) and @floor.has_room_at(t)
   claim (result == :full) == not has_room
   claim (result == :dry) == (has_room and spring.poured >= spring.measure)
-  claim (result == :pouring) == (has_room and @is_willing(spring))
+  claim (result == :pouring) == (has_room and @is_willing(spring) and not @is_stuck())
+  claim (result == :stuck) == (has_room and @is_willing(spring) and @is_stuck())
 
   tile = @floor.grid().tile_at(spring.place) else return :full
   if not @floor.has_room_at(tile) { return :full }
   if spring.poured >= spring.measure { return :dry }
-  if @floor.poured < spring.opens_at { :waiting } else { :pouring }
+  if @floor.poured < spring.opens_at { return :waiting }
+  if @is_stuck() { :stuck } else { :pouring }
 }
 
 // Whether a spring has opened, and has some of its measure left.
@@ -199,7 +230,7 @@ spec fn Mosaic.is_willing(self, spring: Spring) -> Bool {
   spring.opens_at <= @floor.poured and spring.poured < spring.measure
 }
 
-// Whether nothing more will happen until someone changes something.
+// Whether nothing is left to do. A floor that's stuck isn't at rest.
 pub fn Mosaic.is_at_rest(self) -> Bool {
   // It never rests while a traveler or a willing spring could reach a vacant tile, and otherwise
   // it always does.
@@ -212,7 +243,7 @@ pub fn Mosaic.is_at_rest(self) -> Bool {
       })
 
   @floor.travelers.all(grain => @floor.seats.vacancies_around(grain.tile) == 0)
-    and @springs.all(spring => @flow_of(spring) != :pouring)
+    and @springs.all(spring => @flow_of(spring) is not :pouring | :stuck)
 }
 
 // ## Changing it
@@ -224,6 +255,7 @@ pub fn Mosaic.place_spring(edit self, spring: Spring) {
       and old @floor.seats.enclosures.is_open(t) {
     @diary.entries() == old @diary.entries_with(:place_spring(spring))
       and @is_caught_up()
+      and @fruitless_beats == 0
       and identical(@floor, old @floor)
       and (not old @diary.ahead.is_empty()
         or @springs == old @springs_apart_from([spring.place]) + [spring])
@@ -238,7 +270,7 @@ pub fn Mosaic.place_spring(edit self, spring: Spring) {
 // Gives every spring this many more grains to pour.
 pub fn Mosaic.top_up(edit self, grains: Size) {
   claim @diary.entries() == old @diary.entries_with(:top_up(grains)) and @is_caught_up()
-  claim identical(@floor, old @floor)
+  claim identical(@floor, old @floor) and @fruitless_beats == 0
   claim if old @is_caught_up() { (old self).tops_up_to(@springs, grains) }
 
   @perform(:top_up(grains))
@@ -263,6 +295,7 @@ spec fn Mosaic.springs_apart_from(self, places: [Place]) -> [Spring] {
 fn Mosaic.perform(edit self, deed: Deed) {
   proved require fits(deed, @floor)
 
+  @fruitless_beats = 0
   @diary.write(deed)
   @apply(deed)
   @catch_up()
@@ -298,19 +331,21 @@ pub fn Mosaic.build_walls(edit self, places: [Place]) {
   claim @diary.entries() == old @diary.entries_without_springs_at(places) and @is_caught_up()
   claim if old @diary.ahead.is_empty() { @springs == old @springs_apart_from(places) }
   claim @floor.has_grains_of(old @floor) and @floor.has_walls_set(old @floor, places, true)
-  claim identical(@floor.turnstiles, old @floor.turnstiles)
+  claim identical(@floor.turnstiles, old @floor.turnstiles) and @fruitless_beats == 0
 
+  @fruitless_beats = 0
   @remove_springs(places)
   @floor.set_walls(places, true)
   @catch_up()
 }
 
 pub fn Mosaic.paint(edit self, places: [Place], order: Order) {
-  claim identical(self, Mosaic { ..old self, floor: @floor })
+  claim identical(self, Mosaic { ..old self, floor: @floor, fruitless_beats: 0 })
   claim if old @is_caught_up() { @is_caught_up() }
   claim @floor.has_grains_of(old @floor) and @floor.is_repainted(old @floor, places, order)
   claim identical(@floor.seats, old @floor.seats)
 
+  @fruitless_beats = 0
   @floor.paint(places, order)
 }
 
@@ -319,8 +354,9 @@ pub fn Mosaic.erase(edit self, places: [Place]) {
   claim @diary.entries() == old @diary.entries_without_springs_at(places) and @is_caught_up()
   claim if old @diary.ahead.is_empty() { @springs == old @springs_apart_from(places) }
   claim @floor.has_grains_of(old @floor) and @floor.has_walls_set(old @floor, places, false)
-  claim @floor.is_repainted(old @floor, places, :clockwise)
+  claim @floor.is_repainted(old @floor, places, :clockwise) and @fruitless_beats == 0
 
+  @fruitless_beats = 0
   @remove_springs(places)
   @floor.set_walls(places, false)
   @floor.paint(places, :clockwise)
@@ -336,10 +372,10 @@ fn Mosaic.remove_springs(edit self, places: [Place]) {
 // comes again at its own time.
 pub fn Mosaic.sweep(edit self) {
   claim @diary.entries() == old @diary.entries() and @is_caught_up()
-  claim @floor.is_fresh_copy_of(old @floor)
+  claim @floor.is_fresh_copy_of(old @floor) and @fruitless_beats == 0
 
   @floor = @floor.swept()
-  (@next_spring, @beats) = (0, 0)
+  (@next_spring, @beats, @fruitless_beats) = (0, 0, 0)
   @springs.clear()
   @diary.rewind()
   @catch_up()

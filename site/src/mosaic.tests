@@ -5,8 +5,8 @@ const small = Grid { width: 13, height: 9 }
 const left = Place { x: 2, y: 4 }
 const right = Place { x: 10, y: 4 }
 
-fn run_to_rest(edit mosaic: Mosaic) {
-  while not mosaic.is_at_rest() { mosaic.beat() }
+fn run_to_end(edit mosaic: Mosaic) {
+  while not mosaic.has_stopped() { mosaic.beat() }
 }
 
 fn wall_down_column(x: Int) -> List<Place> { List.filled_by(9, y => Place { x, y }) }
@@ -20,12 +20,12 @@ test "a spring stops when its enclosure is full, while its neighbor pours its wh
   mosaic.build_walls(wall_down_column(4))
   mosaic.place_spring(Spring { place: left, glaze: :jade, measure: 30 })
   mosaic.place_spring(Spring { place: right, glaze: :madder, measure: 30 })
-  run_to_rest(edit mosaic)
+  run_to_end(edit mosaic)
   expect tally(mosaic) == [(21, :full), (30, :dry)]
   expect mosaic.floor.seats.settled == 51
 
   mosaic.erase([Place { x: 4, y: 1 }])
-  run_to_rest(edit mosaic)
+  run_to_end(edit mosaic)
   expect tally(mosaic) == [(30, :dry), (30, :dry)]
 }
 
@@ -35,7 +35,7 @@ test "springs that pour at once share an enclosure evenly, and leave no grain ov
     mosaic.place_spring(Spring { place, glaze: :jade, measure: 1000 })
   }
 
-  run_to_rest(edit mosaic)
+  run_to_end(edit mosaic)
   expect tally(mosaic) == [(28, :full), (28, :full), (28, :full)]
   expect mosaic.floor.travelers.is_empty()
 }
@@ -44,11 +44,11 @@ test "a spring can wait its turn, and topping up opens it" {
   var mosaic = Mosaic(small)
   mosaic.place_spring(Spring { place: left, glaze: :jade, measure: 10 })
   mosaic.place_spring(Spring { place: right, glaze: :madder, measure: 8, opens_at: 11 })
-  run_to_rest(edit mosaic)
+  run_to_end(edit mosaic)
   expect tally(mosaic) == [(10, :dry), (0, :waiting)]
 
   mosaic.top_up(5)
-  run_to_rest(edit mosaic)
+  run_to_end(edit mosaic)
   expect tally(mosaic) == [(15, :dry), (13, :dry)]
 }
 
@@ -93,12 +93,12 @@ test "a swept floor grows exactly the same mosaic again" {
   mosaic.paint(wall_down_column(5), :zigzag)
   mosaic.place_spring(Spring { place: left, glaze: :jade, measure: 31 })
   mosaic.place_spring(Spring { place: right, glaze: :madder, measure: 33 })
-  run_to_rest(edit mosaic)
+  run_to_end(edit mosaic)
   first = copy mosaic
 
   mosaic.sweep()
   expect mosaic.floor.poured == 0
-  run_to_rest(edit mosaic)
+  run_to_end(edit mosaic)
   expect mosaic == first
 }
 
@@ -127,7 +127,7 @@ test "whatever is done along the way, each spring stops only when it has no vaca
     }
   }
 
-  run_to_rest(edit mosaic)
+  run_to_end(edit mosaic)
   seats = mosaic.floor.seats
   for tile in small.tiles_at(mosaic.springs.map(spring => spring.place)) {
     for other, label in seats.enclosures.labels {
@@ -147,7 +147,7 @@ test "grains that can't climb out of a falling basin settle once the paint is er
   expect mosaic.floor.seats.settled < 3 * 35 and not mosaic.is_at_rest()
 
   mosaic.erase(everywhere.filter(place => place != spring.place))
-  run_to_rest(edit mosaic)
+  run_to_end(edit mosaic)
   expect mosaic.floor.seats.settled == 3 * 58
 }
 
@@ -227,6 +227,31 @@ test "a spring at the bottom of a falling shaft doesn't pour for good" {
   expect mosaic.beats == 362_405 and ledger(mosaic) == (132, 84, 48)
 }
 
+test "a shaft is stuck on the very beat, and fills up once it's painted clockwise" {
+  set_time_limit(120s)
+  var mosaic = spring_in_shaft()
+  for _ in 0..362_404 { mosaic.beat() }
+  expect not mosaic.is_stuck() and tally(mosaic) == [(132, :pouring)]
+  mosaic.beat()
+  expect mosaic.is_stuck() and tally(mosaic) == [(132, :stuck)]
+
+  mosaic.paint(shaft, :clockwise)
+  run_to_end(edit mosaic)
+  expect ledger(mosaic) == (180, 180, 0) and tally(mosaic) == [(180, :full)]
+}
+
+test "grains in a long clockwise row aren't stuck, though none settles for 100,000 beats" {
+  set_time_limit(120s)
+  var mosaic = Mosaic(Grid { width: 481, height: 3 }), beats_at_476 = 0
+  mosaic.place_spring(Spring { place: Place { x: 1, y: 1 }, glaze: :jade, measure: 1000 })
+  while not mosaic.has_stopped() {
+    mosaic.beat()
+    if mosaic.floor.seats.settled == 476 { beats_at_476 += 1 }
+  }
+
+  expect beats_at_476 > 100_000 and ledger(mosaic) == (479, 479, 0)
+}
+
 type Brief = Size where 3 <= it <= 12
 
 test "whatever is done on falling paint, a floor that gets nowhere stops" (
@@ -276,8 +301,8 @@ type Move =
   | paint(Patch, Order)
   | run(Few)
 
-fn play_on_both(moves: [Move]) {
-  var mosaic = Mosaic(cramped), plain = PlainMosaic(cramped)
+fn play_on_both(moves: [Move], patience: Patience = 100_000) {
+  var mosaic = Mosaic(cramped, patience: patience), plain = PlainMosaic(cramped, patience: patience)
   for move in moves {
     match move {
       :spring(x, y, glaze, measure, opens_at) => {
@@ -345,6 +370,8 @@ test "in a long and busy session, every tile, grain and spring is as the plain m
   }
 
   play_on_both(moves)
+  whole_floor = Patch { x: 1, y: 1, width: 6, height: 4 }
+  play_on_both([Move.paint(whole_floor, :falling)] + moves, patience: 3)
 }
 
 // Those floors are too small for a crowd to gather.
@@ -416,7 +443,7 @@ fn pour(edit mosaic: Mosaic, step: Pouring) {
   match step {
     :top_up(grains) => mosaic.top_up(grains)
     :run(beats) => for _ in 0..beats { mosaic.beat() }
-    :finish => run_to_rest(edit mosaic)
+    :finish => run_to_end(edit mosaic)
     :start_over => mosaic.sweep()
     else => if step.spring_placed() is some(spring) { mosaic.place_spring(spring) }
   }
@@ -447,7 +474,7 @@ test "however it was poured since the floor last changed, starting over ends wit
 
   mosaic.sweep()
   for step in steps { pour(edit mosaic, step) }
-  run_to_rest(edit mosaic)
+  run_to_end(edit mosaic)
   first = copy mosaic
 
   for beats in false_starts {
@@ -456,7 +483,7 @@ test "however it was poured since the floor last changed, starting over ends wit
   }
 
   mosaic.sweep()
-  run_to_rest(edit mosaic)
+  run_to_end(edit mosaic)
   expect mosaic.springs == first.springs
   expect mosaic.floor == first.floor
 }
@@ -470,7 +497,7 @@ type Collector { plain: PlainMosaic, notes: List<Note> = [], done: Int = 0, wait
 fn Collector.take_step(edit self, step: Step) {
   match step {
     :pour(:run(beats)) => for _ in 0..beats { @watch_a_beat() }
-    :pour(:finish) => while not @plain.is_still() { @watch_a_beat() }
+    :pour(:finish) => while not @plain.is_still() and not @plain.is_stuck() { @watch_a_beat() }
     :pour(:start_over) => {
       @plain = @plain.bare_copy()
       (@done, @waited) = (0, 0)
@@ -497,7 +524,7 @@ fn Collector.take_step(edit self, step: Step) {
 }
 
 fn Collector.watch_a_beat(edit self) {
-  if @plain.is_still() { return }
+  if @plain.is_still() or @plain.is_stuck() { return }
   @plain.beat()
   @waited += 1
   @follow_notes()
@@ -510,6 +537,8 @@ fn Collector.follow_notes(edit self) {
     if step.spring_placed() is some(spring) { @plain.place_spring(spring) }
     (@done, @waited) = (@done + 1, 0)
   }
+
+  @plain.has_more_to_come = @done < @notes.size
 }
 
 // When a note is crossed out, its wait is added to the next one's.
@@ -527,7 +556,23 @@ fn Collector.cross_out(edit self, places: [Place]) {
 test "whatever is done before or while it regrows, it pours as a collector would from her notes" (
   rounds: List<List<Step>>,
 ) {
-  var mosaic = Mosaic(small), collector = Collector { plain: PlainMosaic(small) }
+  regrow_on_both(rounds)
+}
+
+const falling_everywhere = List.filled_by(13, x => Step.build(:paint(x, :falling)))
+
+test "it gets stuck just when the collector's floor does, whatever is done as it regrows" (
+  patience: Brief,
+  rounds: List<List<Step>>,
+) {
+  opening =
+    falling_everywhere + [:pour(:spring(:west, :jade, 30)), :pour(:finish), :pour(:top_up(30))]
+  regrow_on_both([opening] + rounds, patience: patience)
+}
+
+fn regrow_on_both(rounds: [List<Step>], patience: Patience = 100_000) {
+  var mosaic = Mosaic(small, patience: patience)
+  var collector = Collector { plain: PlainMosaic(small, patience: patience) }
   for step in rounds.flat_map(steps => steps + [:pour(:start_over)]) + [:pour(:finish)] {
     collector.take_step(step)
     match step {

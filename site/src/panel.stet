@@ -124,12 +124,16 @@ view Ledger(survey: Survey) {
       <div><dt>"Traveling"</dt><dd>{survey.travelers.size.with_commas()}</dd></div>
     </dl>
     <p>{describe_springs(survey.springs.map(((_, flow)) => flow))}</p>
+    if survey.is_stuck {
+      <p class="trouble">"Grains can't climb out of falling paint. Repainting frees them."</p>
+    }
   </section>
 }
 
 table words_for(flow: Flow) -> Str {
   :waiting => "waiting"
   :pouring => "pouring"
+  :stuck   => "stuck"
   :dry     => "run dry"
   :full    => "out of room"
 }

@@ -56,23 +56,31 @@ data Traveler {
   has_won: Bool = false,
 }
 
-// It has no rim. Whatever isn't in `tiles` is a wall.
+// It has no rim. Whatever isn't in `tiles` is a wall. Whoever is regrowing it sets
+// `has_more_to_come`.
 pub type PlainMosaic {
   tiles: Map<Place, Tile>,
   long_journey: Int,
+  patience: Int,
   travelers: List<Traveler> = [],
   springs: List<Spring> = [],
   whose_turn: Size = 0,
   beats: Size = 0,
+  counting_from: Size = 0,
+  pub has_more_to_come: Bool = false,
 }
 
-pub fn PlainMosaic.new(grid: Grid, long_journey: Int = 100_000) -> PlainMosaic {
+pub fn PlainMosaic.new(
+  grid: Grid,
+  long_journey: Int = 100_000,
+  patience: Int = 100_000,
+) -> PlainMosaic {
   var tiles = Map<Place, Tile>()
   for y in 1..grid.height - 1 {
     for x in 1..grid.width - 1 { tiles[Place { x, y }] = Tile {} }
   }
 
-  PlainMosaic { tiles, long_journey }
+  PlainMosaic { tiles, long_journey, patience }
 }
 
 // A new floor with the same walls and paint, and no springs.
@@ -83,7 +91,7 @@ pub fn PlainMosaic.bare_copy(self) -> PlainMosaic {
     tiles[place] = Tile { is_wall, enclosure, order: painted, painted }
   }
 
-  PlainMosaic { tiles, long_journey: @long_journey }
+  PlainMosaic { tiles, long_journey: @long_journey, patience: @patience }
 }
 
 // ## Enclosures
@@ -133,20 +141,24 @@ fn PlainMosaic.grains(self) -> Size {
 fn PlainMosaic.flow(self, spring: Spring) -> Flow {
   if @crowd(spring.place) >= @vacancies(spring.place) { return :full }
   if spring.poured == spring.measure { return :dry }
-  if @grains() >= spring.opens_at { :pouring } else { :waiting }
+  if @grains() < spring.opens_at { :waiting } else if @is_stuck() { :stuck } else { :pouring }
+}
+
+pub fn PlainMosaic.is_stuck(self) -> Bool {
+  @beats - @counting_from >= @patience and not @has_more_to_come
 }
 
 pub fn PlainMosaic.is_still(self) -> Bool {
   not @travelers.any(traveler => @vacancies(traveler.at) > 0)
-    and not @springs.any(spring => @flow(spring) == :pouring)
+    and not @springs.any(spring => @flow(spring) is :pouring | :stuck)
 }
 
 // The order of the turns decides the territories, so it's the real one's: the newest grain goes
 // first, and the last in the list takes the place of one that settles.
 pub fn PlainMosaic.beat(edit self) {
-  if @is_still() { return }
-  if @beats % 3 == 0 { @pour_from_next_spring() }
+  if @is_still() or @is_stuck() { return }
   @beats += 1
+  if @beats % 3 == 1 { @pour_from_next_spring() }
   for k in reverse 0..@travelers.size {
     if @step(copy @travelers[k]) is some(moved) {
       @travelers[k] = moved
@@ -166,6 +178,7 @@ fn PlainMosaic.pour_from_next_spring(edit self) {
       if @crowd(place) < min(@vacancies(place), 48 + @stragglers_from_elsewhere(place)) {
         @travelers.push(Traveler { at: place, was_at: place, glaze, spring: place })
         @springs[k].poured += 1
+        @counting_from = @beats
       }
 
       return
@@ -184,10 +197,12 @@ fn PlainMosaic.step(edit self, traveler: Traveler) -> Traveler? {
       @tiles[at].territory = @tiles[sender].territory
     }
 
+    @counting_from = @beats
     return none
   }
 
   edit tile = @tiles[at]
+  if tile.order != :falling { @counting_from = @beats }
   wins = not traveler.has_won and tile.territory != glaze
   if wins { tile.territory = glaze }
   letter = round_of(tile.order)[tile.turn]
@@ -205,10 +220,12 @@ fn PlainMosaic.step(edit self, traveler: Traveler) -> Traveler? {
 pub fn PlainMosaic.place_spring(edit self, spring: Spring) {
   if not @is_open(spring.place) { return }
   @springs = @springs.filter(other => other.place != spring.place) + [spring]
+  @counting_from = @beats
 }
 
 pub fn PlainMosaic.top_up(edit self, grains: Size) {
   (was_still, on_floor) = (@is_still(), @grains())
+  @counting_from = @beats
   for edit spring in @springs {
     spring.measure += grains
     if was_still and spring.opens_at > on_floor { spring.opens_at = on_floor }
@@ -223,6 +240,7 @@ pub fn PlainMosaic.erase(edit self, places: [Place]) {
 }
 
 fn PlainMosaic.set_walls(edit self, places: [Place], is_wall: Bool) {
+  @counting_from = @beats
   @springs = @springs.filter(spring => not places.has(spring.place))
   for place in places {
     if edit @tiles.get(place) is some(tile) { tile.is_wall = is_wall }
@@ -232,6 +250,7 @@ fn PlainMosaic.set_walls(edit self, places: [Place], is_wall: Bool) {
 }
 
 pub fn PlainMosaic.paint(edit self, places: [Place], order: Order) {
+  @counting_from = @beats
   for place in places {
     if edit @tiles.get(place) is some(tile) {
       tile.painted = order
@@ -264,7 +283,7 @@ pub fn expect_alike(mosaic: Mosaic, plain: PlainMosaic) {
   expect floor.poured == plain.grains() and mosaic.springs == plain.springs
   expect mosaic.springs.map(spring => mosaic.flow_of(spring))
     == plain.springs.map(spring => plain.flow(spring))
-  expect mosaic.is_at_rest() == plain.is_still()
+  expect mosaic.is_at_rest() == plain.is_still() and mosaic.is_stuck() == plain.is_stuck()
 }
 
 fn place_of(number: Size, width: Int) -> Place { Place { x: number % width, y: number / width } }

@@ -85,7 +85,7 @@ fn show_until_lost(edit handle: Engine, canvas: HTMLCanvasElement) {
 // Grains that cross the whole mosaic between two frames would only be noise, so they fade out.
 fn markers_at(tile_size: F32) -> List<Marker> {
   speed = F32(studio.beats_per_second())
-  progress = if speed < 60 and not studio.survey.is_at_rest {
+  progress = if speed < 60 and not studio.survey.has_stopped() {
     F32(studio.tempo.beats_due)
   } else {
     1

@@ -63,7 +63,7 @@ fn restart_pace(level: F64) {
 
 // The tour waits for anyone who's taking a closer look, or has a hand on the floor.
 live is_moving_on = @is_touring
-  and @survey.is_at_rest
+  and @survey.has_stopped()
   and not @is_paused
   and viewer.is_following
   and not hand.is_down()
@@ -107,7 +107,7 @@ fn run_for(edit handle: Engine, seconds: F64) -> Bool {
   true
 }
 
-fn is_running() -> Bool { not @is_paused and not @survey.is_at_rest }
+fn is_running() -> Bool { not @is_paused and not @survey.has_stopped() }
 
 pub fn beats_per_second() -> F64 {
   if is_running() { @tempo.beats_per_second() } else { 0.0 }
