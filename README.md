@@ -34,6 +34,7 @@ A floor is stuck once 100,000 beats in a row have passed in which no grain was p
 
 - **A stuck floor stops** on that very beat, and the page goes idle. The ledger calls the springs that were pouring "stuck", and says why, and that repainting frees the grains. They still count as traveling.
 - **A new spring, a top-up, a wall, paint or the eraser** starts the count afresh. A floor is never stuck while something has yet to come again after Start over.
+- **A stroke that changes nothing** starts it afresh too, and so lets a stuck floor run on. Start over repeats that at the same point, so that it ends with the same tiles.
 - **The ledger says how many grains are walled in,** when any are.
 
 ## Choosing a floor

@@ -75,6 +75,10 @@ pub fn Diary.forget_springs(edit self, places: [Place]) {
   @ahead.retain(entry => not entry.has_spring_among(places))
 }
 
+pub fn Diary.has_spring_among(self, places: [Place]) -> Bool {
+  (@past + @ahead).any(entry => entry.has_spring_among(places))
+}
+
 fn Entry.has_spring_among(self, places: [Place]) -> Bool {
   @deed is :place_spring(spring) and places.has(spring.place)
 }

@@ -367,6 +367,14 @@ pub fn Floor.paint(edit self, places: [Place], order: Order) {
   }
 }
 
+pub fn Floor.would_change_walls(self, places: [Place], is_wall: Bool) -> Bool {
+  @grid().tiles_at(places).any(tile => @seats.enclosures.walls[tile] != is_wall)
+}
+
+pub fn Floor.would_change_paint(self, places: [Place], order: Order) -> Bool {
+  @grid().tiles_at(places).any(tile => @turnstiles[tile].painted != order)
+}
+
 // A floor that has the same walls and painted orders, before any grain was poured.
 pub fn Floor.swept(self) -> Floor {
   claim result.is_fresh_copy_of(self)

@@ -21,7 +21,8 @@ pub type Flow = waiting | pouring | stuck | dry | full
 pub type Patience = Size where it > 0
 
 // A grain that has taken `long_journey` steps is a straggler. Falling paint can trap one for good.
-// `patience` is how many fruitless beats in a row make the floor stuck.
+// `patience` is how many fruitless beats in a row make the floor stuck. `stirred_at` is the beat at
+// which that count was last started afresh by a stroke that changed nothing.
 pub type Mosaic {
   pub readonly floor: Floor,
   pub readonly springs: List<Spring> = [],
@@ -31,6 +32,7 @@ pub type Mosaic {
   next_spring: Size = 0,
   beats: Size = 0,
   fruitless_beats: Size = 0,
+  stirred_at: Size = 0,
 }
   // No spring pours more than its measure.
   claim every spring in @springs { spring.poured <= spring.measure }
@@ -100,7 +102,7 @@ pub fn Mosaic.beat(edit self) {
       and @floor.seats.settled == old @floor.seats.settled
       and old @floor.are_all_falling()
     @fruitless_beats
-      == if is_fruitless and old @diary.ahead.is_empty() { old @fruitless_beats + 1 } else { 0 }
+      == if is_fruitless and not old @has_more_to_come() { old @fruitless_beats + 1 } else { 0 }
   }
 
   // A grain that's moving on any other turning order keeps the floor going.
@@ -112,7 +114,7 @@ pub fn Mosaic.beat(edit self) {
 
   if @has_stopped() { return }
   figures = (@floor.poured, @floor.seats.settled)
-  may_count = @diary.ahead.is_empty() and @floor.are_all_falling()
+  may_count = not @has_more_to_come() and @floor.are_all_falling()
   if @beats % beats_between_grains == 0 { @offer_turn() }
   @floor.beat()
   counts = may_count and figures == (@floor.poured, @floor.seats.settled)
@@ -121,6 +123,8 @@ pub fn Mosaic.beat(edit self) {
   @diary.tick()
   @catch_up()
 }
+
+fn Mosaic.has_more_to_come(self) -> Bool { not @diary.ahead.is_empty() or @beats < @stirred_at }
 
 pub fn Mosaic.is_stuck(self) -> Bool { @fruitless_beats >= @patience }
 
@@ -333,19 +337,25 @@ pub fn Mosaic.build_walls(edit self, places: [Place]) {
   claim @floor.has_grains_of(old @floor) and @floor.has_walls_set(old @floor, places, true)
   claim identical(@floor.turnstiles, old @floor.turnstiles) and @fruitless_beats == 0
 
-  @fruitless_beats = 0
+  @note_stroke(@floor.would_change_walls(places, true))
   @remove_springs(places)
   @floor.set_walls(places, true)
   @catch_up()
 }
 
 pub fn Mosaic.paint(edit self, places: [Place], order: Order) {
-  claim identical(self, Mosaic { ..old self, floor: @floor, fruitless_beats: 0 })
+  claim identical(self, Mosaic {
+    ..old self,
+    floor: @floor,
+    fruitless_beats: 0,
+    stirred_at: @stirred_at,
+  })
+
   claim if old @is_caught_up() { @is_caught_up() }
   claim @floor.has_grains_of(old @floor) and @floor.is_repainted(old @floor, places, order)
   claim identical(@floor.seats, old @floor.seats)
 
-  @fruitless_beats = 0
+  @note_stroke(@floor.would_change_paint(places, order))
   @floor.paint(places, order)
 }
 
@@ -356,11 +366,21 @@ pub fn Mosaic.erase(edit self, places: [Place]) {
   claim @floor.has_grains_of(old @floor) and @floor.has_walls_set(old @floor, places, false)
   claim @floor.is_repainted(old @floor, places, :clockwise) and @fruitless_beats == 0
 
-  @fruitless_beats = 0
+  is_change = @diary.has_spring_among(places)
+    or @floor.would_change_walls(places, false)
+    or @floor.would_change_paint(places, :clockwise)
+  @note_stroke(is_change)
   @remove_springs(places)
   @floor.set_walls(places, false)
   @floor.paint(places, :clockwise)
   @catch_up()
+}
+
+// Any stroke starts the count afresh. If it changes nothing, then starting over still has to grow
+// the same tiles, so the floor mustn't get stuck any sooner the next time.
+fn Mosaic.note_stroke(edit self, is_change: Bool) {
+  if is_change { @stirred_at = 0 } else if @fruitless_beats > 0 { @stirred_at = @beats }
+  @fruitless_beats = 0
 }
 
 fn Mosaic.remove_springs(edit self, places: [Place]) {

@@ -488,11 +488,55 @@ test "however it was poured since the floor last changed, starting over ends wit
   expect mosaic.floor == first.floor
 }
 
+// A stroke over the falling floor below that leaves it as it was.
+type IdleStroke = wall | paint | erase
+
+fn stroke_idly(edit mosaic: Mosaic, stroke: IdleStroke) {
+  match stroke {
+    :wall => mosaic.build_walls(wall_down_column(9))
+    :paint => mosaic.paint(wall_down_column(2), :falling)
+    :erase => mosaic.erase(wall_down_column(11))
+  }
+}
+
+test "a floor that got stuck regrows the same tiles, even if idle strokes kept it going" (
+  patience: Brief,
+  steps: List<(Pouring, IdleStroke?)>,
+) {
+  var mosaic = Mosaic(small, patience: patience)
+  for x in 1..9 { mosaic.paint(wall_down_column(x), :falling) }
+  mosaic.build_walls(wall_down_column(9))
+  mosaic.place_spring(Spring { place: left, glaze: :jade, measure: 99 })
+  run_to_end(edit mosaic)
+  for (step, idle_stroke) in steps {
+    pour(edit mosaic, step)
+    if idle_stroke is some(stroke) {
+      stroke_idly(edit mosaic, stroke)
+      expect not mosaic.is_stuck()
+    }
+  }
+
+  run_to_end(edit mosaic)
+  first = copy mosaic
+  mosaic.sweep()
+  run_to_end(edit mosaic)
+  expect ledger(mosaic) == ledger(first) and tally(mosaic) == tally(first)
+  expect mosaic.floor == first.floor
+}
+
 // A plain model of starting over is a collector who never sweeps. She takes a new plain mosaic with
 // the same walls and paint, and works through her notes by hand. A note's `wait` is how many beats
 // went by since the one before it, and `waited` is how many have since the last one done.
+// `idle_stroke` is the beat at which she last cut a count short without changing anything.
 data Note { wait: Int, step: Pouring }
-type Collector { plain: PlainMosaic, notes: List<Note> = [], done: Int = 0, waited: Int = 0 }
+
+type Collector {
+  plain: PlainMosaic,
+  notes: List<Note> = [],
+  done: Int = 0,
+  waited: Int = 0,
+  idle_stroke: Int = 0,
+}
 
 fn Collector.take_step(edit self, step: Step) {
   match step {
@@ -510,6 +554,8 @@ fn Collector.take_step(edit self, step: Step) {
     }
     :build(building) => {
       places = building.places()
+      before = (@plain.bare_copy(), @notes.size)
+      was_counting = @plain.counting_from < @plain.beats and not @plain.has_more_to_come
       match building {
         :wall(_) | :wall_over(_) => @plain.build_walls(places)
         :erase(_) => @plain.erase(places)
@@ -517,6 +563,8 @@ fn Collector.take_step(edit self, step: Step) {
       }
 
       if building is not :paint(_, _) { @cross_out(places) }
+      if was_counting { @idle_stroke = @plain.beats }
+      if before != (@plain.bare_copy(), @notes.size) { @idle_stroke = 0 }
     }
   }
 
@@ -538,7 +586,8 @@ fn Collector.follow_notes(edit self) {
     (@done, @waited) = (@done + 1, 0)
   }
 
-  @plain.has_more_to_come = @done < @notes.size
+  if @plain.beats == @idle_stroke { @plain.counting_from = @plain.beats }
+  @plain.has_more_to_come = @done < @notes.size or @plain.beats < @idle_stroke
 }
 
 // When a note is crossed out, its wait is added to the next one's.

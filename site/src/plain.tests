@@ -65,8 +65,8 @@ pub type PlainMosaic {
   travelers: List<Traveler> = [],
   springs: List<Spring> = [],
   whose_turn: Size = 0,
-  beats: Size = 0,
-  counting_from: Size = 0,
+  pub readonly beats: Size = 0,
+  pub counting_from: Size = 0,
   pub has_more_to_come: Bool = false,
 }
 
