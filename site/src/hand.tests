@@ -1,5 +1,7 @@
 import test_tabs { BrowserTab, becomes_true, css, wait }
 import ./glaze { Glaze }
+import ./grid { floor_grid }
+import ./scenes { Scene, middle }
 import ./toolbox { Tool }
 import ./visitor { Sight, choose_floor, draw, is_dark, is_golden, is_near, ledger, open_page }
 
@@ -358,6 +360,31 @@ test "the ledger says why a falling shaft is stuck, and repainting frees it" {
   sight.drag(tab, 0.0, -31.0, 0.0, 30.0)
   let_finish(tab, "Springs: 1 out of room")
   expect ledger(tab) == [180, 180, 0]
+}
+
+test "the ledger says how many grains are walled in, until their walls are erased" {
+  set_time_limit(480s)
+  (tab, close) = (open_page(), Sight.reaching(7))
+  tab.click("Pause")
+  tab.type("Pace", "30")
+  spots = Scene.four_springs.lay_out().floor.travelers[..2].map(grain => {
+    at = floor_grid.place_of(grain.tile)
+    (F64(at.x - middle.x), F64(at.y - middle.y))
+  })
+
+  tab.click("Wall")
+  for (x, y) in spots { close.tap(tab, x, y) }
+  tab.click("Resume")
+  tab.click("Erase")
+  for k, (x, y) in spots {
+    wait(300ms)
+    expect tab.texts(css(".ledger p"))
+      == ["Springs: 4 pouring", ["2 grains walled in", "1 grain walled in"][k]]
+    close.tap(tab, x, y)
+  }
+
+  wait(200ms)
+  expect tab.texts(css(".ledger p")) == ["Springs: 4 pouring"]
 }
 
 // ## By keyboard
