@@ -56,6 +56,7 @@ pub data Survey {
   poured: Size = 0,
   settled: Size = 0,
   travelers: List<Grain> = [],
+  walled_in: Size = 0,
   springs: List<(Spring, Flow)> = [],
   extent: Area? = none,
   is_at_rest: Bool = true,
@@ -76,6 +77,10 @@ export fn survey(engine: Engine) -> Survey {
   claim every k, spring in engine.mosaic.springs {
     result.springs[k] == (spring, engine.mosaic.flow_of(spring))
   }
+
+  // It owns up to each grain that has nowhere to stop, so none is left unexplained at rest.
+  claim result.walled_in == floor.travelers.count(grain => floor.is_filled_around(grain.tile))
+  claim if result.is_at_rest { result.walled_in == result.travelers.size }
 
   mosaic = engine.mosaic
   Survey {
