@@ -79,7 +79,7 @@ export fn survey(engine: Engine) -> Survey {
   }
 
   // It owns up to each grain that has nowhere to stop, so none is left unexplained at rest.
-  claim result.walled_in == floor.travelers.count(grain => floor.is_filled_around(grain.tile))
+  claim result.walled_in == floor.travelers.count(grain => floor.is_walled_in(grain))
   claim if result.is_at_rest { result.walled_in == result.travelers.size }
 
   mosaic = engine.mosaic
@@ -87,6 +87,7 @@ export fn survey(engine: Engine) -> Survey {
     poured: mosaic.floor.poured,
     settled: mosaic.floor.seats.settled,
     travelers: mosaic.floor.travelers,
+    walled_in: mosaic.floor.walled_in(),
     springs: mosaic.springs.map(spring => (spring, mosaic.flow_of(spring))),
     extent: extent_of(mosaic),
     is_at_rest: mosaic.is_at_rest(),

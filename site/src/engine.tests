@@ -222,3 +222,22 @@ test "what's done while it regrows takes effect at once, and the rest still foll
   carry_out(edit engine, :sweep)
   expect have_same_tiles(engine, first)
 }
+
+// ## Grains that can't settle
+
+test "two grains under new walls are walled in, even at rest, until those walls are erased" {
+  var engine = open(:empty_floor)
+  obey(edit engine, spring_at(0, :jade, 1000))
+  _ = run(edit engine, Work { beats: 9999, grains: 300, steps: 999_999 })
+  spots = survey(engine).travelers[..2].map(grain => floor_grid.place_of(grain.tile))
+  for spot in spots { obey(edit engine, :build(:stroke(spot, spot, 1))) }
+  expect survey(engine).walled_in == 2 and survey(engine).travelers.size > 2
+
+  finish(edit engine)
+  for k, spot in spots {
+    expect survey(engine).walled_in == 2 - k
+    carry_out(edit engine, :erase(:stroke(spot, spot, 1)))
+  }
+
+  expect survey(engine).walled_in == 0 and survey(engine).settled == 1000
+}

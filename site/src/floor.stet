@@ -185,6 +185,17 @@ pub fn Floor.beat(edit self) {
   }
 }
 
+pub spec fn Floor.is_walled_in(self, grain: Grain) -> Bool {
+  grain.tile < @turnstiles.size and @is_filled_around(grain.tile)
+}
+
+// How many travelers have no vacant tile to go to.
+pub fn Floor.walled_in(self) -> Size {
+  claim result == @travelers.count(grain => @is_walled_in(grain))
+
+  @travelers.count(grain => @seats.vacancies_around(grain.tile) == 0)
+}
+
 // Whether every traveler that can move is on a tile that turns in the falling order.
 pub fn Floor.are_all_falling(self) -> Bool {
   claim result == every grain in @travelers {

@@ -367,7 +367,7 @@ test "the ledger says how many grains are walled in, until their walls are erase
   (tab, close) = (open_page(), Sight.reaching(7))
   tab.click("Pause")
   tab.type("Pace", "30")
-  spots = Scene.four_springs.lay_out().floor.travelers[..2].map(grain => {
+  spots = Scene.four_springs.lay_out().floor.travelers[1..3].map(grain => {
     at = floor_grid.place_of(grain.tile)
     (F64(at.x - middle.x), F64(at.y - middle.y))
   })

@@ -124,6 +124,9 @@ view Ledger(survey: Survey) {
       <div><dt>"Traveling"</dt><dd>{survey.travelers.size.with_commas()}</dd></div>
     </dl>
     <p>{describe_springs(survey.springs.map(((_, flow)) => flow))}</p>
+    if survey.walled_in > 0 {
+      <p class="trouble">"{survey.walled_in.with_noun("grain", "grains")} walled in"</p>
+    }
     if survey.is_stuck {
       <p class="trouble">"Grains can't climb out of falling paint. Repainting frees them."</p>
     }
