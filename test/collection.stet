@@ -1,6 +1,7 @@
 // Grows each floor of the collection at its full size. One that never came to rest would hold up
 // the tour for good.
-import /site/src/engine { Command, Engine, Work }
+import /site/src/engine { Command, Engine, Reading, Work }
+import /site/src/grid { floor_grid }
 import /site/src/scenes { Scene }
 
 // The longest takes 15 million.
@@ -64,6 +65,22 @@ fn waterfall_gets_stuck() -> Bool {
   endings.size == 1
 }
 
+fn readings(handle: Engine) -> List<Reading?> {
+  List.filled_by(floor_grid.size(), tile => engine.inspect(handle, floor_grid.place_of(tile)))
+}
+
+fn undone_ring_leaves_no_trace() -> Bool {
+  var alone = engine.open(:one_spring), meddled = engine.open(:one_spring)
+  for command in [Command.begin_stroke, :build(:ring(scenes.middle, 20.0, 2)), :undo] {
+    _ = engine.run(edit meddled, Work { beats: 999_999, grains: 2000, steps: 99_999_999 })
+    engine.obey(edit meddled, command)
+  }
+
+  _ = finish(edit alone)
+  _ = finish(edit meddled)
+  engine.tile_codes(meddled) == engine.tile_codes(alone) and readings(meddled) == readings(alone)
+}
+
 fn main() -> u8 {
   for scene in Scene.all {
     if not grows_as_before(scene) {
@@ -74,6 +91,11 @@ fn main() -> u8 {
 
   if not waterfall_gets_stuck() {
     Log.line("Waterfall didn't get stuck as it should, after +10,000 or after starting over")
+    return 1
+  }
+
+  if not undone_ring_leaves_no_trace() {
+    Log.line("One spring ended differently for a ring that was undone")
     return 1
   }
 

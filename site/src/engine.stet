@@ -1,5 +1,6 @@
 // The page's way in to a Mosaic. A large one takes a billion steps, so this module runs as Wasm.
 // The mosaic stays there behind a handle, and the page gets only what it shows.
+import extra/undo { History }
 import ./floor { Floor, Grain }
 import ./glaze { Glaze }
 import ./grid { Area, Place, Side, floor_grid }
@@ -9,30 +10,81 @@ import ./shapes { Figure }
 import ./tile_code { TileCode }
 import ./turnstile { Order }
 
-pub unique type Engine { mosaic: Mosaic }
+const steps_kept = 10
 
-export fn open(scene: Scene) -> Engine { Engine { mosaic: scene.lay_out() } }
+// A stay on one floor. `number` tells it from the stays before it, which may be of the same scene.
+data Visit { scene: Scene, number: Size = 0, is_worked_on: Bool = false }
 
+// `history` has the mosaic and the visit as they were just before each step.
+pub unique type Engine { mosaic: Mosaic, visit: Visit, history: History<(Mosaic, Visit)> }
+
+export fn open(scene: Scene) -> Engine {
+  Engine {
+    mosaic: scene.lay_out(),
+    visit: Visit { scene },
+    history: History<(Mosaic, Visit)>.new(max_steps: steps_kept),
+  }
+}
+
+// A drag comes as many figures. They're all one step, which starts at `begin_stroke`.
 pub type Command =
   | open(Scene)
+  | open_next
   | sweep
   | top_up(grains: Size)
   | place_spring(Spring)
+  | begin_stroke
   | build(Figure)
   | paint(Figure, Order)
   | erase(Figure)
+  | undo
 
-export fn obey(edit engine: Engine, command: Command) {
+// Returns whether a floor that had been left has come back.
+export fn obey(edit engine: Engine, command: Command) -> ignorable Bool {
+  number = copy engine.visit.number
+  if engine.is_step(command) {
+    engine.history.record((engine.mosaic, engine.visit))
+    engine.visit.is_worked_on = true
+  }
+
   match command {
-    :open(scene) => engine.mosaic = scene.lay_out()
+    :open(scene) => engine.go_to(scene)
+    :open_next => engine.go_to(engine.visit.scene.next_on_tour())
     :sweep => engine.mosaic.sweep()
     :top_up(grains) => engine.mosaic.top_up(grains)
     :place_spring(spring) => engine.mosaic.place_spring(spring)
+    :begin_stroke => {}
     :build(figure) => engine.mosaic.build_walls(figure.places())
     :paint(figure, order) => engine.mosaic.paint(figure.places(), order)
     :erase(figure) => engine.mosaic.erase(figure.places())
+    :undo => engine.undo()
+  }
+
+  engine.visit.number < number
+}
+
+fn Engine.is_step(self, command: Command) -> Bool {
+  match command {
+    :open(_) | :open_next => @visit.is_worked_on
+    :top_up(_) => not @mosaic.springs.is_empty()
+    :place_spring(spring) => inspect(self, spring.place) is not none
+    :sweep | :begin_stroke => true
+    :build(_) | :paint(_, _) | :erase(_) | :undo => false
   }
 }
+
+fn Engine.go_to(edit self, scene: Scene) {
+  @mosaic = scene.lay_out()
+  @visit = Visit { scene, number: @visit.number + 1 }
+}
+
+fn Engine.undo(edit self) {
+  var state = (copy @mosaic, copy @visit)
+  @history.undo(edit state)
+  (@mosaic, @visit) = state
+}
+
+export fn scene_of(engine: Engine) -> Scene { engine.visit.scene }
 
 // An amount of running. A step is one traveler's turn in a beat.
 pub data Work { beats: Size = 0, grains: Size = 0, steps: Size = 0 }
@@ -61,6 +113,7 @@ pub data Survey {
   extent: Area? = none,
   is_at_rest: Bool = true,
   is_stuck: Bool = false,
+  can_undo: Bool = false,
 }
 
 pub fn Survey.has_stopped(self) -> Bool { @is_at_rest or @is_stuck }
@@ -92,6 +145,7 @@ export fn survey(engine: Engine) -> Survey {
     extent: extent_of(mosaic),
     is_at_rest: mosaic.is_at_rest(),
     is_stuck: mosaic.is_stuck(),
+    can_undo: engine.history.can_undo(),
   }
 }
 

@@ -195,7 +195,7 @@ test "choosing a floor forgets what was poured" {
   var engine = two_pools()
   obey(edit engine, :open(:empty_floor))
   carry_out(edit engine, :sweep)
-  expect survey(engine) == Survey {}
+  expect survey(engine) == Survey { can_undo: true }
 }
 
 test "a spring that's erased or walled over takes with it the one that it replaced" {
@@ -240,4 +240,118 @@ test "two grains under new walls are walled in, even at rest, until those walls 
   }
 
   expect survey(engine).walled_in == 0 and survey(engine).settled == 1000
+}
+
+// ## Undo
+
+test "Undo takes back an eraser's whole drag, then Start over, then a top-up" {
+  var engine = grow([spring_at(0, :jade, 1000), :top_up(1000)])
+  first = copy engine.mosaic
+  obey(edit engine, :begin_stroke)
+  for x in -6..6 { obey(edit engine, :erase(:stroke(east(x), east(x + 1), 3))) }
+  expect flows(engine).is_empty()
+
+  obey(edit engine, :undo)
+  expect flows(engine) == [:dry]
+  carry_out(edit engine, :sweep)
+  expect survey(engine).settled == 2000 and have_same_tiles(engine, first)
+  obey(edit engine, :undo)
+  expect have_same_tiles(engine, first)
+  obey(edit engine, :undo)
+  expect survey(engine).settled == 1000 and survey(engine).is_at_rest
+}
+
+test "one Undo comes back from any number of untouched floors, even by way of the same one" {
+  set_time_limit(120s)
+  var engine = grow([spring_at(0, :jade, 100)])
+  first = copy engine.mosaic
+  for _ in 0..each(0, 12) { expect not obey(edit engine, :open_next) }
+  obey(edit engine, :open(:empty_floor))
+
+  // A floor is untouched again once its only step is undone.
+  obey(edit engine, spring_at(0, :madder, 1))
+  expect not obey(edit engine, :undo)
+  obey(edit engine, :open(:empty_floor))
+
+  expect obey(edit engine, :undo)
+  expect scene_of(engine) == :empty_floor and have_same_tiles(engine, first)
+}
+
+test "just the last ten steps can be undone, and the floor is still one that was worked on" {
+  set_time_limit(120s)
+  var engine = grow(List.filled_by(12, k => spring_at(k, :jade, 1)))
+  for undone in 1..=11 {
+    obey(edit engine, :undo)
+    expect survey(engine).springs.size == max(12 - undone, 2)
+    expect survey(engine).can_undo == (undone < 10)
+  }
+
+  obey(edit engine, :open_next)
+  expect obey(edit engine, :undo)
+  expect survey(engine).springs.size == 2
+}
+
+test "a spring that's refused is no step, and nor is a top-up with no spring to take it" {
+  var window = open(:rose_window), empty = open(:empty_floor)
+  for x in [141, 240, 999] { obey(edit window, spring_at(x, :jade, 1)) }
+  obey(edit empty, :top_up(1000))
+  expect not survey(window).can_undo and not survey(empty).can_undo
+}
+
+type Near = Int where -3 <= it <= 3
+
+type Move =
+  | spring(Near, Glaze)
+  | top_up
+  | start_over
+  | wall(Near)
+  | paint(Near, Order)
+  | erase(Near)
+  | leave
+
+// Each move is followed by some beats of pouring.
+type Moves = List<(Move, u8)> where it.size <= 4
+
+fn play(edit engine: Engine, moves: [(Move, u8)]) {
+  for (move, beats) in moves {
+    if move is :wall(_) | :paint(_, _) | :erase(_) { obey(edit engine, :begin_stroke) }
+    obey(edit engine, match move {
+      :spring(x, glaze) => spring_at(x, glaze, 20)
+      :top_up => :top_up(9)
+      :start_over => :sweep
+      :wall(x) => :build(:ring(east(x), 2.0, 1))
+      :paint(x, order) => :paint(:stroke(east(x), east(0), 3), order)
+      :erase(x) => :erase(:stroke(east(x), east(x), 3))
+      :leave => :open_next
+    })
+
+    _ = run(edit engine, Work { beats, grains: 999, steps: 999_999 })
+  }
+}
+
+test "whatever was done, and however it poured on, Undo goes back through just what was there" (
+  moves: Moves,
+) {
+  set_time_limit(120s)
+  var engine = open(:one_spring), earlier = List<(Mosaic, Visit)>()
+  for move in [(Move.top_up, u8(90))] + moves {
+    before = (copy engine.mosaic, copy engine.visit)
+    is_step = match move.0 {
+      :spring(x, _) => not code_at(engine, east(x)).is_wall()
+      :top_up => not flows(engine).is_empty()
+      :leave => earlier.last()?.1.number == engine.visit.number
+      else => true
+    }
+
+    if is_step { earlier.push(before) }
+    play(edit engine, [move])
+  }
+
+  while earlier.pop() is some((mosaic, visit)) {
+    obey(edit engine, :undo)
+    is_same_mosaic = engine.mosaic == mosaic
+    expect is_same_mosaic and engine.visit == visit
+  }
+
+  expect not survey(engine).can_undo
 }
