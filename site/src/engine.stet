@@ -17,6 +17,13 @@ data Visit { scene: Scene, number: Size = 0, is_worked_on: Bool = false }
 
 // `history` has the mosaic and the visit as they were just before each step.
 pub unique type Engine { mosaic: Mosaic, visit: Visit, history: History<(Mosaic, Visit)> }
+  claim @history.max_steps == steps_kept
+
+spec fn Engine.after_undo(self) -> (Mosaic, Visit) {
+  var history = copy @history, state = (copy @mosaic, copy @visit)
+  history.undo(edit state)
+  state
+}
 
 export fn open(scene: Scene) -> Engine {
   Engine {
@@ -41,6 +48,16 @@ pub type Command =
 
 // Returns whether a floor that had been left has come back.
 export fn obey(edit engine: Engine, command: Command) -> ignorable Bool {
+  // Undo leads back to just what there was before a step, and nothing else changes where it leads.
+  claim if command is :undo {
+    identical((engine.mosaic, engine.visit), (old engine).after_undo())
+  } else if (old engine).is_step(command) {
+    engine.history.can_undo()
+      and identical(engine.after_undo(), (old engine.mosaic, old engine.visit))
+  } else {
+    identical(engine.history, old engine.history)
+  }
+
   number = copy engine.visit.number
   if engine.is_step(command) {
     engine.history.record((engine.mosaic, engine.visit))
@@ -91,6 +108,8 @@ pub data Work { beats: Size = 0, grains: Size = 0, steps: Size = 0 }
 
 // Runs until it reaches any of the limits, and returns how much it did.
 export fn run(edit engine: Engine, limit: Work) -> Work {
+  claim identical(engine.history, old engine.history) and engine.visit == old engine.visit
+
   poured_before = engine.mosaic.floor.poured
   var done = Work {}
   while done.beats < limit.beats and done.grains < limit.grains and done.steps < limit.steps {
