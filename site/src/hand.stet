@@ -1,18 +1,22 @@
 // What a mouse, a finger or the keyboard does on the floor.
 import vectors { vec2 }
 import extra/gestures { Motion }
+import ./engine { Command }
 import ./grid { Place, Side }
 import ./markers { Marker }
 import ./mosaic { Spring }
 import ./shapes { Figure, distance }
 import ./studio
-import ./toolbox
+import ./toolbox { Tool }
 import ./viewer
 
 var pointers = gestures.Pointers.new()
 
 // Where the tool was last put to the floor. It's none when a press is only moving the floor.
 var anchor: Place? = none
+
+// The tool that this press has drawn with. Whatever more it draws is part of the same step.
+var tool_in_use: Tool? = none
 
 // The floor can move under a pixel of the canvas, whereas a tile goes with it. The keyboard works
 // in the middle of the canvas.
@@ -50,6 +54,7 @@ pub fn is_down() -> Bool { @pointers.count() > 0 }
 
 // A second finger, or any button but the main one, moves the floor.
 pub fn press(event: PointerEvent) {
+  let_go()
   @pointers.press(event)
   @aim = :pixel(vec2(event.x, event.y))
   @anchor = if event.button == 0 and @pointers.count() == 1 { place_at(event) } else { none }
@@ -75,7 +80,13 @@ pub fn lift(event: PointerEvent) {
 }
 
 // Forgets whatever the tool had begun.
-pub fn let_go() { @anchor = none }
+pub fn let_go() { (@anchor, @tool_in_use) = (none, none) }
+
+// Lets go, and ignores the rest of any press, which would otherwise drag the floor along.
+pub fn take_away() {
+  let_go()
+  @pointers = gestures.Pointers.new()
+}
 
 pub fn cancel(event: PointerEvent) {
   @pointers.cancel(event)
@@ -129,6 +140,7 @@ fn press_enter() {
   } else if @anchor.take() is some(start) {
     drag(start, here)
   } else {
+    let_go()
     @anchor = here
   }
 }
@@ -159,12 +171,18 @@ fn tap(touched: Place) {
 fn drag(from: Place, to: Place) {
   stroke = Figure.stroke(from, to, brush_width())
   match toolbox.tool {
-    :wall => studio.ask(:build(stroke))
-    :paint => studio.ask(:paint(stroke, toolbox.order))
-    :erase => studio.ask(:erase(stroke))
+    :wall => add_to_stroke(:build(stroke))
+    :paint => add_to_stroke(:paint(stroke, toolbox.order))
+    :erase => add_to_stroke(:erase(stroke))
     :ring => if from != to {
-      studio.ask(:build(:ring(from, distance(from, to), brush_width())))
+      add_to_stroke(:build(:ring(from, distance(from, to), brush_width())))
     }
     :look | :spring => {}
   }
+}
+
+fn add_to_stroke(command: Command) {
+  if @tool_in_use != toolbox.tool { studio.ask(:begin_stroke) }
+  @tool_in_use = toolbox.tool
+  studio.ask(command)
 }

@@ -7,7 +7,7 @@ import ./studio
 import ./toolbox { Tool }
 import ./viewer
 
-type Shortcut = take_up(Tool) | pause | pour | start_over | next_floor | next_coloring | save | help
+type Shortcut = take_up(Tool) | pause | pour | start_over | undo | next_floor | next_coloring | save | help
 
 const commands: List<Command<Shortcut>> = [
   Command { id: :take_up(:look), label: "Look", keys: "l" },
@@ -19,6 +19,8 @@ const commands: List<Command<Shortcut>> = [
   Command { id: :pause, label: "Pause or resume", keys: "k" },
   Command { id: :pour, label: "Pour 1,000 more", keys: "m" },
   Command { id: :start_over, label: "Start over", keys: "o" },
+  Command { id: :undo, label: "Undo", keys: "z" },
+  Command { id: :undo, label: "Undo", keys: "mod+z" },
   Command { id: :next_floor, label: "Next floor", keys: "n" },
   Command { id: :next_coloring, label: "Next coloring", keys: "c" },
   Command { id: :save, label: "Save a picture", keys: "d" },
@@ -37,7 +39,9 @@ pub fn hear(key: KeyEvent) {
     :pause => studio.set_paused(not studio.is_paused)
     :pour => studio.ask(:top_up(1000))
     :start_over => studio.start_over()
-    :next_floor => studio.choose(studio.scene.next_on_tour())
+    // There's no redo, so a key that's held a moment too long mustn't take all ten steps.
+    :undo => if not key.repeat { studio.undo() }
+    :next_floor => studio.choose_next()
     :next_coloring =>
       viewer.set_coloring(Coloring.all[(Int(viewer.coloring) + 1) % Coloring.all.size])
     :save => album.request_picture()

@@ -1,6 +1,7 @@
 // The panel beside the floor.
 import icons { Icon }
 import widgets/menus
+import widgets/shortcuts
 import ./album
 import ./engine { Survey }
 import ./faces { Coloring }
@@ -26,7 +27,7 @@ pub view Panel() {
 view Collection() {
   <section class="collection" aria-label="Collection">
     <div class="line">
-      <menus.Select aria-label="Floor" class="grow">
+      <menus.Select aria-label="Floor" class="grow" on.keydown={pass_on_undo(event)}>
         view label() { {studio.scene.title} }
         for scene in Scene.all {
           <menus.Option selected={scene == studio.scene} on.click={studio.choose(scene)}>
@@ -46,6 +47,17 @@ view Collection() {
     </div>
     <p class="caption">{scenes.caption(studio.scene)}</p>
   </section>
+}
+
+// The menu keeps the focus after a choice, and opens at any letter. But Z has to undo that choice.
+action pass_on_undo(key: KeyEvent) {
+  overlap if running
+
+  if shortcuts.keys_of(key) != "z" { return }
+  key.stop_propagation()
+  help.hear(key)
+  await next_draw()
+  menus.close_menu()
 }
 
 view Pouring() {
@@ -70,6 +82,13 @@ view Pouring() {
         on.input={studio.set_pace(value)}
       />
       <Icon name={icons.rabbit}/>
+      <button
+        data-tip="Take back the last step"
+        disabled={not studio.can_undo}
+        on.click={studio.undo()}
+      >
+        "Undo"
+      </button>
     </div>
     <div class="line">
       for grains in [Size(1), 1000, 10_000] {

@@ -34,8 +34,14 @@ pub fn ask(command: Command) {
 }
 
 pub fn choose(chosen: Scene) {
-  open(chosen)
-  set_touring(false)
+  ask(:open(chosen))
+  begin(chosen)
+}
+
+// The engine works out which floor is next, since an Undo may be waiting to bring another back.
+pub fn choose_next() {
+  ask(:open_next)
+  begin(@scene.next_on_tour())
 }
 
 pub fn start_over() {
@@ -43,15 +49,28 @@ pub fn start_over() {
   restart_pace(brisk)
 }
 
+// A step that's still waiting for its frame can be undone too.
+pub live can_undo = @survey.can_undo
+  or @commands.any(command => command is :sweep | :top_up(_) | :place_spring(_) | :begin_stroke)
+
+pub fn undo() {
+  if not @can_undo { return }
+  hand.take_away()
+  ask(:undo)
+}
+
 pub fn set_pace(level: F64) { @tempo = Pace.held_at(level) }
 pub fn set_paused(wanted: Bool) { @is_paused = wanted }
 pub fn set_touring(wanted: Bool) { @is_touring = wanted }
 
-fn open(chosen: Scene) {
-  @scene = chosen
-  @commands.push(:open(chosen))
-  @survey = Survey { is_at_rest: false }
+fn begin(chosen: Scene) {
+  @survey = Survey { is_at_rest: false, can_undo: @survey.can_undo }
   restart_pace(if chosen == :four_springs { 0.0 } else { brisk })
+  show(chosen)
+}
+
+fn show(chosen: Scene) {
+  @scene = chosen
   hand.let_go()
   viewer.cut_to(chosen.opening_area())
 }
@@ -78,7 +97,8 @@ task tour {
   await sleep(time_to_admire)
   @is_admired = true
   await sleep(time_to_fade)
-  open(@scene.next_on_tour())
+  @commands.push(:open_next)
+  begin(@scene.next_on_tour())
 }
 
 // ## Running
@@ -86,7 +106,12 @@ task tour {
 // Obeys the commands and runs the mosaic for a frame. Returns whether it has changed.
 pub fn advance(edit handle: Engine, seconds: F64) -> Bool {
   has_commands = not @commands.is_empty()
-  for command in replace(edit @commands, []) { engine.obey(edit handle, command) }
+  var has_come_back = false
+  for command in replace(edit @commands, []) {
+    if engine.obey(edit handle, command) { has_come_back = true }
+  }
+
+  if has_come_back { show(engine.scene_of(handle)) }
   has_run = is_running() and run_for(edit handle, seconds)
   if has_commands or has_run { @survey = engine.survey(handle) }
   has_commands or has_run
