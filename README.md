@@ -24,8 +24,9 @@ Undo is a button, and the keys Z, Ctrl+Z and Cmd+Z. Nothing asks first. It puts 
 
 - **A step** is a placed spring, a top-up, Start over, or one use of Wall, Ring, Paint or Erase, however long the drag. Touching a wall with a spring in hand is none, and nor is M on a floor with no springs.
 - **Leaving a floor that you've worked on** is a step too, whether by the menu, N or the tour. Leaving an untouched floor is none, so touring never pushes your work out of reach.
-- **The last ten steps** can be undone. With none left, the button is disabled and the keys do nothing. There's no redo.
+- **The last ten steps** can be undone. With none left, the button is disabled and the keys do nothing. There's no redo, so a key that's held down takes back only one.
 - **It turns the tour off,** and drops a stroke or ring in progress. It leaves the pause, pace, tool and coloring alone. The view stays too, unless a floor that you'd left comes back, which is shown whole.
+- **A spring that's undone gives back its glaze,** if the springs are still taking the glazes in turn.
 - **While Wall, Ring or Erase is in hand,** each spring that's waiting or has yet to come again is drawn faintly, so that you can see what you'd strike out.
 
 ## Grains that can't settle

@@ -12,8 +12,8 @@ import ./turnstile { Order }
 
 const steps_kept = 10
 
-// A stay on one floor. `number` tells it from the stays before it, which may be of the same scene.
-data Visit { scene: Scene, number: Size = 0, is_worked_on: Bool = false }
+// A stay on one floor. Until that's worked on, `last_step` is none, or the leaving of another.
+data Visit { scene: Scene, last_step: Command? = none }
 
 // `history` has the mosaic and the visit as they were just before each step.
 pub unique type Engine { mosaic: Mosaic, visit: Visit, history: History<(Mosaic, Visit)> }
@@ -46,8 +46,8 @@ pub type Command =
   | erase(Figure)
   | undo
 
-// Returns whether a floor that had been left has come back.
-export fn obey(edit engine: Engine, command: Command) -> ignorable Bool {
+// Returns the step that it took back, if any.
+export fn obey(edit engine: Engine, command: Command) -> ignorable Command? {
   // Undo leads back to just what there was before a step, and nothing else changes where it leads.
   claim if command is :undo {
     identical((engine.mosaic, engine.visit), (old engine).after_undo())
@@ -58,10 +58,9 @@ export fn obey(edit engine: Engine, command: Command) -> ignorable Bool {
     identical(engine.history, old engine.history)
   }
 
-  number = copy engine.visit.number
   if engine.is_step(command) {
     engine.history.record((engine.mosaic, engine.visit))
-    engine.visit.is_worked_on = true
+    engine.visit.last_step = command
   }
 
   match command {
@@ -74,15 +73,15 @@ export fn obey(edit engine: Engine, command: Command) -> ignorable Bool {
     :build(figure) => engine.mosaic.build_walls(figure.places())
     :paint(figure, order) => engine.mosaic.paint(figure.places(), order)
     :erase(figure) => engine.mosaic.erase(figure.places())
-    :undo => engine.undo()
+    :undo => return engine.undo()
   }
 
-  engine.visit.number < number
+  none
 }
 
 fn Engine.is_step(self, command: Command) -> Bool {
   match command {
-    :open(_) | :open_next => @visit.is_worked_on
+    :open(_) | :open_next => @visit.last_step is some(step) and step is not :open(_) | :open_next
     :top_up(_) => not @mosaic.springs.is_empty()
     :place_spring(spring) => inspect(self, spring.place) is not none
     :sweep | :begin_stroke => true
@@ -92,13 +91,15 @@ fn Engine.is_step(self, command: Command) -> Bool {
 
 fn Engine.go_to(edit self, scene: Scene) {
   @mosaic = scene.lay_out()
-  @visit = Visit { scene, number: @visit.number + 1 }
+  @visit.scene = scene
 }
 
-fn Engine.undo(edit self) {
+fn Engine.undo(edit self) -> Command? {
+  step = copy @visit.last_step
   var state = (copy @mosaic, copy @visit)
-  @history.undo(edit state)
+  if not @history.undo(edit state) { return none }
   (@mosaic, @visit) = state
+  step
 }
 
 export fn scene_of(engine: Engine) -> Scene { engine.visit.scene }
@@ -129,6 +130,7 @@ pub data Survey {
   travelers: List<Grain> = [],
   walled_in: Size = 0,
   springs: List<(Spring, Flow)> = [],
+  springs_to_come: List<Spring> = [],
   extent: Area? = none,
   is_at_rest: Bool = true,
   is_stuck: Bool = false,
@@ -161,6 +163,7 @@ export fn survey(engine: Engine) -> Survey {
     travelers: mosaic.floor.travelers,
     walled_in: mosaic.floor.walled_in(),
     springs: mosaic.springs.map(spring => (spring, mosaic.flow_of(spring))),
+    springs_to_come: mosaic.springs_to_come(),
     extent: extent_of(mosaic),
     is_at_rest: mosaic.is_at_rest(),
     is_stuck: mosaic.is_stuck(),

@@ -265,15 +265,15 @@ test "one Undo comes back from any number of untouched floors, even by way of th
   set_time_limit(120s)
   var engine = grow([spring_at(0, :jade, 100)])
   first = copy engine.mosaic
-  for _ in 0..each(0, 12) { expect not obey(edit engine, :open_next) }
+  for _ in 0..each(0, 12) { obey(edit engine, :open_next) }
   obey(edit engine, :open(:empty_floor))
 
   // A floor is untouched again once its only step is undone.
   obey(edit engine, spring_at(0, :madder, 1))
-  expect not obey(edit engine, :undo)
+  expect obey(edit engine, :undo) == spring_at(0, :madder, 1)
   obey(edit engine, :open(:empty_floor))
 
-  expect obey(edit engine, :undo)
+  expect obey(edit engine, :undo) is some(:open(_) | :open_next)
   expect scene_of(engine) == :empty_floor and have_same_tiles(engine, first)
 }
 
@@ -287,7 +287,7 @@ test "just the last ten steps can be undone, and the floor is still one that was
   }
 
   obey(edit engine, :open_next)
-  expect obey(edit engine, :undo)
+  expect obey(edit engine, :undo) is some(:open(_) | :open_next)
   expect survey(engine).springs.size == 2
 }
 
@@ -333,17 +333,21 @@ test "whatever was done, and however it poured on, Undo goes back through just w
   moves: Moves,
 ) {
   set_time_limit(120s)
-  var engine = open(:one_spring), earlier = List<(Mosaic, Visit)>()
+  var engine = open(:one_spring), earlier = List<(Mosaic, Visit)>(), is_worked_on = false
   for move in [(Move.top_up, u8(90))] + moves {
     before = (copy engine.mosaic, copy engine.visit)
     is_step = match move.0 {
       :spring(x, _) => not code_at(engine, east(x)).is_wall()
       :top_up => not flows(engine).is_empty()
-      :leave => earlier.last()?.1.number == engine.visit.number
+      :leave => is_worked_on
       else => true
     }
 
-    if is_step { earlier.push(before) }
+    if is_step {
+      earlier.push(before)
+      is_worked_on = move.0 != :leave
+    }
+
     play(edit engine, [move])
   }
 

@@ -327,6 +327,50 @@ test "dry springs stand out from the lace of two pools in a jade disc" {
   expect jade.g > jade.r + 50 and amethyst.b > amethyst.g + 50
 }
 
+// It looks at the brightest side of the collar, since a neighbor may cover the others. That's 7
+// pixels from the middle when tiles are small.
+fn has_faint_spring(tab: BrowserTab, from: Sight, x: F64, y: F64) -> Bool {
+  radius = 7.3 / from.tile_size
+  reds =
+    Side.all.map(side => from.color(tab, x + F64(side.dx) * radius, y + F64(side.dy) * radius).r)
+  reds.any(red => red > 64) and reds.all(red => red < 180)
+}
+
+test "Peacock's waiting springs show faintly just while a tool could strike them out" {
+  set_time_limit(480s)
+  tab = open_page()
+  tab.click("Pause")
+  choose_floor(tab, "Peacock")
+  for _ in 0..2 { tab.click("Zoom out") }
+  far = Sight { tile_size: Sight.reaching(30).tile_size / 4.0 }
+  waiting = Scene.peacock.lay_out().springs[1..].map(spring => spring.place)
+  for tool in Tool.all {
+    tab.click(tool.title)
+    draw(tab)
+    shown =
+      waiting.count(at => has_faint_spring(tab, far, F64(at.x - middle.x), F64(at.y - middle.y)))
+    expect shown == if tool is :wall | :ring | :erase { 18 } else { 0 }
+  }
+}
+
+test "a spring that has yet to come again shows faintly, until it's erased" {
+  set_time_limit(480s)
+  tab = open_empty_floor()
+  tab.click("1,000")
+  for x in [0.0, 30.0] {
+    sight.tap(tab, x, 0.0)
+    wait(300ms)
+  }
+
+  for button in ["Pause", "Start over", "Erase"] { tab.click(button) }
+  sight.point(tab, 50.0, 50.0)
+  draw(tab)
+  expect has_faint_spring(tab, sight, 30.0, 0.0) and not has_faint_spring(tab, sight, 0.0, 0.0)
+  sight.tap(tab, 30.0, 0.0)
+  draw(tab)
+  expect is_dark(sight.color(tab, 31.8, 0.0))
+}
+
 // ## Grains that can't settle
 
 test "the ledger says why a falling shaft is stuck, and repainting frees it" {

@@ -7,7 +7,16 @@ import ./studio
 import ./toolbox { Tool }
 import ./viewer
 
-type Shortcut = take_up(Tool) | pause | pour | start_over | undo | next_floor | next_coloring | save | help
+type Shortcut =
+  | take_up(Tool)
+  | pause
+  | pour
+  | start_over
+  | undo
+  | next_floor
+  | next_coloring
+  | save
+  | help
 
 const commands: List<Command<Shortcut>> = [
   Command { id: :take_up(:look), label: "Look", keys: "l" },

@@ -9,7 +9,7 @@ import ./tilework
 // A grain or a spring shines out to this many radii from its middle.
 const reach: F32 = 3.5
 
-pub type Kind = grain | spring | outline
+pub type Kind = grain | spring | faint_spring | outline
 
 // `liveliness` is how brightly a grain shows, or how strongly a spring ripples.
 pub data Marker { kind: Kind, at: Vec2, radius: F32, glaze: u32 = 0, liveliness: F32 = 1 }
@@ -23,6 +23,19 @@ pub fn springs(survey: Survey, tile_size: F32) -> List<Marker> {
     glaze: u32(Int(spring.glaze)),
     kind: :spring,
     liveliness: if flow == :pouring { 1 } else { 0 },
+  })
+}
+
+// The springs that are waiting or have yet to come again. Those on one tile share a marker.
+pub fn faint_springs(survey: Survey, tile_size: F32) -> List<Marker> {
+  waiting = survey.springs.filter(((_, flow)) => flow == :waiting).map(((spring, _)) => spring)
+  glazes = Map.of(waiting + survey.springs_to_come, spring => (spring.place, spring.glaze))
+  glazes.map((place, glaze) => Marker {
+    at: middle_of(place),
+    radius: max(0.62, least_radius(:waiting, tile_size) / tile_size),
+    glaze: u32(Int(glaze)),
+    kind: :faint_spring,
+    liveliness: 0,
   })
 }
 
@@ -61,9 +74,13 @@ pub fn Marker.color_at(self, at: Vec2, pixel: F32, time: F32) -> Rgba {
   match @kind {
     :grain => @grain_color(offset, blur)
     :spring => @spring_color(offset, blur, time)
+    :faint_spring => faded(@spring_color(offset, blur, time))
     :outline => outline_color((offset.length() - 1).abs() / blur)
   }
 }
+
+// It loses more of its light than of its cover, so that it can still be made out on pale lace.
+fn faded(color: Rgba) -> Rgba { Rgba { ..color * 0.2, a: color.a * 0.75 } }
 
 fn outline_color(pixels_away: F32) -> Rgba {
   over(

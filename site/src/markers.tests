@@ -57,3 +57,13 @@ test "a spring that has stopped has a broad gold collar in a dark band, at any z
 }
 
 fn is_gold(color: Rgba) -> Bool { color.a > 0.9 and color.r > 0.3 and color.r > color.b * 2 }
+
+test "each tile that has a spring waiting or to come gets one faint marker" {
+  at = List.filled_by(9, x => Spring { place: Place { x, y: 2 }, glaze: :jade, measure: 1 })
+  survey = Survey {
+    springs: Flow.all.map(flow => (at[Int(flow)], flow)),
+    springs_to_come: [at[7], at[0], at[8], at[7]],
+  }
+
+  expect faint_springs(survey, 40).map(marker => marker.at.x) == [0.5, 7.5, 8.5]
+}

@@ -250,6 +250,15 @@ pub fn Mosaic.is_at_rest(self) -> Bool {
     and @springs.all(spring => @flow_of(spring) is not :pouring | :stuck)
 }
 
+// The springs that have yet to come again, since the floor was swept.
+pub fn Mosaic.springs_to_come(self) -> List<Spring> {
+  @diary.ahead.filter_map(entry => if entry.deed is :place_spring(spring) {
+    some(spring)
+  } else {
+    none
+  })
+}
+
 // ## Changing it
 
 // It replaces any spring that's there. Nothing is placed on a wall, or off the floor.

@@ -92,7 +92,10 @@ fn markers_at(tile_size: F32) -> List<Marker> {
   }
 
   brightness = shading.smoothstep(8000, 600, speed)
-  markers.springs(studio.survey, tile_size)
+  can_strike_out = toolbox.tool is :wall | :ring | :erase
+  faint = if can_strike_out { markers.faint_springs(studio.survey, tile_size) } else { [] }
+  faint
+    + markers.springs(studio.survey, tile_size)
     + markers.travelers(studio.survey, tile_size, progress, brightness)
     + hand.outlines()
 }

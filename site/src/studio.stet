@@ -4,6 +4,7 @@ import ./engine { Command, Engine, Survey, Work }
 import ./hand
 import ./pace { Pace }
 import ./scenes { Scene }
+import ./toolbox
 import ./viewer
 
 // A slow device falls behind the pace, so that it can still draw and answer the pointer.
@@ -108,7 +109,9 @@ pub fn advance(edit handle: Engine, seconds: F64) -> Bool {
   has_commands = not @commands.is_empty()
   var has_come_back = false
   for command in replace(edit @commands, []) {
-    if engine.obey(edit handle, command) { has_come_back = true }
+    undone = engine.obey(edit handle, command) else continue
+    if undone is :open(_) | :open_next { has_come_back = true }
+    if undone is :place_spring(spring) { toolbox.give_back(spring.glaze) }
   }
 
   if has_come_back { show(engine.scene_of(handle)) }

@@ -190,3 +190,15 @@ test "Undo leaves the view, the tool and the coloring, and a held key takes back
   expect is_golden(sight.color(tab, 0.0, -20.0)) and is_dark(sight.color(tab, 0.0, -40.0))
   for button in ["Lace", "Wall"] { expect tab.attribute(button, "aria-pressed") == "true" }
 }
+
+test "a spring that's undone gives back its glaze, unless one has been chosen since" {
+  set_time_limit(480s)
+  tab = open_paused_floor()
+  for x in [0.0, 9.0] { sight.tap(tab, x, 0.0) }
+  press(tab, "z")
+  expect tab.attribute("Amethyst", "aria-pressed") == "true"
+  tab.click("Madder")
+  press(tab, "z")
+  expect tab.attribute(role(:button, "Madder"), "aria-pressed") == "true"
+    and tab.is_visible("No springs yet")
+}

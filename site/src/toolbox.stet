@@ -47,6 +47,11 @@ pub fn take_glaze() -> Glaze {
   taken
 }
 
+// The next spring gets the glaze that it would have had, if this one had never been taken.
+pub fn give_back(taken: Glaze) {
+  if not @has_chosen_glaze { @glaze = taken }
+}
+
 test "each measure is what its button says, and Fill is enough for the whole floor" {
   expect Measure.all.all(choice => choice == :fill or choice.grains.with_commas() == choice.title)
   expect Measure.fill.grains >= 479 * 299
