@@ -27,9 +27,9 @@ const commands: List<Command<Shortcut>> = [
   Command { id: :take_up(:erase), label: "Erase", keys: "e" },
   Command { id: :pause, label: "Pause or resume", keys: "k" },
   Command { id: :pour, label: "Pour 1,000 more", keys: "m" },
-  Command { id: :start_over, label: "Start over", keys: "o" },
   Command { id: :undo, label: "Undo", keys: "z" },
   Command { id: :undo, label: "Undo", keys: "mod+z" },
+  Command { id: :start_over, label: "Start over", keys: "o" },
   Command { id: :next_floor, label: "Next floor", keys: "n" },
   Command { id: :next_coloring, label: "Next coloring", keys: "c" },
   Command { id: :save, label: "Save a picture", keys: "d" },
