@@ -6,6 +6,7 @@ It opens close up, where you can follow each grain. Then it speeds up, backs awa
 
 - place springs in six glazes, and pour by the grain or by the thousand
 - build walls and rings, paint seven turning orders, and erase
+- undo your last ten steps
 - set the pace, pause, or sweep up and grow the same mosaic again
 - zoom in to the arrows, and point at a tile to read its four counts
 - see the mosaic in four colorings, and save a picture of it
@@ -16,7 +17,7 @@ All of that can be done by keyboard too: press `?` for the keys. It needs a brow
     stet prove   # proves the claims
     stet test    # runs the tests, some of them in Chromium
 
-`stet test --scripts` also grows all ten floors at their full size.
+`stet test --scripts` also grows all ten floors at their full size, and gets Waterfall stuck.
 
 ## Undo
 
@@ -25,7 +26,7 @@ Undo is a button, and the keys Z, Ctrl+Z and Cmd+Z. Nothing asks first. It puts 
 - **A step** is a placed spring, a top-up, Start over, or one use of Wall, Ring, Paint or Erase, however long the drag. Touching a wall with a spring in hand is none, and nor is M on a floor with no springs.
 - **Leaving a floor that you've worked on** is a step too, whether by the menu, N or the tour. Leaving an untouched floor is none, so touring never pushes your work out of reach.
 - **The last ten steps** can be undone. With none left, the button is disabled and the keys do nothing. There's no redo, so a key that's held down takes back only one.
-- **It turns the tour off,** and drops a stroke or ring in progress. It leaves the pause, pace, tool and coloring alone. The view stays too, unless a floor that you'd left comes back, which is shown whole.
+- **It turns the tour off,** and drops a stroke or ring in progress. It leaves the pause, pace, tool and coloring alone. The view stays too, unless a floor that you'd left comes back, which is shown whole: its opening view, widened to take in all of its mosaic.
 - **A spring that's undone gives back its glaze,** if the springs are still taking the glazes in turn.
 - **While Wall, Ring or Erase is in hand,** each spring that's waiting or has yet to come again is drawn faintly, so that you can see what you'd strike out.
 
@@ -48,20 +49,23 @@ Start over sweeps up the grains and pours as you poured. Each spring that you pl
 
 - **Changing walls or paint, or taking a spring away, may give another mosaic.** Walls and paint are as they now stand, from the first grain. A spring that you erased or walled over stays gone, with any that it replaced. If the floor then comes to rest early, the next thing that you did follows at once.
 - **What you do while it's regrowing** takes effect at once, and is part of the pouring from then on. The rest still follows, and starting over partway loses nothing.
-- **Choosing a floor** forgets all of this.
+- **Choosing a floor** forgets all of this, unless Undo brings the floor back.
 
 ## The rules that it keeps
 
 These are proved, for any floor and whatever is done to it:
 
-- **Every grain poured is traveling, or settled on a tile of its own.** A settled grain stays there until the floor is swept or replaced. The ledger's three figures add up.
+- **Every grain poured is traveling, or settled on a tile of its own.** A settled grain stays there until the floor is swept or replaced, or a step is undone. The ledger's three figures add up.
 - **On an ordinary tile, the counts sent through its four sides never differ by more than one,** even if it's repainted in the middle of a round. A count goes up when a grain is sent that way, and at no other time.
 - **A spring stops when its enclosure is full.** The floor takes a new grain just when the enclosure has more vacant tiles than traveling grains. Two open tiles count as one enclosure just when a grain could walk between them, by tiles that share a side. The rim is always a wall.
 - **A beat gives each traveling grain just one turn.** It stops on the first vacant tile that it finds. An occupied tile turns its arrow one notch, and the grain goes that way with its glaze unchanged, unless that's a wall. It waits only if its enclosure has no vacant tile left. A tile finishes its round before it takes up new paint. That the seven orders are listed rightly is only tested.
 - **Territories are won as told below,** and no tile wears a glaze that was never poured.
 - **A spring keeps within its measure.** Each grain comes from a spring that's pouring, in its glaze and on its tile, and is counted there. A tile has one spring at most, and a wall has none.
-- **What's said of a spring is right.** It's "out of room" just when its enclosure would take no new grain. Otherwise it's "run dry" just when it has poured its measure, and otherwise "pouring" just when it has opened.
-- **The floor is at rest just when nothing could reach a vacant tile:** no traveling grain, and no spring that has opened and has grains left. The springs get regular turns, and if one is pouring then and no grain can move, a grain comes. A spring that's pouring takes its turn if only other springs' stragglers are traveling. That the springs take those turns fairly, and that a floor ever comes to rest, are only tested.
+- **What's said of a spring is right.** It's "out of room" just when its enclosure would take no new grain. Otherwise it's "run dry" just when it has poured its measure, and otherwise "pouring" just when it has opened, or "stuck" if the floor is.
+- **The floor is at rest just when nothing could reach a vacant tile:** no traveling grain, and no spring that has opened and has grains left. The springs get regular turns, and if one is pouring then and no grain can move, a grain comes. A spring that's pouring takes its turn if only other springs' stragglers are traveling. That the springs take those turns fairly, and that a floor ever stops, are only tested.
+- **Beats count toward being stuck just as told above,** and a beat changes nothing on a stuck floor, so no grain is lost. A floor never gets stuck on a beat in which a grain steps from a tile of another order, or while a spring or a top-up has yet to come again. That the limit is 100,000, and which strokes Start over waits for, are only tested.
+- **The grains said to be walled in are just those with no vacant tile to go to.** At rest, that's every traveling grain.
+- **Undo brings back exactly the floor from before the last step,** with its name, springs, record and count of beats, whatever has been poured since. What counts as a step, going back further, and the limit of ten are only tested.
 - **A top-up goes to every spring,** and opens one that's waiting just when the floor is at rest.
 - **Walls, paint and the eraser change just the tiles that they're given,** and no grain or territory. The eraser paints clockwise. Which tiles a stroke or a ring covers is only tested.
 - **Starting over loses nothing from the record of your pouring.** Each spring that's placed and each top-up goes in at the present point, ahead of whatever has yet to come again. Pouring and sweeping leave the record as it is, and a wall or the eraser strikes out just the springs on its tiles. A swept floor has the same walls and paint, and no grains or counts. That following the record grows the same tiles is only tested.
@@ -72,9 +76,9 @@ These are only tested:
 
 - Whatever is done, every tile, grain and spring is as a plain model has it, which shares no logic with the real thing (plain.tests). That covers the order of turns, the counts on wide, tall and falling tiles, and which springs stand when you place or remove one during a regrowth. Its floors have at most 174 open tiles.
 - Grains that travel together leave the same tiles occupied, each having passed as many, as grains that go one at a time.
-- Springs go on pouring until they're dry or out of room, and hold back as told below.
+- Springs go on pouring until they're dry, out of room or stuck, and hold back as told below.
 - The mosaic is round, and is the same at any pace.
-- Start over ends with the same tiles, unless walls or paint have changed or a spring has been taken away. Even then it pours as the plain model does, whatever is done before or while it regrows.
+- Start over ends with the same tiles, even on a floor that got stuck, unless walls or paint have changed or a spring has been taken away. Even then it pours as the plain model does, whatever is done before or while it regrows.
 - Each floor of the collection comes to rest, as the same mosaic as before (test/collection.stet).
 - The tools and keys, and all that the page shows. The tests look in the picture for tiles, arrows, grains, springs, seams, walls and paint. They use a software GPU, so the frame rate on a real one hasn't been measured.
 
@@ -82,12 +86,12 @@ These are only tested:
 
 - **Walls.** A grain that's sent at a wall bounces back, and counts as sent, so tiles beside walls are ordinary too. A wall covers a settled grain without removing it, and takes away a spring. A traveling grain that's walled in with nowhere to stop waits for a wall to come down.
 - **Ordinary tiles** are those that turn clockwise, counterclockwise, zigzag or shuttle. Wide, tall and falling tiles favor some sides, and count from zero when they're given another order. Any tile finishes its round before it takes up a new order.
-- **Falling grains hardly ever climb.** So a deep basin of falling paint stops filling a little above its spring, and the floor is then stuck.
+- **Falling grains hardly ever climb.** So a deep basin of falling paint stops filling a little above its spring, and the floor is then stuck. A tile counts as falling by the order that it turns in, and not by paint that it has yet to take up. The tour goes on from a stuck floor, but a top-up there opens no waiting spring.
 - **A spring holds back** while 48 grains are traveling in its enclosure. A grain that has taken 100,000 steps is a straggler, and counts only against its own spring. So trapped grains don't stop the other springs.
 - **Territories.** Each grain wins one tile for its glaze: the first that it finds outside its own territory. If it goes on, the tile where it settles joins the territory that it came out of. That makes clean seams, and never changes where a grain goes. The Grains coloring shows where each spring's grains really lie.
-- **A spring that's waiting** is one that a floor of the collection opens once enough grains have been poured. It isn't drawn till then, unless it's out of room. A top-up adds to its measure too, and opens it if the floor is at rest, since nothing else would.
+- **A spring that's waiting** is one that a floor of the collection opens once enough grains have been poured. It isn't drawn in full till then, unless it's out of room. A top-up adds to its measure too, and opens it if the floor is at rest, since nothing else would.
 - **A point in the pouring** is a count of beats, in each of which every traveling grain takes a step. So if the pouring has been made longer, what you did next still comes after as many beats, and doesn't wait for the floor to rest.
-- **A spring that has yet to come again** isn't drawn or counted, and a top-up doesn't reach it. The eraser or a wall on its tile does take it away.
+- **A spring that has yet to come again** isn't drawn in full or counted, and a top-up doesn't reach it. The eraser or a wall on its tile does take it away.
 - **A spring that has stopped,** whether dry or out of room, wears a broad gold collar in a dark band, so that it can be found in the lace.
 - **Fast arrows** would flicker, so at speed the picture takes them less than twice a second, and fades from one pattern to the next.
 - **The tour waits** while the floor is paused or pressed, and once you've moved or zoomed it, until you press Show all.
@@ -102,9 +106,11 @@ It's all in site/src, with each file's tests beside it.
 |-|-|
 | turnstile, enclosures, seats, floor | The rules and their claims, in whole numbers. Start with floor.stet |
 | mosaic, diary, scenes, shapes | Springs, the record of what was done to them, the collection, and the shapes of walls and paint |
-| engine, tile_code | The way in to the rules, which run as Wasm, and what comes out for the GPU |
+| engine, tile_code | The way in to the rules, which run as Wasm, the steps to undo, and what comes out for the GPU |
 | picture, faces, tilework, markers, palette | The shaders |
 | studio, pace, viewer, camera, hand, toolbox, album | The page's state |
 | app, stage, panel, tool_panel, inspector, help | Its views |
 
-The page uses Stet's look, icons, menus, tooltips, dialog, toasts, shortcuts and gestures, and zoomable's buttons. It leaves out three parts that might have fitted. `Zoomable` scales a finished picture, whereas this one is drawn afresh at each zoom and has to be painted on. Tabs switch between panels, and the tools are modes of the pointer. extra/undo keeps a copy for each step, which is too much for a floor that changes millions of times a second.
+The page uses Stet's look, icons, menus, tooltips, dialog, toasts, shortcuts, gestures and undo, and zoomable's buttons. It leaves out two parts that might have fitted. `Zoomable` scales a finished picture, whereas this one is drawn afresh at each zoom and has to be painted on. Tabs switch between panels, and the tools are modes of the pointer.
+
+Each step that can be undone keeps a whole copy of the floor, which is about 11 MB.
