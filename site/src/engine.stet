@@ -109,7 +109,7 @@ pub data Work { beats: Size = 0, grains: Size = 0, steps: Size = 0 }
 
 // Runs until it reaches any of the limits, and returns how much it did.
 export fn run(edit engine: Engine, limit: Work) -> Work {
-  claim identical(engine.history, old engine.history) and engine.visit == old engine.visit
+  claim identical(engine.history, old engine.history) and identical(engine.visit, old engine.visit)
 
   poured_before = engine.mosaic.floor.poured
   var done = Work {}
