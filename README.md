@@ -17,7 +17,7 @@ All of that can be done by keyboard too: press `?` for the keys. It needs a brow
     stet prove   # proves the claims
     stet test    # runs the tests, some of them in Chromium
 
-`stet test --scripts` also grows all ten floors at their full size, and gets Waterfall stuck.
+`stet test --scripts` also grows all ten floors at their full size. `stet run slow/stuck_waterfall.stet --release` gets Waterfall stuck twice, which takes about a minute.
 
 ## Undo
 

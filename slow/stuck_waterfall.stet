@@ -1,0 +1,33 @@
+// Gets Waterfall stuck with +10,000, and then again by starting over.
+import /site/src/engine { Command, Engine, Work }
+
+fn finish(edit handle: Engine) {
+  while not engine.survey(handle).has_stopped() {
+    _ = engine.run(edit handle, Work { beats: 100_000, grains: 9999, steps: 9_999_999 })
+  }
+}
+
+fn main() -> u8 {
+  var handle = engine.open(:waterfall), endings = Set<List<u32>>()
+  finish(edit handle)
+  for command in [Command.top_up(10_000), :sweep] {
+    engine.obey(edit handle, command)
+    finish(edit handle)
+    seen = engine.survey(handle)
+    stuck = seen.springs.count(((_, flow)) => flow == :stuck)
+    Console.print("{seen.poured} poured, {seen.settled} settled, {stuck} springs stuck")
+    if (seen.poured, seen.settled, seen.travelers.size, stuck) != (88_142, 87_711, 431, 9) {
+      Log.line("Waterfall didn't get stuck where it should")
+      return 1
+    }
+
+    endings.add(engine.tile_codes(handle))
+  }
+
+  if endings.size != 1 {
+    Log.line("Starting over ended with other tiles")
+    return 1
+  }
+
+  0
+}
