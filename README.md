@@ -10,6 +10,7 @@ It opens close up, where you can follow each grain. Then it speeds up, backs awa
 - set the pace, pause, or sweep up and grow the same mosaic again
 - zoom in to the arrows, and point at a tile to read its four counts
 - see the mosaic in four colorings, and save a picture of it
+- keep floors of your own, come back to them, and trade them as files
 
 All of that can be done by keyboard too: press `?` for the keys. It needs a browser that has WebGPU.
 
@@ -19,12 +20,37 @@ All of that can be done by keyboard too: press `?` for the keys. It needs a brow
 
 `stet test --scripts` also grows all ten floors at their full size. `stet run slow/stuck_waterfall.stet --release` gets Waterfall stuck twice, which takes about a minute.
 
+## My floors
+
+**Keep** is a button, Ctrl+S and Cmd+S. It turns the tour off, and holds the floor still while it asks for a name. It keeps the floor as it stands, even in mid-pour, with its record and coloring. The floor and its saved pictures then go by that name. Later work isn't kept until you keep again.
+
+- **The name that's offered** is the floor's own if you gave it one, and otherwise "My floor" with the lowest free number.
+- **A name** has 1 to 40 characters, as a reader would count them, once spaces are trimmed from its ends. Names that differ only in case are the same, and the ten built-in names are refused.
+- **Keeping under a name in use** asks first, even if it's the floor's own.
+- **If the browser has no room or refuses,** the page says so, and offers the floor as a file.
+
+**My floors** lists them alphabetically, ignoring case and accents, each with a picture of its whole mosaic and its settled grains.
+
+- **Opening** shows everything that's on the floor, in the coloring that it was kept in. Otherwise it's like choosing a floor. N and the tour go from one of yours to Four springs.
+- **Renaming** to another floor's name is refused. If the floor on the screen has the old name, it takes the new one.
+- **Removing** asks first, and leaves the floor on the screen alone, name and all.
+- **A floor that can't be read** is listed as damaged, and can only be removed or replaced.
+- **Keeping, renaming and removing aren't steps,** and Undo never changes My floors. A reload opens on the tour, with nothing to undo.
+
+**Export** downloads a floor as a file that's named for it. **Import** adds a file's floor to My floors, and opens it.
+
+- **It never replaces one.** A name in use gets " 2", or the lowest free number after that, and is shortened to fit. The name is the one inside the file, whatever the file is called.
+- **A file that's damaged, isn't a floor, or breaks the rules** is refused with the reason, and nothing changes.
+- **If the browser won't store it,** the page says so, and opens the floor all the same.
+
+Whatever is done to a floor that's opened or imported, it goes on exactly as the one that was kept would have. A kept floor is lost or changed only when you replace, rename or remove it.
+
 ## Undo
 
 Undo is a button, and the keys Z, Ctrl+Z and Cmd+Z. Nothing asks first. It puts the floor back as it was just before the last step: its name, walls, paint, springs, grains, arrows, counts and record. Whatever was poured since goes too, and everything then goes exactly as if you had never taken that step.
 
 - **A step** is a placed spring, a top-up, Start over, or one use of Wall, Ring, Paint or Erase, however long the drag. Touching a wall with a spring in hand is none, and nor is M on a floor with no springs.
-- **Leaving a floor that you've worked on** is a step too, whether by the menu, N or the tour. Leaving an untouched floor is none, so touring never pushes your work out of reach.
+- **Leaving a floor that you've worked on** is a step too, whether by the menu, My floors, N or the tour. Leaving an untouched floor is none, so touring never pushes your work out of reach.
 - **The last ten steps** can be undone. With none left, the button is disabled and the keys do nothing. There's no redo, so a key that's held down takes back only one.
 - **It turns the tour off,** and drops a stroke or ring in progress. It leaves the pause, pace, tool and coloring alone. The view stays too, unless a floor that you'd left comes back, which is shown whole: its opening view, widened to take in all of its mosaic.
 - **A spring that's undone gives back its glaze,** if the springs are still taking the glazes in turn.
@@ -41,7 +67,7 @@ A floor is stuck once 100,000 beats in a row have passed in which no grain was p
 
 ## Choosing a floor
 
-Choosing a floor, by the menu or N, keeps the pause, and shows the new floor as it begins. N and the tour go through the floors in the menu's order, leaving out Empty floor. From there they go to Four springs.
+Choosing a floor, by the menu or N, keeps the pause, and shows the new floor as it begins. N and the tour go through the floors in the menu's order, leaving out Empty floor. From there they go to Four springs. While the menu is closed, every shortcut works, even if the menu has the focus.
 
 ## Starting over
 
@@ -96,7 +122,7 @@ These are only tested:
 - **Fast arrows** would flicker, so at speed the picture takes them less than twice a second, and fades from one pattern to the next.
 - **The tour waits** while the floor is paused or pressed, and once you've moved or zoomed it, until you press Show all.
 - **A saved picture** shows the whole mosaic as it stands, in the chosen coloring, with no springs, traveling grains or guides for the brush.
-- **Nothing is kept** when the page is closed, except the pictures that you save.
+- **Nothing is kept** when the page is closed, except the floors that you keep or import, and the files that you save. Nothing is sent anywhere.
 
 ## The code
 
