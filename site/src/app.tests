@@ -1,4 +1,4 @@
-import test_tabs { BrowserTab, becomes_true, css, open_tab, wait }
+import test_tabs { BrowserTab, becomes_true, css, open_tab, role, wait }
 import ./glaze { Glaze }
 import ./scenes { Scene }
 import ./visitor {
@@ -325,6 +325,34 @@ test "each tool has its key" {
     tab.press(tool[..1].lower_ascii())
     expect tab.texts(css(".tools [aria-pressed=true]")) == [tool]
   }
+}
+
+test "while the Floor menu is closed, each shortcut works once, and leaves it closed" {
+  tab = open_tab("/")
+  choose_floor(tab, "Empty floor")
+  for tool in ["Wall", "Look", "Spring", "Ring", "Paint", "Erase"] {
+    tab.press(tool[..1].lower_ascii())
+    expect tab.texts(css(".tools [aria-pressed=true]")) == [tool]
+    expect tab.count(role(:option)) == 0 and tab.is_focused("Floor")
+  }
+
+  for key in ["k", "c", "n", "m", "o", "d"] {
+    tab.press(key)
+    expect tab.count(role(:option)) == 0 and tab.is_focused("Floor")
+  }
+
+  expect tab.is_visible("Resume") and tab.attribute("Arrows", "aria-pressed") == "true"
+  expect floor_name(tab) == "Four springs"
+  tab.press("?")
+  expect tab.is_focused(css("dialog h2")) and tab.count(role(:option)) == 0
+}
+
+test "while the Floor menu is open, a letter finds a floor and is no shortcut" {
+  tab = open_tab("/")
+  if each(false, true) { tab.click("Floor") } else { tab.press_in("Floor", "down") }
+  tab.press("w")
+  tab.press("enter")
+  expect floor_name(tab) == "Waterfall" and tab.attribute("Spring", "aria-pressed") == "true"
 }
 
 test "a top-up or Start over ends the tour" {

@@ -41,8 +41,9 @@ var is_open = false
 
 pub fn open() { @is_open = true }
 
-pub fn hear(key: KeyEvent) {
-  shortcut = @listener.press(key, commands) else return
+// Returns whether the key is a shortcut.
+pub fn hear(key: KeyEvent) -> ignorable Bool {
+  shortcut = @listener.press(key, commands) else return false
   match shortcut {
     :take_up(tool) => toolbox.take_up(tool)
     :pause => studio.set_paused(not studio.is_paused)
@@ -56,6 +57,8 @@ pub fn hear(key: KeyEvent) {
     :save => album.request_picture()
     :help => open()
   }
+
+  true
 }
 
 pub view Help() {

@@ -1,7 +1,6 @@
 // The panel beside the floor.
 import icons { Icon }
 import widgets/menus
-import widgets/shortcuts
 import ./album
 import ./engine { Survey }
 import ./faces { Coloring }
@@ -27,7 +26,7 @@ pub view Panel() {
 view Collection() {
   <section class="collection" aria-label="Collection">
     <div class="line">
-      <menus.Select aria-label="Floor" class="grow" on.keydown={pass_on_undo(event)}>
+      <menus.Select aria-label="Floor" class="grow" on.keydown={pass_on_shortcut(event)}>
         view label() { {studio.scene.title} }
         for scene in Scene.all {
           <menus.Option selected={scene == studio.scene} on.click={studio.choose(scene)}>
@@ -49,13 +48,12 @@ view Collection() {
   </section>
 }
 
-// The menu keeps the focus after a choice, and opens at any letter. But Z has to undo that choice.
-action pass_on_undo(key: KeyEvent) {
+// The menu keeps the focus after a choice, and opens at any letter. But a shortcut comes first.
+action pass_on_shortcut(key: KeyEvent) {
   overlap if running
 
-  if shortcuts.keys_of(key) != "z" { return }
+  if not help.hear(key) { return }
   key.stop_propagation()
-  help.hear(key)
   await next_draw()
   menus.close_menu()
 }
