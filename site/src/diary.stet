@@ -1,4 +1,5 @@
 // What has been done to the springs, and when, so that it can all be done again.
+import ./breach { Breach }
 import ./grid { Place }
 import ./mosaic { Spring }
 
@@ -25,6 +26,28 @@ spec fn is_in_order(entries: [Entry]) -> Bool {
 }
 
 pub fn Diary.new() -> Diary { Diary {} }
+
+pub fn Diary.restored(past: [Entry], ahead: [Entry], now: Size) -> Diary fails Breach {
+  claim if succeeds { result.past == past and result.ahead == ahead and result.now == now }
+
+  if not runs_between(0, past, now) or not runs_between(now, ahead, Size.largest()) {
+    fail :muddled_record
+  }
+
+  Diary { past, ahead, now }
+}
+
+fn runs_between(first: Size, entries: [Entry], last: Size) -> Bool {
+  claim result == (is_in_order(entries) and every entry in entries { first <= entry.time <= last })
+
+  var time = first
+  for entry in entries {
+    if not (time <= entry.time <= last) { return false }
+    time = entry.time
+  }
+
+  true
+}
 
 pub spec fn Diary.entries(self) -> [Entry] { @past + @ahead }
 

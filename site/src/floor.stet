@@ -1,5 +1,6 @@
 // The floor and the grains on it. Other modules can only change a Floor through these methods, so
 // its rules hold whatever they do.
+import ./breach { Breach }
 import ./enclosures { Enclosures }
 import ./glaze { Glaze }
 import ./grid { Grid, Place, Side }
@@ -438,4 +439,60 @@ pub spec fn Floor.is_fresh_copy_of(self, other: Floor) -> Bool {
         and turnstile.arrow() == :north
         and every side: Side { turnstile.sent(side) == 0 }
     }
+}
+
+// ## Taking it apart, and putting it together
+
+// All that there is to know about one tile.
+pub data Tile { is_wall: Bool, grain: Glaze?, territory: Glaze, turnstile: Turnstile }
+
+pub fn Floor.tiles(self) -> List<Tile> {
+  List.filled_by(@turnstiles.size, tile => Tile {
+    is_wall: @seats.enclosures.walls[tile],
+    grain: @seats.grains[tile],
+    territory: @territories[tile],
+    turnstile: @turnstiles[tile],
+  })
+}
+
+// The parts may have come from anywhere. The enclosures are worked out afresh from the walls.
+pub fn Floor.restored(
+  grid: Grid,
+  tiles: [Tile],
+  travelers: [Grain],
+  poured: Size,
+) -> Floor fails Breach {
+  require tiles.size == grid.size()
+  claim if succeeds {
+    result.grid() == grid
+      and result.tiles() == tiles
+      and result.travelers == travelers
+      and result.poured == poured
+  }
+
+  walls = tiles.map(tile => tile.is_wall)
+  for tile, is_wall in walls {
+    if not is_wall and not grid.is_inside(grid.place_of(tile)) { fail :open_rim }
+  }
+
+  seats = Seats.restored(Enclosures(grid, walls), tiles.map(tile => tile.grain))
+  if poured != travelers.size + seats.settled { fail :lost_grains }
+  for grain in travelers {
+    if grain.tile >= tiles.size or grain.came_from >= tiles.size { fail :stray_grain }
+    if grain.has_won_tile and seats.grains[grain.came_from] is none { fail :stray_grain }
+  }
+
+  for glaze in Glaze.all {
+    is_worn = tiles.any(tile => tile.grain is not none and tile.territory == glaze)
+    is_poured = seats.grains.has(glaze) or travelers.any(grain => grain.glaze == glaze)
+    if is_worn and not is_poured { fail :unpoured_glaze }
+  }
+
+  Floor {
+    seats,
+    turnstiles: tiles.map(tile => tile.turnstile),
+    territories: tiles.map(tile => tile.territory),
+    travelers,
+    poured,
+  }
 }

@@ -1,6 +1,7 @@
 // A floor with its springs, which take turns to pour.
-import ./diary { Deed, Diary }
-import ./floor { Floor, Grain }
+import ./breach { Breach }
+import ./diary { Deed, Diary, Entry }
+import ./floor { Floor, Grain, Tile }
 import ./glaze { Glaze }
 import ./grid { Grid, Place }
 import ./turnstile { Order }
@@ -19,6 +20,9 @@ pub data Spring { place: Place, glaze: Glaze, measure: Size, opens_at: Size = 0,
 pub type Flow = waiting | pouring | stuck | dry | full
 
 pub type Patience = Size where it > 0
+
+const usual_long_journey = 100_000
+const usual_patience = 100_000
 
 // A grain that has taken `long_journey` steps is a straggler. Falling paint can trap one for good.
 // `patience` is how many fruitless beats in a row make the floor stuck. `stirred_at` is the beat at
@@ -60,8 +64,8 @@ spec fn fits(deed: Deed, floor: Floor) -> Bool {
 
 pub fn Mosaic.new(
   grid: Grid,
-  long_journey: Size = 100_000,
-  patience: Patience = 100_000,
+  long_journey: Size = usual_long_journey,
+  patience: Patience = usual_patience,
 ) -> Mosaic {
   claim result.springs.is_empty() and result.diary.entries().is_empty()
   claim result.floor.poured == 0 and result.floor.grid() == grid
@@ -408,4 +412,98 @@ pub fn Mosaic.sweep(edit self) {
   @springs.clear()
   @diary.rewind()
   @catch_up()
+}
+
+// ## Taking it apart, and putting it together
+
+// All that a mosaic holds besides its tiles.
+pub data Progress {
+  travelers: List<Grain>,
+  poured: Size,
+  springs: List<Spring>,
+  past: List<Entry>,
+  ahead: List<Entry>,
+  now: Size,
+  next_spring: Size,
+  beats: Size,
+  fruitless_beats: Size,
+  stirred_at: Size,
+}
+
+pub fn Mosaic.progress(self) -> Progress {
+  Progress {
+    travelers: @floor.travelers,
+    poured: @floor.poured,
+    springs: @springs,
+    past: @diary.past,
+    ahead: @diary.ahead,
+    now: @diary.now,
+    next_spring: @next_spring,
+    beats: @beats,
+    fruitless_beats: @fruitless_beats,
+    stirred_at: @stirred_at,
+  }
+}
+
+// The parts may have come from anywhere.
+pub fn Mosaic.restored(
+  grid: Grid,
+  tiles: [Tile],
+  progress: Progress,
+  long_journey: Size = usual_long_journey,
+  patience: Patience = usual_patience,
+) -> Mosaic fails Breach {
+  require tiles.size == grid.size()
+  claim if succeeds {
+    result.floor.grid() == grid and result.floor.tiles() == tiles and result.progress() == progress
+  }
+
+  // Otherwise the next beat would pass a deed by.
+  claim if succeeds { result.is_caught_up() }
+
+  floor = Floor.restored(grid, tiles, progress.travelers, progress.poured)
+  check_springs(progress.springs, floor)
+  check_deeds(progress.past, floor)
+  check_deeds(progress.ahead, floor)
+  if progress.fruitless_beats > 0 and not progress.ahead.is_empty() { fail :muddled_record }
+
+  mosaic = Mosaic {
+    floor,
+    springs: progress.springs,
+    long_journey,
+    patience,
+    diary: Diary.restored(progress.past, progress.ahead, progress.now),
+    next_spring: progress.next_spring,
+    beats: progress.beats,
+    fruitless_beats: progress.fruitless_beats,
+    stirred_at: progress.stirred_at,
+  }
+
+  if not progress.ahead.is_empty() and (mosaic.diary.is_due() or mosaic.is_at_rest()) {
+    fail :muddled_record
+  }
+
+  mosaic
+}
+
+fn check_springs(springs: [Spring], floor: Floor) fails Breach {
+  var places = Set<Place>()
+  for spring in springs {
+    check_place(spring.place, floor)
+    if not places.add(spring.place) { fail :stray_spring }
+    if spring.poured > spring.measure { fail :overdrawn_spring }
+  }
+}
+
+fn check_deeds(entries: [Entry], floor: Floor) fails Breach {
+  for entry in entries {
+    :place_spring(spring) = entry.deed else continue
+    check_place(spring.place, floor)
+    if spring.poured > 0 { fail :overdrawn_spring }
+  }
+}
+
+fn check_place(place: Place, floor: Floor) fails Breach {
+  tile = floor.grid().tile_at(place) else fail :stray_spring
+  if floor.seats.enclosures.walls[tile] { fail :stray_spring }
 }

@@ -30,6 +30,15 @@ pub fn Seats.new(take enclosures: Enclosures) -> Seats {
   Seats { enclosures, grains, settled: 0, vacancies }
 }
 
+pub fn Seats.restored(take enclosures: Enclosures, take grains: List<Glaze?>) -> Seats {
+  proved require grains.size == enclosures.walls.size
+  claim result.enclosures == old enclosures and result.grains == old grains
+
+  vacancies = count_vacancies(enclosures, grains)
+  settled = grains.count(grain => grain is not none)
+  Seats { enclosures, grains, settled, vacancies }
+}
+
 // How many vacant tiles a grain could reach from this one.
 pub inline fn Seats.vacancies_around(self, tile: Size) -> Size {
   require tile < @grains.size

@@ -1,4 +1,5 @@
 // The arrow on a tile, and the orders in which it can turn.
+import ./breach { Breach }
 import ./grid { Side }
 
 // `round` is where the arrow points, turn by turn, from the north and back to it. An ordinary order
@@ -19,8 +20,8 @@ pub table Order    | is_ordinary: Bool | round: [Side] {
 pub type Turnstile {
   pub readonly order: Order = :clockwise,
   pub readonly painted: Order = :clockwise,
-  turn: u8 = 0,
-  counts: [Int; 4] = [0; 4],
+  pub readonly turn: u8 = 0,
+  pub readonly counts: [Int; 4] = [0; 4],
 }
   // On an ordinary tile, the counts sent through the four sides never differ by more than one.
   claim if @order.is_ordinary {
@@ -45,6 +46,24 @@ spec fn is_served(side: Side, order: Order, turn: u8) -> Bool {
 }
 
 pub fn Turnstile.new(order: Order = :clockwise) -> Turnstile { Turnstile { order, painted: order } }
+
+pub fn Turnstile.restored(order: Order, painted: Order, turn: u8, counts: [Int; 4]) -> Turnstile
+    fails Breach {
+  claim if succeeds {
+    (result.order, result.painted, result.turn, result.counts) == (order, painted, turn, counts)
+  }
+
+  if turn >= order.round.size or (turn == 0 and order != painted) { fail :uneven_counts }
+  if order.is_ordinary {
+    // North is the last side of a round, so it has had just one grain from each whole round.
+    for notch in 1..4 {
+      lead = i128(counts[Int(order.round[notch])]) - counts[0]
+      if lead != Int(notch <= turn) { fail :uneven_counts }
+    }
+  }
+
+  Turnstile { order, painted, turn, counts }
+}
 
 pub fn Turnstile.arrow(self) -> Side { @order.round[@turn] }
 

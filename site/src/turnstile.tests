@@ -40,3 +40,19 @@ test "repainting among ordinary orders never lets a side get two ahead" (plan: L
     }
   }
 }
+
+test "an ordinary turnstile is restored only with the counts that its turn would leave" {
+  order = each(Order.clockwise, Order.counterclockwise, Order.zigzag, Order.shuttle)
+  var turnstile = Turnstile(order)
+  _ = next_sides(edit turnstile, each(8..12))
+  expect Turnstile.restored(order, order, turnstile.turn, turnstile.counts) == turnstile
+
+  var counts = copy turnstile.counts
+  counts[each(0..4)] += each(-2, -1, 1, 2)
+  expect Turnstile.restored(order, order, turnstile.turn, counts) fails :uneven_counts
+}
+
+test "a turnstile isn't restored past the end of its round, or behind with its paint" {
+  expect Turnstile.restored(:falling, :wide, 8, [9, 0, 5, 1]) succeeds
+  expect Turnstile.restored(:falling, :wide, each(0, 9), [9, 0, 5, 1]) fails :uneven_counts
+}
