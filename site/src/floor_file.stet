@@ -1,0 +1,180 @@
+// A floor as a file, which is how it's both kept and traded. The file is a signature, a CRC-32 of
+// the rest, and then its Contents.
+import bytes { Bytes }
+import crc
+import cursor { Cursor }
+import leb128
+import ./breach { Breach }
+import ./diary { Entry }
+import ./faces { Coloring }
+import ./floor { Tile }
+import ./glaze { Glaze }
+import ./grid { Grid, floor_grid }
+import ./mosaic { Mosaic, Progress, Spring }
+import ./turnstile { Order, Turnstile }
+
+const signature = "Turnstiles floor\n"
+const header_size = signature.size + 4
+
+// The checksum only catches accidents, so a file could hold any figures. These limits are far
+// beyond what pouring reaches. The first two leave room to count on, and the last keeps the page
+// answering.
+const largest_count = 1_000_000_000_000_000
+const largest_top_up = 1_000_000_000
+const most_parts = 50_000
+
+// No floor within those limits takes more.
+pub const largest_file = 10_000_000
+
+pub data Kept { name: Text, coloring: Coloring, mosaic: Mosaic }
+
+// The tiles are packed by hand, since as records they'd take several megabytes.
+data Contents is Bytes { name: Text, coloring: Coloring, tiles: List<u8>, progress: Progress }
+
+pub type Refusal = empty | not_a_floor | damaged | beyond_limits | broken(Breach)
+
+pub fn Refusal.reason(self) -> Text {
+  match self {
+    :empty => "The file is empty."
+    :not_a_floor => "The file isn't a floor."
+    :damaged => "The file is damaged."
+    :beyond_limits => "The floor holds more than this page can keep track of."
+    :broken(breach) => "The floor breaks the rules: {breach.detail}."
+  }
+}
+
+// A file is handed out only once it has been read back, so a bad one never replaces a good one.
+pub fn write(kept: Kept) -> List<u8> fails Refusal {
+  claim if succeeds {
+    read(result, grid: kept.mosaic.floor.grid()) returns again and again == kept
+  }
+
+  file = sealed(contents_of(kept))
+  if read(file, grid: kept.mosaic.floor.grid()) != kept { fail :damaged }
+  file
+}
+
+pub fn read(file: [u8], grid: Grid = floor_grid) -> Kept fails Refusal {
+  claim if succeeds { result.mosaic.floor.grid() == grid }
+
+  contents = unsealed(file)
+  if not is_within_limits(contents.progress) { fail :beyond_limits }
+  mosaic = Mosaic.restored(grid, unpacked(contents.tiles, grid.size()), contents.progress) catch e {
+    match e {
+      Breach(breach) => fail :broken(breach)
+      Refusal(refusal) => fail refusal
+      cursor.Error(_) => fail :damaged
+    }
+  }
+
+  Kept { name: contents.name, coloring: contents.coloring, mosaic }
+}
+
+pub fn renamed(file: [u8], name: Str) -> List<u8> fails Refusal {
+  sealed(Contents { ..unsealed(file), name })
+}
+
+fn contents_of(kept: Kept) -> Contents {
+  Contents {
+    name: kept.name,
+    coloring: kept.coloring,
+    tiles: packed(kept.mosaic.floor.tiles()),
+    progress: kept.mosaic.progress(),
+  }
+}
+
+fn sealed(contents: Contents) -> List<u8> {
+  body = bytes.encode(contents)
+  var file = concat([signature])
+  file.put_le32(crc.crc32(0, body))
+  file.extend(body)
+  file
+}
+
+fn unsealed(file: [u8]) -> Contents fails Refusal {
+  if file.is_empty() { fail :empty }
+  if not file.starts_with(signature) or file.size > largest_file { fail :not_a_floor }
+  checksum = file.le32(signature.size) else fail :damaged
+  if checksum != crc.crc32(0, file[header_size..]) { fail :damaged }
+  bytes.try_decode<Contents>(file[header_size..]) else fail :damaged
+}
+
+// ## Limits
+
+fn is_within_limits(progress: Progress) -> Bool {
+  Progress { travelers, springs, past, ahead, .. } = progress
+  travelers.size + springs.size + past.size + ahead.size <= most_parts
+    and are_countable([progress.now, progress.beats, progress.fruitless_beats, progress.stirred_at])
+    and travelers.all(grain => are_countable([grain.steps]))
+    and springs.all(is_spring_within_limits)
+    and past.all(is_entry_within_limits)
+    and ahead.all(is_entry_within_limits)
+}
+
+fn is_spring_within_limits(spring: Spring) -> Bool {
+  are_countable([spring.measure, spring.opens_at])
+}
+
+fn is_entry_within_limits(entry: Entry) -> Bool {
+  are_countable([entry.time]) and match entry.deed {
+    :place_spring(spring) => is_spring_within_limits(spring)
+    :top_up(grains) => grains <= largest_top_up
+  }
+}
+
+fn are_countable(counts: [Size]) -> Bool { counts.all(count => count <= largest_count) }
+
+// ## Tiles
+// A tile begins with a byte that has its paint, its wall and its grain. That's all for a vacant
+// one, which no grain has passed. Any other goes on with a byte for its territory and its order, a
+// byte for its turn, and a varint for each side's count.
+
+fn packed(tiles: [Tile]) -> List<u8> {
+  var out = List<u8>()
+  for tile in tiles {
+    turnstile = tile.turnstile
+    grain = tile.grain.map(glaze => Int(glaze) + 1) else 0
+    out.push(u8(Int(turnstile.painted) | (Int(tile.is_wall) << 3) | (grain << 4)))
+    if tile.grain is none { continue }
+
+    out.extend([u8(Int(tile.territory) | (Int(turnstile.order) << 3)), turnstile.turn])
+    for count in turnstile.counts { leb128.put(edit out, u64(count)) }
+  }
+
+  out
+}
+
+fn unpacked(packing: [u8], count: Size) -> List<Tile> fails Refusal | Breach | cursor.Error {
+  claim if succeeds { result.size == count }
+
+  var input = cursor.new(packing), tiles = List<Tile>()
+  for _ in 0..count { tiles.push(read_tile(edit input)) }
+  if not input.is_at_end() { fail Refusal.damaged }
+  tiles
+}
+
+fn read_tile(edit input: Cursor) -> Tile fails Refusal | Breach | cursor.Error {
+  first = Int(input.u8())
+  (painted, is_wall) = (numbered(Order.all, first & 7), first & 8 != 0)
+  if first >> 4 == 0 {
+    return Tile { is_wall, grain: none, territory: :cobalt, turnstile: Turnstile(painted) }
+  }
+
+  (second, turn) = (Int(input.u8()), input.u8())
+  var counts: [Int; 4] = [0; 4]
+  for edit count in counts {
+    count = input.varint_size()
+    if count > largest_count { fail Refusal.beyond_limits }
+  }
+
+  Tile {
+    is_wall,
+    grain: numbered(Glaze.all, (first >> 4) - 1),
+    territory: numbered(Glaze.all, second & 7),
+    turnstile: Turnstile.restored(numbered(Order.all, second >> 3), painted, turn, counts),
+  }
+}
+
+fn numbered<T: Copy>(cases: [T], number: Int) -> T fails Refusal {
+  copy (cases.get(number) else fail :damaged)
+}
