@@ -1,6 +1,6 @@
 // Grows each floor of the collection at its full size. One that never came to rest would hold up
-// the tour for good.
-import /site/src/engine { Work }
+// the tour for good. Each must also fit in a file of under 2 MB.
+import /site/src/engine { Engine, Work }
 import /site/src/scenes { Scene }
 
 // The longest takes 15 million.
@@ -35,13 +35,26 @@ fn grows_as_before(scene: Scene) -> Bool {
 
   (seen, hash) = (engine.survey(handle), fingerprint(engine.tile_codes(handle)))
   Console.print("{scene.title}: {seen.settled} grains within {beats} beats, fingerprint {hash}")
-  seen.is_at_rest and seen.travelers.is_empty() and (seen.settled, hash) == finished(scene)
+  seen.is_at_rest
+    and seen.travelers.is_empty()
+    and (seen.settled, hash) == finished(scene)
+    and fits_in_a_file(handle)
+}
+
+fn fits_in_a_file(handle: Engine) -> Bool {
+  file = engine.file_of(handle, :glazes)
+  var reopened = engine.open(:empty_floor)
+  engine.obey(edit reopened, :open_file(file))
+  Console.print("  Its file has {file.size} bytes.")
+  file.size < 2_000_000 and engine.tile_codes(reopened) == engine.tile_codes(handle)
 }
 
 fn main() -> u8 {
   for scene in Scene.all {
     if not grows_as_before(scene) {
-      Log.line("{scene.title} didn't come to rest as the mosaic that it used to be")
+      Log.line(
+        "{scene.title} didn't come to rest as the mosaic that it used to be, in a small file"
+      )
       return 1
     }
   }

@@ -20,7 +20,7 @@ pub fn request_picture() { @is_wanted = true }
 // If a picture has been asked for, this is the camera to take it with.
 pub fn take_request() -> Camera? {
   if not replace(edit @is_wanted, false) { return none }
-  camera_for((studio.survey.extent else studio.scene.opening_area()).widened(margin))
+  camera_for((studio.survey.extent else studio.exhibit.opening_area()).widened(margin))
 }
 
 // Each tile gets a whole number of pixels, so that they all come out alike.
@@ -37,7 +37,7 @@ fn camera_for(area: Area) -> Camera {
 pub action save(picture: Texture) {
   overlap if running
 
-  name = "{studio.scene.title}, {studio.survey.settled} grains.png"
+  name = "{studio.exhibit.title()}, {studio.survey.settled} grains.png"
   bytes = Uint8ClampedArray(Uint32Array(await picture.read()).buffer)
   sheet = OffscreenCanvas(picture.width, picture.height)
   pen = sheet.get_context("2d") else panic("a new canvas has a pen")

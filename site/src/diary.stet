@@ -28,7 +28,9 @@ spec fn is_in_order(entries: [Entry]) -> Bool {
 pub fn Diary.new() -> Diary { Diary {} }
 
 pub fn Diary.restored(past: [Entry], ahead: [Entry], now: Size) -> Diary fails Breach {
-  claim if succeeds { result.past == past and result.ahead == ahead and result.now == now }
+  claim if succeeds {
+    result.past == past and result.ahead == ahead and result.now == now
+  }
 
   if not runs_between(0, past, now) or not runs_between(now, ahead, Size.largest()) {
     fail :muddled_record

@@ -1,10 +1,14 @@
 // The page's way in to a Mosaic. A large one takes a billion steps, so this module runs as Wasm.
 // The mosaic stays there behind a handle, and the page gets only what it shows.
 import extra/undo { History }
+import ./exhibit { Exhibit }
+import ./faces { Coloring }
 import ./floor { Floor, Grain }
+import ./floor_file { Kept, Refusal }
 import ./glaze { Glaze }
 import ./grid { Area, Place, Side, floor_grid }
 import ./mosaic { Flow, Mosaic, Spring }
+import ./preview { Preview }
 import ./scenes { Scene }
 import ./shapes { Figure }
 import ./tile_code { TileCode }
@@ -13,7 +17,7 @@ import ./turnstile { Order }
 const steps_kept = 10
 
 // A stay on one floor. Until that's worked on, `last_step` is none, or the leaving of another.
-data Visit { scene: Scene, last_step: Command? = none }
+data Visit { exhibit: Exhibit, last_step: Command? = none }
 
 // `history` has the mosaic and the visit as they were just before each step.
 pub unique type Engine { mosaic: Mosaic, visit: Visit, history: History<(Mosaic, Visit)> }
@@ -28,15 +32,18 @@ spec fn Engine.after_undo(self) -> (Mosaic, Visit) {
 export fn open(scene: Scene) -> Engine {
   Engine {
     mosaic: scene.lay_out(),
-    visit: Visit { scene },
+    visit: Visit { exhibit: :built_in(scene) },
     history: History<(Mosaic, Visit)>.new(max_steps: steps_kept),
   }
 }
 
-// A drag comes as many figures. They're all one step, which starts at `begin_stroke`.
+// A drag comes as many figures. They're all one step, which starts at `begin_stroke`. A file has
+// to have passed `preview_of` before it's opened.
 pub type Command =
   | open(Scene)
   | open_next
+  | open_file(List<u8>)
+  | give_name(Text)
   | sweep
   | top_up(grains: Size)
   | place_spring(Spring)
@@ -45,6 +52,8 @@ pub type Command =
   | paint(Figure, Order)
   | erase(Figure)
   | undo
+
+pub fn Command.is_leaving(self) -> Bool { self is :open(_) | :open_next | :open_file(_) }
 
 // Returns the step that it took back, if any.
 export fn obey(edit engine: Engine, command: Command) -> ignorable Command? {
@@ -65,7 +74,9 @@ export fn obey(edit engine: Engine, command: Command) -> ignorable Command? {
 
   match command {
     :open(scene) => engine.go_to(scene)
-    :open_next => engine.go_to(engine.visit.scene.next_on_tour())
+    :open_next => engine.go_to(engine.visit.exhibit.next_on_tour())
+    :open_file(file) => engine.open_file(file)
+    :give_name(name) => engine.visit.exhibit = engine.visit.exhibit.named(name)
     :sweep => engine.mosaic.sweep()
     :top_up(grains) => engine.mosaic.top_up(grains)
     :place_spring(spring) => engine.mosaic.place_spring(spring)
@@ -81,17 +92,24 @@ export fn obey(edit engine: Engine, command: Command) -> ignorable Command? {
 
 fn Engine.is_step(self, command: Command) -> Bool {
   match command {
-    :open(_) | :open_next => @visit.last_step is some(step) and step is not :open(_) | :open_next
+    :open(_) | :open_next | :open_file(_) =>
+      @visit.last_step is some(step) and not step.is_leaving()
     :top_up(_) => not @mosaic.springs.is_empty()
     :place_spring(spring) => inspect(self, spring.place) is not none
     :sweep | :begin_stroke => true
-    :build(_) | :paint(_, _) | :erase(_) | :undo => false
+    :give_name(_) | :build(_) | :paint(_, _) | :erase(_) | :undo => false
   }
 }
 
 fn Engine.go_to(edit self, scene: Scene) {
   @mosaic = scene.lay_out()
-  @visit.scene = scene
+  @visit.exhibit = :built_in(scene)
+}
+
+fn Engine.open_file(edit self, file: [u8]) {
+  kept = floor_file.read(file) catch _ { panic("the page opens only files that it has previewed") }
+  @visit.exhibit = preview.exhibit_of(kept)
+  @mosaic = kept.mosaic
 }
 
 fn Engine.undo(edit self) -> Command? {
@@ -102,7 +120,17 @@ fn Engine.undo(edit self) -> Command? {
   step
 }
 
-export fn scene_of(engine: Engine) -> Scene { engine.visit.scene }
+export fn exhibit_of(engine: Engine) -> Exhibit { engine.visit.exhibit }
+
+export fn file_of(engine: Engine, coloring: Coloring) -> List<u8> fails Refusal {
+  floor_file.write(Kept { name: engine.visit.exhibit.title(), coloring, mosaic: engine.mosaic })
+}
+
+export fn preview_of(file: [u8]) -> Preview fails Refusal { Preview.of(floor_file.read(file)) }
+
+export fn renamed(file: [u8], name: Str) -> List<u8> fails Refusal {
+  floor_file.renamed(file, name)
+}
 
 // An amount of running. A step is one traveler's turn in a beat.
 pub data Work { beats: Size = 0, grains: Size = 0, steps: Size = 0 }

@@ -274,7 +274,7 @@ test "one Undo comes back from any number of untouched floors, even by way of th
   obey(edit engine, :open(:empty_floor))
 
   expect obey(edit engine, :undo) is some(:open(_) | :open_next)
-  expect scene_of(engine) == :empty_floor and have_same_tiles(engine, first)
+  expect exhibit_of(engine) == :built_in(:empty_floor) and have_same_tiles(engine, first)
 }
 
 test "just the last ten steps can be undone, and the floor is still one that was worked on" {
@@ -358,4 +358,115 @@ test "whatever was done, and however it poured on, Undo goes back through just w
   }
 
   expect not survey(engine).can_undo
+}
+
+// ## Files
+
+fn file_named(name: Str, engine: Engine) -> List<u8> { renamed(file_of(engine, :lace), name) }
+
+// A page that has just been loaded opens the file.
+fn opened(file: [u8]) -> Engine {
+  var engine = open(:four_springs)
+  obey(edit engine, :open_file(file))
+  engine
+}
+
+fn neon_zoo() -> Engine { grow([spring_at(0, :jade, 1000), :top_up(1000)]) }
+
+fn ledger(engine: Engine) -> (Size, Size, Size) {
+  seen = survey(engine)
+  (seen.poured, seen.settled, seen.travelers.size)
+}
+
+fn run_for(edit engine: Engine, beats: Size) {
+  _ = run(edit engine, Work { beats, grains: 999_999, steps: 999_999_999 })
+}
+
+test "a file opens under its name, with nothing to undo, and Start over grows the same tiles" {
+  zoo = neon_zoo()
+  var engine = opened(file_named("Neon zoo", zoo))
+  expect exhibit_of(engine).title() == "Neon zoo" and not survey(engine).can_undo
+  expect ledger(engine) == (2000, 2000, 0) and have_same_tiles(engine, zoo.mosaic)
+  carry_out(edit engine, :sweep)
+  expect have_same_tiles(engine, zoo.mosaic)
+}
+
+test "a floor that's kept halfway through regrowing still gets its top-up" {
+  var zoo = neon_zoo()
+  first = copy zoo.mosaic
+  obey(edit zoo, :sweep)
+  run_for(edit zoo, 1500)
+  expect survey(zoo).springs[0].0.measure == 1000 and survey(zoo).travelers.size > 0
+
+  var engine = opened(file_named("Halfway", zoo))
+  finish(edit engine)
+  expect ledger(engine) == (2000, 2000, 0) and have_same_tiles(engine, first)
+}
+
+test "a shaft that's kept on its way to being stuck gets stuck on the same beat, and opens stuck" {
+  set_time_limit(120s)
+  shaft = Figure.stroke(Place { x: 240, y: 101 }, Place { x: 240, y: 160 }, 3)
+  corners = [(238, 100), (242, 100), (242, 161), (238, 161)].map(((x, y)) => Place { x, y })
+  var engine = open(:empty_floor)
+  for k in 0..4 {
+    obey(edit engine, :build(:stroke(corners[k], corners[(k + 1) % 4], 1)))
+  }
+
+  obey(edit engine, :paint(shaft, :falling))
+  obey(edit engine, :place_spring(Spring {
+    place: Place { x: 240, y: 160 },
+    glaze: :jade,
+    measure: 1000,
+  }))
+
+  run_for(edit engine, 300_000)
+
+  engine = opened(file_named("Shaft", engine))
+  expect ledger(engine) == (132, 84, 48)
+  run_for(edit engine, 62_404)
+  expect not survey(engine).is_stuck
+  run_for(edit engine, 1)
+  expect survey(engine).is_stuck
+
+  engine = opened(file_named("Shaft", engine))
+  expect survey(engine).is_stuck and flows(engine) == [:stuck]
+  carry_out(edit engine, :paint(shaft, :clockwise))
+  expect ledger(engine) == (180, 180, 0)
+}
+
+test "opening a file is a step only from a floor that was worked on, and N goes to Four springs" {
+  zoo = file_named("Neon zoo", neon_zoo())
+  var engine = opened(zoo)
+  carry_out(edit engine, :top_up(1000))
+  for name in ["Halfway", "Other"] { obey(edit engine, :open_file(renamed(zoo, name))) }
+  for grains in [Size(3000), 2000] {
+    obey(edit engine, :undo)
+    expect exhibit_of(engine).title() == "Neon zoo" and survey(engine).settled == grains
+  }
+
+  obey(edit engine, :open_next)
+  expect exhibit_of(engine) == :built_in(:four_springs) and not survey(engine).can_undo
+}
+
+test "naming a floor is no step, and leaves it one that was worked on" {
+  var engine = grow([spring_at(0, :jade, 5), :give_name("Mine"), :open(:empty_floor), :undo])
+  expect exhibit_of(engine).title() == "Mine" and survey(engine).settled == 5
+  obey(edit engine, :undo)
+  expect exhibit_of(engine).title() == "Empty floor" and not survey(engine).can_undo
+}
+
+test "a file opens on a view of all its grains, springs, walls and paint" {
+  far = Place { x: 30, y: 40 }
+  late = Spring { place: far, glaze: :jade, measure: 1, opens_at: 9 }
+  engine = grow([
+    spring_at(0, :jade, 2),
+    each(
+      Command.place_spring(late),
+      :build(:stroke(far, far, 1)),
+      :paint(:stroke(far, far, 1), :tall),
+    ),
+  ])
+  seen = preview_of(file_named("Far", engine))
+  expect seen.exhibit == :mine("Far", Area { left: 24, top: 34, right: 247, bottom: 156 })
+  expect (seen.settled, seen.coloring) == (2, :lace)
 }

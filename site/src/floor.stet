@@ -456,12 +456,8 @@ pub fn Floor.tiles(self) -> List<Tile> {
 }
 
 // The parts may have come from anywhere. The enclosures are worked out afresh from the walls.
-pub fn Floor.restored(
-  grid: Grid,
-  tiles: [Tile],
-  travelers: [Grain],
-  poured: Size,
-) -> Floor fails Breach {
+pub fn Floor.restored(grid: Grid, tiles: [Tile], travelers: [Grain], poured: Size) -> Floor
+    fails Breach {
   require tiles.size == grid.size()
   claim if succeeds {
     result.grid() == grid

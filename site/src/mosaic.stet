@@ -487,8 +487,18 @@ pub fn Mosaic.restored(
 }
 
 fn check_springs(springs: [Spring], floor: Floor) fails Breach {
+  claim succeeds == every later, spring in springs {
+    is_open_at(spring.place, floor)
+      and spring.poured <= spring.measure
+      and every earlier in 0..later { springs[earlier].place != spring.place }
+  }
+
   var places = Set<Place>()
-  for spring in springs {
+  for k, spring in springs {
+    invariant every place: Place {
+      places.has(place) == any j in 0..k { springs[j].place == place }
+    }
+
     check_place(spring.place, floor)
     if not places.add(spring.place) { fail :stray_spring }
     if spring.poured > spring.measure { fail :overdrawn_spring }
@@ -496,6 +506,8 @@ fn check_springs(springs: [Spring], floor: Floor) fails Breach {
 }
 
 fn check_deeds(entries: [Entry], floor: Floor) fails Breach {
+  claim succeeds == every entry in entries { fits(entry.deed, floor) }
+
   for entry in entries {
     :place_spring(spring) = entry.deed else continue
     check_place(spring.place, floor)

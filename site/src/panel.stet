@@ -27,9 +27,12 @@ view Collection() {
   <section class="collection" aria-label="Collection">
     <div class="line">
       <menus.Select aria-label="Floor" class="grow" on.keydown={pass_on_shortcut(event)}>
-        view label() { {studio.scene.title} }
+        view label() { {studio.exhibit.title()} }
         for scene in Scene.all {
-          <menus.Option selected={scene == studio.scene} on.click={studio.choose(scene)}>
+          <menus.Option
+            selected={studio.exhibit == :built_in(scene)}
+            on.click={studio.choose(scene)}
+          >
             {scene.title}
           </menus.Option>
         }
@@ -44,7 +47,7 @@ view Collection() {
         "Tour"
       </label>
     </div>
-    <p class="caption">{scenes.caption(studio.scene)}</p>
+    <p class="caption">{studio.exhibit.caption()}</p>
   </section>
 }
 

@@ -1,6 +1,7 @@
 // What the page knows of the mosaic, and what it has asked of it. A var can't hold the engine, so
 // commands wait here until the stage lends it for a frame.
 import ./engine { Command, Engine, Survey, Work }
+import ./exhibit { Exhibit }
 import ./hand
 import ./pace { Pace }
 import ./scenes { Scene }
@@ -17,7 +18,7 @@ const brisk = 50.0
 const time_to_admire = 12s
 const time_to_fade = 900ms
 
-pub var scene = Scene.four_springs
+pub var exhibit = Exhibit.built_in(:four_springs)
 pub var survey = Survey { is_at_rest: false }
 pub var tempo = Pace.climbing_from(0.0)
 pub var is_paused = false
@@ -36,13 +37,13 @@ pub fn ask(command: Command) {
 
 pub fn choose(chosen: Scene) {
   ask(:open(chosen))
-  begin(chosen)
+  begin(:built_in(chosen))
 }
 
 // The engine works out which floor is next, since an Undo may be waiting to bring another back.
 pub fn choose_next() {
   ask(:open_next)
-  begin(@scene.next_on_tour())
+  begin(:built_in(@exhibit.next_on_tour()))
 }
 
 pub fn start_over() {
@@ -64,14 +65,14 @@ pub fn set_pace(level: F64) { @tempo = Pace.held_at(level) }
 pub fn set_paused(wanted: Bool) { @is_paused = wanted }
 pub fn set_touring(wanted: Bool) { @is_touring = wanted }
 
-fn begin(chosen: Scene) {
+fn begin(chosen: Exhibit) {
   @survey = Survey { is_at_rest: false, can_undo: @survey.can_undo }
-  restart_pace(if chosen == :four_springs { 0.0 } else { brisk })
+  restart_pace(if chosen == :built_in(:four_springs) { 0.0 } else { brisk })
   show(chosen)
 }
 
-fn show(chosen: Scene) {
-  @scene = chosen
+fn show(chosen: Exhibit) {
+  @exhibit = chosen
   hand.let_go()
   viewer.cut_to(chosen.opening_area())
 }
@@ -99,7 +100,7 @@ task tour {
   @is_admired = true
   await sleep(time_to_fade)
   @commands.push(:open_next)
-  begin(@scene.next_on_tour())
+  begin(:built_in(@exhibit.next_on_tour()))
 }
 
 // ## Running
@@ -110,11 +111,12 @@ pub fn advance(edit handle: Engine, seconds: F64) -> Bool {
   var has_come_back = false
   for command in replace(edit @commands, []) {
     undone = engine.obey(edit handle, command) else continue
-    if undone is :open(_) | :open_next { has_come_back = true }
+    if undone.is_leaving() { has_come_back = true }
     if undone is :place_spring(spring) { toolbox.give_back(spring.glaze) }
   }
 
-  if has_come_back { show(engine.scene_of(handle)) }
+  if has_commands { @exhibit = engine.exhibit_of(handle) }
+  if has_come_back { show(copy @exhibit) }
   has_run = is_running() and run_for(edit handle, seconds)
   if has_commands or has_run { @survey = engine.survey(handle) }
   has_commands or has_run
