@@ -4,7 +4,8 @@ stet 56 sha384:658c0ceddce032c2ec93ad0d6c2df790ca35b82e3f3ce2910de0543e517042ed5
 limits site
   may connect to self
 
-  // Nothing is random, and nothing is kept when the page is closed.
-  nobody may use Random, Storage, Http
+  // Nothing is random, nothing is sent, and all that's stored is the floors on the shelf.
+  nobody may use Random, Http
+  only site/src/shelf may use Storage
 
 ui site/

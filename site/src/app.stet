@@ -1,8 +1,10 @@
 // The page: a floor to watch and work on, and a panel beside it.
 import site
+import widgets/dialog
 import widgets/toasts
 import widgets/tooltips
 import ./help
+import ./keeping { Keeping }
 import ./panel { Panel }
 import ./stage { Stage }
 
@@ -13,6 +15,8 @@ view Page() {
     <Panel/>
     <Stage/>
     <help.Help/>
+    <Keeping/>
+    <dialog.ConfirmDialog/>
     <toasts.ToastList/>
     <tooltips.Tooltips/>
   </main>

@@ -3,6 +3,7 @@ import widgets/dialog
 import widgets/shortcuts { Command }
 import ./album
 import ./faces { Coloring }
+import ./keeping
 import ./studio
 import ./toolbox { Tool }
 import ./viewer
@@ -16,6 +17,7 @@ type Shortcut =
   | next_floor
   | next_coloring
   | save
+  | keep
   | help
 
 const commands: List<Command<Shortcut>> = [
@@ -33,6 +35,7 @@ const commands: List<Command<Shortcut>> = [
   Command { id: :next_floor, label: "Next floor", keys: "n" },
   Command { id: :next_coloring, label: "Next coloring", keys: "c" },
   Command { id: :save, label: "Save a picture", keys: "d" },
+  Command { id: :keep, label: "Keep this floor", keys: "mod+s" },
   Command { id: :help, label: "Help", keys: "?" },
 ]
 
@@ -55,6 +58,7 @@ pub fn hear(key: KeyEvent) -> ignorable Bool {
     :next_coloring =>
       viewer.set_coloring(Coloring.all[(Int(viewer.coloring) + 1) % Coloring.all.size])
     :save => album.request_picture()
+    :keep => keeping.begin()
     :help => open()
   }
 

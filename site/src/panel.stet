@@ -5,6 +5,7 @@ import ./album
 import ./engine { Survey }
 import ./faces { Coloring }
 import ./help
+import ./keeping
 import ./mosaic { Flow }
 import ./pace
 import ./scenes { Scene }
@@ -46,6 +47,11 @@ view Collection() {
         />
         "Tour"
       </label>
+    </div>
+    <div class="line">
+      <button class="grow" data-tip="Keep this floor as it stands" on.click={keeping.begin()}>
+        <Icon name={icons.bookmark_plus}/>"Keep"
+      </button>
     </div>
     <p class="caption">{studio.exhibit.caption()}</p>
   </section>

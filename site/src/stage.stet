@@ -12,6 +12,7 @@ import ./engine { Engine, Reading }
 import ./faces { Style }
 import ./hand
 import ./inspector { Inspector }
+import ./keeping
 import ./markers { Marker }
 import ./picture { Picture, portrait }
 import ./shapes { Point }
@@ -44,14 +45,19 @@ task find_gpu {
   }
 }
 
-// The mosaic isn't kept on the GPU, so it outlasts the loss of one.
+// The mosaic isn't kept on the GPU, so it outlasts the loss of one, and can be kept meanwhile.
 task play {
   run while @screen is some(canvas)
 
   var handle = engine.open(:empty_floor)
   loop {
-    await until @graphics_card is :ready(_)
-    await show_until_lost(edit handle, canvas)
+    await until @graphics_card is :ready(_) or keeping.needs_engine
+    if @graphics_card is :ready(_) {
+      await show_until_lost(edit handle, canvas)
+    } else {
+      _ = studio.advance(edit handle, 0.0)
+      keeping.serve(handle)
+    }
   }
 }
 
@@ -67,6 +73,7 @@ fn show_until_lost(edit handle: Engine, canvas: HTMLCanvasElement) {
     last_frame = now
 
     if studio.advance(edit handle, seconds) { picture.receive(engine.tile_codes(handle)) }
+    keeping.serve(handle)
     @reading = if hand.place() is some(place) { engine.inspect(handle, place) } else { none }
     style = Style { coloring: viewer.coloring, shows_paint: toolbox.tool is :paint | :erase }
     picture.step(seconds, studio.churn(), style)

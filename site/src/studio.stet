@@ -24,6 +24,9 @@ pub var tempo = Pace.climbing_from(0.0)
 pub var is_paused = false
 pub var is_touring = true
 
+// A floor that's being kept stands still, whether or not it's paused.
+pub var is_held = false
+
 var is_admired = false
 var commands: List<Command> = [:open(:four_springs)]
 
@@ -59,6 +62,19 @@ pub fn undo() {
   if not @can_undo { return }
   hand.take_away()
   ask(:undo)
+}
+
+pub fn hold() {
+  hand.take_away()
+  set_touring(false)
+  @is_held = true
+}
+
+pub fn release() { @is_held = false }
+
+pub fn give_name(name: Str) {
+  @commands.push(:give_name(name))
+  @exhibit = @exhibit.named(name)
 }
 
 pub fn set_pace(level: F64) { @tempo = Pace.held_at(level) }
@@ -137,7 +153,9 @@ fn run_for(edit handle: Engine, seconds: F64) -> Bool {
   true
 }
 
-fn is_running() -> Bool { not @is_paused and not @survey.has_stopped() }
+fn is_running() -> Bool {
+  not @is_paused and not @is_held and not @survey.has_stopped()
+}
 
 pub fn beats_per_second() -> F64 {
   if is_running() { @tempo.beats_per_second() } else { 0.0 }

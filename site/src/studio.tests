@@ -1,34 +1,14 @@
 // Undo, as a collector meets it.
 import test_tabs { BrowserTab, becomes_true, css, role, wait }
 import ./toolbox { Tool }
-import ./visitor { Sight, choose_floor, draw, floor_name, is_dark, is_golden, ledger, open_page }
+import ./visitor {
+  Sight, choose_floor, draw, floor_name, is_dark, is_golden, ledger, let_rest_at, open_page,
+  pour_2000_at, press,
+}
 
 with test_tabs
 
 const sight = Sight.reaching(60)
-
-fn press(tab: BrowserTab, key: Str) {
-  tab.press(key)
-  wait(200ms)
-}
-
-fn let_rest_at(tab: BrowserTab, grains: Int) {
-  wait(200ms)
-  expect becomes_true(5s, () => ledger(tab) == [grains, grains, 0])
-}
-
-// The spring is this many tiles east of the middle.
-fn pour_2000_at(x: F64) -> BrowserTab {
-  tab = open_page()
-  choose_floor(tab, "Empty floor")
-  tab.type("Pace", "100")
-  tab.click("1,000")
-  sight.tap(tab, x, 0.0)
-  let_rest_at(tab, 1000)
-  tab.click("+1,000")
-  let_rest_at(tab, 2000)
-  tab
-}
 
 fn open_paused_floor() -> BrowserTab {
   tab = open_page()

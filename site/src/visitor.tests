@@ -1,5 +1,5 @@
 // Helpers for the tests that open the page.
-import test_tabs { BrowserTab, TestColor, css, open_blank_tab, role, wait }
+import test_tabs { BrowserTab, TestColor, becomes_true, css, open_blank_tab, role, wait }
 
 // The panel takes 296 pixels of the window, which leaves a square canvas.
 const canvas_size = 546.0
@@ -34,6 +34,29 @@ pub fn draw(tab: BrowserTab) {
 pub fn ledger(tab: BrowserTab) -> List<Int> {
   tab.texts(css(".ledger dd"))
     .map(text => text.replace(",", "").to_int() else panic("not a number"))
+}
+
+pub fn press(tab: BrowserTab, key: Str) {
+  tab.press(key)
+  wait(200ms)
+}
+
+pub fn let_rest_at(tab: BrowserTab, grains: Int) {
+  wait(200ms)
+  expect becomes_true(5s, () => ledger(tab) == [grains, grains, 0])
+}
+
+// The spring is this many tiles east of the middle.
+pub fn pour_2000_at(x: F64) -> BrowserTab {
+  tab = open_page()
+  choose_floor(tab, "Empty floor")
+  tab.type("Pace", "100")
+  tab.click("1,000")
+  Sight.reaching(60).tap(tab, x, 0.0)
+  let_rest_at(tab, 1000)
+  tab.click("+1,000")
+  let_rest_at(tab, 2000)
+  tab
 }
 
 // A camera that's centered on the middle tile. Positions are in tiles from the middle of that one.
@@ -77,3 +100,22 @@ pub fn is_dark(color: TestColor) -> Bool { max(color.r, max(color.g, color.b)) <
 pub fn is_golden(color: TestColor) -> Bool {
   color.r > 150 and color.r > color.g > color.b + 25 and color.b > 60
 }
+
+// ## My floors
+
+// Presses a dialog's button, and gives the page time to store what it has to.
+pub fn answer(tab: BrowserTab, button: Str) {
+  tab.click(button)
+  wait(300ms)
+}
+
+pub fn keep_as(tab: BrowserTab, name: Str) {
+  tab.click("Keep")
+  tab.type("Name", name)
+  answer(tab, "Keep it")
+}
+
+// The file that the browser has under this key.
+pub fn kept_file(tab: BrowserTab, key: Str) -> List<u8>? { tab.stored_file("floors/{key}")?.body }
+
+pub fn problem(tab: BrowserTab) -> Text { tab.texts(css("dialog .alert")).join(" ") }

@@ -1,0 +1,112 @@
+// Keeps the floor that's on the screen, under a name that it asks for.
+import icons { Icon }
+import widgets/dialog
+import widgets/toasts
+import ./engine { Engine }
+import ./floor_file { Refusal }
+import ./name_form { NameForm }
+import ./names { Name }
+import ./shelf
+import ./studio
+import ./viewer
+
+var offered = ""
+var problem = ""
+
+// What the browser wouldn't store.
+var unkept: File? = none
+
+// Only the stage has the engine, so a request waits here for its next frame.
+type Capture = idle | wanted | taken(List<u8>) | failed(Refusal)
+
+var capture = Capture.idle
+
+pub live needs_engine = @capture == :wanted
+
+pub fn serve(handle: Engine) {
+  if not @needs_engine { return }
+  @capture = :taken(engine.file_of(handle, viewer.coloring)) catch refusal { :failed(refusal) }
+}
+
+pub action begin() {
+  restart if running
+
+  (@offered, @problem, @unkept) = ("", "", none)
+  studio.hold()
+
+  // If the browser refuses, the collector hears of it once there's a file to offer.
+  taken = await shelf.keys() else []
+  @offered = if studio.exhibit is :mine(name, _) { name } else { names.first_unused(taken).text }
+}
+
+action keep_as(typed: Text) {
+  skip if running
+
+  (@problem, @unkept) = ("", none)
+  name = Name.of(typed) catch objection {
+    @problem = objection.reason
+    return
+  }
+
+  bytes = await floor_named(name) catch refusal {
+    @problem = "It wasn't kept. {refusal.reason()}"
+    return
+  }
+
+  var outcome = await shelf.add(name, bytes)
+  if outcome == :name_in_use {
+    is_agreed = await dialog.confirm(
+      "Replace “{name.text}”?",
+      detail: "My floors already has a floor of that name, which would be lost.",
+      accept: "Replace",
+      decline: "Don't replace",
+      is_destructive: true,
+    )
+
+    if not is_agreed { return }
+    outcome = await shelf.overwrite(name, bytes)
+  }
+
+  if outcome == :done {
+    studio.give_name(name.text)
+    studio.release()
+    toasts.show("“{name.text}” is in My floors.", kind: :success)
+  } else {
+    @problem = "It wasn't kept. This browser has no room for it, or refuses to store it."
+    @unkept = shelf.as_file(name, bytes)
+  }
+}
+
+fn floor_named(name: Name) -> List<u8> fails Refusal {
+  @capture = :wanted
+  await until @capture != :wanted
+  match replace(edit @capture, :idle) {
+    :taken(bytes) => engine.renamed(bytes, name.text)
+    :failed(refusal) => fail refusal
+    :idle | :wanted => panic("only the stage answers a request")
+  }
+}
+
+// The floor mustn't change while it's being stored, or another might be given its name.
+fn cancel() {
+  if not keep_as.running { studio.release() }
+}
+
+pub view Keeping() {
+  if studio.is_held {
+    <NameForm
+      title="Keep this floor"
+      verb="Keep it"
+      offered={@offered}
+      problem={@problem}
+      on.name={keep_as(value)}
+      on.close={cancel()}
+    >
+      if @unkept is some(file) {
+        <button type="button" on.click={Files.download(file)}>
+          <Icon name={icons.download}/>"Download it as a file"
+        </button>
+      }
+    </NameForm>
+  }
+}
