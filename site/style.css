@@ -97,8 +97,25 @@ button.grow { padding-inline: 8px; }
 
 .help { max-width: 36rem; }
 .help p { color: var(--foreground); }
-.help h2 { font-weight: 400; color: var(--gold); outline: none; }
+.help h2, .naming h2, .gallery h2 { font-weight: 400; color: var(--gold); outline: none; }
 .help .shortcuts { display: grid; grid-template-columns: 1fr 1fr; gap: 0 2rem; }
+
+/* My floors */
+
+.gallery { width: 58rem; max-width: calc(100vw - 2rem); padding-top: 0; scroll-padding: 5rem 0; background: var(--slate); }
+.gallery > header { position: sticky; top: 0; z-index: 1; padding: 20px 0 12px; background: var(--slate); }
+.gallery h2 { margin: 0; font-size: 26px; }
+.gallery ul { display: grid; grid-template-columns: repeat(4, minmax(0, 1fr)); gap: 22px 16px; margin: 0; padding: 4px 0; list-style: none; outline: none; }
+.gallery li { display: flex; flex-direction: column; margin: 0; }
+.gallery h3 { margin: 8px 0 0; font: 16px/1.25 var(--font-heading); overflow-wrap: anywhere; }
+.gallery li p { margin: 0; font-size: 12.5px; font-variant-numeric: tabular-nums; white-space: nowrap; color: var(--muted-foreground); }
+
+.cover { position: relative; display: grid; place-content: center; width: 100%; aspect-ratio: 1; border: 1px solid #ffffff14; border-radius: 10px; background: var(--night); transition: border-color 0.2s; }
+.cover canvas { position: absolute; inset: 6%; width: 88%; height: 88%; object-fit: contain; transition: scale 0.2s; }
+.cover canvas.coarse { image-rendering: pixelated; }
+.cover:enabled:is(:hover, :focus-visible) { border-color: var(--gold); }
+.cover:is(:hover, :focus-visible) canvas { scale: 1.05; }
+.cover > svg { width: 32px; height: 32px; }
 
 /* The ledger stays in sight when a long list of settings makes the panel scroll. */
 @media (min-width: 701px) and (min-height: 640px) {
@@ -111,4 +128,5 @@ button.grow { padding-inline: 8px; }
   .panel { grid-row: 2; gap: 14px; padding: 14px; border-right: 0; border-top: 1px solid #d9b36c30; }
   .panel h1 { font-size: 22px; }
   .caption { min-height: 0; }
+  .gallery ul { grid-template-columns: repeat(2, minmax(0, 1fr)); }
 }

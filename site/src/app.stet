@@ -3,6 +3,7 @@ import site
 import widgets/dialog
 import widgets/toasts
 import widgets/tooltips
+import ./gallery { Gallery }
 import ./help
 import ./keeping { Keeping }
 import ./panel { Panel }
@@ -16,6 +17,7 @@ view Page() {
     <Stage/>
     <help.Help/>
     <Keeping/>
+    <Gallery/>
     <dialog.ConfirmDialog/>
     <toasts.ToastList/>
     <tooltips.Tooltips/>

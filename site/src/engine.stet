@@ -200,13 +200,9 @@ export fn survey(engine: Engine) -> Survey {
 }
 
 fn extent_of(mosaic: Mosaic) -> Area? {
-  var extent: Area? = none
+  var extent = mosaic.floor.extent()
   for spring in mosaic.springs {
     if mosaic.flow_of(spring) != :waiting { extent = Area.at(spring.place).joined(extent) }
-  }
-
-  for tile, grain in mosaic.floor.seats.grains {
-    if grain is not none { extent = Area.at(floor_grid.place_of(tile)).joined(extent) }
   }
 
   extent
@@ -255,17 +251,7 @@ export fn tile_codes(engine: Engine) -> List<u32> {
   claim every tile, bits in result { shows(TileCode { bits }, engine.mosaic.floor, tile) }
 
   floor = engine.mosaic.floor
-  List.filled_by(floor.turnstiles.size, tile => {
-    turnstile = floor.turnstiles[tile]
-    is_wall = floor.seats.enclosures.walls[tile]
-    TileCode(
-      turnstile.arrow(),
-      turnstile.painted,
-      is_wall,
-      floor.seats.grains[tile],
-      floor.territories[tile],
-    ).bits
-  })
+  List.filled_by(floor.turnstiles.size, tile => TileCode.at(floor, tile).bits)
 }
 
 spec fn shows(code: TileCode, floor: Floor, tile: Size) -> Bool {

@@ -3,7 +3,7 @@
 import ./breach { Breach }
 import ./enclosures { Enclosures }
 import ./glaze { Glaze }
-import ./grid { Grid, Place, Side }
+import ./grid { Area, Grid, Place, Side }
 import ./seats { Seats }
 import ./turnstile { Order, Turnstile }
 
@@ -61,6 +61,16 @@ pub fn Floor.new(grid: Grid) -> Floor {
 }
 
 pub fn Floor.grid(self) -> Grid { @seats.enclosures.grid }
+
+// The smallest area that holds every settled grain.
+pub fn Floor.extent(self) -> Area? {
+  var extent: Area? = none
+  for tile, grain in @seats.grains {
+    if grain is not none { extent = Area.at(@grid().place_of(tile)).joined(extent) }
+  }
+
+  extent
+}
 
 // ## Pouring
 

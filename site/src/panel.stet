@@ -7,6 +7,7 @@ import ./faces { Coloring }
 import ./help
 import ./keeping
 import ./mosaic { Flow }
+import ./my_floors
 import ./pace
 import ./scenes { Scene }
 import ./studio
@@ -51,6 +52,9 @@ view Collection() {
     <div class="line">
       <button class="grow" data-tip="Keep this floor as it stands" on.click={keeping.begin()}>
         <Icon name={icons.bookmark_plus}/>"Keep"
+      </button>
+      <button class="grow" on.click={my_floors.show()}>
+        <Icon name={icons.layout_grid}/>"My floors"
       </button>
     </div>
     <p class="caption">{studio.exhibit.caption()}</p>

@@ -1,13 +1,18 @@
 // Where the browser keeps the collector's floors. Each is a file of its own, under its name's key,
 // so that storing one can't disturb another.
 import browser
+import storage
 import ./names { Name }
 
 const folder = "floors/"
-pub const extension = ".floor"
+const extension = ".floor"
 
 // The browser doesn't say whether it refused for want of room.
 pub type Outcome = done | name_in_use | refused
+
+// It goes up whenever this tab or another may have changed what's stored.
+pub var changes = 0
+live other_tabs = storage.watch(folder, on.outside_change: @changes += 1)
 
 // A lock's callback has no result, so it leaves its outcome here, under the number of its turn.
 var turns = 0
@@ -17,12 +22,24 @@ pub fn as_file(name: Name, bytes: [u8]) -> File {
   Files.from_bytes(name.text + extension, "application/octet-stream", bytes)
 }
 
-// Each floor's key and file. It's none if the browser refuses.
-pub fn list() -> List<(Text, File)>? {
-  (try await Storage.files(folder)).map(((key, file)) => (key[folder.size..], file))
+// The name is the stored file's, so that even a damaged floor has one.
+pub data Item { key: Text, name: Text, file: File }
+
+// It's none if the browser refuses.
+pub fn list() -> List<Item>? {
+  (try await Storage.files(folder)).map(((path, file)) => {
+    (key, file_name) = (path[folder.size..], Files.name(file))
+    name = file_name.strip_suffix(extension) else key
+    Item { key, name, file }
+  })
 }
 
-pub fn keys() -> List<Text>? { (try await list()).map(((key, _)) => key) }
+pub fn keys() -> List<Text>? { (try await list()).map(item => item.key) }
+
+pub fn bytes_of(key: Str) -> List<u8>? {
+  :found(file) = await Storage.get_file(folder + key) else return none
+  await Files.read_bytes(file)
+}
 
 // It never replaces a floor.
 pub fn add(name: Name, bytes: [u8]) -> Outcome {
@@ -42,6 +59,7 @@ fn in_turn(change: fn() -> Outcome) -> Outcome {
     @outcomes[turn] = outcome
   }) catch _ {}
 
+  @changes += 1
   @outcomes.swap_remove(turn) else :refused
 }
 

@@ -4,6 +4,7 @@ import ./engine { Command, Engine, Survey, Work }
 import ./exhibit { Exhibit }
 import ./hand
 import ./pace { Pace }
+import ./preview { Preview }
 import ./scenes { Scene }
 import ./toolbox
 import ./viewer
@@ -41,6 +42,12 @@ pub fn ask(command: Command) {
 pub fn choose(chosen: Scene) {
   ask(:open(chosen))
   begin(:built_in(chosen))
+}
+
+pub fn open_file(bytes: [u8], preview: Preview) {
+  ask(:open_file(bytes))
+  begin(preview.exhibit)
+  viewer.set_coloring(preview.coloring)
 }
 
 // The engine works out which floor is next, since an Undo may be waiting to bring another back.

@@ -1,4 +1,5 @@
 // All that the picture needs to know about a tile, packed into one word for the GPU.
+import ./floor { Floor }
 import ./glaze { Glaze }
 import ./grid { Side }
 import ./turnstile { Order }
@@ -24,6 +25,12 @@ pub fn TileCode.new(
   }
 
   TileCode { bits }
+}
+
+pub inline fn TileCode.at(floor: Floor, tile: Size) -> TileCode {
+  turnstile = floor.turnstiles[tile]
+  is_wall = floor.seats.enclosures.walls[tile]
+  TileCode(turnstile.arrow(), turnstile.painted, is_wall, floor.seats.grains[tile], floor.territories[tile])
 }
 
 // A Side, an Order or a Glaze comes back as its number, which a shader uses as an index.

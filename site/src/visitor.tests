@@ -119,3 +119,13 @@ pub fn keep_as(tab: BrowserTab, name: Str) {
 pub fn kept_file(tab: BrowserTab, key: Str) -> List<u8>? { tab.stored_file("floors/{key}")?.body }
 
 pub fn problem(tab: BrowserTab) -> Text { tab.texts(css("dialog .alert")).join(" ") }
+
+pub fn show_my_floors(tab: BrowserTab) { answer(tab, "My floors") }
+
+// Each floor's name and caption, in order.
+pub fn listed(tab: BrowserTab) -> List<Text> { tab.texts(css(".gallery li")) }
+
+pub fn open_kept(tab: BrowserTab, name: Str) {
+  show_my_floors(tab)
+  answer(tab, "Open {name}")
+}

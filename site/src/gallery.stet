@@ -1,0 +1,72 @@
+// The dialog in which a collector browses My floors.
+import browser
+import icons { Icon }
+import widgets/dialog
+import ./my_floors { Card }
+import ./preview { Thumbnail }
+
+// A picture of fewer tiles than this is enlarged, and would blur if it were smoothed.
+const fewest_smoothed = 120
+
+pub view Gallery() {
+  if my_floors.is_open {
+    <dialog.Dialog class="gallery" aria-label="My floors" on.close={my_floors.close()}>
+      <header class="line">
+        <h2 class="grow" tabindex="-1" autofocus>"My floors"</h2>
+        <button class="ghost icon" aria-label="Close" on.click={my_floors.close()}>
+          <Icon name={icons.x}/>
+        </button>
+      </header>
+      if my_floors.listing == :refused {
+        <p class="empty">"This browser doesn't let the page store floors."</p>
+      } else if my_floors.listing == :listed and my_floors.cards.is_empty() {
+        <p class="empty">"Nothing here yet. Press Keep when you've made a floor that you like."</p>
+      }
+      <ul tabindex="-1">
+        for card in my_floors.cards { <FloorCard card={card}/> }
+      </ul>
+    </dialog.Dialog>
+  }
+}
+
+view FloorCard(card: Card) {
+  <li>
+    <button
+      class="plain cover"
+      aria-label="Open {card.name()}"
+      disabled={card.condition is :damaged}
+      on.click={my_floors.open(card)}
+    >
+      match card.condition {
+        :sound(preview, checksum) => <Miniature key={checksum} thumbnail={preview.thumbnail}/>
+        :damaged => <Icon name={icons.image_off}/>
+        :unread => <span class="spinner"></span>
+      }
+    </button>
+    <h3>{card.name()}</h3>
+    <div class="line">
+      <p class="grow">
+        match card.condition {
+          :sound(preview, _) => "{preview.settled.with_noun("grain", "grains")}"
+          :damaged => <span class="danger">"Damaged"</span>
+          :unread => "…"
+        }
+      </p>
+    </div>
+  </li>
+}
+
+view Miniature(thumbnail: Thumbnail) {
+  fn paint(canvas: HTMLCanvasElement) {
+    pen = canvas.get_context("2d") else return
+    bytes = Uint8ClampedArray(Uint32Array(thumbnail.pixels).buffer)
+    pen.put_image_data(ImageData(bytes, thumbnail.width), 0, 0)
+  }
+
+  <canvas
+    width={thumbnail.width}
+    height={thumbnail.height}
+    class.coarse={max(thumbnail.width, thumbnail.height) < fewest_smoothed}
+    on.mount={paint(element)}
+  ></canvas>
+}

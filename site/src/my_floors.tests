@@ -1,0 +1,142 @@
+// My floors, as a collector meets it.
+import test_tabs { BrowserTab, css, open_tab, wait }
+import ./engine { Engine, Work }
+import ./faces { Coloring }
+import ./mosaic { Spring }
+import ./scenes
+import ./visitor {
+  Sight, answer, choose_floor, draw, floor_name, is_dark, is_near, keep_as, kept_file, ledger,
+  let_rest_at, listed, open_kept, open_page, pour_2000_at, press, problem, show_my_floors,
+}
+
+with test_tabs
+
+// A spring in the middle of Empty floor has poured this many.
+fn disc(name: Str, grains: Size, coloring: Coloring = :glazes) -> List<u8> {
+  var handle = engine.open(:empty_floor)
+  engine.obey(edit handle, :place_spring(Spring {
+    place: scenes.middle,
+    glaze: :jade,
+    measure: grains,
+  }))
+
+  while not engine.survey(handle).has_stopped() {
+    _ = engine.run(edit handle, Work { beats: 9999, grains: 9999, steps: 999_999 })
+  }
+
+  engine.renamed(engine.file_of(handle, coloring), name)
+}
+
+// Whether two files hold the same floor. They're too long to print.
+fn are_same(a: [u8]?, b: [u8]?) -> Bool { a == b }
+
+test "a kept floor outlasts a reload, opens as it was, and regrows the same tiles" {
+  set_time_limit(480s)
+  tab = pour_2000_at(0.0)
+  tab.click("Lace")
+  keep_as(tab, "Neon zoo")
+  first = kept_file(tab, "neon zoo")
+  tab.reload()
+  wait(200ms)
+  expect floor_name(tab) == "Four springs" and tab.is_checked("Tour") and tab.is_disabled("Undo")
+
+  tab.click("Pause")
+  show_my_floors(tab)
+  expect listed(tab) == ["Neon zoo 2,000 grains"]
+  answer(tab, "Open Neon zoo")
+  expect floor_name(tab) == "Neon zoo" and ledger(tab) == [2000, 2000, 0]
+  expect tab.attribute("Lace", "aria-pressed") == "true" and tab.is_visible("Resume")
+  expect not tab.is_checked("Tour") and tab.is_disabled("Undo")
+
+  // The disc reaches 25 tiles, and the view 6 more. Lace is pale only here and there.
+  draw(tab)
+  for (x, y) in [(1.0, 0.0), (-1.0, 0.0), (0.0, 1.0), (0.0, -1.0)] {
+    lit = List
+      .filled_by(32, k => F64(k))
+      .filter(k => not is_dark(Sight.reaching(31).color(tab, x * k + 0.3, y * k + 0.3)))
+    expect lit.last() is some(edge) and 21.0 <= edge <= 26.0
+  }
+
+  tab.type("Pace", "100")
+  tab.click("Resume")
+  tab.click("Start over")
+  let_rest_at(tab, 2000)
+  keep_as(tab, "Neon zoo")
+  answer(tab, "Replace")
+  expect are_same(kept_file(tab, "neon zoo"), first)
+}
+
+test "Undo comes back through the floors that were opened, and never changes My floors" {
+  set_time_limit(480s)
+  tab = open_page()
+  tab.store_file("floors/neon zoo", disc("Neon zoo", 2000))
+  tab.store_file("floors/halfway", disc("Halfway", 600))
+  tab.type("Pace", "100")
+  open_kept(tab, "Neon zoo")
+  tab.click("+1,000")
+  let_rest_at(tab, 3000)
+  open_kept(tab, "Halfway")
+  expect floor_name(tab) == "Halfway" and ledger(tab) == [600, 600, 0]
+
+  for grains in [3000, 2000] {
+    press(tab, "z")
+    expect floor_name(tab) == "Neon zoo" and ledger(tab) == [grains, grains, 0]
+    show_my_floors(tab)
+    expect listed(tab) == ["Halfway 600 grains", "Neon zoo 2,000 grains"]
+    tab.press("escape")
+  }
+
+  press(tab, "n")
+  expect floor_name(tab) == "Four springs" and tab.is_disabled("Undo")
+}
+
+test "the tour goes from a floor of mine to Four springs" {
+  set_time_limit(480s)
+  tab = open_page()
+  tab.store_file("floors/dot", disc("dot", 1))
+  open_kept(tab, "dot")
+  tab.set_frame_rate(2)
+  tab.click("Tour")
+  wait(14s)
+  expect floor_name(tab) == "Four springs" and tab.is_checked("Tour")
+}
+
+test "floors are listed alphabetically, and one that's damaged hides no other" {
+  tab = open_tab("/")
+  show_my_floors(tab)
+  expect tab.has_text(css(".gallery"), "Nothing here yet.") and listed(tab).is_empty()
+  tab.click("Close")
+  for name in ["Zebra", "ember", "Éclair"] { keep_as(tab, name) }
+  tab.store_file("floors/fig", disc("fig", 1)[..5000])
+  show_my_floors(tab)
+  expect listed(tab) == ["Éclair 124 grains", "ember 124 grains", "fig Damaged", "Zebra 124 grains"]
+  expect tab.is_disabled("Open fig") and not tab.has_text(css(".gallery"), "Nothing here yet.")
+}
+
+test "a floor's picture shows its whole mosaic, in its own coloring" {
+  tab = open_tab("/")
+  (coloring, north) = each((Coloring.glazes, u32(0x053536)), (Coloring.lace, u32(0x0c1230)))
+  tab.store_file("floors/cross", disc("cross", 5, coloring: coloring))
+  show_my_floors(tab)
+  picture = css(".gallery canvas")
+  expect (tab.attribute(picture, "width"), tab.attribute(picture, "height")) == ("3", "3")
+
+  // It's a cross of five tiles, whose arrows all point north.
+  side = tab.bounding_box(picture).width
+  for (x, y) in [(0.5, 0.1), (0.9, 0.5), (0.5, 0.9), (0.1, 0.5), (0.5, 0.5)] {
+    expect is_near(tab.color_at(picture, x * side, y * side), north, slack: 2)
+  }
+
+  expect tab.color_at(picture, 0.1 * side, 0.1 * side).a == 0
+}
+
+test "floors that are kept in two tabs are both listed, even in a list that's open" {
+  (left, right) = (open_tab("/"), open_tab("/"))
+  keep_as(left, "Left")
+  show_my_floors(left)
+  keep_as(right, "Right")
+  expect listed(left) == ["Left 124 grains", "Right 124 grains"]
+  right.reload()
+  show_my_floors(right)
+  expect listed(right) == listed(left)
+}
