@@ -108,6 +108,8 @@ button.grow { padding-inline: 8px; }
 .gallery ul { display: grid; grid-template-columns: repeat(4, minmax(0, 1fr)); gap: 22px 16px; margin: 0; padding: 4px 0; list-style: none; outline: none; }
 .gallery li { display: flex; flex-direction: column; margin: 0; }
 .gallery h3 { margin: 8px 0 0; font: 16px/1.25 var(--font-heading); overflow-wrap: anywhere; }
+.gallery li .line { gap: 0; }
+.gallery li .ghost:not(:hover, :focus-visible) { color: var(--muted-foreground); }
 .gallery li p { margin: 0; font-size: 12.5px; font-variant-numeric: tabular-nums; white-space: nowrap; color: var(--muted-foreground); }
 
 .cover { position: relative; display: grid; place-content: center; width: 100%; aspect-ratio: 1; border: 1px solid #ffffff14; border-radius: 10px; background: var(--night); transition: border-color 0.2s; }

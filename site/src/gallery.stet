@@ -3,6 +3,7 @@ import browser
 import icons { Icon }
 import widgets/dialog
 import ./my_floors { Card }
+import ./name_form { NameForm }
 import ./preview { Thumbnail }
 
 // A picture of fewer tiles than this is enlarged, and would blur if it were smoothed.
@@ -26,6 +27,16 @@ pub view Gallery() {
         for card in my_floors.cards { <FloorCard card={card}/> }
       </ul>
     </dialog.Dialog>
+  }
+  if my_floors.renaming is some(card) {
+    <NameForm
+      title="Rename this floor"
+      verb="Rename it"
+      offered={card.name()}
+      problem={my_floors.renaming_problem}
+      on.name={my_floors.rename(card, value)}
+      on.close={my_floors.cancel_renaming()}
+    />
   }
 }
 
@@ -52,8 +63,19 @@ view FloorCard(card: Card) {
           :unread => "…"
         }
       </p>
+      if card.condition is not :damaged {
+        <CardButton verb="Rename" card={card} icon={icons.pencil} on.click={my_floors.begin_renaming(card)}/>
+        <CardButton verb="Export" card={card} icon={icons.download} on.click={my_floors.export_file(card)}/>
+      }
+      <CardButton verb="Remove" card={card} icon={icons.trash_2} on.click={my_floors.remove(card)}/>
     </div>
   </li>
+}
+
+view CardButton(verb: Str, card: Card, icon: icons.Drawing, ...button) {
+  <button class="ghost icon small" aria-label="{verb} {card.name()}" data-tip={verb} ...>
+    <Icon name={icon}/>
+  </button>
 }
 
 view Miniature(thumbnail: Thumbnail) {

@@ -42,6 +42,10 @@ pub action begin() {
 action keep_as(typed: Text) {
   skip if running
 
+  // A floor is replaced only once the collector has agreed to it.
+  claim before shelf.overwrite(_, _) { dialog.confirm returned true }
+  claim never uses Storage.set except [shelf.add, shelf.overwrite]
+
   (@problem, @unkept) = ("", none)
   name = Name.of(typed) catch objection {
     @problem = objection.reason
@@ -73,7 +77,7 @@ action keep_as(typed: Text) {
     toasts.show("“{name.text}” is in My floors.", kind: :success)
   } else {
     @problem = "It wasn't kept. This browser has no room for it, or refuses to store it."
-    @unkept = shelf.as_file(name, bytes)
+    @unkept = shelf.as_file(name.text, bytes)
   }
 }
 

@@ -1,8 +1,9 @@
 // What the page knows of the floors on the shelf, and what a collector can do with them.
 import crc
+import widgets/dialog
 import widgets/toasts
 import ./engine
-import ./names
+import ./names { Name }
 import ./preview { Preview }
 import ./shelf
 import ./studio
@@ -21,6 +22,10 @@ pub type Listing = unread | refused | listed
 pub var is_open = false
 pub var listing = Listing.unread
 pub var cards = List<Card>()
+
+// The floor whose new name is being asked for, and why the last answer wouldn't do.
+pub var renaming: Card? = none
+pub var renaming_problem = ""
 
 pub fn show() { @is_open = true }
 pub fn close() { @is_open = false }
@@ -75,4 +80,54 @@ pub action open(card: Card) {
   (bytes, preview) = await fetch(card) else return
   studio.open_file(bytes, preview)
   close()
+}
+
+pub action export_file(card: Card) {
+  overlap if running
+
+  (bytes, preview) = await fetch(card) else return
+  Files.download(shelf.as_file(preview.exhibit.title(), bytes))
+}
+
+pub action remove(card: Card) {
+  skip if running
+
+  claim before shelf.remove(key) { key == card.id and dialog.confirm returned true }
+
+  is_agreed = await dialog.confirm(
+    "Remove “{card.name()}”?",
+    detail: "Undo won't bring it back.",
+    accept: "Remove",
+    is_destructive: true,
+  )
+
+  if is_agreed and await shelf.remove(card.id) != :done {
+    complain("This browser wouldn't remove “{card.name()}”.")
+  }
+}
+
+pub fn begin_renaming(card: Card) { (@renaming, @renaming_problem) = (card, "") }
+
+pub fn cancel_renaming() {
+  if not rename.running { @renaming = none }
+}
+
+pub action rename(card: Card, typed: Text) {
+  skip if running
+
+  name = Name.of(typed) catch objection {
+    @renaming_problem = objection.reason
+    return
+  }
+
+  @renaming_problem = match await shelf.rename(card.id, name) {
+    :name_in_use => "Another of your floors has that name."
+    :refused => "This browser has no room to rename it, or refuses to."
+    :unreadable => "That floor can't be read any more."
+    :done => {
+      if names.are_same(studio.exhibit.title(), card.name()) { studio.give_name(name.text) }
+      @renaming = none
+      ""
+    }
+  }
 }

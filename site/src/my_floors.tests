@@ -140,3 +140,83 @@ test "floors that are kept in two tabs are both listed, even in a list that's op
   show_my_floors(right)
   expect listed(right) == listed(left)
 }
+
+// Neon zoo has 124 grains, and Halfway none. Halfway is on the screen, behind My floors.
+fn with_two_floors() -> BrowserTab {
+  tab = open_tab("/")
+  keep_as(tab, "Neon zoo")
+  choose_floor(tab, "Empty floor")
+  keep_as(tab, "Halfway")
+  show_my_floors(tab)
+  tab
+}
+
+fn rename_to(tab: BrowserTab, name: Str) {
+  tab.type("Name", name)
+  answer(tab, "Rename it")
+}
+
+test "renaming to another floor's name is refused, but a floor can change its own case" {
+  tab = with_two_floors()
+  zoo = kept_file(tab, "neon zoo")
+  answer(tab, "Rename Halfway")
+  expect tab.value("Name") == "Halfway"
+  rename_to(tab, "NEON ZOO")
+  expect problem(tab) == "Another of your floors has that name."
+  rename_to(tab, "Flower")
+  expect problem(tab) == "One of the built-in floors has that name."
+  rename_to(tab, "halfway")
+  expect listed(tab) == ["halfway 0 grains", "Neon zoo 124 grains"]
+  expect are_same(kept_file(tab, "neon zoo"), zoo)
+  tab.click("Close")
+  expect floor_name(tab) == "halfway"
+}
+
+test "a renamed floor is the same floor, in its new place, and the one on the screen keeps its name" {
+  tab = with_two_floors()
+  zoo = kept_file(tab, "neon zoo") else []
+  answer(tab, "Rename Neon zoo")
+  rename_to(tab, " Aviary ")
+  expect listed(tab) == ["Aviary 124 grains", "Halfway 0 grains"]
+  expect are_same(kept_file(tab, "aviary"), engine.renamed(zoo, "Aviary"))
+  tab.click("Close")
+  expect floor_name(tab) == "Halfway"
+}
+
+test "with no room, a floor keeps its old name, and can still be removed" {
+  tab = with_two_floors()
+  tab.set_storage_full(true)
+  answer(tab, "Rename Neon zoo")
+  rename_to(tab, each("Aviary", "NEON ZOO"))
+  expect problem(tab) == "This browser has no room to rename it, or refuses to."
+  tab.click("Cancel")
+  expect listed(tab) == ["Halfway 0 grains", "Neon zoo 124 grains"]
+  tab.click("Remove Neon zoo")
+  answer(tab, "Remove")
+  expect listed(tab) == ["Halfway 0 grains"]
+}
+
+test "removing asks first, works on a damaged floor, and leaves the screen alone" {
+  tab = with_two_floors()
+  tab.store_file("floors/junk", "junk".bytes)
+  tab.click("Remove Halfway")
+  expect tab.is_visible("Remove “Halfway”?")
+  answer(tab, "Cancel")
+  expect listed(tab) == ["Halfway 0 grains", "junk Damaged", "Neon zoo 124 grains"]
+
+  for name in ["Halfway", "junk"] {
+    tab.click("Remove {name}")
+    answer(tab, "Remove")
+  }
+
+  expect listed(tab) == ["Neon zoo 124 grains"]
+  tab.click("Close")
+  expect floor_name(tab) == "Halfway" and tab.is_disabled("Undo")
+}
+
+test "exporting downloads the floor as it was kept, in a file that's named for it" {
+  tab = with_two_floors()
+  answer(tab, "Export Neon zoo")
+  expect tab.downloads().map(file => file.name) == ["Neon zoo.floor"]
+  expect are_same(tab.downloads()[0].body, kept_file(tab, "neon zoo"))
+}

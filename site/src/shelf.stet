@@ -2,13 +2,14 @@
 // so that storing one can't disturb another.
 import browser
 import storage
+import ./engine
 import ./names { Name }
 
 const folder = "floors/"
 const extension = ".floor"
 
 // The browser doesn't say whether it refused for want of room.
-pub type Outcome = done | name_in_use | refused
+pub type Outcome = done | name_in_use | refused | unreadable
 
 // It goes up whenever this tab or another may have changed what's stored.
 pub var changes = 0
@@ -18,8 +19,8 @@ live other_tabs = storage.watch(folder, on.outside_change: @changes += 1)
 var turns = 0
 var outcomes = Map<Int, Outcome>()
 
-pub fn as_file(name: Name, bytes: [u8]) -> File {
-  Files.from_bytes(name.text + extension, "application/octet-stream", bytes)
+pub fn as_file(name: Str, bytes: [u8]) -> File {
+  Files.from_bytes(name + extension, "application/octet-stream", bytes)
 }
 
 // The name is the stored file's, so that even a damaged floor has one.
@@ -43,11 +44,26 @@ pub fn bytes_of(key: Str) -> List<u8>? {
 
 // It never replaces a floor.
 pub fn add(name: Name, bytes: [u8]) -> Outcome {
-  await in_turn(() => await put_if_free(folder + name.key(), as_file(name, bytes)))
+  await in_turn(() => await put_if_free(folder + name.key(), as_file(name.text, bytes)))
 }
 
 pub fn overwrite(name: Name, bytes: [u8]) -> Outcome {
-  await in_turn(() => await put(folder + name.key(), as_file(name, bytes)))
+  await in_turn(() => await put(folder + name.key(), as_file(name.text, bytes)))
+}
+
+pub fn rename(key: Str, name: Name) -> Outcome { await in_turn(() => await move(key, name)) }
+
+pub fn remove(key: Str) -> Outcome { await in_turn(() => await put(folder + key, none)) }
+
+// If the tab closes partway, the floor is there under both names, and never under neither.
+fn move(key: Str, name: Name) -> Outcome {
+  claim before put(_, file) { file is not none or put_if_free returned :done }
+
+  bytes = await bytes_of(key) else return :unreadable
+  file = as_file(name.text, engine.renamed(bytes, name.text) catch _ { return :unreadable })
+  if name.key() == key { return await put(folder + key, file) }
+  outcome = await put_if_free(folder + name.key(), file)
+  if outcome == :done { await put(folder + key, none) } else { outcome }
 }
 
 // Tabs take turns, or two could each find a name free and then both store under it.
