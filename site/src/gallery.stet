@@ -1,6 +1,7 @@
 // The dialog in which a collector browses My floors.
 import browser
 import icons { Icon }
+import uploads
 import widgets/dialog
 import ./my_floors { Card }
 import ./name_form { NameForm }
@@ -14,6 +15,9 @@ pub view Gallery() {
     <dialog.Dialog class="gallery" aria-label="My floors" on.close={my_floors.close()}>
       <header class="line">
         <h2 class="grow" tabindex="-1" autofocus>"My floors"</h2>
+        <uploads.FileButton multiple={false} on.files={for file in value { my_floors.import_file(file) }}>
+          <Icon name={icons.upload}/>"Import"
+        </uploads.FileButton>
         <button class="ghost icon" aria-label="Close" on.click={my_floors.close()}>
           <Icon name={icons.x}/>
         </button>
@@ -21,7 +25,7 @@ pub view Gallery() {
       if my_floors.listing == :refused {
         <p class="empty">"This browser doesn't let the page store floors."</p>
       } else if my_floors.listing == :listed and my_floors.cards.is_empty() {
-        <p class="empty">"Nothing here yet. Press Keep when you've made a floor that you like."</p>
+        <p class="empty">"Nothing here yet. Press Keep when you've made a floor that you like, or import one."</p>
       }
       <ul tabindex="-1">
         for card in my_floors.cards { <FloorCard card={card}/> }

@@ -76,7 +76,7 @@ action keep_as(typed: Text) {
     studio.release()
     toasts.show("“{name.text}” is in My floors.", kind: :success)
   } else {
-    @problem = "It wasn't kept. This browser has no room for it, or refuses to store it."
+    @problem = "It wasn't kept. {shelf.no_room}"
     @unkept = shelf.as_file(name.text, bytes)
   }
 }

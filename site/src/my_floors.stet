@@ -3,6 +3,7 @@ import crc
 import widgets/dialog
 import widgets/toasts
 import ./engine
+import ./floor_file
 import ./names { Name }
 import ./preview { Preview }
 import ./shelf
@@ -89,6 +90,57 @@ pub action export_file(card: Card) {
   Files.download(shelf.as_file(preview.exhibit.title(), bytes))
 }
 
+pub action import_file(file: File) {
+  queue if running
+
+  // It never replaces a floor, and changes nothing until the file has been found sound.
+  claim never uses Storage.set except [shelf.add]
+  claim before shelf.add(_, _) { engine.preview_of returned _ }
+  claim before studio.open_file(_, _) { engine.preview_of returned _ }
+
+  not_imported = "“{Files.name(file)}” wasn't imported."
+
+  // One byte too many is enough to refuse a file, which might be a whole film.
+  bytes = await Files.read_bytes(Files.slice(file, 0, floor_file.largest_file + 1)) else {
+    complain("{not_imported} The file couldn't be read.")
+    return
+  }
+
+  preview = engine.preview_of(bytes) catch refusal {
+    complain("{not_imported} {refusal.reason()}")
+    return
+  }
+
+  wanted = Name.of(preview.exhibit.title()) catch objection {
+    complain("{not_imported} The floor's name won't do. {objection.reason}")
+    return
+  }
+
+  (name, renamed) = await add_unique(wanted, bytes)
+  studio.open_file(renamed, Preview { ..preview, exhibit: preview.exhibit.named(name.text) })
+  close()
+}
+
+// Returns the name that the floor was given, and its file under that name.
+fn add_unique(wanted: Name, bytes: [u8]) -> (Name, List<u8>) {
+  var taken = await shelf.keys() else []
+  loop {
+    name = wanted.made_unique(taken)
+    renamed = engine.renamed(bytes, name.text) catch _ { panic("the file has been previewed") }
+    match await shelf.add(name, renamed) {
+      :name_in_use => {
+        // Another tab has just taken it.
+        taken.push(name.key())
+        continue
+      }
+      :done => toasts.show("“{name.text}” is in My floors.", kind: :success)
+      else => complain("“{name.text}” is open, but wasn't kept. {shelf.no_room}")
+    }
+
+    return (name, renamed)
+  }
+}
+
 pub action remove(card: Card) {
   skip if running
 
@@ -122,7 +174,7 @@ pub action rename(card: Card, typed: Text) {
 
   @renaming_problem = match await shelf.rename(card.id, name) {
     :name_in_use => "Another of your floors has that name."
-    :refused => "This browser has no room to rename it, or refuses to."
+    :refused => "It wasn't renamed. {shelf.no_room}"
     :unreadable => "That floor can't be read any more."
     :done => {
       if names.are_same(studio.exhibit.title(), card.name()) { studio.give_name(name.text) }

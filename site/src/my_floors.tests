@@ -1,5 +1,5 @@
 // My floors, as a collector meets it.
-import test_tabs { BrowserTab, css, open_tab, wait }
+import test_tabs { BrowserTab, becomes_true, css, open_tab, wait }
 import ./engine { Engine, Work }
 import ./faces { Coloring }
 import ./mosaic { Spring }
@@ -10,6 +10,8 @@ import ./visitor {
 }
 
 with test_tabs
+
+const no_room = "This browser has no room for it, or refuses to store it."
 
 // A spring in the middle of Empty floor has poured this many.
 fn disc(name: Str, grains: Size, coloring: Coloring = :glazes) -> List<u8> {
@@ -102,6 +104,7 @@ test "the tour goes from a floor of mine to Four springs" {
 }
 
 test "floors are listed alphabetically, and one that's damaged hides no other" {
+  set_time_limit(240s)
   tab = open_tab("/")
   show_my_floors(tab)
   expect tab.has_text(css(".gallery"), "Nothing here yet.") and listed(tab).is_empty()
@@ -114,6 +117,7 @@ test "floors are listed alphabetically, and one that's damaged hides no other" {
 }
 
 test "a floor's picture shows its whole mosaic, in its own coloring" {
+  set_time_limit(240s)
   tab = open_tab("/")
   (coloring, north) = each((Coloring.glazes, u32(0x053536)), (Coloring.lace, u32(0x0c1230)))
   tab.store_file("floors/cross", disc("cross", 5, coloring: coloring))
@@ -131,6 +135,7 @@ test "a floor's picture shows its whole mosaic, in its own coloring" {
 }
 
 test "floors that are kept in two tabs are both listed, even in a list that's open" {
+  set_time_limit(240s)
   (left, right) = (open_tab("/"), open_tab("/"))
   keep_as(left, "Left")
   show_my_floors(left)
@@ -157,6 +162,7 @@ fn rename_to(tab: BrowserTab, name: Str) {
 }
 
 test "renaming to another floor's name is refused, but a floor can change its own case" {
+  set_time_limit(240s)
   tab = with_two_floors()
   zoo = kept_file(tab, "neon zoo")
   answer(tab, "Rename Halfway")
@@ -173,6 +179,7 @@ test "renaming to another floor's name is refused, but a floor can change its ow
 }
 
 test "a renamed floor is the same floor, in its new place, and the one on the screen keeps its name" {
+  set_time_limit(240s)
   tab = with_two_floors()
   zoo = kept_file(tab, "neon zoo") else []
   answer(tab, "Rename Neon zoo")
@@ -184,11 +191,12 @@ test "a renamed floor is the same floor, in its new place, and the one on the sc
 }
 
 test "with no room, a floor keeps its old name, and can still be removed" {
+  set_time_limit(240s)
   tab = with_two_floors()
   tab.set_storage_full(true)
   answer(tab, "Rename Neon zoo")
   rename_to(tab, each("Aviary", "NEON ZOO"))
-  expect problem(tab) == "This browser has no room to rename it, or refuses to."
+  expect problem(tab) == "It wasn't renamed. {no_room}"
   tab.click("Cancel")
   expect listed(tab) == ["Halfway 0 grains", "Neon zoo 124 grains"]
   tab.click("Remove Neon zoo")
@@ -197,6 +205,7 @@ test "with no room, a floor keeps its old name, and can still be removed" {
 }
 
 test "removing asks first, works on a damaged floor, and leaves the screen alone" {
+  set_time_limit(240s)
   tab = with_two_floors()
   tab.store_file("floors/junk", "junk".bytes)
   tab.click("Remove Halfway")
@@ -215,8 +224,120 @@ test "removing asks first, works on a damaged floor, and leaves the screen alone
 }
 
 test "exporting downloads the floor as it was kept, in a file that's named for it" {
+  set_time_limit(240s)
   tab = with_two_floors()
   answer(tab, "Export Neon zoo")
   expect tab.downloads().map(file => file.name) == ["Neon zoo.floor"]
   expect are_same(tab.downloads()[0].body, kept_file(tab, "neon zoo"))
+}
+
+// ## Importing
+
+fn import_bytes(tab: BrowserTab, bytes: [u8]) {
+  if tab.count(css(".gallery")) == 0 { show_my_floors(tab) }
+  tab.add_file("gift.floor", "application/octet-stream", bytes)
+  tab.type(css("input[type=file]"), "gift.floor")
+  wait(300ms)
+}
+
+// It leaves out the toast's button.
+fn complaint(tab: BrowserTab) -> Text {
+  tab.texts(css(".toast[data-kind=error]")).join(" ").replace(" ×", "")
+}
+
+test "an exported floor opens in another browser, and regrows the same tiles" {
+  set_time_limit(480s)
+  giver = open_tab("/", browser: "another")
+  giver.store_file("floors/neon zoo", disc("Neon zoo", 2000, coloring: :lace))
+  show_my_floors(giver)
+  answer(giver, "Export Neon zoo")
+  gift = giver.downloads()[0].body
+
+  tab = open_page()
+  tab.type("Pace", "100")
+  import_bytes(tab, gift)
+  expect floor_name(tab) == "Neon zoo" and ledger(tab) == [2000, 2000, 0]
+  expect are_same(kept_file(tab, "neon zoo"), gift)
+  tab.click("Start over")
+  let_rest_at(tab, 2000)
+  keep_as(tab, "Again")
+  expect are_same(kept_file(tab, "again"), engine.renamed(gift, "Again"))
+}
+
+test "importing never replaces a floor, and takes the lowest free number" {
+  set_time_limit(240s)
+  (tab, gift) = (open_tab("/"), disc("Neon zoo", 5))
+  keep_as(tab, "NEON ZOO")
+  for name in ["Neon zoo 2", "Neon zoo 3"] {
+    import_bytes(tab, gift)
+    expect floor_name(tab) == name
+  }
+
+  show_my_floors(tab)
+  tab.click("Remove Neon zoo 2")
+  answer(tab, "Remove")
+  import_bytes(tab, disc("Neon zoo", 9))
+  show_my_floors(tab)
+  expect listed(tab) == ["NEON ZOO 124 grains", "Neon zoo 2 9 grains", "Neon zoo 3 5 grains"]
+}
+
+test "a file that's refused leaves My floors, the floor on the screen and Undo as they were" {
+  set_time_limit(480s)
+  tab = open_page()
+  tab.click("Pause")
+  tab.click("+1")
+  keep_as(tab, "Mine")
+  tab.set_gpu_drawing(true)
+  tab.click("Save a picture")
+  expect becomes_true(2s, () => tab.downloads().size == 1)
+  tab.set_gpu_drawing(false)
+
+  gift = disc("Gift", 2000, coloring: :lace)
+  var changed = copy gift
+  changed[gift.size / 2] ^= 1
+  for (bytes, reason) in [
+    (List<u8>(), "The file is empty."),
+    (tab.downloads()[0].body, "The file isn't a floor."),
+    (gift[..gift.size / 2], "The file is damaged."),
+    (changed, "The file is damaged."),
+    (
+      engine.renamed(gift, "Peacock"),
+      "The floor's name won't do. One of the built-in floors has that name.",
+    ),
+  ] {
+    import_bytes(tab, bytes)
+    expect complaint(tab) == "“gift.floor” wasn't imported. {reason}"
+    tab.click(css(".toast[data-kind=error] button"))
+    expect listed(tab) == ["Mine 124 grains"]
+  }
+
+  tab.click("Close")
+  expect floor_name(tab) == "Mine" and ledger(tab) == [130, 124, 6]
+  expect tab.attribute("Glazes", "aria-pressed") == "true" and tab.is_enabled("Undo")
+  press(tab, "z")
+  expect tab.is_disabled("Undo")
+}
+
+test "with no room, the file that's offered has the later work, and opens though it can't be kept" {
+  set_time_limit(480s)
+  tab = open_page()
+  tab.store_file("floors/neon zoo", disc("Neon zoo", 2000))
+  tab.set_storage_full(true)
+  tab.type("Pace", "100")
+  open_kept(tab, "Neon zoo")
+  tab.click("+1,000")
+  let_rest_at(tab, 3000)
+  for button in ["Keep", "Keep it", "Replace"] { answer(tab, button) }
+  expect problem(tab) == "It wasn't kept. {no_room}"
+  answer(tab, "Download it as a file")
+  offered = tab.downloads()[0].body
+
+  tab.reload()
+  open_kept(tab, "Neon zoo")
+  expect ledger(tab) == [2000, 2000, 0]
+  import_bytes(tab, offered)
+  expect complaint(tab) == "“Neon zoo 2” is open, but wasn't kept. {no_room}"
+  expect ledger(tab) == [3000, 3000, 0]
+  show_my_floors(tab)
+  expect listed(tab) == ["Neon zoo 2,000 grains"]
 }

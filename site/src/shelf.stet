@@ -8,8 +8,10 @@ import ./names { Name }
 const folder = "floors/"
 const extension = ".floor"
 
-// The browser doesn't say whether it refused for want of room.
 pub type Outcome = done | name_in_use | refused | unreadable
+
+// The browser doesn't say why it refused.
+pub const no_room = "This browser has no room for it, or refuses to store it."
 
 // It goes up whenever this tab or another may have changed what's stored.
 pub var changes = 0
