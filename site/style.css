@@ -104,11 +104,11 @@ button.grow { padding-inline: 8px; }
 
 .gallery { width: 58rem; max-width: calc(100vw - 2rem); padding-top: 0; scroll-padding: 5rem 0; background: var(--slate); }
 .gallery > header { position: sticky; top: 0; z-index: 1; padding: 20px 0 12px; background: var(--slate); }
-.gallery h2 { margin: 0; font-size: 26px; }
+.gallery h2 { margin: 0; font: 28px var(--font-heading); }
 .gallery ul { display: grid; grid-template-columns: repeat(4, minmax(0, 1fr)); gap: 22px 16px; margin: 0; padding: 4px 0; list-style: none; outline: none; }
 .gallery li { display: flex; flex-direction: column; margin: 0; }
 .gallery h3 { margin: 8px 0 0; font: 16px/1.25 var(--font-heading); overflow-wrap: anywhere; }
-.gallery li .line { gap: 0; }
+.gallery li .line { flex-wrap: wrap; gap: 0; }
 .gallery li .ghost:not(:hover, :focus-visible) { color: var(--muted-foreground); }
 .gallery li p { margin: 0; font-size: 12.5px; font-variant-numeric: tabular-nums; white-space: nowrap; color: var(--muted-foreground); }
 

@@ -3,6 +3,7 @@ import browser
 import icons { Icon }
 import uploads
 import widgets/dialog
+import widgets/list_keys
 import ./my_floors { Card }
 import ./name_form { NameForm }
 import ./preview { Thumbnail }
@@ -10,10 +11,41 @@ import ./preview { Thumbnail }
 // A picture of fewer tiles than this is enlarged, and would blur if it were smoothed.
 const fewest_smoothed = 120
 
+// The place in the list of the card that has the focus.
+var current: Size? = none
+var typeahead = list_keys.Typeahead()
+
+// The arrows move among the floors, and typing finds one by its first letters.
+fn hear(key: KeyEvent) {
+  if key.ctrl or key.alt or key.meta { return }
+  cards = my_floors.cards
+  var target = if @current is some(k) and k < cards.size { some(k) } else { none }
+  if list_keys.move_for(key.key, :row) is some(move) {
+    target = moved(move, target)
+  } else if list_keys.move_for(key.key, :column) is some(move) {
+    for _ in 0..if target is none { 1 } else { columns() } { target = moved(move, target) }
+  } else if @typeahead.add(key.key, key.time_stamp) {
+    target = @typeahead.item_named(target, cards.size, k => cards[k].name())
+  } else {
+    return
+  }
+
+  key.prevent_default()
+  if target is some(k) { Window.focus("floor-{k}") }
+}
+
+fn moved(move: list_keys.Move, from: Size?) -> Size? {
+  cards = my_floors.cards
+  list_keys.item_after(move, from, cards.size, :stop, k => cards[k].condition is not :damaged)
+}
+
+// This has to agree with style.css.
+fn columns() -> Int { if Window.matches_media("(max-width: 700px)") { 2 } else { 4 } }
+
 pub view Gallery() {
   if my_floors.is_open {
-    <dialog.Dialog class="gallery" aria-label="My floors" on.close={my_floors.close()}>
-      <header class="line">
+    <dialog.Dialog class="gallery" aria-label="My floors" on.close={my_floors.close()} on.keydown={hear(event)}>
+      <header class="line" on.focusin={@current = none}>
         <h2 class="grow" tabindex="-1" autofocus>"My floors"</h2>
         <uploads.FileButton multiple={false} on.files={for file in value { my_floors.import_file(file) }}>
           <Icon name={icons.upload}/>"Import"
@@ -28,7 +60,7 @@ pub view Gallery() {
         <p class="empty">"Nothing here yet. Press Keep when you've made a floor that you like, or import one."</p>
       }
       <ul tabindex="-1">
-        for card in my_floors.cards { <FloorCard card={card}/> }
+        for k, card in my_floors.cards { <FloorCard card={card} place={k}/> }
       </ul>
     </dialog.Dialog>
   }
@@ -44,9 +76,10 @@ pub view Gallery() {
   }
 }
 
-view FloorCard(card: Card) {
-  <li>
+view FloorCard(card: Card, place: Size) {
+  <li on.focusin={@current = place}>
     <button
+      id="floor-{place}"
       class="plain cover"
       aria-label="Open {card.name()}"
       disabled={card.condition is :damaged}

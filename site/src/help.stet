@@ -85,6 +85,11 @@ pub view Help() {
         "To work by keyboard, Tab to the floor. The arrow keys move over it, by ten tiles with Shift, and Enter uses the tool. "
         "A line or a ring takes Enter at each end, and Escape drops it."
       </p>
+      <p>
+        "Keep stores the floor in this browser, just as it stands. "
+        "My floors is where you open, rename or remove what you've kept, export a floor as a file, or import someone else's. "
+        "There the arrow keys or a name's first letters find a floor, Enter opens it, and Tab goes on to its other buttons."
+      </p>
       <shortcuts.Sheet commands={commands}/>
       <button on.click={@is_open = false}>"Close"</button>
     </dialog.Dialog>

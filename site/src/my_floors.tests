@@ -341,3 +341,43 @@ test "with no room, the file that's offered has the later work, and opens though
   show_my_floors(tab)
   expect listed(tab) == ["Neon zoo 2,000 grains"]
 }
+
+// ## The keyboard
+
+test "keys find a floor, and open, rename, export or remove it" {
+  set_time_limit(240s)
+  (tab, dot) = (open_tab("/"), disc("Dot", 1))
+  for name in ["a", "b", "c", "d", "e", "wall", "z"] {
+    tab.store_file("floors/{name}", if name == "z" { [] } else { engine.renamed(dot, name) })
+  }
+
+  tab.focus("My floors")
+  press(tab, "enter")
+  for (key, name) in [
+    ("down", "a"), ("right", "b"), ("down", "wall"), ("right", "wall"), ("left", "e"), ("up", "a"),
+    ("end", "wall"), ("home", "a"), ("w", "wall"),
+  ] {
+    tab.press(key)
+    expect tab.is_focused("Open {name}")
+  }
+
+  for key in ["tab", "enter", "x", "enter"] { press(tab, key) }
+  expect listed(tab)[5] == "x 1 grain"
+  for key in ["home", "tab", "tab", "enter"] { press(tab, key) }
+  expect tab.downloads().map(file => file.name) == ["a.floor"]
+  for key in ["tab", "enter"] { press(tab, key) }
+  tab.focus("Remove")
+  press(tab, "enter")
+  for key in ["home", "enter"] { press(tab, key) }
+  expect floor_name(tab) == "b" and kept_file(tab, "a") is none and tab.is_focused("My floors")
+  expect tab.attribute("Spring", "aria-pressed") == "true"
+}
+
+test "the help tells of keeping and trading floors" {
+  tab = open_tab("/")
+  tab.click("Help")
+  expect tab.has_text(css("dialog .shortcuts"), "Keep this floor")
+  for words in ["My floors", "rename", "remove", "export", "import"] {
+    expect tab.has_text(css("dialog"), words)
+  }
+}
