@@ -21,6 +21,7 @@ html, body { margin: 0; height: 100%; overflow: hidden; background: var(--night)
 .stage canvas:focus-visible { outline-offset: -2px; }
 .stage canvas.fading { opacity: 0; }
 .notice { position: absolute; inset: 45% 1rem auto; text-align: center; }
+.toasts { --toasts-inset: auto 8px 52px auto; overflow-wrap: anywhere; }
 
 .inspector {
   position: absolute;
@@ -63,10 +64,11 @@ html, body { margin: 0; height: 100%; overflow: hidden; background: var(--night)
 
 .line { display: flex; gap: 6px; align-items: center; }
 .line > svg { flex: none; color: var(--muted-foreground); }
-.line > label { display: flex; gap: 6px; align-items: center; margin-left: 6px; }
+.line > label { flex: none; display: flex; gap: 6px; align-items: center; margin-left: 6px; }
 .grow { flex: 1 1 auto; min-width: 0; }
 button.grow { padding-inline: 8px; }
 
+.floor-name { min-width: 0; margin-right: 20px; overflow: hidden; text-overflow: ellipsis; }
 .caption { min-height: 4.2em; font: italic 15px/1.4 var(--font-heading); color: #cfcabd; }
 
 .hint { font-size: 12.5px; color: var(--muted-foreground); }
@@ -95,7 +97,7 @@ button.grow { padding-inline: 8px; }
 .ledger .trouble { color: var(--gold); }
 .ledger dd { margin: 0; font-size: 19px; font-variant-numeric: tabular-nums; }
 
-.help { max-width: 36rem; }
+.help { width: 40rem; max-width: calc(100vw - 2rem); }
 .help p { color: var(--foreground); }
 .help h2, .naming h2, .gallery h2 { font-weight: 400; color: var(--gold); outline: none; }
 .help .shortcuts { display: grid; grid-template-columns: 1fr 1fr; gap: 0 2rem; }
@@ -122,6 +124,17 @@ button.grow { padding-inline: 8px; }
 /* The ledger stays in sight when a long list of settings makes the panel scroll. */
 @media (min-width: 701px) and (min-height: 640px) {
   .ledger { position: sticky; bottom: -20px; margin-bottom: -20px; padding-bottom: 20px; background: var(--slate); }
+}
+
+/* The panel closes up, so that it fits a window 800 pixels tall with any tool in hand. */
+@media (min-width: 701px) and (max-height: 960px) {
+  .panel { gap: 10px; padding-top: 12px; }
+  .panel section { gap: 6px; }
+  .panel section + section { padding-top: 10px; }
+  .orders button { padding-block: 0; }
+  .tools button { padding-block: 6px 3px; }
+  .ledger { padding-bottom: 8px; }
+  .ledger .trouble { margin-top: -6px; }
 }
 
 /* On a phone the floor is on top, and the panel scrolls below it. */

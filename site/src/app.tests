@@ -2,7 +2,7 @@ import test_tabs { BrowserTab, becomes_true, css, open_tab, role, wait }
 import ./glaze { Glaze }
 import ./scenes { Scene }
 import ./visitor {
-  Sight, choose_floor, draw, floor_name, is_dark, is_golden, is_near, ledger, open_page,
+  Sight, choose_floor, draw, floor_name, is_dark, is_golden, is_near, keep_as, ledger, open_page,
 }
 
 with test_tabs
@@ -375,4 +375,27 @@ test "on a phone the help opens at its heading" {
   tab.resize(360, 600)
   tab.click("Help")
   expect tab.bounding_box(css("dialog h2")).y > 0.0
+}
+
+test "the panel fits a window 800 pixels tall, with any tool, any caption and the longest name" {
+  set_time_limit(240s)
+  tab = open_tab("/")
+  tab.resize(1280, 800)
+  tab.click("Paint")
+  for scene in Scene.all {
+    choose_floor(tab, scene.title)
+    expect is_panel_whole(tab)
+  }
+
+  keep_as(tab, "W".repeat(40))
+  for tool in ["Look", "Spring", "Wall", "Ring", "Paint", "Erase"] {
+    tab.click(tool)
+    expect is_panel_whole(tab) and not tab.overflows_horizontally(css(".panel"))
+  }
+}
+
+// The ledger sticks to the bottom, so it covers what's above it if the panel has to scroll.
+fn is_panel_whole(tab: BrowserTab) -> Bool {
+  (above, ledger_box) = (tab.bounding_box(css(".colorings")), tab.bounding_box(css(".ledger")))
+  above.y + above.height + 9.5 <= ledger_box.y and ledger_box.y + ledger_box.height <= 800.5
 }

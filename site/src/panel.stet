@@ -29,7 +29,7 @@ view Collection() {
   <section class="collection" aria-label="Collection">
     <div class="line">
       <menus.Select aria-label="Floor" class="grow" on.keydown={pass_on_shortcut(event)}>
-        view label() { {studio.exhibit.title()} }
+        view label() { <span class="floor-name">{studio.exhibit.title()}</span> }
         for scene in Scene.all {
           <menus.Option
             selected={studio.exhibit == :built_in(scene)}
