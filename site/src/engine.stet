@@ -142,8 +142,11 @@ export fn run(edit engine: Engine, limit: Work) -> Work {
   poured_before = engine.mosaic.floor.poured
   var done = Work {}
   while done.beats < limit.beats and done.grains < limit.grains and done.steps < limit.steps {
+    beats_before = engine.mosaic.beats
     engine.mosaic.beat()
-    done.beats += 1
+
+    // Once the mosaic has stopped, the rest of the beats would change nothing.
+    done.beats = if engine.mosaic.beats == beats_before { limit.beats } else { done.beats + 1 }
     done.grains = engine.mosaic.floor.poured - poured_before
     done.steps += engine.mosaic.floor.travelers.size
   }

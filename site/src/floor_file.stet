@@ -21,7 +21,7 @@ const header_size = signature.size + 4
 // answering.
 const largest_count = 1_000_000_000_000_000
 const largest_top_up = 1_000_000_000
-const most_parts = 50_000
+pub const most_parts = 50_000
 
 // No floor within those limits takes more.
 pub const largest_file = 10_000_000

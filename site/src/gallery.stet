@@ -40,14 +40,24 @@ fn moved(move: list_keys.Move, from: Size?) -> Size? {
 }
 
 // This has to agree with style.css.
-fn columns() -> Int { if Window.matches_media("(max-width: 700px)") { 2 } else { 4 } }
+fn columns() -> Int {
+  if Window.matches_media("(max-width: 700px)") { 2 } else { 4 }
+}
 
 pub view Gallery() {
   if my_floors.is_open {
-    <dialog.Dialog class="gallery" aria-label="My floors" on.close={my_floors.close()} on.keydown={hear(event)}>
+    <dialog.Dialog
+      class="gallery"
+      aria-label="My floors"
+      on.close={my_floors.close()}
+      on.keydown={hear(event)}
+    >
       <header class="line" on.focusin={@current = none}>
         <h2 class="grow" tabindex="-1" autofocus>"My floors"</h2>
-        <uploads.FileButton multiple={false} on.files={for file in value { my_floors.import_file(file) }}>
+        <uploads.FileButton
+          multiple={false}
+          on.files={for file in value { my_floors.import_file(file) }}
+        >
           <Icon name={icons.upload}/>"Import"
         </uploads.FileButton>
         <button class="ghost icon" aria-label="Close" on.click={my_floors.close()}>
@@ -57,7 +67,9 @@ pub view Gallery() {
       if my_floors.listing == :refused {
         <p class="empty">"This browser doesn't let the page store floors."</p>
       } else if my_floors.listing == :listed and my_floors.cards.is_empty() {
-        <p class="empty">"Nothing here yet. Press Keep when you've made a floor that you like, or import one."</p>
+        <p class="empty">
+          "Nothing here yet. Press Keep when you've made a floor that you like, or import one."
+        </p>
       }
       <ul tabindex="-1">
         for k, card in my_floors.cards { <FloorCard card={card} place={k}/> }
@@ -101,8 +113,18 @@ view FloorCard(card: Card, place: Size) {
         }
       </p>
       if card.condition is not :damaged {
-        <CardButton verb="Rename" card={card} icon={icons.pencil} on.click={my_floors.begin_renaming(card)}/>
-        <CardButton verb="Export" card={card} icon={icons.download} on.click={my_floors.export_file(card)}/>
+        <CardButton
+          verb="Rename"
+          card={card}
+          icon={icons.pencil}
+          on.click={my_floors.begin_renaming(card)}
+        />
+        <CardButton
+          verb="Export"
+          card={card}
+          icon={icons.download}
+          on.click={my_floors.export_file(card)}
+        />
       }
       <CardButton verb="Remove" card={card} icon={icons.trash_2} on.click={my_floors.remove(card)}/>
     </div>

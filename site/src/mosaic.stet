@@ -34,7 +34,7 @@ pub type Mosaic {
   patience: Patience,
   diary: Diary = Diary(),
   next_spring: Size = 0,
-  beats: Size = 0,
+  pub readonly beats: Size = 0,
   fruitless_beats: Size = 0,
   stirred_at: Size = 0,
 }
@@ -251,7 +251,13 @@ pub fn Mosaic.is_at_rest(self) -> Bool {
       })
 
   @floor.travelers.all(grain => @floor.seats.vacancies_around(grain.tile) == 0)
-    and @springs.all(spring => @flow_of(spring) is not :pouring | :stuck)
+    and @springs.all(spring => {
+      // Every traveler is walled in, so none has a claim on a vacant tile.
+      tile = @floor.grid().tile_at(spring.place) else return true
+      spring.poured >= spring.measure
+        or @floor.poured < spring.opens_at
+        or @floor.seats.vacancies_around(tile) == 0
+    })
 }
 
 // The springs that have yet to come again, since the floor was swept.

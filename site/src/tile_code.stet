@@ -30,7 +30,13 @@ pub fn TileCode.new(
 pub inline fn TileCode.at(floor: Floor, tile: Size) -> TileCode {
   turnstile = floor.turnstiles[tile]
   is_wall = floor.seats.enclosures.walls[tile]
-  TileCode(turnstile.arrow(), turnstile.painted, is_wall, floor.seats.grains[tile], floor.territories[tile])
+  TileCode(
+    turnstile.arrow(),
+    turnstile.painted,
+    is_wall,
+    floor.seats.grains[tile],
+    floor.territories[tile],
+  )
 }
 
 // A Side, an Order or a Glaze comes back as its number, which a shader uses as an index.
