@@ -207,15 +207,21 @@ pub fn Floor.walled_in(self) -> Size {
   @travelers.count(grain => @seats.vacancies_around(grain.tile) == 0)
 }
 
-// Whether every traveler that can move is on a tile that turns in the falling order.
+// Whether every traveler that can move is about to be passed on in the falling order.
 pub fn Floor.are_all_falling(self) -> Bool {
   claim result == every grain in @travelers {
-    @turnstiles[grain.tile].order == :falling or @is_filled_around(grain.tile)
+    @drops_all_on(grain.tile) or @is_filled_around(grain.tile)
   }
 
-  @travelers.all(grain => {
-    @turnstiles[grain.tile].order == :falling or @seats.vacancies_around(grain.tile) == 0
-  })
+  @travelers.all(grain => @drops_all_on(grain.tile) or @seats.vacancies_around(grain.tile) == 0)
+}
+
+// A tile that has been repainted may finish its round with some of its travelers still to pass on.
+inline fn Floor.drops_all_on(self, tile: Size) -> Bool {
+  turnstile = @turnstiles[tile]
+  turnstile.order == :falling
+    and (turnstile.painted == :falling
+      or @travelers.count(grain => grain.tile == tile) <= Order.falling.round.size - turnstile.turn)
 }
 
 spec fn count_on(tile: Int, glaze: Glaze, travelers: [Grain]) -> Int {

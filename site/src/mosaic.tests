@@ -619,6 +619,21 @@ test "it gets stuck just when the collector's floor does, whatever is done as it
   regrow_on_both([opening] + rounds, patience: patience)
 }
 
+test "a step counts as one of another order if its tile took up new paint earlier in that beat" {
+  regrow_on_both(
+    [
+      falling_everywhere + [:pour(:spring(:west, :jade, 30)), :pour(:finish), :pour(:top_up(30))],
+      [:build(:paint(2, :counterclockwise))],
+      [
+        :pour(:finish), :build(:wall(3)), :build(:erase(:corner)),
+        :pour(:spring(:corner, :jade, 20)), :build(:wall_over(:center)), :pour(:finish),
+        :build(:paint(4, :clockwise)), :pour(:finish),
+      ],
+    ],
+    patience: 5,
+  )
+}
+
 fn regrow_on_both(rounds: [List<Step>], patience: Patience = 100_000) {
   var mosaic = Mosaic(small, patience: patience)
   var collector = Collector { plain: PlainMosaic(small, patience: patience) }
