@@ -42,7 +42,7 @@ fn grows_as_before(scene: Scene) -> Bool {
 }
 
 fn fits_in_a_file(handle: Engine) -> Bool {
-  file = engine.file_of(handle, :glazes)
+  file = engine.file_of(handle, "Finished", :glazes)
   var reopened = engine.open(:empty_floor)
   engine.obey(edit reopened, :open_file(file))
   Console.print("  Its file has {file.size} bytes.")

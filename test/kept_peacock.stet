@@ -11,7 +11,7 @@ fn finish(edit handle: Engine) {
 fn main() -> u8 {
   var left_alone = engine.open(:peacock), reopened = engine.open(:four_springs)
   _ = engine.run(edit left_alone, Work { beats: 9_999_999, grains: 9000, steps: 999_999_999 })
-  engine.obey(edit reopened, :open_file(engine.file_of(left_alone, :glazes)))
+  engine.obey(edit reopened, :open_file(engine.file_of(left_alone, "Mine", :glazes)))
   seen = engine.survey(reopened)
   if seen.travelers.is_empty() or seen.springs.count(((_, flow)) => flow == :waiting) != 18 {
     Log.line("Peacock didn't open with grains traveling and 18 springs waiting")

@@ -67,6 +67,13 @@ export fn obey(edit engine: Engine, command: Command) -> ignorable Command? {
     identical(engine.history, old engine.history)
   }
 
+  // Opening a file gives just the mosaic that's in it, and giving a name leaves the mosaic alone.
+  claim if command is :open_file(file) and floor_file.read(file) returns kept {
+    engine.mosaic == kept.mosaic
+  }
+
+  claim if command is :give_name(_) { identical(engine.mosaic, old engine.mosaic) }
+
   if engine.is_step(command) {
     engine.history.record((engine.mosaic, engine.visit))
     engine.visit.last_step = command
@@ -122,8 +129,15 @@ fn Engine.undo(edit self) -> Command? {
 
 export fn exhibit_of(engine: Engine) -> Exhibit { engine.visit.exhibit }
 
-export fn file_of(engine: Engine, coloring: Coloring) -> List<u8> fails Refusal {
-  floor_file.write(Kept { name: engine.visit.exhibit.title(), coloring, mosaic: engine.mosaic })
+export fn file_of(engine: Engine, name: Str, coloring: Coloring) -> List<u8> fails Refusal {
+  claim if succeeds {
+    floor_file.read(result, grid: engine.mosaic.floor.grid()) returns kept
+      and kept.mosaic == engine.mosaic
+      and kept.name == name
+      and kept.coloring == coloring
+  }
+
+  floor_file.write(Kept { name, coloring, mosaic: engine.mosaic })
 }
 
 export fn preview_of(file: [u8]) -> Preview fails Refusal { Preview.of(floor_file.read(file)) }

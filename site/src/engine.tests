@@ -362,7 +362,7 @@ test "whatever was done, and however it poured on, Undo goes back through just w
 
 // ## Files
 
-fn file_named(name: Str, engine: Engine) -> List<u8> { renamed(file_of(engine, :lace), name) }
+fn file_named(name: Str, engine: Engine) -> List<u8> { file_of(engine, name, :lace) }
 
 // A page that has just been loaded opens the file.
 fn opened(file: [u8]) -> Engine {

@@ -209,9 +209,8 @@ pub fn Floor.walled_in(self) -> Size {
 
 // Whether every traveler that can move is about to be passed on in the falling order.
 pub fn Floor.are_all_falling(self) -> Bool {
-  claim result == every grain in @travelers {
-    @drops_all_on(grain.tile) or @is_filled_around(grain.tile)
-  }
+  claim result
+    == every grain in @travelers { @drops_all_on(grain.tile) or @is_filled_around(grain.tile) }
 
   @travelers.all(grain => @drops_all_on(grain.tile) or @seats.vacancies_around(grain.tile) == 0)
 }

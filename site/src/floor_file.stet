@@ -6,6 +6,7 @@ import cursor { Cursor }
 import leb128
 import ./breach { Breach }
 import ./diary { Entry }
+import ./enclosures
 import ./faces { Coloring }
 import ./floor { Tile }
 import ./glaze { Glaze }
@@ -55,6 +56,7 @@ pub fn write(kept: Kept) -> List<u8> fails Refusal {
 }
 
 pub fn read(file: [u8], grid: Grid = floor_grid) -> Kept fails Refusal {
+  claim never panics except [enclosures.spread]
   claim if succeeds { result.mosaic.floor.grid() == grid }
 
   contents = unsealed(file)

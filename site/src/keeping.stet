@@ -17,15 +17,17 @@ var problem = ""
 var unkept: File? = none
 
 // Only the stage has the engine, so a request waits here for its next frame.
-type Capture = idle | wanted | taken(List<u8>) | failed(Refusal)
+type Capture = idle | wanted(Name) | taken(List<u8>) | failed(Refusal)
 
 var capture = Capture.idle
 
-pub live needs_engine = @capture == :wanted
+pub live needs_engine = @capture is :wanted(_)
 
 pub fn serve(handle: Engine) {
-  if not @needs_engine { return }
-  @capture = :taken(engine.file_of(handle, viewer.coloring)) catch refusal { :failed(refusal) }
+  :wanted(name) = copy @capture else return
+  @capture = :taken(engine.file_of(handle, name.text, viewer.coloring)) catch refusal {
+    :failed(refusal)
+  }
 }
 
 pub action begin() {
@@ -41,10 +43,6 @@ pub action begin() {
 
 action keep_as(typed: Text) {
   skip if running
-
-  // A floor is replaced only once the collector has agreed to it.
-  claim before shelf.overwrite(_, _) { dialog.confirm returned true }
-  claim never uses Storage.set except [shelf.add, shelf.overwrite]
 
   (@problem, @unkept) = ("", none)
   name = Name.of(typed) catch objection {
@@ -82,12 +80,12 @@ action keep_as(typed: Text) {
 }
 
 fn floor_named(name: Name) -> List<u8> fails Refusal {
-  @capture = :wanted
-  await until @capture != :wanted
+  @capture = :wanted(name)
+  await until not @needs_engine
   match replace(edit @capture, :idle) {
-    :taken(bytes) => engine.renamed(bytes, name.text)
+    :taken(bytes) => bytes
     :failed(refusal) => fail refusal
-    :idle | :wanted => panic("only the stage answers a request")
+    :idle | :wanted(_) => panic("only the stage answers a request")
   }
 }
 

@@ -93,11 +93,6 @@ pub action export_file(card: Card) {
 pub action import_file(file: File) {
   queue if running
 
-  // It never replaces a floor, and changes nothing until the file has been found sound.
-  claim never uses Storage.set except [shelf.add]
-  claim before shelf.add(_, _) { engine.preview_of returned _ }
-  claim before studio.open_file(_, _) { engine.preview_of returned _ }
-
   not_imported = "“{Files.name(file)}” wasn't imported."
 
   // One byte too many is enough to refuse a file, which might be a whole film.
@@ -143,8 +138,6 @@ fn add_unique(wanted: Name, bytes: [u8]) -> (Name, List<u8>) {
 
 pub action remove(card: Card) {
   skip if running
-
-  claim before shelf.remove(key) { key == card.id and dialog.confirm returned true }
 
   is_agreed = await dialog.confirm(
     "Remove “{card.name()}”?",

@@ -26,7 +26,7 @@ fn disc(name: Str, grains: Size, coloring: Coloring = :glazes) -> List<u8> {
     _ = engine.run(edit handle, Work { beats: 9999, grains: 9999, steps: 999_999 })
   }
 
-  engine.renamed(engine.file_of(handle, coloring), name)
+  engine.file_of(handle, name, coloring)
 }
 
 // Whether two files hold the same floor. They're too long to print.

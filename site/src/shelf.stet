@@ -83,6 +83,7 @@ fn in_turn(change: fn() -> Outcome) -> Outcome {
 
 fn put_if_free(key: Str, file: File) -> Outcome {
   claim before Storage.set_file(written, _) { last Storage.get_file(written) returned :missing }
+  claim (result == :done) == (Storage.set_file returned true)
 
   match await Storage.get_file(key) {
     :missing => await put(key, file)
@@ -93,5 +94,7 @@ fn put_if_free(key: Str, file: File) -> Outcome {
 
 // If it fails, whatever was there stays.
 fn put(key: Str, file: File?) -> Outcome {
+  claim (result == :done) == (Storage.set_file returned true)
+
   if await Storage.set_file(key, file) { :done } else { :refused }
 }

@@ -112,3 +112,9 @@ fn take_up(edit order: Order, edit counts: [Int; 4], successor: Order) {
   if not order.is_ordinary { counts = [0; 4] }
   order = successor
 }
+
+// What's refused is only what no turnstile could hold.
+pub proof fn every_turnstile_is_restored(turnstile: Turnstile) {
+  claim Turnstile.restored(turnstile.order, turnstile.painted, turnstile.turn, turnstile.counts)
+    == turnstile
+}
