@@ -18,7 +18,12 @@ All of that can be done by keyboard too: press `?` for the keys. It needs a brow
     stet prove   # proves the claims
     stet test    # runs the tests, some of them in Chromium
 
-`stet test --scripts` also grows all ten floors at their full size. `stet run slow/stuck_waterfall.stet --release` gets Waterfall stuck twice, which takes about a minute.
+`stet test --scripts` also grows all ten floors at their full size, opens the heaviest files, and races two tabs. `stet run slow/stuck_waterfall.stet --release` gets Waterfall stuck twice, which takes about a minute.
+
+## Open questions
+
+- **Should Undo leave a kept floor's name alone?** Undo puts back the name from before the last step, as it always has. So if you keep Empty floor as "Neon zoo" and then undo an earlier step, the floor on the screen is Empty floor again. The kept one is untouched.
+- **Is a limit on a floor's size acceptable?** The ticket gives none, but without one a forged file could hang the page. So a floor can't be kept or imported if its springs, its traveling grains and the entries in its record come to more than 50,000. The built-in floors have about 1,000 at most, and a spring or a top-up adds one or two.
 
 ## My floors
 
@@ -29,7 +34,7 @@ All of that can be done by keyboard too: press `?` for the keys. It needs a brow
 - **Keeping under a name in use** asks first, even if it's the floor's own.
 - **If the browser has no room or refuses,** the page says so, and offers the floor as a file.
 
-**My floors** lists them alphabetically, ignoring case and accents, each with a picture of its whole mosaic and its settled grains.
+**My floors** lists them alphabetically, ignoring case and accents, each with a picture of its whole mosaic and its settled grains. The arrow keys, or a name's first letters, find one.
 
 - **Opening** shows everything that's on the floor, in the coloring that it was kept in. Otherwise it's like choosing a floor. N and the tour go from one of yours to Four springs.
 - **Renaming** to another floor's name is refused. If the floor on the screen has the old name, it takes the new one.
@@ -40,7 +45,7 @@ All of that can be done by keyboard too: press `?` for the keys. It needs a brow
 **Export** downloads a floor as a file that's named for it. **Import** adds a file's floor to My floors, and opens it.
 
 - **It never replaces one.** A name in use gets " 2", or the lowest free number after that, and is shortened to fit. The name is the one inside the file, whatever the file is called.
-- **A file that's damaged, isn't a floor, or breaks the rules** is refused with the reason, and nothing changes.
+- **A file that's damaged, isn't a floor, or breaks the rules** is refused with the reason, and nothing changes. So is one with a count that no pouring could reach.
 - **If the browser won't store it,** the page says so, and opens the floor all the same.
 
 Whatever is done to a floor that's opened or imported, it goes on exactly as the one that was kept would have. A kept floor is lost or changed only when you replace, rename or remove it.
@@ -89,14 +94,18 @@ These are proved, for any floor and whatever is done to it:
 - **A spring keeps within its measure.** Each grain comes from a spring that's pouring, in its glaze and on its tile, and is counted there. A tile has one spring at most, and a wall has none.
 - **What's said of a spring is right.** It's "out of room" just when its enclosure would take no new grain. Otherwise it's "run dry" just when it has poured its measure, and otherwise "pouring" just when it has opened, or "stuck" if the floor is.
 - **The floor is at rest just when nothing could reach a vacant tile:** no traveling grain, and no spring that has opened and has grains left. The springs get regular turns, and if one is pouring then and no grain can move, a grain comes. A spring that's pouring takes its turn if only other springs' stragglers are traveling. That the springs take those turns fairly, and that a floor ever stops, are only tested.
-- **Beats count toward being stuck just as told above,** and a beat changes nothing on a stuck floor, so no grain is lost. A floor never gets stuck on a beat in which a grain steps from a tile of another order, or while a spring or a top-up has yet to come again. That the limit is 100,000, and which strokes Start over waits for, are only tested.
+- **Beats count toward being stuck just as told above,** and a beat changes nothing on a stuck floor, so no grain is lost. A floor never gets stuck on a beat that begins with a moving grain on a tile of another order, or while a spring or a top-up has yet to come again. That the limit is 100,000, which strokes Start over waits for, and the beat in which a falling tile takes up new paint, are only tested.
 - **The grains said to be walled in are just those with no vacant tile to go to.** At rest, that's every traveling grain.
 - **Undo brings back exactly the floor from before the last step,** with its name, springs, record and count of beats, whatever has been poured since. What counts as a step, going back further, and the limit of ten are only tested.
 - **A top-up goes to every spring,** and opens one that's waiting just when the floor is at rest.
 - **Walls, paint and the eraser change just the tiles that they're given,** and no grain or territory. The eraser paints clockwise. Which tiles a stroke or a ring covers is only tested.
 - **Starting over loses nothing from the record of your pouring.** Each spring that's placed and each top-up goes in at the present point, ahead of whatever has yet to come again. Pouring and sweeping leave the record as it is, and a wall or the eraser strikes out just the springs on its tiles. A swept floor has the same walls and paint, and no grains or counts. That following the record grows the same tiles is only tested.
+- **No file opens a floor that breaks these rules,** however it was made, since a floor that's read has to meet the same claims as any other. Reading one can't panic, apart from one count in finding the enclosures, which is checked at run time.
+- **A kept floor's file holds exactly that floor,** with its record, counts of beats, name and coloring. That's checked on every Keep, by reading the file back before it's stored. Opening a file gives just the floor that's in it. That the check passes, and that renaming or importing changes only the name, are only tested.
+- **A name is accepted just as told above,** and a numbered one is never one of those that were found in use. That it has the lowest number, and fits, is only tested.
+- **A floor is added only under a name that the browser has just said is free,** and a renamed one leaves its old name only once it's stored under the new. That only Replace and Remove go round this, and ask first, is only tested.
 
-The proofs stop at the engine's edge. They cover the ledger, a tile's reading and the tiles' codes that it hands to the page, but not how the page shows them or frames them, or how a click becomes a change to the mosaic. They're about calls that return: an index or a sum that isn't proved safe is checked at run time, and so is that a spring being placed hasn't poured yet. The compiler refuses any use of random numbers, the browser's storage or HTTP requests (package.stet).
+Apart from those last two, the proofs stop at the engine's edge. They cover the ledger, a tile's reading and the tiles' codes that it hands to the page, but not how the page shows them or frames them, or how a click becomes a change to the mosaic. They're about calls that return: an index or a sum that isn't proved safe is checked at run time, and so is that a spring being placed hasn't poured yet. The compiler refuses any use of random numbers or HTTP requests, and of the browser's storage outside shelf.stet (package.stet).
 
 These are only tested:
 
@@ -105,7 +114,10 @@ These are only tested:
 - Springs go on pouring until they're dry, out of room or stuck, and hold back as told below.
 - The mosaic is round, and is the same at any pace.
 - Start over ends with the same tiles, even on a floor that got stuck, unless walls or paint have changed or a spring has been taken away. Even then it pours as the plain model does, whatever is done before or while it regrows.
-- Each floor of the collection comes to rest, as the same mosaic as before (test/collection.stet).
+- Each floor of the collection comes to rest, as the same mosaic as before, and fits in a file of under 2 MB (test/collection.stet).
+- A floor that's opened goes on as the kept one does, whatever is done to both. A file from the first edition still opens.
+- A file that's cut short or has a byte changed is refused. A forged one that gets through runs without a panic, and the heaviest that we could make holds up the page for a few seconds (test/heaviest_files.stet).
+- A failed save, an import or a second tab loses no kept floor, even if two tabs keep at the same moment (test/two_tabs.py).
 - The tools and keys, and all that the page shows. The tests look in the picture for tiles, arrows, grains, springs, seams, walls and paint. They use a software GPU, so the frame rate on a real one hasn't been measured.
 
 ## Where the brief was silent
@@ -132,11 +144,13 @@ It's all in site/src, with each file's tests beside it.
 |-|-|
 | turnstile, enclosures, seats, floor | The rules and their claims, in whole numbers. Start with floor.stet |
 | mosaic, diary, scenes, shapes | Springs, the record of what was done to them, the collection, and the shapes of walls and paint |
-| engine, tile_code | The way in to the rules, which run as Wasm, the steps to undo, and what comes out for the GPU |
+| floor_file, breach, names | A floor as a file, the reasons for refusing one, and the rules for its name |
+| engine, exhibit, tile_code, preview | The way in to the rules, which run as Wasm, the steps to undo, and what comes out for the GPU and for My floors |
 | picture, faces, tilework, markers, palette | The shaders |
 | studio, pace, viewer, camera, hand, toolbox, album | The page's state |
-| app, stage, panel, tool_panel, inspector, help | Its views |
+| shelf, keeping, my_floors | The browser's storage, and what's done with the floors in it |
+| app, stage, panel, tool_panel, inspector, help, gallery, name_form | Its views |
 
-The page uses Stet's look, icons, menus, tooltips, dialog, toasts, shortcuts, gestures and undo, and zoomable's buttons. It leaves out two parts that might have fitted. `Zoomable` scales a finished picture, whereas this one is drawn afresh at each zoom and has to be painted on. Tabs switch between panels, and the tools are modes of the pointer.
+The page uses Stet's look, icons, menus, tooltips, dialog, toasts, shortcuts, list_keys, gestures and undo, zoomable's buttons, and uploads' file button. It leaves out four parts that might have fitted. `Zoomable` scales a finished picture, whereas this one is drawn afresh at each zoom and has to be painted on. Tabs switch between panels, and the tools are modes of the pointer. `data_table` is for rows and columns, and My floors is a wall of pictures in one order. `storage.records` reads everything as the page opens, and lets the later of two tabs' saves win.
 
-Each step that can be undone keeps a whole copy of the floor, which is about 11 MB.
+Each step that can be undone keeps a whole copy of the floor, which is about 11 MB. A finished built-in floor's file is under 0.8 MB. Its types are recorded in saved/, but its tiles hold each order and glaze by number, so add new ones at the ends of those tables.
