@@ -23,7 +23,7 @@ All of that can be done by keyboard too: press `?` for the keys. It needs a brow
 ## Open questions
 
 - **Should Undo leave a kept floor's name alone?** Undo puts back the name from before the last step, as it always has. So if you keep Empty floor as "Neon zoo" and then undo an earlier step, the floor on the screen is Empty floor again. The kept one is untouched.
-- **Is a limit on a floor's size acceptable?** The ticket gives none, but without one a forged file could hang the page. So a floor can't be kept or imported if its springs, its traveling grains and the entries in its record come to more than 50,000. The built-in floors have about 1,000 at most, and a spring or a top-up adds one or two.
+- **Is a limit on a floor's size acceptable?** The ticket gives none, but without one a forged file could hang the page. So a floor can't be kept or imported if its springs, its traveling grains and the entries in its record come to more than 50,000. The built-in floors stay under 2,000, and a spring or a top-up adds one or two.
 
 ## My floors
 

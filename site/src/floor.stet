@@ -493,11 +493,7 @@ pub fn Floor.restored(grid: Grid, tiles: [Tile], travelers: [Grain], poured: Siz
     if grain.has_won_tile and seats.grains[grain.came_from] is none { fail :stray_grain }
   }
 
-  for glaze in Glaze.all {
-    is_worn = tiles.any(tile => tile.grain is not none and tile.territory == glaze)
-    is_poured = seats.grains.has(glaze) or travelers.any(grain => grain.glaze == glaze)
-    if is_worn and not is_poured { fail :unpoured_glaze }
-  }
+  check_territories(tiles, travelers, seats.grains)
 
   Floor {
     seats,
@@ -505,5 +501,17 @@ pub fn Floor.restored(grid: Grid, tiles: [Tile], travelers: [Grain], poured: Siz
     territories: tiles.map(tile => tile.territory),
     travelers,
     poured,
+  }
+}
+
+fn check_territories(tiles: [Tile], travelers: [Grain], settled: [Glaze?]) fails Breach {
+  claim succeeds == every tile in tiles {
+    tile.grain is none or grains_of(tile.territory, travelers, settled) > 0
+  }
+
+  for glaze in Glaze.all {
+    is_worn = tiles.any(tile => tile.grain is not none and tile.territory == glaze)
+    is_poured = settled.has(glaze) or travelers.any(grain => grain.glaze == glaze)
+    if is_worn and not is_poured { fail :unpoured_glaze }
   }
 }

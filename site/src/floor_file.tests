@@ -171,8 +171,9 @@ test "whatever a forger changes, the file is refused, or its floor keeps the rul
     var body: List<u8> = copy original
     for _ in 0..=dice.below(2) {
       at = dice.below(body.size)
-      body[at] =
-        u8.wrap(if dice.below(2) == 0 { dice.below(256) } else { body[at] + 1 - 2 * dice.below(2) })
+      body[at] = u8.wrap(
+        if dice.below(2) == 0 { dice.below(256) } else { Int(body[at]) + 1 - 2 * dice.below(2) }
+      )
     }
 
     var file = concat([signature])
