@@ -59,5 +59,11 @@ test "a letter with a thousand marks still leaves a name that can be numbered" {
 test "whatever is typed, a numbered name is one that could have been typed" (typed: Text) {
   name = Name.of(typed) catch _ { return }
   unique = name.made_unique([name.key()])
-  expect Name.of(unique.text) == unique and unique.text.ends_with(" 2")
+  expect Name.of(unique.text) == unique and unique.key() != name.key()
+  expect unique.text.ends_with(" 2") or (name.text.ends_with(" 2") and unique.text.ends_with(" 3"))
+}
+
+test "a long name that would be shortened back to itself goes on to the next number" {
+  name = Name.of("{"a".repeat(37)} 2")
+  expect name.made_unique([name.key()]).text == "{"a".repeat(37)} 3"
 }
