@@ -102,8 +102,8 @@ These are proved, for any floor and whatever is done to it:
 - **Starting over loses nothing from the record of your pouring.** Each spring that's placed and each top-up goes in at the present point, ahead of whatever has yet to come again. Pouring and sweeping leave the record as it is, and a wall or the eraser strikes out just the springs on its tiles. A swept floor has the same walls and paint, and no grains or counts. That following the record grows the same tiles is only tested.
 - **No file opens a floor that breaks these rules,** however it was made, since a floor that's read has to meet the same claims as any other. Reading one can't panic, apart from one count in finding the enclosures, which is checked at run time.
 - **A kept floor's file holds exactly that floor,** with its record, counts of beats, name and coloring. That's checked on every Keep, by reading the file back before it's stored. Opening a file gives just the floor that's in it. That the check passes, and that renaming or importing changes only the name, are only tested.
-- **A name is accepted just as told above,** and a numbered one is never one of those that were found in use. That it has the lowest number, and fits, is only tested.
-- **A floor is added only under a name that the browser has just said is free,** and a renamed one leaves its old name only once it's stored under the new. That only Replace and Remove go round this, and ask first, is only tested.
+- **A name is accepted just as told above,** and a numbered one is never one of those that were found in use. The limit of 40, and that a numbered name fits it and has the lowest number, are only tested.
+- **A floor is added only under a name that the browser has just said is free,** and a renamed one leaves its old name only once it's stored under the new. That Keep and Import add floors that way, and that replacing and removing ask first, are only tested.
 
 Apart from those last two, the proofs stop at the engine's edge. They cover the ledger, a tile's reading and the tiles' codes that it hands to the page, but not how the page shows them or frames them, or how a click becomes a change to the mosaic. They're about calls that return: an index or a sum that isn't proved safe is checked at run time, and so is that a spring being placed hasn't poured yet. The compiler refuses any use of random numbers or HTTP requests, and of the browser's storage outside shelf.stet (package.stet).
 
