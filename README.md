@@ -5,7 +5,7 @@ A floor of tiles, each with an arrow. Springs pour colored grains onto it. A gra
 It opens close up, where you can follow each grain. Then it speeds up, backs away, and tours nine floors until you take over. You can:
 
 - place springs in six glazes, and pour by the grain or by the thousand
-- build walls and rings, paint seven turning orders, and erase
+- build walls and rings, paint seven turning orders, aim the arrows, and erase
 - undo your last ten steps
 - set the pace, pause, or sweep up and grow the same mosaic again
 - zoom in to the arrows, and point at a tile to read its four counts
@@ -22,17 +22,28 @@ All of that can be done by keyboard too: press `?` for the keys. It needs a brow
 
 ## Open questions
 
-- **Should Undo leave a kept floor's name alone?** Undo puts back the name from before the last step, as it always has. So if you keep Empty floor as "Neon zoo" and then undo an earlier step, the floor on the screen is Empty floor again. The kept one is untouched.
-- **Is a limit on a floor's size acceptable?** The ticket gives none, but without one a forged file could hang the page. So a floor can't be kept or imported if its springs, its traveling grains and the entries in its record come to more than 50,000. The built-in floors stay under 2,000, and a spring or a top-up adds one or two.
+- **May an ordinary tile finish its round before it takes its aim?** The ticket has every arrow turn at once, and the brief has an ordinary tile's counts never differ by more than one. In mid-round they can't both hold: a clockwise tile that has just sent its first grain east, if turned back north, would send its second east too. So the brief wins there, and the tile waits for three more grains at most, as it does for paint. On a mosaic at rest that's most of the tiles, whose arrows then turn only when you pour on or start over. The other ways out are to wipe the counts, which would only hide the unevenness, or to skip sides, which isn't strict rotation.
+
+## Aiming
+
+**Aim,** on the key A, is a brush like Paint. It points the arrow of each tile that it covers north, east, south or west, and east to begin with. It never moves, adds or loses a grain, and changes no wall, paint, spring or territory.
+
+- **A tile turns on from there in its own order.** If that has the side more than once, it's the first in the Paint list. On a tile that has passed no grain, it makes no difference whether you paint or aim first.
+- **An ordinary tile whose counts aren't level finishes its round first,** and its arrow then swings to the aim, unless it was pointing that way as you aimed it. Every other tile turns at once, vacant or occupied, and even under a wall.
+- **A round ends when the arrow is back where that round began.** That's north, until an aim is taken between two rounds. A wide, tall or falling tile that's aimed back there has ended its round, and so takes up any paint that it was waiting for.
+- **Paint and Erase leave aims alone.** To take one away, aim north.
+- **While Aim is in hand,** each tile that's aimed east, south or west shows that side's color, at any zoom, even if it's still finishing its round. Saved pictures don't show that.
+- **Pointing at an aimed tile reads it,** even if it's vacant, and says if it has yet to take its aim.
 
 ## My floors
 
-**Keep** is a button, Ctrl+S and Cmd+S. It turns the tour off, and holds the floor still while it asks for a name. It keeps the floor as it stands, even in mid-pour, with its record and coloring. The floor and its saved pictures then go by that name. Later work isn't kept until you keep again.
+**Keep** is a button, Ctrl+S and Cmd+S. It turns the tour off, and holds the floor still while it asks for a name. It keeps the floor as it stands, even in mid-pour, with its aims, record and coloring. The floor and its saved pictures then go by that name. Later work isn't kept until you keep again.
 
 - **The name that's offered** is the floor's own if you gave it one, and otherwise "My floor" with the lowest free number.
 - **A name** has 1 to 40 characters, as a reader would count them, once spaces are trimmed from its ends. Names that differ only in case are the same, and the ten built-in names are refused.
 - **Keeping under a name in use** asks first, even if it's the floor's own.
 - **If the browser has no room or refuses,** the page says so, and offers the floor as a file.
+- **A floor can't be kept or imported** if its springs, its traveling grains and the entries in its record come to more than 50,000. The built-in floors stay under 2,000, and a spring or a top-up adds one or two.
 
 **My floors** lists them alphabetically, ignoring case and accents, each with a picture of its whole mosaic and its settled grains. The arrow keys, or a name's first letters, find one.
 
@@ -52,10 +63,11 @@ Whatever is done to a floor that's opened or imported, it goes on exactly as the
 
 ## Undo
 
-Undo is a button, and the keys Z, Ctrl+Z and Cmd+Z. Nothing asks first. It puts the floor back as it was just before the last step: its name, walls, paint, springs, grains, arrows, counts and record. Whatever was poured since goes too, and everything then goes exactly as if you had never taken that step.
+Undo is a button, and the keys Z, Ctrl+Z and Cmd+Z. Nothing asks first. It puts the floor back as it was just before the last step: its walls, paint, aims, springs, grains, arrows, counts and record. Whatever was poured since goes too, and everything then goes exactly as if you had never taken that step.
 
-- **A step** is a placed spring, a top-up, Start over, or one use of Wall, Ring, Paint or Erase, however long the drag. Touching a wall with a spring in hand is none, and nor is M on a floor with no springs.
+- **A step** is a placed spring, a top-up, Start over, or one use of Wall, Ring, Paint, Aim or Erase, however long the drag. Touching a wall with a spring in hand is none, and nor is M on a floor with no springs.
 - **Leaving a floor that you've worked on** is a step too, whether by the menu, My floors, N or the tour. Leaving an untouched floor is none, so touring never pushes your work out of reach.
+- **It leaves the floor's name alone,** even one that you've given since by keeping or renaming. Only a floor that you'd left comes back under another, which is the one that it had as you left it.
 - **The last ten steps** can be undone. With none left, the button is disabled and the keys do nothing. There's no redo, so a key that's held down takes back only one.
 - **It turns the tour off,** and drops a stroke or ring in progress. It leaves the pause, pace, tool and coloring alone. The view stays too, unless a floor that you'd left comes back, which is shown whole: its opening view, widened to take in all of its mosaic.
 - **A spring that's undone gives back its glaze,** if the springs are still taking the glazes in turn.
@@ -66,8 +78,8 @@ Undo is a button, and the keys Z, Ctrl+Z and Cmd+Z. Nothing asks first. It puts 
 A floor is stuck once 100,000 beats in a row have passed in which no grain was poured or settled, and every grain that took a step took it from a falling tile. Grains on any other turning order are never called stuck, however long they take.
 
 - **A stuck floor stops** on that very beat, and the page goes idle. The ledger calls the springs that were pouring "stuck", and says why, and that repainting frees the grains. They still count as traveling.
-- **A new spring, a top-up, a wall, paint or the eraser** starts the count afresh. A floor is never stuck while something has yet to come again after Start over.
-- **A stroke that changes nothing** starts it afresh too, and so lets a stuck floor run on. Start over repeats that at the same point, so that it ends with the same tiles.
+- **A new spring, a top-up, a wall, paint, an aim or the eraser** starts the count afresh. A floor is never stuck while something has yet to come again after Start over.
+- **A stroke that changes nothing** starts it afresh too, and so lets a stuck floor run on. Start over repeats that at the same point, so that it ends with the same tiles. Turning an arrow is a change, even toward the aim that it already had.
 - **The ledger says how many grains are walled in,** when any are.
 
 ## Choosing a floor
@@ -79,6 +91,7 @@ Choosing a floor, by the menu or N, keeps the pause, and shows the new floor as 
 Start over sweeps up the grains and pours as you poured. Each spring that you placed, and each +1, +1,000 or +10,000, comes again at the same point in the pouring, even if grains were traveling then. So does a spring that you replaced with another on its tile. Time spent paused or at rest isn't repeated. It ends with the same grain, territory, arrow and counts on every tile, at any pace, however often you press it.
 
 - **Changing walls or paint, or taking a spring away, may give another mosaic.** Walls and paint are as they now stand, from the first grain. A spring that you erased or walled over stays gone, with any that it replaced. If the floor then comes to rest early, the next thing that you did follows at once.
+- **Each arrow begins as you last aimed it.** So aiming before the first grain never keeps Start over from growing the same tiles, but aiming later may.
 - **What you do while it's regrowing** takes effect at once, and is part of the pouring from then on. The rest still follows, and starting over partway loses nothing.
 - **Choosing a floor** forgets all of this, unless Undo brings the floor back.
 
