@@ -19,11 +19,13 @@ const steps_kept = 10
 // A stay on one floor. Until that's worked on, `last_step` is none, or the leaving of another.
 data Visit { exhibit: Exhibit, last_step: Command? = none }
 
+fn Visit.has_just_arrived(self) -> Bool { @last_step is some(step) and step.is_leaving() }
+
 // `history` has the mosaic and the visit as they were just before each step.
 pub unique type Engine { mosaic: Mosaic, visit: Visit, history: History<(Mosaic, Visit)> }
   claim @history.max_steps == steps_kept
 
-spec fn Engine.after_undo(self) -> (Mosaic, Visit) {
+spec fn Engine.before_last_step(self) -> (Mosaic, Visit) {
   var history = copy @history, state = (copy @mosaic, copy @visit)
   history.undo(edit state)
   state
@@ -58,13 +60,23 @@ pub fn Command.is_leaving(self) -> Bool { self is :open(_) | :open_next | :open_
 // Returns the step that it took back, if any.
 export fn obey(edit engine: Engine, command: Command) -> ignorable Command? {
   // Undo leads back to just what there was before a step, and nothing else changes where it leads.
+  // But the name changes only if that step left another floor.
   claim if command is :undo {
-    identical((engine.mosaic, engine.visit), (old engine).after_undo())
+    (mosaic, visit) = (old engine).before_last_step()
+    exhibit = if (old engine.visit).has_just_arrived() {
+      visit.exhibit
+    } else {
+      old engine.visit.exhibit
+    }
+
+    identical((engine.mosaic, engine.visit), (mosaic, Visit { ..visit, exhibit }))
   } else if (old engine).is_step(command) {
     engine.history.can_undo()
-      and identical(engine.after_undo(), (old engine.mosaic, old engine.visit))
+      and identical(engine.before_last_step(), (old engine.mosaic, old engine.visit))
+      and engine.visit.last_step == command
   } else {
     identical(engine.history, old engine.history)
+      and engine.visit.last_step == old engine.visit.last_step
   }
 
   // Opening a file gives just the mosaic that's in it, and giving a name leaves the mosaic alone.
@@ -123,6 +135,7 @@ fn Engine.undo(edit self) -> Command? {
   step = copy @visit.last_step
   var state = (copy @mosaic, copy @visit)
   if not @history.undo(edit state) { return none }
+  if not @visit.has_just_arrived() { state.1.exhibit = @visit.exhibit }
   (@mosaic, @visit) = state
   step
 }

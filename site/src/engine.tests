@@ -452,7 +452,18 @@ test "naming a floor is no step, and leaves it one that was worked on" {
   var engine = grow([spring_at(0, :jade, 5), :give_name("Mine"), :open(:empty_floor), :undo])
   expect exhibit_of(engine).title() == "Mine" and survey(engine).settled == 5
   obey(edit engine, :undo)
-  expect exhibit_of(engine).title() == "Empty floor" and not survey(engine).can_undo
+  expect exhibit_of(engine).title() == "Mine" and not survey(engine).can_undo
+}
+
+test "a floor that comes back has the name that it was left with, and keeps it from there on" {
+  var engine = grow([
+    spring_at(0, :jade, 5), :give_name("First"), :top_up(1), :give_name("Second"),
+    :open(:empty_floor), spring_at(0, :jade, 1), :give_name("Other"),
+  ])
+  for (name, grains) in [("Other", Size(0)), ("Second", 6), ("Second", 5), ("Second", 0)] {
+    obey(edit engine, :undo)
+    expect exhibit_of(engine).title() == name and survey(engine).settled == grains
+  }
 }
 
 test "a file opens on a view of all its grains, springs, walls and paint" {

@@ -190,6 +190,29 @@ test "a renamed floor is the same floor, in its new place, and the one on the sc
   expect floor_name(tab) == "Halfway"
 }
 
+test "Undo leaves alone a name that was given by keeping or renaming" {
+  set_time_limit(480s)
+  tab = pour_2000_at(0.0)
+  keep_as(tab, "Mine")
+  press(tab, "z")
+  expect floor_name(tab) == "Mine" and ledger(tab) == [1000, 1000, 0]
+  answer(tab, "Keep")
+  expect tab.value("Name") == "Mine"
+  tab.click("Cancel")
+
+  show_my_floors(tab)
+  answer(tab, "Rename Mine")
+  rename_to(tab, "Ours")
+  tab.click("Close")
+  choose_floor(tab, "Peacock")
+  for grains in [1000, 0] {
+    press(tab, "z")
+    expect floor_name(tab) == "Ours" and ledger(tab) == [grains, grains, 0]
+  }
+
+  expect tab.is_visible("No springs yet")
+}
+
 test "with no room, a floor keeps its old name, and can still be removed" {
   set_time_limit(240s)
   tab = with_two_floors()
