@@ -220,7 +220,7 @@ inline fn Floor.drops_all_on(self, tile: Size) -> Bool {
   turnstile = @turnstiles[tile]
   turnstile.order == :falling
     and (turnstile.painted == :falling
-      or @travelers.count(grain => grain.tile == tile) <= Order.falling.round.size - turnstile.turn)
+      or @travelers.count(grain => grain.tile == tile) <= turnstile.left_in_round())
 }
 
 spec fn count_on(tile: Int, glaze: Glaze, travelers: [Grain]) -> Int {
@@ -245,9 +245,9 @@ inline fn Floor.advance(edit self, traveler: Size) {
     @seats.grains == old @seats.grains
   }
 
-  // An occupied tile passes it on to where the arrow ends up pointing, unless that's a wall.
+  // An occupied tile passes it on to the side that its arrow turns to, unless that's a wall.
   claim if is_passed_on {
-    ahead = @grid().beside(before.tile, @turnstiles[before.tile].arrow())
+    ahead = @grid().beside(before.tile, (old @turnstiles)[before.tile].next_side())
     @travelers[traveler].tile == if @seats.enclosures.is_open(ahead) { ahead } else { before.tile }
   }
 
@@ -318,7 +318,7 @@ inline fn Floor.advance(edit self, traveler: Size) {
   // An ordinary tile's counts are of the grains that it has really sent, and of nothing else.
   claim every t, earlier in old @turnstiles {
     every side: Side {
-      is_sent = is_passed_on and t == before.tile and side == @turnstiles[t].arrow()
+      is_sent = is_passed_on and t == before.tile and side == earlier.next_side()
       if earlier.order.is_ordinary {
         @turnstiles[t].sent(side) == earlier.sent(side) + Int(is_sent)
       }

@@ -15,13 +15,25 @@ pub table Order    | is_ordinary: Bool | round: [Side] {
   falling          | false             | [:north, :east, :south, :west, :north, :east, :south, :south, :west]
 }
 
-// A turnstile that's painted in the middle of a round finishes that round in its old `order`, and
-// only then takes up the `painted` one. Otherwise a side could be served twice, or be skipped.
+// The first turn at which the arrow points to this side.
+fn Order.turn_toward(self, side: Side) -> u8 {
+  claim result < @round.size and @round[result] == side and not @round[..result].has(side)
+
+  u8(@round.find(side) else panic("every order serves every side"))
+}
+
+// `turn` is the arrow's place in the order's `round`, and `start` is where it was when this round
+// began. A turnstile that's painted in the middle of a round finishes that round in its old
+// `order`, and only then takes up the `painted` one. Otherwise a side could be served twice, or be
+// skipped. For the same reason, an ordinary one may have to wait before it takes its `aim`.
 pub type Turnstile {
-  pub readonly order: Order = :clockwise,
-  pub readonly painted: Order = :clockwise,
-  pub readonly turn: u8 = 0,
-  pub readonly counts: [Int; 4] = [0; 4],
+  pub readonly order: Order,
+  pub readonly painted: Order,
+  pub readonly aim: Side,
+  pub readonly is_aim_waiting: Bool,
+  pub readonly start: u8,
+  pub readonly turn: u8,
+  pub readonly counts: [Int; 4],
 }
   // On an ordinary tile, the counts sent through the four sides never differ by more than one.
   claim if @order.is_ordinary {
@@ -29,40 +41,52 @@ pub type Turnstile {
       every b: Side { @counts[Int(a)] - @counts[Int(b)] <= 1 }
     }
   }
+  claim @turn < @order.round.size and @start < @order.round.size
   // The sides that are ahead are exactly those that this round has served.
   claim if @order.is_ordinary {
-    every side: Side {
-      @counts[Int(side)] == @counts[0] + Int(is_served(side, @order, @turn))
+    every notch in 0..4 {
+      @counts[Int(@order.round[notch])]
+        == @counts[Int(@order.round[@start])] + Int(is_served(notch, @start, @turn))
     }
   }
-  claim @turn < @order.round.size
-  // Between rounds, it has always taken up its paint.
-  claim if @turn == 0 { @order == @painted }
+  // Between rounds, it has always taken up its paint and its aim.
+  claim if @turn == @start { @order == @painted and not @is_aim_waiting }
+  claim if @is_aim_waiting { @order.is_ordinary }
 
-spec fn is_served(side: Side, order: Order, turn: u8) -> Bool {
-  (turn >= 1 and order.round[1] == side)
-    or (turn >= 2 and order.round[2] == side)
-    or (turn >= 3 and order.round[3] == side)
+fn is_served(notch: Int, start: u8, turn: u8) -> Bool {
+  if start <= turn { start < notch <= turn } else { start < notch or notch <= turn }
 }
 
-pub fn Turnstile.new(order: Order = :clockwise) -> Turnstile { Turnstile { order, painted: order } }
+pub fn Turnstile.new(order: Order = :clockwise, aim: Side = :north) -> Turnstile {
+  begin_round(order, order, aim, aim, [0; 4])
+}
 
-pub fn Turnstile.restored(order: Order, painted: Order, turn: u8, counts: [Int; 4]) -> Turnstile
-    fails Breach {
+pub fn Turnstile.restored(
+  order: Order,
+  painted: Order,
+  turn: u8,
+  counts: [Int; 4],
+  aim: Side = :north,
+  is_aim_waiting: Bool = false,
+  start: u8 = 0,
+) -> Turnstile fails Breach {
   claim if succeeds {
     (result.order, result.painted, result.turn, result.counts) == (order, painted, turn, counts)
+      and (result.aim, result.is_aim_waiting, result.start) == (aim, is_aim_waiting, start)
   }
 
-  if turn >= order.round.size or (turn == 0 and order != painted) { fail :uneven_counts }
+  if turn >= order.round.size or start >= order.round.size { fail :uneven_counts }
+  if turn == start and order != painted { fail :uneven_counts }
+  if is_aim_waiting and (turn == start or not order.is_ordinary) { fail :uneven_counts }
   if order.is_ordinary {
-    // North is the last side of a round, so it has had just one grain from each whole round.
-    for notch in 1..4 {
-      lead = i128(counts[Int(order.round[notch])]) - counts[0]
-      if lead != Int(notch <= turn) { fail :uneven_counts }
+    // A round ends on the side where it began, so that has had one grain from each whole round.
+    for notch in 0..4 {
+      lead = i128(counts[Int(order.round[notch])]) - counts[Int(order.round[start])]
+      if lead != Int(is_served(notch, start, turn)) { fail :uneven_counts }
     }
   }
 
-  Turnstile { order, painted, turn, counts }
+  Turnstile { order, painted, aim, is_aim_waiting, start, turn, counts }
 }
 
 pub fn Turnstile.arrow(self) -> Side { @order.round[@turn] }
@@ -70,9 +94,17 @@ pub fn Turnstile.arrow(self) -> Side { @order.round[@turn] }
 // How many grains have left through this side.
 pub fn Turnstile.sent(self, side: Side) -> Int { @counts[Int(side)] }
 
-// Turns the arrow, and returns the side that it now points to, which is where the grain goes.
+// How many more grains it will pass before its round is over.
+pub fn Turnstile.left_in_round(self) -> Int {
+  Int(@start) - @turn + (if @turn < @start { 0 } else { @order.round.size })
+}
+
+// The side that's one notch on from the arrow.
+pub spec fn Turnstile.next_side(self) -> Side { @order.round[(@turn + 1) % @order.round.size] }
+
+// Turns the arrow, and returns the side that it has turned to, which is where the grain goes.
 pub inline fn Turnstile.pass(edit self) -> Side {
-  claim result == @arrow() and @is_one_notch_past(old self)
+  claim result == old @next_side() and @is_one_notch_past(old self)
 
   // The grain is counted once, at the side that it leaves by.
   claim if old @order.is_ordinary or @order == old @order {
@@ -82,39 +114,122 @@ pub inline fn Turnstile.pass(edit self) -> Side {
   @turn = if @turn + 1 < @order.round.size { @turn + 1 } else { 0 }
   side = @order.round[@turn]
   @counts[Int(side)] += 1
-  if @painted != @order and @turn == 0 { take_up(edit @order, edit @counts, @painted) }
+  if (@painted != @order or @is_aim_waiting) and @turn == @start {
+    self = begin_round(@order, @painted, if @is_aim_waiting { @aim } else { side }, @aim, @counts)
+  }
+
   side
 }
 
-// It has turned one notch in its order, and keeps that order until the round is over.
+// It has turned one notch in its order, and keeps that order until the round is over. Only then
+// does it swing to an aim that was waiting.
 pub spec fn Turnstile.is_one_notch_past(self, earlier: Turnstile) -> Bool {
-  @turn == (earlier.turn + 1) % earlier.order.round.size
-    and @arrow() == earlier.order.round[@turn]
-    and @painted == earlier.painted
-    and (@turn == 0 or @order == earlier.order)
+  next = (earlier.turn + 1) % earlier.order.round.size
+  (@painted, @aim) == (earlier.painted, earlier.aim)
+    and if next == earlier.start {
+      @turn == @start
+        and @arrow() == if earlier.is_aim_waiting { earlier.aim } else { earlier.next_side() }
+        and (@order != earlier.order or earlier.is_aim_waiting or @turn == next)
+    } else {
+      @turn == next
+        and (@order, @start, @is_aim_waiting)
+          == (earlier.order, earlier.start, earlier.is_aim_waiting)
+    }
 }
 
 pub fn Turnstile.paint(edit self, order: Order) {
-  claim @painted == order and @arrow() == old @arrow() and @turn == old @turn
-  claim if @turn != 0 { @order == old @order }
+  claim @painted == order and @arrow() == old @arrow()
+  claim @aim == old @aim and @is_aim_waiting == old @is_aim_waiting
+  claim if old @turn == old @start {
+    @turn == @start
+  } else {
+    (@order, @start, @turn) == (old @order, old @start, old @turn)
+  }
 
   // Painting an ordinary tile can't hide an uneven count by wiping it.
   claim if old @order.is_ordinary {
     every side: Side { @sent(side) == old @sent(side) }
   }
 
-  @painted = order
-  if @painted != @order and @turn == 0 { take_up(edit @order, edit @counts, @painted) }
+  // Before its first grain, it makes no difference whether it's painted or aimed first.
+  claim if old self == Turnstile(old @painted, aim: old @aim) {
+    self == Turnstile(order, aim: @aim)
+  }
+
+  if order != @order and @turn == @start {
+    self = begin_round(@order, order, @arrow(), @aim, @counts)
+  } else {
+    @painted = order
+  }
 }
 
-// An order with favorites leaves uneven counts behind it, so its successor counts from zero.
-fn take_up(edit order: Order, edit counts: [Int; 4], successor: Order) {
-  if not order.is_ordinary { counts = [0; 4] }
-  order = successor
+pub fn Turnstile.set_aim(edit self, side: Side) {
+  claim @is_aimed_from(old self, side)
+
+  // Before its first grain, it's just as a sweep would leave it.
+  claim if old self == Turnstile(old @painted, aim: old @aim) {
+    self == Turnstile(@painted, aim: side)
+  }
+
+  turn = @order.turn_toward(side)
+  if @order.is_ordinary and @turn != @start {
+    // There's nothing to wait for if it points that way now, or will as the round ends.
+    (@aim, @is_aim_waiting) = (side, turn != @turn and turn != @start)
+  } else if @turn == @start or turn == @start {
+    self = begin_round(@order, @painted, side, side, @counts)
+  } else {
+    (@aim, @turn) = (side, turn)
+  }
+}
+
+// It points that way at once, from the first such place in its order, unless it's an ordinary tile
+// whose counts aren't level. Then it does so as its round ends. Its paint stays, and aiming can't
+// hide an uneven count by wiping it.
+pub spec fn Turnstile.is_aimed_from(self, earlier: Turnstile, side: Side) -> Bool {
+  is_level = every a: Side { earlier.sent(a) == earlier.sent(:north) }
+  has_same_counts = every a: Side { @sent(a) == earlier.sent(a) }
+  (@aim, @painted) == (side, earlier.painted)
+    and (has_same_counts or (not earlier.order.is_ordinary and @order != earlier.order))
+    and if earlier.order.is_ordinary and not is_level {
+      (@order, @start, @turn) == (earlier.order, earlier.start, earlier.turn)
+        and @is_aim_waiting == (side != @arrow() and side != @order.round[@start])
+    } else {
+      @arrow() == side and not @order.round[..@turn].has(side) and not @is_aim_waiting
+    }
+}
+
+// A turnstile between two rounds. An order with favorites leaves uneven counts behind it, so its
+// successor counts from zero.
+fn begin_round(
+  earlier: Order,
+  order: Order,
+  arrow: Side,
+  aim: Side,
+  counts: [Int; 4],
+) -> Turnstile {
+  proved require not earlier.is_ordinary or every count in counts { count == counts[0] }
+
+  start = order.turn_toward(arrow)
+  Turnstile {
+    order,
+    painted: order,
+    aim,
+    is_aim_waiting: false,
+    start,
+    turn: start,
+    counts: if earlier.is_ordinary or order == earlier { counts } else { [0; 4] },
+  }
 }
 
 // What's refused is only what no turnstile could hold.
 pub proof fn every_turnstile_is_restored(turnstile: Turnstile) {
-  claim Turnstile.restored(turnstile.order, turnstile.painted, turnstile.turn, turnstile.counts)
-    == turnstile
+  claim Turnstile.restored(
+    turnstile.order,
+    turnstile.painted,
+    turnstile.turn,
+    turnstile.counts,
+    aim: turnstile.aim,
+    is_aim_waiting: turnstile.is_aim_waiting,
+    start: turnstile.start,
+  ) == turnstile
 }

@@ -56,3 +56,99 @@ test "a turnstile isn't restored past the end of its round, or behind with its p
   expect Turnstile.restored(:falling, :wide, 8, [9, 0, 5, 1]) succeeds
   expect Turnstile.restored(:falling, :wide, each(0, 9), [9, 0, 5, 1]) fails :uneven_counts
 }
+
+// ## Aiming
+
+test "an aimed turnstile turns on in its own order, whether it's painted or aimed first" {
+  (order, side, round) = each(
+    (Order.clockwise, Side.east, "swne"),
+    (Order.zigzag, Side.east, "wnse"),
+    (Order.wide, Side.east, "wsewne"),
+    (Order.falling, Side.south, "wnesswnes"),
+    (Order.tall, Side.north, "senswn"),
+  )
+
+  var turnstile = Turnstile()
+  if each(false, true) { turnstile.paint(order) }
+  turnstile.set_aim(side)
+  turnstile.paint(order)
+  expect turnstile.arrow() == side and turnstile.counts == [0; 4]
+  expect next_sides(edit turnstile, 2 * round.size) == round.repeat(2)
+}
+
+test "an ordinary turnstile takes its aim at once between rounds, and keeps its counts" {
+  var turnstile = Turnstile()
+  _ = next_sides(edit turnstile, 8)
+  turnstile.set_aim(:west)
+  expect turnstile.arrow() == :west and turnstile.counts == [2; 4]
+  expect next_sides(edit turnstile, 5) == "neswn"
+}
+
+test "in mid-round it finishes the round first, unless it already points that way" {
+  (side, sides) = each((Side.west, "swnnesw"), (Side.north, "swneswn"), (Side.east, "swneswn"))
+  var turnstile = Turnstile()
+  _ = turnstile.pass()
+  turnstile.set_aim(:south)
+  turnstile.set_aim(side)
+  expect turnstile.arrow() == :east and turnstile.counts == [0, 1, 0, 0]
+  expect next_sides(edit turnstile, 7) == sides
+}
+
+test "paint and an aim that are both waiting are taken up together" {
+  var turnstile = Turnstile()
+  _ = turnstile.pass()
+  turnstile.set_aim(:south)
+  turnstile.paint(:falling)
+  expect next_sides(edit turnstile, 3) == "swn" and turnstile.arrow() == :south
+  expect next_sides(edit turnstile, 9) == "wnesswnes"
+}
+
+test "a turnstile with favorites takes its aim in mid-round, and its paint when that round ends" {
+  var turnstile = Turnstile(:wide)
+  expect next_sides(edit turnstile, 4) == "ewse"
+  turnstile.paint(:counterclockwise)
+  turnstile.set_aim(:east)
+  expect turnstile.arrow() == :east and turnstile.counts == [0, 2, 1, 1]
+  expect next_sides(edit turnstile, 9) == "wsewnwsen"
+}
+
+type Handful = Size where it <= 5
+
+test "however it's aimed and repainted, an ordinary turnstile never lets a side get two ahead" (
+  plan: List<(Order, Side, Handful)>,
+) {
+  var turnstile = Turnstile(), seen = [0; 4]
+  for (order, side, grains) in plan {
+    if order.is_ordinary { turnstile.paint(order) }
+    turnstile.set_aim(side)
+    for _ in 0..grains {
+      seen[Int(turnstile.pass())] += 1
+      expect (seen.max() else 0) - (seen.min() else 0) <= 1 and turnstile.counts == seen
+    }
+  }
+}
+
+test "a turnstile isn't restored with a round that its counts or its order rule out" {
+  expect Turnstile.restored(:clockwise, :clockwise, 2, [7, 7, 8, 7], start: 1) succeeds
+  expect Turnstile.restored(
+    :clockwise,
+    :clockwise,
+    2,
+    [7, 7, 8, 7],
+    start: each(0, 2, 3, 4),
+  ) fails :uneven_counts
+  expect Turnstile.restored(
+    :clockwise,
+    :clockwise,
+    0,
+    [0; 4],
+    is_aim_waiting: true,
+  ) fails :uneven_counts
+  expect Turnstile.restored(
+    :wide,
+    :wide,
+    1,
+    [0, 1, 0, 0],
+    is_aim_waiting: true,
+  ) fails :uneven_counts
+}
