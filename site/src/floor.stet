@@ -164,9 +164,10 @@ pub fn Floor.beat(edit self) {
     }
   }
 
-  // A tile that held no traveler is left as it was, and no tile's paint changes.
+  // A tile that held no traveler is left as it was, and no tile's paint or aim changes.
   claim every t, earlier in old @turnstiles {
     @turnstiles[t].painted == earlier.painted
+      and @turnstiles[t].aim == earlier.aim
       and ((old @travelers).any(grain => grain.tile == t)
         or (@turnstiles[t] == earlier and @territories[t] == (old @territories)[t]))
   }
@@ -394,6 +395,13 @@ pub fn Floor.paint(edit self, places: [Place], order: Order) {
   }
 }
 
+pub fn Floor.aim(edit self, places: [Place], side: Side) {
+  claim identical(self, Floor { ..old self, turnstiles: @turnstiles })
+  claim @is_aimed(old self, places, side)
+
+  for tile in @grid().tiles_at(places) { @turnstiles[tile].set_aim(side) }
+}
+
 pub fn Floor.would_change_walls(self, places: [Place], is_wall: Bool) -> Bool {
   @grid().tiles_at(places).any(tile => @seats.enclosures.walls[tile] != is_wall)
 }
@@ -402,13 +410,21 @@ pub fn Floor.would_change_paint(self, places: [Place], order: Order) -> Bool {
   @grid().tiles_at(places).any(tile => @turnstiles[tile].painted != order)
 }
 
-// A floor that has the same walls and painted orders, before any grain was poured.
+pub fn Floor.would_change_arrows(self, places: [Place], side: Side) -> Bool {
+  @grid().tiles_at(places).any(tile => {
+    var aimed = copy @turnstiles[tile]
+    aimed.set_aim(side)
+    aimed != @turnstiles[tile]
+  })
+}
+
+// A floor that has the same walls, painted orders and aims, before any grain was poured.
 pub fn Floor.swept(self) -> Floor {
   claim result.is_fresh_copy_of(self)
 
   Floor {
     seats: Seats(copy @seats.enclosures),
-    turnstiles: @turnstiles.map(turnstile => Turnstile(turnstile.painted)),
+    turnstiles: @turnstiles.map(turnstile => Turnstile(turnstile.painted, aim: turnstile.aim)),
     territories: List.filled(@territories.size, Glaze.cobalt),
   }
 }
@@ -428,14 +444,15 @@ pub spec fn Floor.has_walls_set(self, earlier: Floor, places: [Place], is_wall: 
   }
 }
 
-// The paint is as it was, except at these places. No arrow has turned, and no ordinary tile's
-// counts have changed.
+// The paint is as it was, except at these places. No arrow has turned, and no aim or ordinary
+// tile's counts have changed.
 pub spec fn Floor.is_repainted(self, earlier: Floor, places: [Place], order: Order) -> Bool {
   @grid() == earlier.grid() and every t, before in earlier.turnstiles {
     after = @turnstiles[t]
     if @grid().is_among(t, places) {
       after.painted == order
         and after.arrow() == before.arrow()
+        and (after.aim, after.is_aim_waiting) == (before.aim, before.is_aim_waiting)
         and (not before.order.is_ordinary
           or every side: Side { after.sent(side) == before.sent(side) })
     } else {
@@ -444,14 +461,24 @@ pub spec fn Floor.is_repainted(self, earlier: Floor, places: [Place], order: Ord
   }
 }
 
-// It has the other's walls and paint, and no grain has touched it.
+// The tiles at these places have been aimed, and the others are as they were.
+pub spec fn Floor.is_aimed(self, earlier: Floor, places: [Place], side: Side) -> Bool {
+  @grid() == earlier.grid() and every t, before in earlier.turnstiles {
+    after = @turnstiles[t]
+    if @grid().is_among(t, places) { after.is_aimed_from(before, side) } else { after == before }
+  }
+}
+
+// It has the other's walls, paint and aims, and no grain has touched it.
 pub spec fn Floor.is_fresh_copy_of(self, other: Floor) -> Bool {
   @poured == 0
     and @seats.enclosures == other.seats.enclosures
     and every t, turnstile in @turnstiles {
       turnstile.order == other.turnstiles[t].painted
         and turnstile.painted == turnstile.order
-        and turnstile.arrow() == :north
+        and turnstile.aim == other.turnstiles[t].aim
+        and turnstile.arrow() == turnstile.aim
+        and turnstile == Turnstile(turnstile.painted, aim: turnstile.aim)
         and every side: Side { turnstile.sent(side) == 0 }
     }
 }

@@ -3,7 +3,7 @@ import ./breach { Breach }
 import ./diary { Deed, Diary, Entry }
 import ./floor { Floor, Grain, Tile }
 import ./glaze { Glaze }
-import ./grid { Grid, Place }
+import ./grid { Grid, Place, Side }
 import ./turnstile { Order }
 
 const beats_between_grains = 3
@@ -378,7 +378,28 @@ pub fn Mosaic.paint(edit self, places: [Place], order: Order) {
   @floor.paint(places, order)
 }
 
-// Takes away springs, walls and paint. Grains stay.
+pub fn Mosaic.aim(edit self, places: [Place], side: Side) {
+  claim @floor.is_aimed(old @floor, places, side)
+  claim if old @is_caught_up() { @is_caught_up() }
+
+  // It never moves, adds or loses a grain, and changes no wall, paint, spring or territory.
+  claim identical(self, Mosaic {
+    ..old self,
+    floor: @floor,
+    fruitless_beats: 0,
+    stirred_at: @stirred_at,
+  })
+
+  claim @floor.has_grains_of(old @floor) and identical(@floor.seats, old @floor.seats)
+  claim every t, earlier in old @floor.turnstiles {
+    @floor.turnstiles[t].painted == earlier.painted
+  }
+
+  @note_stroke(@floor.would_change_arrows(places, side))
+  @floor.aim(places, side)
+}
+
+// Takes away springs, walls and paint. Grains and aims stay.
 pub fn Mosaic.erase(edit self, places: [Place]) {
   claim @diary.entries() == old @diary.entries_without_springs_at(places) and @is_caught_up()
   claim if old @diary.ahead.is_empty() { @springs == old @springs_apart_from(places) }
@@ -407,8 +428,8 @@ fn Mosaic.remove_springs(edit self, places: [Place]) {
   @diary.forget_springs(places)
 }
 
-// Begins again with no grains, and with the walls and paint as they stand. Each spring and top-up
-// comes again at its own time.
+// Begins again with no grains, and with the walls, paint and aims as they stand. Each spring and
+// top-up comes again at its own time.
 pub fn Mosaic.sweep(edit self) {
   claim @diary.entries() == old @diary.entries() and @is_caught_up()
   claim @floor.is_fresh_copy_of(old @floor) and @fruitless_beats == 0

@@ -299,6 +299,7 @@ type Move =
   | wall(Patch)
   | erase(Patch)
   | paint(Patch, Order)
+  | aim(Patch, Side)
   | run(Few)
 
 fn play_on_both(moves: [Move], patience: Patience = 100_000) {
@@ -325,6 +326,10 @@ fn play_on_both(moves: [Move], patience: Patience = 100_000) {
         mosaic.paint(patch.places(), order)
         plain.paint(patch.places(), order)
       }
+      :aim(patch, side) => {
+        mosaic.aim(patch.places(), side)
+        plain.aim(patch.places(), side)
+      }
       :run(beats) => for _ in 0..beats {
         mosaic.beat()
         plain.beat()
@@ -347,6 +352,7 @@ test "in a long and busy session, every tile, grain and spring is as the plain m
   seed: u32,
 ) {
   var dice = random.new(seed), moves = List<Move>()
+  is_aiming = each(false, true)
   for _ in 0..30 {
     (glaze, measure) = (Glaze.all[dice.below(6)], dice.below(8))
     opens_at = dice.below(2) * dice.below(24)
@@ -365,6 +371,10 @@ test "in a long and busy session, every tile, grain and spring is as the plain m
       }
       else => :paint(patch, Order.all[dice.below(7)])
     })
+
+    if is_aiming {
+      moves.push(:aim(Patch { ..patch, x: dice.below(6) }, Side.all[dice.below(4)]))
+    }
 
     moves.push(:run(dice.below(8)))
   }
@@ -430,11 +440,16 @@ fn Pouring.spring_placed(self) -> Spring? {
   }
 }
 
-type Building = wall(Column) | wall_over(Spot) | erase(Spot) | paint(Column, Order)
+type Building =
+  | wall(Column)
+  | wall_over(Spot)
+  | erase(Spot)
+  | paint(Column, Order)
+  | aim(Column, Side)
 
 fn Building.places(self) -> List<Place> {
   match self {
-    :wall(x) | :paint(x, _) => wall_down_column(x)
+    :wall(x) | :paint(x, _) | :aim(x, _) => wall_down_column(x)
     :wall_over(spot) | :erase(spot) => [spot.place()]
   }
 }
@@ -454,6 +469,7 @@ fn build(edit mosaic: Mosaic, step: Building) {
     :wall(_) | :wall_over(_) => mosaic.build_walls(step.places())
     :erase(_) => mosaic.erase(step.places())
     :paint(_, order) => mosaic.paint(step.places(), order)
+    :aim(_, side) => mosaic.aim(step.places(), side)
   }
 }
 
@@ -488,13 +504,55 @@ test "however it was poured since the floor last changed, starting over ends wit
   expect mosaic.floor == first.floor
 }
 
+test "aiming before the first grain never keeps Start over from growing the same tiles" (
+  patience: Brief,
+  is_falling: Bool,
+  earlier: List<Step>,
+  layout: List<(Column, Side, Column, Order)>,
+  steps: List<Pouring>,
+) {
+  var mosaic = Mosaic(small, patience: patience)
+  for step in (if is_falling { falling_everywhere } else { [] }) + earlier {
+    match step {
+      :pour(pouring) => pour(edit mosaic, pouring)
+      :build(building) => build(edit mosaic, building)
+    }
+  }
+
+  mosaic.sweep()
+  mosaic.place_spring(Spring { place: left, glaze: :jade, measure: 30 })
+  for (aimed, side, painted, order) in layout {
+    build(edit mosaic, :aim(aimed, side))
+    build(edit mosaic, :paint(painted, order))
+  }
+
+  for step in steps + [:finish] { pour(edit mosaic, step) }
+  first = copy mosaic
+  for step in [Pouring.start_over, :finish] { pour(edit mosaic, step) }
+  expect mosaic.floor == first.floor and mosaic.springs == first.springs
+}
+
+test "after Start over each arrow begins as it was last aimed, even one that was still waiting" {
+  var mosaic = Mosaic(small)
+  mosaic.place_spring(Spring { place: left, glaze: :jade, measure: 2 })
+  run_to_end(edit mosaic)
+  for side in [Side.south, :west] { mosaic.aim([left], side) }
+  expect mosaic.floor.turnstiles[4 * 13 + 2].arrow() == :east
+
+  mosaic.sweep()
+  expect mosaic.floor.turnstiles[4 * 13 + 2].arrow() == :west
+  run_to_end(edit mosaic)
+  expect mosaic.floor.seats.grains[3 * 13 + 2] == :jade
+}
+
 // A stroke over the falling floor below that leaves it as it was.
-type IdleStroke = wall | paint | erase
+type IdleStroke = wall | paint | aim | erase
 
 fn stroke_idly(edit mosaic: Mosaic, stroke: IdleStroke) {
   match stroke {
     :wall => mosaic.build_walls(wall_down_column(9))
     :paint => mosaic.paint(wall_down_column(2), :falling)
+    :aim => mosaic.aim(wall_down_column(11), :north)
     :erase => mosaic.erase(wall_down_column(11))
   }
 }
@@ -525,8 +583,8 @@ test "a floor that got stuck regrows the same tiles, even if idle strokes kept i
 }
 
 // A plain model of starting over is a collector who never sweeps. She takes a new plain mosaic with
-// the same walls and paint, and works through her notes by hand. A note's `wait` is how many beats
-// went by since the one before it, and `waited` is how many have since the last one done.
+// the same walls, paint and aims, and works through her notes by hand. A note's `wait` is how many
+// beats went by since the one before it, and `waited` is how many have since the last one done.
 // `idle_stroke` is the beat at which she last cut a count short without changing anything.
 data Note { wait: Int, step: Pouring }
 
@@ -556,15 +614,17 @@ fn Collector.take_step(edit self, step: Step) {
       places = building.places()
       before = (@plain.bare_copy(), @notes.size)
       was_counting = @plain.counting_from < @plain.beats and not @plain.has_more_to_come
+      var has_turned_arrows = false
       match building {
         :wall(_) | :wall_over(_) => @plain.build_walls(places)
         :erase(_) => @plain.erase(places)
         :paint(_, order) => @plain.paint(places, order)
+        :aim(_, side) => has_turned_arrows = @plain.aim(places, side)
       }
 
-      if building is not :paint(_, _) { @cross_out(places) }
+      if building is :wall(_) | :wall_over(_) | :erase(_) { @cross_out(places) }
       if was_counting { @idle_stroke = @plain.beats }
-      if before != (@plain.bare_copy(), @notes.size) { @idle_stroke = 0 }
+      if has_turned_arrows or before != (@plain.bare_copy(), @notes.size) { @idle_stroke = 0 }
     }
   }
 

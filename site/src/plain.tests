@@ -28,7 +28,8 @@ fn neighbor(place: Place, letter: u8) -> Place {
   Place { x: place.x + dx, y: place.y + dy }
 }
 
-// `sent` has a letter for each grain that's counted, and `turn` is how far the round has got.
+// `sent` has a letter for each grain that's counted, and `turn` is where the next one's is in
+// `round_of`. It was `first_turn` as this round began.
 data Tile {
   is_wall: Bool = false,
   enclosure: Int = 0,
@@ -36,14 +37,34 @@ data Tile {
   territory: Glaze? = none,
   order: Order = :clockwise,
   painted: Order = :clockwise,
+  aim: u8 = 'n',
+  owes_aim: Bool = false,
+  arrow: u8 = 'n',
   turn: Size = 0,
+  first_turn: Size = 0,
   sent: List<u8> = [],
 }
 
+fn Tile.has_favorites(self) -> Bool { @order is :wide | :tall | :falling }
+
+// The Paint list begins each order with north, which is the last letter of its round.
+fn Tile.point(edit self, letter: u8) {
+  is_between_rounds = @turn == @first_turn
+  @arrow = letter
+  @turn = ("n" + round_of(@order)).find(letter) else panic("no such side")
+  if is_between_rounds { @first_turn = @turn }
+}
+
 fn Tile.take_up_paint(edit self) {
-  if @turn != 0 or @order == @painted { return }
-  if @order is :wide | :tall | :falling { @sent.clear() }
+  if @turn != @first_turn or @order == @painted { return }
+  if @has_favorites() { @sent.clear() }
   @order = @painted
+  @point(@arrow)
+}
+
+fn Tile.take_aim(edit self) {
+  @owes_aim = not @has_favorites() and @sent.size % 4 != 0
+  if not @owes_aim { @point(@aim) }
 }
 
 data Traveler {
@@ -83,12 +104,13 @@ pub fn PlainMosaic.new(
   PlainMosaic { tiles, long_journey, patience }
 }
 
-// A new floor with the same walls and paint, and no springs.
+// A new floor with the same walls, paint and aims, and no springs.
 pub fn PlainMosaic.bare_copy(self) -> PlainMosaic {
   var tiles = Map<Place, Tile>()
   for place, tile in @tiles {
     (is_wall, enclosure, painted) = (tile.is_wall, tile.enclosure, tile.painted)
-    tiles[place] = Tile { is_wall, enclosure, order: painted, painted }
+    tiles[place] = Tile { is_wall, enclosure, order: painted, painted, aim: tile.aim }
+    tiles[place].point(tile.aim)
   }
 
   PlainMosaic { tiles, long_journey: @long_journey, patience: @patience }
@@ -207,7 +229,9 @@ fn PlainMosaic.step(edit self, traveler: Traveler) -> Traveler? {
   if wins { tile.territory = glaze }
   letter = round_of(tile.order)[tile.turn]
   tile.sent.push(letter)
+  tile.arrow = letter
   tile.turn = (tile.turn + 1) % round_of(tile.order).size
+  if tile.owes_aim { tile.take_aim() }
   tile.take_up_paint()
 
   next = if @is_open(neighbor(at, letter)) { neighbor(at, letter) } else { at }
@@ -259,6 +283,25 @@ pub fn PlainMosaic.paint(edit self, places: [Place], order: Order) {
   }
 }
 
+// Returns whether any arrow has turned, or will now turn otherwise.
+pub fn PlainMosaic.aim(edit self, places: [Place], side: Side) -> ignorable Bool {
+  @counting_from = @beats
+  before = copy @tiles
+  for place in places {
+    if edit @tiles.get(place) is some(tile) {
+      tile.aim = side.name[0]
+      tile.take_aim()
+      if tile.aim == tile.arrow or tile.aim == ("n" + round_of(tile.order))[tile.first_turn] {
+        tile.owes_aim = false
+      }
+
+      tile.take_up_paint()
+    }
+  }
+
+  @tiles != before
+}
+
 // ## Comparing
 
 pub fn expect_alike(mosaic: Mosaic, plain: PlainMosaic) {
@@ -270,7 +313,7 @@ pub fn expect_alike(mosaic: Mosaic, plain: PlainMosaic) {
     expect floor.seats.grains[number] == tile.grain
     if tile.grain is not none { expect floor.territories[number] == tile.territory }
     expect (turnstile.order, turnstile.painted) == (tile.order, tile.painted)
-    expect turnstile.arrow().name[0] == (tile.sent.last() else 'n')
+    expect (turnstile.arrow().name[0], turnstile.aim.name[0]) == (tile.arrow, tile.aim)
     for side in Side.all {
       expect turnstile.sent(side) == tile.sent.count(letter => letter == side.name[0])
     }
