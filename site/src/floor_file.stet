@@ -10,7 +10,7 @@ import ./enclosures
 import ./faces { Coloring }
 import ./floor { Tile }
 import ./glaze { Glaze }
-import ./grid { Grid, floor_grid }
+import ./grid { Grid, Side, floor_grid }
 import ./mosaic { Mosaic, Progress, Spring }
 import ./turnstile { Order, Turnstile }
 
@@ -127,19 +127,28 @@ fn is_entry_within_limits(entry: Entry) -> Bool {
 fn are_countable(counts: [Size]) -> Bool { counts.all(count => count <= largest_count) }
 
 // ## Tiles
-// A tile begins with a byte that has its paint, its wall and its grain. That's all for a vacant
-// one, which no grain has passed. Any other goes on with a byte for its territory and its order, a
-// byte for its turn, and a varint for each side's count.
+// A tile begins with a byte that has its paint, its wall, its grain, and whether a byte for its aim
+// follows. That's all for a vacant one, which no grain has passed. Any other goes on with a byte
+// for its territory, its order and whether its aim is waiting, a byte for its turn and its round's
+// start, and a varint for each side's count. All that has to do with aims is zero on a floor that
+// was never aimed, so files from before there were any read the same.
 
 fn packed(tiles: [Tile]) -> List<u8> {
   var out = List<u8>()
   for tile in tiles {
     turnstile = tile.turnstile
     grain = tile.grain.map(glaze => Int(glaze) + 1) else 0
-    out.push(u8(Int(turnstile.painted) | (Int(tile.is_wall) << 3) | (grain << 4)))
+    is_aimed = turnstile.aim != :north
+    out.push(
+      u8(Int(turnstile.painted) | (Int(tile.is_wall) << 3) | (grain << 4) | (Int(is_aimed) << 7))
+    )
+    if is_aimed { out.push(u8(Int(turnstile.aim))) }
     if tile.grain is none { continue }
 
-    out.extend([u8(Int(tile.territory) | (Int(turnstile.order) << 3)), turnstile.turn])
+    out.push(
+      u8(Int(tile.territory) | (Int(turnstile.order) << 3) | (Int(turnstile.is_aim_waiting) << 7))
+    )
+    out.push(turnstile.turn | (turnstile.start << 4))
     for count in turnstile.counts { leb128.put(edit out, u64(count)) }
   }
 
@@ -158,11 +167,18 @@ fn unpacked(packing: [u8], count: Size) -> List<Tile> fails Refusal | Breach | c
 fn read_tile(edit input: Cursor) -> Tile fails Refusal | Breach | cursor.Error {
   first = Int(input.u8())
   (painted, is_wall) = (numbered(Order.all, first & 7), first & 8 != 0)
-  if first >> 4 == 0 {
-    return Tile { is_wall, grain: none, territory: :cobalt, turnstile: Turnstile(painted) }
+  aim = if first >> 7 == 1 { numbered(Side.all, input.u8()) } else { Side.north }
+  grain = (first >> 4) & 7
+  if grain == 0 {
+    return Tile {
+      is_wall,
+      grain: none,
+      territory: :cobalt,
+      turnstile: Turnstile(painted, aim: aim),
+    }
   }
 
-  (second, turn) = (Int(input.u8()), input.u8())
+  (second, turns) = (Int(input.u8()), input.u8())
   var counts: [Int; 4] = [0; 4]
   for edit count in counts {
     count = input.varint_size()
@@ -171,9 +187,17 @@ fn read_tile(edit input: Cursor) -> Tile fails Refusal | Breach | cursor.Error {
 
   Tile {
     is_wall,
-    grain: numbered(Glaze.all, (first >> 4) - 1),
+    grain: numbered(Glaze.all, grain - 1),
     territory: numbered(Glaze.all, second & 7),
-    turnstile: Turnstile.restored(numbered(Order.all, second >> 3), painted, turn, counts),
+    turnstile: Turnstile.restored(
+      numbered(Order.all, (second >> 3) & 15),
+      painted,
+      turns & 15,
+      counts,
+      aim: aim,
+      is_aim_waiting: second >> 7 == 1,
+      start: turns >> 4,
+    ),
   }
 }
 

@@ -29,7 +29,7 @@ fn sample() -> Kept {
 
 fn meddle(edit mosaic: Mosaic, edit dice: random.Rng) {
   place = Place { x: dice.below(9), y: dice.below(7) }
-  match dice.below(8) {
+  match dice.below(10) {
     0 | 1 => mosaic.place_spring(Spring {
       place,
       glaze: Glaze.all[dice.below(6)],
@@ -40,6 +40,7 @@ fn meddle(edit mosaic: Mosaic, edit dice: random.Rng) {
     3 => mosaic.build_walls([place])
     4 => mosaic.erase(row(place.y)[place.x..])
     5 | 6 => mosaic.paint(row(place.y), Order.all[dice.below(7)])
+    7 | 8 => mosaic.aim(row(place.y), Side.all[dice.below(4)])
     else => mosaic.sweep()
   }
 
@@ -64,6 +65,24 @@ const first_edition: [u8] = embed "golden/first_edition.floor"
 
 test "a file from the first edition opens as the floor that it was" {
   expect read(first_edition, grid: small) == sample()
+}
+
+// It has aims on vacant tiles and occupied ones, both taken and waiting.
+fn aimed(take kept: Kept) -> Kept {
+  for y, side in [Side.west, :east, :south, :west, :east] { kept.mosaic.aim(row(y + 1), side) }
+  pour(edit kept.mosaic, 12)
+  kept.mosaic.aim(row(3)[4..], :west)
+  kept
+}
+
+test "a floor from the first edition can be aimed, and until then is written just as it was" {
+  kept = read(first_edition, grid: small)
+  expect write(kept) == first_edition
+  expect read(write(aimed(kept)), grid: small) == aimed(sample())
+
+  turnstiles = aimed(kept).mosaic.floor.turnstiles
+  expect turnstiles.any(turnstile => turnstile.is_aim_waiting)
+  expect turnstiles.any(turnstile => turnstile.start != 0 and turnstile.turn != turnstile.start)
 }
 
 test "renaming changes the name alone" {
@@ -120,6 +139,19 @@ test "a file with an ordinary tile whose counts differ by two is refused" {
   expect read(with_counts(0, [7, 8, 7, 7]), grid: small) fails :broken(:uneven_counts)
 }
 
+test "a file with an aim that's no side, or a round that would make the counts uneven, is refused" {
+  expect read(with_counts(0x12, [7, 7, 8, 7]), grid: small) succeeds
+  expect read(with_counts(each(0x02, 0x22, 0x32, 0xf2), [7, 7, 8, 7]), grid: small) fails :broken(
+    :uneven_counts
+  )
+
+  var contents = contents_of(Kept { ..sample(), mosaic: Mosaic(small) })
+  contents.tiles = contents.tiles[..10] + [u8(0x80), 3] + contents.tiles[11..]
+  expect read(sealed(contents), grid: small).mosaic.floor.turnstiles[10].arrow() == :west
+  contents.tiles[11] = 4
+  expect read(sealed(contents), grid: small) fails :damaged
+}
+
 test "a file with a figure that would overflow as it counted on is refused" {
   expect read(with_counts(0, [u64(1) << 56; 4]), grid: small) fails :beyond_limits
 
@@ -166,7 +198,7 @@ test "whatever a forger changes, the file is refused, or its floor keeps the rul
   seed: u32,
 ) {
   var dice = random.new(seed)
-  original = write(sample())[header_size..]
+  original = write(each(sample(), aimed(sample())))[header_size..]
   for _ in 0..100 {
     var body: List<u8> = copy original
     for _ in 0..=dice.below(2) {
