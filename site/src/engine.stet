@@ -52,6 +52,7 @@ pub type Command =
   | begin_stroke
   | build(Figure)
   | paint(Figure, Order)
+  | aim(Figure, Side)
   | erase(Figure)
   | undo
 
@@ -102,6 +103,7 @@ export fn obey(edit engine: Engine, command: Command) -> ignorable Command? {
     :begin_stroke => {}
     :build(figure) => engine.mosaic.build_walls(figure.places())
     :paint(figure, order) => engine.mosaic.paint(figure.places(), order)
+    :aim(figure, side) => engine.mosaic.aim(figure.places(), side)
     :erase(figure) => engine.mosaic.erase(figure.places())
     :undo => return engine.undo()
   }
@@ -116,7 +118,7 @@ fn Engine.is_step(self, command: Command) -> Bool {
     :top_up(_) => not @mosaic.springs.is_empty()
     :place_spring(spring) => inspect(self, spring.place) is not none
     :sweep | :begin_stroke => true
-    :give_name(_) | :build(_) | :paint(_, _) | :erase(_) | :undo => false
+    :give_name(_) | :build(_) | :paint(_, _) | :aim(_, _) | :erase(_) | :undo => false
   }
 }
 
@@ -239,7 +241,14 @@ fn extent_of(mosaic: Mosaic) -> Area? {
 }
 
 // `sent` is in the order of the sides.
-pub data Reading { order: Order, arrow: Side, sent: List<Int>, grain: Glaze? }
+pub data Reading {
+  order: Order,
+  arrow: Side,
+  sent: List<Int>,
+  grain: Glaze?,
+  aim: Side = :north,
+  is_aim_waiting: Bool = false,
+}
 
 // It's none on a wall, or off the floor.
 export fn inspect(engine: Engine, place: Place) -> Reading? {
@@ -249,6 +258,7 @@ export fn inspect(engine: Engine, place: Place) -> Reading? {
   claim if floor_grid.tile_at(place) is some(t) and not seats.enclosures.walls[t] {
     result is some(reading)
       and (reading.order, reading.arrow) == (turnstiles[t].order, turnstiles[t].arrow())
+      and (reading.aim, reading.is_aim_waiting) == (turnstiles[t].aim, turnstiles[t].is_aim_waiting)
       and reading.grain == seats.grains[t]
       and every side: Side { reading.sent[Int(side)] == turnstiles[t].sent(side) }
   } else {
@@ -272,6 +282,8 @@ export fn inspect(engine: Engine, place: Place) -> Reading? {
     arrow: turnstile.arrow(),
     sent,
     grain: floor.seats.grains[tile],
+    aim: turnstile.aim,
+    is_aim_waiting: turnstile.is_aim_waiting,
   }
 }
 

@@ -306,6 +306,7 @@ type Move =
   | start_over
   | wall(Near)
   | paint(Near, Order)
+  | aim(Near, Side)
   | erase(Near)
   | leave
 
@@ -314,13 +315,14 @@ type Moves = List<(Move, u8)> where it.size <= 4
 
 fn play(edit engine: Engine, moves: [(Move, u8)]) {
   for (move, beats) in moves {
-    if move is :wall(_) | :paint(_, _) | :erase(_) { obey(edit engine, :begin_stroke) }
+    if move is :wall(_) | :paint(_, _) | :aim(_, _) | :erase(_) { obey(edit engine, :begin_stroke) }
     obey(edit engine, match move {
       :spring(x, glaze) => spring_at(x, glaze, 20)
       :top_up => :top_up(9)
       :start_over => :sweep
       :wall(x) => :build(:ring(east(x), 2.0, 1))
       :paint(x, order) => :paint(:stroke(east(x), east(0), 3), order)
+      :aim(x, side) => :aim(:stroke(east(x), east(0), 3), side)
       :erase(x) => :erase(:stroke(east(x), east(x), 3))
       :leave => :open_next
     })
@@ -466,7 +468,7 @@ test "a floor that comes back has the name that it was left with, and keeps it f
   }
 }
 
-test "a file opens on a view of all its grains, springs, walls and paint" {
+test "a file opens on a view of all its grains, springs, walls, paint and aims" {
   far = Place { x: 30, y: 40 }
   late = Spring { place: far, glaze: :jade, measure: 1, opens_at: 9 }
   engine = grow([
@@ -475,9 +477,94 @@ test "a file opens on a view of all its grains, springs, walls and paint" {
       Command.place_spring(late),
       :build(:stroke(far, far, 1)),
       :paint(:stroke(far, far, 1), :tall),
+      :aim(:stroke(far, far, 1), :west),
     ),
   ])
   seen = preview_of(file_named("Far", engine))
   expect seen.exhibit == :mine("Far", Area { left: 24, top: 34, right: 247, bottom: 156 })
   expect (seen.settled, seen.coloring) == (2, :lace)
+}
+
+// ## Aiming
+
+// Aims these columns, counted from the middle, for 20 tiles up and down.
+fn aim_columns(first: Int, last: Int, side: Side) -> List<Command> {
+  List.filled_by(last - first + 1, k => {
+    x = 240 + first + k
+    Command.aim(:stroke(Place { x, y: 130 }, Place { x, y: 170 }, 1), side)
+  })
+}
+
+// How many occupied tiles point north, east, south and west.
+fn arrows(engine: Engine) -> List<Size> {
+  occupied = tile_codes(engine).map(bits => TileCode { bits }).filter(code => code.is_occupied())
+  Side.all.map(side => occupied.count(code => code.arrow() == Int(side)))
+}
+
+test "a spring on a tile that's aimed east sends its grains south, west, north and east" {
+  var engine = grow([:aim(:stroke(east(0), east(0), 1), :east)])
+  expect inspect(engine, east(0))
+    == Reading { order: :clockwise, arrow: :east, sent: [0, 0, 0, 0], grain: none, aim: :east }
+  expect ledger(engine) == (0, 0, 0)
+
+  obey(edit engine, spring_at(0, :jade, 0))
+  for (x, y) in [(240, 150), (240, 151), (239, 150), (240, 149), (241, 150)] {
+    expect not code_at(engine, Place { x, y }).is_occupied()
+    carry_out(edit engine, :top_up(1))
+    expect code_at(engine, Place { x, y }).is_occupied()
+  }
+
+  expect inspect(engine, east(0))
+    == Reading { order: :clockwise, arrow: :east, sent: [1, 1, 1, 1], grain: :jade, aim: :east }
+}
+
+test "a square that's aimed east grows the unaimed mosaic, turned a quarter clockwise" {
+  set_time_limit(120s)
+  unaimed = grow([spring_at(0, :jade, 1000)])
+  aimed = grow(aim_columns(-20, 20, :east) + [spring_at(0, :jade, 1000)])
+  expect inspect(aimed, east(0)) is some(reading)
+    and reading.arrow == :east
+    and reading.sent == [636, 636, 636, 636]
+  expect arrows(aimed) == [212, 291, 258, 239] and arrows(unaimed) == [291, 258, 239, 212]
+
+  for x in -20..=20 {
+    for y in -20..=20 {
+      plain = inspect(unaimed, Place { x: 240 + x, y: 150 + y }) else panic("it's open")
+      turned = inspect(aimed, Place { x: 240 - y, y: 150 + x }) else panic("it's open")
+      expect turned.grain == plain.grain and Int(turned.arrow) == (Int(plain.arrow) + 1) % 4
+      expect turned.sent == plain.sent[3..] + plain.sent[..3]
+    }
+  }
+}
+
+fn expect_half_south_mosaic(engine: Engine) {
+  expect inspect(engine, east(0)) is some(reading)
+    and reading.arrow == :west
+    and reading.sent == [630, 631, 631, 631]
+  expect arrows(engine) == [271, 250, 250, 229]
+}
+
+test "a square whose west half is aimed south grows its own lace, and again after Start over" {
+  set_time_limit(120s)
+  var engine = grow(aim_columns(-20, -1, :south) + [spring_at(0, :jade, 1000)])
+  expect_half_south_mosaic(engine)
+  first = copy engine.mosaic
+  carry_out(edit engine, :sweep)
+  expect have_same_tiles(engine, first)
+}
+
+test "a file holds the aims, whether it's kept before the first grain or after the last" {
+  set_time_limit(120s)
+  var engine = opened(file_named("Bare", grow(aim_columns(-20, -1, :south))))
+  carry_out(edit engine, spring_at(0, :jade, 1000))
+  expect_half_south_mosaic(engine)
+
+  var elsewhere = opened(file_named("Finished", engine))
+  carry_out(edit elsewhere, :sweep)
+  expect have_same_tiles(elsewhere, engine.mosaic)
+}
+
+test "aims don't show in a floor's picture, where the floor is bare" {
+  seen = preview_of(file_named("Bare", grow(aim_columns(0, 1, :west))))
+  expect seen.thumbnail.pixels.all(pixel => pixel == 0)
 }

@@ -30,7 +30,7 @@ pub fn Preview.of(kept: Kept) -> Preview {
 
 pub fn exhibit_of(kept: Kept) -> Exhibit { :mine(kept.name, whole_of(kept.mosaic)) }
 
-// It takes in every grain, spring, wall and patch of paint.
+// It takes in every grain, spring, wall, aim and patch of paint.
 fn whole_of(mosaic: Mosaic) -> Area {
   floor = mosaic.floor
   var whole: Area? = none
@@ -43,6 +43,7 @@ fn whole_of(mosaic: Mosaic) -> Area {
     is_bare = floor.seats.grains[tile] is none
       and not floor.seats.enclosures.walls[tile]
       and turnstile.painted == :clockwise
+      and turnstile.aim == :north
     if not is_bare and floor.grid().is_inside(place) { whole = Area.at(place).joined(whole) }
   }
 
@@ -65,7 +66,7 @@ fn thumbnail_of(floor: Floor, area: Area, coloring: Coloring) -> Thumbnail {
 
 // It's the tile's color from far away, as the stage would draw it.
 fn pixel_for(code: TileCode, coloring: Coloring) -> u32 {
-  if code.bits == 0 { return 0 }
+  if not code.is_occupied() and not code.is_wall() and code.order() == 0 { return 0 }
   var face = Face { code, tone: F32(code.arrow()), presence: F32(Int(code.is_occupied())) }
   face.glaze(Style { coloring })
   face.flat_color().opaque().to_packed()
