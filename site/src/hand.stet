@@ -20,12 +20,12 @@ var tool_in_use: Tool? = none
 
 // The floor can move under a pixel of the canvas, whereas a tile goes with it. The keyboard works
 // in the middle of the canvas.
-type Aim = nowhere | pixel(shapes.Point) | tile(Place) | middle
+type Target = nowhere | pixel(shapes.Point) | tile(Place) | middle
 
-var aim = Aim.nowhere
+var target = Target.nowhere
 
 pub fn place() -> Place? {
-  match @aim {
+  match @target {
     :nowhere => none
     :pixel(pixel) => viewer.lens.place_under(pixel)
     :tile(chosen) => chosen
@@ -56,12 +56,12 @@ pub fn is_down() -> Bool { @pointers.count() > 0 }
 pub fn press(event: PointerEvent) {
   let_go()
   @pointers.press(event)
-  @aim = :pixel(vec2(event.x, event.y))
+  @target = :pixel(vec2(event.x, event.y))
   @anchor = if event.button == 0 and @pointers.count() == 1 { place_at(event) } else { none }
 }
 
 pub fn move(event: PointerEvent) {
-  @aim = :pixel(vec2(event.x, event.y))
+  @target = :pixel(vec2(event.x, event.y))
   motion = @pointers.move(event) else return
   if toolbox.tool.draws and @anchor is some(from) {
     // A ring is only an outline until the pointer lifts.
@@ -90,13 +90,13 @@ pub fn take_away() {
 
 pub fn cancel(event: PointerEvent) {
   @pointers.cancel(event)
-  @aim = :nowhere
+  @target = :nowhere
   let_go()
 }
 
 // A finger can't hover, so the tile that it last looked at stays chosen.
 pub fn leave(event: PointerEvent) {
-  @aim = if event.touch and toolbox.tool == :look and place() is some(last) {
+  @target = if event.touch and toolbox.tool == :look and place() is some(last) {
     :tile(last)
   } else {
     :nowhere
@@ -121,18 +121,18 @@ pub fn hear(key: KeyEvent) {
 
 fn walk(side: Side, tiles: Int) {
   from = viewer.lens.middle_place()
-  aim_at(Place { x: from.x + side.dx * tiles, y: from.y + side.dy * tiles })
+  go_to(Place { x: from.x + side.dx * tiles, y: from.y + side.dy * tiles })
 }
 
-fn aim_at(target: Place) {
-  viewer.center_on(target)
-  @aim = :middle
+fn go_to(chosen: Place) {
+  viewer.center_on(chosen)
+  @target = :middle
 }
 
 // A tool that draws takes one press for each end. Nothing is done to a tile that isn't outlined.
 fn press_enter() {
-  (here, is_outlined) = (viewer.lens.middle_place(), @aim is :middle)
-  aim_at(here)
+  (here, is_outlined) = (viewer.lens.middle_place(), @target is :middle)
+  go_to(here)
   if not is_outlined { return }
   if not toolbox.tool.draws {
     let_go()
