@@ -308,6 +308,7 @@ test "keys work the panel, and the help lists them" {
 
   tab.press("?")
   expect tab.has_text(css("dialog"), "Pour 1,000 more")
+  expect tab.has_text(css("dialog .shortcuts"), "Aim") and tab.has_text(css("dialog"), "aim north")
   tab.click("Close")
   expect tab.count(css("dialog")) == 0
 }
@@ -321,7 +322,7 @@ test "N goes from Empty floor to Four springs" {
 
 test "each tool has its key" {
   tab = open_tab("/")
-  for tool in ["Look", "Spring", "Wall", "Ring", "Paint", "Erase"] {
+  for tool in ["Look", "Spring", "Wall", "Ring", "Paint", "Aim", "Erase"] {
     tab.press(tool[..1].lower_ascii())
     expect tab.texts(css(".tools [aria-pressed=true]")) == [tool]
   }
@@ -330,7 +331,7 @@ test "each tool has its key" {
 test "while the Floor menu is closed, each shortcut works once, and leaves it closed" {
   tab = open_tab("/")
   choose_floor(tab, "Empty floor")
-  for tool in ["Wall", "Look", "Spring", "Ring", "Paint", "Erase"] {
+  for tool in ["Wall", "Look", "Spring", "Ring", "Paint", "Aim", "Erase"] {
     tab.press(tool[..1].lower_ascii())
     expect tab.texts(css(".tools [aria-pressed=true]")) == [tool]
     expect tab.count(role(:option)) == 0 and tab.is_focused("Floor")
@@ -388,7 +389,7 @@ test "the panel fits a window 800 pixels tall, with any tool, any caption and th
   }
 
   keep_as(tab, "W".repeat(40))
-  for tool in ["Look", "Spring", "Wall", "Ring", "Paint", "Erase"] {
+  for tool in ["Look", "Spring", "Wall", "Ring", "Paint", "Aim", "Erase"] {
     tab.click(tool)
     expect is_panel_whole(tab) and not tab.overflows_horizontally(css(".panel"))
   }

@@ -163,7 +163,7 @@ fn tap(touched: Place) {
 
       studio.ask(:place_spring(spring))
     }
-    :wall | :paint | :erase => drag(touched, touched)
+    :wall | :paint | :aim | :erase => drag(touched, touched)
     :look | :ring => {}
   }
 }
@@ -173,6 +173,7 @@ fn drag(from: Place, to: Place) {
   match toolbox.tool {
     :wall => add_to_stroke(:build(stroke))
     :paint => add_to_stroke(:paint(stroke, toolbox.order))
+    :aim => add_to_stroke(:aim(stroke, toolbox.side))
     :erase => add_to_stroke(:erase(stroke))
     :ring => if from != to {
       add_to_stroke(:build(:ring(from, distance(from, to), brush_width())))

@@ -514,3 +514,78 @@ test "the keyboard changes nothing until Enter has been pressed at both ends, ea
   draw(tab)
   expect is_golden(sight.color(tab, 0.0, -5.0)) and is_dark(sight.color(tab, -5.0, -10.0))
 }
+
+// ## Aiming
+
+// The counts, the arrow and the rest of the tile's card. A bare tile has no card.
+fn card_at(tab: BrowserTab, x: F64, y: F64) -> Text {
+  sight.point(tab, x, y)
+  wait(200ms)
+  tab.texts(css(".compass > *, .compass ~ p")).join(" | ")
+}
+
+test "a tile that's aimed east can be read while it's vacant, and a spring turns on from there" {
+  set_time_limit(480s)
+  tab = open_empty_floor()
+  tab.press("a")
+  expect tab.texts(css(".orders [aria-pressed=true]")) == ["East →"]
+  tab.type("Width", "2")
+  sight.tap(tab, 0.0, 0.0)
+  expect card_at(tab, 0.0, 0.0) == "0 | 0 | 0 | 0 | → | Aimed east" and ledger(tab) == [0, 0, 0]
+  expect card_at(tab, 1.0, 0.0) == ""
+
+  // Every tile is aimed east now, so these are an unaimed spring's counts.
+  tab.type("Width", "200")
+  sight.tap(tab, 0.0, 0.0)
+  for button in ["Spring", "1,000"] { tab.click(button) }
+  sight.tap(tab, 0.0, 0.0)
+  let_finish(tab, "Springs: 1 run dry")
+  expect card_at(tab, 0.0, 0.0) == "636 | 636 | 636 | 636 | → | Jade grain, clockwise | Aimed east"
+}
+
+test "a tile's card says if it has yet to take its aim" {
+  set_time_limit(480s)
+  tab = open_empty_floor()
+  tab.click("1,000")
+  sight.tap(tab, 0.0, 0.0)
+  let_finish(tab, "Springs: 1 run dry")
+  for button in ["Aim", "West"] { tab.click(button) }
+  sight.tap(tab, 0.0, 0.0)
+  expect card_at(tab, 0.0, 0.0) == "636 | 636 | 636 | 636 | ← | Jade grain, clockwise | Aimed west"
+  expect card_at(tab, 2.0, -5.0)
+    == "116 | 117 | 116 | 116 | → | Jade grain, clockwise | Turns west when its round ends"
+  expect ledger(tab) == [1000, 1000, 0]
+}
+
+test "a line that's aimed by a drag or by keyboard outlasts the eraser, and is one step" {
+  set_time_limit(480s)
+  (tab, line) = (open_empty_floor(), [-20.0, -3.0, 0.0, 20.0])
+  tab.press("a")
+  tab.click("West")
+  tab.type("Width", "2")
+  if each(false, true) {
+    tab.focus(css("canvas"))
+    press_keys(tab, "shift+left shift+left enter shift+right shift+right shift+right shift+right")
+    press_keys(tab, "enter shift+left shift+left")
+  } else {
+    sight.point(tab, -20.0, 0.0)
+    tab.pointer_down()
+    for x in line {
+      sight.point(tab, x, 0.0)
+      wait(100ms)
+    }
+
+    tab.pointer_up()
+  }
+
+  tab.press("e")
+  sight.drag(tab, -30.0, 0.0, 30.0, 0.0)
+  for x in line {
+    expect card_at(tab, x, 0.0) == "0 | 0 | 0 | 0 | ← | Aimed west"
+  }
+
+  expect card_at(tab, 21.0, 0.0) == "" and card_at(tab, 0.0, 1.0) == ""
+
+  press_keys(tab, "z z")
+  expect line.all(x => card_at(tab, x, 0.0) == "") and tab.is_disabled("Undo")
+}

@@ -26,6 +26,7 @@ const commands: List<Command<Shortcut>> = [
   Command { id: :take_up(:wall), label: "Wall", keys: "w" },
   Command { id: :take_up(:ring), label: "Ring", keys: "r" },
   Command { id: :take_up(:paint), label: "Paint", keys: "p" },
+  Command { id: :take_up(:aim), label: "Aim", keys: "a" },
   Command { id: :take_up(:erase), label: "Erase", keys: "e" },
   Command { id: :pause, label: "Pause or resume", keys: "k" },
   Command { id: :pour, label: "Pour 1,000 more", keys: "m" },
@@ -77,6 +78,10 @@ pub view Help() {
       <p>
         "A tile's shade shows where its arrow points, from dark for north to pale for west. "
         "Its glaze shows whose territory it's in. Each grain wins one tile for its color, and gold seams run where territories meet."
+      </p>
+      <p>
+        "Every arrow begins by pointing north, unless you Aim it. It turns on from there, and begins there again after Start over. "
+        "A tile whose four counts must stay even finishes its round before it takes its aim. To take an aim away, aim north."
       </p>
       <p>
         "Zoom in and slow the pace to follow a single grain. To lay out a floor of your own, pause first."

@@ -13,6 +13,11 @@ pub view Inspector(reading: Reading) {
       <b>{arrow_for(reading.arrow)}</b>
     </div>
     if reading.grain is some(glaze) { <p>"{glaze.title} grain, {reading.order.name}"</p> }
+    if reading.is_aim_waiting {
+      <p>"Turns {reading.aim.name} when its round ends"</p>
+    } else if reading.aim != :north {
+      <p>"Aimed {reading.aim.name}"</p>
+    }
   </aside>
 }
 

@@ -128,7 +128,7 @@ pub view Stage() {
       on.contextmenu={event.prevent_default()}
       on.wheel.prevent={viewer.move(gestures.wheel(event, always_zooms: true))}
     ></canvas>
-    if @reading is some(tile) and tile.grain is not none { <Inspector reading={tile}/> }
+    if @reading is some(tile) and (tile.grain is not none or tile.aim != :north) { <Inspector reading={tile}/> }
     <buttons.Buttons
       can_zoom_in={viewer.lens.tile_size < camera.largest_tile}
       can_zoom_out={true}

@@ -19,6 +19,7 @@ pub view Tools() {
     <p class="hint">{toolbox.tool.hint}</p>
     if toolbox.tool == :spring { <SpringSettings/> }
     if toolbox.tool == :paint { <Orders/> }
+    if toolbox.tool == :aim { <Sides/> }
     if toolbox.tool.draws {
       <label class="line">
         "Width"
@@ -41,6 +42,7 @@ table icon_for(tool: Tool) -> icons.Drawing {
   :wall   => icons.brick_wall
   :ring   => icons.circle
   :paint  => icons.paintbrush
+  :aim => icons.compass
   :erase  => icons.eraser
 }
 
@@ -74,13 +76,29 @@ view Orders() {
     for order in Order.all {
       <button
         class="plain"
-        aria-label={title_of(order)}
+        aria-label={title_of(order.name)}
         aria-pressed={order == toolbox.order}
         on.click={toolbox.set_order(order)}
       >
         <Chip hex={palette.paint_hex(order)}/>
-        {title_of(order)}
+        {title_of(order.name)}
         <small>{order.round.map(arrow_for).join("")}</small>
+      </button>
+    }
+  </div>
+}
+
+view Sides() {
+  <div class="orders" role="group" aria-label="Direction">
+    for side in Side.all {
+      <button
+        class="plain"
+        aria-label={title_of(side.name)}
+        aria-pressed={side == toolbox.side}
+        on.click={toolbox.set_side(side)}
+      >
+        {title_of(side.name)}
+        <small>{arrow_for(side)}</small>
       </button>
     }
   </div>
@@ -93,7 +111,7 @@ view Chip(hex: u32) {
   ></span>
 }
 
-pub fn title_of(order: Order) -> Text { order.name[..1].upper_ascii() + order.name[1..] }
+fn title_of(name: Str) -> Text { name[..1].upper_ascii() + name[1..] }
 
 pub table arrow_for(side: Side) -> Str {
   :north => "↑"

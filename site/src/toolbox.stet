@@ -1,6 +1,6 @@
 // The tool that's in hand, and how each is set.
 import ./glaze { Glaze }
-import ./grid { floor_grid }
+import ./grid { Side, floor_grid }
 import ./turnstile { Order }
 
 // A drag with a tool that doesn't draw moves the floor. `brush` is its first width, in CSS pixels.
@@ -10,6 +10,7 @@ pub table Tool | title: Str | draws: Bool | brush: F64 | hint: Str {
   wall         | "Wall"     | true        | 8.0        | "Drag to build a wall. Grains bounce off it."
   ring         | "Ring"     | true        | 8.0        | "Drag outward from a center to build a round wall."
   paint        | "Paint"    | true        | 90.0       | "Drag to change the order in which arrows turn."
+  aim | "Aim" | true | 90.0 | "Drag to point the arrows. To take an aim away, aim north."
   erase        | "Erase"    | true        | 36.0       | "Drag to take away springs, walls and paint."
 }
 
@@ -25,6 +26,7 @@ pub var tool = Tool.spring
 pub var glaze = Glaze.jade
 pub var measure = Measure.medium
 pub var order = Order.zigzag
+pub var side = Side.east
 var brushes: List<F64> = Tool.all.map(each_tool => each_tool.brush)
 var has_chosen_glaze = false
 
@@ -33,6 +35,7 @@ pub live brush = @brushes[Int(@tool)]
 pub fn take_up(chosen: Tool) { @tool = chosen }
 pub fn set_measure(chosen: Measure) { @measure = chosen }
 pub fn set_order(chosen: Order) { @order = chosen }
+pub fn set_side(chosen: Side) { @side = chosen }
 pub fn set_brush(pixels: F64) { @brushes[Int(@tool)] = pixels }
 
 pub fn set_glaze(chosen: Glaze) {
