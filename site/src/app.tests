@@ -264,11 +264,11 @@ fn save_picture(tab: BrowserTab) -> List<u8> {
 // A PNG is too long to print.
 fn are_same(a: [u8], b: [u8]) -> Bool { a == b }
 
-test "a saved picture isn't washed with paint because the brush is in hand" {
+test "a saved picture isn't washed with paint or aims because their brush is in hand" {
   set_time_limit(480s)
   tab = open_page()
   tab.click("Pause")
-  tab.click("Paint")
+  tab.click(each("Paint", "Aim"))
   Sight.reaching(7).tap(tab, -4.0, -4.0)
   wait(10s)
   with_brush = save_picture(tab)

@@ -299,6 +299,7 @@ export fn tile_codes(engine: Engine) -> List<u32> {
 spec fn shows(code: TileCode, floor: Floor, tile: Size) -> Bool {
   code.arrow() == Int(floor.turnstiles[tile].arrow())
     and code.order() == Int(floor.turnstiles[tile].painted)
+    and code.aim() == Int(floor.turnstiles[tile].aim)
     and code.is_wall() == floor.seats.enclosures.walls[tile]
     and if floor.seats.grains[tile] is some(glaze) {
       code.is_occupied()

@@ -11,17 +11,19 @@ pub table Coloring | title: Str | hint: Str {
   grains           | "Grains"   | "Where each spring's grains really came to rest"
 }
 
-// With `shows_paint`, a turning order's paint shows through the mosaic that covers it.
-pub data Style { coloring: Coloring = :glazes, shows_paint: Bool = false }
+// With `shows_paint`, a turning order's paint shows through the mosaic that covers it. With
+// `shows_aims`, each aimed tile wears its aim's color, and the rest of the mosaic is dimmed.
+pub data Style { coloring: Coloring = :glazes, shows_paint: Bool = false, shows_aims: Bool = false }
 
 // `arrow` is the direction on show, which may be older than the code's. `angle`, which is
 // clockwise from north, and `tone` ease toward it. `presence` rises to 1.0 when a grain settles,
 // and `glow` fades from 1.0 after that. `borders` has a bit for each side where there's a line to
-// draw, from north round to west.
+// draw, from north round to west. `aim` is the one on show, which is north if none is.
 pub data Face {
   code: TileCode = TileCode { bits: 0 },
   borders: u32 = 0,
   arrow: u32 = 0,
+  aim: u32 = 0,
   angle: F32 = 0,
   tone: F32 = 0,
   presence: F32 = 0,
@@ -62,6 +64,7 @@ pub fn Face.flat_color(self) -> Rgb {
 
 // Paint only tints the slate, so that a mosaic stands out from it.
 pub fn Face.bare_color(self) -> Rgb {
+  if @aim != 0 { return palette.aim(@aim) * 0.2 }
   palette.paint(0) * 0.01 + palette.paint(@code.order()) * 0.016
 }
 
@@ -77,4 +80,9 @@ pub fn Face.glaze(edit self, style: Style) {
   color = palette.shade_at(@ramp, shading.mix(@tone, 2.6, @glow * @glow))
   is_washed = style.shows_paint and @code.order() != 0
   @glazed_color = if is_washed { color.mix(palette.paint(@code.order()), 0.55) } else { color }
+
+  @aim = if style.shows_aims { @code.aim() } else { 0 }
+  if style.shows_aims {
+    @glazed_color = if @aim == 0 { color * 0.25 } else { color.mix(palette.aim(@aim), 0.8) }
+  }
 }

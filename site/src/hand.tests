@@ -589,3 +589,37 @@ test "a line that's aimed by a drag or by keyboard outlasts the eraser, and is o
   press_keys(tab, "z z")
   expect line.all(x => card_at(tab, x, 0.0) == "") and tab.is_disabled("Undo")
 }
+
+// The side whose aim has the color that's here, whether it's bright or dim.
+fn aim_shown_at(tab: BrowserTab, from: Sight, x: F64, y: F64) -> Side {
+  color = from.color(tab, x, y)
+  if color.r > color.g + 30 and color.r > color.b + 30 { return :east }
+  if color.g > color.r + 30 and color.g > color.b + 15 { return :south }
+  if color.r > color.g + 30 and color.b > color.g + 30 { :west } else { :north }
+}
+
+test "from far away, aims show in their colors on bare floor and mosaic, just while Aim is in hand" {
+  set_time_limit(480s)
+  tab = open_empty_floor()
+  for button in ["Porcelain", "5,000"] { tab.click(button) }
+  sight.tap(tab, 0.0, 0.0)
+  let_finish(tab, "Springs: 1 run dry")
+  tab.click("Aim")
+  tab.type("Width", "40")
+  for (side, y) in [("East", -24.0), ("South", -12.0), ("West", 12.0), ("East", 24.0), ("North", 24.0)] {
+    tab.click(side)
+    sight.drag(tab, -60.0, y, 60.0, y)
+  }
+
+  // The large arrows are 32 tiles apart here, and these columns are between them.
+  for _ in 0..2 { tab.click("Zoom out") }
+  far = Sight { tile_size: sight.tile_size / 4.0 }
+  for tool in ["Aim", "Look"] {
+    tab.click(tool)
+    draw(tab)
+    for x in [-16.0, 48.0] {
+      expect [-24.0, -12.0, 12.0, 24.0].map(y => aim_shown_at(tab, far, x, y))
+        == if tool == "Aim" { [Side.east, :south, :west, :north] } else { [Side.north; 4] }
+    }
+  }
+}

@@ -29,9 +29,9 @@ const commands: List<Command<Shortcut>> = [
   Command { id: :take_up(:aim), label: "Aim", keys: "a" },
   Command { id: :take_up(:erase), label: "Erase", keys: "e" },
   Command { id: :pause, label: "Pause or resume", keys: "k" },
-  Command { id: :pour, label: "Pour 1,000 more", keys: "m" },
   Command { id: :undo, label: "Undo", keys: "z" },
   Command { id: :undo, label: "Undo", keys: "mod+z" },
+  Command { id: :pour, label: "Pour 1,000 more", keys: "m" },
   Command { id: :start_over, label: "Start over", keys: "o" },
   Command { id: :next_floor, label: "Next floor", keys: "n" },
   Command { id: :next_coloring, label: "Next coloring", keys: "c" },
@@ -80,8 +80,8 @@ pub view Help() {
         "Its glaze shows whose territory it's in. Each grain wins one tile for its color, and gold seams run where territories meet."
       </p>
       <p>
-        "Every arrow begins by pointing north, unless you Aim it. It turns on from there, and begins there again after Start over. "
-        "A tile whose four counts must stay even finishes its round before it takes its aim. To take an aim away, aim north."
+        "An arrow begins by pointing north, or as you last aimed it. "
+        "To keep its counts even, a tile may finish its round before it takes a new aim. To take one away, aim north."
       </p>
       <p>
         "Zoom in and slow the pace to follow a single grain. To lay out a floor of your own, pause first."

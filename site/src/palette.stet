@@ -1,6 +1,7 @@
 // The colors of the picture, as amounts of light.
 import shading { Rgb, srgb }
 import ./glaze { Glaze }
+import ./grid { Side }
 import ./turnstile { Order }
 
 pub const void = srgb(0x07080c)
@@ -19,6 +20,14 @@ pub table paint_hex(order: Order) -> u32 {
   :falling          => 0x55b4ff
 }
 
+// The color that shows an aim while Aim is in hand. North is no aim, so it's the bare slate too.
+pub table aim_hex(side: Side) -> u32 {
+  :north => 0x8794c4
+  :east  => 0xff7a45
+  :south => 0x3fe0a0
+  :west  => 0xe070ff
+}
+
 // A ramp is four shades, one for each way that an arrow can point. The glazes' come first, and then
 // these two, which no spring has.
 pub const pigment_ramp: u32 = 6
@@ -34,11 +43,13 @@ const ramps: List<[u32; 4]> = Glaze.all.map(glaze => [
 // These have room for every number that fits in a TileCode, so a shader needs no guard to read
 // them.
 const paints: List<Rgb> = List.filled_by(8, k => srgb(paint_hex(Order.all[k % Order.all.size])))
+const aims: List<Rgb> = Side.all.map(side => srgb(aim_hex(side)))
 const shades: List<Rgb> = List.filled_by(32, k => srgb(ramps[k / 4][k % 4]))
 
 expect ramps.size == 8 and Glaze.all.size == Int(pigment_ramp)
 
 pub fn paint(order: u32) -> Rgb { paints[order & 7] }
+pub fn aim(side: u32) -> Rgb { aims[side & 3] }
 pub fn shade(ramp: u32, arrow: u32) -> Rgb { shades[(ramp & 7) * 4 + (arrow & 3)] }
 
 // A shade at any `tone` from 0.0 (north) to 3.0 (west). A tile that changes goes by way of the

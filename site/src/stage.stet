@@ -75,7 +75,12 @@ fn show_until_lost(edit handle: Engine, canvas: HTMLCanvasElement) {
     if studio.advance(edit handle, seconds) { picture.receive(engine.tile_codes(handle)) }
     keeping.serve(handle)
     @reading = if hand.place() is some(place) { engine.inspect(handle, place) } else { none }
-    style = Style { coloring: viewer.coloring, shows_paint: toolbox.tool is :paint | :erase }
+    style = Style {
+      coloring: viewer.coloring,
+      shows_paint: toolbox.tool is :paint | :erase,
+      shows_aims: toolbox.tool == :aim,
+    }
+
     picture.step(seconds, studio.churn(), style)
 
     // The camera keeps still under a brush.
@@ -128,7 +133,9 @@ pub view Stage() {
       on.contextmenu={event.prevent_default()}
       on.wheel.prevent={viewer.move(gestures.wheel(event, always_zooms: true))}
     ></canvas>
-    if @reading is some(tile) and (tile.grain is not none or tile.aim != :north) { <Inspector reading={tile}/> }
+    if @reading is some(tile) and (tile.grain is not none or tile.aim != :north) {
+      <Inspector reading={tile}/>
+    }
     <buttons.Buttons
       can_zoom_in={viewer.lens.tile_size < camera.largest_tile}
       can_zoom_out={true}

@@ -12,14 +12,16 @@ pub fn TileCode.new(
   is_wall: Bool,
   grain: Glaze?,
   territory: Glaze,
+  aim: Side = :north,
 ) -> TileCode {
-  claim result.arrow() == Int(arrow) and result.order() == Int(painted)
+  claim result.arrow() == Int(arrow) and result.order() == Int(painted) and result.aim() == Int(aim)
   claim result.is_wall() == is_wall and result.is_occupied() == (grain is not none)
   claim if grain is some(glaze) {
     result.grain() == Int(glaze) and result.territory() == Int(territory)
   }
 
   var bits = u32(Int(arrow)) | (u32(Int(painted)) << 2) | (u32(Int(is_wall)) << 5)
+  bits |= u32(Int(aim)) << 13
   if grain is some(glaze) {
     bits |= (1 << 6) | (u32(Int(glaze)) << 7) | (u32(Int(territory)) << 10)
   }
@@ -36,6 +38,7 @@ pub inline fn TileCode.at(floor: Floor, tile: Size) -> TileCode {
     is_wall,
     floor.seats.grains[tile],
     floor.territories[tile],
+    aim: turnstile.aim,
   )
 }
 
@@ -46,3 +49,4 @@ pub inline fn TileCode.is_wall(self) -> Bool { (@bits >> 5) & 1 == 1 }
 pub inline fn TileCode.is_occupied(self) -> Bool { (@bits >> 6) & 1 == 1 }
 pub inline fn TileCode.grain(self) -> u32 { (@bits >> 7) & 7 }
 pub inline fn TileCode.territory(self) -> u32 { (@bits >> 10) & 7 }
+pub inline fn TileCode.aim(self) -> u32 { (@bits >> 13) & 3 }

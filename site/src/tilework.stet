@@ -1,6 +1,7 @@
 // The shader for the floor. From afar each tile is a spot of color. Closer in it becomes a glazed
 // tile in grout, and closer still it shows its arrow and its grain.
 import graphics { Grid, Texture }
+import math { tau }
 import shading {
   Rgb, Vec2, direction, floor, gray, noise, random, saturate, smoothstep, vec2, white,
 }
@@ -36,6 +37,7 @@ pub fn color_at(at: Vec2, pixel: F32, tile_size: F32, faces: Grid<Face>, colors:
     )
   }
 
+  if face.aim != 0 { color = with_signs(color, face, at, pixel, tile_size) }
   with_border(color, face, spot) + spilled_light(at, size, colors) * (1 - face.presence)
 }
 
@@ -70,6 +72,16 @@ fn glazed_tile(face: Face, spot: Spot, quirk: F32, edge: F32, needle: F32, detai
     bead(palette.bead(face.code.grain()), spot.offset / 0.115),
     spot.cover(hub - 0.115) * detail,
   )
+}
+
+// Until a tile's own arrow can be read, large ones are strewn over the aimed tiles. Each spans a
+// power of two of them, so that they keep their places as the floor is zoomed.
+fn with_signs(color: Rgb, face: Face, at: Vec2, pixel: F32, tile_size: F32) -> Rgb {
+  span = shading.exp(floor(shading.log2(36 / tile_size)) * shading.ln(2))
+  sign = Spot { offset: (at / span).map(shading.fract) - 0.5, pixel: pixel / span }
+  needle = arrow(sign.offset.rotate(direction(-F32(face.aim) * tau / 4)))
+  ink = palette.aim(face.aim).mix(palette.grout, face.presence)
+  color.mix(ink, sign.cover(needle) * smoothstep(17, 13, tile_size))
 }
 
 // A glass bead, at a point that's measured in its radii.

@@ -42,7 +42,7 @@ table icon_for(tool: Tool) -> icons.Drawing {
   :wall   => icons.brick_wall
   :ring   => icons.circle
   :paint  => icons.paintbrush
-  :aim => icons.compass
+  :aim    => icons.compass
   :erase  => icons.eraser
 }
 
@@ -97,6 +97,7 @@ view Sides() {
         aria-pressed={side == toolbox.side}
         on.click={toolbox.set_side(side)}
       >
+        <Chip hex={palette.aim_hex(side)}/>
         {title_of(side.name)}
         <small>{arrow_for(side)}</small>
       </button>

@@ -10,7 +10,7 @@ pub table Tool | title: Str | draws: Bool | brush: F64 | hint: Str {
   wall         | "Wall"     | true        | 8.0        | "Drag to build a wall. Grains bounce off it."
   ring         | "Ring"     | true        | 8.0        | "Drag outward from a center to build a round wall."
   paint        | "Paint"    | true        | 90.0       | "Drag to change the order in which arrows turn."
-  aim | "Aim" | true | 90.0 | "Drag to point the arrows. To take an aim away, aim north."
+  aim          | "Aim"      | true        | 90.0       | "Drag to point the arrows. To take an aim away, aim north."
   erase        | "Erase"    | true        | 36.0       | "Drag to take away springs, walls and paint."
 }
 
