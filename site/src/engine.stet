@@ -74,10 +74,10 @@ export fn obey(edit engine: Engine, command: Command) -> ignorable Command? {
   } else if (old engine).is_step(command) {
     engine.history.can_undo()
       and identical(engine.before_last_step(), (old engine.mosaic, old engine.visit))
-      and engine.visit.last_step == command
+      and identical(engine.visit.last_step, some(command))
   } else {
     identical(engine.history, old engine.history)
-      and engine.visit.last_step == old engine.visit.last_step
+      and identical(engine.visit.last_step, old engine.visit.last_step)
   }
 
   // Opening a file gives just the mosaic that's in it, and giving a name leaves the mosaic alone.

@@ -399,7 +399,18 @@ pub fn Floor.aim(edit self, places: [Place], side: Side) {
   claim identical(self, Floor { ..old self, turnstiles: @turnstiles })
   claim @is_aimed(old self, places, side)
 
-  for tile in @grid().tiles_at(places) { @turnstiles[tile].set_aim(side) }
+  tiles = @grid().tiles_at(places)
+  for k, tile in tiles {
+    invariant every t, earlier in old @turnstiles {
+      if tiles[..k].has(t) {
+        @turnstiles[t].is_aimed_from(earlier, side)
+      } else {
+        @turnstiles[t] == earlier
+      }
+    }
+
+    @turnstiles[tile].set_aim(side)
+  }
 }
 
 pub fn Floor.would_change_walls(self, places: [Place], is_wall: Bool) -> Bool {

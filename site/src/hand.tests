@@ -606,7 +606,9 @@ test "from far away, aims show in their colors on bare floor and mosaic, just wh
   let_finish(tab, "Springs: 1 run dry")
   tab.click("Aim")
   tab.type("Width", "40")
-  for (side, y) in [("East", -24.0), ("South", -12.0), ("West", 12.0), ("East", 24.0), ("North", 24.0)] {
+  for (side, y) in [
+    ("East", -24.0), ("South", -12.0), ("West", 12.0), ("East", 24.0), ("North", 24.0),
+  ] {
     tab.click(side)
     sight.drag(tab, -60.0, y, 60.0, y)
   }

@@ -129,7 +129,11 @@ pub spec fn Turnstile.is_one_notch_past(self, earlier: Turnstile) -> Bool {
     and if next == earlier.start {
       @turn == @start
         and @arrow() == if earlier.is_aim_waiting { earlier.aim } else { earlier.next_side() }
-        and (@order != earlier.order or earlier.is_aim_waiting or @turn == next)
+        and if @order == earlier.order and not earlier.is_aim_waiting {
+          @turn == next
+        } else {
+          @is_at_first_place()
+        }
     } else {
       @turn == next
         and (@order, @start, @is_aim_waiting)
@@ -137,11 +141,14 @@ pub spec fn Turnstile.is_one_notch_past(self, earlier: Turnstile) -> Bool {
     }
 }
 
+// Of the places in its order that have the arrow's side, it's at the first.
+spec fn Turnstile.is_at_first_place(self) -> Bool { not @order.round[..@turn].has(@arrow()) }
+
 pub fn Turnstile.paint(edit self, order: Order) {
   claim @painted == order and @arrow() == old @arrow()
   claim @aim == old @aim and @is_aim_waiting == old @is_aim_waiting
-  claim if old @turn == old @start {
-    @turn == @start
+  claim if old @turn == old @start and order != old @order {
+    @turn == @start and @is_at_first_place()
   } else {
     (@order, @start, @turn) == (old @order, old @start, old @turn)
   }
@@ -194,7 +201,11 @@ pub spec fn Turnstile.is_aimed_from(self, earlier: Turnstile, side: Side) -> Boo
       (@order, @start, @turn) == (earlier.order, earlier.start, earlier.turn)
         and @is_aim_waiting == (side != @arrow() and side != @order.round[@start])
     } else {
-      @arrow() == side and not @order.round[..@turn].has(side) and not @is_aim_waiting
+      @arrow() == side
+        and @is_at_first_place()
+        and not @is_aim_waiting
+        and (@turn == @start
+          or (earlier.turn != earlier.start and (@order, @start) == (earlier.order, earlier.start)))
     }
 }
 
