@@ -15,11 +15,22 @@ pub table Order    | is_ordinary: Bool | round: [Side] {
   falling          | false             | [:north, :east, :south, :west, :north, :east, :south, :south, :west]
 }
 
-// The first turn at which the arrow points to this side.
+// For each order, the first place in its round of north, east, south and west. A search for them,
+// though it would seldom be reached, slows every grain's step.
+const first_turns: [[u8; 4]; 7] = [
+  [0, 1, 2, 3],
+  [0, 3, 2, 1],
+  [0, 2, 1, 3],
+  [0, 1, 3, 2],
+  [0, 1, 3, 2],
+  [0, 2, 1, 5],
+  [0, 1, 2, 3],
+]
+
 fn Order.turn_toward(self, side: Side) -> u8 {
   claim result < @round.size and @round[result] == side and not @round[..result].has(side)
 
-  u8(@round.find(side) else panic("every order serves every side"))
+  first_turns[Int(self)][Int(side)]
 }
 
 // `turn` is the arrow's place in the order's `round`, and `start` is where it was when this round
@@ -111,7 +122,8 @@ pub inline fn Turnstile.pass(edit self) -> Side {
     every side: Side { @sent(side) == old @sent(side) + Int(side == result) }
   }
 
-  @turn = if @turn + 1 < @order.round.size { @turn + 1 } else { 0 }
+  next = Int(@turn) + 1
+  @turn = if next < @order.round.size { u8(next) } else { 0 }
   side = @order.round[@turn]
   @counts[Int(side)] += 1
   if (@painted != @order or @is_aim_waiting) and @turn == @start {
