@@ -287,6 +287,42 @@ test "an exported floor opens in another browser, and regrows the same tiles" {
   expect are_same(kept_file(tab, "again"), engine.renamed(gift, "Again"))
 }
 
+test "a floor that's aimed and kept outlasts a reload, and grows the same lace in another browser" {
+  set_time_limit(480s)
+  tab = open_page()
+  choose_floor(tab, "Empty floor")
+  for button in ["Aim", "South"] { tab.click(button) }
+  tab.type("Width", "4")
+  for x in -20..0 { Sight.reaching(60).drag(tab, F64(x), -20.0, F64(x), 20.0) }
+  keep_as(tab, "Half")
+  tab.reload()
+  tab.type("Pace", "100")
+  open_kept(tab, "Half")
+  tab.click("1,000")
+
+  // The view is centered on the aimed tiles, and has a margin of 6 around them.
+  Sight.reaching(26).tap(tab, 10.5, 0.0)
+  let_rest_at(tab, 1000)
+
+  // The view has moved east, to take in the disc.
+  wait(2s)
+  Sight.reaching(26).point(tab, 4.0, 0.0)
+  wait(200ms)
+  expect tab.texts(css(".compass > *")) == ["630", "631", "631", "631", "←"]
+  keep_as(tab, "Grown")
+  show_my_floors(tab)
+  answer(tab, "Export Grown")
+  gift = tab.downloads()[0].body
+
+  elsewhere = open_page(browser: "another")
+  elsewhere.type("Pace", "100")
+  import_bytes(elsewhere, gift)
+  elsewhere.click("Start over")
+  let_rest_at(elsewhere, 1000)
+  keep_as(elsewhere, "Again")
+  expect are_same(kept_file(elsewhere, "again"), engine.renamed(gift, "Again"))
+}
+
 test "importing never replaces a floor, and takes the lowest free number" {
   set_time_limit(240s)
   (tab, gift) = (open_tab("/"), disc("Neon zoo", 5))

@@ -5,8 +5,8 @@ import test_tabs { BrowserTab, TestColor, becomes_true, css, open_blank_tab, rol
 const canvas_size = 546.0
 
 // The GPU is drawn in software, so it draws only when a test looks.
-pub fn open_page() -> BrowserTab {
-  tab = open_blank_tab()
+pub fn open_page(browser: Str = "tab") -> BrowserTab {
+  tab = open_blank_tab(browser: browser)
   tab.add_gpu()
   tab.resize(296 + 546, 546)
   tab.set_frame_rate(10)
