@@ -18,7 +18,7 @@ All of that can be done by keyboard too: press `?` for the keys. It needs a brow
     stet prove   # proves the claims
     stet test    # runs the tests, some of them in Chromium
 
-`stet test --scripts` also grows all ten floors at their full size, opens the heaviest files, and races two tabs. `stet run slow/stuck_waterfall.stet --release` gets Waterfall stuck twice, which takes about a minute.
+`stet test --scripts` also grows all ten floors at their full size, aims a whole floor, opens the heaviest files, and races two tabs. `stet run slow/stuck_waterfall.stet --release` gets Waterfall stuck twice, which takes about a minute.
 
 ## Open questions
 
@@ -29,10 +29,10 @@ All of that can be done by keyboard too: press `?` for the keys. It needs a brow
 **Aim,** on the key A, is a brush like Paint. It points the arrow of each tile that it covers north, east, south or west, and east to begin with. It never moves, adds or loses a grain, and changes no wall, paint, spring or territory.
 
 - **A tile turns on from there in its own order.** If that has the side more than once, it's the first in the Paint list. On a tile that has passed no grain, it makes no difference whether you paint or aim first.
-- **An ordinary tile whose counts aren't level finishes its round first,** and its arrow then swings to the aim, unless it was pointing that way as you aimed it. Every other tile turns at once, vacant or occupied, and even under a wall.
+- **An ordinary tile whose counts aren't level finishes its round first,** and its arrow then swings to the aim, unless it was pointing that way as you aimed it. Any other tile turns at once, vacant or occupied, and even under a wall.
 - **A round ends when the arrow is back where that round began.** That's north, until an aim is taken between two rounds. A wide, tall or falling tile that's aimed back there has ended its round, and so takes up any paint that it was waiting for.
 - **Paint and Erase leave aims alone.** To take one away, aim north.
-- **While Aim is in hand,** each tile that's aimed east, south or west shows that side's color, at any zoom, even if it's still finishing its round. Saved pictures don't show that.
+- **While Aim is in hand,** each tile that's aimed east, south or west shows that side's color, even if it's still finishing its round, and the rest of the mosaic is dimmed. From far away, large arrows are drawn over the color. Walls hide all this, and saved pictures and My floors don't show it.
 - **Pointing at an aimed tile reads it,** even if it's vacant, and says if it has yet to take its aim.
 
 ## My floors
@@ -100,21 +100,23 @@ Start over sweeps up the grains and pours as you poured. Each spring that you pl
 These are proved, for any floor and whatever is done to it:
 
 - **Every grain poured is traveling, or settled on a tile of its own.** A settled grain stays there until the floor is swept or replaced, or a step is undone. The ledger's three figures add up.
-- **On an ordinary tile, the counts sent through its four sides never differ by more than one,** even if it's repainted in the middle of a round. A count goes up when a grain is sent that way, and at no other time.
+- **On an ordinary tile, the counts sent through its four sides never differ by more than one,** even if it's repainted or aimed in the middle of a round. Neither wipes its counts. A count goes up when a grain is sent that way, and at no other time.
 - **A spring stops when its enclosure is full.** The floor takes a new grain just when the enclosure has more vacant tiles than traveling grains. Two open tiles count as one enclosure just when a grain could walk between them, by tiles that share a side. The rim is always a wall.
-- **A beat gives each traveling grain just one turn.** It stops on the first vacant tile that it finds. An occupied tile turns its arrow one notch, and the grain goes that way with its glaze unchanged, unless that's a wall. It waits only if its enclosure has no vacant tile left. A tile finishes its round before it takes up new paint. That the seven orders are listed rightly is only tested.
+- **A beat gives each traveling grain just one turn.** It stops on the first vacant tile that it finds. An occupied tile turns its arrow one notch, and the grain goes that way with its glaze unchanged, unless that's a wall. It waits only if its enclosure has no vacant tile left. A tile finishes its round before it takes up new paint, or swings to an aim that was waiting. That the seven orders are listed rightly is only tested.
 - **Territories are won as told below,** and no tile wears a glaze that was never poured.
 - **A spring keeps within its measure.** Each grain comes from a spring that's pouring, in its glaze and on its tile, and is counted there. A tile has one spring at most, and a wall has none.
 - **What's said of a spring is right.** It's "out of room" just when its enclosure would take no new grain. Otherwise it's "run dry" just when it has poured its measure, and otherwise "pouring" just when it has opened, or "stuck" if the floor is.
 - **The floor is at rest just when nothing could reach a vacant tile:** no traveling grain, and no spring that has opened and has grains left. The springs get regular turns, and if one is pouring then and no grain can move, a grain comes. A spring that's pouring takes its turn if only other springs' stragglers are traveling. That the springs take those turns fairly, and that a floor ever stops, are only tested.
 - **Beats count toward being stuck just as told above,** and a beat changes nothing on a stuck floor, so no grain is lost. A floor never gets stuck on a beat that begins with a moving grain on a tile of another order, or while a spring or a top-up has yet to come again. That the limit is 100,000, which strokes Start over waits for, and the beat in which a falling tile takes up new paint, are only tested.
 - **The grains said to be walled in are just those with no vacant tile to go to.** At rest, that's every traveling grain.
-- **Undo brings back exactly the floor from before the last step,** with its name, springs, record and count of beats, whatever has been poured since. What counts as a step, going back further, and the limit of ten are only tested.
+- **Undo brings back exactly the floor from before the last step,** with its aims, springs, record and count of beats, whatever has been poured since. It leaves the name alone, unless that step left a floor, which then has the name that it was left with. What counts as a step or as leaving, going back further, and the limit of ten are only tested.
 - **A top-up goes to every spring,** and opens one that's waiting just when the floor is at rest.
-- **Walls, paint and the eraser change just the tiles that they're given,** and no grain or territory. The eraser paints clockwise. Which tiles a stroke or a ring covers is only tested.
-- **Starting over loses nothing from the record of your pouring.** Each spring that's placed and each top-up goes in at the present point, ahead of whatever has yet to come again. Pouring and sweeping leave the record as it is, and a wall or the eraser strikes out just the springs on its tiles. A swept floor has the same walls and paint, and no grains or counts. That following the record grows the same tiles is only tested.
+- **Walls, paint and the eraser change just the tiles that they're given,** and no grain, territory or aim. The eraser paints clockwise. Which tiles a stroke or a ring covers is only tested.
+- **Aiming changes just the tiles that it's given,** and no grain, wall, paint, spring or territory. It starts the count toward being stuck afresh. Each arrow points that way at once, from the first such place in its order, except on an ordinary tile whose counts aren't level, which waits as told above. Pouring changes no aim.
+- **A tile that's aimed and painted before its first grain is just as Start over would leave it,** whichever was done first.
+- **Starting over loses nothing from the record of your pouring.** Each spring that's placed and each top-up goes in at the present point, ahead of whatever has yet to come again. Pouring and sweeping leave the record as it is, and a wall or the eraser strikes out just the springs on its tiles. A swept floor has the same walls, paint and aims, with each arrow at its aim, and no grains or counts. That following the record grows the same tiles is only tested.
 - **No file opens a floor that breaks these rules,** however it was made, since a floor that's read has to meet the same claims as any other. Reading one can't panic, apart from one count in finding the enclosures, which is checked at run time.
-- **A kept floor's file holds exactly that floor,** with its record, counts of beats, name and coloring. That's checked on every Keep, by reading the file back before it's stored. Opening a file gives just the floor that's in it. That the check passes, and that renaming or importing changes only the name, are only tested.
+- **A kept floor's file holds exactly that floor,** with its aims, record, counts of beats, name and coloring. That's checked on every Keep, by reading the file back before it's stored. Opening a file gives just the floor that's in it. That the check passes, and that renaming or importing changes only the name, are only tested.
 - **A name is accepted just as told above,** and a numbered one is never one of those that were found in use. The limit of 40, and that a numbered name fits it and has the lowest number, are only tested.
 - **A floor is added only under a name that the browser has just said is free,** and a renamed one leaves its old name only once it's stored under the new. That Keep and Import add floors that way, and that replacing and removing ask first, are only tested.
 
@@ -126,12 +128,13 @@ These are only tested:
 - Grains that travel together leave the same tiles occupied, each having passed as many, as grains that go one at a time.
 - Springs go on pouring until they're dry, out of room or stuck, and hold back as told below.
 - The mosaic is round, and is the same at any pace.
-- Start over ends with the same tiles, even on a floor that got stuck, unless walls or paint have changed or a spring has been taken away. Even then it pours as the plain model does, whatever is done before or while it regrows.
+- Start over ends with the same tiles, even on a floor that got stuck, unless walls or paint have changed, a spring has been taken away, or arrows were aimed after the first grain. Even then it pours as the plain model does, whatever is done before or while it regrows.
 - Each floor of the collection comes to rest, as the same mosaic as before, and fits in a file of under 2 MB (test/collection.stet).
-- A floor that's opened goes on as the kept one does, whatever is done to both. A file from the first edition still opens.
+- A floor that's opened goes on as the kept one does, whatever is done to both. A file from the first edition still opens and can be aimed, and a floor that was never aimed is written byte for byte as it was then.
+- A floor that's aimed east all over grows the unaimed mosaic, turned a quarter clockwise (test/aimed_floor.stet).
 - A file that's cut short or has a byte changed is refused. A forged one that gets through runs without a panic, and the heaviest that we could make holds up the page for a few seconds (test/heaviest_files.stet).
 - A failed save, an import or a second tab loses no kept floor, even if two tabs keep at the same moment (test/two_tabs.py).
-- The tools and keys, and all that the page shows. The tests look in the picture for tiles, arrows, grains, springs, seams, walls and paint. They use a software GPU, so the frame rate on a real one hasn't been measured.
+- The tools and keys, and all that the page shows. The tests look in the picture for tiles, arrows, grains, springs, seams, walls, paint and aims. They use a software GPU, so the frame rate on a real one hasn't been measured.
 
 ## Where the brief was silent
 
@@ -166,4 +169,4 @@ It's all in site/src, with each file's tests beside it.
 
 The page uses Stet's look, icons, menus, tooltips, dialog, toasts, shortcuts, list_keys, gestures and undo, zoomable's buttons, and uploads' file button. It leaves out four parts that might have fitted. `Zoomable` scales a finished picture, whereas this one is drawn afresh at each zoom and has to be painted on. Tabs switch between panels, and the tools are modes of the pointer. `data_table` is for rows and columns, and My floors is a wall of pictures in one order. `storage.records` reads everything as the page opens, and lets the later of two tabs' saves win.
 
-Each step that can be undone keeps a whole copy of the floor, which is about 11 MB. A finished built-in floor's file is under 0.8 MB. Its types are recorded in saved/, but its tiles hold each order and glaze by number, so add new ones at the ends of those tables.
+Each step that can be undone keeps a whole copy of the floor, which is about 11 MB. A finished built-in floor's file is under 0.8 MB. Its types are recorded in saved/, but its tiles hold each order and glaze by number, so add new ones at the ends of those tables. A file that has aims is refused as damaged by a page from before there were any.
