@@ -109,7 +109,7 @@ These are proved, for any floor and whatever is done to it:
 - **The floor is at rest just when nothing could reach a vacant tile:** no traveling grain, and no spring that has opened and has grains left. The springs get regular turns, and if one is pouring then and no grain can move, a grain comes. A spring that's pouring takes its turn if only other springs' stragglers are traveling. That the springs take those turns fairly, and that a floor ever stops, are only tested.
 - **Beats count toward being stuck just as told above,** and a beat changes nothing on a stuck floor, so no grain is lost. A floor never gets stuck on a beat that begins with a moving grain on a tile of another order, or while a spring or a top-up has yet to come again. That the limit is 100,000, which strokes Start over waits for, and the beat in which a falling tile takes up new paint, are only tested.
 - **The grains said to be walled in are just those with no vacant tile to go to.** At rest, that's every traveling grain.
-- **Undo brings back exactly the floor from before the last step,** with its aims, springs, record and count of beats, whatever has been poured since. It leaves the name alone, unless that step left a floor, which then has the name that it was left with. What counts as a step or as leaving, going back further, and the limit of ten are only tested.
+- **Undo brings back exactly the floor from before the last step,** with its aims, springs, record and count of beats, whatever has been poured since. It leaves the name alone, unless that step left a floor, which then has the name that it was left with. What counts as a step, going back further, and the limit of ten are only tested.
 - **A top-up goes to every spring,** and opens one that's waiting just when the floor is at rest.
 - **Walls, paint and the eraser change just the tiles that they're given,** and no grain, territory or aim. The eraser paints clockwise. Which tiles a stroke or a ring covers is only tested.
 - **Aiming changes just the tiles that it's given,** and no grain, wall, paint, spring or territory. It starts the count toward being stuck afresh. Each arrow points that way at once, from the first such place in its order, except on an ordinary tile whose counts aren't level, which waits as told above. Pouring changes no aim.

@@ -19,8 +19,6 @@ const steps_kept = 10
 // A stay on one floor. Until that's worked on, `last_step` is none, or the leaving of another.
 data Visit { exhibit: Exhibit, last_step: Command? = none }
 
-fn Visit.has_just_arrived(self) -> Bool { @last_step is some(step) and step.is_leaving() }
-
 // `history` has the mosaic and the visit as they were just before each step.
 pub unique type Engine { mosaic: Mosaic, visit: Visit, history: History<(Mosaic, Visit)> }
   claim @history.max_steps == steps_kept
@@ -64,7 +62,7 @@ export fn obey(edit engine: Engine, command: Command) -> ignorable Command? {
   // But the name changes only if that step left another floor.
   claim if command is :undo {
     (mosaic, visit) = (old engine).before_last_step()
-    exhibit = if (old engine.visit).has_just_arrived() {
+    exhibit = if old engine.visit.last_step is some(:open(_) | :open_next | :open_file(_)) {
       visit.exhibit
     } else {
       old engine.visit.exhibit
@@ -137,7 +135,7 @@ fn Engine.undo(edit self) -> Command? {
   step = copy @visit.last_step
   var state = (copy @mosaic, copy @visit)
   if not @history.undo(edit state) { return none }
-  if not @visit.has_just_arrived() { state.1.exhibit = @visit.exhibit }
+  if step?.is_leaving() != true { state.1.exhibit = @visit.exhibit }
   (@mosaic, @visit) = state
   step
 }

@@ -522,6 +522,7 @@ fn check_springs(springs: [Spring], floor: Floor) fails Breach {
 
   var places = Set<Place>()
   for k, spring in springs {
+    // The set has just the places of the springs so far.
     invariant every place: Place {
       places.has(place) == any j in 0..k { springs[j].place == place }
     }

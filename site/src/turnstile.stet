@@ -64,7 +64,7 @@ pub type Turnstile {
   claim if @turn == @start { @order == @painted and not @is_aim_waiting }
   claim if @is_aim_waiting { @order.is_ordinary }
 
-fn is_served(notch: Int, start: u8, turn: u8) -> Bool {
+spec fn is_served(notch: Int, start: u8, turn: u8) -> Bool {
   if start <= turn { start < notch <= turn } else { start < notch or notch <= turn }
 }
 
@@ -91,9 +91,9 @@ pub fn Turnstile.restored(
   if is_aim_waiting and (turn == start or not order.is_ordinary) { fail :uneven_counts }
   if order.is_ordinary {
     // A round ends on the side where it began, so that has had one grain from each whole round.
-    for notch in 0..4 {
-      lead = i128(counts[Int(order.round[notch])]) - counts[Int(order.round[start])]
-      if lead != Int(is_served(notch, start, turn)) { fail :uneven_counts }
+    for k in 1..4 {
+      lead = i128(counts[Int(order.round[(start + k) % 4])]) - counts[Int(order.round[start])]
+      if lead != Int(k <= (turn + 4 - start) % 4) { fail :uneven_counts }
     }
   }
 
