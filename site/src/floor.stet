@@ -385,7 +385,11 @@ pub fn Floor.paint(edit self, places: [Place], order: Order) {
   for k, tile in tiles {
     invariant every t, earlier in old @turnstiles {
       if tiles[..k].has(t) {
-        @turnstiles[t].painted == order and @turnstiles[t].arrow() == earlier.arrow()
+        @turnstiles[t].painted == order
+          and @turnstiles[t].arrow() == earlier.arrow()
+          and @turnstiles[t].aim == earlier.aim
+          and @turnstiles[t].is_aim_waiting == earlier.is_aim_waiting
+          and (not earlier.order.is_ordinary or @turnstiles[t].counts == earlier.counts)
       } else {
         @turnstiles[t] == earlier
       }

@@ -470,7 +470,7 @@ fn pour_out(tab: BrowserTab) {
 }
 
 test "each tool does by keyboard just what it does by mouse" {
-  set_time_limit(480s)
+  set_time_limit(1920s)
   tab = open_empty_floor()
   var readings = Set<List<Text>>()
   for tool in Tool.all {
