@@ -97,30 +97,30 @@ Start over sweeps up the grains and pours as you poured. Each spring that you pl
 
 ## The rules that it keeps
 
-These are proved, for any floor and whatever is done to it:
+These are proved, for any floor and whatever is done to it, apart from what's marked as only tested:
 
 - **Every grain poured is traveling, or settled on a tile of its own.** A settled grain stays there until the floor is swept or replaced, or a step is undone. The ledger's three figures add up.
 - **On an ordinary tile, the counts sent through its four sides never differ by more than one,** even if it's repainted or aimed in the middle of a round. Neither wipes its counts. A count goes up when a grain is sent that way, and at no other time.
 - **A spring stops when its enclosure is full.** The floor takes a new grain just when the enclosure has more vacant tiles than traveling grains. Two open tiles count as one enclosure just when a grain could walk between them, by tiles that share a side. The rim is always a wall.
-- **A beat gives each traveling grain just one turn.** It stops on the first vacant tile that it finds. An occupied tile turns its arrow one notch, and the grain goes that way with its glaze unchanged, unless that's a wall. It waits only if its enclosure has no vacant tile left. A tile finishes its round before it takes up new paint, or swings to an aim that was waiting. That the seven orders are listed rightly is only tested.
+- **A beat gives each traveling grain just one turn.** It stops on the first vacant tile that it finds. An occupied tile turns its arrow one notch, and the grain goes that way with its glaze unchanged, unless that's a wall. It waits only if its enclosure has no vacant tile left. A tile finishes its round before it takes up new paint, or swings to an aim that was waiting. Only tested: that the seven orders are listed rightly.
 - **Territories are won as told below,** and no tile wears a glaze that was never poured.
 - **A spring keeps within its measure.** Each grain comes from a spring that's pouring, in its glaze and on its tile, and is counted there. A tile has one spring at most, and a wall has none.
 - **What's said of a spring is right.** It's "out of room" just when its enclosure would take no new grain. Otherwise it's "run dry" just when it has poured its measure, and otherwise "pouring" just when it has opened, or "stuck" if the floor is.
-- **The floor is at rest just when nothing could reach a vacant tile:** no traveling grain, and no spring that has opened and has grains left. The springs get regular turns, and if one is pouring then and no grain can move, a grain comes. A spring that's pouring takes its turn if only other springs' stragglers are traveling. That the springs take those turns fairly, and that a floor ever stops, are only tested.
-- **Beats count toward being stuck just as told above,** and a beat changes nothing on a stuck floor, so no grain is lost. A floor never gets stuck on a beat that begins with a moving grain on a tile of another order, or while a spring or a top-up has yet to come again. That the limit is 100,000, which strokes Start over waits for, and the beat in which a falling tile takes up new paint, are only tested.
+- **The floor is at rest just when nothing could reach a vacant tile:** no traveling grain, and no spring that has opened and has grains left. The springs get regular turns, and a new grain comes at one if a spring is pouring and no grain can move. Other springs' stragglers (see below) never cost a spring its turn when they're all that's traveling. Only tested: that the springs take turns fairly, and that a floor ever stops.
+- **Beats count toward being stuck just as told above,** and a beat changes nothing on a stuck floor, so no grain is lost. A floor never gets stuck on a beat that begins with a moving grain on a tile of another order, or while a spring or a top-up has yet to come again. Only tested: the limit of 100,000, how Start over repeats a stroke that changed nothing, and whether a beat counts when a falling tile takes up new paint during it.
 - **The grains said to be walled in are just those with no vacant tile to go to.** At rest, that's every traveling grain.
-- **Undo brings back exactly the floor from before the last step,** with its aims, springs, record and count of beats, whatever has been poured since. It leaves the name alone, unless that step left a floor, which then has the name that it was left with. What counts as a step, going back further, and the limit of ten are only tested.
+- **Undo brings back exactly the floor from before the last step,** with its aims, springs, record and count of beats, whatever has been poured since. The name changes only when it brings back a floor that you'd left, to the one that it had as you left it. Only tested: what counts as a step, going back further, and the limit of ten.
 - **A top-up goes to every spring,** and opens one that's waiting just when the floor is at rest.
-- **Walls, paint and the eraser change just the tiles that they're given,** and no grain, territory or aim. The eraser paints clockwise. Which tiles a stroke or a ring covers is only tested.
-- **Aiming changes just the tiles that it's given,** and no grain, wall, paint, spring or territory. It starts the count toward being stuck afresh. Each arrow points that way at once, from the first such place in its order, except on an ordinary tile whose counts aren't level, which waits as told above. Pouring changes no aim.
+- **Walls, paint and the eraser change just the tiles that they're given,** and no grain, territory or aim. The eraser paints clockwise. Only tested: which tiles a stroke or a ring covers.
+- **Aiming changes just the tiles that it's given,** and no grain, wall, paint, spring or territory. It starts the count toward being stuck afresh. An ordinary tile whose counts aren't level finishes its round first, as told above. Any other arrow turns at once, to the first place in its order that has that side. Pouring changes no aim. Only tested: when a wide, tall or falling tile that's aimed in mid-round ends that round, and so takes up new paint.
 - **A tile that's aimed and painted before its first grain is just as Start over would leave it,** whichever was done first.
-- **Starting over loses nothing from the record of your pouring.** Each spring that's placed and each top-up goes in at the present point, ahead of whatever has yet to come again. Pouring and sweeping leave the record as it is, and a wall or the eraser strikes out just the springs on its tiles. A swept floor has the same walls, paint and aims, with each arrow at its aim, and no grains or counts. That following the record grows the same tiles is only tested.
-- **No file opens a floor that breaks these rules,** however it was made, since a floor that's read has to meet the same claims as any other. Reading one can't panic, apart from one count in finding the enclosures, which is checked at run time.
-- **A kept floor's file holds exactly that floor,** with its aims, record, counts of beats, name and coloring. That's checked on every Keep, by reading the file back before it's stored. Opening a file gives just the floor that's in it. That the check passes, and that renaming or importing changes only the name, are only tested.
-- **A name is accepted just as told above,** and a numbered one is never one of those that were found in use. The limit of 40, and that a numbered name fits it and has the lowest number, are only tested.
-- **A floor is added only under a name that the browser has just said is free,** and a renamed one leaves its old name only once it's stored under the new. That Keep and Import add floors that way, and that replacing and removing ask first, are only tested.
+- **Starting over loses nothing from the record of your pouring.** Each spring that's placed and each top-up goes in at the present point, ahead of whatever has yet to come again. Pouring and sweeping leave the record as it is, and a wall or the eraser strikes out just the springs on its tiles. A swept floor has the same walls, paint and aims, with each arrow at its aim, and no grains or counts. Only tested: that following the record grows the same tiles.
+- **A floor that's opened from a file keeps these rules from then on,** however the file was made. Its grains add up, and its ordinary counts are within one. Nothing checks that it was really poured, so a forged file can have counts, arrows and territories that no pouring made. Reading a file can't crash, except that one sum in finding the enclosures is only checked at run time.
+- **A kept floor's file holds exactly that floor,** with its aims, record, counts of beats, name and coloring. That's checked on every Keep, by reading the file back before it's stored. Opening a file gives just the tiles, grains, springs and record that are in it. Only tested: that the check passes, that it opens under its name and coloring, and that renaming or importing changes only the name.
+- **A name is accepted just as told above,** and one that the page numbers for you is never one that it found in use. Only tested: the limit of 40, and that a numbered name fits it and has the lowest free number.
+- **The code that adds a floor stores it only under a name that the browser has just said is free.** A renamed floor leaves its old name only once it has been added that way. Only tested: that Keep, Import and Rename never go round that code to overwrite another floor, and that replacing and removing ask first.
 
-Apart from those last two, the proofs stop at the engine's edge. They cover the ledger, a tile's reading and the tiles' codes that it hands to the page, but not how the page shows them or frames them, or how a click becomes a change to the mosaic. They're about calls that return: an index or a sum that isn't proved safe is checked at run time, and so is that a spring being placed hasn't poured yet. The compiler refuses any use of random numbers or HTTP requests, and of the browser's storage outside shelf.stet (package.stet).
+Apart from those last two, the proofs are about the engine that runs the floor, and not about the page. They cover the ledger's figures and each tile's state as they're handed to the page. They don't cover how those are shown, or that a click or a key makes the right change. Nor do they rule out a crash: an index or a sum that isn't proved safe is checked at run time, as is the rule that a new spring hasn't poured yet. The compiler refuses any use of random numbers or HTTP requests, and of the browser's storage outside shelf.stet (package.stet).
 
 These are only tested:
 
