@@ -46,14 +46,19 @@ pub fn let_rest_at(tab: BrowserTab, grains: Int) {
   expect becomes_true(5s, () => ledger(tab) == [grains, grains, 0])
 }
 
-// The spring is this many tiles east of the middle.
-pub fn pour_2000_at(x: F64) -> BrowserTab {
+// A spring of 1,000 has come to rest on Empty floor, `x` tiles east of the middle.
+pub fn plain_mosaic(x: F64 = 0.0) -> BrowserTab {
   tab = open_page()
   choose_floor(tab, "Empty floor")
   tab.type("Pace", "100")
   tab.click("1,000")
   Sight.reaching(60).tap(tab, x, 0.0)
   let_rest_at(tab, 1000)
+  tab
+}
+
+pub fn pour_2000_at(x: F64) -> BrowserTab {
+  tab = plain_mosaic(x: x)
   tab.click("+1,000")
   let_rest_at(tab, 2000)
   tab
