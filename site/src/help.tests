@@ -1,0 +1,86 @@
+// Held keys. These go through the list of shortcuts, so they'll try one that's added later.
+import test_tabs { BrowserTab, css, wait }
+import ./scenes { Scene }
+import ./visitor { Sight, choose_floor, open_page, press }
+
+with test_tabs
+
+// Takes back every step, and returns how many there were.
+fn undo_all(tab: BrowserTab) -> Int {
+  var steps = 0
+  while tab.is_enabled("Undo") {
+    press(tab, "z")
+    steps += 1
+  }
+
+  steps
+}
+
+// It's one step.
+fn place_spring(tab: BrowserTab) {
+  tab.click("Spring")
+  Sight.reaching(60).tap(tab, 0.0, 0.0)
+  wait(100ms)
+}
+
+fn open_paused_floor() -> BrowserTab {
+  tab = open_page()
+  tab.click("Pause")
+  choose_floor(tab, "Empty floor")
+  tab
+}
+
+// The steps that a key makes if it's held, on a floor that has a spring.
+fn steps_from_holding(tab: BrowserTab, key: Str, focus: Str) -> Int {
+  place_spring(tab)
+  tab.focus(focus)
+  tab.key_down(key)
+  for _ in 0..3 { tab.key_repeat(key) }
+  tab.key_up(key)
+  tab.press("escape")
+  undo_all(tab) - 1
+}
+
+test "however long a shortcut's key is held, it's one step at most" {
+  set_time_limit(960s)
+  (tab, focus) = (open_paused_floor(), each(css("canvas"), "Floor"))
+  keys = commands.map(command => command.keys).filter(keys => not keys.has('+'))
+  expect keys.filter(key => steps_from_holding(tab, key, focus) > 1) == []
+}
+
+test "Enter or Space that's held on the floor or on a button is one step at most" {
+  set_time_limit(480s)
+  tab = open_paused_floor()
+  for focus in [css("canvas"), "+1,000", "Start over"] {
+    for key in ["enter", "space"] { expect steps_from_holding(tab, key, focus) <= 1 }
+  }
+}
+
+test "a held key makes no second step, even once the floor has been worked on again" {
+  set_time_limit(480s)
+  tab = open_paused_floor()
+  for key in ["m", "o", "n"] {
+    place_spring(tab)
+    tab.key_down(key)
+    place_spring(tab)
+    tab.key_repeat(key)
+    tab.key_up(key)
+    expect (key, undo_all(tab)) == (key, 3)
+  }
+}
+
+test "the keys that move over the floor repeat, and so does N" {
+  set_time_limit(480s)
+  tab = open_paused_floor()
+  tab.press("a")
+  tab.type("Width", "2")
+  Sight.reaching(60).tap(tab, 3.0, 0.0)
+  tab.focus(css("canvas"))
+  for key in ["right", "n"] {
+    tab.key_down(key)
+    for _ in 0..2 { tab.key_repeat(key) }
+    tab.key_up(key)
+    wait(200ms)
+    expect tab.is_visible(if key == "n" { Scene.all[2].title } else { "Aimed east" })
+  }
+}
