@@ -66,6 +66,7 @@ Whatever is done to a floor that's opened or imported, it goes on exactly as the
 Undo is a button, and the keys Z, Ctrl+Z and Cmd+Z. Nothing asks first. It puts the floor back as it was just before the last step: its walls, paint, aims, springs, grains, arrows, counts and record. Whatever was poured since goes too, and everything then goes exactly as if you had never taken that step.
 
 - **A step** is a placed spring, a top-up, Start over, or one use of Wall, Ring, Paint, Aim or Erase, however long the drag. Touching a wall with a spring in hand is none, and nor is M on a floor with no springs.
+- **One press of a key is one step at most,** however long it's held. So a held O or M acts once, and a held N goes on through the floors only until you work on one. The keys that move over the floor repeat.
 - **Leaving a floor that you've worked on** is a step too, whether by the menu, My floors, N or the tour. Leaving an untouched floor is none, so touring never pushes your work out of reach.
 - **It leaves the floor's name alone,** even one that you've given since by keeping or renaming. Only a floor that you'd left comes back under another, which is the one that it had as you left it.
 - **The last ten steps** can be undone. With none left, the button is disabled and the keys do nothing. There's no redo, so a key that's held down takes back only one.
@@ -134,6 +135,7 @@ These are only tested:
 - A floor that's aimed east all over grows the unaimed mosaic, turned a quarter clockwise (test/aimed_floor.stet).
 - A file that's cut short or has a byte changed is refused. A forged one that gets through runs without a panic, and the heaviest that we could make holds up the page for a few seconds (test/heaviest_files.stet).
 - A failed save, an import or a second tab loses no kept floor, even if two tabs keep at the same moment (test/two_tabs.py).
+- No held key is more than one step (help.tests).
 - The tools and keys, and all that the page shows. The tests look in the picture for tiles, arrows, grains, springs, seams, walls, paint and aims. They use a software GPU, so the frame rate on a real one hasn't been measured.
 
 ## Where the brief was silent

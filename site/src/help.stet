@@ -48,13 +48,13 @@ pub fn open() { @is_open = true }
 // Returns whether the key is a shortcut.
 pub fn hear(key: KeyEvent) -> ignorable Bool {
   shortcut = @listener.press(key, commands) else return false
+  if key.repeat and not may_repeat(shortcut) { return true }
   match shortcut {
     :take_up(tool) => toolbox.take_up(tool)
     :pause => studio.set_paused(not studio.is_paused)
     :pour => studio.ask(:top_up(1000))
     :start_over => studio.start_over()
-    // There's no redo, so a key that's held a moment too long mustn't take all ten steps.
-    :undo => if not key.repeat { studio.undo() }
+    :undo => studio.undo()
     :next_floor => studio.choose_next()
     :next_coloring =>
       viewer.set_coloring(Coloring.all[(Int(viewer.coloring) + 1) % Coloring.all.size])
@@ -64,6 +64,16 @@ pub fn hear(key: KeyEvent) -> ignorable Bool {
   }
 
   true
+}
+
+// A key that's held a moment too long mustn't fill all ten of Undo's steps, or take them all back.
+// Leaving a floor is no step until it has been worked on.
+fn may_repeat(shortcut: Shortcut) -> Bool {
+  match shortcut {
+    :pour | :start_over | :undo => false
+    :next_floor => studio.is_passing_through
+    :take_up(_) | :pause | :next_coloring | :save | :keep | :help => true
+  }
 }
 
 pub view Help() {

@@ -28,6 +28,9 @@ pub var is_touring = true
 // A floor that's being kept stands still, whether or not it's paused.
 pub var is_held = false
 
+// The last thing that was asked for was the next floor.
+pub var is_passing_through = false
+
 var is_admired = false
 var commands: List<Command> = [:open(:four_springs)]
 
@@ -35,6 +38,7 @@ var commands: List<Command> = [:open(:four_springs)]
 
 // Whoever changes the floor will want to see what comes of it, so that ends the tour.
 pub fn ask(command: Command) {
+  @is_passing_through = command is :open_next
   @commands.push(command)
   set_touring(false)
 }
