@@ -1,7 +1,8 @@
 // Keep, as a collector meets it. A floor can be kept without a GPU, so most of these have none.
 import test_tabs { BrowserTab, becomes_true, css, open_tab, wait }
 import ./visitor {
-  answer, choose_floor, floor_name, keep_as, kept_file, ledger, open_page, press, problem,
+  Sight, answer, choose_floor, click_twice, floor_name, keep_as, kept_file, ledger, open_page,
+  plain_mosaic, press, problem,
 }
 
 with test_tabs
@@ -48,6 +49,32 @@ test "the button and each of the keys ask, and Escape keeps nothing" {
   expect is_asking(tab) and tab.is_focused("Name")
   press(tab, "escape")
   expect not is_asking(tab) and floor_name(tab) == "Empty floor" and kept(tab, "my floor 1") is none
+}
+
+test "a double click on Keep it or Cancel leaves the floor alone, unlike two clicks on the floor" {
+  set_time_limit(480s)
+  tab = plain_mosaic()
+  for (tool, button) in [
+    ("Spring", "Keep it"), ("Spring", "Cancel"), ("Wall", "Cancel"), ("Erase", "Cancel"),
+  ] {
+    tab.click(tool)
+    answer(tab, "Keep")
+    click_twice(tab, button, 250ms)
+    expect tab.count(css("dialog")) == 0 and kept(tab, "my floor 1") == ("My floor 1", 1000)
+    expect ledger(tab) == [1000, 1000, 0] and tab.is_visible("Springs: 1 run dry")
+  }
+
+  // The spring is still the only step.
+  press(tab, "z")
+  expect tab.is_disabled("Undo")
+
+  for button in ["Pause", "Spring"] { tab.click(button) }
+  for x in [0.0, 1.0] {
+    Sight.reaching(60).tap(tab, x, 0.0)
+    wait(250ms)
+  }
+
+  expect tab.is_visible("Springs: 2 pouring")
 }
 
 test "it offers the floor's own name, or else the lowest free number" {

@@ -5,8 +5,8 @@ import ./faces { Coloring }
 import ./mosaic { Spring }
 import ./scenes
 import ./visitor {
-  Sight, answer, choose_floor, draw, floor_name, is_dark, is_near, keep_as, kept_file, ledger,
-  let_rest_at, listed, open_kept, open_page, pour_2000_at, press, problem, show_my_floors,
+  Sight, answer, choose_floor, click_twice, draw, floor_name, is_dark, is_near, keep_as, kept_file,
+  ledger, let_rest_at, listed, open_kept, open_page, pour_2000_at, press, problem, show_my_floors,
 }
 
 with test_tabs
@@ -66,6 +66,25 @@ test "a kept floor outlasts a reload, opens as it was, and regrows the same tile
   keep_as(tab, "Neon zoo")
   answer(tab, "Replace")
   expect are_same(kept_file(tab, "neon zoo"), first)
+}
+
+test "a double click opens a floor as it was kept, and a click a second later places a spring" {
+  set_time_limit(480s)
+  (tab, plain) = (open_page(), disc("A", 1000))
+  for name in ["A", "B", "C"] {
+    tab.store_file("floors/{name.lower_ascii()}", engine.renamed(plain, name))
+  }
+
+  tab.reload()
+  show_my_floors(tab)
+  click_twice(tab, "Open C", each(100ms, 250ms, 400ms))
+  expect floor_name(tab) == "C" and ledger(tab) == [1000, 1000, 0]
+  expect tab.is_visible("Springs: 1 run dry") and tab.is_disabled("Undo")
+
+  tab.pointer_down()
+  tab.pointer_up()
+  wait(200ms)
+  expect tab.is_visible("Springs: 1 pouring, 1 run dry")
 }
 
 test "Undo comes back through the floors that were opened, and never changes My floors" {

@@ -41,6 +41,16 @@ pub fn press(tab: BrowserTab, key: Str) {
   wait(200ms)
 }
 
+// Clicks the target's middle, and then whatever has come to be there.
+pub fn click_twice(tab: BrowserTab, target: Str, apart: Duration) {
+  tab.hover(target)
+  for pause in [apart, 1s] {
+    tab.pointer_down()
+    tab.pointer_up()
+    wait(pause)
+  }
+}
+
 pub fn let_rest_at(tab: BrowserTab, grains: Int) {
   wait(200ms)
   expect becomes_true(5s, () => ledger(tab) == [grains, grains, 0])
