@@ -87,6 +87,10 @@ A floor is stuck once 100,000 beats in a row have passed in which no grain was p
 
 Choosing a floor, by the menu or N, keeps the pause, and shows the new floor as it begins. N and the tour go through the floors in the menu's order, leaving out Empty floor. From there they go to Four springs. While the menu is closed, every shortcut works, even if the menu has the focus.
 
+## Double clicks
+
+When a click or a tap closes a dialog or a menu, the rest of a double click reaches nothing that lay behind it, whether that's the floor, the panel or another dialog. That means a press within half a second of the last one's end, and within 10 pixels of it, or 40 for a finger or a pen. Any other press works as ever, and so do quick clicks on the floor itself.
+
 ## Starting over
 
 Start over sweeps up the grains and pours as you poured. Each spring that you placed, and each +1, +1,000 or +10,000, comes again at the same point in the pouring, even if grains were traveling then. So does a spring that you replaced with another on its tile. Time spent paused or at rest isn't repeated. It ends with the same grain, territory, arrow and counts on every tile, at any pace, however often you press it.
@@ -135,7 +139,7 @@ These are only tested:
 - A floor that's aimed east all over grows the unaimed mosaic, turned a quarter clockwise (test/aimed_floor.stet).
 - A file that's cut short or has a byte changed is refused. A forged one that gets through runs without a panic, and the heaviest that we could make holds up the page for a few seconds (test/heaviest_files.stet).
 - A failed save, an import or a second tab loses no kept floor, even if two tabs keep at the same moment (test/two_tabs.py).
-- No held key is more than one step (help.tests).
+- No held key is more than one step (help.tests), and the rest of a double click changes nothing, whichever dialog or menu it closed (double_clicks.tests).
 - The tools and keys, and all that the page shows. The tests look in the picture for tiles, arrows, grains, springs, seams, walls, paint and aims. They use a software GPU, so the frame rate on a real one hasn't been measured.
 
 ## Where the brief was silent
@@ -165,10 +169,10 @@ It's all in site/src, with each file's tests beside it.
 | floor_file, breach, names | A floor as a file, the reasons for refusing one, and the rules for its name |
 | engine, exhibit, tile_code, preview | The way in to the rules, which run as Wasm, the steps to undo, and what comes out for the GPU and for My floors |
 | picture, faces, tilework, markers, palette | The shaders |
-| studio, pace, viewer, camera, hand, toolbox, album | The page's state |
+| studio, pace, viewer, camera, hand, double_clicks, toolbox, album | The page's state |
 | shelf, keeping, my_floors | The browser's storage, and what's done with the floors in it |
 | app, stage, panel, tool_panel, inspector, help, gallery, name_form | Its views |
 
-The page uses Stet's look, icons, menus, tooltips, dialog, toasts, shortcuts, list_keys, gestures and undo, zoomable's buttons, and uploads' file button. It leaves out four parts that might have fitted. `Zoomable` scales a finished picture, whereas this one is drawn afresh at each zoom and has to be painted on. Tabs switch between panels, and the tools are modes of the pointer. `data_table` is for rows and columns, and My floors is a wall of pictures in one order. `storage.records` reads everything as the page opens, and lets the later of two tabs' saves win.
+The page uses Stet's look, icons, menus, tooltips, dialog, toasts, shortcuts, list_keys, gestures and undo, zoomable's buttons, and uploads' file button. It leaves out five parts that might have fitted. `Zoomable` scales a finished picture, whereas this one is drawn afresh at each zoom and has to be painted on. Tabs switch between panels, and the tools are modes of the pointer. `data_table` is for rows and columns, and My floors is a wall of pictures in one order. `storage.records` reads everything as the page opens, and lets the later of two tabs' saves win. `gestures.Taps` knows a double click only once it's over, and not if its halves are 400 ms apart.
 
 Each step that can be undone keeps a whole copy of the floor, which is about 11 MB. A finished built-in floor's file is under 0.8 MB. Its types are recorded in saved/, but its tiles hold each order and glaze by number, so add new ones at the ends of those tables. A file that has aims is refused as damaged by a page from before there were any.

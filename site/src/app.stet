@@ -3,6 +3,7 @@ import site
 import widgets/dialog
 import widgets/toasts
 import widgets/tooltips
+import ./double_clicks
 import ./gallery { Gallery }
 import ./help
 import ./keeping { Keeping }
@@ -12,7 +13,12 @@ import ./stage { Stage }
 const config = site.Config { wasm: ["site/src/engine"] }
 
 view Page() {
-  <main class="studio dark" on.keydown={help.hear(event)}>
+  <main
+    class="studio dark"
+    on.keydown={help.hear(event)}
+    on.pointerdown={double_clicks.press(event)}
+    on.pointerup={double_clicks.lift(event)}
+  >
     <Panel/>
     <Stage/>
     <help.Help/>

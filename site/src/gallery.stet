@@ -4,6 +4,7 @@ import icons { Icon }
 import uploads
 import widgets/dialog
 import widgets/list_keys
+import ./double_clicks
 import ./my_floors { Card }
 import ./name_form { NameForm }
 import ./preview { Thumbnail }
@@ -51,6 +52,7 @@ pub view Gallery() {
       aria-label="My floors"
       on.close={my_floors.close()}
       on.keydown={hear(event)}
+      on.pointerdown={double_clicks.press(event)}
     >
       <header class="line" on.focusin={@current = none}>
         <h2 class="grow" tabindex="-1" autofocus>"My floors"</h2>

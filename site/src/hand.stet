@@ -73,7 +73,9 @@ pub fn move(event: PointerEvent) {
   }
 }
 
+// The press may have begun elsewhere, while the keyboard had a ring half drawn.
 pub fn lift(event: PointerEvent) {
+  if not is_down() { return }
   is_tap = @pointers.lift(event)
   start = @anchor.take() else return
   if is_tap { tap(start) } else if toolbox.tool == :ring { drag(start, place_at(event)) }

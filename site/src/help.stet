@@ -2,6 +2,7 @@
 import widgets/dialog
 import widgets/shortcuts { Command }
 import ./album
+import ./double_clicks
 import ./faces { Coloring }
 import ./keeping
 import ./studio
@@ -78,7 +79,7 @@ fn may_repeat(shortcut: Shortcut) -> Bool {
 
 pub view Help() {
   if @is_open {
-    <dialog.Dialog class="help" aria-label="How it works" on.close={@is_open = false}>
+    <dialog.Dialog class="help" aria-label="How it works" on.close={@is_open = false} on.pointerdown={double_clicks.press(event)}>
       <h2 tabindex="-1" autofocus>"How it works"</h2>
       <p>
         "Every tile carries an arrow. A grain stops on the first vacant tile that it finds. "

@@ -8,6 +8,7 @@ import extra/gestures
 import extra/zoomable/buttons
 import ./album
 import ./camera
+import ./double_clicks
 import ./engine { Engine, Reading }
 import ./faces { Style }
 import ./hand
@@ -124,7 +125,7 @@ pub view Stage() {
       class.fading={studio.is_fading}
       aria-label="A mosaic of tiles, each colored by its arrow. Arrow keys move over it, and Enter uses the tool."
       on.mount={@screen = element}
-      on.pointerdown={hand.press(event)}
+      on.pointerdown={if not double_clicks.is_stray(event) { hand.press(event) }}
       on.pointermove={hand.move(event)}
       on.pointerup={hand.lift(event)}
       on.pointercancel={hand.cancel(event)}
