@@ -135,6 +135,26 @@ test "floors are listed alphabetically, and one that's damaged hides no other" {
   expect tab.is_disabled("Open fig") and not tab.has_text(css(".gallery"), "Nothing here yet.")
 }
 
+// The test's browser never promises to hold its storage.
+test "while there are floors, My floors says that the browser may clear them, even after a reload" {
+  set_time_limit(240s)
+  tab = open_tab("/")
+  warning = "This browser may clear your floors. Export makes a safe copy."
+  show_my_floors(tab)
+  expect not tab.is_visible(warning)
+  tab.click("Close")
+  keep_as(tab, "Mine")
+  for is_reloaded in [false, true] {
+    if is_reloaded { tab.reload() }
+    show_my_floors(tab)
+    expect tab.is_visible(warning)
+  }
+
+  tab.click("Remove Mine")
+  answer(tab, "Remove")
+  expect not tab.is_visible(warning)
+}
+
 test "a floor's picture shows its whole mosaic, in its own coloring" {
   set_time_limit(240s)
   tab = open_tab("/")
