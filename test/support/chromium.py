@@ -64,6 +64,18 @@ class Browser:
         self.wait_for(tab, f"!!{button}")
         self.value(tab, f"{button}.click()")
 
+    def download(self, tab, label, folder):
+        """Clicks a button, and returns the path of the file that arrives in this empty folder."""
+        self.call("Browser.setDownloadBehavior", behavior="allow", downloadPath=folder)
+        self.click(tab, label)
+        deadline = time.monotonic() + PATIENCE_SECONDS
+        while time.monotonic() < deadline:
+            for name in os.listdir(folder):
+                if not name.startswith(".") and not name.endswith(".crdownload"):
+                    return os.path.join(folder, name)
+            time.sleep(0.02)
+        sys.exit(f"No file came of {label}")
+
     def type_name(self, tab, name):
         self.wait_for(tab, "(f => f?.selectionEnd > f?.selectionStart)(document.querySelector('#floor-name'))")
         self.call("Input.insertText", tab, text=name)
