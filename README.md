@@ -18,7 +18,7 @@ All of that can be done by keyboard too: press `?` for the keys. It needs a brow
     stet prove   # proves the claims
     stet test    # runs the tests, some of them in Chromium
 
-`stet test --scripts` also grows all ten floors at their full size, aims a whole floor, opens the heaviest files, and races two tabs. `stet run slow/stuck_waterfall.stet --release` gets Waterfall stuck twice, which takes about a minute.
+`stet test --scripts` also grows all ten floors at their full size, aims a whole floor, opens the heaviest files, races two tabs, and tries each answer that a browser can give about its storage. `stet run slow/stuck_waterfall.stet --release` gets Waterfall stuck twice, which takes about a minute.
 
 ## Open questions
 
@@ -59,7 +59,12 @@ All of that can be done by keyboard too: press `?` for the keys. It needs a brow
 - **A file that's damaged, isn't a floor, or breaks the rules** is refused with the reason, and nothing changes. So is one with a count that no pouring could reach.
 - **If the browser won't store it,** the page says so, and opens the floor all the same.
 
-Whatever is done to a floor that's opened or imported, it goes on exactly as the one that was kept would have. A kept floor is lost or changed only when you replace, rename or remove it.
+Whatever is done to a floor that's opened or imported, it goes on exactly as the one that was kept would have. The page loses or changes a kept floor only when you replace, rename or remove it.
+
+**The browser may clear them all,** as when its disk runs low, unless it has promised to hold them for good. Even then they go if you clear the site's data. So only an exported file is a safe copy.
+
+- **The page asks for that promise** each time that it has stored a floor by Keep or Import, unless it has one already. It doesn't ask when you visit or open My floors. Storing never waits on the answer, or depends on it.
+- **While you have floors and there's no promise,** My floors says so in one line.
 
 ## Undo
 
@@ -139,6 +144,7 @@ These are only tested:
 - A floor that's aimed east all over grows the unaimed mosaic, turned a quarter clockwise (test/aimed_floor.stet).
 - A file that's cut short or has a byte changed is refused. A forged one that gets through runs without a panic, and the heaviest that we could make holds up the page for a few seconds (test/heaviest_files.stet).
 - A failed save, an import or a second tab loses no kept floor, even if two tabs keep at the same moment (test/two_tabs.py).
+- Keep and Import ask the browser to hold its storage, and whatever it answers, the floor is kept and My floors warns just when it should (test/lasting_storage.py).
 - No held key is more than one step (help.tests), and the rest of a double click changes nothing, whichever dialog or menu it closed (double_clicks.tests).
 - The tools and keys, and all that the page shows. The tests look in the picture for tiles, arrows, grains, springs, seams, walls, paint and aims. They use a software GPU, so the frame rate on a real one hasn't been measured.
 

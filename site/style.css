@@ -107,6 +107,7 @@ button.grow { padding-inline: 8px; }
 .gallery { width: 58rem; max-width: calc(100vw - 2rem); padding-top: 0; scroll-padding: 5rem 0; background: var(--slate); }
 .gallery > header { position: sticky; top: 0; z-index: 1; padding: 20px 0 12px; background: var(--slate); }
 .gallery h2 { margin: 0; font: 28px var(--font-heading); }
+.gallery > .hint { margin: 0 0 12px; }
 .gallery ul { display: grid; grid-template-columns: repeat(4, minmax(0, 1fr)); gap: 22px 16px; margin: 0; padding: 4px 0; list-style: none; outline: none; }
 .gallery li { display: flex; flex-direction: column; margin: 0; }
 .gallery h3 { margin: 8px 0 0; font: 16px/1.25 var(--font-heading); overflow-wrap: anywhere; }

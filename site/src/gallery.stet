@@ -73,6 +73,9 @@ pub view Gallery() {
           "Nothing here yet. Press Keep when you've made a floor that you like, or import one."
         </p>
       }
+      if my_floors.is_at_risk {
+        <p class="hint">"This browser may clear your floors. Export makes a safe copy."</p>
+      }
       <ul tabindex="-1">
         for k, card in my_floors.cards { <FloorCard card={card} place={k}/> }
       </ul>

@@ -31,6 +31,14 @@ pub var renaming_problem = ""
 pub fn show() { @is_open = true }
 pub fn close() { @is_open = false }
 
+pub live is_at_risk = not @cards.is_empty() and not shelf.is_promised
+
+task check_promise {
+  run while @is_open
+
+  await shelf.look_for_promise()
+}
+
 // The names show at once, and the pictures follow one by one.
 task read_shelf {
   run while @is_open

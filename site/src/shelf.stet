@@ -46,11 +46,15 @@ pub fn bytes_of(key: Str) -> List<u8>? {
 
 // It never replaces a floor.
 pub fn add(name: Name, bytes: [u8]) -> Outcome {
-  await in_turn(() => await put_if_free(folder + name.key(), as_file(name.text, bytes)))
+  outcome = await in_turn(() => await put_if_free(folder + name.key(), as_file(name.text, bytes)))
+  if outcome == :done { ask_for_promise() }
+  outcome
 }
 
 pub fn overwrite(name: Name, bytes: [u8]) -> Outcome {
-  await in_turn(() => await put(folder + name.key(), as_file(name.text, bytes)))
+  outcome = await in_turn(() => await put(folder + name.key(), as_file(name.text, bytes)))
+  if outcome == :done { ask_for_promise() }
+  outcome
 }
 
 pub fn rename(key: Str, name: Name) -> Outcome { await in_turn(() => await move(key, name)) }
@@ -97,4 +101,24 @@ fn put(key: Str, file: File?) -> Outcome {
   claim (result == :done) == (Storage.set_file returned true)
 
   if await Storage.set_file(key, file) { :done } else { :refused }
+}
+
+// ## Holding them for good
+
+// Until the browser promises otherwise, it's free to clear all that's stored.
+pub var is_promised = false
+
+// This asks nothing of the collector.
+pub fn look_for_promise() {
+  @is_promised = await navigator.storage.persisted() catch _ { false }
+}
+
+// The browser may put the question to the collector, who may never answer, so nothing waits on it.
+action ask_for_promise() {
+  overlap if running
+
+  await look_for_promise()
+  if @is_promised { return }
+  is_granted = await navigator.storage.persist() catch _ { false }
+  if is_granted { @is_promised = true }
 }
