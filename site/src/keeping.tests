@@ -134,6 +134,16 @@ test "with no room, it says so and offers the file, and the floor that was there
   expect kept(tab, "neon zoo") == ("Neon zoo", 0) and floor_name(tab) == "Four springs"
 }
 
+test "the file that's offered when there's no room has a name that fits, and the whole name inside" {
+  (tab, name) = (open_tab("/"), "🇬🇧".repeat(32))
+  tab.set_storage_full(true)
+  keep_as(tab, name)
+  answer(tab, "Download it as a file")
+  file = tab.downloads()[0]
+  expect file.name == "{"🇬🇧".repeat(29)}.floor"
+  expect engine.preview_of(file.body).exhibit.title() == name
+}
+
 test "of two tabs that were offered the same name, the second asks before replacing" {
   (left, right) = (open_tab("/"), open_tab("/"))
   choose_floor(right, "Empty floor")

@@ -6,7 +6,8 @@ import ./mosaic { Spring }
 import ./scenes
 import ./visitor {
   Sight, answer, choose_floor, click_twice, draw, floor_name, is_dark, is_near, keep_as, kept_file,
-  ledger, let_rest_at, listed, open_kept, open_page, pour_2000_at, press, problem, show_my_floors,
+  ledger, let_rest_at, listed, open_kept, open_page, plain_mosaic, pour_2000_at, press, problem,
+  show_my_floors,
 }
 
 with test_tabs
@@ -324,6 +325,28 @@ test "an exported floor opens in another browser, and regrows the same tiles" {
   let_rest_at(tab, 2000)
   keep_as(tab, "Again")
   expect are_same(kept_file(tab, "again"), engine.renamed(gift, "Again"))
+}
+
+test "a name that's too long for a file is shortened there, and is whole when it's imported" {
+  set_time_limit(480s)
+  (character, count, in_export, in_picture) =
+    each(("श्री", 21, 19, 18), ("🇬🇧", 32, 29, 27), ("花", 40, 40, 40))
+  (tab, name) = (plain_mosaic(), character.repeat(count))
+  keep_as(tab, name)
+  show_my_floors(tab)
+  answer(tab, "Export {name}")
+  tab.click("Close")
+  tab.set_gpu_drawing(true)
+  tab.click("Save a picture")
+  expect becomes_true(2s, () => tab.downloads().size == 2)
+  tab.set_gpu_drawing(false)
+  expect tab.downloads().map(file => file.name)
+    == ["{character.repeat(in_export)}.floor", "{character.repeat(in_picture)}, 1000 grains.png"]
+
+  elsewhere = open_tab("/", browser: "another")
+  import_bytes(elsewhere, tab.downloads()[0].body)
+  show_my_floors(elsewhere)
+  expect listed(elsewhere) == ["{name} 1,000 grains"]
 }
 
 test "a floor that's aimed and kept outlasts a reload, and grows the same lace in another browser" {
