@@ -4,6 +4,7 @@ import graphics { Texture }
 import vectors { vec2 }
 import widgets/toasts
 import ./camera { Camera }
+import ./downloads
 import ./grid { Area }
 import ./studio
 
@@ -47,7 +48,7 @@ pub action save(picture: Texture) {
     return
   }
 
-  Files.download(File([png], name))
+  downloads.offer(name, png)
 }
 
 test "a picture of the whole floor is no larger than any other" {

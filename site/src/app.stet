@@ -4,6 +4,7 @@ import widgets/dialog
 import widgets/toasts
 import widgets/tooltips
 import ./double_clicks
+import ./downloads
 import ./gallery { Gallery }
 import ./help
 import ./keeping { Keeping }
@@ -11,6 +12,9 @@ import ./panel { Panel }
 import ./stage { Stage }
 
 const config = site.Config { wasm: ["site/src/engine"] }
+
+// So every file that's downloaded has a name that fits on a disk.
+claim never uses Files.download except [downloads.offer]
 
 view Page() {
   <main

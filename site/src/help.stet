@@ -79,7 +79,12 @@ fn may_repeat(shortcut: Shortcut) -> Bool {
 
 pub view Help() {
   if @is_open {
-    <dialog.Dialog class="help" aria-label="How it works" on.close={@is_open = false} on.pointerdown={double_clicks.press(event)}>
+    <dialog.Dialog
+      class="help"
+      aria-label="How it works"
+      on.close={@is_open = false}
+      on.pointerdown={double_clicks.press(event)}
+    >
       <h2 tabindex="-1" autofocus>"How it works"</h2>
       <p>
         "Every tile carries an arrow. A grain stops on the first vacant tile that it finds. "

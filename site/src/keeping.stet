@@ -14,7 +14,7 @@ var offered = ""
 var problem = ""
 
 // What the browser wouldn't store.
-var unkept: File? = none
+var unkept: (Name, List<u8>)? = none
 
 // Only the stage has the engine, so a request waits here for its next frame.
 type Capture = idle | wanted(Name) | taken(List<u8>) | failed(Refusal)
@@ -75,7 +75,7 @@ action keep_as(typed: Text) {
     toasts.show("“{name.text}” is in My floors.", kind: :success)
   } else {
     @problem = "It wasn't kept. {shelf.no_room}"
-    @unkept = shelf.as_file(name.text, bytes)
+    @unkept = (name, bytes)
   }
 }
 
@@ -104,8 +104,8 @@ pub view Keeping() {
       on.name={keep_as(value)}
       on.close={cancel()}
     >
-      if @unkept is some(file) {
-        <button type="button" on.click={Files.download(file)}>
+      if @unkept is some((name, bytes)) {
+        <button type="button" on.click={shelf.download(name.text, bytes)}>
           <Icon name={icons.download}/>"Download it as a file"
         </button>
       }

@@ -95,7 +95,7 @@ pub action export_file(card: Card) {
   overlap if running
 
   (bytes, preview) = await fetch(card) else return
-  Files.download(shelf.as_file(preview.exhibit.title(), bytes))
+  shelf.download(preview.exhibit.title(), bytes)
 }
 
 pub action import_file(file: File) {

@@ -2,6 +2,7 @@
 // so that storing one can't disturb another.
 import browser
 import storage
+import ./downloads
 import ./engine
 import ./names { Name }
 
@@ -21,9 +22,11 @@ live other_tabs = storage.watch(folder, on.outside_change: @changes += 1)
 var turns = 0
 var outcomes = Map<Int, Outcome>()
 
-pub fn as_file(name: Str, bytes: [u8]) -> File {
+fn as_file(name: Str, bytes: [u8]) -> File {
   Files.from_bytes(name + extension, "application/octet-stream", bytes)
 }
+
+pub fn download(name: Str, bytes: [u8]) { downloads.offer(name + extension, as_file(name, bytes)) }
 
 // The name is the stored file's, so that even a damaged floor has one.
 pub data Item { key: Text, name: Text, file: File }
