@@ -18,7 +18,7 @@ All of that can be done by keyboard too: press `?` for the keys. It needs a brow
     stet prove   # proves the claims
     stet test    # runs the tests, some of them in Chromium
 
-`stet test --scripts` also grows all ten floors at their full size, aims a whole floor, opens the heaviest files, races two tabs, and tries each answer that a browser can give about its storage. `stet run slow/stuck_waterfall.stet --release` gets Waterfall stuck twice, which takes about a minute.
+`stet test --scripts` also grows all ten floors at their full size, aims a whole floor, opens the heaviest files, races two tabs, exports long names, and tries each answer that a browser can give about its storage. `stet run slow/stuck_waterfall.stet --release` gets Waterfall stuck twice, which takes about a minute.
 
 ## Open questions
 
@@ -55,7 +55,8 @@ All of that can be done by keyboard too: press `?` for the keys. It needs a brow
 
 **Export** downloads a floor as a file that's named for it. **Import** adds a file's floor to My floors, and opens it.
 
-- **It never replaces one.** A name in use gets " 2", or the lowest free number after that, and is shortened to fit. The name is the one inside the file, whatever the file is called.
+- **A name that's too long for a file** is shortened between whole characters, until the file's name has at most 238 bytes with its ending. That goes for saved pictures too. If nothing is left, or only dots, the file is called "Floor". The name inside an exported file stays whole.
+- **Import never replaces one.** A name in use gets " 2", or the lowest free number after that, and is shortened to fit. The name is the one inside the file, whatever the file is called.
 - **A file that's damaged, isn't a floor, or breaks the rules** is refused with the reason, and nothing changes. So is one with a count that no pouring could reach.
 - **If the browser won't store it,** the page says so, and opens the floor all the same.
 
@@ -128,9 +129,10 @@ These are proved, for any floor and whatever is done to it, apart from what's ma
 - **A floor that's opened from a file keeps these rules from then on,** however the file was made. Its grains add up, and its ordinary counts are within one. Nothing checks that it was really poured, so a forged file can have counts, arrows and territories that no pouring made. Reading a file can't crash, except that one sum in finding the enclosures is only checked at run time.
 - **A kept floor's file holds exactly that floor,** with its aims, record, counts of beats, name and coloring. That's checked on every Keep, by reading the file back before it's stored. Opening a file gives just the tiles, grains, springs and record that are in it. Only tested: that the check passes, that it opens under its name and coloring, and that renaming or importing changes only the name.
 - **A name is accepted just as told above,** and one that the page numbers for you is never one that it found in use. Only tested: the limit of 40, and that a numbered name fits it and has the lowest free number.
+- **A download's name keeps its ending, and has at most 238 bytes.** Only tested: that it's cut between whole characters, and no more than it has to be, and that Chromium saves it (test/long_names.py).
 - **The code that adds a floor stores it only under a name that the browser has just said is free.** A renamed floor leaves its old name only once it has been added that way. Only tested: that Keep, Import and Rename never go round that code to overwrite another floor, and that replacing and removing ask first.
 
-Apart from those last two, the proofs are about the engine that runs the floor, and not about the page. They cover the ledger's figures and each tile's state as they're handed to the page. They don't cover how those are shown, or that a click or a key makes the right change. Nor do they rule out a crash: an index or a sum that isn't proved safe is checked at run time, as is the rule that a new spring hasn't poured yet. The compiler refuses any use of random numbers or HTTP requests, and of the browser's storage outside shelf.stet (package.stet).
+Apart from those last three, the proofs are about the engine that runs the floor, and not about the page. They cover the ledger's figures and each tile's state as they're handed to the page. They don't cover how those are shown, or that a click or a key makes the right change. Nor do they rule out a crash: an index or a sum that isn't proved safe is checked at run time, as is the rule that a new spring hasn't poured yet. The compiler refuses any use of random numbers or HTTP requests, and of the browser's storage outside shelf.stet (package.stet).
 
 These are only tested:
 
@@ -177,6 +179,7 @@ It's all in site/src, with each file's tests beside it.
 | picture, faces, tilework, markers, palette | The shaders |
 | studio, pace, viewer, camera, hand, double_clicks, toolbox, album | The page's state |
 | shelf, keeping, my_floors | The browser's storage, and what's done with the floors in it |
+| downloads, file_names | The one way in which a file leaves the page, and what it's called |
 | app, stage, panel, tool_panel, inspector, help, gallery, name_form | Its views |
 
 The page uses Stet's look, icons, menus, tooltips, dialog, toasts, shortcuts, list_keys, gestures and undo, zoomable's buttons, and uploads' file button. It leaves out five parts that might have fitted. `Zoomable` scales a finished picture, whereas this one is drawn afresh at each zoom and has to be painted on. Tabs switch between panels, and the tools are modes of the pointer. `data_table` is for rows and columns, and My floors is a wall of pictures in one order. `storage.records` reads everything as the page opens, and lets the later of two tabs' saves win. `gestures.Taps` knows a double click only once it's over, and not if its halves are 400 ms apart.

@@ -5,6 +5,7 @@ import vectors { vec2 }
 import widgets/toasts
 import ./camera { Camera }
 import ./downloads
+import ./file_names
 import ./grid { Area }
 import ./studio
 
@@ -38,7 +39,7 @@ fn camera_for(area: Area) -> Camera {
 pub action save(picture: Texture) {
   overlap if running
 
-  name = "{studio.exhibit.title()}, {studio.survey.settled} grains.png"
+  name = file_names.fitted(studio.exhibit.title(), ", {studio.survey.settled} grains.png")
   bytes = Uint8ClampedArray(Uint32Array(await picture.read()).buffer)
   sheet = OffscreenCanvas(picture.width, picture.height)
   pen = sheet.get_context("2d") else panic("a new canvas has a pen")

@@ -4,6 +4,7 @@ import browser
 import storage
 import ./downloads
 import ./engine
+import ./file_names
 import ./names { Name }
 
 const folder = "floors/"
@@ -26,7 +27,9 @@ fn as_file(name: Str, bytes: [u8]) -> File {
   Files.from_bytes(name + extension, "application/octet-stream", bytes)
 }
 
-pub fn download(name: Str, bytes: [u8]) { downloads.offer(name + extension, as_file(name, bytes)) }
+pub fn download(name: Str, bytes: [u8]) {
+  downloads.offer(file_names.fitted(name, extension), as_file(name, bytes))
+}
 
 // The name is the stored file's, so that even a damaged floor has one.
 pub data Item { key: Text, name: Text, file: File }
