@@ -3,7 +3,9 @@ import ./glaze { Glaze }
 import ./grid { floor_grid }
 import ./scenes { Scene, middle }
 import ./toolbox { Tool }
-import ./visitor { Sight, choose_floor, draw, is_dark, is_golden, is_near, ledger, open_page }
+import ./visitor {
+  Sight, choose_floor, draw, is_dark, is_golden, is_near, ledger, open_page, plain_mosaic,
+}
 
 with test_tabs
 
@@ -555,6 +557,41 @@ test "a tile's card says if it has yet to take its aim" {
   expect card_at(tab, 2.0, -5.0)
     == "116 | 117 | 116 | 116 | → | Jade grain, clockwise | Turns west when its round ends"
   expect ledger(tab) == [1000, 1000, 0]
+}
+
+// It covers every tile within 20 of the middle, each way, and a little more.
+fn aim_over_middle(tab: BrowserTab, side: Str) {
+  for button in ["Aim", side] { tab.click(button) }
+  tab.type("Width", "200")
+  sight.drag(tab, -20.0, 0.0, 20.0, 0.0)
+}
+
+test "a card says that an aim is waiting, even if its round began that way" {
+  set_time_limit(480s)
+  tab = open_empty_floor()
+  aim_over_middle(tab, "East")
+  for button in ["Spring", "1,000"] { tab.click(button) }
+  sight.tap(tab, 0.0, 0.0)
+  let_finish(tab, "Springs: 1 run dry")
+  expect card_at(tab, 1.0, 0.0) == "386 | 385 | 386 | 386 | ↑ | Jade grain, clockwise | Aimed east"
+
+  aim_over_middle(tab, "East")
+  expect card_at(tab, 1.0, 0.0)
+    == "386 | 385 | 386 | 386 | ↑ | Jade grain, clockwise | Turns east when its round ends"
+  expect card_at(tab, -1.0, 0.0).ends_with("→ | Jade grain, clockwise | Aimed east")
+}
+
+test "a card says that an aim north is waiting, and says nothing if the tile was never aimed" {
+  set_time_limit(480s)
+  tab = plain_mosaic()
+  tab.click("Look")
+  expect card_at(tab, 0.0, -1.0) == "385 | 386 | 386 | 386 | ← | Jade grain, clockwise"
+
+  aim_over_middle(tab, "North")
+  tab.click("Look")
+  expect card_at(tab, 0.0, -1.0)
+    == "385 | 386 | 386 | 386 | ← | Jade grain, clockwise | Turns north when its round ends"
+  expect card_at(tab, 0.0, 1.0).ends_with("↑ | Jade grain, clockwise")
 }
 
 test "a line that's aimed by a drag or by keyboard outlasts the eraser, and is one step" {
