@@ -78,11 +78,12 @@ data Traveler {
 }
 
 // It has no rim. Whatever isn't in `tiles` is a wall. Whoever is regrowing it sets
-// `has_more_to_come`.
+// `has_more_to_come`. `yet_to_swing` has the tiles whose cards say that their aims are waiting.
 pub type PlainMosaic {
   tiles: Map<Place, Tile>,
   long_journey: Int,
   patience: Int,
+  yet_to_swing: Set<Place> = Set(),
   travelers: List<Traveler> = [],
   springs: List<Spring> = [],
   whose_turn: Size = 0,
@@ -231,6 +232,7 @@ fn PlainMosaic.step(edit self, traveler: Traveler) -> Traveler? {
   tile.sent.push(letter)
   tile.arrow = letter
   tile.turn = (tile.turn + 1) % round_of(tile.order).size
+  if tile.sent.size % 4 == 0 { _ = @yet_to_swing.swap_remove(at) }
   if tile.owes_aim { tile.take_aim() }
   tile.take_up_paint()
 
@@ -296,6 +298,7 @@ pub fn PlainMosaic.aim(edit self, places: [Place], side: Side) -> ignorable Bool
       }
 
       tile.take_up_paint()
+      _ = if tile.arrow == tile.aim { @yet_to_swing.swap_remove(place) } else { @yet_to_swing.add(place) }
     }
   }
 
@@ -314,6 +317,7 @@ pub fn expect_alike(mosaic: Mosaic, plain: PlainMosaic) {
     if tile.grain is not none { expect floor.territories[number] == tile.territory }
     expect (turnstile.order, turnstile.painted) == (tile.order, tile.painted)
     expect (turnstile.arrow().name[0], turnstile.aim.name[0]) == (tile.arrow, tile.aim)
+    expect turnstile.is_aim_waiting == plain.yet_to_swing.has(place)
     for side in Side.all {
       expect turnstile.sent(side) == tile.sent.count(letter => letter == side.name[0])
     }

@@ -185,6 +185,9 @@ pub fn Turnstile.paint(edit self, order: Order) {
 pub fn Turnstile.set_aim(edit self, side: Side) {
   claim @is_aimed_from(old self, side)
 
+  // No arrow is left pointing elsewhere without being said to wait.
+  claim @is_aim_waiting == (@arrow() != side)
+
   // Before its first grain, it's just as a sweep would leave it.
   claim if old self == Turnstile(old @painted, aim: old @aim) {
     self == Turnstile(@painted, aim: side)
