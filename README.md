@@ -20,20 +20,16 @@ All of that can be done by keyboard too: press `?` for the keys. It needs a brow
 
 `stet test --scripts` also grows all ten floors at their full size, aims a whole floor, opens the heaviest files, races two tabs, exports long names, and tries each answer that a browser can give about its storage. `stet run slow/stuck_waterfall.stet --release` gets Waterfall stuck twice, which takes about a minute.
 
-## Open questions
-
-- **May an ordinary tile finish its round before it takes its aim?** The ticket has every arrow turn at once, and the brief has an ordinary tile's counts never differ by more than one. In mid-round they can't both hold: a clockwise tile that has just sent its first grain east, if turned back north, would send its second east too. So the brief wins there, and the tile waits for three more grains at most, as it does for paint. On a mosaic at rest that's most of the tiles, whose arrows then turn only when you pour on or start over. The other ways out are to wipe the counts, which would only hide the unevenness, or to skip sides, which isn't strict rotation.
-
 ## Aiming
 
 **Aim,** on the key A, is a brush like Paint. It points the arrow of each tile that it covers north, east, south or west, and east to begin with. It never moves, adds or loses a grain, and changes no wall, paint, spring or territory.
 
 - **A tile turns on from there in its own order.** If that has the side more than once, it's the first in the Paint list. On a tile that has passed no grain, it makes no difference whether you paint or aim first.
-- **An ordinary tile whose counts aren't level finishes its round first,** and its arrow then swings to the aim, unless it was pointing that way as you aimed it. Any other tile turns at once, vacant or occupied, and even under a wall.
+- **An ordinary tile whose counts aren't level finishes its round first,** which takes three more grains at most. Its arrow then swings to the aim, unless it was pointing that way as you aimed it. On a mosaic at rest that's most of the tiles. Any other tile turns at once, vacant or occupied, and even under a wall.
 - **A round ends when the arrow is back where that round began.** That's north, until an aim is taken between two rounds. A wide, tall or falling tile that's aimed back there has ended its round, and so takes up any paint that it was waiting for.
 - **Paint and Erase leave aims alone.** To take one away, aim north.
 - **While Aim is in hand,** each tile that's aimed east, south or west shows that side's color, even if it's still finishing its round, and the rest of the mosaic is dimmed. From far away, large arrows are drawn over the color. Walls hide all this, and saved pictures and My floors don't show it.
-- **Pointing at an aimed tile reads it,** even if it's vacant, and says if it has yet to take its aim.
+- **Pointing at an aimed tile reads it,** even if it's vacant. If its arrow has yet to swing there, the card says "Turns east when its round ends", or whichever side it is, north included, until that round is over. Otherwise it says "Aimed east", or nothing for north. An older file doesn't record such a wait if the round was going to end that way anyway, so there the card says so only once you aim again.
 
 ## My floors
 
@@ -86,7 +82,7 @@ A floor is stuck once 100,000 beats in a row have passed in which no grain was p
 
 - **A stuck floor stops** on that very beat, and the page goes idle. The ledger calls the springs that were pouring "stuck", and says why, and that repainting frees the grains. They still count as traveling.
 - **A new spring, a top-up, a wall, paint, an aim or the eraser** starts the count afresh. A floor is never stuck while something has yet to come again after Start over.
-- **A stroke that changes nothing** starts it afresh too, and so lets a stuck floor run on. Start over repeats that at the same point, so that it ends with the same tiles. Turning an arrow is a change, even toward the aim that it already had.
+- **A stroke that changes nothing** starts it afresh too, and so lets a stuck floor run on. Start over repeats that at the same point, so that it ends with the same tiles. Turning an arrow is a change, even toward the aim that it already had. Changing only what a card says is none.
 - **The ledger says how many grains are walled in,** when any are.
 
 ## Choosing a floor
@@ -123,7 +119,7 @@ These are proved, for any floor and whatever is done to it, apart from what's ma
 - **Undo brings back exactly the floor from before the last step,** with its aims, springs, record and count of beats, whatever has been poured since. The name changes only when it brings back a floor that you'd left, to the one that it had as you left it. Only tested: what counts as a step, going back further, and the limit of ten.
 - **A top-up goes to every spring,** and opens one that's waiting just when the floor is at rest.
 - **Walls, paint and the eraser change just the tiles that they're given,** and no grain, territory or aim. The eraser paints clockwise. Only tested: which tiles a stroke or a ring covers.
-- **Aiming changes just the tiles that it's given,** and no grain, wall, paint, spring or territory. It starts the count toward being stuck afresh. An ordinary tile whose counts aren't level finishes its round first, as told above. Any other arrow turns at once, to the first place in its order that has that side. Pouring changes no aim. Only tested: when a wide, tall or falling tile that's aimed in mid-round ends that round, and so takes up new paint.
+- **Aiming changes just the tiles that it's given,** and no grain, wall, paint, spring or territory. It starts the count toward being stuck afresh. An ordinary tile whose counts aren't level finishes its round first, as told above, and is said to be waiting just when its arrow is left pointing elsewhere. Any other arrow turns at once, to the first place in its order that has that side. Pouring changes no aim. Only tested: when a wide, tall or falling tile that's aimed in mid-round ends that round, and so takes up new paint.
 - **A tile that's aimed and painted before its first grain is just as Start over would leave it,** whichever was done first.
 - **Starting over loses nothing from the record of your pouring.** Each spring that's placed and each top-up goes in at the present point, ahead of whatever has yet to come again. Pouring and sweeping leave the record as it is, and a wall or the eraser strikes out just the springs on its tiles. A swept floor has the same walls, paint and aims, with each arrow at its aim, and no grains or counts. Only tested: that following the record grows the same tiles.
 - **A floor that's opened from a file keeps these rules from then on,** however the file was made. Its grains add up, and its ordinary counts are within one. Nothing checks that it was really poured, so a forged file can have counts, arrows and territories that no pouring made. Reading a file can't crash, except that one sum in finding the enclosures is only checked at run time.

@@ -564,6 +564,20 @@ test "a file holds the aims, whether it's kept before the first grain or after t
   expect have_same_tiles(elsewhere, engine.mosaic)
 }
 
+test "aiming north over a mosaic says that 709 arrows wait, even from a file, and turns none" {
+  set_time_limit(120s)
+  var unaimed = grow([spring_at(0, :jade, 1000)])
+  var aimed =
+    opened(file_named("North", grow([spring_at(0, :jade, 1000)] + aim_columns(-20, 20, :north))))
+  expect aimed.mosaic.floor.turnstiles.count(turnstile => turnstile.is_aim_waiting) == 709
+  expect arrows(aimed) == arrows(unaimed)
+
+  // Every round ends on the way to 3,000 grains, and nothing is left to tell the two apart.
+  carry_out(edit unaimed, :top_up(2000))
+  carry_out(edit aimed, :top_up(2000))
+  expect have_same_tiles(aimed, unaimed.mosaic)
+}
+
 test "aims don't show in a floor's picture, where the floor is bare" {
   seen = preview_of(file_named("Bare", grow(aim_columns(0, 1, :west))))
   expect seen.thumbnail.pixels.all(pixel => pixel == 0)

@@ -426,11 +426,7 @@ pub fn Floor.would_change_paint(self, places: [Place], order: Order) -> Bool {
 }
 
 pub fn Floor.would_change_arrows(self, places: [Place], side: Side) -> Bool {
-  @grid().tiles_at(places).any(tile => {
-    var aimed = copy @turnstiles[tile]
-    aimed.set_aim(side)
-    aimed != @turnstiles[tile]
-  })
+  @grid().tiles_at(places).any(tile => @turnstiles[tile].is_changed_by_aim(side))
 }
 
 // A floor that has the same walls, painted orders and aims, before any grain was poured.

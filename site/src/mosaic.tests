@@ -1,5 +1,6 @@
 import random
 import ./plain { PlainMosaic, expect_alike }
+import ./turnstile { Turnstile }
 
 const small = Grid { width: 13, height: 9 }
 const left = Place { x: 2, y: 4 }
@@ -579,7 +580,38 @@ test "a floor that got stuck regrows the same tiles, even if idle strokes kept i
   mosaic.sweep()
   run_to_end(edit mosaic)
   expect ledger(mosaic) == ledger(first) and tally(mosaic) == tally(first)
-  expect mosaic.floor == first.floor
+  expect mosaic.floor == with_no_aim_waiting(first.floor)
+}
+
+// After Start over each arrow begins at its aim, so none is said to be waiting for it.
+fn with_no_aim_waiting(floor: Floor) -> Floor {
+  tiles = floor.tiles().map(tile => {
+    Turnstile { order, painted, turn, counts, aim, start, .. } = tile.turnstile
+    Tile {
+      ..tile,
+      turnstile: Turnstile.restored(order, painted, turn, counts, aim: aim, start: start),
+    }
+  })
+
+  Floor.restored(floor.grid(), tiles, floor.travelers, floor.poured)
+}
+
+test "an aim that only changes what a card says is an idle stroke too" {
+  var mosaic = Mosaic(small, patience: 5)
+  mosaic.build_walls(wall_down_column(9))
+  mosaic.place_spring(Spring { place: right, glaze: :madder, measure: 2 })
+  for x in 1..9 { mosaic.paint(wall_down_column(x), :falling) }
+  mosaic.place_spring(Spring { place: left, glaze: :jade, measure: 99 })
+  run_to_end(edit mosaic)
+  expect mosaic.is_stuck()
+
+  mosaic.aim([right], :north)
+  expect mosaic.floor.turnstiles[4 * 13 + 10].is_aim_waiting
+  run_to_end(edit mosaic)
+  first = copy mosaic
+  mosaic.sweep()
+  run_to_end(edit mosaic)
+  expect mosaic.beats == first.beats and mosaic.floor == with_no_aim_waiting(first.floor)
 }
 
 // A plain model of starting over is a collector who never sweeps. She takes a new plain mosaic with

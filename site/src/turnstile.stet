@@ -195,13 +195,21 @@ pub fn Turnstile.set_aim(edit self, side: Side) {
 
   turn = @order.turn_toward(side)
   if @order.is_ordinary and @turn != @start {
-    // There's nothing to wait for if it points that way now, or will as the round ends.
-    (@aim, @is_aim_waiting) = (side, turn != @turn and turn != @start)
+    (@aim, @is_aim_waiting) = (side, turn != @turn)
   } else if @turn == @start or turn == @start {
     self = begin_round(@order, @painted, side, side, @counts)
   } else {
     (@aim, @turn) = (side, turn)
   }
+}
+
+// Whether it would have another aim, or turn otherwise. It's no change to wait for an aim that it
+// already has, if its round would have ended there anyway.
+pub fn Turnstile.is_changed_by_aim(self, side: Side) -> Bool {
+  if @order.is_ordinary and side == @aim and side == @order.round[@start] { return false }
+  var aimed = copy self
+  aimed.set_aim(side)
+  aimed != self
 }
 
 // It points that way at once, from the first such place in its order, unless it's an ordinary tile
@@ -214,7 +222,7 @@ pub spec fn Turnstile.is_aimed_from(self, earlier: Turnstile, side: Side) -> Boo
     and (has_same_counts or (not earlier.order.is_ordinary and @order != earlier.order))
     and if earlier.order.is_ordinary and not is_level {
       (@order, @start, @turn) == (earlier.order, earlier.start, earlier.turn)
-        and @is_aim_waiting == (side != @arrow() and side != @order.round[@start])
+        and @is_aim_waiting == (side != @arrow())
     } else {
       @arrow() == side
         and @is_at_first_place()
