@@ -1,5 +1,5 @@
 // When a click closes a dialog or a menu, the rest of a double click would land on whatever lay
-// behind it. Stet drops that only if it's on a control and hasn't moved, and the floor is none.
+// behind it. Stet drops some of that by itself, but none that lands on the floor.
 import browser
 
 // From the end of one click to the start of the next.

@@ -298,7 +298,11 @@ pub fn PlainMosaic.aim(edit self, places: [Place], side: Side) -> ignorable Bool
       }
 
       tile.take_up_paint()
-      _ = if tile.arrow == tile.aim { @yet_to_swing.swap_remove(place) } else { @yet_to_swing.add(place) }
+      _ = if tile.arrow == tile.aim {
+        @yet_to_swing.swap_remove(place)
+      } else {
+        @yet_to_swing.add(place)
+      }
     }
   }
 
