@@ -25,7 +25,7 @@ All of that can be done by keyboard too: press `?` for the keys. It needs a brow
 **Aim,** on the key A, is a brush like Paint. It points the arrow of each tile that it covers north, east, south or west, and east to begin with. It never moves, adds or loses a grain, and changes no wall, paint, spring or territory.
 
 - **A tile turns on from there in its own order.** If that has the side more than once, it's the first in the Paint list. On a tile that has passed no grain, it makes no difference whether you paint or aim first.
-- **An ordinary tile whose counts aren't level finishes its round first,** which takes three more grains at most. Its arrow then swings to the aim, unless it was pointing that way as you aimed it. On a mosaic at rest that's most of the tiles. Any other tile turns at once, vacant or occupied, and even under a wall.
+- **An ordinary tile whose counts aren't level finishes its round first,** which takes three more grains at most. Its arrow then swings to the aim, unless it was pointing that way as you aimed it. So most arrows of a mosaic at rest turn only when you pour on or start over. Any other tile turns at once, vacant or occupied, and even under a wall.
 - **A round ends when the arrow is back where that round began.** That's north, until an aim is taken between two rounds. A wide, tall or falling tile that's aimed back there has ended its round, and so takes up any paint that it was waiting for.
 - **Paint and Erase leave aims alone.** To take one away, aim north.
 - **While Aim is in hand,** each tile that's aimed east, south or west shows that side's color, even if it's still finishing its round, and the rest of the mosaic is dimmed. From far away, large arrows are drawn over the color. Walls hide all this, and saved pictures and My floors don't show it.
@@ -125,7 +125,7 @@ These are proved, for any floor and whatever is done to it, apart from what's ma
 - **A floor that's opened from a file keeps these rules from then on,** however the file was made. Its grains add up, and its ordinary counts are within one. Nothing checks that it was really poured, so a forged file can have counts, arrows and territories that no pouring made. Reading a file can't crash, except that one sum in finding the enclosures is only checked at run time.
 - **A kept floor's file holds exactly that floor,** with its aims, record, counts of beats, name and coloring. That's checked on every Keep, by reading the file back before it's stored. Opening a file gives just the tiles, grains, springs and record that are in it. Only tested: that the check passes, that it opens under its name and coloring, and that renaming or importing changes only the name.
 - **A name is accepted just as told above,** and one that the page numbers for you is never one that it found in use. Only tested: the limit of 40, and that a numbered name fits it and has the lowest free number.
-- **A download's name keeps its ending, and has at most 238 bytes.** Only tested: that it's cut between whole characters, and no more than it has to be, and that Chromium saves it (test/long_names.py).
+- **A download's name has at most 238 bytes, and shortening one keeps its ending.** Only tested: that each download is named for its floor, that the name is cut between whole characters, and no more than it has to be, and that Chromium saves it (test/long_names.py).
 - **The code that adds a floor stores it only under a name that the browser has just said is free.** A renamed floor leaves its old name only once it has been added that way. Only tested: that Keep, Import and Rename never go round that code to overwrite another floor, and that replacing and removing ask first.
 
 Apart from those last three, the proofs are about the engine that runs the floor, and not about the page. They cover the ledger's figures and each tile's state as they're handed to the page. They don't cover how those are shown, or that a click or a key makes the right change. Nor do they rule out a crash: an index or a sum that isn't proved safe is checked at run time, as is the rule that a new spring hasn't poured yet. The compiler refuses any use of random numbers or HTTP requests, and of the browser's storage outside shelf.stet (package.stet).
