@@ -1,6 +1,7 @@
 #!/usr/bin/env python3
 # However a floor is stored, and whatever the browser then says about holding it for good, the floor
-# is kept, and My floors warns just when there's no promise. A page test can't choose the answer.
+# is kept, and My floors warns just when there's no promise. A page test's fake would leave out
+# the page's own calls to the browser.
 import sys, tempfile, time
 from support.chromium import open_browser
 

@@ -9,9 +9,12 @@ import ./gallery { Gallery }
 import ./help
 import ./keeping { Keeping }
 import ./panel { Panel }
+import ./shelf { BrowserPersistence, Persistence }
 import ./stage { Stage }
 
 const config = site.Config { wasm: ["site/src/engine"] }
+
+with Persistence = BrowserPersistence {}
 
 // So every file that's downloaded has a name that fits on a disk.
 claim never uses Files.download except [downloads.offer]

@@ -4,6 +4,7 @@ import ./engine { Engine, Work }
 import ./faces { Coloring }
 import ./mosaic { Spring }
 import ./scenes
+import ./shelf { Persistence }
 import ./visitor {
   Sight, answer, choose_floor, click_twice, draw, floor_name, is_dark, is_near, keep_as, kept_file,
   ledger, let_rest_at, listed, open_kept, open_page, plain_mosaic, pour_2000_at, press, problem,
@@ -136,8 +137,16 @@ test "floors are listed alphabetically, and one that's damaged hides no other" {
   expect tab.is_disabled("Open fig") and not tab.has_text(css(".gallery"), "Nothing here yet.")
 }
 
-// The test's browser never promises to hold its storage.
-test "while there are floors, My floors says that the browser may clear them, even after a reload" {
+// Chromium itself says yes or no as it sees fit.
+type NoPromises {}
+
+NoPromises is Persistence {
+  fn is_promised(self) -> Persistence.is_promised { :no }
+  fn ask(self) -> Persistence.ask { :no }
+}
+
+test "while there are floors, My floors says that the browser may clear them, even after a reload"
+    with Persistence = NoPromises {} {
   set_time_limit(240s)
   tab = open_tab("/")
   warning = "This browser may clear your floors. Export makes a safe copy."

@@ -111,20 +111,33 @@ fn put(key: Str, file: File?) -> Outcome {
 
 // ## Holding them for good
 
+// Only `ask` may put a question to the collector.
+pub port Persistence {
+  is_promised() within forever -> yes | no
+  ask() within forever -> yes | no
+}
+
+pub data BrowserPersistence {}
+
+pub BrowserPersistence is Persistence {
+  fn is_promised(self) -> Persistence.is_promised {
+    if (await navigator.storage.persisted() catch _ { false }) { :yes } else { :no }
+  }
+
+  fn ask(self) -> Persistence.ask {
+    if (await navigator.storage.persist() catch _ { false }) { :yes } else { :no }
+  }
+}
+
 // Until the browser promises otherwise, it's free to clear all that's stored.
 pub var is_promised = false
 
-// This asks nothing of the collector.
-pub fn look_for_promise() {
-  @is_promised = await navigator.storage.persisted() catch _ { false }
-}
+pub fn look_for_promise() { @is_promised = await Persistence.is_promised() is :yes }
 
-// The browser may put the question to the collector, who may never answer, so nothing waits on it.
+// The collector may never answer, so nothing waits on it.
 action ask_for_promise() {
   overlap if running
 
   await look_for_promise()
-  if @is_promised { return }
-  is_granted = await navigator.storage.persist() catch _ { false }
-  if is_granted { @is_promised = true }
+  if not @is_promised and await Persistence.ask() is :yes { @is_promised = true }
 }
