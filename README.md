@@ -41,7 +41,7 @@ All of that can be done by keyboard too: press `?` for the keys. It needs a brow
 - **If the browser has no room or refuses,** the page says so, and offers the floor as a file.
 - **A floor can't be kept or imported** if its springs, its traveling grains and the entries in its record come to more than 50,000. The built-in floors stay under 2,000, and a spring or a top-up adds one or two.
 
-**My floors** lists them alphabetically, ignoring case and accents, each with a picture of its whole mosaic and its settled grains. The arrow keys, or a name's first letters, find one.
+**My floors** lists them alphabetically, ignoring case and accents, each with a picture of its whole mosaic and its settled grains. Names that begin with Ø, Ł, Đ or Æ come after Z, and "10" comes before "9". The arrow keys, or a name's first letters, find one.
 
 - **Opening** shows everything that's on the floor, in the coloring that it was kept in. Otherwise it's like choosing a floor. N and the tour go from one of yours to Four springs.
 - **Renaming** to another floor's name is refused. If the floor on the screen has the old name, it takes the new one.
@@ -53,7 +53,7 @@ All of that can be done by keyboard too: press `?` for the keys. It needs a brow
 
 - **A name that's too long for a file** is shortened between whole characters, until the file's name has at most 238 bytes with its ending. That goes for saved pictures too. If nothing is left, or only dots, the file is called "Floor". The name inside an exported file stays whole.
 - **Import never replaces one.** A name in use gets " 2", or the lowest free number after that, and is shortened to fit. The name is the one inside the file, whatever the file is called.
-- **A file that's damaged, isn't a floor, or breaks the rules** is refused with the reason, and nothing changes. So is one with a count that no pouring could reach.
+- **A file that's damaged, isn't a floor, or breaks the rules** is refused with the reason, and nothing changes. So is one with a count above 10^15. A smaller count that no pouring could reach gets through.
 - **If the browser won't store it,** the page says so, and opens the floor all the same.
 
 Whatever is done to a floor that's opened or imported, it goes on exactly as the one that was kept would have. The page loses or changes a kept floor only when you replace, rename or remove it.
@@ -83,6 +83,7 @@ A floor is stuck once 100,000 beats in a row have passed in which no grain was p
 - **A stuck floor stops** on that very beat, and the page goes idle. The ledger calls the springs that were pouring "stuck", and says why, and that repainting frees the grains. They still count as traveling.
 - **A new spring, a top-up, a wall, paint, an aim or the eraser** starts the count afresh. A floor is never stuck while something has yet to come again after Start over.
 - **A stroke that changes nothing** starts it afresh too, and so lets a stuck floor run on. Start over repeats that at the same point, so that it ends with the same tiles. Turning an arrow is a change, even toward the aim that it already had. Changing only what a card says is none.
+- **A dab of other paint in a stuck basin** can leave it "pouring" for millions of beats, since any step from that tile starts the count afresh.
 - **The ledger says how many grains are walled in,** when any are.
 
 ## Choosing a floor
@@ -91,7 +92,7 @@ Choosing a floor, by the menu or N, keeps the pause, and shows the new floor as 
 
 ## Double clicks
 
-When a click or a tap closes a dialog or a menu, the rest of a double click reaches nothing that lay behind it, whether that's the floor, the panel or another dialog. That means a press within half a second of the last one's end, and within 10 pixels of it, or 40 for a finger or a pen. Any other press works as ever, and so do quick clicks on the floor itself.
+When a click or a tap closes a dialog or a menu, the rest of a double click reaches nothing that lay behind it, whether that's the floor, the panel or another dialog. That means a press within half a second of the last one's end, and within 10 pixels of it, or 40 for a finger or a pen. Any other press works as ever, and so do quick clicks on the floor itself. A toast is neither a dialog nor a menu, so a double click on its close button reaches the floor.
 
 ## Starting over
 
@@ -159,7 +160,7 @@ These are only tested:
 - **A spring that has stopped,** whether dry or out of room, wears a broad gold collar in a dark band, so that it can be found in the lace.
 - **Fast arrows** would flicker, so at speed the picture takes them less than twice a second, and fades from one pattern to the next.
 - **The tour waits** while the floor is paused or pressed, and once you've moved or zoomed it, until you press Show all.
-- **A saved picture** shows the whole mosaic as it stands, in the chosen coloring, with no springs, traveling grains or guides for the brush.
+- **A saved picture** shows the whole mosaic as it stands, in the chosen coloring, with no springs, traveling grains or guides for the brush. It can be lost without a word if the GPU goes just then. One that's asked for with no GPU is taken later, of whichever floor is showing.
 - **Nothing is kept** when the page is closed, except the floors that you keep or import, and the files that you save. Nothing is sent anywhere.
 
 ## The code
@@ -180,4 +181,4 @@ It's all in site/src, with each file's tests beside it.
 
 The page uses Stet's look, icons, menus, tooltips, dialog, toasts, shortcuts, list_keys, gestures and undo, zoomable's buttons, and uploads' file button. It leaves out five parts that might have fitted. `Zoomable` scales a finished picture, whereas this one is drawn afresh at each zoom and has to be painted on. Tabs switch between panels, and the tools are modes of the pointer. `data_table` is for rows and columns, and My floors is a wall of pictures in one order. `storage.records` reads everything as the page opens, and lets the later of two tabs' saves win. `gestures.Taps` knows a double click only once it's over, and not if its halves are 400 ms apart.
 
-Each step that can be undone keeps a whole copy of the floor, which is about 11 MB. A finished built-in floor's file is under 0.8 MB. Its types are recorded in saved/, but its tiles hold each order and glaze by number, so add new ones at the ends of those tables. A file that has aims is refused as damaged by a page from before there were any.
+Each step that can be undone keeps a whole copy of the floor, which is about 11 MB. A finished built-in floor's file is under 0.8 MB. Its types are recorded in saved/, but its tiles hold each order and glaze by number, so add new ones at the ends of those tables. A page from before Aim calls an aimed file damaged, though it's sound.
