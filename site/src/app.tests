@@ -1,8 +1,9 @@
-import test_tabs { BrowserTab, becomes_true, css, open_tab, role, wait }
+import test_tabs { BrowserTab, css, open_tab, role, wait }
 import ./glaze { Glaze }
 import ./scenes { Scene }
 import ./visitor {
-  Sight, choose_floor, draw, floor_name, is_dark, is_golden, is_near, keep_as, ledger, open_page,
+  Sight, are_same, choose_floor, draw, floor_name, is_dark, is_golden, is_near, keep_as, ledger,
+  open_page, open_paused_floor, save_picture,
 }
 
 with test_tabs
@@ -87,9 +88,7 @@ test "choosing a floor lays it out, and ends the tour" {
 
 test "a spring doesn't pour on an empty floor that was chosen while paused" {
   set_time_limit(480s)
-  tab = open_page()
-  tab.click("Pause")
-  choose_floor(tab, "Empty floor")
+  tab = open_paused_floor()
   Sight.reaching(60).tap(tab, 0.0, 0.0)
   wait(1s)
   expect ledger(tab) == [0, 0, 0] and tab.is_visible("Springs: 1 pouring")
@@ -239,10 +238,7 @@ test "saving a picture downloads a PNG that's named for the floor" {
   set_time_limit(480s)
   tab = open_page()
   tab.click("Pause")
-  tab.set_gpu_drawing(true)
-  tab.click("Save a picture")
-  expect becomes_true(2s, () => tab.downloads().size == 1)
-  file = tab.downloads()[0]
+  file = save_picture(tab)
   expect file.name == "Four springs, 124 grains.png" and file.body[1..].starts_with("PNG")
 
   // It's 12 tiles square, and has a margin of 4.
@@ -252,18 +248,6 @@ test "saving a picture downloads a PNG that's named for the floor" {
   expect file.body.size > 50_000
 }
 
-fn save_picture(tab: BrowserTab) -> List<u8> {
-  saved = tab.downloads().size
-  tab.set_gpu_drawing(true)
-  tab.click("Save a picture")
-  expect becomes_true(2s, () => tab.downloads().size > saved)
-  tab.set_gpu_drawing(false)
-  tab.downloads()[saved].body
-}
-
-// A PNG is too long to print.
-fn are_same(a: [u8], b: [u8]) -> Bool { a == b }
-
 test "a saved picture isn't washed with paint or aims because their brush is in hand" {
   set_time_limit(480s)
   tab = open_page()
@@ -271,9 +255,9 @@ test "a saved picture isn't washed with paint or aims because their brush is in 
   tab.click(each("Paint", "Aim"))
   Sight.reaching(7).tap(tab, -4.0, -4.0)
   wait(10s)
-  with_brush = save_picture(tab)
+  with_brush = save_picture(tab).body
   tab.click("Look")
-  expect are_same(with_brush, save_picture(tab))
+  expect are_same(with_brush, save_picture(tab).body)
 }
 
 test "a saved picture depends on the mosaic and the coloring, and on nothing else" {
@@ -284,15 +268,15 @@ test "a saved picture depends on the mosaic and the coloring, and on nothing els
   tab.click("Pause")
 
   // On the screen, arrows are still swinging round and new tiles are still shining.
-  in_haste = save_picture(tab)
+  in_haste = save_picture(tab).body
   tab.click("Zoom in")
   tab.click("Erase")
   Sight.reaching(7).point(tab, 0.0, 0.0)
   wait(10s)
-  expect are_same(in_haste, save_picture(tab))
+  expect are_same(in_haste, save_picture(tab).body)
 
   tab.click("Lace")
-  expect not are_same(in_haste, save_picture(tab))
+  expect not are_same(in_haste, save_picture(tab).body)
 }
 
 test "keys work the panel, and the help lists them" {

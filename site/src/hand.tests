@@ -4,19 +4,11 @@ import ./grid { floor_grid }
 import ./scenes { Scene, middle }
 import ./toolbox { Tool }
 import ./visitor {
-  Sight, choose_floor, draw, is_dark, is_golden, is_near, ledger, open_page, plain_mosaic,
+  Sight, card_at, choose_floor, draw, is_dark, is_golden, is_near, ledger, open_empty_floor,
+  open_page, plain_mosaic, pour_1000, press_keys, sight,
 }
 
 with test_tabs
-
-const sight = Sight.reaching(60)
-
-fn open_empty_floor() -> BrowserTab {
-  tab = open_page()
-  choose_floor(tab, "Empty floor")
-  tab.type("Pace", "100")
-  tab
-}
 
 fn let_finish(tab: BrowserTab, springs: Str) {
   expect becomes_true(5s, () => tab.texts(css(".ledger p")) == [springs] and ledger(tab)[2] == 0)
@@ -177,10 +169,7 @@ test "what's begun on one floor is never finished on the next" {
 
 test "pointing at a tile outlines it, and reads the counts sent through its sides" {
   set_time_limit(480s)
-  tab = open_empty_floor()
-  tab.click("1,000")
-  sight.tap(tab, 0.0, 0.0)
-  let_finish(tab, "Springs: 1 run dry")
+  tab = plain_mosaic()
   sight.point(tab, 40.0, 0.0)
   wait(200ms)
   expect not tab.is_visible(css(".inspector"))
@@ -286,10 +275,7 @@ test "Start over pours again a spring that was replaced, until another floor is 
 
 test "each top-up pours what it says, by button or by key, and comes again after starting over" {
   set_time_limit(480s)
-  tab = open_empty_floor()
-  tab.click("1,000")
-  sight.tap(tab, 0.0, 0.0)
-  let_finish(tab, "Springs: 1 run dry")
+  tab = plain_mosaic()
   tab.click("+1,000")
   tab.click("+10,000")
   tab.press("m")
@@ -435,10 +421,6 @@ test "the ledger says how many grains are walled in, until their walls are erase
 
 // ## By keyboard
 
-fn press_keys(tab: BrowserTab, keys: Str) {
-  for key in keys.split(' ') { tab.press(key) }
-}
-
 test "with only a keyboard, a collector builds a ring, fills it, and reads a tile" {
   set_time_limit(480s)
   tab = open_empty_floor()
@@ -519,13 +501,6 @@ test "the keyboard changes nothing until Enter has been pressed at both ends, ea
 
 // ## Aiming
 
-// The counts, the arrow and the rest of the tile's card. A bare tile has no card.
-fn card_at(tab: BrowserTab, x: F64, y: F64) -> Text {
-  sight.point(tab, x, y)
-  wait(200ms)
-  tab.texts(css(".compass > *, .compass ~ p")).join(" | ")
-}
-
 test "a tile that's aimed east can be read while it's vacant, and a spring turns on from there" {
   set_time_limit(480s)
   tab = open_empty_floor()
@@ -539,18 +514,13 @@ test "a tile that's aimed east can be read while it's vacant, and a spring turns
   // Every tile is aimed east now, so these are an unaimed spring's counts.
   tab.type("Width", "200")
   sight.tap(tab, 0.0, 0.0)
-  for button in ["Spring", "1,000"] { tab.click(button) }
-  sight.tap(tab, 0.0, 0.0)
-  let_finish(tab, "Springs: 1 run dry")
+  pour_1000(tab)
   expect card_at(tab, 0.0, 0.0) == "636 | 636 | 636 | 636 | → | Jade grain, clockwise | Aimed east"
 }
 
 test "a tile's card says if it has yet to take its aim" {
   set_time_limit(480s)
-  tab = open_empty_floor()
-  tab.click("1,000")
-  sight.tap(tab, 0.0, 0.0)
-  let_finish(tab, "Springs: 1 run dry")
+  tab = plain_mosaic()
   for button in ["Aim", "West"] { tab.click(button) }
   sight.tap(tab, 0.0, 0.0)
   expect card_at(tab, 0.0, 0.0) == "636 | 636 | 636 | 636 | ← | Jade grain, clockwise | Aimed west"
@@ -570,9 +540,7 @@ test "a card says that an aim is waiting, even if its round began that way" {
   set_time_limit(480s)
   tab = open_empty_floor()
   aim_over_middle(tab, "East")
-  for button in ["Spring", "1,000"] { tab.click(button) }
-  sight.tap(tab, 0.0, 0.0)
-  let_finish(tab, "Springs: 1 run dry")
+  pour_1000(tab)
   expect card_at(tab, 1.0, 0.0) == "386 | 385 | 386 | 386 | ↑ | Jade grain, clockwise | Aimed east"
 
   aim_over_middle(tab, "East")

@@ -1,7 +1,7 @@
 // Held keys. These go through the list of shortcuts, so they'll try one that's added later.
 import test_tabs { BrowserTab, css, wait }
 import ./scenes { Scene }
-import ./visitor { Sight, choose_floor, open_page, press }
+import ./visitor { hold_key, open_paused_floor, press, repeat_key, sight }
 
 with test_tabs
 
@@ -19,24 +19,15 @@ fn undo_all(tab: BrowserTab) -> Int {
 // It's one step.
 fn place_spring(tab: BrowserTab) {
   tab.click("Spring")
-  Sight.reaching(60).tap(tab, 0.0, 0.0)
+  sight.tap(tab, 0.0, 0.0)
   wait(100ms)
-}
-
-fn open_paused_floor() -> BrowserTab {
-  tab = open_page()
-  tab.click("Pause")
-  choose_floor(tab, "Empty floor")
-  tab
 }
 
 // The steps that a key makes if it's held, on a floor that has a spring.
 fn steps_from_holding(tab: BrowserTab, key: Str, focus: Str) -> Int {
   place_spring(tab)
   tab.focus(focus)
-  tab.key_down(key)
-  for _ in 0..3 { tab.key_repeat(key) }
-  tab.key_up(key)
+  hold_key(tab, key, repeats: 3)
   tab.press("escape")
   undo_all(tab) - 1
 }
@@ -63,7 +54,7 @@ test "a held key makes no second step, even once the floor has been worked on ag
     place_spring(tab)
     tab.key_down(key)
     place_spring(tab)
-    tab.key_repeat(key)
+    repeat_key(tab, key, 1)
     tab.key_up(key)
     expect (key, undo_all(tab)) == (key, 3)
   }
@@ -74,12 +65,10 @@ test "the keys that move over the floor repeat, and so does N" {
   tab = open_paused_floor()
   tab.press("a")
   tab.type("Width", "2")
-  Sight.reaching(60).tap(tab, 3.0, 0.0)
+  sight.tap(tab, 3.0, 0.0)
   tab.focus(css("canvas"))
   for key in ["right", "n"] {
-    tab.key_down(key)
-    for _ in 0..2 { tab.key_repeat(key) }
-    tab.key_up(key)
+    hold_key(tab, key, repeats: 2)
     wait(200ms)
     expect tab.is_visible(if key == "n" { Scene.all[2].title } else { "Aimed east" })
   }

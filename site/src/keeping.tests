@@ -1,8 +1,8 @@
 // Keep, as a collector meets it. A floor can be kept without a GPU, so most of these have none.
-import test_tabs { BrowserTab, becomes_true, css, open_tab, wait }
+import test_tabs { BrowserTab, css, open_tab, wait }
 import ./visitor {
-  Sight, answer, choose_floor, click_twice, floor_name, keep_as, kept_file, ledger, open_page,
-  plain_mosaic, press, problem,
+  answer, choose_floor, click_twice, floor_name, keep_as, kept_file, ledger, open_page,
+  plain_mosaic, press, problem, save_picture, sight,
 }
 
 with test_tabs
@@ -35,10 +35,7 @@ test "Keep ends the tour, holds the floor still while it asks, and names it and 
   expect tab.attribute("Spring", "aria-pressed") == "true"
 
   tab.click("Pause")
-  tab.set_gpu_drawing(true)
-  tab.click("Save a picture")
-  expect becomes_true(2s, () => tab.downloads().size == 1)
-  expect tab.downloads()[0].name == "Neon zoo, {ledger(tab)[1]} grains.png"
+  expect save_picture(tab).name == "Neon zoo, {ledger(tab)[1]} grains.png"
 }
 
 test "the button and each of the keys ask, and Escape keeps nothing" {
@@ -70,7 +67,7 @@ test "a double click on Keep it or Cancel leaves the floor alone, unlike two cli
 
   for button in ["Pause", "Spring"] { tab.click(button) }
   for x in [0.0, 1.0] {
-    Sight.reaching(60).tap(tab, x, 0.0)
+    sight.tap(tab, x, 0.0)
     wait(250ms)
   }
 

@@ -1,14 +1,14 @@
 // My floors, as a collector meets it.
-import test_tabs { BrowserTab, becomes_true, css, open_tab, wait }
+import test_tabs { BrowserTab, css, open_tab, wait }
 import ./engine { Engine, Work }
 import ./faces { Coloring }
 import ./mosaic { Spring }
 import ./scenes
 import ./shelf { Persistence }
 import ./visitor {
-  Sight, answer, choose_floor, click_twice, draw, floor_name, is_dark, is_near, keep_as, kept_file,
-  ledger, let_rest_at, listed, open_kept, open_page, plain_mosaic, pour_2000_at, press, problem,
-  show_my_floors,
+  Sight, answer, are_same, choose_floor, click_twice, draw, floor_name, is_dark, is_near, keep_as,
+  kept_file, ledger, let_rest_at, listed, open_kept, open_page, plain_mosaic, pour_2000_at, press,
+  problem, save_picture, show_my_floors, sight,
 }
 
 with test_tabs
@@ -30,9 +30,6 @@ fn disc(name: Str, grains: Size, coloring: Coloring = :glazes) -> List<u8> {
 
   engine.file_of(handle, name, coloring)
 }
-
-// Whether two files hold the same floor. They're too long to print.
-fn are_same(a: [u8]?, b: [u8]?) -> Bool { a == b }
 
 test "a kept floor outlasts a reload, opens as it was, and regrows the same tiles" {
   set_time_limit(480s)
@@ -345,10 +342,7 @@ test "a name that's too long for a file is shortened there, and is whole when it
   show_my_floors(tab)
   answer(tab, "Export {name}")
   tab.click("Close")
-  tab.set_gpu_drawing(true)
-  tab.click("Save a picture")
-  expect becomes_true(2s, () => tab.downloads().size == 2)
-  tab.set_gpu_drawing(false)
+  _ = save_picture(tab)
   expect tab.downloads().map(file => file.name)
     == ["{character.repeat(in_export)}.floor", "{character.repeat(in_picture)}, 1000 grains.png"]
 
@@ -364,7 +358,7 @@ test "a floor that's aimed and kept outlasts a reload, and grows the same lace i
   choose_floor(tab, "Empty floor")
   for button in ["Aim", "South"] { tab.click(button) }
   tab.type("Width", "4")
-  for x in -20..0 { Sight.reaching(60).drag(tab, F64(x), -20.0, F64(x), 20.0) }
+  for x in -20..0 { sight.drag(tab, F64(x), -20.0, F64(x), 20.0) }
   keep_as(tab, "Half")
   tab.reload()
   tab.type("Pace", "100")
@@ -417,17 +411,14 @@ test "a file that's refused leaves My floors, the floor on the screen and Undo a
   tab.click("Pause")
   tab.click("+1")
   keep_as(tab, "Mine")
-  tab.set_gpu_drawing(true)
-  tab.click("Save a picture")
-  expect becomes_true(2s, () => tab.downloads().size == 1)
-  tab.set_gpu_drawing(false)
+  picture = save_picture(tab)
 
   gift = disc("Gift", 2000, coloring: :lace)
   var changed = copy gift
   changed[gift.size / 2] ^= 1
   for (bytes, reason) in [
     (List<u8>(), "The file is empty."),
-    (tab.downloads()[0].body, "The file isn't a floor."),
+    (picture.body, "The file isn't a floor."),
     (gift[..gift.size / 2], "The file is damaged."),
     (changed, "The file is damaged."),
     (

@@ -2,20 +2,11 @@
 import test_tabs { BrowserTab, becomes_true, css, role, wait }
 import ./toolbox { Tool }
 import ./visitor {
-  Sight, answer, choose_floor, draw, floor_name, is_dark, is_golden, keep_as, kept_file, ledger,
-  let_rest_at, open_page, plain_mosaic, pour_2000_at, press,
+  Sight, answer, choose_floor, draw, floor_name, hold_key, is_dark, is_golden, keep_as, kept_file,
+  ledger, let_rest_at, open_page, open_paused_floor, plain_mosaic, pour_2000_at, press, sight,
 }
 
 with test_tabs
-
-const sight = Sight.reaching(60)
-
-fn open_paused_floor() -> BrowserTab {
-  tab = open_page()
-  tab.click("Pause")
-  choose_floor(tab, "Empty floor")
-  tab
-}
 
 // It takes several frames, and leaves the pointer down.
 fn drag_through_middle(tab: BrowserTab) {
@@ -162,9 +153,7 @@ test "Undo leaves the view, the tool and the coloring, and a held key takes back
   tab.click("Lace")
   tab.click("Wall")
   for y in [-20.0, -40.0] { sight.drag(tab, -5.0, y, 5.0, y) }
-  tab.key_down("z")
-  tab.key_repeat("z")
-  tab.key_up("z")
+  hold_key(tab, "z", repeats: 1)
   wait(1s)
   draw(tab)
   expect is_golden(sight.color(tab, 0.0, -20.0)) and is_dark(sight.color(tab, 0.0, -40.0))
@@ -184,16 +173,6 @@ test "a spring that's undone gives back its glaze, unless one has been chosen si
 }
 
 // ## Held keys
-
-fn hold_key(tab: BrowserTab, key: Str) {
-  tab.key_down(key)
-  for _ in 0..12 {
-    wait(30ms)
-    tab.key_repeat(key)
-  }
-
-  tab.key_up(key)
-}
 
 // The floor's file holds every tile. It's kept under one name, so that two can be compared.
 fn snapshot(tab: BrowserTab) -> List<u8> {

@@ -1,5 +1,5 @@
 // Helpers for the tests that open the page.
-import test_tabs { BrowserTab, TestColor, becomes_true, css, open_blank_tab, role, wait }
+import test_tabs { BrowserTab, TestColor, TestFile, becomes_true, css, open_blank_tab, role, wait }
 
 // The panel takes 296 pixels of the window, which leaves a square canvas.
 const canvas_size = 546.0
@@ -22,6 +22,21 @@ pub fn choose_floor(tab: BrowserTab, title: Str) {
   wait(200ms)
 }
 
+// The pace is at its fastest.
+pub fn open_empty_floor() -> BrowserTab {
+  tab = open_page()
+  choose_floor(tab, "Empty floor")
+  tab.type("Pace", "100")
+  tab
+}
+
+pub fn open_paused_floor() -> BrowserTab {
+  tab = open_page()
+  tab.click("Pause")
+  choose_floor(tab, "Empty floor")
+  tab
+}
+
 pub fn floor_name(tab: BrowserTab) -> Text { tab.texts("Floor")[0] }
 
 pub fn draw(tab: BrowserTab) {
@@ -41,6 +56,24 @@ pub fn press(tab: BrowserTab, key: Str) {
   wait(200ms)
 }
 
+pub fn press_keys(tab: BrowserTab, keys: Str) {
+  for key in keys.split(' ') { tab.press(key) }
+}
+
+pub fn hold_key(tab: BrowserTab, key: Str, repeats: Int = 12) {
+  tab.key_down(key)
+  repeat_key(tab, key, repeats)
+  tab.key_up(key)
+}
+
+// The key has to be down already.
+pub fn repeat_key(tab: BrowserTab, key: Str, repeats: Int) {
+  for _ in 0..repeats {
+    wait(30ms)
+    tab.key_repeat(key)
+  }
+}
+
 // Clicks the target's middle, and then whatever has come to be there.
 pub fn click_twice(tab: BrowserTab, target: Str, apart: Duration) {
   tab.hover(target)
@@ -56,14 +89,17 @@ pub fn let_rest_at(tab: BrowserTab, grains: Int) {
   expect becomes_true(5s, () => ledger(tab) == [grains, grains, 0])
 }
 
-// A spring of 1,000 has come to rest on Empty floor, `x` tiles east of the middle.
-pub fn plain_mosaic(x: F64 = 0.0) -> BrowserTab {
-  tab = open_page()
-  choose_floor(tab, "Empty floor")
-  tab.type("Pace", "100")
-  tab.click("1,000")
-  Sight.reaching(60).tap(tab, x, 0.0)
+// Lets a spring of 1,000 come to rest on Empty floor, `x` tiles east of the middle.
+pub fn pour_1000(tab: BrowserTab, x: F64 = 0.0) {
+  for button in ["Spring", "1,000"] { tab.click(button) }
+  sight.tap(tab, x, 0.0)
   let_rest_at(tab, 1000)
+  expect tab.texts(css(".ledger p")) == ["Springs: 1 run dry"]
+}
+
+pub fn plain_mosaic(x: F64 = 0.0) -> BrowserTab {
+  tab = open_empty_floor()
+  pour_1000(tab, x: x)
   tab
 }
 
@@ -74,6 +110,20 @@ pub fn pour_2000_at(x: F64) -> BrowserTab {
   tab
 }
 
+pub fn save_picture(tab: BrowserTab) -> TestFile {
+  saved = tab.downloads().size
+  tab.set_gpu_drawing(true)
+  tab.click("Save a picture")
+  expect becomes_true(2s, () => tab.downloads().size == saved + 1)
+  tab.set_gpu_drawing(false)
+  tab.downloads()[saved]
+}
+
+// An `expect` that compared two files itself would print them both if it failed.
+pub fn are_same(a: [u8]?, b: [u8]?) -> Bool { a == b }
+
+// ## Looking at the floor
+
 // A camera that's centered on the middle tile. Positions are in tiles from the middle of that one.
 pub data Sight { tile_size: F64 }
 
@@ -81,6 +131,9 @@ pub data Sight { tile_size: F64 }
 pub fn Sight.reaching(reach: Int) -> Sight {
   Sight { tile_size: canvas_size / (F64(2 * reach + 1) * 1.08 + 2.0) }
 }
+
+// How Empty floor is seen.
+pub const sight = Sight.reaching(60)
 
 pub fn Sight.pixel(self, tiles: F64) -> F64 { canvas_size / 2.0 + tiles * @tile_size }
 
@@ -103,6 +156,13 @@ pub fn Sight.drag(self, tab: BrowserTab, x: F64, y: F64, to_x: F64, to_y: F64) {
   tab.pointer_down()
   @point(tab, to_x, to_y)
   tab.pointer_up()
+}
+
+// The counts, the arrow and the rest of the tile's card. A bare tile has no card.
+pub fn card_at(tab: BrowserTab, x: F64, y: F64) -> Text {
+  sight.point(tab, x, y)
+  wait(200ms)
+  tab.texts(css(".compass > *, .compass ~ p")).join(" | ")
 }
 
 pub fn is_near(color: TestColor, hex: u32, slack: Int = 24) -> Bool {
