@@ -1,18 +1,13 @@
 // Gets Waterfall stuck with +10,000, and then again by starting over.
-import /site/src/engine { Command, Engine, Work }
-
-fn finish(edit handle: Engine) {
-  while not engine.survey(handle).has_stopped() {
-    _ = engine.run(edit handle, Work { beats: 100_000, grains: 9999, steps: 9_999_999 })
-  }
-}
+import /site/src/engine { Command }
+import /test/support/full_size { run_to_end }
 
 fn main() -> u8 {
   var handle = engine.open(:waterfall), endings = Set<List<u32>>()
-  finish(edit handle)
+  run_to_end(edit handle)
   for command in [Command.top_up(10_000), :sweep] {
     engine.obey(edit handle, command)
-    finish(edit handle)
+    run_to_end(edit handle)
     seen = engine.survey(handle)
     stuck = seen.springs.count(((_, flow)) => flow == :stuck)
     Console.print("{seen.poured} poured, {seen.settled} settled, {stuck} springs stuck")

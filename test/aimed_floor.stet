@@ -1,13 +1,8 @@
 // Aims every tile of One spring at its full size, before the first grain and again after the last.
-import /site/src/engine { Engine, Reading, Work }
-import /site/src/grid { Place, Side, floor_grid }
+import /site/src/engine { Engine }
+import /site/src/grid { Place, Side }
 import /site/src/scenes { middle }
-
-fn finish(edit handle: Engine) {
-  while not engine.survey(handle).has_stopped() {
-    _ = engine.run(edit handle, Work { beats: 100_000, grains: 9999, steps: 9_999_999 })
-  }
-}
+import /test/support/full_size { every_tile, run_to_end }
 
 // It takes two drags of the widest brush, from one end of the floor to the other.
 fn aim_everywhere(edit handle: Engine, side: Side) {
@@ -17,10 +12,6 @@ fn aim_everywhere(edit handle: Engine, side: Side) {
   }
 
   Console.print("Aiming {side.name} took {Clock.monotonic() - start}")
-}
-
-fn readings(handle: Engine) -> List<Reading?> {
-  List.filled_by(floor_grid.size(), tile => engine.inspect(handle, floor_grid.place_of(tile)))
 }
 
 // Whether the second has the first's grains and counts, turned a quarter clockwise.
@@ -41,8 +32,8 @@ fn is_turned(unaimed: Engine, aimed: Engine) -> Bool {
 fn main() -> u8 {
   var unaimed = engine.open(:one_spring), aimed = engine.open(:one_spring)
   aim_everywhere(edit aimed, :east)
-  finish(edit unaimed)
-  finish(edit aimed)
+  run_to_end(edit unaimed)
+  run_to_end(edit aimed)
   if engine.survey(aimed).settled != 67_000 or not is_turned(unaimed, aimed) {
     Log.line("Aimed east, One spring isn't the unaimed one turned a quarter clockwise")
     return 1
@@ -52,7 +43,7 @@ fn main() -> u8 {
   file = engine.file_of(aimed, "Aimed", :glazes)
   Console.print("Its file has {file.size} bytes.")
   engine.obey(edit unaimed, :open_file(file))
-  if file.size >= 2_000_000 or readings(unaimed) != readings(aimed) {
+  if file.size >= 2_000_000 or every_tile(unaimed) != every_tile(aimed) {
     Log.line("The aimed floor didn't come back as it was, from a small file")
     return 1
   }

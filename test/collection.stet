@@ -1,7 +1,8 @@
 // Grows each floor of the collection at its full size. One that never came to rest would hold up
 // the tour for good. Each must also fit in a file of under 2 MB.
-import /site/src/engine { Engine, Work }
+import /site/src/engine { Engine }
 import /site/src/scenes { Scene }
+import /test/support/full_size { run_to_end }
 
 // The longest takes 15 million.
 const most_beats = 100_000_000
@@ -28,11 +29,8 @@ fn fingerprint(codes: [u32]) -> u64 {
 }
 
 fn grows_as_before(scene: Scene) -> Bool {
-  var handle = engine.open(scene), beats = 0
-  while beats < most_beats and not engine.survey(handle).has_stopped() {
-    beats += engine.run(edit handle, Work { beats: 100_000, grains: 9999, steps: 9_999_999 }).beats
-  }
-
+  var handle = engine.open(scene)
+  beats = run_to_end(edit handle, most_beats: most_beats)
   (seen, hash) = (engine.survey(handle), fingerprint(engine.tile_codes(handle)))
   Console.print("{scene.title}: {seen.settled} grains within {beats} beats, fingerprint {hash}")
   seen.is_at_rest

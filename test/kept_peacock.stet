@@ -1,12 +1,6 @@
 // Keeps Peacock in mid-pour, and grows it to its full size both from that file and left alone.
-import /site/src/engine { Engine, Reading, Work }
-import /site/src/grid { floor_grid }
-
-fn finish(edit handle: Engine) {
-  while not engine.survey(handle).has_stopped() {
-    _ = engine.run(edit handle, Work { beats: 100_000, grains: 9999, steps: 9_999_999 })
-  }
-}
+import /site/src/engine { Work }
+import /test/support/full_size { every_tile, run_to_end }
 
 fn main() -> u8 {
   var left_alone = engine.open(:peacock), reopened = engine.open(:four_springs)
@@ -18,18 +12,12 @@ fn main() -> u8 {
     return 1
   }
 
-  finish(edit left_alone)
-  finish(edit reopened)
-  if engine.survey(reopened).settled != 47_000 or readings(reopened) != readings(left_alone) {
+  run_to_end(edit left_alone)
+  run_to_end(edit reopened)
+  if engine.survey(reopened).settled != 47_000 or every_tile(reopened) != every_tile(left_alone) {
     Log.line("Peacock ended differently for having been kept")
     return 1
   }
 
   0
-}
-
-// Every tile's code, and its counts.
-fn readings(handle: Engine) -> (List<u32>, List<Reading?>) {
-  places = List.filled_by(floor_grid.size(), tile => floor_grid.place_of(tile))
-  (engine.tile_codes(handle), places.map(place => engine.inspect(handle, place)))
 }

@@ -1,10 +1,10 @@
 // Grows One spring at its full size, with and without a ring that's undone along the way.
-import /site/src/engine { Command, Reading, Work }
-import /site/src/grid { floor_grid }
+import /site/src/engine { Command, Work }
 import /site/src/scenes
+import /test/support/full_size { EveryTile, every_tile, run_to_end }
 
-// It pours a while before each command, and returns every tile's code and reading.
-fn grow(commands: [Command]) -> (List<u32>, List<Reading?>) {
+// It pours a while before each command.
+fn grow(commands: [Command]) -> EveryTile {
   var handle = engine.open(:one_spring)
   a_while = Work { beats: 100_000, grains: 2000, steps: 9_999_999 }
   for command in commands {
@@ -12,9 +12,8 @@ fn grow(commands: [Command]) -> (List<u32>, List<Reading?>) {
     engine.obey(edit handle, command)
   }
 
-  while not engine.survey(handle).has_stopped() { _ = engine.run(edit handle, a_while) }
-  places = List.filled_by(floor_grid.size(), tile => floor_grid.place_of(tile))
-  (engine.tile_codes(handle), places.map(place => engine.inspect(handle, place)))
+  run_to_end(edit handle)
+  every_tile(handle)
 }
 
 fn main() -> u8 {

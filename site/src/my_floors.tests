@@ -1,6 +1,6 @@
 // My floors, as a collector meets it.
 import test_tabs { BrowserTab, css, open_tab, wait }
-import ./engine { Engine, Work }
+import /test/support/full_size { run_to_end }
 import ./faces { Coloring }
 import ./mosaic { Spring }
 import ./scenes
@@ -24,10 +24,7 @@ fn disc(name: Str, grains: Size, coloring: Coloring = :glazes) -> List<u8> {
     measure: grains,
   }))
 
-  while not engine.survey(handle).has_stopped() {
-    _ = engine.run(edit handle, Work { beats: 9999, grains: 9999, steps: 999_999 })
-  }
-
+  run_to_end(edit handle)
   engine.file_of(handle, name, coloring)
 }
 
