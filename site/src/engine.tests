@@ -55,6 +55,46 @@ test "the extent takes in a spring once it has opened, and not before" {
   expect survey(engine).extent == Area { left: 233, top: 150, right: 290, bottom: 150 }
 }
 
+// ## Paint
+
+// Paints every tile within 30 of the middle, each way.
+fn paint_square(order: Order) -> List<Command> {
+  List.filled_by(61, k => {
+    Command.paint(:stroke(Place { x: 210 + k, y: 120 }, Place { x: 210 + k, y: 180 }, 1), order)
+  })
+}
+
+test "counterclockwise paint grows the mirror image of the plain mosaic" {
+  set_time_limit(120s)
+  plain = grow([spring_at(0, :jade, 1000)])
+  mirrored = grow(paint_square(:counterclockwise) + [spring_at(0, :jade, 1000)])
+  expect arrows(mirrored) == [291, 212, 239, 258]
+  expect inspect(mirrored, Place { x: 238, y: 145 })
+    == Reading { order: :counterclockwise, arrow: :west, sent: [116, 116, 116, 117], grain: :jade }
+
+  for x in -20..=20 {
+    for y in 130..=170 {
+      tile = inspect(plain, Place { x: 240 + x, y }) else panic("it's open")
+      image = inspect(mirrored, Place { x: 240 - x, y }) else panic("it's open")
+      expect image.grain == tile.grain and image.sent == [0, 3, 2, 1].map(k => tile.sent[k])
+    }
+  }
+}
+
+test "a wide tile that's painted clockwise is read as before, until more grains end its round" {
+  set_time_limit(120s)
+  var engine = grow(paint_square(:wide) + [spring_at(0, :jade, 1000)])
+  wide = Reading { order: :wide, arrow: :east, sent: [446, 893, 446, 892], grain: :jade }
+  expect inspect(engine, east(0)) == wide
+  for command in paint_square(:clockwise) { carry_out(edit engine, command) }
+  expect inspect(engine, east(0)) == wide
+
+  carry_out(edit engine, :top_up(1000))
+  expect ledger(engine) == (2000, 2000, 0)
+  expect inspect(engine, east(0))
+    == Reading { order: :clockwise, arrow: :south, sent: [743, 744, 744, 743], grain: :jade }
+}
+
 // ## Starting over
 
 // Places are counted in tiles east of the middle.

@@ -4,8 +4,8 @@ import ./grid { floor_grid }
 import ./scenes { Scene, middle }
 import ./toolbox { Tool }
 import ./visitor {
-  Sight, card_at, choose_floor, draw, is_dark, is_golden, is_near, ledger, open_empty_floor,
-  open_page, plain_mosaic, pour_1000, press_keys, sight,
+  Sight, card_at, choose_floor, draw, is_dark, is_golden, is_near, keep_as, ledger, let_rest_at,
+  open_empty_floor, open_kept, open_page, plain_mosaic, pour_1000, press_keys, sight,
 }
 
 with test_tabs
@@ -560,6 +560,26 @@ test "a card says that an aim north is waiting, and says nothing if the tile was
   expect card_at(tab, 0.0, -1.0)
     == "385 | 386 | 386 | 386 | ← | Jade grain, clockwise | Turns north when its round ends"
   expect card_at(tab, 0.0, 1.0).ends_with("↑ | Jade grain, clockwise")
+}
+
+test "Start over ends an aim's wait, Undo brings it back, and a kept floor still has it" {
+  set_time_limit(480s)
+  tab = plain_mosaic()
+  card = "385 | 386 | 386 | 386 | ← | Jade grain, clockwise"
+  waiting = "{card} | Turns north when its round ends"
+  aim_over_middle(tab, "North")
+  expect card_at(tab, 0.0, -1.0) == waiting
+  tab.click("Start over")
+  let_rest_at(tab, 1000)
+  expect card_at(tab, 0.0, -1.0) == card
+  tab.click("Undo")
+  expect card_at(tab, 0.0, -1.0) == waiting
+
+  // The disc reaches 18 tiles, and a kept floor's view 6 more.
+  keep_as(tab, "North")
+  tab.reload()
+  open_kept(tab, "North")
+  expect card_at(tab, 0.0, -1.0, from: Sight.reaching(24)) == waiting
 }
 
 test "a line that's aimed by a drag or by keyboard outlasts the eraser, and is one step" {

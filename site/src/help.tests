@@ -1,7 +1,9 @@
 // Held keys. These go through the list of shortcuts, so they'll try one that's added later.
 import test_tabs { BrowserTab, css, wait }
 import ./scenes { Scene }
-import ./visitor { hold_key, open_paused_floor, press, repeat_key, sight }
+import ./visitor {
+  floor_name, hold_key, ledger, open_paused_floor, plain_mosaic, press, repeat_key, sight,
+}
 
 with test_tabs
 
@@ -72,4 +74,24 @@ test "the keys that move over the floor repeat, and so does N" {
     wait(200ms)
     expect tab.is_visible(if key == "n" { Scene.all[2].title } else { "Aimed east" })
   }
+}
+
+test "a held N goes no further once Undo has brought a floor back, and a fresh press does" {
+  set_time_limit(480s)
+  tab = plain_mosaic()
+  tab.click("Pause")
+  tab.key_down("n")
+  repeat_key(tab, "n", 12)
+  expect floor_name(tab) == "Waterfall"
+
+  tab.click("Undo")
+  for repeats in [0, 3] {
+    repeat_key(tab, "n", repeats)
+    wait(200ms)
+    expect floor_name(tab) == "Empty floor" and ledger(tab) == [1000, 1000, 0]
+  }
+
+  tab.key_up("n")
+  press(tab, "n")
+  expect floor_name(tab) == "Four springs"
 }

@@ -1,8 +1,8 @@
 // Keep, as a collector meets it. A floor can be kept without a GPU, so most of these have none.
 import test_tabs { BrowserTab, css, open_tab, wait }
 import ./visitor {
-  answer, choose_floor, click_twice, floor_name, keep_as, kept_file, ledger, open_page,
-  plain_mosaic, press, problem, save_picture, sight,
+  answer, choose_floor, click_twice, draw, floor_name, is_golden, keep_as, kept_file, ledger,
+  open_empty_floor, open_page, plain_mosaic, press, press_keys, problem, save_picture, sight,
 }
 
 with test_tabs
@@ -46,6 +46,20 @@ test "the button and each of the keys ask, and Escape keeps nothing" {
   expect is_asking(tab) and tab.is_focused("Name")
   press(tab, "escape")
   expect not is_asking(tab) and floor_name(tab) == "Empty floor" and kept(tab, "my floor 1") is none
+}
+
+test "Keep drops a ring that was begun by keyboard, even if nothing is kept" {
+  set_time_limit(480s)
+  tab = open_empty_floor()
+  tab.focus(css("canvas"))
+  press_keys(tab, "r up down enter shift+right")
+  for key in ["ctrl+s", "escape", "enter"] { press(tab, key) }
+  expect tab.is_disabled("Undo")
+
+  // That Enter began another ring, around the tile that's 10 east.
+  press_keys(tab, "shift+left enter")
+  draw(tab)
+  expect tab.is_enabled("Undo") and is_golden(sight.color(tab, 20.0, 0.0))
 }
 
 test "a double click on Keep it or Cancel leaves the floor alone, unlike two clicks on the floor" {

@@ -131,6 +131,15 @@ test "floors are listed alphabetically, and one that's damaged hides no other" {
   expect tab.is_disabled("Open fig") and not tab.has_text(css(".gallery"), "Nothing here yet.")
 }
 
+test "Ø is listed after Z, and 10 before 9" {
+  set_time_limit(240s)
+  tab = open_tab("/")
+  for name in ["Zebra", "Øresund", "Örebro", "My floor 9", "My floor 10"] { keep_as(tab, name) }
+  show_my_floors(tab)
+  expect tab.texts(css(".gallery h3"))
+    == ["My floor 10", "My floor 9", "Örebro", "Zebra", "Øresund"]
+}
+
 // Chromium itself says yes or no as it sees fit.
 type NoPromises {}
 
@@ -347,6 +356,16 @@ test "a name that's too long for a file is shortened there, and is whole when it
   import_bytes(elsewhere, tab.downloads()[0].body)
   show_my_floors(elsewhere)
   expect listed(elsewhere) == ["{name} 1,000 grains"]
+}
+
+test "a floor whose name is only dots keeps it, though its files are called Floor" {
+  set_time_limit(480s)
+  tab = plain_mosaic()
+  keep_as(tab, "...")
+  expect save_picture(tab).name == "Floor, 1000 grains.png"
+  show_my_floors(tab)
+  answer(tab, "Export ...")
+  expect tab.downloads()[1].name == "Floor.floor" and listed(tab) == ["... 1,000 grains"]
 }
 
 test "a floor that's aimed and kept outlasts a reload, and grows the same lace in another browser" {

@@ -23,6 +23,7 @@ test "names that differ only in case are the same, in any alphabet" {
 test "the order is alphabetical, whatever the case and the accents" {
   expect ["Zebra", "Neon zoo", "Éclair", "halfway", "ember"].sorted_by(text => alphabetical(text))
     == ["Éclair", "ember", "halfway", "Neon zoo", "Zebra"]
+  expect alphabetical(each("Øresund", "Łódź", "Đakovo", "Ærø")) > alphabetical("Zebra")
 }
 
 test "a new floor is offered the lowest free number" {

@@ -2,8 +2,9 @@
 import test_tabs { BrowserTab, becomes_true, css, role, wait }
 import ./toolbox { Tool }
 import ./visitor {
-  Sight, answer, choose_floor, draw, floor_name, hold_key, is_dark, is_golden, keep_as, kept_file,
-  ledger, let_rest_at, open_page, open_paused_floor, plain_mosaic, pour_2000_at, press, sight,
+  Sight, answer, choose_floor, click_twice, draw, floor_name, hold_key, is_dark, is_golden, keep_as,
+  kept_file, ledger, let_rest_at, open_page, open_paused_floor, plain_mosaic, pour_2000_at, press,
+  sight,
 }
 
 with test_tabs
@@ -38,6 +39,15 @@ test "the button and each of the keys take back a step" {
 
   tab.click("Help")
   expect tab.has_text(css("dialog .shortcuts"), "Undo")
+}
+
+test "a double click on a top-up is two steps, and one on Undo takes both back" {
+  set_time_limit(480s)
+  tab = plain_mosaic()
+  click_twice(tab, "+1,000", 250ms)
+  let_rest_at(tab, 3000)
+  click_twice(tab, "Undo", 250ms)
+  expect ledger(tab) == [1000, 1000, 0]
 }
 
 test "after N twelve times, one Undo brings the work back, shown whole, and ends the tour" {

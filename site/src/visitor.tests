@@ -159,8 +159,8 @@ pub fn Sight.drag(self, tab: BrowserTab, x: F64, y: F64, to_x: F64, to_y: F64) {
 }
 
 // The counts, the arrow and the rest of the tile's card. A bare tile has no card.
-pub fn card_at(tab: BrowserTab, x: F64, y: F64) -> Text {
-  sight.point(tab, x, y)
+pub fn card_at(tab: BrowserTab, x: F64, y: F64, from: Sight = sight) -> Text {
+  from.point(tab, x, y)
   wait(200ms)
   tab.texts(css(".compass > *, .compass ~ p")).join(" | ")
 }
