@@ -54,7 +54,17 @@ pub type Command =
   | erase(Figure)
   | undo
 
-pub fn Command.is_leaving(self) -> Bool { self is :open(_) | :open_next | :open_file(_) }
+// What a command is to Undo. The page goes by this too, for its button and for held keys.
+pub type Kind = work | leaving | undoing | no_step
+
+pub fn Command.kind(self) -> Kind {
+  match self {
+    :sweep | :top_up(_) | :place_spring(_) | :begin_stroke => :work
+    :open(_) | :open_next | :open_file(_) => :leaving
+    :undo => :undoing
+    :give_name(_) | :build(_) | :paint(_, _) | :aim(_, _) | :erase(_) => :no_step
+  }
+}
 
 // Returns the step that it took back, if any.
 export fn obey(edit engine: Engine, command: Command) -> ignorable Command? {
@@ -109,14 +119,20 @@ export fn obey(edit engine: Engine, command: Command) -> ignorable Command? {
   none
 }
 
+// Work is a step unless there's nothing for it to act on. Leaving is one only after work.
 fn Engine.is_step(self, command: Command) -> Bool {
+  match command.kind() {
+    :work => not @has_no_use_for(command)
+    :leaving => @visit.last_step?.kind() == :work
+    :undoing | :no_step => false
+  }
+}
+
+fn Engine.has_no_use_for(self, command: Command) -> Bool {
   match command {
-    :open(_) | :open_next | :open_file(_) =>
-      @visit.last_step is some(step) and not step.is_leaving()
-    :top_up(_) => not @mosaic.springs.is_empty()
-    :place_spring(spring) => inspect(self, spring.place) is not none
-    :sweep | :begin_stroke => true
-    :give_name(_) | :build(_) | :paint(_, _) | :aim(_, _) | :erase(_) | :undo => false
+    :top_up(_) => @mosaic.springs.is_empty()
+    :place_spring(spring) => inspect(self, spring.place) is none
+    else => false
   }
 }
 
@@ -135,7 +151,7 @@ fn Engine.undo(edit self) -> Command? {
   step = copy @visit.last_step
   var state = (copy @mosaic, copy @visit)
   if not @history.undo(edit state) { return none }
-  if step?.is_leaving() != true { state.1.exhibit = @visit.exhibit }
+  if step?.kind() != :leaving { state.1.exhibit = @visit.exhibit }
   (@mosaic, @visit) = state
   step
 }

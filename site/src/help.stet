@@ -3,23 +3,14 @@ import widgets/dialog
 import widgets/shortcuts { Command }
 import ./album
 import ./double_clicks
+import ./engine
 import ./faces { Coloring }
 import ./keeping
 import ./studio
 import ./toolbox { Tool }
 import ./viewer
 
-type Shortcut =
-  | take_up(Tool)
-  | pause
-  | pour
-  | start_over
-  | undo
-  | next_floor
-  | next_coloring
-  | save
-  | keep
-  | help
+type Shortcut = take_up(Tool) | ask(engine.Command) | pause | next_coloring | save | keep | help
 
 const commands: List<Command<Shortcut>> = [
   Command { id: :take_up(:look), label: "Look", keys: "l" },
@@ -30,11 +21,11 @@ const commands: List<Command<Shortcut>> = [
   Command { id: :take_up(:aim), label: "Aim", keys: "a" },
   Command { id: :take_up(:erase), label: "Erase", keys: "e" },
   Command { id: :pause, label: "Pause or resume", keys: "k" },
-  Command { id: :undo, label: "Undo", keys: "z" },
-  Command { id: :undo, label: "Undo", keys: "mod+z" },
-  Command { id: :pour, label: "Pour 1,000 more", keys: "m" },
-  Command { id: :start_over, label: "Start over", keys: "o" },
-  Command { id: :next_floor, label: "Next floor", keys: "n" },
+  Command { id: :ask(:undo), label: "Undo", keys: "z" },
+  Command { id: :ask(:undo), label: "Undo", keys: "mod+z" },
+  Command { id: :ask(:top_up(1000)), label: "Pour 1,000 more", keys: "m" },
+  Command { id: :ask(:sweep), label: "Start over", keys: "o" },
+  Command { id: :ask(:open_next), label: "Next floor", keys: "n" },
   Command { id: :next_coloring, label: "Next coloring", keys: "c" },
   Command { id: :save, label: "Save a picture", keys: "d" },
   Command { id: :keep, label: "Keep this floor", keys: "mod+s" },
@@ -49,14 +40,10 @@ pub fn open() { @is_open = true }
 // Returns whether the key is a shortcut.
 pub fn hear(key: KeyEvent) -> ignorable Bool {
   shortcut = @listener.press(key, commands) else return false
-  if key.repeat and not may_repeat(shortcut) { return true }
   match shortcut {
     :take_up(tool) => toolbox.take_up(tool)
+    :ask(command) => if not key.repeat or studio.may_repeat(command) { studio.ask(command) }
     :pause => studio.set_paused(not studio.is_paused)
-    :pour => studio.ask(:top_up(1000))
-    :start_over => studio.start_over()
-    :undo => studio.undo()
-    :next_floor => studio.choose_next()
     :next_coloring =>
       viewer.set_coloring(Coloring.all[(Int(viewer.coloring) + 1) % Coloring.all.size])
     :save => album.request_picture()
@@ -65,16 +52,6 @@ pub fn hear(key: KeyEvent) -> ignorable Bool {
   }
 
   true
-}
-
-// A key that's held a moment too long mustn't fill all ten of Undo's steps, or take them all back.
-// Leaving a floor is no step until it has been worked on.
-fn may_repeat(shortcut: Shortcut) -> Bool {
-  match shortcut {
-    :pour | :start_over | :undo => false
-    :next_floor => studio.is_passing_through
-    :take_up(_) | :pause | :next_coloring | :save | :keep | :help => true
-  }
 }
 
 pub view Help() {

@@ -33,7 +33,7 @@ view Collection() {
         for scene in Scene.all {
           <menus.Option
             selected={studio.exhibit == :built_in(scene)}
-            on.click={studio.choose(scene)}
+            on.click={studio.ask(:open(scene))}
           >
             {scene.title}
           </menus.Option>
@@ -96,7 +96,7 @@ view Pouring() {
       <button
         data-tip="Take back the last step"
         disabled={not studio.can_undo}
-        on.click={studio.undo()}
+        on.click={studio.ask(:undo)}
       >
         "Undo"
       </button>
@@ -116,7 +116,7 @@ view Pouring() {
         class="icon"
         aria-label="Start over"
         data-tip="Sweep up the grains and start over"
-        on.click={studio.start_over()}
+        on.click={studio.ask(:sweep)}
       >
         <Icon name={icons.rotate_ccw}/>
       </button>

@@ -29,23 +29,37 @@ pub var is_touring = true
 pub var is_held = false
 
 // The last thing that was asked for was the next floor.
-pub var is_passing_through = false
+var is_passing_through = false
 
 var is_admired = false
 var commands: List<Command> = [:open(:four_springs)]
 
 // ## Asking
 
-// Whoever changes the floor will want to see what comes of it, so that ends the tour.
+// Work that's waiting for its frame can be undone too, though the engine may yet find that it's no
+// step. Leaving needn't count here, since the work that makes it a step already does.
+pub live can_undo = @survey.can_undo or @commands.any(command => command.kind() == :work)
+
+// Whatever the collector asks for, she'll want to see what comes of it, so it ends the tour.
 pub fn ask(command: Command) {
+  if command is :undo {
+    if not @can_undo { return }
+    hand.take_away()
+  }
+
   @is_passing_through = command is :open_next
-  @commands.push(command)
   set_touring(false)
+  send(command)
 }
 
-pub fn choose(chosen: Scene) {
-  ask(:open(chosen))
-  begin(:built_in(chosen))
+// Whether a key that's held down may ask for this again. It mustn't fill all ten of Undo's steps,
+// or take them all back. Leaving a floor that has only been passed through is no step.
+pub fn may_repeat(command: Command) -> Bool {
+  match command.kind() {
+    :work | :undoing => false
+    :leaving => @is_passing_through
+    :no_step => true
+  }
 }
 
 pub fn open_file(bytes: [u8], preview: Preview) {
@@ -54,25 +68,20 @@ pub fn open_file(bytes: [u8], preview: Preview) {
   viewer.set_coloring(preview.coloring)
 }
 
-// The engine works out which floor is next, since an Undo may be waiting to bring another back.
-pub fn choose_next() {
-  ask(:open_next)
-  begin(:built_in(@exhibit.next_on_tour()))
-}
+// A name is no change to the floor, so the tour may go on.
+pub fn give_name(name: Str) { send(:give_name(name)) }
 
-pub fn start_over() {
-  ask(:sweep)
-  restart_pace(brisk)
-}
-
-// A step that's still waiting for its frame can be undone too.
-pub live can_undo = @survey.can_undo
-  or @commands.any(command => command is :sweep | :top_up(_) | :place_spring(_) | :begin_stroke)
-
-pub fn undo() {
-  if not @can_undo { return }
-  hand.take_away()
-  ask(:undo)
+// Queues a command, and shows at once what the page can foresee of it. The engine has the last word
+// on which floor is next, since an Undo may be waiting to bring another back.
+fn send(command: Command) {
+  @commands.push(command)
+  match command {
+    :open(scene) => begin(:built_in(scene))
+    :open_next => begin(:built_in(@exhibit.next_on_tour()))
+    :give_name(name) => @exhibit = @exhibit.named(name)
+    :sweep => restart_pace(brisk)
+    else => {}
+  }
 }
 
 pub fn hold() {
@@ -82,11 +91,6 @@ pub fn hold() {
 }
 
 pub fn release() { @is_held = false }
-
-pub fn give_name(name: Str) {
-  @commands.push(:give_name(name))
-  @exhibit = @exhibit.named(name)
-}
 
 pub fn set_pace(level: F64) { @tempo = Pace.held_at(level) }
 pub fn set_paused(wanted: Bool) { @is_paused = wanted }
@@ -126,8 +130,9 @@ task tour {
   await sleep(time_to_admire)
   @is_admired = true
   await sleep(time_to_fade)
-  @commands.push(:open_next)
-  begin(:built_in(@exhibit.next_on_tour()))
+
+  // To `ask` would end the tour.
+  send(:open_next)
 }
 
 // ## Running
@@ -138,7 +143,7 @@ pub fn advance(edit handle: Engine, seconds: F64) -> Bool {
   var has_come_back = false
   for command in replace(edit @commands, []) {
     undone = engine.obey(edit handle, command) else continue
-    if undone.is_leaving() { has_come_back = true }
+    if undone.kind() == :leaving { has_come_back = true }
     if undone is :place_spring(spring) { toolbox.give_back(spring.glaze) }
   }
 
