@@ -144,7 +144,7 @@ These are only tested:
 - A file that's cut short or has a byte changed is refused. A forged one that gets through runs without a panic, and the heaviest that we could make holds up the page for a few seconds (test/heaviest_files.stet).
 - A failed save, an import or a second tab loses no kept floor, even if two tabs keep at the same moment (test/two_tabs.py).
 - Keep and Import ask the browser to hold its storage, and whatever it answers, the floor is kept and My floors warns just when it should (test/lasting_storage.py).
-- No held key is more than one step (help.tests), and the rest of a double click changes nothing, whichever dialog or menu it closed (double_clicks.tests).
+- No held key is more than one step (shortcut_keys.tests), and the rest of a double click changes nothing, whichever dialog or menu it closed (double_clicks.tests).
 - The tools and keys, and all that the page shows. The tests look in the picture for tiles, arrows, grains, springs, seams, walls, paint and aims. They use a software GPU, so the frame rate on a real one hasn't been measured.
 
 ## Where the brief was silent

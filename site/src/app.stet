@@ -10,6 +10,7 @@ import ./help
 import ./keeping { Keeping }
 import ./panel { Panel }
 import ./shelf { BrowserPersistence, Persistence }
+import ./shortcut_keys
 import ./stage { Stage }
 
 const config = site.Config { wasm: ["site/src/engine"] }
@@ -22,7 +23,7 @@ claim never uses Files.download except [downloads.offer]
 view Page() {
   <main
     class="studio dark"
-    on.keydown={help.hear(event)}
+    on.keydown={shortcut_keys.hear(event)}
     on.pointerdown={double_clicks.press(event)}
     on.pointerup={double_clicks.lift(event)}
   >

@@ -1,4 +1,4 @@
-import test_tabs { BrowserTab, css, open_tab, role, wait }
+import test_tabs { BrowserTab, css, open_tab, wait }
 import ./glaze { Glaze }
 import ./scenes { Scene }
 import ./visitor {
@@ -113,15 +113,6 @@ test "every floor waits at its beginning if it's chosen while paused, by the men
   tab.click("Resume")
   wait(500ms)
   expect ledger(tab)[0] > 130
-}
-
-test "no letter but K pauses or resumes" {
-  (tab, is_paused) = (open_tab("/"), each(false, true))
-  if is_paused { tab.press("k") }
-  for letter in "abcdefghijlmnopqrstuvwxyz".chars {
-    tab.press("{letter}")
-    expect tab.is_visible(if is_paused { "Resume" } else { "Pause" })
-  }
 }
 
 test "the tour goes on once a floor has been at rest for a while" {
@@ -279,67 +270,6 @@ test "a saved picture depends on the mosaic and the coloring, and on nothing els
   expect not are_same(in_haste, save_picture(tab).body)
 }
 
-test "keys work the panel, and the help lists them" {
-  tab = open_tab("/")
-  tab.press("w")
-  expect tab.is_visible("Drag to build a wall. Grains bounce off it.")
-  tab.press("k")
-  expect tab.is_visible("Resume")
-  tab.press("c")
-  expect tab.attribute("Arrows", "aria-pressed") == "true"
-  tab.press("n")
-  expect tab.has_text(css(".caption"), "Each pane has a spring")
-
-  tab.press("?")
-  expect tab.has_text(css("dialog"), "Pour 1,000 more")
-  expect tab.has_text(css("dialog .shortcuts"), "Aim") and tab.has_text(css("dialog"), "aim north")
-  tab.click("Close")
-  expect tab.count(css("dialog")) == 0
-}
-
-test "N goes from Empty floor to Four springs" {
-  tab = open_tab("/")
-  choose_floor(tab, "Empty floor")
-  tab.press_in(css("canvas"), "n")
-  expect floor_name(tab) == "Four springs"
-}
-
-test "each tool has its key" {
-  tab = open_tab("/")
-  for tool in ["Look", "Spring", "Wall", "Ring", "Paint", "Aim", "Erase"] {
-    tab.press(tool[..1].lower_ascii())
-    expect tab.texts(css(".tools [aria-pressed=true]")) == [tool]
-  }
-}
-
-test "while the Floor menu is closed, each shortcut works once, and leaves it closed" {
-  tab = open_tab("/")
-  choose_floor(tab, "Empty floor")
-  for tool in ["Wall", "Look", "Spring", "Ring", "Paint", "Aim", "Erase"] {
-    tab.press(tool[..1].lower_ascii())
-    expect tab.texts(css(".tools [aria-pressed=true]")) == [tool]
-    expect tab.count(role(:option)) == 0 and tab.is_focused("Floor")
-  }
-
-  for key in ["k", "c", "n", "m", "o", "d"] {
-    tab.press(key)
-    expect tab.count(role(:option)) == 0 and tab.is_focused("Floor")
-  }
-
-  expect tab.is_visible("Resume") and tab.attribute("Arrows", "aria-pressed") == "true"
-  expect floor_name(tab) == "Four springs"
-  tab.press("?")
-  expect tab.is_focused(css("dialog h2")) and tab.count(role(:option)) == 0
-}
-
-test "while the Floor menu is open, a letter finds a floor and is no shortcut" {
-  tab = open_tab("/")
-  if each(false, true) { tab.click("Floor") } else { tab.press_in("Floor", "down") }
-  tab.press("w")
-  tab.press("enter")
-  expect floor_name(tab) == "Waterfall" and tab.attribute("Spring", "aria-pressed") == "true"
-}
-
 test "a top-up or Start over ends the tour" {
   tab = open_tab("/")
   expect tab.is_checked("Tour")
@@ -353,13 +283,6 @@ test "on a phone the floor is above the panel, and nothing spills over the side"
   (floor, panel) = (tab.bounding_box(css("canvas")), tab.bounding_box(css(".panel")))
   expect floor.width == 360.0 and floor.height > 360.0 and not floor.overlaps(panel)
   expect not tab.overflows_horizontally(css(".panel"))
-}
-
-test "on a phone the help opens at its heading" {
-  tab = open_tab("/")
-  tab.resize(360, 600)
-  tab.click("Help")
-  expect tab.bounding_box(css("dialog h2")).y > 0.0
 }
 
 test "the panel fits a window 800 pixels tall, with any tool, any caption and the longest name" {

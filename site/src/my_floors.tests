@@ -509,12 +509,3 @@ test "keys find a floor, and open, rename, export or remove it" {
   expect floor_name(tab) == "b" and kept_file(tab, "a") is none and tab.is_focused("My floors")
   expect tab.attribute("Spring", "aria-pressed") == "true"
 }
-
-test "the help tells of keeping and trading floors" {
-  tab = open_tab("/")
-  tab.click("Help")
-  expect tab.has_text(css("dialog .shortcuts"), "Keep this floor")
-  for words in ["My floors", "rename", "remove", "export", "import"] {
-    expect tab.has_text(css("dialog"), words)
-  }
-}

@@ -10,6 +10,7 @@ import ./mosaic { Flow }
 import ./my_floors
 import ./pace
 import ./scenes { Scene }
+import ./shortcut_keys
 import ./studio
 import ./tool_panel { Tools }
 import ./viewer
@@ -65,7 +66,7 @@ view Collection() {
 action pass_on_shortcut(key: KeyEvent) {
   overlap if running
 
-  if not help.hear(key) { return }
+  if not shortcut_keys.hear(key) { return }
   key.stop_propagation()
   await next_draw()
   menus.close_menu()

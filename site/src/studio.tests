@@ -1,10 +1,9 @@
 // Undo, as a collector meets it.
-import test_tabs { BrowserTab, becomes_true, css, role, wait }
+import test_tabs { BrowserTab, becomes_true, role, wait }
 import ./toolbox { Tool }
 import ./visitor {
-  Sight, answer, choose_floor, click_twice, draw, floor_name, hold_key, is_dark, is_golden, keep_as,
-  kept_file, ledger, let_rest_at, open_page, open_paused_floor, plain_mosaic, pour_2000_at, press,
-  sight,
+  Sight, choose_floor, click_twice, draw, floor_name, hold_key, is_dark, is_golden, ledger,
+  let_rest_at, open_page, open_paused_floor, plain_mosaic, pour_2000_at, press, sight,
 }
 
 with test_tabs
@@ -36,9 +35,6 @@ test "the button and each of the keys take back a step" {
     press(tab, key)
     expect ledger(tab) == [grains, grains, 0] and tab.is_disabled("Undo") == (grains == 0)
   }
-
-  tab.click("Help")
-  expect tab.has_text(css("dialog .shortcuts"), "Undo")
 }
 
 test "a double click on a top-up is two steps, and one on Undo takes both back" {
@@ -180,50 +176,4 @@ test "a spring that's undone gives back its glaze, unless one has been chosen si
   press(tab, "z")
   expect tab.attribute(role(:button, "Madder"), "aria-pressed") == "true"
     and tab.is_visible("No springs yet")
-}
-
-// ## Held keys
-
-// The floor's file holds every tile. It's kept under one name, so that two can be compared.
-fn snapshot(tab: BrowserTab) -> List<u8> {
-  is_kept = kept_file(tab, "snapshot") is not none
-  keep_as(tab, "Snapshot")
-  if is_kept { answer(tab, "Replace") }
-  kept_file(tab, "snapshot") else panic("it wasn't kept")
-}
-
-test "after O is held down, one Undo brings back a mosaic that Start over can't regrow" {
-  set_time_limit(480s)
-  tab = plain_mosaic()
-  tab.click("Wall")
-  sight.drag(tab, 10.0, -30.0, 10.0, 30.0)
-  tab.press("m")
-  let_rest_at(tab, 2000)
-  before = snapshot(tab)
-
-  hold_key(tab, "o")
-  let_rest_at(tab, 2000)
-  is_regrown = snapshot(tab) == before
-  press(tab, "z")
-  is_back = snapshot(tab) == before
-  expect is_back and not is_regrown
-
-  for _ in 0..3 { press(tab, "z") }
-  expect ledger(tab) == [0, 0, 0] and tab.is_visible("No springs yet") and tab.is_disabled("Undo")
-}
-
-test "M pours once if it's held down, and twice if it's tapped twice" {
-  set_time_limit(480s)
-  tab = plain_mosaic()
-  hold_key(tab, "m")
-  let_rest_at(tab, 2000)
-  press(tab, "z")
-  expect ledger(tab) == [1000, 1000, 0]
-
-  for _ in 0..2 { tab.press("m") }
-  let_rest_at(tab, 3000)
-  for grains in [2000, 1000] {
-    press(tab, "z")
-    let_rest_at(tab, grains)
-  }
 }
