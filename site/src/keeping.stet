@@ -4,12 +4,14 @@ import widgets/dialog
 import widgets/toasts
 import ./engine { Engine }
 import ./floor_file { Refusal }
+import ./hand
 import ./name_form { NameForm }
 import ./names { Name }
 import ./shelf
 import ./studio
 import ./viewer
 
+pub var is_open = false
 var offered = ""
 var problem = ""
 
@@ -33,8 +35,9 @@ pub fn serve(handle: Engine) {
 pub action begin() {
   restart if running
 
-  (@offered, @problem, @unkept) = ("", "", none)
-  studio.hold()
+  (@is_open, @offered, @problem, @unkept) = (true, "", "", none)
+  hand.take_away()
+  studio.set_touring(false)
 
   // If the browser refuses, the collector hears of it once there's a file to offer.
   taken = await shelf.keys() else []
@@ -71,7 +74,7 @@ action keep_as(typed: Text) {
 
   if outcome == :done {
     studio.give_name(name.text)
-    studio.release()
+    @is_open = false
     toasts.show("“{name.text}” is in My floors.", kind: :success)
   } else {
     @problem = "It wasn't kept. {shelf.no_room}"
@@ -91,11 +94,11 @@ fn floor_named(name: Name) -> List<u8> fails Refusal {
 
 // The floor mustn't change while it's being stored, or another might be given its name.
 fn cancel() {
-  if not keep_as.running { studio.release() }
+  if not keep_as.running { @is_open = false }
 }
 
 pub view Keeping() {
-  if studio.is_held {
+  if @is_open {
     <NameForm
       title="Keep this floor"
       verb="Keep it"

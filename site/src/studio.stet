@@ -3,6 +3,7 @@
 import ./engine { Command, Engine, Survey, Work }
 import ./exhibit { Exhibit }
 import ./hand
+import ./keeping
 import ./pace { Pace }
 import ./preview { Preview }
 import ./scenes { Scene }
@@ -24,9 +25,6 @@ pub var survey = Survey { is_at_rest: false }
 pub var tempo = Pace.climbing_from(0.0)
 pub var is_paused = false
 pub var is_touring = true
-
-// A floor that's being kept stands still, whether or not it's paused.
-pub var is_held = false
 
 // The last thing that was asked for was the next floor.
 var is_passing_through = false
@@ -83,14 +81,6 @@ fn send(command: Command) {
     else => {}
   }
 }
-
-pub fn hold() {
-  hand.take_away()
-  set_touring(false)
-  @is_held = true
-}
-
-pub fn release() { @is_held = false }
 
 pub fn set_pace(level: F64) { @tempo = Pace.held_at(level) }
 pub fn set_paused(wanted: Bool) { @is_paused = wanted }
@@ -169,8 +159,9 @@ fn run_for(edit handle: Engine, seconds: F64) -> Bool {
   true
 }
 
+// A floor that's being kept stands still, whether or not it's paused.
 fn is_running() -> Bool {
-  not @is_paused and not @is_held and not @survey.has_stopped()
+  not @is_paused and not keeping.is_open and not @survey.has_stopped()
 }
 
 pub fn beats_per_second() -> F64 {
