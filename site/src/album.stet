@@ -5,24 +5,27 @@ import vectors { vec2 }
 import widgets/toasts
 import ./camera { Camera }
 import ./downloads
+import ./engine { Engine }
 import ./file_names
 import ./grid { Area }
+import ./picture { portrait }
 import ./studio
+import ./viewer
 
 // A picture shows the whole mosaic, whatever is on the screen, at about this many pixels across.
 const picture_size = 2400
 const largest_tile = 48
 const margin = 4
 
-// Only the stage can draw, so a request waits here for its next frame.
 var is_wanted = false
 
 pub fn request_picture() { @is_wanted = true }
 
-// If a picture has been asked for, this is the camera to take it with.
-pub fn take_request() -> Camera? {
-  if not replace(edit @is_wanted, false) { return none }
-  camera_for((studio.survey.extent else studio.exhibit.opening_area()).widened(margin))
+// Answers a request, if one is waiting. The stage calls this, and only while it has a GPU.
+pub fn serve(handle: Engine) {
+  if not replace(edit @is_wanted, false) { return }
+  whole = (studio.survey.extent else studio.exhibit.opening_area()).widened(margin)
+  save(portrait(engine.tile_codes(handle), viewer.coloring, camera_for(whole)))
 }
 
 // Each tile gets a whole number of pixels, so that they all come out alike.
@@ -36,14 +39,14 @@ fn camera_for(area: Area) -> Camera {
   }
 }
 
-pub action save(picture: Texture) {
+action save(texture: Texture) {
   overlap if running
 
   name = file_names.fitted(studio.exhibit.title(), ", {studio.survey.settled} grains.png")
-  bytes = Uint8ClampedArray(Uint32Array(await picture.read()).buffer)
-  sheet = OffscreenCanvas(picture.width, picture.height)
+  bytes = Uint8ClampedArray(Uint32Array(await texture.read()).buffer)
+  sheet = OffscreenCanvas(texture.width, texture.height)
   pen = sheet.get_context("2d") else panic("a new canvas has a pen")
-  pen.put_image_data(ImageData(bytes, picture.width), 0, 0)
+  pen.put_image_data(ImageData(bytes, texture.width), 0, 0)
   png = await sheet.convert_to_blob(type: "image/png") catch _ {
     toasts.show("This browser couldn't make the picture.", kind: :error)
     return

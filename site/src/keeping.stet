@@ -18,13 +18,14 @@ var problem = ""
 // What the browser wouldn't store.
 var unkept: (Name, List<u8>)? = none
 
-// Only the stage has the engine, so a request waits here for its next frame.
+// A request for the floor's file, and then its answer.
 type Capture = idle | wanted(Name) | taken(List<u8>) | failed(Refusal)
 
 var capture = Capture.idle
 
 pub live needs_engine = @capture is :wanted(_)
 
+// Answers a request, if one is waiting. The stage calls this, with a GPU or without.
 pub fn serve(handle: Engine) {
   :wanted(name) = copy @capture else return
   @capture = :taken(engine.file_of(handle, name.text, viewer.coloring)) catch refusal {

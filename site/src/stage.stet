@@ -1,4 +1,5 @@
-// The canvas: it runs the studio and draws it, once for each frame.
+// The canvas: it runs the studio and draws it, once for each frame. Only the stage has the engine,
+// so a part that needs it notes its own request, and has a `serve` that the stage lends it to.
 import browser
 import gpu
 import graphics
@@ -15,7 +16,7 @@ import ./hand
 import ./inspector { Inspector }
 import ./keeping
 import ./markers { Marker }
-import ./picture { Picture, portrait }
+import ./picture { Picture }
 import ./shapes { Point }
 import ./studio
 import ./toolbox
@@ -75,6 +76,7 @@ fn show_until_lost(edit handle: Engine, canvas: HTMLCanvasElement) {
 
     if studio.advance(edit handle, seconds) { picture.receive(engine.tile_codes(handle)) }
     keeping.serve(handle)
+    album.serve(handle)
     @reading = if hand.place() is some(place) { engine.inspect(handle, place) } else { none }
     style = Style {
       coloring: viewer.coloring,
@@ -87,10 +89,6 @@ fn show_until_lost(edit handle: Engine, canvas: HTMLCanvasElement) {
     // The camera keeps still under a brush.
     viewer.follow(studio.survey.extent, size_of(canvas), if hand.is_down() { 0.0 } else { seconds })
     graphics.resize_to_display(canvas)
-    if album.take_request() is some(whole) {
-      album.save(portrait(engine.tile_codes(handle), viewer.coloring, whole))
-    }
-
     picture.draw(canvas, viewer.lens, markers_at(F32(viewer.lens.tile_size)))
   }
 }
