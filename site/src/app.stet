@@ -9,7 +9,8 @@ import ./gallery { Gallery }
 import ./help
 import ./keeping { Keeping }
 import ./panel { Panel }
-import ./shelf { BrowserPersistence, Persistence }
+import ./persistence { Persistence }
+import ./shelf { BrowserPersistence }
 import ./shortcut_keys
 import ./stage { Stage }
 

@@ -14,6 +14,9 @@ import ./grid { Grid, Side, floor_grid }
 import ./mosaic { Mosaic, Progress, Spring }
 import ./turnstile { Order, Turnstile }
 
+pub const extension = ".floor"
+pub const media_type = "application/octet-stream"
+
 const signature = "Turnstiles floor\n"
 const header_size = signature.size + 4
 

@@ -2,11 +2,13 @@
 import icons { Icon }
 import widgets/dialog
 import widgets/toasts
+import ./downloads
 import ./engine { Engine }
 import ./floor_file { Refusal }
 import ./hand
 import ./name_form { NameForm }
 import ./names { Name }
+import ./persistence
 import ./shelf
 import ./studio
 import ./viewer
@@ -74,6 +76,7 @@ action keep_as(typed: Text) {
   }
 
   if outcome == :done {
+    persistence.ask_for_promise()
     studio.give_name(name.text)
     @is_open = false
     toasts.show("“{name.text}” is in My floors.", kind: :success)
@@ -109,7 +112,7 @@ pub view Keeping() {
       on.close={cancel()}
     >
       if @unkept is some((name, bytes)) {
-        <button type="button" on.click={shelf.download(name.text, bytes)}>
+        <button type="button" on.click={downloads.offer_floor(name.text, bytes)}>
           <Icon name={icons.download}/>"Download it as a file"
         </button>
       }

@@ -2,9 +2,11 @@
 import crc
 import widgets/dialog
 import widgets/toasts
+import ./downloads
 import ./engine
 import ./floor_file
 import ./names { Name }
+import ./persistence
 import ./preview { Preview }
 import ./shelf
 import ./studio
@@ -31,12 +33,12 @@ pub var renaming_problem = ""
 pub fn show() { @is_open = true }
 pub fn close() { @is_open = false }
 
-pub live is_at_risk = not @cards.is_empty() and not shelf.is_promised
+pub live is_at_risk = not @cards.is_empty() and not persistence.is_promised
 
 task check_promise {
   run while @is_open
 
-  await shelf.look_for_promise()
+  await persistence.look_for_promise()
 }
 
 // The names show at once, and the pictures follow one by one.
@@ -95,7 +97,7 @@ pub action export_file(card: Card) {
   overlap if running
 
   (bytes, preview) = await fetch(card) else return
-  shelf.download(preview.exhibit.title(), bytes)
+  downloads.offer_floor(preview.exhibit.title(), bytes)
 }
 
 pub action import_file(file: File) {
@@ -136,7 +138,10 @@ fn add_unique(wanted: Name, bytes: [u8]) -> (Name, List<u8>) {
         taken.push(name.key())
         continue
       }
-      :done => toasts.show("“{name.text}” is in My floors.", kind: :success)
+      :done => {
+        persistence.ask_for_promise()
+        toasts.show("“{name.text}” is in My floors.", kind: :success)
+      }
       else => complain("“{name.text}” is open, but wasn't kept. {shelf.no_room}")
     }
 

@@ -3,8 +3,8 @@ import test_tabs { BrowserTab, css, open_tab, wait }
 import /test/support/full_size { run_to_end }
 import ./faces { Coloring }
 import ./mosaic { Spring }
+import ./persistence { Persistence }
 import ./scenes
-import ./shelf { Persistence }
 import ./visitor {
   Sight, answer, are_same, choose_floor, click_twice, draw, floor_name, is_dark, is_near, keep_as,
   kept_file, ledger, let_rest_at, listed, open_kept, open_page, plain_mosaic, pour_2000_at, press,

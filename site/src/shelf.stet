@@ -2,13 +2,12 @@
 // so that storing one can't disturb another.
 import browser
 import storage
-import ./downloads
 import ./engine
-import ./file_names
+import ./floor_file { extension }
 import ./names { Name }
+import ./persistence { Persistence }
 
 const folder = "floors/"
-const extension = ".floor"
 
 pub type Outcome = done | name_in_use | refused | unreadable
 
@@ -24,11 +23,7 @@ var turns = 0
 var outcomes = Map<Int, Outcome>()
 
 fn as_file(name: Str, bytes: [u8]) -> File {
-  Files.from_bytes(name + extension, "application/octet-stream", bytes)
-}
-
-pub fn download(name: Str, bytes: [u8]) {
-  downloads.offer(file_names.fitted(name, extension), as_file(name, bytes))
+  Files.from_bytes(name + extension, floor_file.media_type, bytes)
 }
 
 // The name is the stored file's, so that even a damaged floor has one.
@@ -52,15 +47,11 @@ pub fn bytes_of(key: Str) -> List<u8>? {
 
 // It never replaces a floor.
 pub fn add(name: Name, bytes: [u8]) -> Outcome {
-  outcome = await in_turn(() => await put_if_free(folder + name.key(), as_file(name.text, bytes)))
-  if outcome == :done { ask_for_promise() }
-  outcome
+  await in_turn(() => await put_if_free(folder + name.key(), as_file(name.text, bytes)))
 }
 
 pub fn overwrite(name: Name, bytes: [u8]) -> Outcome {
-  outcome = await in_turn(() => await put(folder + name.key(), as_file(name.text, bytes)))
-  if outcome == :done { ask_for_promise() }
-  outcome
+  await in_turn(() => await put(folder + name.key(), as_file(name.text, bytes)))
 }
 
 pub fn rename(key: Str, name: Name) -> Outcome { await in_turn(() => await move(key, name)) }
@@ -109,14 +100,8 @@ fn put(key: Str, file: File?) -> Outcome {
   if await Storage.set_file(key, file) { :done } else { :refused }
 }
 
-// ## Holding them for good
-
-// Only `ask` may put a question to the collector.
-pub port Persistence {
-  is_promised() within forever -> yes | no
-  ask() within forever -> yes | no
-}
-
+// persistence.stet decides when to ask for the browser's promise. These two calls are here since
+// package.stet lets no other file reach the browser's storage.
 pub data BrowserPersistence {}
 
 pub BrowserPersistence is Persistence {
@@ -127,17 +112,4 @@ pub BrowserPersistence is Persistence {
   fn ask(self) -> Persistence.ask {
     if (await navigator.storage.persist() catch _ { false }) { :yes } else { :no }
   }
-}
-
-// Until the browser promises otherwise, it's free to clear all that's stored.
-pub var is_promised = false
-
-pub fn look_for_promise() { @is_promised = await Persistence.is_promised() is :yes }
-
-// The collector may never answer, so nothing waits on it.
-action ask_for_promise() {
-  overlap if running
-
-  await look_for_promise()
-  if not @is_promised and await Persistence.ask() is :yes { @is_promised = true }
 }
