@@ -1,6 +1,7 @@
 // When a click closes a dialog or a menu, the rest of a double click would land on whatever lay
 // behind it. Stet drops some of that by itself, but none that lands on the floor.
 import browser
+import widgets/dialog
 
 // From the end of one click to the start of the next.
 const longest_gap_ms = 500.0
@@ -29,7 +30,7 @@ pub fn is_stray(event: PointerEvent) -> Bool {
     and is_uncovered()
 }
 
-// These two have to hear every press. A `dialog.Dialog` keeps its pointerdowns from the page.
+// These two have to hear every press, so the page's outermost element calls them.
 pub fn press(event: PointerEvent) {
   if is_stray(event) { return }
   (x, y) = (event.client_x, event.client_y)
@@ -37,6 +38,12 @@ pub fn press(event: PointerEvent) {
 }
 
 pub fn lift(event: PointerEvent) { @latest.time = event.time_stamp }
+
+// Use this in place of `dialog.Dialog`, which keeps its pointerdowns from the page. A
+// `dialog.AlertDialog` lets them through, and so needs nothing of the kind.
+pub view Dialog(on.close, children: view(), ...dialog) {
+  <dialog.Dialog on.close={on.close()} on.pointerdown={press(event)} ...>children()</dialog.Dialog>
+}
 
 // A browser can't scroll until a listener for touches has run, so these aren't always there.
 task drop_strays {

@@ -2,7 +2,6 @@
 import browser
 import icons { Icon }
 import uploads
-import widgets/dialog
 import widgets/list_keys
 import ./double_clicks
 import ./my_floors { Card }
@@ -47,12 +46,11 @@ fn columns() -> Int {
 
 pub view Gallery() {
   if my_floors.is_open {
-    <dialog.Dialog
+    <double_clicks.Dialog
       class="gallery"
       aria-label="My floors"
       on.close={my_floors.close()}
       on.keydown={hear(event)}
-      on.pointerdown={double_clicks.press(event)}
     >
       <header class="line" on.focusin={@current = none}>
         <h2 class="grow" tabindex="-1" autofocus>"My floors"</h2>
@@ -79,7 +77,7 @@ pub view Gallery() {
       <ul tabindex="-1">
         for k, card in my_floors.cards { <FloorCard card={card} place={k}/> }
       </ul>
-    </dialog.Dialog>
+    </double_clicks.Dialog>
   }
   if my_floors.renaming is some(card) {
     <NameForm

@@ -1,5 +1,4 @@
 // The sheet that explains the floor, and lists the shortcuts.
-import widgets/dialog
 import widgets/shortcuts
 import ./double_clicks
 import ./shortcut_keys
@@ -10,12 +9,7 @@ pub fn open() { @is_open = true }
 
 pub view Help() {
   if @is_open {
-    <dialog.Dialog
-      class="help"
-      aria-label="How it works"
-      on.close={@is_open = false}
-      on.pointerdown={double_clicks.press(event)}
-    >
+    <double_clicks.Dialog class="help" aria-label="How it works" on.close={@is_open = false}>
       <h2 tabindex="-1" autofocus>"How it works"</h2>
       <p>
         "Every tile carries an arrow. A grain stops on the first vacant tile that it finds. "
@@ -44,6 +38,6 @@ pub view Help() {
       </p>
       <shortcuts.Sheet commands={shortcut_keys.commands}/>
       <button on.click={@is_open = false}>"Close"</button>
-    </dialog.Dialog>
+    </double_clicks.Dialog>
   }
 }

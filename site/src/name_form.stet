@@ -25,6 +25,7 @@ pub view NameForm(
     document.element("input#floor-name").select()
   }
 
+  // Its presses reach the page, where double_clicks hears them, so it needs no wrapper from there.
   <dialog.AlertDialog
     class="naming"
     aria-label={title}
