@@ -4,28 +4,28 @@ import icons { Icon }
 import uploads
 import widgets/list_keys
 import ./double_clicks
-import ./my_floors { Card }
+import ./my_floors { ListedFloor }
 import ./name_form { NameForm }
 import ./preview { Thumbnail }
 
 // A picture of fewer tiles than this is enlarged, and would blur if it were smoothed.
 const fewest_smoothed = 120
 
-// The place in the list of the card that has the focus.
+// The place in the list of the floor that has the focus.
 var current: Size? = none
 var typeahead = list_keys.Typeahead()
 
 // The arrows move among the floors, and typing finds one by its first letters.
 fn hear(key: KeyEvent) {
   if key.ctrl or key.alt or key.meta { return }
-  cards = my_floors.cards
-  var target = if @current is some(k) and k < cards.size { some(k) } else { none }
+  floors = my_floors.floors
+  var target = if @current is some(k) and k < floors.size { some(k) } else { none }
   if list_keys.move_for(key.key, :row) is some(move) {
     target = moved(move, target)
   } else if list_keys.move_for(key.key, :column) is some(move) {
     for _ in 0..if target is none { 1 } else { columns() } { target = moved(move, target) }
   } else if @typeahead.add(key.key, key.time_stamp) {
-    target = @typeahead.item_named(target, cards.size, k => cards[k].name())
+    target = @typeahead.item_named(target, floors.size, k => floors[k].name())
   } else {
     return
   }
@@ -35,8 +35,8 @@ fn hear(key: KeyEvent) {
 }
 
 fn moved(move: list_keys.Move, from: Size?) -> Size? {
-  cards = my_floors.cards
-  list_keys.item_after(move, from, cards.size, :stop, k => cards[k].condition is not :damaged)
+  floors = my_floors.floors
+  list_keys.item_after(move, from, floors.size, :stop, k => floors[k].condition is not :damaged)
 }
 
 // This has to agree with style.css.
@@ -66,7 +66,7 @@ pub view Gallery() {
       </header>
       if my_floors.listing == :refused {
         <p class="empty">"This browser doesn't let the page store floors."</p>
-      } else if my_floors.listing == :listed and my_floors.cards.is_empty() {
+      } else if my_floors.listing == :listed and my_floors.floors.is_empty() {
         <p class="empty">
           "Nothing here yet. Press Keep when you've made a floor that you like, or import one."
         </p>
@@ -75,67 +75,72 @@ pub view Gallery() {
         <p class="hint">"This browser may clear your floors. Export makes a safe copy."</p>
       }
       <ul tabindex="-1">
-        for k, card in my_floors.cards { <FloorCard card={card} place={k}/> }
+        for k, floor in my_floors.floors { <FloorItem floor={floor} place={k}/> }
       </ul>
     </double_clicks.Dialog>
   }
-  if my_floors.renaming is some(card) {
+  if my_floors.renaming is some(floor) {
     <NameForm
       title="Rename this floor"
       verb="Rename it"
-      offered={card.name()}
+      offered={floor.name()}
       problem={my_floors.renaming_problem}
-      on.name={my_floors.rename(card, value)}
+      on.name={my_floors.rename(floor, value)}
       on.close={my_floors.cancel_renaming()}
     />
   }
 }
 
-view FloorCard(card: Card, place: Size) {
+view FloorItem(floor: ListedFloor, place: Size) {
   <li on.focusin={@current = place}>
     <button
       id="floor-{place}"
       class="plain cover"
-      aria-label="Open {card.name()}"
-      disabled={card.condition is :damaged}
-      on.click={my_floors.open(card)}
+      aria-label="Open {floor.name()}"
+      disabled={floor.condition is :damaged}
+      on.click={my_floors.open(floor)}
     >
-      match card.condition {
+      match floor.condition {
         :sound(preview, checksum) => <Miniature key={checksum} thumbnail={preview.thumbnail}/>
         :damaged => <Icon name={icons.image_off}/>
         :unread => <span class="spinner"></span>
       }
     </button>
-    <h3>{card.name()}</h3>
+    <h3>{floor.name()}</h3>
     <div class="line">
       <p class="grow">
-        match card.condition {
+        match floor.condition {
           :sound(preview, _) => "{preview.settled.with_noun("grain", "grains")}"
           :damaged => <span class="danger">"Damaged"</span>
           :unread => "…"
         }
       </p>
-      if card.condition is not :damaged {
-        <CardButton
+      if floor.condition is not :damaged {
+        <FloorButton
           verb="Rename"
-          card={card}
+          floor={floor}
           icon={icons.pencil}
-          on.click={my_floors.begin_renaming(card)}
+          on.click={my_floors.begin_renaming(floor)}
         />
-        <CardButton
+        <FloorButton
           verb="Export"
-          card={card}
+          floor={floor}
           icon={icons.download}
-          on.click={my_floors.export_file(card)}
+          on.click={my_floors.export_file(floor)}
         />
       }
-      <CardButton verb="Remove" card={card} icon={icons.trash_2} on.click={my_floors.remove(card)}/>
+      <FloorButton
+        verb="Remove"
+        floor={floor}
+        icon={icons.trash_2}
+        on.click={my_floors.remove(floor)}
+      />
     </div>
   </li>
 }
 
-view CardButton(verb: Str, card: Card, icon: icons.Drawing, ...button) {
-  <button class="ghost icon small" aria-label="{verb} {card.name()}" data-tip={verb} ...>
+view FloorButton(verb: Str, floor: ListedFloor, icon: icons.Drawing, ...button) {
+  <button class="ghost icon small" aria-label="{verb} {floor.name()}" data-tip={verb} ...>
     <Icon name={icon}/>
   </button>
 }

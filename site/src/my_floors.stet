@@ -14,9 +14,9 @@ import ./studio
 // The checksum is of the file that was previewed.
 pub type Condition = unread | damaged | sound(preview: Preview, checksum: u32)
 
-pub data Card { key id: Text, stored_as: Text, condition: Condition }
+pub data ListedFloor { key id: Text, stored_as: Text, condition: Condition }
 
-pub fn Card.name(self) -> Text {
+pub fn ListedFloor.name(self) -> Text {
   if @condition is :sound(preview, _) { preview.exhibit.title() } else { @stored_as }
 }
 
@@ -24,16 +24,16 @@ pub type Listing = unread | refused | listed
 
 pub var is_open = false
 pub var listing = Listing.unread
-pub var cards = List<Card>()
+pub var floors = List<ListedFloor>()
 
 // The floor whose new name is being asked for, and why the last answer wouldn't do.
-pub var renaming: Card? = none
+pub var renaming: ListedFloor? = none
 pub var renaming_problem = ""
 
 pub fn show() { @is_open = true }
 pub fn close() { @is_open = false }
 
-pub live is_at_risk = not @cards.is_empty() and not persistence.is_promised
+pub live is_at_risk = not @floors.is_empty() and not persistence.is_promised
 
 task check_promise {
   run while @is_open
@@ -47,13 +47,13 @@ task read_shelf {
   restart on shelf.changes
 
   stored = await shelf.list() else {
-    (@listing, @cards) = (:refused, [])
+    (@listing, @floors) = (:refused, [])
     return
   }
 
-  earlier = Map.of(@cards, card => (card.id, card.condition))
+  earlier = Map.of(@floors, floor => (floor.id, floor.condition))
   in_order = stored.sorted_by(item => names.alphabetical(item.name))
-  @cards = in_order.map(item => Card {
+  @floors = in_order.map(item => ListedFloor {
     id: item.key,
     stored_as: item.name,
     condition: copy (earlier.get(item.key) else :unread),
@@ -63,20 +63,20 @@ task read_shelf {
   for k, item in in_order {
     bytes = await Files.read_bytes(item.file) else []
     checksum = crc.crc32c(0, bytes)
-    if @cards[k].condition is :sound(_, known) and known == checksum { continue }
-    @cards[k].condition = :sound(engine.preview_of(bytes), checksum) catch _ { :damaged }
+    if @floors[k].condition is :sound(_, known) and known == checksum { continue }
+    @floors[k].condition = :sound(engine.preview_of(bytes), checksum) catch _ { :damaged }
   }
 }
 
 // Another tab may have changed a floor since it was listed, so this reads it afresh.
-fn fetch(card: Card) -> (List<u8>, Preview)? {
-  bytes = await shelf.bytes_of(card.id) else {
-    complain("“{card.name()}” couldn't be read.")
+fn fetch(floor: ListedFloor) -> (List<u8>, Preview)? {
+  bytes = await shelf.bytes_of(floor.id) else {
+    complain("“{floor.name()}” couldn't be read.")
     return none
   }
 
   preview = engine.preview_of(bytes) catch refusal {
-    complain("“{card.name()}” couldn't be read. {refusal.reason()}")
+    complain("“{floor.name()}” couldn't be read. {refusal.reason()}")
     return none
   }
 
@@ -85,18 +85,18 @@ fn fetch(card: Card) -> (List<u8>, Preview)? {
 
 fn complain(message: Str) { toasts.show(message, kind: :error, duration: 10s) }
 
-pub action open(card: Card) {
+pub action open(floor: ListedFloor) {
   skip if running
 
-  (bytes, preview) = await fetch(card) else return
+  (bytes, preview) = await fetch(floor) else return
   studio.open_file(bytes, preview)
   close()
 }
 
-pub action export_file(card: Card) {
+pub action export_file(floor: ListedFloor) {
   overlap if running
 
-  (bytes, preview) = await fetch(card) else return
+  (bytes, preview) = await fetch(floor) else return
   downloads.offer_floor(preview.exhibit.title(), bytes)
 }
 
@@ -149,28 +149,28 @@ fn add_unique(wanted: Name, bytes: [u8]) -> (Name, List<u8>) {
   }
 }
 
-pub action remove(card: Card) {
+pub action remove(floor: ListedFloor) {
   skip if running
 
   is_agreed = await dialog.confirm(
-    "Remove “{card.name()}”?",
+    "Remove “{floor.name()}”?",
     detail: "Undo won't bring it back.",
     accept: "Remove",
     is_destructive: true,
   )
 
-  if is_agreed and await shelf.remove(card.id) != :done {
-    complain("This browser wouldn't remove “{card.name()}”.")
+  if is_agreed and await shelf.remove(floor.id) != :done {
+    complain("This browser wouldn't remove “{floor.name()}”.")
   }
 }
 
-pub fn begin_renaming(card: Card) { (@renaming, @renaming_problem) = (card, "") }
+pub fn begin_renaming(floor: ListedFloor) { (@renaming, @renaming_problem) = (floor, "") }
 
 pub fn cancel_renaming() {
   if not rename.running { @renaming = none }
 }
 
-pub action rename(card: Card, typed: Text) {
+pub action rename(floor: ListedFloor, typed: Text) {
   skip if running
 
   name = Name.of(typed) catch objection {
@@ -178,12 +178,12 @@ pub action rename(card: Card, typed: Text) {
     return
   }
 
-  @renaming_problem = match await shelf.rename(card.id, name) {
+  @renaming_problem = match await shelf.rename(floor.id, name) {
     :name_in_use => "Another of your floors has that name."
     :refused => "It wasn't renamed. {shelf.no_room}"
     :unreadable => "That floor can't be read any more."
     :done => {
-      if names.are_same(studio.exhibit.title(), card.name()) { studio.give_name(name.text) }
+      if names.are_same(studio.exhibit.title(), floor.name()) { studio.give_name(name.text) }
       @renaming = none
       ""
     }

@@ -27,20 +27,20 @@ const longest_frame_seconds = 0.1
 
 var screen: HTMLCanvasElement? = none
 var reading: Reading? = none
-var graphics_card = Card.unknown
+var gpu_state = GpuState.unknown
 
 // A browser may take its GPU away, as after a long sleep, and then have none for a while. Each one
 // that it gives has a number, since a hidden tab has no frame in which to see the gap between two.
-type Card = unknown | missing | ready(number: Int)
+type GpuState = unknown | missing | ready(number: Int)
 
 task find_gpu {
   for number in 0..Int.max_value() {
     if await gpu.start() {
-      @graphics_card = :ready(number)
+      @gpu_state = :ready(number)
       await gpu.lost()
-      @graphics_card = :unknown
+      @gpu_state = :unknown
     } else {
-      @graphics_card = :missing
+      @gpu_state = :missing
     }
 
     await sleep(2s)
@@ -53,8 +53,8 @@ task play {
 
   var handle = engine.open(:empty_floor)
   loop {
-    await until @graphics_card is :ready(_) or keeping.needs_engine
-    if @graphics_card is :ready(_) {
+    await until @gpu_state is :ready(_) or keeping.needs_engine
+    if @gpu_state is :ready(_) {
       await show_until_lost(edit handle, canvas)
     } else {
       _ = studio.advance(edit handle, 0.0)
@@ -64,13 +64,13 @@ task play {
 }
 
 fn show_until_lost(edit handle: Engine, canvas: HTMLCanvasElement) {
-  card = copy @graphics_card
+  gpu_at_first = copy @gpu_state
   var picture = Picture()
   picture.receive(engine.tile_codes(handle))
   var last_frame = await Window.next_frame()
   loop {
     now = await Window.next_frame()
-    if @graphics_card != card { return }
+    if @gpu_state != gpu_at_first { return }
     seconds = ((now - last_frame) / 1000.0).clamp(0.0, longest_frame_seconds)
     last_frame = now
 
@@ -140,7 +140,7 @@ pub view Stage() {
       can_zoom_out={true}
       on.zoom={viewer.zoom(value)}
     />
-    if @graphics_card == :missing {
+    if @gpu_state == :missing {
       <p class="notice" role="alert">"This page needs a browser that has WebGPU."</p>
     }
   </div>
