@@ -85,6 +85,13 @@ test "a floor from the first edition can be aimed, and until then is written jus
   expect turnstiles.any(turnstile => turnstile.start != 0 and turnstile.turn != turnstile.start)
 }
 
+const aimed_edition: [u8] = embed "golden/aimed.floor"
+
+test "a file that has aims opens, and is written again byte for byte" {
+  expect read(aimed_edition, grid: small) == aimed(sample())
+  expect write(aimed(sample())) == aimed_edition
+}
+
 test "renaming changes the name alone" {
   expect read(renamed(write(sample()), "Другой"), grid: small)
     == Kept { ..sample(), name: "Другой" }
