@@ -12,7 +12,7 @@ import ./floor { Tile }
 import ./glaze { Glaze }
 import ./grid { Grid, Side, floor_grid }
 import ./mosaic { Mosaic, Progress, Spring }
-import ./turnstile { Order, Turnstile }
+import ./turnstile { Order, Parts, Turnstile }
 
 pub const extension = ".floor"
 pub const media_type = "application/octet-stream"
@@ -130,32 +130,70 @@ fn is_entry_within_limits(entry: Entry) -> Bool {
 fn are_countable(counts: [Size]) -> Bool { counts.all(count => count <= largest_count) }
 
 // ## Tiles
-// A tile begins with a byte that has its paint, its wall, its grain, and whether a byte for its aim
-// follows. That's all for a vacant one, which no grain has passed. Any other goes on with a byte
-// for its territory, its order and whether its aim is waiting, a byte for its turn and its round's
-// start, and a varint for each side's count. All that has to do with aims is zero on a floor that
-// was never aimed, so files from before there were any read the same.
+// A tile is written as these, in this order:
+//
+//   a byte of ground      always
+//   a byte for its aim    if it has one other than north
+//   a byte of state       if it has a grain, since no grain has passed a vacant tile
+//   a byte of turns       likewise
+//   four varints          likewise, for the counts sent north, east, south and west
+//
+// An order, a glaze or a side is written as its number. `grain` is 0 for none, and otherwise one
+// more than its glaze's. `has_aim`, `is_aim_waiting` and `start` are 0 on a floor that was never
+// aimed, so files from before there were aims read the same.
+
+type Byte = ground | state | turns
+
+table Field      | byte: Byte | lowest_bit: u8 | bits: u8 {
+  painted        | :ground    | 0              | 3
+  is_wall        | :ground    | 3              | 1
+  grain          | :ground    | 4              | 3
+  has_aim        | :ground    | 7              | 1
+  territory      | :state     | 0              | 3
+  order          | :state     | 3              | 4
+  is_aim_waiting | :state     | 7              | 1
+  turn           | :turns     | 0              | 4
+  start          | :turns     | 4              | 4
+}
+
+// No two fields share a bit.
+claim every a: Field {
+  every b: Field {
+    a == b or a.byte != b.byte or (a.holding(a.mask()) & b.holding(b.mask())) == 0
+  }
+}
+
+inline fn Field.mask(self) -> Int { (1 << @bits) - 1 }
+
+// A byte that has this value in the field, and zeros elsewhere.
+inline fn Field.holding(self, value: Int) -> Int { value << @lowest_bit }
+
+inline fn Field.read(self, byte: Int) -> Int { (byte >> @lowest_bit) & @mask() }
 
 fn packed(tiles: [Tile]) -> List<u8> {
   var out = List<u8>()
-  for tile in tiles {
-    turnstile = tile.turnstile
-    grain = tile.grain.map(glaze => Int(glaze) + 1) else 0
-    is_aimed = turnstile.aim != :north
-    out.push(
-      u8(Int(turnstile.painted) | (Int(tile.is_wall) << 3) | (grain << 4) | (Int(is_aimed) << 7))
-    )
-    if is_aimed { out.push(u8(Int(turnstile.aim))) }
-    if tile.grain is none { continue }
-
-    out.push(
-      u8(Int(tile.territory) | (Int(turnstile.order) << 3) | (Int(turnstile.is_aim_waiting) << 7))
-    )
-    out.push(turnstile.turn | (turnstile.start << 4))
-    for count in turnstile.counts { leb128.put(edit out, u64(count)) }
-  }
-
+  for tile in tiles { write_tile(edit out, tile) }
   out
+}
+
+fn write_tile(edit out: List<u8>, tile: Tile) {
+  Parts { order, painted, aim, is_aim_waiting, start, turn, counts } = tile.turnstile.parts()
+  has_aim = aim != :north
+  ground = Field.painted.holding(Int(painted))
+    | Field.is_wall.holding(Int(tile.is_wall))
+    | Field.grain.holding(tile.grain.map(glaze => Int(glaze) + 1) else 0)
+    | Field.has_aim.holding(Int(has_aim))
+  out.push(u8(ground))
+  if has_aim { out.push(u8(Int(aim))) }
+  if tile.grain is none { return }
+
+  state = Field.territory.holding(Int(tile.territory))
+    | Field.order.holding(Int(order))
+    | Field.is_aim_waiting.holding(Int(is_aim_waiting))
+  turns = Field.turn.holding(turn) | Field.start.holding(start)
+  out.push(u8(state))
+  out.push(u8(turns))
+  for count in counts { leb128.put(edit out, u64(count)) }
 }
 
 fn unpacked(packing: [u8], count: Size) -> List<Tile> fails Refusal | Breach | cursor.Error {
@@ -168,10 +206,11 @@ fn unpacked(packing: [u8], count: Size) -> List<Tile> fails Refusal | Breach | c
 }
 
 fn read_tile(edit input: Cursor) -> Tile fails Refusal | Breach | cursor.Error {
-  first = Int(input.u8())
-  (painted, is_wall) = (numbered(Order.all, first & 7), first & 8 != 0)
-  aim = if first >> 7 == 1 { numbered(Side.all, input.u8()) } else { Side.north }
-  grain = (first >> 4) & 7
+  ground = input.u8()
+  (painted, is_wall) =
+    (numbered(Order.all, Field.painted.read(ground)), Field.is_wall.read(ground) == 1)
+  aim = if Field.has_aim.read(ground) == 1 { numbered(Side.all, input.u8()) } else { Side.north }
+  grain = Field.grain.read(ground)
   if grain == 0 {
     return Tile {
       is_wall,
@@ -181,7 +220,7 @@ fn read_tile(edit input: Cursor) -> Tile fails Refusal | Breach | cursor.Error {
     }
   }
 
-  (second, turns) = (Int(input.u8()), input.u8())
+  (state, turns) = (input.u8(), input.u8())
   var counts: [Int; 4] = [0; 4]
   for edit count in counts {
     count = input.varint_size()
@@ -191,16 +230,16 @@ fn read_tile(edit input: Cursor) -> Tile fails Refusal | Breach | cursor.Error {
   Tile {
     is_wall,
     grain: numbered(Glaze.all, grain - 1),
-    territory: numbered(Glaze.all, second & 7),
-    turnstile: Turnstile.restored(
-      numbered(Order.all, (second >> 3) & 15),
+    territory: numbered(Glaze.all, Field.territory.read(state)),
+    turnstile: Turnstile.restored(Parts {
+      order: numbered(Order.all, Field.order.read(state)),
       painted,
-      turns & 15,
+      aim,
+      is_aim_waiting: Field.is_aim_waiting.read(state) == 1,
+      start: u8(Field.start.read(turns)),
+      turn: u8(Field.turn.read(turns)),
       counts,
-      aim: aim,
-      is_aim_waiting: second >> 7 == 1,
-      start: turns >> 4,
-    ),
+    }),
   }
 }
 

@@ -1,6 +1,6 @@
 import random
 import ./plain { PlainMosaic, expect_alike }
-import ./turnstile { Turnstile }
+import ./turnstile { Parts, Turnstile }
 
 const small = Grid { width: 13, height: 9 }
 const left = Place { x: 2, y: 4 }
@@ -586,11 +586,8 @@ test "a floor that got stuck regrows the same tiles, even if idle strokes kept i
 // After Start over each arrow begins at its aim, so none is said to be waiting for it.
 fn with_no_aim_waiting(floor: Floor) -> Floor {
   tiles = floor.tiles().map(tile => {
-    Turnstile { order, painted, turn, counts, aim, start, .. } = tile.turnstile
-    Tile {
-      ..tile,
-      turnstile: Turnstile.restored(order, painted, turn, counts, aim: aim, start: start),
-    }
+    parts = Parts { ..tile.turnstile.parts(), is_aim_waiting: false }
+    Tile { ..tile, turnstile: Turnstile.restored(parts) }
   })
 
   Floor.restored(floor.grid(), tiles, floor.travelers, floor.poured)

@@ -72,34 +72,6 @@ pub fn Turnstile.new(order: Order = :clockwise, aim: Side = :north) -> Turnstile
   begin_round(order, order, aim, aim, [0; 4])
 }
 
-pub fn Turnstile.restored(
-  order: Order,
-  painted: Order,
-  turn: u8,
-  counts: [Int; 4],
-  aim: Side = :north,
-  is_aim_waiting: Bool = false,
-  start: u8 = 0,
-) -> Turnstile fails Breach {
-  claim if succeeds {
-    (result.order, result.painted, result.turn, result.counts) == (order, painted, turn, counts)
-      and (result.aim, result.is_aim_waiting, result.start) == (aim, is_aim_waiting, start)
-  }
-
-  if turn >= order.round.size or start >= order.round.size { fail :uneven_counts }
-  if turn == start and order != painted { fail :uneven_counts }
-  if is_aim_waiting and (turn == start or not order.is_ordinary) { fail :uneven_counts }
-  if order.is_ordinary {
-    // A round ends on the side where it began, so that has had one grain from each whole round.
-    for k in 1..4 {
-      lead = i128(counts[Int(order.round[(start + k) % 4])]) - counts[Int(order.round[start])]
-      if lead != Int(k <= (turn + 4 - start) % 4) { fail :uneven_counts }
-    }
-  }
-
-  Turnstile { order, painted, aim, is_aim_waiting, start, turn, counts }
-}
-
 pub fn Turnstile.arrow(self) -> Side { @order.round[@turn] }
 
 // How many grains have left through this side.
@@ -255,15 +227,48 @@ fn begin_round(
   }
 }
 
+// ## Taking it apart, and putting it together
+
+// A Turnstile's fields, without its rules.
+pub data Parts {
+  order: Order,
+  painted: Order,
+  aim: Side,
+  is_aim_waiting: Bool,
+  start: u8,
+  turn: u8,
+  counts: [Int; 4],
+}
+
+pub fn Turnstile.parts(self) -> Parts {
+  claim (result.order, result.painted, result.turn, result.counts)
+    == (@order, @painted, @turn, @counts)
+  claim (result.aim, result.is_aim_waiting, result.start) == (@aim, @is_aim_waiting, @start)
+
+  Turnstile { order, painted, aim, is_aim_waiting, start, turn, counts } = self
+  Parts { order, painted, aim, is_aim_waiting, start, turn, counts }
+}
+
+// The parts may have come from anywhere.
+pub fn Turnstile.restored(parts: Parts) -> Turnstile fails Breach {
+  claim if succeeds { result.parts() == parts }
+
+  Parts { order, painted, aim, is_aim_waiting, start, turn, counts } = parts
+  if turn >= order.round.size or start >= order.round.size { fail :uneven_counts }
+  if turn == start and order != painted { fail :uneven_counts }
+  if is_aim_waiting and (turn == start or not order.is_ordinary) { fail :uneven_counts }
+  if order.is_ordinary {
+    // A round ends on the side where it began, so that has had one grain from each whole round.
+    for k in 1..4 {
+      lead = i128(counts[Int(order.round[(start + k) % 4])]) - counts[Int(order.round[start])]
+      if lead != Int(k <= (turn + 4 - start) % 4) { fail :uneven_counts }
+    }
+  }
+
+  Turnstile { order, painted, aim, is_aim_waiting, start, turn, counts }
+}
+
 // What's refused is only what no turnstile could hold.
 pub proof fn every_turnstile_is_restored(turnstile: Turnstile) {
-  claim Turnstile.restored(
-    turnstile.order,
-    turnstile.painted,
-    turnstile.turn,
-    turnstile.counts,
-    aim: turnstile.aim,
-    is_aim_waiting: turnstile.is_aim_waiting,
-    start: turnstile.start,
-  ) == turnstile
+  claim Turnstile.restored(turnstile.parts()) == turnstile
 }

@@ -41,20 +41,26 @@ test "repainting among ordinary orders never lets a side get two ahead" (plan: L
   }
 }
 
+// The parts of one that was never aimed.
+fn unaimed(order: Order, turn: u8, counts: [Int; 4]) -> Parts {
+  Parts { order, painted: order, aim: :north, is_aim_waiting: false, start: 0, turn, counts }
+}
+
 test "an ordinary turnstile is restored only with the counts that its turn would leave" {
   order = each(Order.clockwise, Order.counterclockwise, Order.zigzag, Order.shuttle)
   var turnstile = Turnstile(order)
   _ = next_sides(edit turnstile, each(8..12))
-  expect Turnstile.restored(order, order, turnstile.turn, turnstile.counts) == turnstile
+  expect Turnstile.restored(unaimed(order, turnstile.turn, turnstile.counts)) == turnstile
 
   var counts = copy turnstile.counts
   counts[each(0..4)] += each(-2, -1, 1, 2)
-  expect Turnstile.restored(order, order, turnstile.turn, counts) fails :uneven_counts
+  expect Turnstile.restored(unaimed(order, turnstile.turn, counts)) fails :uneven_counts
 }
 
 test "a turnstile isn't restored past the end of its round, or behind with its paint" {
-  expect Turnstile.restored(:falling, :wide, 8, [9, 0, 5, 1]) succeeds
-  expect Turnstile.restored(:falling, :wide, each(0, 9), [9, 0, 5, 1]) fails :uneven_counts
+  parts = Parts { ..unaimed(:falling, 8, [9, 0, 5, 1]), painted: :wide }
+  expect Turnstile.restored(parts) succeeds
+  expect Turnstile.restored(Parts { ..parts, turn: each(0, 9) }) fails :uneven_counts
 }
 
 // ## Aiming
@@ -129,26 +135,11 @@ test "however it's aimed and repainted, an ordinary turnstile never lets a side 
 }
 
 test "a turnstile isn't restored with a round that its counts or its order rule out" {
-  expect Turnstile.restored(:clockwise, :clockwise, 2, [7, 7, 8, 7], start: 1) succeeds
-  expect Turnstile.restored(
-    :clockwise,
-    :clockwise,
-    2,
-    [7, 7, 8, 7],
-    start: each(0, 2, 3, 4),
-  ) fails :uneven_counts
-  expect Turnstile.restored(
-    :clockwise,
-    :clockwise,
-    0,
-    [0; 4],
-    is_aim_waiting: true,
-  ) fails :uneven_counts
-  expect Turnstile.restored(
-    :wide,
-    :wide,
-    1,
-    [0, 1, 0, 0],
-    is_aim_waiting: true,
-  ) fails :uneven_counts
+  parts = Parts { ..unaimed(:clockwise, 2, [7, 7, 8, 7]), start: 1 }
+  expect Turnstile.restored(parts) succeeds
+  expect Turnstile.restored(Parts { ..parts, start: each(0, 2, 3, 4) }) fails :uneven_counts
+
+  for cannot_wait in [unaimed(:clockwise, 0, [0; 4]), unaimed(:wide, 1, [0, 1, 0, 0])] {
+    expect Turnstile.restored(Parts { ..cannot_wait, is_aim_waiting: true }) fails :uneven_counts
+  }
 }
