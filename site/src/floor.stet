@@ -417,18 +417,6 @@ pub fn Floor.aim(edit self, places: [Place], side: Side) {
   }
 }
 
-pub fn Floor.would_change_walls(self, places: [Place], is_wall: Bool) -> Bool {
-  @grid().tiles_at(places).any(tile => @seats.enclosures.walls[tile] != is_wall)
-}
-
-pub fn Floor.would_change_paint(self, places: [Place], order: Order) -> Bool {
-  @grid().tiles_at(places).any(tile => @turnstiles[tile].painted != order)
-}
-
-pub fn Floor.would_change_arrows(self, places: [Place], side: Side) -> Bool {
-  @grid().tiles_at(places).any(tile => @turnstiles[tile].is_changed_by_aim(side))
-}
-
 // A floor that has the same walls, painted orders and aims, before any grain was poured.
 pub fn Floor.swept(self) -> Floor {
   claim result.is_fresh_copy_of(self)

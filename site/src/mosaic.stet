@@ -25,8 +25,7 @@ const usual_long_journey = 100_000
 const usual_patience = 100_000
 
 // A grain that has taken `long_journey` steps is a straggler. Falling paint can trap one for good.
-// `patience` is how many fruitless beats in a row make the floor stuck. `stirred_at` is the beat at
-// which that count was last started afresh by a stroke that changed nothing.
+// `patience`, `fruitless_beats` and `stirred_at` are explained under "Getting stuck".
 pub type Mosaic {
   pub readonly floor: Floor,
   pub readonly springs: List<Spring> = [],
@@ -105,8 +104,9 @@ pub fn Mosaic.beat(edit self) {
     is_fruitless = @floor.poured == old @floor.poured
       and @floor.seats.settled == old @floor.seats.settled
       and old @floor.are_all_falling()
+    is_past_the_record = old @diary.ahead.is_empty() and old @beats >= old @stirred_at
     @fruitless_beats
-      == if is_fruitless and not old @has_more_to_come() { old @fruitless_beats + 1 } else { 0 }
+      == if is_fruitless and is_past_the_record { old @fruitless_beats + 1 } else { 0 }
   }
 
   // A grain that's moving on any other turning order keeps the floor going.
@@ -118,7 +118,7 @@ pub fn Mosaic.beat(edit self) {
 
   if @has_stopped() { return }
   figures = (@floor.poured, @floor.seats.settled)
-  may_count = not @has_more_to_come() and @floor.are_all_falling()
+  may_count = not @has_deed_or_stir_to_come() and @floor.are_all_falling()
   if @beats % beats_between_grains == 0 { @offer_turn() }
   @floor.beat()
   counts = may_count and figures == (@floor.poured, @floor.seats.settled)
@@ -127,10 +127,6 @@ pub fn Mosaic.beat(edit self) {
   @diary.tick()
   @catch_up()
 }
-
-fn Mosaic.has_more_to_come(self) -> Bool { not @diary.ahead.is_empty() or @beats < @stirred_at }
-
-pub fn Mosaic.is_stuck(self) -> Bool { @fruitless_beats >= @patience }
 
 // Whether nothing more will happen until someone changes something.
 pub fn Mosaic.has_stopped(self) -> Bool { @is_stuck() or @is_at_rest() }
@@ -356,7 +352,7 @@ pub fn Mosaic.build_walls(edit self, places: [Place]) {
   claim @floor.has_grains_of(old @floor) and @floor.has_walls_set(old @floor, places, true)
   claim identical(@floor.turnstiles, old @floor.turnstiles) and @fruitless_beats == 0
 
-  @note_stroke(@floor.would_change_walls(places, true))
+  @note_stroke(:wall, places)
   @remove_springs(places)
   @floor.set_walls(places, true)
   @catch_up()
@@ -374,7 +370,7 @@ pub fn Mosaic.paint(edit self, places: [Place], order: Order) {
   claim @floor.has_grains_of(old @floor) and @floor.is_repainted(old @floor, places, order)
   claim identical(@floor.seats, old @floor.seats)
 
-  @note_stroke(@floor.would_change_paint(places, order))
+  @note_stroke(:paint(order), places)
   @floor.paint(places, order)
 }
 
@@ -395,7 +391,7 @@ pub fn Mosaic.aim(edit self, places: [Place], side: Side) {
     @floor.turnstiles[t].painted == earlier.painted
   }
 
-  @note_stroke(@floor.would_change_arrows(places, side))
+  @note_stroke(:aim(side), places)
   @floor.aim(places, side)
 }
 
@@ -406,21 +402,11 @@ pub fn Mosaic.erase(edit self, places: [Place]) {
   claim @floor.has_grains_of(old @floor) and @floor.has_walls_set(old @floor, places, false)
   claim @floor.is_repainted(old @floor, places, :clockwise) and @fruitless_beats == 0
 
-  is_change = @diary.has_spring_among(places)
-    or @floor.would_change_walls(places, false)
-    or @floor.would_change_paint(places, :clockwise)
-  @note_stroke(is_change)
+  @note_stroke(:erase, places)
   @remove_springs(places)
   @floor.set_walls(places, false)
   @floor.paint(places, :clockwise)
   @catch_up()
-}
-
-// Any stroke starts the count afresh. If it changes nothing, then starting over still has to grow
-// the same tiles, so the floor mustn't get stuck any sooner the next time.
-fn Mosaic.note_stroke(edit self, is_change: Bool) {
-  if is_change { @stirred_at = 0 } else if @fruitless_beats > 0 { @stirred_at = @beats }
-  @fruitless_beats = 0
 }
 
 fn Mosaic.remove_springs(edit self, places: [Place]) {
@@ -434,11 +420,58 @@ pub fn Mosaic.sweep(edit self) {
   claim @diary.entries() == old @diary.entries() and @is_caught_up()
   claim @floor.is_fresh_copy_of(old @floor) and @fruitless_beats == 0
 
+  // Like the diary, the last stir is part of what's done again.
+  claim @stirred_at == old @stirred_at
+
   @floor = @floor.swept()
   (@next_spring, @beats, @fruitless_beats) = (0, 0, 0)
   @springs.clear()
   @diary.rewind()
   @catch_up()
+}
+
+// ## Getting stuck
+// The floor is stuck once `fruitless_beats` reaches `patience`. Any stroke starts that count
+// afresh, even one that changes nothing, which is called a stir. So a stir lets a stuck floor run
+// on.
+//
+// Starting over has to end with the same tiles, so it mustn't get stuck before it reaches the last
+// stir. `stirred_at` is that stir's beat, which a sweep leaves alone, and no earlier beat counts as
+// fruitless. A stroke that does change something sets it back to 0, since the floor will regrow
+// differently anyway.
+
+pub fn Mosaic.is_stuck(self) -> Bool { @fruitless_beats >= @patience }
+
+fn Mosaic.has_deed_or_stir_to_come(self) -> Bool {
+  not @diary.ahead.is_empty() or @beats < @stirred_at
+}
+
+type Stroke = wall | paint(Order) | aim(Side) | erase
+
+// It has to be called before the stroke is made. A stir that cuts no count short makes no
+// difference, and so needn't be repeated.
+fn Mosaic.note_stroke(edit self, stroke: Stroke, places: [Place]) {
+  if @is_changed_by(stroke, places) {
+    @stirred_at = 0
+  } else if @fruitless_beats > 0 {
+    @stirred_at = @beats
+  }
+
+  @fruitless_beats = 0
+}
+
+// A change is anything that could alter how the floor pours or regrows.
+fn Mosaic.is_changed_by(self, stroke: Stroke, places: [Place]) -> Bool {
+  walls = @floor.seats.enclosures.walls
+  turnstiles = @floor.turnstiles
+  tiles = @floor.grid().tiles_at(places)
+  match stroke {
+    :wall => tiles.any(tile => not walls[tile])
+    :paint(order) => tiles.any(tile => turnstiles[tile].painted != order)
+    :aim(side) => tiles.any(tile => turnstiles[tile].is_redirected_by(side))
+    :erase => @diary.has_spring_among(places)
+      or tiles.any(tile => walls[tile] or turnstiles[tile].painted != :clockwise)
+  }
 }
 
 // ## Taking it apart, and putting it together

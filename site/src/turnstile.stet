@@ -175,13 +175,16 @@ pub fn Turnstile.set_aim(edit self, side: Side) {
   }
 }
 
-// Whether it would have another aim, or turn otherwise. It's no change to wait for an aim that it
-// already has, if its round would have ended there anyway.
-pub fn Turnstile.is_changed_by_aim(self, side: Side) -> Bool {
-  if @order.is_ordinary and side == @aim and side == @order.round[@start] { return false }
+// Whether aiming it that way would give it another aim, or make it turn otherwise, now or later.
+pub fn Turnstile.is_redirected_by(self, side: Side) -> Bool {
   var aimed = copy self
   aimed.set_aim(side)
-  aimed != self
+  aimed.without_needless_wait() != @without_needless_wait()
+}
+
+// To wait for the side on which its round ends anyway changes only what its card says.
+fn Turnstile.without_needless_wait(self) -> Turnstile {
+  Turnstile { ..self, is_aim_waiting: @is_aim_waiting and @aim != @order.round[@start] }
 }
 
 // It points that way at once, from the first such place in its order, unless it's an ordinary tile
