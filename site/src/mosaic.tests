@@ -1,24 +1,20 @@
 import random
+import ./collector { play_on_both }
+import ./moves {
+  Brief, Column, Move, Patch, Pouring, Span, Spot, block, falling_everywhere, ledger, play,
+  run_to_end, small, tally,
+}
 import ./plain { PlainMosaic, expect_alike }
 import ./turnstile { Parts, Turnstile }
 
-const small = Grid { width: 13, height: 9 }
-const left = Place { x: 2, y: 4 }
-const right = Place { x: 10, y: 4 }
+const left = Spot.west.place()
+const right = Spot.east.place()
 
-fn run_to_end(edit mosaic: Mosaic) {
-  while not mosaic.has_stopped() { mosaic.beat() }
-}
-
-fn wall_down_column(x: Int) -> List<Place> { List.filled_by(9, y => Place { x, y }) }
-
-fn tally(mosaic: Mosaic) -> List<(Size, Flow)> {
-  mosaic.springs.map(spring => (spring.poured, mosaic.flow_of(spring)))
-}
+fn column(x: Column) -> List<Place> { Patch.column(x).places() }
 
 test "a spring stops when its enclosure is full, while its neighbor pours its whole measure" {
   var mosaic = Mosaic(small)
-  mosaic.build_walls(wall_down_column(4))
+  mosaic.build_walls(column(4))
   mosaic.place_spring(Spring { place: left, glaze: :jade, measure: 30 })
   mosaic.place_spring(Spring { place: right, glaze: :madder, measure: 30 })
   run_to_end(edit mosaic)
@@ -55,7 +51,7 @@ test "a spring can wait its turn, and topping up opens it" {
 
 test "dry springs don't slow the one that's pouring" {
   var mosaic = Mosaic(small)
-  for place in wall_down_column(7) {
+  for place in column(7) {
     mosaic.place_spring(Spring { place, glaze: :jade, measure: 0 })
   }
 
@@ -91,7 +87,7 @@ test "a tile has one spring at most, and a wall or the rim has none" {
 
 test "a swept floor grows exactly the same mosaic again" {
   var mosaic = Mosaic(small)
-  mosaic.paint(wall_down_column(5), :zigzag)
+  mosaic.paint(column(5), :zigzag)
   mosaic.place_spring(Spring { place: left, glaze: :jade, measure: 31 })
   mosaic.place_spring(Spring { place: right, glaze: :madder, measure: 33 })
   run_to_end(edit mosaic)
@@ -103,34 +99,21 @@ test "a swept floor grows exactly the same mosaic again" {
   expect mosaic == first
 }
 
-type Column = Int where 0 <= it < 13
-type Row = Int where 0 <= it < 9
-
-type Meddling =
-  | spring(Column, Row, Glaze)
-  | wall(Column)
-  | erase(Column, Row)
-  | paint(Column, Order)
-  | run(u8)
-
 test "whatever is done along the way, each spring stops only when it has no vacant tile left" (
-  steps: List<Meddling>,
+  moves: List<Move>,
 ) {
   var mosaic = Mosaic(small)
-  for step in steps {
-    match step {
-      :spring(x, y, glaze) =>
-        mosaic.place_spring(Spring { place: Place { x, y }, glaze, measure: 999 })
-      :wall(x) => mosaic.build_walls(wall_down_column(x))
-      :erase(x, y) => mosaic.erase([Place { x, y }])
-      :paint(x, order) => mosaic.paint(wall_down_column(x), order)
-      :run(beats) => for _ in 0..beats { mosaic.beat() }
-    }
+  for move in moves {
+    play(edit mosaic, [move])
+
+    // That's more than the floor can hold, so no spring runs dry.
+    if move is :spring(_, _, _) | :late_spring(_, _, _, _) { mosaic.top_up(999) }
   }
 
   run_to_end(edit mosaic)
+  opened = mosaic.springs.filter(spring => spring.opens_at <= mosaic.floor.poured)
   seats = mosaic.floor.seats
-  for tile in small.tiles_at(mosaic.springs.map(spring => spring.place)) {
+  for tile in small.tiles_at(opened.map(spring => spring.place)) {
     for other, label in seats.enclosures.labels {
       expect label != seats.enclosures.labels[tile] or seats.grains[other] is not none
     }
@@ -156,9 +139,7 @@ test "grains that can't climb out of a falling basin settle once the paint is er
 
 const deep = Grid { width: 30, height: 60 }
 
-fn lower_columns(first: Int, count: Span) -> List<Place> {
-  List.filled_by(count * 57, k => Place { x: first + k % count, y: 2 + k / count })
-}
+fn lower_columns(first: Int, count: Span) -> List<Place> { block(first, 2, count, 57) }
 
 // Walls off a shaft of falling paint down the left side. It's open at the top, so it's part of the
 // same enclosure as the bare floor beside it.
@@ -206,19 +187,14 @@ test "whatever is trapped beside it, and whenever it's placed, a spring on bare 
 
 // ## Getting stuck
 
-// It's 3 tiles wide and 60 tall.
-const shaft = List.filled_by(180, k => Place { x: 1 + k % 3, y: 1 + k / 3 })
+const shaft = block(1, 1, 3, 60)
 
 fn spring_in_shaft() -> Mosaic {
   var mosaic = Mosaic(Grid { width: 9, height: 62 })
-  mosaic.build_walls(List.filled_by(62, y => Place { x: 4, y }))
+  mosaic.build_walls(block(4, 0, 1, 62))
   mosaic.paint(shaft, :falling)
   mosaic.place_spring(Spring { place: Place { x: 2, y: 60 }, glaze: :jade, measure: 1000 })
   mosaic
-}
-
-fn ledger(mosaic: Mosaic) -> (Size, Size, Size) {
-  (mosaic.floor.poured, mosaic.floor.seats.settled, mosaic.floor.travelers.size)
 }
 
 test "a spring at the bottom of a falling shaft doesn't pour for good" {
@@ -253,17 +229,14 @@ test "grains in a long clockwise row aren't stuck, though none settles for 100,0
   expect beats_at_476 > 100_000 and ledger(mosaic) == (479, 479, 0)
 }
 
-type Brief = Size where 3 <= it <= 12
-
 test "whatever is done on falling paint, a floor that gets nowhere stops" (
   patience: Brief,
-  steps: List<Pouring>,
+  moves: List<Pouring>,
 ) {
   var mosaic = Mosaic(small, patience: patience)
-  for x in 0..13 { mosaic.paint(wall_down_column(x), :falling) }
-  for step in steps.filter(step => step != :start_over) + [:spring(:west, :jade, 30)] {
-    pour(edit mosaic, step)
-  }
+  play(edit mosaic, falling_everywhere)
+  play(edit mosaic, moves.filter(move => move != :start_over))
+  play(edit mosaic, [:spring(:west, :jade, 30)])
 
   // It's watched for as long as the ledger keeps changing.
   loop {
@@ -282,69 +255,10 @@ test "whatever is done on falling paint, a floor that gets nowhere stops" (
 // This floor is so small that walls, paint, springs and grains are always in one another's way.
 const cramped = Grid { width: 8, height: 6 }
 
-// Some of these are on the rim, or off the floor.
-type X = Int where -1 <= it <= 8
-type Y = Int where -1 <= it <= 6
-type Span = Int where 1 <= it <= 6
-type Few = Size where it <= 30
-
-data Patch { x: X, y: Y, width: Span, height: Span }
-
-fn Patch.places(self) -> List<Place> {
-  List.filled_by(@width * @height, k => Place { x: @x + k % @width, y: @y + k / @width })
-}
-
-type Move =
-  | spring(X, Y, Glaze, measure: Few, opens_at: Few)
-  | top_up(Few)
-  | wall(Patch)
-  | erase(Patch)
-  | paint(Patch, Order)
-  | aim(Patch, Side)
-  | run(Few)
-
-fn play_on_both(moves: [Move], patience: Patience = 100_000) {
-  var mosaic = Mosaic(cramped, patience: patience), plain = PlainMosaic(cramped, patience: patience)
-  for move in moves {
-    match move {
-      :spring(x, y, glaze, measure, opens_at) => {
-        mosaic.place_spring(Spring { place: Place { x, y }, glaze, measure, opens_at })
-        plain.place_spring(Spring { place: Place { x, y }, glaze, measure, opens_at })
-      }
-      :top_up(grains) => {
-        mosaic.top_up(grains)
-        plain.top_up(grains)
-      }
-      :wall(patch) => {
-        mosaic.build_walls(patch.places())
-        plain.build_walls(patch.places())
-      }
-      :erase(patch) => {
-        mosaic.erase(patch.places())
-        plain.erase(patch.places())
-      }
-      :paint(patch, order) => {
-        mosaic.paint(patch.places(), order)
-        plain.paint(patch.places(), order)
-      }
-      :aim(patch, side) => {
-        mosaic.aim(patch.places(), side)
-        plain.aim(patch.places(), side)
-      }
-      :run(beats) => for _ in 0..beats {
-        mosaic.beat()
-        plain.beat()
-      }
-    }
-
-    expect_alike(mosaic, plain)
-  }
-}
-
 test "whatever is done, every tile, grain and spring is as the plain model has it" (
   moves: List<Move>,
 ) {
-  play_on_both(moves + [:run(30), :run(30)])
+  play_on_both(cramped, moves + [:run(30), :run(30)])
 }
 
 // Generated lists are mostly short, and seldom catch a grain in the middle of its journey. These
@@ -357,10 +271,11 @@ test "in a long and busy session, every tile, grain and spring is as the plain m
   for _ in 0..30 {
     (glaze, measure) = (Glaze.all[dice.below(6)], dice.below(8))
     opens_at = dice.below(2) * dice.below(24)
-    moves.push(:spring(1 + dice.below(6), 1 + dice.below(4), glaze, measure, opens_at))
+    moves.push(:late_spring(:at(1 + dice.below(6), 1 + dice.below(4)), glaze, measure, opens_at))
 
     (x, y) = (dice.below(8), dice.below(6))
-    patch = Patch { x, y, width: 1 + dice.below(4), height: 1 + dice.below(4) }
+    (width, height) = (1 + dice.below(4), 1 + dice.below(4))
+    patch = Patch.block(x, y, width, height)
     moves.push(match dice.below(7) {
       0 => :top_up(dice.below(4))
       1 => :wall(patch)
@@ -374,15 +289,14 @@ test "in a long and busy session, every tile, grain and spring is as the plain m
     })
 
     if is_aiming {
-      moves.push(:aim(Patch { ..patch, x: dice.below(6) }, Side.all[dice.below(4)]))
+      moves.push(:aim(:block(dice.below(6), y, width, height), Side.all[dice.below(4)]))
     }
 
-    moves.push(:run(dice.below(8)))
+    moves.push(:run(u8(dice.below(8))))
   }
 
-  play_on_both(moves)
-  whole_floor = Patch { x: 1, y: 1, width: 6, height: 4 }
-  play_on_both([Move.paint(whole_floor, :falling)] + moves, patience: 3)
+  play_on_both(cramped, moves)
+  play_on_both(cramped, [Move.paint(:block(1, 1, 6, 4), :falling)] + moves, patience: 3)
 }
 
 // Those floors are too small for a crowd to gather.
@@ -410,97 +324,19 @@ test "in a crowded shaft, the springs hold back just as the plain model's do" {
 
 // ## Starting over
 
-// There are only a few tiles for springs, so that they're often replaced, erased and walled over.
-table Spot | x: Int | y: Int {
-  west     | 2      | 4
-  center   | 6      | 4
-  corner   | 6      | 1
-  east     | 10     | 4
-}
-
-fn Spot.place(self) -> Place { Place { x: @x, y: @y } }
-
-type Pouring =
-  | spring(Spot, Glaze, measure: Few)
-  | late_spring(Spot, Glaze, measure: Few, opens_at: Few)
-  | top_up(Few)
-  | run(u8)
-  | finish
-  | start_over
-
-fn Pouring.spring_placed(self) -> Spring? {
-  match self {
-    :spring(spot, glaze, measure) => Spring { place: spot.place(), glaze, measure }
-    :late_spring(spot, glaze, measure, opens_at) => Spring {
-      place: spot.place(),
-      glaze,
-      measure,
-      opens_at,
-    }
-    else => none
-  }
-}
-
-type Building =
-  | wall(Column)
-  | wall_over(Spot)
-  | erase(Spot)
-  | paint(Column, Order)
-  | aim(Column, Side)
-
-fn Building.places(self) -> List<Place> {
-  match self {
-    :wall(x) | :paint(x, _) | :aim(x, _) => wall_down_column(x)
-    :wall_over(spot) | :erase(spot) => [spot.place()]
-  }
-}
-
-fn pour(edit mosaic: Mosaic, step: Pouring) {
-  match step {
-    :top_up(grains) => mosaic.top_up(grains)
-    :run(beats) => for _ in 0..beats { mosaic.beat() }
-    :finish => run_to_end(edit mosaic)
-    :start_over => mosaic.sweep()
-    else => if step.spring_placed() is some(spring) { mosaic.place_spring(spring) }
-  }
-}
-
-fn build(edit mosaic: Mosaic, step: Building) {
-  match step {
-    :wall(_) | :wall_over(_) => mosaic.build_walls(step.places())
-    :erase(_) => mosaic.erase(step.places())
-    :paint(_, order) => mosaic.paint(step.places(), order)
-    :aim(_, side) => mosaic.aim(step.places(), side)
-  }
-}
-
-type Step = pour(Pouring) | build(Building)
-
 test "however it was poured since the floor last changed, starting over ends with the same tiles" (
-  earlier: List<Step>,
-  steps: List<Pouring>,
+  earlier: List<Move>,
+  pouring: List<Pouring>,
   false_starts: List<u8>,
 ) {
   var mosaic = Mosaic(small)
-  for step in earlier {
-    match step {
-      :pour(pouring) => pour(edit mosaic, pouring)
-      :build(building) => build(edit mosaic, building)
-    }
-  }
-
-  mosaic.sweep()
-  for step in steps { pour(edit mosaic, step) }
+  play(edit mosaic, earlier + [:start_over])
+  play(edit mosaic, pouring)
   run_to_end(edit mosaic)
   first = copy mosaic
 
-  for beats in false_starts {
-    mosaic.sweep()
-    pour(edit mosaic, :run(beats))
-  }
-
-  mosaic.sweep()
-  run_to_end(edit mosaic)
+  for beats in false_starts { play(edit mosaic, [:start_over, :run(beats)]) }
+  play(edit mosaic, [:start_over, :finish])
   expect mosaic.springs == first.springs
   expect mosaic.floor == first.floor
 }
@@ -508,28 +344,21 @@ test "however it was poured since the floor last changed, starting over ends wit
 test "aiming before the first grain never keeps Start over from growing the same tiles" (
   patience: Brief,
   is_falling: Bool,
-  earlier: List<Step>,
-  layout: List<(Column, Side, Column, Order)>,
-  steps: List<Pouring>,
+  earlier: List<Move>,
+  layout: List<(Patch, Side, Patch, Order)>,
+  pouring: List<Pouring>,
 ) {
   var mosaic = Mosaic(small, patience: patience)
-  for step in (if is_falling { falling_everywhere } else { [] }) + earlier {
-    match step {
-      :pour(pouring) => pour(edit mosaic, pouring)
-      :build(building) => build(edit mosaic, building)
-    }
-  }
-
-  mosaic.sweep()
-  mosaic.place_spring(Spring { place: left, glaze: :jade, measure: 30 })
+  if is_falling { play(edit mosaic, falling_everywhere) }
+  play(edit mosaic, earlier + [:start_over, :spring(:west, :jade, 30)])
   for (aimed, side, painted, order) in layout {
-    build(edit mosaic, :aim(aimed, side))
-    build(edit mosaic, :paint(painted, order))
+    play(edit mosaic, [:aim(aimed, side), :paint(painted, order)])
   }
 
-  for step in steps + [:finish] { pour(edit mosaic, step) }
+  play(edit mosaic, pouring)
+  run_to_end(edit mosaic)
   first = copy mosaic
-  for step in [Pouring.start_over, :finish] { pour(edit mosaic, step) }
+  play(edit mosaic, [:start_over, :finish])
   expect mosaic.floor == first.floor and mosaic.springs == first.springs
 }
 
@@ -546,39 +375,35 @@ test "after Start over each arrow begins as it was last aimed, even one that was
   expect mosaic.floor.seats.grains[3 * 13 + 2] == :jade
 }
 
-// A stroke over the falling floor below that leaves it as it was.
-type IdleStroke = wall | paint | aim | erase
+// Each of these leaves the falling floor below as it was.
+const stirs: List<Move> = [
+  :wall(:column(9)), :paint(:column(2), :falling), :aim(:column(11), :north), :erase(:column(11)),
+]
 
-fn stroke_idly(edit mosaic: Mosaic, stroke: IdleStroke) {
-  match stroke {
-    :wall => mosaic.build_walls(wall_down_column(9))
-    :paint => mosaic.paint(wall_down_column(2), :falling)
-    :aim => mosaic.aim(wall_down_column(11), :north)
-    :erase => mosaic.erase(wall_down_column(11))
-  }
-}
+type Stir = Size where it < stirs.size
 
-test "a floor that got stuck regrows the same tiles, even if idle strokes kept it going" (
+test "a floor that got stuck regrows the same tiles, even if stirs kept it going" (
   patience: Brief,
-  steps: List<(Pouring, IdleStroke?)>,
+  moves: List<(Pouring, Stir?)>,
 ) {
   var mosaic = Mosaic(small, patience: patience)
-  for x in 1..9 { mosaic.paint(wall_down_column(x), :falling) }
-  mosaic.build_walls(wall_down_column(9))
+  for x in 1..9 { mosaic.paint(column(x), :falling) }
+  mosaic.build_walls(column(9))
   mosaic.place_spring(Spring { place: left, glaze: :jade, measure: 99 })
   run_to_end(edit mosaic)
-  for (step, idle_stroke) in steps {
-    pour(edit mosaic, step)
-    if idle_stroke is some(stroke) {
-      stroke_idly(edit mosaic, stroke)
+  for (move, stir) in moves {
+    // The eraser would take this spring away, which is a change.
+    if move is :spring(:at(11, _), _, _) | :late_spring(:at(11, _), _, _, _) { continue }
+    play(edit mosaic, [move])
+    if stir is some(k) {
+      play(edit mosaic, [stirs[k]])
       expect not mosaic.is_stuck()
     }
   }
 
   run_to_end(edit mosaic)
   first = copy mosaic
-  mosaic.sweep()
-  run_to_end(edit mosaic)
+  play(edit mosaic, [:start_over, :finish])
   expect ledger(mosaic) == ledger(first) and tally(mosaic) == tally(first)
   expect mosaic.floor == with_no_aim_waiting(first.floor)
 }
@@ -593,11 +418,11 @@ fn with_no_aim_waiting(floor: Floor) -> Floor {
   Floor.restored(floor.grid(), tiles, floor.travelers, floor.poured)
 }
 
-test "an aim that only changes what a card says is an idle stroke too" {
+test "an aim that only changes what a card says is a stir too" {
   var mosaic = Mosaic(small, patience: 5)
-  mosaic.build_walls(wall_down_column(9))
+  mosaic.build_walls(column(9))
   mosaic.place_spring(Spring { place: right, glaze: :madder, measure: 2 })
-  for x in 1..9 { mosaic.paint(wall_down_column(x), :falling) }
+  for x in 1..9 { mosaic.paint(column(x), :falling) }
   mosaic.place_spring(Spring { place: left, glaze: :jade, measure: 99 })
   run_to_end(edit mosaic)
   expect mosaic.is_stuck()
@@ -611,130 +436,39 @@ test "an aim that only changes what a card says is an idle stroke too" {
   expect mosaic.beats == first.beats and mosaic.floor == with_no_aim_waiting(first.floor)
 }
 
-// A plain model of starting over is a collector who never sweeps. She takes a new plain mosaic with
-// the same walls, paint and aims, and works through her notes by hand. A note's `wait` is how many
-// beats went by since the one before it, and `waited` is how many have since the last one done.
-// `idle_stroke` is the beat at which she last cut a count short without changing anything.
-data Note { wait: Int, step: Pouring }
-
-type Collector {
-  plain: PlainMosaic,
-  notes: List<Note> = [],
-  done: Int = 0,
-  waited: Int = 0,
-  idle_stroke: Int = 0,
-}
-
-fn Collector.take_step(edit self, step: Step) {
-  match step {
-    :pour(:run(beats)) => for _ in 0..beats { @watch_a_beat() }
-    :pour(:finish) => while not @plain.is_still() and not @plain.is_stuck() { @watch_a_beat() }
-    :pour(:start_over) => {
-      @plain = @plain.bare_copy()
-      (@done, @waited) = (0, 0)
-    }
-    :pour(pouring) => {
-      // A spring can't be placed on a wall, so there's nothing to note.
-      if pouring.spring_placed() is some(spring) and not @plain.is_open(spring.place) { return }
-      if @done < @notes.size { @notes[@done].wait -= @waited }
-      @notes.insert(@done, Note { wait: @waited, step: pouring })
-    }
-    :build(building) => {
-      places = building.places()
-      before = (@plain.bare_copy(), @notes.size)
-      was_counting = @plain.counting_from < @plain.beats and not @plain.has_more_to_come
-      var has_turned_arrows = false
-      match building {
-        :wall(_) | :wall_over(_) => @plain.build_walls(places)
-        :erase(_) => @plain.erase(places)
-        :paint(_, order) => @plain.paint(places, order)
-        :aim(_, side) => has_turned_arrows = @plain.aim(places, side)
-      }
-
-      if building is :wall(_) | :wall_over(_) | :erase(_) { @cross_out(places) }
-      if was_counting { @idle_stroke = @plain.beats }
-      if has_turned_arrows or before != (@plain.bare_copy(), @notes.size) { @idle_stroke = 0 }
-    }
-  }
-
-  @follow_notes()
-}
-
-fn Collector.watch_a_beat(edit self) {
-  if @plain.is_still() or @plain.is_stuck() { return }
-  @plain.beat()
-  @waited += 1
-  @follow_notes()
-}
-
-fn Collector.follow_notes(edit self) {
-  while @done < @notes.size and (@waited == @notes[@done].wait or @plain.is_still()) {
-    step = @notes[@done].step
-    if step is :top_up(grains) { @plain.top_up(grains) }
-    if step.spring_placed() is some(spring) { @plain.place_spring(spring) }
-    (@done, @waited) = (@done + 1, 0)
-  }
-
-  if @plain.beats == @idle_stroke { @plain.counting_from = @plain.beats }
-  @plain.has_more_to_come = @done < @notes.size or @plain.beats < @idle_stroke
-}
-
-// When a note is crossed out, its wait is added to the next one's.
-fn Collector.cross_out(edit self, places: [Place]) {
-  for k in reverse 0..@notes.size {
-    place = @notes[k].step.spring_placed()?.place else continue
-    if not places.has(place) { continue }
-    wait = @notes.remove(k).wait
-    if k < @notes.size { @notes[k].wait += wait }
-    if k == @done - 1 { @waited += wait }
-    if k < @done { @done -= 1 }
-  }
+// Each round ends with Start over.
+fn regrow_on_both(rounds: [List<Move>], patience: Patience = 100_000) {
+  moves = rounds.flat_map(round => round + [:start_over]) + [:finish]
+  play_on_both(small, moves, patience: patience)
 }
 
 test "whatever is done before or while it regrows, it pours as a collector would from her notes" (
-  rounds: List<List<Step>>,
+  rounds: List<List<Move>>,
 ) {
   regrow_on_both(rounds)
 }
 
-const falling_everywhere = List.filled_by(13, x => Step.build(:paint(x, :falling)))
+const falling_pour = falling_everywhere + [:spring(:west, :jade, 30), :finish, :top_up(30)]
 
 test "it gets stuck just when the collector's floor does, whatever is done as it regrows" (
   patience: Brief,
-  rounds: List<List<Step>>,
+  rounds: List<List<Move>>,
 ) {
-  opening =
-    falling_everywhere + [:pour(:spring(:west, :jade, 30)), :pour(:finish), :pour(:top_up(30))]
-  regrow_on_both([opening] + rounds, patience: patience)
+  regrow_on_both([falling_pour] + rounds, patience: patience)
 }
 
 test "a step counts as one of another order if its tile took up new paint earlier in that beat" {
   regrow_on_both(
     [
-      falling_everywhere + [:pour(:spring(:west, :jade, 30)), :pour(:finish), :pour(:top_up(30))],
-      [:build(:paint(2, :counterclockwise))],
+      falling_pour,
+      [:paint(:column(2), :counterclockwise)],
       [
-        :pour(:finish), :build(:wall(3)), :build(:erase(:corner)),
-        :pour(:spring(:corner, :jade, 20)), :build(:wall_over(:center)), :pour(:finish),
-        :build(:paint(4, :clockwise)), :pour(:finish),
+        :finish, :wall(:column(3)), :erase(:tile(:corner)), :spring(:corner, :jade, 20),
+        :wall(:tile(:center)), :finish, :paint(:column(4), :clockwise), :finish,
       ],
     ],
     patience: 5,
   )
-}
-
-fn regrow_on_both(rounds: [List<Step>], patience: Patience = 100_000) {
-  var mosaic = Mosaic(small, patience: patience)
-  var collector = Collector { plain: PlainMosaic(small, patience: patience) }
-  for step in rounds.flat_map(steps => steps + [:pour(:start_over)]) + [:pour(:finish)] {
-    collector.take_step(step)
-    match step {
-      :pour(pouring) => pour(edit mosaic, pouring)
-      :build(building) => build(edit mosaic, building)
-    }
-
-    expect_alike(mosaic, collector.plain)
-  }
 }
 
 // ## Taking it apart, and putting it together
@@ -742,15 +476,11 @@ fn regrow_on_both(rounds: [List<Step>], patience: Patience = 100_000) {
 test "whatever has been done, a mosaic is put together again just as it was" (
   patience: Brief,
   is_falling: Bool,
-  steps: List<Step>,
+  moves: List<Move>,
 ) {
   var mosaic = Mosaic(small, patience: patience)
-  for step in (if is_falling { falling_everywhere } else { [] }) + steps {
-    match step {
-      :pour(pouring) => pour(edit mosaic, pouring)
-      :build(building) => build(edit mosaic, building)
-    }
-
+  for move in (if is_falling { falling_everywhere } else { [] }) + moves {
+    play(edit mosaic, [move])
     expect Mosaic.restored(small, mosaic.floor.tiles(), mosaic.progress(), patience: patience)
       == mosaic
   }

@@ -77,8 +77,8 @@ data Traveler {
   has_won: Bool = false,
 }
 
-// It has no rim. Whatever isn't in `tiles` is a wall. Whoever is regrowing it sets
-// `has_more_to_come`. `yet_to_swing` has the tiles whose cards say that their aims are waiting.
+// It has no rim. Whatever isn't in `tiles` is a wall. `counting_from` is the beat since which it
+// has got nowhere. `yet_to_swing` has the tiles whose cards say that their aims are waiting.
 pub type PlainMosaic {
   tiles: Map<Place, Tile>,
   long_journey: Int,
@@ -88,8 +88,7 @@ pub type PlainMosaic {
   springs: List<Spring> = [],
   whose_turn: Size = 0,
   pub readonly beats: Size = 0,
-  pub counting_from: Size = 0,
-  pub has_more_to_come: Bool = false,
+  counting_from: Size = 0,
 }
 
 pub fn PlainMosaic.new(
@@ -167,9 +166,12 @@ fn PlainMosaic.flow(self, spring: Spring) -> Flow {
   if @grains() < spring.opens_at { :waiting } else if @is_stuck() { :stuck } else { :pouring }
 }
 
-pub fn PlainMosaic.is_stuck(self) -> Bool {
-  @beats - @counting_from >= @patience and not @has_more_to_come
-}
+pub fn PlainMosaic.is_stuck(self) -> Bool { @beats - @counting_from >= @patience }
+
+// Whether any beats have been counted toward being stuck.
+pub fn PlainMosaic.is_counting(self) -> Bool { @counting_from < @beats }
+
+pub fn PlainMosaic.count_afresh(edit self) { @counting_from = @beats }
 
 pub fn PlainMosaic.is_still(self) -> Bool {
   not @travelers.any(traveler => @vacancies(traveler.at) > 0)
