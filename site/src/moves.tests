@@ -7,6 +7,8 @@ import ./turnstile { Order }
 // ## Where
 
 pub const small = Grid { width: 13, height: 9 }
+pub const west = Place { x: 2, y: 4 }
+pub const east = Place { x: 10, y: 4 }
 
 // Some of these are on the small floor's rim, or off it.
 pub type Column = Int where -1 <= it <= 13
@@ -18,10 +20,10 @@ pub type Spot = west | center | corner | east | at(Column, Row)
 
 pub fn Spot.place(self) -> Place {
   match self {
-    :west => Place { x: 2, y: 4 }
+    :west => west
     :center => Place { x: 6, y: 4 }
     :corner => Place { x: 6, y: 1 }
-    :east => Place { x: 10, y: 4 }
+    :east => east
     :at(x, y) => Place { x, y }
   }
 }
@@ -30,14 +32,16 @@ pub type Patch = column(Column) | tile(Spot) | block(Column, Row, width: Span, h
 
 pub fn Patch.places(self) -> List<Place> {
   match self {
-    :column(x) => block(x, 0, 1, small.height)
+    :column(x) => column(x)
     :tile(spot) => [spot.place()]
     :block(x, y, width, height) => block(x, y, width, height)
   }
 }
 
-pub fn block(left: Int, top: Int, width: Size, height: Size) -> List<Place> {
-  List.filled_by(width * height, k => Place { x: left + k % width, y: top + k / width })
+pub fn column(x: Column) -> List<Place> { block(x, 0, 1, small.height) }
+
+pub fn block(x: Int, y: Int, width: Size, height: Size) -> List<Place> {
+  List.filled_by(width * height, k => Place { x: x + k % width, y: y + k / width })
 }
 
 // ## What
