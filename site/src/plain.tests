@@ -38,7 +38,7 @@ data Tile {
   order: Order = :clockwise,
   painted: Order = :clockwise,
   aim: u8 = 'n',
-  owes_aim: Bool = false,
+  is_aim_waiting: Bool = false,
   arrow: u8 = 'n',
   turn: Size = 0,
   first_turn: Size = 0,
@@ -62,9 +62,32 @@ fn Tile.take_up_paint(edit self) {
   @point(@arrow)
 }
 
-fn Tile.take_aim(edit self) {
-  @owes_aim = not @has_favorites() and @sent.size % 4 != 0
-  if not @owes_aim { @point(@aim) }
+fn Tile.can_take_aim(self) -> Bool { @has_favorites() or @sent.size % 4 == 0 }
+
+fn Tile.set_aim(edit self, letter: u8) {
+  @aim = letter
+  if @can_take_aim() { @point(letter) }
+  @is_aim_waiting = @arrow != letter
+  @take_up_paint()
+}
+
+// Returns the way that the grain goes.
+fn Tile.pass(edit self) -> ignorable u8 {
+  letter = round_of(@order)[@turn]
+  @sent.push(letter)
+  @arrow = letter
+  @turn = (@turn + 1) % round_of(@order).size
+  if @is_aim_waiting and @can_take_aim() { @set_aim(@aim) }
+  @take_up_paint()
+  letter
+}
+
+// Where it points now, and how it will stand after three more grains, when any wait is over. So two
+// tiles have the same outlook if they differ only in what their cards say.
+fn Tile.outlook(self) -> (u8, Tile) {
+  var later = copy self
+  for _ in 0..3 { later.pass() }
+  (@arrow, later)
 }
 
 data Traveler {
@@ -78,12 +101,11 @@ data Traveler {
 }
 
 // It has no rim. Whatever isn't in `tiles` is a wall. `counting_from` is the beat since which it
-// has got nowhere. `yet_to_swing` has the tiles whose cards say that their aims are waiting.
+// has got nowhere.
 pub type PlainMosaic {
   tiles: Map<Place, Tile>,
   long_journey: Int,
   patience: Int,
-  yet_to_swing: Set<Place> = Set(),
   travelers: List<Traveler> = [],
   springs: List<Spring> = [],
   whose_turn: Size = 0,
@@ -230,13 +252,7 @@ fn PlainMosaic.step(edit self, traveler: Traveler) -> Traveler? {
   if tile.order != :falling { @counting_from = @beats }
   wins = not traveler.has_won and tile.territory != glaze
   if wins { tile.territory = glaze }
-  letter = round_of(tile.order)[tile.turn]
-  tile.sent.push(letter)
-  tile.arrow = letter
-  tile.turn = (tile.turn + 1) % round_of(tile.order).size
-  if tile.sent.size % 4 == 0 { _ = @yet_to_swing.swap_remove(at) }
-  if tile.owes_aim { tile.take_aim() }
-  tile.take_up_paint()
+  letter = tile.pass()
 
   next = if @is_open(neighbor(at, letter)) { neighbor(at, letter) } else { at }
   (steps, has_won) = (traveler.steps + 1, traveler.has_won or wins)
@@ -287,28 +303,19 @@ pub fn PlainMosaic.paint(edit self, places: [Place], order: Order) {
   }
 }
 
-// Returns whether any arrow has turned, or will now turn otherwise.
+// Returns whether any tile has another aim, has turned, or will now turn otherwise.
 pub fn PlainMosaic.aim(edit self, places: [Place], side: Side) -> ignorable Bool {
   @counting_from = @beats
-  before = copy @tiles
+  var is_change = false
   for place in places {
     if edit @tiles.get(place) is some(tile) {
-      tile.aim = side.name[0]
-      tile.take_aim()
-      if tile.aim == tile.arrow or tile.aim == ("n" + round_of(tile.order))[tile.first_turn] {
-        tile.owes_aim = false
-      }
-
-      tile.take_up_paint()
-      _ = if tile.arrow == tile.aim {
-        @yet_to_swing.swap_remove(place)
-      } else {
-        @yet_to_swing.add(place)
-      }
+      before = tile.outlook()
+      tile.set_aim(side.name[0])
+      if tile.outlook() != before { is_change = true }
     }
   }
 
-  @tiles != before
+  is_change
 }
 
 // ## Comparing
@@ -323,7 +330,7 @@ pub fn expect_alike(mosaic: Mosaic, plain: PlainMosaic) {
     if tile.grain is not none { expect floor.territories[number] == tile.territory }
     expect (turnstile.order, turnstile.painted) == (tile.order, tile.painted)
     expect (turnstile.arrow().name[0], turnstile.aim.name[0]) == (tile.arrow, tile.aim)
-    expect turnstile.is_aim_waiting == plain.yet_to_swing.has(place)
+    expect turnstile.is_aim_waiting == tile.is_aim_waiting
     for side in Side.all {
       expect turnstile.sent(side) == tile.sent.count(letter => letter == side.name[0])
     }
