@@ -95,3 +95,10 @@ test "whatever is done along the way, each spring stops only when it has no vaca
     }
   }
 }
+
+test "a stroke changes a tile by its paint, and not by the order that it has yet to finish" {
+  var mosaic = Mosaic(small)
+  play(edit mosaic, [:spring(:west, :jade, 2), :finish, :paint(:tile(:west), :falling)])
+  expect not mosaic.is_changed_by(:paint(:falling), [west])
+  expect mosaic.is_changed_by(:paint(:clockwise), [west])
+}

@@ -118,6 +118,18 @@ test "a turnstile with favorites takes its aim in mid-round, and its paint when 
   expect next_sides(edit turnstile, 9) == "wsewnwsen"
 }
 
+test "an aim that it already has redirects it only if its arrow will now swing there" {
+  var turnstile = Turnstile()
+  _ = turnstile.pass()
+  expect not turnstile.is_redirected_by(:north) and turnstile.is_redirected_by(:east)
+
+  // It takes this aim without waiting, and then turns on from it.
+  turnstile.set_aim(:east)
+  expect not turnstile.is_redirected_by(:east)
+  _ = turnstile.pass()
+  expect turnstile.is_redirected_by(:east)
+}
+
 type Handful = Size where it <= 5
 
 test "however it's aimed and repainted, an ordinary turnstile never lets a side get two ahead" (
