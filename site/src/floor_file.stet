@@ -156,19 +156,19 @@ table Field      | byte: Byte | lowest_bit: u8 | bits: u8 {
   start          | :turns     | 4              | 4
 }
 
-// No two fields share a bit.
+// Each field fits in its byte, and no two share a bit.
 claim every a: Field {
-  every b: Field {
-    a == b or a.byte != b.byte or (a.holding(a.mask()) & b.holding(b.mask())) == 0
+  a.lowest_bit + a.bits <= 8 and every b: Field {
+    if a != b and a.byte == b.byte and a.lowest_bit <= b.lowest_bit {
+      a.lowest_bit + a.bits <= b.lowest_bit
+    }
   }
 }
-
-inline fn Field.mask(self) -> Int { (1 << @bits) - 1 }
 
 // A byte that has this value in the field, and zeros elsewhere.
 inline fn Field.holding(self, value: Int) -> Int { value << @lowest_bit }
 
-inline fn Field.read(self, byte: Int) -> Int { (byte >> @lowest_bit) & @mask() }
+inline fn Field.read(self, byte: Int) -> Int { (byte >> @lowest_bit) & ((1 << @bits) - 1) }
 
 fn packed(tiles: [Tile]) -> List<u8> {
   var out = List<u8>()

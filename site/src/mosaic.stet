@@ -355,6 +355,9 @@ pub fn Mosaic.build_walls(edit self, places: [Place]) {
   @note_stroke(:wall, places)
   @remove_springs(places)
   @floor.set_walls(places, true)
+
+  // With nothing ahead, catching up leaves the springs alone.
+  prove if old @diary.ahead.is_empty() { @diary.ahead.is_empty() }
   @catch_up()
 }
 
@@ -406,6 +409,9 @@ pub fn Mosaic.erase(edit self, places: [Place]) {
   @remove_springs(places)
   @floor.set_walls(places, false)
   @floor.paint(places, :clockwise)
+
+  // With nothing ahead, catching up leaves the springs alone.
+  prove if old @diary.ahead.is_empty() { @diary.ahead.is_empty() }
   @catch_up()
 }
 

@@ -255,6 +255,9 @@ pub fn Turnstile.parts(self) -> Parts {
 // The parts may have come from anywhere.
 pub fn Turnstile.restored(parts: Parts) -> Turnstile fails Breach {
   claim if succeeds { result.parts() == parts }
+  claim if fails {
+    every turnstile: Turnstile { turnstile.parts() != parts }
+  }
 
   Parts { order, painted, aim, is_aim_waiting, start, turn, counts } = parts
   if turn >= order.round.size or start >= order.round.size { fail :uneven_counts }
