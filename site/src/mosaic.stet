@@ -468,16 +468,18 @@ fn Mosaic.note_stroke(edit self, stroke: Stroke, places: [Place]) {
 
 // A change is anything that could alter how the floor pours or regrows.
 fn Mosaic.is_changed_by(self, stroke: Stroke, places: [Place]) -> Bool {
-  walls = @floor.seats.enclosures.walls
-  turnstiles = @floor.turnstiles
-  tiles = @floor.grid().tiles_at(places)
-  match stroke {
-    :wall => tiles.any(tile => not walls[tile])
-    :paint(order) => tiles.any(tile => turnstiles[tile].painted != order)
-    :aim(side) => tiles.any(tile => turnstiles[tile].is_redirected_by(side))
-    :erase => @diary.has_spring_among(places)
-      or tiles.any(tile => walls[tile] or turnstiles[tile].painted != :clockwise)
-  }
+  if stroke is :erase and @diary.has_spring_among(places) { return true }
+  places.any(place => {
+    tile = @floor.grid().tile_at(place) else return false
+    is_wall = @floor.seats.enclosures.walls[tile]
+    turnstile = @floor.turnstiles[tile]
+    match stroke {
+      :wall => not is_wall
+      :paint(order) => turnstile.painted != order
+      :aim(side) => turnstile.is_redirected_by(side)
+      :erase => is_wall or turnstile.painted != :clockwise
+    }
+  })
 }
 
 // ## Taking it apart, and putting it together

@@ -175,16 +175,17 @@ pub fn Turnstile.set_aim(edit self, side: Side) {
   }
 }
 
-// Whether aiming it that way would give it another aim, or make it turn otherwise, now or later.
+// Whether aiming it that way would give it another aim, or make it turn otherwise, now or later. To
+// wait for the side on which its round ends anyway changes only what its card says.
 pub fn Turnstile.is_redirected_by(self, side: Side) -> Bool {
   var aimed = copy self
   aimed.set_aim(side)
-  aimed.without_needless_wait() != @without_needless_wait()
+  (aimed.aim, aimed.order, aimed.turn, aimed.arrow_after_round())
+    != (@aim, @order, @turn, @arrow_after_round())
 }
 
-// To wait for the side on which its round ends anyway changes only what its card says.
-fn Turnstile.without_needless_wait(self) -> Turnstile {
-  Turnstile { ..self, is_aim_waiting: @is_aim_waiting and @aim != @order.round[@start] }
+fn Turnstile.arrow_after_round(self) -> Side {
+  if @is_aim_waiting { @aim } else { @order.round[@start] }
 }
 
 // It points that way at once, from the first such place in its order, unless it's an ordinary tile

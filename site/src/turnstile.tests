@@ -130,6 +130,13 @@ test "an aim that it already has redirects it only if its arrow will now swing t
   expect turnstile.is_redirected_by(:east)
 }
 
+test "an aim that ends a round redirects it, even to the same turn of its new order" {
+  var turnstile = Turnstile(:falling, aim: :west)
+  _ = next_sides(edit turnstile, 7)
+  turnstile.paint(:counterclockwise)
+  expect turnstile.turn == 1 and turnstile.is_redirected_by(:west)
+}
+
 type Handful = Size where it <= 5
 
 test "however it's aimed and repainted, an ordinary turnstile never lets a side get two ahead" (
