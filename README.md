@@ -164,7 +164,7 @@ When a click or a tap closes a dialog or a menu, the rest of a double click reac
 ## The code
 
     stet prove             # proves the claims
-    stet test              # runs the tests, many of them in Chromium, in about ten minutes
+    stet test              # runs the tests, many of them in Chromium, in ten minutes or more
     stet test --scripts    # also runs test/, which has floors at their full size, and a real browser
     stet run slow/stuck_waterfall.stet --release    # gets Waterfall stuck twice, in about a minute
 

@@ -1,10 +1,10 @@
 // Helpers for the tests that open the page.
 //
 // Most of those tests begin with `set_time_limit`, since the usual limit is too short for a page in
-// Chromium. One that calls `open_page` has a GPU that's run in software, and can take a minute while
-// others run beside it. It gets 480s, which leaves room for a much slower machine. One with no GPU
-// gets 240s if it needs any, and a few that loop over every tool or key get more. Stet takes only a
-// literal there, on a line of the test itself, so no helper or constant can hold it.
+// Chromium. One that calls `open_page` has a GPU that's run in software, and can take a minute
+// while others run beside it. It gets 480s, which leaves room for a much slower machine. One with
+// no GPU gets 240s if it needs any, and a few that loop over every tool or key get more. Stet takes
+// only a literal there, on a line of the test itself, so no helper or constant can hold it.
 import test_tabs { BrowserTab, TestColor, TestFile, becomes_true, css, open_blank_tab, role, wait }
 
 // The panel takes 296 pixels of the window, which leaves a square canvas.
